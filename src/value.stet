@@ -1,0 +1,135 @@
+// The values that readings and formulas have, and what the operators do with them.
+
+pub type Exact = Decimal(6)
+
+// Numbers are exact, so that a total doesn't depend on the order in which its terms changed.
+pub type Number = Exact where -1_000_000_000_000 < it < 1_000_000_000_000
+
+pub type Kind = number | text | bool
+
+// A value is unknown if a sensor has no reading, or if a formula has no answer.
+pub type Value = unknown | number(Number) | text(Text) | bool(Bool)
+
+pub table Unary | symbol: Str {
+  negate        | "-"
+  invert        | "not"
+  abs           | "abs"
+  known         | "known"
+}
+
+// Operators on a higher level bind more tightly.
+pub table Binary | symbol: Str | level: Int {
+  either         | "or"        | 1
+  both           | "and"       | 2
+  equal          | "=="        | 3
+  unequal        | "!="        | 3
+  at_most        | "<="        | 3
+  at_least       | ">="        | 3
+  less           | "<"         | 3
+  greater        | ">"         | 3
+  add            | "+"         | 4
+  subtract       | "-"         | 4
+  multiply       | "*"         | 5
+  divide         | "/"         | 5
+}
+
+pub type Width = Int where 0 <= it <= 9999
+pub type Places = Int where 0 <= it <= 6
+
+// How a field shows its value. Text that's wider than `width` isn't cut.
+pub data Format { is_left_aligned: Bool = false, width: Width = 0, places: Places? = none }
+
+// Returns the answer to a calculation, which is unknown if there's none or it's out of range.
+pub fn from_exact(exact: Exact?) -> Value {
+  if exact is some(answer) and Number.of(answer) is some(number) {
+    :number(number)
+  } else {
+    :unknown
+  }
+}
+
+pub fn Value.kind(self) -> Kind? {
+  match self {
+    :unknown => none
+    :number(_) => :number
+    :text(_) => :text
+    :bool(_) => :bool
+  }
+}
+
+pub fn Unary.apply(self, operand: Value) -> Value {
+  claim if operand is :unknown {
+    if self is :known { result is :bool(false) } else { result is :unknown }
+  }
+
+  match (self, operand) {
+    (:known, _) => :bool(operand is not :unknown)
+    (_, :unknown) => :unknown
+    (:negate, :number(number)) => :number(-number)
+    (:abs, :number(number)) => :number(number.abs())
+    (:invert, :bool(truth)) => :bool(not truth)
+    else => panic("the checker allows only operands of the right kind")
+  }
+}
+
+pub fn Binary.apply(self, left: Value, right: Value) -> Value {
+  // An unknown operand gives a known answer only if the other operand settles it.
+  claim if left is :unknown or right is :unknown {
+    if self is :either and (left is :bool(true) or right is :bool(true)) {
+      result is :bool(true)
+    } else if self is :both and (left is :bool(false) or right is :bool(false)) {
+      result is :bool(false)
+    } else {
+      result is :unknown
+    }
+  }
+
+  claim if self is :divide and right is :number(divisor) and divisor == 0 { result is :unknown }
+
+  match (self, left, right) {
+    (:either, :bool(true), _) | (:either, _, :bool(true)) => :bool(true)
+    (:both, :bool(false), _) | (:both, _, :bool(false)) => :bool(false)
+    (_, :unknown, _) | (_, _, :unknown) => :unknown
+    (:either, _, _) => :bool(false)
+    (:both, _, _) => :bool(true)
+    (:equal, _, _) => :bool(left == right)
+    (:unequal, _, _) => :bool(left != right)
+    (:at_most, :number(a), :number(b)) => :bool(a <= b)
+    (:at_least, :number(a), :number(b)) => :bool(a >= b)
+    (:less, :number(a), :number(b)) => :bool(a < b)
+    (:greater, :number(a), :number(b)) => :bool(a > b)
+    (:add, :number(a), :number(b)) => from_exact(a + b)
+    (:subtract, :number(a), :number(b)) => from_exact(a - b)
+    (:multiply, :number(a), :number(b)) => from_exact(a.mul(b, :half_up))
+    (:divide, :number(a), :number(b)) => from_exact(a.mul_div_decimal(Exact(1), b, :half_up))
+    else => panic("the checker allows only operands of the right kind")
+  }
+}
+
+// Returns the text that a field shows for a value.
+pub fn Format.show(self, value: Value) -> Text {
+  text = match value {
+    :unknown => "?"
+    :number(number) => number_text(number, @places)
+    :text(words) => words
+    :bool(truth) => "{truth}"
+  }
+
+  if @is_left_aligned { text.pad_end(@width) } else { text.pad_start(@width) }
+}
+
+fn number_text(number: Number, places: Places?) -> Text {
+  kept = places else return number.text().without_trailing_zeros()
+  rounded = number.round(kept, :half_up) else panic("a Number is far below the largest Exact")
+  digits = rounded.text()
+  digits[..digits.size - (Exact.places - kept)].trim_suffix(".")
+}
+
+// Returns the value as it's written in a screen or a reading.
+pub fn Value.literal(self) -> Text {
+  if self is :text(words) { quoted(words) } else { Format {}.show(self) }
+}
+
+pub fn quoted(text: Str) -> Text { "\"{escaped(text)}\"" }
+
+pub fn escaped(text: Str) -> Text { text.replace(`\`, `\\`).replace(`"`, `\"`) }
