@@ -1,0 +1,30 @@
+// A screen description, as its author wrote it. Each `at` is a byte offset in the source.
+
+import ./value { Binary, Format, Kind, Unary, Value }
+
+// What's wrong with a screen description or a reading.
+pub data Mistake { at: Size, message: Text }
+
+pub data Name { text: Text, at: Size }
+pub data Expr { at: Size, form: Form }
+
+// A chain is worked out from left to right. It's a list, so that a long sum isn't a deep tree.
+pub type Form =
+  | literal(Value)
+  | name(Text)
+  | unary(Unary, Expr)
+  | chain(first: Expr, links: List<Link>)
+  | choice(condition: Expr, if_true: Expr, if_false: Expr)
+  | template(List<Piece>)
+
+pub data Link { operator: Binary, operand: Expr }
+pub type Piece = fixed(Text) | field(Expr, Format)
+
+pub data Input { name: Name, kind: Kind, initial: Value }
+pub data Let { name: Name, formula: Expr }
+
+pub type Item = line(List<Piece>)
+
+pub data Body { lets: List<Let> = [], items: List<Item> = [] }
+
+pub data Source { inputs: List<Input> = [], lets: List<Let> = [], screen: Body = Body {} }
