@@ -1,0 +1,178 @@
+// Parses a screen description. Line breaks and indentation mean nothing outside quotes.
+
+import scan { Scanner }
+import ./syntax { Body, Expr, Form, Input, Let, Link, Mistake, Piece, Source }
+import ./tokens { eat_keyword, expect_keyword, expect_symbol, expected, next_offset, read_name }
+import ./value { Binary, Format, Kind, Places, Unary, Value, Width }
+
+pub fn parse(text: Str) -> Source {
+  var input = tokens.scanner(text)
+  parse_source(edit input) catch TooDeep(_) {
+    fail Mistake { at: input.offset(), message: "this is nested too deeply" }
+  }
+}
+
+fn parse_source(edit input: Scanner) -> Source {
+  var source = Source {}, has_screen = false
+  while input.skip_to_token() is not none {
+    at = input.offset()
+    if eat_keyword(edit input, "input") {
+      source.inputs.push(parse_input(edit input))
+    } else if eat_keyword(edit input, "let") {
+      source.lets.push(parse_let(edit input))
+    } else if eat_keyword(edit input, "screen") {
+      if has_screen { fail Mistake { at, message: "there can be only one screen" } }
+      has_screen = true
+      source.screen = parse_body(edit input)
+    } else {
+      fail expected(edit input, "`input`, `let` or `screen`")
+    }
+  }
+
+  if not has_screen { fail expected(edit input, "a `screen`") }
+  source
+}
+
+fn parse_input(edit input: Scanner) -> Input {
+  name = read_name(edit input)
+  expect_symbol(edit input, ":")
+  kind = parse_kind(edit input)
+  if not input.eat_token("=") { return Input { name, kind, initial: :unknown } }
+  at = next_offset(edit input)
+  initial = tokens.read_value(edit input)
+  if initial.kind() is some(found) and found != kind {
+    fail Mistake { at, message: "expected {kind.name}, but this is {found.name}" }
+  }
+
+  Input { name, kind, initial }
+}
+
+fn parse_kind(edit input: Scanner) -> Kind {
+  for kind in Kind.all {
+    if eat_keyword(edit input, kind.name) { return kind }
+  }
+
+  fail expected(edit input, "`number`, `text` or `bool`")
+}
+
+fn parse_let(edit input: Scanner) -> Let {
+  name = read_name(edit input)
+  expect_symbol(edit input, "=")
+  Let { name, formula: parse_expr(edit input) }
+}
+
+fn parse_body(edit input: Scanner) -> Body {
+  expect_symbol(edit input, "\{")
+  var body = Body {}
+  while not input.eat_token("}") {
+    if input.eat("\"") {
+      body.items.push(:line(parse_pieces(edit input)))
+    } else if eat_keyword(edit input, "let") {
+      body.lets.push(parse_let(edit input))
+    } else {
+      fail expected(edit input, "a quoted line, `let` or `}`")
+    }
+  }
+
+  body
+}
+
+// Parses the rest of quoted text, after its opening quote.
+fn parse_pieces(edit input: Scanner) -> List<Piece> {
+  var pieces = List<Piece>()
+  loop {
+    fixed = tokens.read_fixed_text(edit input, has_fields: true)
+    if not fixed.is_empty() { pieces.push(:fixed(fixed)) }
+    if input.eat("\"") { return pieces }
+    expect_symbol(edit input, "\{")
+    formula = parse_expr(edit input)
+    format = if input.eat_token(":") { parse_format(edit input) } else { Format {} }
+    expect_symbol(edit input, "}")
+    pieces.push(:field(formula, format))
+  }
+}
+
+fn parse_format(edit input: Scanner) -> Format {
+  at = input.offset()
+  is_left_aligned = input.eat("<")
+  width_digits = input.eat_while(tokens.digits)
+  width = if width_digits.is_empty() { 0 } else { width_digits.to_int() }
+  if width is some(number) and Width.of(number) is some(columns) {
+    if not input.eat(".") { return Format { is_left_aligned, width: columns } }
+    if input.eat_while(tokens.digits).to_int() is some(count) and Places.of(count) is some(places) {
+      return Format { is_left_aligned, width: columns, places }
+    }
+  }
+
+  fail Mistake { at, message: "a format has a width of up to 9999, and 0 to 6 decimal places" }
+}
+
+// Parses a formula whose operators are on `min_level` or above.
+fn parse_expr(edit input: Scanner, min_level: Int = 0) -> Expr {
+  max_depth 200
+
+  at = next_offset(edit input)
+  first = Expr { at, form: parse_operand(edit input) }
+  var links = List<Link>()
+  while eat_operator(edit input, min_level) is some(operator) {
+    links.push(Link { operator, operand: parse_expr(edit input, operator.level + 1) })
+  }
+
+  if links.is_empty() { first } else { Expr { at, form: :chain(first, links) } }
+}
+
+fn eat_operator(edit input: Scanner, min_level: Int) -> Binary? {
+  for operator in Binary.all {
+    if operator.level < min_level { continue }
+    symbol = operator.symbol
+    is_next = if symbol[0].is_letter() {
+      eat_keyword(edit input, symbol)
+    } else {
+      input.eat_token(symbol)
+    }
+
+    if is_next { return operator }
+  }
+
+  none
+}
+
+fn parse_operand(edit input: Scanner) -> Form {
+  if input.eat("\"") { return :template(parse_pieces(edit input)) }
+  if input.eat("-") {
+    return :unary(:negate, parse_expr(edit input, Binary.multiply.level + 1))
+  }
+
+  if input.eat("(") { return parse_until_parenthesis(edit input).form }
+  if input.peek_byte() is some('0'..='9') {
+    return :literal(:number(tokens.read_number(edit input)))
+  }
+
+  if eat_keyword(edit input, "true") { return :literal(:bool(true)) }
+  if eat_keyword(edit input, "false") { return :literal(:bool(false)) }
+  if eat_keyword(edit input, "not") {
+    return :unary(:invert, parse_expr(edit input, Binary.equal.level))
+  }
+
+  if eat_keyword(edit input, "if") { return parse_choice(edit input) }
+
+  name = read_name(edit input, "a value")
+  if not input.eat_token("(") { return :name(name.text) }
+  function = [Unary.abs, Unary.known].first_where(function => function.symbol == name.text)
+    else fail Mistake { at: name.at, message: "there's no function called `{name.text}`" }
+  :unary(function, parse_until_parenthesis(edit input))
+}
+
+fn parse_until_parenthesis(edit input: Scanner) -> Expr {
+  inner = parse_expr(edit input)
+  expect_symbol(edit input, ")")
+  inner
+}
+
+fn parse_choice(edit input: Scanner) -> Form {
+  condition = parse_expr(edit input)
+  expect_keyword(edit input, "then")
+  if_true = parse_expr(edit input)
+  expect_keyword(edit input, "else")
+  :choice(condition, if_true, parse_expr(edit input))
+}

@@ -1,0 +1,57 @@
+// Writes a formula with every grouping made plain.
+fn grouped(expr: Expr) -> Text {
+  match expr.form {
+    :literal(constant) => constant.literal()
+    :name(name) => name
+    :unary(operator, operand) => "({operator.symbol} {grouped(operand)})"
+    :chain(first, links) => {
+      var text = grouped(first)
+      for link in links {
+        text = "({text} {link.operator.symbol} {grouped(link.operand)})"
+      }
+
+      text
+    }
+    :choice(condition, a, b) => "(if {grouped(condition)} {grouped(a)} {grouped(b)})"
+    else => "..."
+  }
+}
+
+fn formula(text: Str) -> Text { grouped(parse("let x = {text} screen \{}").lets[0].formula) }
+
+fn refusal(text: Str) -> Text {
+  _ = parse(text) catch mistake { return "{mistake.at}: {mistake.message}" }
+  "accepted"
+}
+
+test "operators group as they do in arithmetic" {
+  expect formula("1 - 2 - 3 * -a / (b + 4)") == "((1 - 2) - ((3 * (- a)) / (b + 4)))"
+  expect formula("not a <= 1 and order or known(b)") == "(((not (a <= 1)) and order) or (known b))"
+  expect formula("if a then 1 else if b then 2 else 3 + 4") == "(if a 1 (if b 2 (3 + 4)))"
+}
+
+test "a line has fixed text and fields" {
+  source = parse(`input t: number = -4 screen { "T \{{t:<6.1}}" }`)
+  expect source.inputs[0].initial == :number(-4)
+  expect source.screen.items[0] is :line([:fixed("T \{"), :field(_, format), :fixed("}")])
+    and format == Format { is_left_aligned: true, width: 6, places: 1 }
+}
+
+test "a mistake says where it is" {
+  expect refusal("") == "0: expected a `screen`"
+  expect refusal(`screen {} screen {}`) == "10: there can be only one screen"
+  expect refusal("input a: float") == "9: expected `number`, `text` or `bool`"
+  expect refusal("input a: bool = 1") == "16: expected bool, but this is number"
+  expect refusal("let in = 1") == "4: expected a name, but `in` is a reserved word"
+  expect refusal("let a = sqrt(2)") == "8: there's no function called `sqrt`"
+  expect refusal(`screen { "{a +}" }`) == "14: expected a value"
+  expect refusal(`screen { "{a" }`) == "12: expected `}`"
+  expect refusal(each(`screen { "{a:10000}" }`, `screen { "{a:.7}" }`, `screen { "{a:3.}" }`))
+    == "13: a format has a width of up to 9999, and 0 to 6 decimal places"
+}
+
+test "deep nesting is refused, and a long sum isn't" {
+  opening = each("(", "-", "not ", `"{`, "if ")
+  expect refusal("let a = {opening.repeat(5000)}").ends_with("this is nested too deeply")
+  expect refusal("let a = 1{" + 1".repeat(5000)} screen \{}") == "accepted"
+}
