@@ -38,13 +38,7 @@ fn parse_input(edit input: Scanner) -> Input {
   expect_symbol(edit input, ":")
   kind = parse_kind(edit input)
   if not input.eat_token("=") { return Input { name, kind, initial: :unknown } }
-  at = next_offset(edit input)
-  initial = tokens.read_value(edit input)
-  if initial.kind() is some(found) and found != kind {
-    fail Mistake { at, message: "expected {kind.name}, but this is {found.name}" }
-  }
-
-  Input { name, kind, initial }
+  Input { name, kind, initial: tokens.read_value_of_kind(edit input, kind) }
 }
 
 fn parse_kind(edit input: Scanner) -> Kind {

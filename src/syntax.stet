@@ -5,6 +5,10 @@ import ./value { Binary, Format, Kind, Unary, Value }
 // What's wrong with a screen description or a reading.
 pub data Mistake { at: Size, message: Text }
 
+pub fn wrong_kind(at: Size, wanted: Kind, found: Kind) -> Mistake {
+  Mistake { at, message: "expected {wanted.name}, but this is {found.name}" }
+}
+
 pub data Name { text: Text, at: Size }
 pub data Expr { at: Size, form: Form }
 
@@ -28,3 +32,19 @@ pub type Item = line(List<Piece>)
 pub data Body { lets: List<Let> = [], items: List<Item> = [] }
 
 pub data Source { inputs: List<Input> = [], lets: List<Let> = [], screen: Body = Body {} }
+
+// Returns the names that a formula takes from its surroundings, once for each use.
+pub fn Expr.free_names(self) -> List<Text> {
+  match @form {
+    :literal(_) => []
+    :name(name) => [name]
+    :unary(_, operand) => operand.free_names()
+    :chain(first, links) => first.free_names() + links.flat_map(link => link.operand.free_names())
+    :choice(condition, a, b) => condition.free_names() + a.free_names() + b.free_names()
+    :template(pieces) => pieces.flat_map(piece => piece.free_names())
+  }
+}
+
+fn Piece.free_names(self) -> List<Text> {
+  if self is :field(formula, _) { formula.free_names() } else { [] }
+}

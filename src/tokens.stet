@@ -2,7 +2,7 @@
 
 import scan { Scanner }
 import ./syntax { Mistake, Name }
-import ./value { Exact, Number, Value }
+import ./value { Exact, Kind, Number, Value }
 
 pub const digits = ascii_set("0123456789")
 
@@ -91,7 +91,14 @@ pub fn read_fixed_text(edit input: Scanner, has_fields: Bool) -> Text {
 }
 
 // Reads a value with no formula in it, as a reading or an input's initial value is.
-pub fn read_value(edit input: Scanner) -> Value {
+pub fn read_value_of_kind(edit input: Scanner, kind: Kind) -> Value {
+  at = next_offset(edit input)
+  found = read_value(edit input)
+  if found.kind() is some(other) and other != kind { fail syntax.wrong_kind(at, kind, other) }
+  found
+}
+
+fn read_value(edit input: Scanner) -> Value {
   if input.eat_token("?") { return :unknown }
   if eat_keyword(edit input, "true") { return :bool(true) }
   if eat_keyword(edit input, "false") { return :bool(false) }

@@ -1,0 +1,43 @@
+import ./parse
+
+// Returns the mistake's message, after the word that it points to.
+fn refusal(text: Str) -> Text {
+  _ = check(parse.parse(text)) catch mistake {
+    return "{text[mistake.at..].words().first() else ""} | {mistake.message}"
+  }
+
+  "accepted"
+}
+
+fn formula_refusal(formula: Str) -> Text {
+  refusal("input n: number input t: text input b: bool let x = {formula} screen \{}")
+}
+
+test "derived values may be written in any order" {
+  checked = check(parse.parse(`let c = a + b let b = a * 2 let a = n input n: number screen {}`))
+  expect checked.source.lets.map(each => each.name.text) == ["a", "b", "c"]
+}
+
+test "a cycle is refused with its path" {
+  expect refusal(`let a = b let b = "{c}" let c = known(a) screen {}`)
+    == "a | `a` depends on itself: a -> b -> c -> a"
+  expect refusal(`screen { let a = a + 1 }`) == "a | `a` depends on itself: a -> a"
+}
+
+test "a name is defined once, though an inner one may hide an outer one" {
+  expect refusal(`let a = 1 input a: bool screen {}`) == "a: | `a` is already defined"
+  expect refusal(`screen { let a = 1 let a = 2 }`) == "a | `a` is already defined"
+  expect refusal(`let a = true screen { "{a + 1}" let a = 1 }`) == "accepted"
+  expect refusal(`let b = a screen { let a = 1 }`) == "a | nothing is called `a`"
+}
+
+test "each operand has to be of the right kind" {
+  expect formula_refusal(`if b and not known(t) or t == "x" then abs(-n) else 1`) == "accepted"
+  expect formula_refusal("n + t") == "t | expected number, but this is text"
+  expect formula_refusal("1 < n < 3") == "1 | expected number, but this is bool"
+  expect formula_refusal("t == n") == "n | expected text, but this is number"
+  expect formula_refusal("not n") == "n | expected bool, but this is number"
+  expect formula_refusal("if n then 1 else 2") == "n | expected bool, but this is number"
+  expect formula_refusal("if b then 1 else t") == "t | expected number, but this is text"
+  expect formula_refusal(`"{t :.1}"`) == "t | expected number, but this is text"
+}
