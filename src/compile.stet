@@ -1,0 +1,123 @@
+// Turns a screen description into a Program. Whatever no reading can change becomes fixed content.
+
+import ./check
+import ./parse
+import ./program { Code, Part, Program, RoutineId, Span, screen_routine }
+import ./scope { Scope }
+import ./syntax { Body, Expr, Let, Link, Piece }
+import ./value { Binary }
+
+// `routine` is the one that new steps and lines go into.
+type Compiler { program: Program, scope: Scope<Code>, routine: RoutineId = screen_routine }
+
+pub fn compile(text: Str) -> Program {
+  source = check.check(parse.parse(text)).source
+  var compiler = Compiler { program: Program.new(source.inputs), scope: Scope.new() }
+  for at, input in source.inputs { compiler.scope.define(input.name.text, :load(:input(at))) }
+  compiler.add_lets(source.lets)
+  compiler.add_body(source.screen)
+  compiler.program
+}
+
+fn Compiler.add_lets(edit self, lets: [Let]) {
+  for each in lets {
+    code = @derive(each.name.text, each.formula)
+    @scope.define(each.name.text, code)
+  }
+}
+
+// Returns code that stands for the formula, and costs nothing to read again.
+fn Compiler.derive(edit self, name: Str, formula: Expr) -> Code {
+  code = @code_for(formula)
+  if code is :constant(_) | :load(_) { return code }
+  :load(:step(@program.add_step(@routine, :derive(name, code))))
+}
+
+fn Compiler.add_body(edit self, body: Body) {
+  @scope.enter()
+  @add_lets(body.lets)
+  for item in body.items {
+    match item {
+      :line(pieces) => @add_line(pieces)
+    }
+  }
+
+  @scope.leave()
+}
+
+fn Compiler.next_item(self) -> Size { @program.routines[@routine].layout.size }
+
+fn Compiler.add_line(edit self, pieces: [Piece]) {
+  item = @next_item()
+  var spans = List<Span>()
+  for part in @parts_for(pieces) {
+    spans.push(match part {
+      :fixed(text) => :fixed(text)
+      :field(code, format) => :field(@program.add_step(@routine, :write(item, code, format)))
+    })
+  }
+
+  @program.add_item(@routine, :line(spans))
+}
+
+// A field whose value is constant joins the fixed text around it.
+fn Compiler.parts_for(edit self, pieces: [Piece]) -> List<Part> {
+  var parts = List<Part>(), fixed = ""
+  for piece in pieces {
+    match piece {
+      :fixed(text) => fixed.add(text)
+      :field(formula, format) => {
+        code = @code_for(formula)
+        if code is :constant(constant) {
+          fixed.add(format.show(constant))
+        } else {
+          if not fixed.is_empty() { parts.push(:fixed(replace(edit fixed, ""))) }
+          parts.push(:field(code, format))
+        }
+      }
+    }
+  }
+
+  if not fixed.is_empty() { parts.push(:fixed(fixed)) }
+  parts
+}
+
+fn Compiler.code_for(edit self, expr: Expr) -> Code {
+  match expr.form {
+    :literal(constant) => :constant(constant)
+    :name(name) => @scope.find(name) else panic("the checker allows only names that are defined")
+    :unary(operator, operand) => match @code_for(operand) {
+      :constant(constant) => :constant(operator.apply(constant))
+      code => :unary(operator, code)
+    }
+    :chain(first, links) => @chain_for(first, links)
+    :choice(condition, if_true, if_false) => match @code_for(condition) {
+      :constant(:bool(truth)) => if truth { @code_for(if_true) } else { @code_for(if_false) }
+      :constant(_) => :constant(:unknown)
+      code => :choice(code, @code_for(if_true), @code_for(if_false))
+    }
+    :template(pieces) => {
+      parts = @parts_for(pieces)
+      match parts {
+        [] => :constant(:text(""))
+        [:fixed(text)] => :constant(:text(text))
+        else => :template(parts)
+      }
+    }
+  }
+}
+
+// Only the start of a chain is worked out now, since regrouping could change how it rounds.
+fn Compiler.chain_for(edit self, first: Expr, links: [Link]) -> Code {
+  var start = @code_for(first), rest = List<(Binary, Code)>()
+  for link in links {
+    operand = @code_for(link.operand)
+    if rest.is_empty() and start is :constant(left) and operand is :constant(right) {
+      start = :constant(link.operator.apply(left, right))
+    } else {
+      rest.push((link.operator, operand))
+    }
+  }
+
+  if rest.is_empty() { start } else { :chain(start, rest) }
+}

@@ -1,0 +1,26 @@
+test "what no reading can change becomes fixed text" {
+  compiled = compile(`
+    let limit = 2 * 40
+    let unit = if limit > 50 then "°{"C"}" else "K"
+    screen { "Limit {limit:5.1} {unit}, {not true}, {if 1 / 0 > 1 then 1 else 2}" "" }
+    `)
+  expect compiled.steps.is_empty()
+  expect compiled.routines[0].layout == [:line([:fixed("Limit  80.0 °C, false, ?")]), :line([])]
+}
+
+test "each signal marks just the steps that read it, once" {
+  compiled = compile(`
+    input a: number
+    input b: number
+    input spare: number
+    let twice = same + a
+    let same = a
+    screen { "{twice} and {b}" "{twice * b}" }
+    `)
+  expect compiled.routines[0].layout
+    == [:line([:field(1), :fixed(" and "), :field(2)]), :line([:field(3)])]
+  expect compiled.marks_of(:input(0)) == [0]
+  expect compiled.marks_of(:input(1)) == [2, 3]
+  expect compiled.marks_of(:input(2)).is_empty()
+  expect compiled.marks_of(:step(0)) == [1, 3]
+}

@@ -1,0 +1,84 @@
+// A compiled screen: its fixed content, and the steps that keep the rest up to date.
+//
+// Steps are numbered across all routines, and each comes after the steps that it reads. When a
+// reading or a step's result changes, it marks the steps that read it. So running the marked steps
+// from lowest to highest brings everything up to date in one pass.
+
+import ./syntax { Input }
+import ./value { Binary, Format, Unary, Value }
+
+pub type StepId = Size
+pub type RoutineId = Size
+
+pub const screen_routine: RoutineId = 0
+
+// Something that can change, and that a step can read.
+pub type Signal = input(Size) | step(StepId)
+
+// A formula whose names have been resolved, and whose constant parts have been worked out.
+pub type Code =
+  | constant(Value)
+  | load(Signal)
+  | unary(Unary, Code)
+  | chain(first: Code, links: List<(Binary, Code)>)
+  | choice(condition: Code, if_true: Code, if_false: Code)
+  | template(List<Part>)
+
+pub type Part = fixed(Text) | field(Code, Format)
+
+// `item` is a position in the layout of the step's routine.
+pub type Action = derive(name: Text, Code) | write(item: Size, Code, Format)
+
+// `cell` is the step's position in its routine, and so says where its result is kept.
+pub data Step { routine: RoutineId, cell: Size, action: Action, reads: List<Signal> }
+
+pub type Span = fixed(Text) | field(StepId)
+pub type Item = line(List<Span>)
+
+pub data Routine { layout: List<Item> = [], steps: List<StepId> = [] }
+
+pub type Program {
+  pub readonly inputs: List<Input>,
+  pub readonly routines: List<Routine> = [Routine {}],
+  pub readonly steps: List<Step> = [],
+  marks: Map<Signal, List<StepId>> = Map(),
+}
+
+pub fn Program.new(take inputs: List<Input>) -> Program { Program { inputs } }
+
+// Returns the steps to mark when the signal changes, in order.
+pub fn Program.marks_of(self, signal: Signal) -> [StepId] { @marks.get(signal) else [] }
+
+pub fn Program.add_item(edit self, routine: RoutineId, take item: Item) {
+  @routines[routine].layout.push(item)
+}
+
+pub fn Program.add_step(edit self, routine: RoutineId, take action: Action) -> StepId {
+  id = @steps.size
+  reads = Set.of(action.reads()).keys()
+  for signal in reads { @marks.get_or_insert(signal, []).push(id) }
+  @steps.push(Step { routine, cell: @routines[routine].steps.size, action, reads })
+  @routines[routine].steps.push(id)
+  id
+}
+
+fn Action.reads(self) -> List<Signal> {
+  match self {
+    :derive(_, code) | :write(_, code, _) => code.reads()
+  }
+}
+
+pub fn Code.reads(self) -> List<Signal> {
+  match self {
+    :constant(_) => []
+    :load(signal) => [signal]
+    :unary(_, operand) => operand.reads()
+    :chain(first, links) => first.reads() + links.flat_map(((_, operand)) => operand.reads())
+    :choice(condition, a, b) => condition.reads() + a.reads() + b.reads()
+    :template(parts) => parts.flat_map(part => part.reads())
+  }
+}
+
+fn Part.reads(self) -> List<Signal> {
+  if self is :field(code, _) { code.reads() } else { [] }
+}
