@@ -1,0 +1,27 @@
+import ./compile
+
+fn listing(source: Str) -> Text { text_of(compile.compile(source)) }
+
+test "formulas are listed with their grouping and their escapes" {
+  text = listing(`
+    input a: number
+    input t: text
+    let x = -(a + 1) * (2 - 3) - abs(a) / (a - 4)
+    let y = if (not x > 0) == known(t) then "\{{t:<4}\"" else "no"
+    screen { "\\ \{{y}{x:.2}" }
+    `)
+  expect text == `
+    readings
+      a  -> mark #0
+      t  -> mark #1
+
+    routine 0
+      fixed
+        "\\ \{{#2}{#3}"
+      update
+        #0 x = -(a + 1) * -1 - (abs(a) / (a - 4))  -> mark #1 #3
+        #1 y = if (not (x#0 > 0)) == known(t) then "\{{t:<4}\"" else "no"  -> mark #2
+        #2 write {y#1}
+        #3 write {x#0:.2}
+    `
+}
