@@ -1,0 +1,16 @@
+// The edits that a station makes to its screen. Lines and columns count from 1, and an edit's
+// position assumes that the edits before it have been made.
+
+import ./value { quoted }
+
+pub data Edit { line: Int, change: Change }
+
+pub type Change = insert(Text) | replace(column: Int, before: Text, after: Text)
+
+pub fn Edit.describe(self) -> Text {
+  match @change {
+    :insert(text) => "insert {@line} {quoted(text)}"
+    :replace(column, before, after) =>
+      "replace {@line}:{column} {quoted(before)} with {quoted(after)}"
+  }
+}
