@@ -14,3 +14,17 @@ pub fn Edit.describe(self) -> Text {
       "replace {@line}:{column} {quoted(before)} with {quoted(after)}"
   }
 }
+
+// Makes the edit, as a station would.
+pub fn Edit.apply(self, edit screen: List<Text>) {
+  at = @line - 1
+  match @change {
+    :insert(text) => screen.insert(at, text)
+    :replace(column, before, after) => {
+      line = screen[at]
+      start = line.char_list()[..column - 1].sum(each => Int(each.utf8_size()))
+      rest = line[start..].strip_prefix(before) else panic("an edit quotes the text it replaces")
+      screen[at] = "{line[..start]}{after}{rest}"
+    }
+  }
+}

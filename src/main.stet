@@ -5,16 +5,26 @@ import cli
 import io
 import scan
 import ./compile
+import ./edits { Edit }
 import ./listing
 import ./program { Program }
+import ./readings { Changes, Readings }
+import ./station
 
 // Compiles operator screens into update routines, and replays readings through them.
 data Options { command: Command }
 
 type Command =
   | compile(screen: cli.File)  // print the fixed content and the update routines
+  | replay(screen: cli.File, readings: cli.FileOrDash, Replay)  // list each batch's edits
+  | render(screen: cli.File, readings: cli.FileOrDash)  // draw the screen afresh after the readings
+
+data Replay {
+  screen: Bool,  // also print the edited screen after each batch
+}
 
 Options is cli.Cli { command as "COMMAND" }
+Replay is cli.Cli
 
 // A mistake, and where it is in one of the user's files.
 data Refusal { file: Text, line: Int, column: Int, message: Text }
@@ -40,6 +50,70 @@ fn main() -> u8 {
 fn run(command: Command) {
   match command {
     :compile(screen) => Console.print(listing.text_of(compile_file(screen)))
+    :replay(screen, file, options) => replay(compile_file(screen), file, options)
+    :render(screen, file) => render(compile_file(screen), file)
+  }
+}
+
+fn replay(compiled: Program, file: cli.FileOrDash, options: Replay) {
+  input = io.reader_or_stdin(file.path())
+  var latest = Readings.new(compiled.inputs), report = Report { options }
+  (started, first) = station.start(compiled, latest)
+  var running = started
+  report.add_batch(first)
+  each_batch(input, "{file}", edit latest, (now, changes) => {
+    report.add_batch(running.update(compiled, now, changes))
+  })
+}
+
+fn render(compiled: Program, file: cli.FileOrDash) {
+  var latest = Readings.new(compiled.inputs), screen = List<Text>()
+  each_batch(io.reader_or_stdin(file.path()), "{file}", edit latest, (_, _) => {})
+  for each in station.start(compiled, latest).1 { each.apply(edit screen) }
+  for line in screen { Console.print(line) }
+}
+
+// What a replay has printed so far. `screen` is kept only if the options ask for it.
+type Report { options: Replay, batch: Size = 0, screen: List<Text> = [] }
+
+fn Report.add_batch(edit self, batch: [Edit]) {
+  Console.print("batch {@batch}")
+  @batch += 1
+  for each in batch { Console.print("  {each.describe()}") }
+  if not @options.screen { return }
+  for each in batch { each.apply(edit @screen) }
+  for line in @screen { Console.print("  |{line}") }
+}
+
+// Calls `handle` as soon as each batch ends, which is at a blank line or the end of the input.
+fn each_batch(
+  take input: io.Reader,
+  file: Str,
+  edit latest: Readings,
+  handle: fn(Readings, Changes),
+) {
+  var line_number = 0, is_in_batch = false
+  input.each_line(bytes => {
+    line_number += 1
+    line = bytes.utf8()
+      else fail Refusal { file, line: line_number, column: 1, message: "this line isn't UTF-8" }
+    if line.is_blank() {
+      if replace(edit is_in_batch, false) {
+        changes = latest.end_batch()
+        handle(latest, changes)
+      }
+    } else if not line.trim_start().starts_with("#") {
+      is_in_batch = true
+      latest.add_line(line) catch mistake {
+        column = scan.position(line, mistake.at).column
+        fail Refusal { file, line: line_number, column, message: mistake.message }
+      }
+    }
+  })
+
+  if is_in_batch {
+    changes = latest.end_batch()
+    handle(latest, changes)
   }
 }
 

@@ -46,3 +46,58 @@ test "a faulty screen or command line is refused" with scenarios {
     expect run_command("--help").exit_code == 0
   })
 }
+
+test "replay lists the edits of each batch" with scenarios {
+  with_tool(() => {
+    write_file(
+      "log",
+      "# Monday\n\nlevel = 15\n# noise\nlevel = 16\r\n \r\n\nlevel = 16\n\nlevel = 17",
+    )
+    expect run_command("replay tank log") == printed(`
+      batch 0
+        insert 1 "TANK 7"
+        insert 2 "Level  50% ok"
+      batch 1
+        replace 2:7 " 50" with " 16"
+        replace 2:12 "ok" with "LOW"
+      batch 2
+      batch 3
+        replace 2:7 " 16" with " 17"
+      `)
+    expect run_command("render tank log") == printed("TANK 7\nLevel  17% LOW")
+  })
+}
+
+test "--screen shows what the edits leave" with scenarios {
+  with_tool(() => {
+    expect run_command("replay tank - --screen", input: "level = ?\n") == printed(`
+      batch 0
+        insert 1 "TANK 7"
+        insert 2 "Level  50% ok"
+        |TANK 7
+        |Level  50% ok
+      batch 1
+        replace 2:7 " 50" with "  ?"
+        replace 2:12 "ok" with "?"
+        |TANK 7
+        |Level   ?% ?
+      `)
+  })
+}
+
+test "a faulty batch stops the replay, and none of it is shown" with scenarios {
+  with_tool(() => {
+    write_file("log", "level = 51\n\nlevel = 52\nlevel = high\n\nlevel = 53\n")
+    refusal = "log:4:9: expected a number, quoted text, true, false or ?\n"
+    good = run_command("replay tank -", input: "level = 51").stdout
+    expect run_command("replay tank log")
+      == CommandResult { exit_code: 1, stdout: good, stderr: refusal }
+    expect run_command("render tank log") == CommandResult { exit_code: 1, stderr: refusal }
+
+    write_file("log", [u8('l'), 0xff])
+    expect run_command("render tank log")
+      == CommandResult { exit_code: 1, stderr: "log:1:1: this line isn't UTF-8\n" }
+    expect run_command("replay tank absent")
+      == CommandResult { exit_code: 2, stderr: "screens: absent: no such file or folder\n" }
+  })
+}

@@ -26,12 +26,11 @@ pub fn Readings.new(inputs: [Input]) -> Readings {
 
 pub fn Readings.input(self, at: Size) -> read Value { @sensors[at].value }
 
-// Takes in one line, such as `level = 42`. A line with only a comment does nothing.
+// Takes in one line, such as `level = 42`.
 pub fn Readings.add_line(edit self, line: Str) {
   claim if fails { identical(self, old self) }
 
   var input = tokens.scanner(line)
-  if input.skip_to_token() is none { return }
   name = read_name(edit input, "the name of an input")
   at = @positions.get(name.text)
     else fail Mistake { at: name.at, message: "there's no input called `{name.text}`" }

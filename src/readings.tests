@@ -22,7 +22,7 @@ test "an input starts with its initial value, or else is unknown" {
 
 test "only a batch's net changes count" {
   var readings = plant()
-  expect readings.batch("level = 6\n# a comment\nlevel=7 # another") == Changes { inputs: [0] }
+  expect readings.batch("level = 6\nlevel=7 # a comment") == Changes { inputs: [0] }
   expect readings.input(0) == :number(7)
   expect readings.batch("level = 1\nshift = \"late\"\nlevel = 7.0") == Changes { inputs: [1] }
   expect readings.batch("shift = ?") == Changes { inputs: [1] }
