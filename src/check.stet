@@ -68,9 +68,13 @@ fn Checker.check_lets(edit self, edit lets: List<Let>) {
 fn Checker.check_body(edit self, edit body: Body) {
   @scope.enter()
   @check_lets(edit body.lets)
-  for item in body.items {
-    match item {
+  for edit item in body.items {
+    match edit item {
       :line(pieces) => @check_pieces(pieces)
+      :conditional(arms) => for edit arm in arms {
+        @expect_kind(arm.condition, :bool)
+        @check_body(edit arm.body)
+      }
     }
   }
 

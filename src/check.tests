@@ -41,3 +41,8 @@ test "each operand has to be of the right kind" {
   expect formula_refusal("if b then 1 else t") == "t | expected number, but this is text"
   expect formula_refusal(`"{t :.1}"`) == "t | expected number, but this is text"
 }
+
+test "a section's condition is a bool, and its names stay inside it" {
+  expect refusal(`screen { if true {} else if 1 {} }`) == "1 | expected bool, but this is number"
+  expect refusal(`screen { if true { let a = 1 } else { "{a }" } }`) == "a | nothing is called `a`"
+}

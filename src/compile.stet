@@ -2,9 +2,9 @@
 
 import ./check
 import ./parse
-import ./program { Code, Part, Program, RoutineId, Span, screen_routine }
+import ./program { Action, Branch, Code, Part, Program, RoutineId, Span, screen_routine }
 import ./scope { Scope }
-import ./syntax { Body, Expr, Let, Link, Piece }
+import ./syntax { Arm, Body, Expr, Let, Link, Piece }
 import ./value { Binary }
 
 // `routine` is the one that new steps and lines go into.
@@ -39,10 +39,42 @@ fn Compiler.add_body(edit self, body: Body) {
   for item in body.items {
     match item {
       :line(pieces) => @add_line(pieces)
+      :conditional(arms) => @add_conditional(arms)
     }
   }
 
   @scope.leave()
+}
+
+fn Compiler.add_body_to(edit self, routine: RoutineId, body: Body) {
+  outer = replace(edit @routine, routine)
+  @add_body(body)
+  @routine = outer
+}
+
+// Leaves out the arms that can never show. An arm that always shows needs no section.
+fn Compiler.add_conditional(edit self, arms: [Arm]) {
+  var branches = List<Branch>(), kept = List<Size>()
+  for at, arm in arms {
+    condition = @code_for(arm.condition)
+    if condition is :constant(:bool(false)) { continue }
+    if condition is :constant(:unknown) { break }
+    is_last = condition is :constant(_)
+    if is_last and branches.is_empty() { return @add_body(arm.body) }
+    branches.push(Branch { condition, routine: @program.add_routine() })
+    kept.push(at)
+    if is_last { break }
+  }
+
+  if branches.is_empty() { return }
+  @add_section(:choose(@next_item(), branches))
+  for at, branch in branches { @add_body_to(branch.routine, arms[kept[at]].body) }
+}
+
+// A section's step comes before the steps inside it, so those don't run once it's hidden.
+fn Compiler.add_section(edit self, take action: Action) {
+  step = @program.add_step(@routine, action)
+  @program.add_item(@routine, :section(step))
 }
 
 fn Compiler.next_item(self) -> Size { @program.routines[@routine].layout.size }

@@ -5,10 +5,15 @@ import ./value { quoted }
 
 pub data Edit { line: Int, change: Change }
 
-pub type Change = insert(Text) | replace(column: Int, before: Text, after: Text)
+pub type Change =
+  | delete(count: Int)
+  | insert(Text)
+  | replace(column: Int, before: Text, after: Text)
 
 pub fn Edit.describe(self) -> Text {
   match @change {
+    :delete(1) => "delete {@line}"
+    :delete(count) => "delete {@line}-{@line + count - 1}"
     :insert(text) => "insert {@line} {quoted(text)}"
     :replace(column, before, after) =>
       "replace {@line}:{column} {quoted(before)} with {quoted(after)}"
@@ -19,6 +24,7 @@ pub fn Edit.describe(self) -> Text {
 pub fn Edit.apply(self, edit screen: List<Text>) {
   at = @line - 1
   match @change {
+    :delete(count) => screen.remove_range(at, at + count)
     :insert(text) => screen.insert(at, text)
     :replace(column, before, after) => {
       line = screen[at]
@@ -26,5 +32,32 @@ pub fn Edit.apply(self, edit screen: List<Text>) {
       rest = line[start..].strip_prefix(before) else panic("an edit quotes the text it replaces")
       screen[at] = "{line[..start]}{after}{rest}"
     }
+  }
+}
+
+// Takes edits whose positions are all in the finished screen, and puts them in the order in which
+// those positions are right: from top to bottom, and on each line with deletions first.
+pub fn in_screen_order(take unordered: List<Edit>) -> List<Edit> {
+  unordered.sort_by(each => (each.line, each.change.rank()))
+  var ordered = List<Edit>()
+  for next in take unordered {
+    if next.change is :delete(count)
+        and edit ordered.last() is some(last)
+        and last.line == next.line {
+      :delete(earlier) = last.change else panic("deletions come first on their line")
+      last.change = :delete(earlier + count)
+    } else {
+      ordered.push(next)
+    }
+  }
+
+  ordered
+}
+
+fn Change.rank(self) -> Int {
+  match self {
+    :delete(_) => -1
+    :insert(_) => 0
+    :replace(column, _, _) => column
   }
 }

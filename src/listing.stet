@@ -1,6 +1,6 @@
 // Prints a Program for an engineer to read. `#3` is step 3, and `name#3` is that step's result.
 
-import ./program { Code, Item, Part, Program, Signal, Span, StepId }
+import ./program { Branch, Code, Item, Part, Program, Signal, Span, StepId }
 import ./value { Format }
 
 pub fn text_of(compiled: Program) -> Text {
@@ -29,6 +29,7 @@ fn marks_text(compiled: Program, signal: Signal) -> Text {
 fn item_text(item: Item) -> Text {
   match item {
     :line(spans) => "\"{spans.map(span => span_text(span)).join("")}\""
+    :section(step) => "section #{step}"
   }
 }
 
@@ -45,9 +46,16 @@ pub fn step_text(compiled: Program, id: StepId) -> Text {
   action = match compiled.steps[id].action {
     :derive(name, code) => "{name} = {code_text(compiled, code)}"
     :write(_, code, format) => "write {field_text(compiled, code, format)}"
+    :choose(_, branches) =>
+      "show {branches.map(branch => branch_text(compiled, branch)).join(", else ")}"
   }
 
   "#{id} {action}"
+}
+
+fn branch_text(compiled: Program, branch: Branch) -> Text {
+  if branch.condition is :constant(_) { return "routine {branch.routine}" }
+  "routine {branch.routine} if {operand_text(compiled, branch.condition)}"
 }
 
 fn field_text(compiled: Program, code: Code, format: Format) -> Text {

@@ -25,3 +25,35 @@ test "formulas are listed with their grouping and their escapes" {
         #3 write {x#0:.2}
     `
 }
+
+test "each branch that can show has a routine" {
+  text = listing(`
+    input a: number
+    screen {
+      if false { "never" } else { "always" }
+      if 1 / 0 > 1 { "never" } else { "nor this" }
+      if a > 9 { "high {a}" } else if 1 > 2 { "never" } else if true { "low" } else { "never" }
+    }
+    `)
+  expect text == `
+    readings
+      a  -> mark #0 #1
+
+    routine 0
+      fixed
+        "always"
+        section #0
+      update
+        #0 show routine 1 if (a > 9), else routine 2
+
+    routine 1
+      fixed
+        "high {#1}"
+      update
+        #1 write {a}
+
+    routine 2
+      fixed
+        "low"
+    `
+}

@@ -1,7 +1,7 @@
 // Parses a screen description. Line breaks and indentation mean nothing outside quotes.
 
 import scan { Scanner }
-import ./syntax { Body, Expr, Form, Input, Let, Link, Mistake, Piece, Source }
+import ./syntax { Arm, Body, Expr, Form, Input, Let, Link, Mistake, Piece, Source }
 import ./tokens { eat_keyword, expect_keyword, expect_symbol, expected, next_offset, read_name }
 import ./value { Binary, Format, Kind, Places, Unary, Value, Width }
 
@@ -56,6 +56,8 @@ fn parse_let(edit input: Scanner) -> Let {
 }
 
 fn parse_body(edit input: Scanner) -> Body {
+  max_depth 200
+
   expect_symbol(edit input, "\{")
   var body = Body {}
   while not input.eat_token("}") {
@@ -63,12 +65,28 @@ fn parse_body(edit input: Scanner) -> Body {
       body.items.push(:line(parse_pieces(edit input)))
     } else if eat_keyword(edit input, "let") {
       body.lets.push(parse_let(edit input))
+    } else if eat_keyword(edit input, "if") {
+      body.items.push(:conditional(parse_arms(edit input)))
     } else {
-      fail expected(edit input, "a quoted line, `let` or `}`")
+      fail expected(edit input, "a quoted line, `let`, `if` or `}`")
     }
   }
 
   body
+}
+
+fn parse_arms(edit input: Scanner) -> List<Arm> {
+  var arms = List<Arm>()
+  loop {
+    condition = parse_expr(edit input)
+    arms.push(Arm { condition, body: parse_body(edit input) })
+    if not eat_keyword(edit input, "else") { return arms }
+    if not eat_keyword(edit input, "if") { break }
+  }
+
+  otherwise = Expr { at: input.offset(), form: :literal(:bool(true)) }
+  arms.push(Arm { condition: otherwise, body: parse_body(edit input) })
+  arms
 }
 
 // Parses the rest of quoted text, after its opening quote.

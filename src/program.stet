@@ -27,14 +27,21 @@ pub type Code =
 pub type Part = fixed(Text) | field(Code, Format)
 
 // `item` is a position in the layout of the step's routine.
-pub type Action = derive(name: Text, Code) | write(item: Size, Code, Format)
+pub type Action =
+  | derive(name: Text, Code)
+  | write(item: Size, Code, Format)
+  | choose(item: Size, List<Branch>)
+
+pub data Branch { condition: Code, routine: RoutineId }
 
 // `cell` is the step's position in its routine, and so says where its result is kept.
 pub data Step { routine: RoutineId, cell: Size, action: Action, reads: List<Signal> }
 
 pub type Span = fixed(Text) | field(StepId)
-pub type Item = line(List<Span>)
+pub type Item = line(List<Span>) | section(StepId)
 
+// The screen has a routine, and so does each part of it that can come and go. A routine's number is
+// higher than those of the routines around it.
 pub data Routine { layout: List<Item> = [], steps: List<StepId> = [] }
 
 pub type Program {
@@ -48,6 +55,11 @@ pub fn Program.new(take inputs: List<Input>) -> Program { Program { inputs } }
 
 // Returns the steps to mark when the signal changes, in order.
 pub fn Program.marks_of(self, signal: Signal) -> [StepId] { @marks.get(signal) else [] }
+
+pub fn Program.add_routine(edit self) -> RoutineId {
+  @routines.push(Routine {})
+  @routines.size - 1
+}
 
 pub fn Program.add_item(edit self, routine: RoutineId, take item: Item) {
   @routines[routine].layout.push(item)
@@ -65,6 +77,7 @@ pub fn Program.add_step(edit self, routine: RoutineId, take action: Action) -> S
 fn Action.reads(self) -> List<Signal> {
   match self {
     :derive(_, code) | :write(_, code, _) => code.reads()
+    :choose(_, branches) => branches.flat_map(branch => branch.condition.reads())
   }
 }
 

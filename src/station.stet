@@ -1,39 +1,36 @@
 // Runs a Program: for each batch, it runs the marked steps and reports the edits that they cause.
 
+import idmap
 import ./agenda { Agenda }
 import ./edits { Edit }
-import ./program { Code, Part, Program, Signal, Span, StepId, screen_routine }
+import ./frames { FrameId, Frames, Key, Place, SectionId }
+import ./program { Branch, Code, Part, Program, RoutineId, Signal, StepId, screen_routine }
 import ./readings { Changes, Readings }
 import ./value { Value }
 
-// `cells` has each step's latest result. That of a field is the text that it shows.
-pub type Station { cells: List<Value> }
+pub type Station { frames: Frames }
 
-// A field whose text has changed.
-type Rewrite { step: StepId, item: Size, before: Text }
+// A change to the screen. Its line isn't known until the batch's last step has run.
+type Effect =
+  | hidden(Place, lines: Int)
+  | shown(FrameId)
+  | rewritten(FrameId, StepId, item: Size, before: Text)
 
 // The work of one batch.
 type Pass {
   program: read Program,
   readings: read Readings,
   agenda: Agenda = Agenda.new(),
-  rewrites: List<Rewrite> = [],
+  effects: List<Effect> = [],
 }
 
 // Draws the screen from nothing, and returns the station with the edits that do that.
 pub fn start(compiled: Program, latest: Readings) -> (Station, List<Edit>) {
-  var station = Station { cells: compiled.steps.map(_ => :unknown) }
-  var pass = Pass { program: compiled, readings: latest }
-  for step in 0..compiled.steps.size { pass.agenda.mark((step, 0)) }
-  station.run_marked(edit pass)
-
-  var lines = List<Edit>()
-  for at, item in compiled.routines[screen_routine].layout {
-    :line(spans) = item
-    lines.push(Edit { line: at + 1, change: :insert(station.text_of(spans)) })
-  }
-
-  (station, lines)
+  var station = Station { frames: Frames.new(compiled) }
+  var pass = Pass { program: compiled, readings: latest, effects: [:shown(station.frames.root)] }
+  pass.mark_all(screen_routine, station.frames.root)
+  first = station.finish(edit pass)
+  (station, first)
 }
 
 // Returns the edits for a batch, from the top of the screen to the bottom.
@@ -44,80 +41,146 @@ pub fn Station.update(
   changes: Changes,
 ) -> List<Edit> {
   var pass = Pass { program: compiled, readings: latest }
-  for at in changes.inputs { pass.mark_readers(:input(at)) }
-  @run_marked(edit pass)
-  pass.rewrites.map(rewrite => @edit_for(compiled, rewrite))
+  for at in changes.inputs { @mark_readers(edit pass, :input(at), @frames.root) }
+  @finish(edit pass)
 }
 
-fn Pass.mark_readers(edit self, signal: Signal) {
-  for step in @program.marks_of(signal) { @agenda.mark((step, 0)) }
+fn Pass.mark_all(edit self, routine: RoutineId, frame: FrameId) {
+  for step in @program.routines[routine].steps { @agenda.mark((step, frame.number())) }
 }
 
-fn Station.run_marked(edit self, edit pass: Pass) {
-  while pass.agenda.next() is some((step, _)) {
-    match pass.program.steps[step].action {
-      :derive(_, code) => {
-        answer = @evaluate(pass, code)
-        if replace(edit @cells[step], answer) != answer { pass.mark_readers(:step(step)) }
-      }
-      :write(item, code, format) => {
-        text = format.show(@evaluate(pass, code))
-        if replace(edit @cells[step], :text(text)) is :text(before) and before != text {
-          pass.rewrites.push(Rewrite { step, item, before })
-        }
-      }
-    }
+fn Station.mark_readers(self, edit pass: Pass, signal: Signal, origin: FrameId) {
+  compiled = pass.program
+  for step in compiled.marks_of(signal) {
+    @frames.each_related(origin, compiled.steps[step].routine, frame => {
+      pass.agenda.mark((step, frame.number()))
+    })
   }
 }
 
-fn Station.evaluate(self, pass: Pass, code: Code) -> Value {
+fn Station.finish(edit self, edit pass: Pass) -> List<Edit> {
+  while pass.agenda.next() is some((step, number)) {
+    frame: FrameId = idmap.Id.from_number(number)
+    if @frames.is_open(frame) { @run(edit pass, step, frame) }
+  }
+
+  var unordered = List<Edit>()
+  for effect in pass.effects { @add_edits(pass.program, effect, edit unordered) }
+  @frames.end_batch()
+  edits.in_screen_order(unordered)
+}
+
+fn Station.run(edit self, edit pass: Pass, id: StepId, frame: FrameId) {
+  compiled = pass.program
+  step = compiled.steps[id]
+  match step.action {
+    :derive(_, code) => {
+      answer = @evaluate(pass, frame, code)
+      if replace(edit @frames.value(frame, step.cell), answer) != answer {
+        @mark_readers(edit pass, :step(id), frame)
+      }
+    }
+    :write(item, code, format) => {
+      text = format.show(@evaluate(pass, frame, code))
+      if replace(edit @frames.value(frame, step.cell), :text(text)) is :text(before)
+          and before != text {
+        pass.effects.push(:rewritten(frame, id, item, before))
+      }
+    }
+    :choose(item, branches) =>
+      @choose(edit pass, SectionId { frame, cell: step.cell, item }, branches)
+  }
+}
+
+fn Station.choose(edit self, edit pass: Pass, section: SectionId, branches: [Branch]) {
+  chosen = @branch_to_show(pass, section.frame, branches)
+  showing: Key? = @frames.keys(section).first()
+  if chosen == showing { return }
+  if showing is some(key) { @hide(edit pass, section, key) }
+  if chosen is some(key) { @show(edit pass, section, key, branches[key].routine) }
+}
+
+// An unknown condition hides the whole section, since the branches after it might not apply.
+fn Station.branch_to_show(self, pass: Pass, frame: FrameId, branches: [Branch]) -> Key? {
+  for at, branch in branches {
+    :bool(holds) = @evaluate(pass, frame, branch.condition) else return none
+    if holds { return at }
+  }
+
+  none
+}
+
+fn Station.show(edit self, edit pass: Pass, section: SectionId, key: Key, routine: RoutineId) {
+  frame = @frames.open(pass.program, section, key, routine)
+  pass.mark_all(routine, frame)
+  if not @frames.is_new(section.frame) { pass.effects.push(:shown(frame)) }
+}
+
+// No step inside the frame has run yet in this batch, so it has as many lines as the screen shows.
+fn Station.hide(edit self, edit pass: Pass, section: SectionId, key: Key) {
+  (place, lines) = @frames.close(section, key)
+  if lines > 0 { pass.effects.push(:hidden(place, lines)) }
+}
+
+fn Station.evaluate(self, pass: Pass, frame: FrameId, code: Code) -> Value {
   match code {
     :constant(constant) => constant
-    :load(:input(at)) => pass.readings.input(at)
-    :load(:step(step)) => @cells[step]
-    :unary(operator, operand) => operator.apply(@evaluate(pass, operand))
+    :load(signal) => @load(pass, frame, signal)
+    :unary(operator, operand) => operator.apply(@evaluate(pass, frame, operand))
     :chain(first, links) => {
-      var answer = @evaluate(pass, first)
-      for (operator, operand) in links { answer = operator.apply(answer, @evaluate(pass, operand)) }
+      var answer = @evaluate(pass, frame, first)
+      for (operator, operand) in links {
+        answer = operator.apply(answer, @evaluate(pass, frame, operand))
+      }
+
       answer
     }
-    :choice(condition, if_true, if_false) => match @evaluate(pass, condition) {
-      :bool(true) => @evaluate(pass, if_true)
-      :bool(false) => @evaluate(pass, if_false)
+    :choice(condition, if_true, if_false) => match @evaluate(pass, frame, condition) {
+      :bool(true) => @evaluate(pass, frame, if_true)
+      :bool(false) => @evaluate(pass, frame, if_false)
       else => :unknown
     }
-    :template(parts) => :text(parts.map(part => @part_text(pass, part)).join(""))
+    :template(parts) => :text(parts.map(part => @part_text(pass, frame, part)).join(""))
   }
 }
 
-fn Station.part_text(self, pass: Pass, part: Part) -> Text {
-  match part {
-    :fixed(text) => text
-    :field(code, format) => format.show(@evaluate(pass, code))
-  }
-}
-
-fn Station.text_of(self, spans: [Span]) -> Text {
-  var line = ""
-  for span in spans {
-    match span {
-      :fixed(text) => line.add(text)
-      :field(step) => {
-        :text(text) = @cells[step] else panic("a field is written before it's shown")
-        line.add(text)
-      }
+fn Station.load(self, pass: Pass, frame: FrameId, signal: Signal) -> Value {
+  match signal {
+    :input(at) => pass.readings.input(at)
+    :step(id) => {
+      step = pass.program.steps[id]
+      @frames.value(@frames.enclosing(frame, step.routine), step.cell)
     }
   }
-
-  line
 }
 
-fn Station.edit_for(self, compiled: Program, rewrite: Rewrite) -> Edit {
-  :line(spans) = compiled.routines[screen_routine].layout[rewrite.item]
-  at = spans.find(:field(rewrite.step)) else panic("a field is in its line")
-  column = @text_of(spans[..at]).char_count() + 1
-  Edit {
-    line: rewrite.item + 1,
-    change: :replace(column, rewrite.before, @text_of(spans[at..at + 1])),
+fn Station.part_text(self, pass: Pass, frame: FrameId, part: Part) -> Text {
+  match part {
+    :fixed(text) => text
+    :field(code, format) => format.show(@evaluate(pass, frame, code))
+  }
+}
+
+fn Station.add_edits(self, compiled: Program, effect: Effect, edit found: List<Edit>) {
+  match effect {
+    :hidden(place, lines) =>
+      found.push(Edit { line: @frames.line_of_place(place), change: :delete(lines) })
+    :shown(frame) => {
+      top = @frames.line_of_item(frame, 0)
+      var lines = List<Text>()
+      @frames.add_lines(compiled, frame, edit lines)
+      for at, text in take lines { found.push(Edit { line: top + at, change: :insert(text) }) }
+    }
+    :rewritten(frame, step, item, before) => {
+      :line(spans) = compiled.routines[compiled.steps[step].routine].layout[item]
+        else panic("a field's item is a line")
+      at = spans.find(:field(step)) else panic("a field is in its line")
+      column = @frames.text_of(compiled, frame, spans[..at]).char_count() + 1
+      after = @frames.text_of(compiled, frame, spans[at..at + 1])
+      found.push(Edit {
+        line: @frames.line_of_item(frame, item),
+        change: :replace(column, before, after),
+      })
+    }
   }
 }

@@ -41,3 +41,36 @@ test "a value that two paths reach never shows a mix of old and new" {
     `
   expect replay(source, ["a = 7"]) == [`insert 1 "0 1"`, `replace 1:3 "1" with "7"`]
 }
+
+test "a section that was hidden shows current values when it reappears" {
+  source = `
+    input open: bool = true
+    input a: number = 1
+    screen {
+      if open { let twice = a * 2 "{twice}" if a > 5 { "high" } }
+      "end {a}"
+    }
+    `
+  expect replay(source, ["open = false; a = 2", "a = 6", "open = true", "open = false"]) == [
+    `insert 1 "2"; insert 2 "end 1"`,
+    `delete 1; replace 1:5 "1" with "2"`,
+    `replace 1:5 "2" with "6"`,
+    `insert 1 "12"; insert 2 "high"`,
+    "delete 1-2",
+  ]
+}
+
+test "an unknown condition shows no branch" {
+  source =
+    `input t: number = 1 screen { if t > 9 { "hot" } else if t > 5 { "warm" } else { "ok" } }`
+  expect replay(source, ["t = 2", "t = ?", "t = 6", "t = 10"])
+    == [`insert 1 "ok"`, "", "delete 1", `insert 1 "warm"`, `delete 1; insert 1 "hot"`]
+}
+
+test "neighboring deletions are joined, and come before an insertion" {
+  source = `input a: bool = true screen { if a { "1" } if not a { "2" } if a {} if a { "3" } }`
+  expect replay(source, ["a = false"])[1] == `delete 1; insert 1 "2"; delete 2`
+  expect replay(`input a: bool = true screen { if a { "1" } if a { "2" } else { "3" } }`, [
+    "a = false",
+  ])[1] == `delete 1-2; insert 1 "3"`
+}

@@ -27,7 +27,10 @@ pub type Piece = fixed(Text) | field(Expr, Format)
 pub data Input { name: Name, kind: Kind, initial: Value }
 pub data Let { name: Name, formula: Expr }
 
-pub type Item = line(List<Piece>)
+pub type Item = line(List<Piece>) | conditional(List<Arm>)
+
+// One branch of an `if`. The condition of a last `else` is `true`.
+pub data Arm { condition: Expr, body: Body }
 
 pub data Body { lets: List<Let> = [], items: List<Item> = [] }
 

@@ -1,0 +1,226 @@
+// The parts of the screen that exist right now, and where on the screen they are.
+//
+// A frame is one live copy of a routine, and holds the results of that routine's steps. A hidden
+// section has no frame, so it has no old values that could come back when it's shown again.
+
+import idmap { IdMap }
+import ./heights { Heights }
+import ./program { Program, RoutineId, Span, StepId, screen_routine }
+import ./value { Value }
+
+pub type FrameId = idmap.Id<Frame>
+
+// Tells apart the frames of one section.
+pub type Key = Size
+
+// A section of some frame. `item` is its position in that frame's layout.
+pub data SectionId { frame: FrameId, cell: Size, item: Size }
+
+// A closed frame's row is kept, with no height, at least until the batch ends.
+pub data Place { section: SectionId, row: Size }
+
+type Section { frames: Map<Key, FrameId> = Map(), rows: Heights = Heights.new() }
+
+// The value of a field is the text that it shows.
+type Cell = value(Value) | section(Box<Section>)
+
+pub type Frame {
+  routine: RoutineId,
+  place: Place?,
+  opened_in_batch: Size,
+  cells: List<Cell>,
+  items: Heights,
+  inner: Map<RoutineId, Set<FrameId>> = Map(),  // all the frames inside this one, at any depth
+}
+
+pub type Frames {
+  live: IdMap<Frame>,
+  pub readonly root: FrameId,
+  batch: Size = 0,
+  thinned: Set<SectionId> = Set(),  // the sections that have lost a frame in this batch
+}
+
+pub fn Frames.new(compiled: Program) -> Frames {
+  var live = IdMap.new<Frame>()
+  root = live.add(new_frame(compiled, screen_routine, none, 0))
+  Frames { live, root }
+}
+
+fn new_frame(compiled: Program, routine: RoutineId, place: Place?, batch: Size) -> Frame {
+  var items = Heights.new()
+  for item in compiled.routines[routine].layout {
+    items.push(if item is :line(_) { 1 } else { 0 })
+  }
+
+  cells = compiled.routines[routine].steps.map(step => match compiled.steps[step].action {
+    :derive(_, _) | :write(_, _, _) => Cell.value(:unknown)
+    :choose(_, _) => Cell.section(Box.of(Section {}))
+  })
+
+  Frame { routine, place, opened_in_batch: batch, cells, items }
+}
+
+pub fn Frames.is_open(self, id: FrameId) -> Bool { @live.has(id) }
+
+pub fn Frames.is_new(self, id: FrameId) -> Bool { @live.at(id).opened_in_batch == @batch }
+
+pub fn Frames.value(self, id: FrameId, cell: Size) -> edit Value {
+  match edit @live.at(id).cells[cell] {
+    :value(held) => held
+    :section(_) => panic("no formula reads a section")
+  }
+}
+
+fn Frames.section(self, id: SectionId) -> edit Section {
+  match edit @live.at(id.frame).cells[id.cell] {
+    :section(section) => section.value
+    :value(_) => panic("a SectionId comes from a section's step")
+  }
+}
+
+fn Frames.parent(self, id: FrameId) -> FrameId? { @live.at(id).place?.section.frame }
+
+// Returns the frame of `routine` that is `id` or is around it.
+pub fn Frames.enclosing(self, id: FrameId, routine: RoutineId) -> FrameId {
+  var outer = id
+  while @live.at(outer).routine != routine {
+    outer = @parent(outer) else panic("a step reads only its own routine and those around it")
+  }
+
+  outer
+}
+
+// Visits the frames of `routine` that a change in frame `id` can reach.
+pub fn Frames.each_related(self, id: FrameId, routine: RoutineId, visit: fn(FrameId)) {
+  frame = @live.at(id)
+  if routine <= frame.routine {
+    visit(@enclosing(id, routine))
+  } else if frame.inner.get(routine) is some(inner) {
+    for each in inner { visit(each) }
+  }
+}
+
+pub fn Frames.keys(self, section: SectionId) -> List<Key> { @section(section).frames.keys() }
+
+// Adds a frame at the end of a section.
+pub fn Frames.open(
+  edit self,
+  compiled: Program,
+  section: SectionId,
+  key: Key,
+  routine: RoutineId,
+) -> FrameId {
+  place = Place { section, row: @section(section).rows.count() }
+  id = @live.add(new_frame(compiled, routine, place, @batch))
+  @section(section).frames[key] = id
+  @section(section).rows.push(0)
+  @grow(place, @live.at(id).items.total())
+
+  var outer = id
+  while @parent(outer) is some(parent) {
+    @live.at(parent).inner.get_or_insert(routine, Set()).add(id)
+    outer = parent
+  }
+
+  id
+}
+
+// Removes a frame and all that's inside it. Returns where it was, and how many lines it had.
+pub fn Frames.close(edit self, section: SectionId, key: Key) -> (Place, Int) {
+  id = @section(section).frames.swap_remove(key) else panic("only an open frame is closed")
+  frame = @live.remove(id) else panic("a section's frames are open")
+  place = frame.place else panic("a frame in a section has a place")
+  height = frame.items.total()
+  @grow(place, -height)
+  @thinned.add(section)
+
+  @forget(section.frame, frame.routine, id)
+  for routine, inner in frame.inner {
+    for each in inner {
+      _ = @live.remove(each)
+      @forget(section.frame, routine, each)
+    }
+  }
+
+  (place, height)
+}
+
+// Takes a closed frame out of the index of `from`, and of each frame around that.
+fn Frames.forget(edit self, from: FrameId, routine: RoutineId, closed: FrameId) {
+  var next: FrameId? = from
+  while next is some(outer) {
+    edit inner = @live.at(outer).inner.get(routine) else panic("an open frame is in the index")
+    _ = inner.swap_remove(closed)
+    next = @parent(outer)
+  }
+}
+
+fn Frames.grow(edit self, start: Place, lines: Int) {
+  var next: Place? = start
+  while next is some(place) {
+    @section(place.section).rows.grow(place.row, lines)
+    edit frame = @live.at(place.section.frame)
+    frame.items.grow(place.section.item, lines)
+    next = frame.place
+  }
+}
+
+// Returns the number of the line on which an item of a frame's layout starts.
+pub fn Frames.line_of_item(self, id: FrameId, item: Size) -> Int {
+  frame = @live.at(id)
+  frame.items.before(item) + if frame.place is some(place) { @line_of_place(place) } else { 1 }
+}
+
+pub fn Frames.line_of_place(self, place: Place) -> Int {
+  section = place.section
+  @line_of_item(section.frame, section.item) + @section(section).rows.before(place.row)
+}
+
+fn Frames.in_order(self, section: Section) -> List<FrameId> {
+  section.frames.values().sorted_by(id => @live.at(id).place?.row else panic("a row has a place"))
+}
+
+// Adds the text of a frame, and of the frames inside it.
+pub fn Frames.add_lines(self, compiled: Program, id: FrameId, edit lines: List<Text>) {
+  for item, content in compiled.routines[@live.at(id).routine].layout {
+    match content {
+      :line(spans) => lines.push(@text_of(compiled, id, spans))
+      :section(step) => {
+        section = SectionId { frame: id, cell: compiled.steps[step].cell, item }
+        for inner in @in_order(@section(section)) { @add_lines(compiled, inner, edit lines) }
+      }
+    }
+  }
+}
+
+pub fn Frames.text_of(self, compiled: Program, id: FrameId, spans: [Span]) -> Text {
+  var line = ""
+  for span in spans {
+    match span {
+      :fixed(text) => line.add(text)
+      :field(step) => {
+        :text(text) =
+          @value(id, compiled.steps[step].cell) else panic("a field is written before it's shown")
+        line.add(text)
+      }
+    }
+  }
+
+  line
+}
+
+// Drops the empty rows of a section once they're most of it. Earlier Places are then out of date.
+pub fn Frames.end_batch(edit self) {
+  @batch += 1
+  for section in replace(edit @thinned, Set()) {
+    if @section(section).rows.count() <= 2 * @section(section).frames.size { continue }
+    var rows = Heights.new()
+    for row, id in @in_order(@section(section)) {
+      edit frame = @live.at(id)
+      frame.place = Place { section, row }
+      rows.push(frame.items.total())
+    }
+
+    @section(section).rows = rows
+  }
+}
