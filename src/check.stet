@@ -2,20 +2,26 @@
 
 import graph
 import ./scope { Scope }
-import ./syntax { Body, Expr, Let, Link, Mistake, Name, Piece, Source }
+import ./syntax { Body, Expr, Let, Link, Mistake, Name, Panel, Parameter, Piece, Source }
 import ./value { Kind }
 
 // A source that has no mistakes, and in which each `let` comes after those that it reads.
 pub type Checked { pub readonly source: Source }
 
-type Checker { scope: Scope<Kind> }
+type Checker { scope: Scope<Kind>, panels: Map<Text, List<Parameter>> }
 
 pub fn check(take source: Source) -> Checked {
   refuse_duplicates(source.inputs.map(input => input.name) + source.lets.map(each => each.name))
 
-  var checker = Checker { scope: Scope.new() }
+  panel_names = source.panels.map(panel => panel.name)
+  refuse_duplicates(panel_names)
+  _ = dependency_order(panel_names, at => source.panels[at].body.panels_used())
+
+  panels = Map.of(source.panels, panel => (panel.name.text, panel.parameters))
+  var checker = Checker { scope: Scope.new(), panels }
   for input in source.inputs { checker.scope.define(input.name.text, input.kind) }
   checker.check_lets(edit source.lets)
+  for edit panel in source.panels { checker.check_panel(edit panel) }
   checker.check_body(edit source.screen)
   Checked { source }
 }
@@ -65,6 +71,25 @@ fn Checker.check_lets(edit self, edit lets: List<Let>) {
   }
 }
 
+fn Checker.check_panel(edit self, edit panel: Panel) {
+  refuse_duplicates(panel.parameters.map(parameter => parameter.name))
+  @scope.enter()
+  for parameter in panel.parameters { @scope.define(parameter.name.text, parameter.kind) }
+  @check_body(edit panel.body)
+  @scope.leave()
+}
+
+fn Checker.check_arguments(edit self, panel: Name, arguments: [Expr]) {
+  parameters = @panels.get(panel.text)
+    else fail Mistake { at: panel.at, message: "there's no panel called `{panel.text}`" }
+  if arguments.size != parameters.size {
+    wanted = parameters.size.with_noun("argument", "arguments")
+    fail Mistake { at: panel.at, message: "`{panel.text}` takes {wanted}, not {arguments.size}" }
+  }
+
+  for at, parameter in parameters { @expect_kind(arguments[at], parameter.kind) }
+}
+
 fn Checker.check_body(edit self, edit body: Body) {
   @scope.enter()
   @check_lets(edit body.lets)
@@ -75,6 +100,7 @@ fn Checker.check_body(edit self, edit body: Body) {
         @expect_kind(arm.condition, :bool)
         @check_body(edit arm.body)
       }
+      :panel(name, arguments) => @check_arguments(name, arguments)
     }
   }
 

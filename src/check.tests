@@ -46,3 +46,16 @@ test "a section's condition is a bool, and its names stay inside it" {
   expect refusal(`screen { if true {} else if 1 {} }`) == "1 | expected bool, but this is number"
   expect refusal(`screen { if true { let a = 1 } else { "{a }" } }`) == "a | nothing is called `a`"
 }
+
+test "a panel is checked even if it's never used, and so is each use" {
+  expect refusal(`panel p(a: text) { "{-a }" } screen {}`)
+    == "a | expected number, but this is text"
+  expect refusal(`panel p(a: text, a: bool) {} screen {}`) == "a: | `a` is already defined"
+  expect refusal(`panel p() {} panel p() {} screen {}`) == "p() | `p` is already defined"
+  expect refusal(`screen { p() }`) == "p() | there's no panel called `p`"
+  expect refusal(`panel p(a: text) {} screen { p() }`) == "p() | `p` takes 1 argument, not 0"
+  expect refusal(`panel p(a: text) {} screen { p(1) }`) == "1) | expected text, but this is number"
+  expect refusal(`panel p() { "{a }" } screen { let a = 1 p() }`) == "a | nothing is called `a`"
+  expect refusal(`panel p() { if false { q() } } panel q() { p() } screen {}`)
+    == "p() | `p` depends on itself: p -> q -> p"
+}

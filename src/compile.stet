@@ -4,15 +4,24 @@ import ./check
 import ./parse
 import ./program { Action, Branch, Code, Part, Program, RoutineId, Span, screen_routine }
 import ./scope { Scope }
-import ./syntax { Arm, Body, Expr, Let, Link, Piece }
+import ./syntax { Arm, Body, Expr, Let, Link, Mistake, Name, Panel, Piece }
 import ./value { Binary }
 
-// `routine` is the one that new steps and lines go into.
-type Compiler { program: Program, scope: Scope<Code>, routine: RoutineId = screen_routine }
+// Keeps the compiler and the station well inside their stacks.
+const max_panel_depth = 200
+
+type Compiler {
+  program: Program,
+  panels: Map<Text, Panel>,
+  scope: Scope<Code> = Scope.new(),
+  routine: RoutineId = screen_routine,  // where new steps and lines go
+  depth: Int = 0,                       // how many bodies are open
+}
 
 pub fn compile(text: Str) -> Program {
   source = check.check(parse.parse(text)).source
-  var compiler = Compiler { program: Program.new(source.inputs), scope: Scope.new() }
+  panels = Map.of(source.panels, panel => (panel.name.text, panel))
+  var compiler = Compiler { program: Program.new(source.inputs), panels }
   for at, input in source.inputs { compiler.scope.define(input.name.text, :load(:input(at))) }
   compiler.add_lets(source.lets)
   compiler.add_body(source.screen)
@@ -34,16 +43,38 @@ fn Compiler.derive(edit self, name: Str, formula: Expr) -> Code {
 }
 
 fn Compiler.add_body(edit self, body: Body) {
+  @depth += 1
   @scope.enter()
   @add_lets(body.lets)
   for item in body.items {
     match item {
       :line(pieces) => @add_line(pieces)
       :conditional(arms) => @add_conditional(arms)
+      :panel(name, arguments) => @add_panel(name, arguments)
     }
   }
 
   @scope.leave()
+  @depth -= 1
+}
+
+// A panel is compiled afresh for each use, so that its constant arguments become fixed content.
+fn Compiler.add_panel(edit self, name: Name, arguments: [Expr]) {
+  if @depth > max_panel_depth {
+    fail Mistake { at: name.at, message: "this is nested too deeply" }
+  }
+
+  panel = @panels.get(name.text) else panic("the checker allows only panels that are defined")
+  var meanings = List<Code>()
+  for at, parameter in panel.parameters {
+    meanings.push(@derive("{name.text}.{parameter.name.text}", arguments[at]))
+  }
+
+  callers = @scope.set_aside()
+  @scope.enter()
+  for at, parameter in panel.parameters { @scope.define(parameter.name.text, meanings[at]) }
+  @add_body(panel.body)
+  @scope.restore(callers)
 }
 
 fn Compiler.add_body_to(edit self, routine: RoutineId, body: Body) {

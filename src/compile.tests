@@ -24,3 +24,13 @@ test "each signal marks just the steps that read it, once" {
   expect compiled.marks_of(:input(2)).is_empty()
   expect compiled.marks_of(:step(0)) == [1, 3]
 }
+
+test "panels that are nested too deeply are refused" {
+  panels = List.filled_by(5000, at => "panel p{at}() \{ p{at + 1}() }").join("\n")
+  expect compile("{panels} panel p5000() \{} screen \{ p0() }") fails Mistake {
+    message: "this is nested too deeply",
+    ..,
+  }
+
+  expect compile("{panels} panel p5000() \{} screen \{ p4900() }").steps.is_empty()
+}

@@ -57,3 +57,28 @@ test "each branch that can show has a routine" {
         "low"
     `
 }
+
+test "a panel's constant arguments become fixed, and the others are calculated once" {
+  text = listing(`
+    input a: number
+    panel gauge(label: text, value: number, is_wide: bool,) {
+      if is_wide { "{label} {value} {-value}" } else { "{label} {value} {a}" }
+    }
+    screen { let a = 5 gauge("A", a, false) twice() }
+    panel twice() { gauge("B", a * 2, true) }
+    `)
+  expect text == `
+    readings
+      a  -> mark #0 #1
+
+    routine 0
+      fixed
+        "A 5 {#0}"
+        "B {#2} {#3}"
+      update
+        #0 write {a}
+        #1 gauge.value = a * 2  -> mark #2 #3
+        #2 write {gauge.value#1}
+        #3 write {-gauge.value#1}
+    `
+}

@@ -1,7 +1,9 @@
 // Parses a screen description. Line breaks and indentation mean nothing outside quotes.
 
 import scan { Scanner }
-import ./syntax { Arm, Body, Expr, Form, Input, Let, Link, Mistake, Piece, Source }
+import ./syntax {
+  Arm, Body, Expr, Form, Input, Let, Link, Mistake, Panel, Parameter, Piece, Source,
+}
 import ./tokens { eat_keyword, expect_keyword, expect_symbol, expected, next_offset, read_name }
 import ./value { Binary, Format, Kind, Places, Unary, Value, Width }
 
@@ -20,12 +22,14 @@ fn parse_source(edit input: Scanner) -> Source {
       source.inputs.push(parse_input(edit input))
     } else if eat_keyword(edit input, "let") {
       source.lets.push(parse_let(edit input))
+    } else if eat_keyword(edit input, "panel") {
+      source.panels.push(parse_panel(edit input))
     } else if eat_keyword(edit input, "screen") {
       if has_screen { fail Mistake { at, message: "there can be only one screen" } }
       has_screen = true
       source.screen = parse_body(edit input)
     } else {
-      fail expected(edit input, "`input`, `let` or `screen`")
+      fail expected(edit input, "`input`, `let`, `panel` or `screen`")
     }
   }
 
@@ -55,6 +59,29 @@ fn parse_let(edit input: Scanner) -> Let {
   Let { name, formula: parse_expr(edit input) }
 }
 
+// Calls `parse_one` for each thing between the brackets. A comma after the last one is optional.
+fn parse_each<E>(edit input: Scanner, open: Str, close: Str, parse_one: fn(edit Scanner) fails E) {
+  expect_symbol(edit input, open)
+  while not input.eat_token(close) {
+    parse_one(edit input)
+    if input.eat_token(close) { return }
+    if not input.eat_token(",") { fail expected(edit input, "`,` or `{close}`") }
+  }
+}
+
+fn parse_panel(edit input: Scanner) -> Panel {
+  name = read_name(edit input)
+  var parameters = List<Parameter>()
+  parse_each(edit input, "(", ")", (edit inner) => parameters.push(parse_parameter(edit inner)))
+  Panel { name, parameters, body: parse_body(edit input) }
+}
+
+fn parse_parameter(edit input: Scanner) -> Parameter {
+  name = read_name(edit input)
+  expect_symbol(edit input, ":")
+  Parameter { name, kind: parse_kind(edit input) }
+}
+
 fn parse_body(edit input: Scanner) -> Body {
   max_depth 200
 
@@ -68,7 +95,10 @@ fn parse_body(edit input: Scanner) -> Body {
     } else if eat_keyword(edit input, "if") {
       body.items.push(:conditional(parse_arms(edit input)))
     } else {
-      fail expected(edit input, "a quoted line, `let`, `if` or `}`")
+      name = read_name(edit input, "a quoted line, a panel, `let`, `if` or `}`")
+      var arguments = List<Expr>()
+      parse_each(edit input, "(", ")", (edit inner) => arguments.push(parse_expr(edit inner)))
+      body.items.push(:panel(name, arguments))
     }
   }
 

@@ -19,3 +19,8 @@ pub fn Scope.find(self, name: Str) -> read T? {
 
   @globals.get(name)
 }
+
+// Hides every local name, as a panel's body needs, until `restore` is given the result.
+pub fn Scope.set_aside(edit self) -> List<Map<Text, T>> { replace(edit @locals, []) }
+
+pub fn Scope.restore(edit self, take locals: List<Map<Text, T>>) { @locals = locals }

@@ -27,14 +27,22 @@ pub type Piece = fixed(Text) | field(Expr, Format)
 pub data Input { name: Name, kind: Kind, initial: Value }
 pub data Let { name: Name, formula: Expr }
 
-pub type Item = line(List<Piece>) | conditional(List<Arm>)
+pub type Item = line(List<Piece>) | conditional(List<Arm>) | panel(Name, arguments: List<Expr>)
 
 // One branch of an `if`. The condition of a last `else` is `true`.
 pub data Arm { condition: Expr, body: Body }
 
 pub data Body { lets: List<Let> = [], items: List<Item> = [] }
 
-pub data Source { inputs: List<Input> = [], lets: List<Let> = [], screen: Body = Body {} }
+pub data Parameter { name: Name, kind: Kind }
+pub data Panel { name: Name, parameters: List<Parameter>, body: Body }
+
+pub data Source {
+  inputs: List<Input> = [],
+  lets: List<Let> = [],
+  panels: List<Panel> = [],
+  screen: Body = Body {},
+}
 
 // Returns the names that a formula takes from its surroundings, once for each use.
 pub fn Expr.free_names(self) -> List<Text> {
@@ -50,4 +58,14 @@ pub fn Expr.free_names(self) -> List<Text> {
 
 fn Piece.free_names(self) -> List<Text> {
   if self is :field(formula, _) { formula.free_names() } else { [] }
+}
+
+pub fn Body.panels_used(self) -> List<Text> { @items.flat_map(item => item.panels_used()) }
+
+fn Item.panels_used(self) -> List<Text> {
+  match self {
+    :line(_) => []
+    :conditional(arms) => arms.flat_map(arm => arm.body.panels_used())
+    :panel(name, _) => [name.text]
+  }
 }
