@@ -11,7 +11,13 @@ pub type Checked { pub readonly source: Source }
 type Checker { scope: Scope<Kind>, panels: Map<Text, List<Parameter>> }
 
 pub fn check(take source: Source) -> Checked {
-  refuse_duplicates(source.inputs.map(input => input.name) + source.lets.map(each => each.name))
+  inputs_and_lists = source.inputs.map(input => input.name) + source.lists.map(list => list.name)
+  refuse_duplicates(inputs_and_lists + source.lets.map(each => each.name))
+  for list in source.lists {
+    refuse_duplicates(
+      [Name { text: "id", at: list.name.at }] + list.fields.map(field => field.name)
+    )
+  }
 
   panel_names = source.panels.map(panel => panel.name)
   refuse_duplicates(panel_names)

@@ -59,3 +59,9 @@ test "a panel is checked even if it's never used, and so is each use" {
   expect refusal(`panel p() { if false { q() } } panel q() { p() } screen {}`)
     == "p() | `p` depends on itself: p -> q -> p"
 }
+
+test "a list's name and its fields' names are each defined once" {
+  expect refusal(`list a {} input a: bool screen {}`) == "a: | `a` is already defined"
+  expect refusal(`list a { b: bool, b: text } screen {}`) == "b: | `b` is already defined"
+  expect refusal(`list a { id: text } screen {}`) == "id: | `id` is already defined"
+}

@@ -21,7 +21,7 @@ type Compiler {
 pub fn compile(text: Str) -> Program {
   source = check.check(parse.parse(text)).source
   panels = Map.of(source.panels, panel => (panel.name.text, panel))
-  var compiler = Compiler { program: Program.new(source.inputs), panels }
+  var compiler = Compiler { program: Program.new(source.inputs, source.lists), panels }
   for at, input in source.inputs { compiler.scope.define(input.name.text, :load(:input(at))) }
   compiler.add_lets(source.lets)
   compiler.add_body(source.screen)

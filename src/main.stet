@@ -57,7 +57,7 @@ fn run(command: Command) {
 
 fn replay(compiled: Program, file: cli.FileOrDash, options: Replay) {
   input = io.reader_or_stdin(file.path())
-  var latest = Readings.new(compiled.inputs), report = Report { options }
+  var latest = Readings.new(compiled.inputs, compiled.lists), report = Report { options }
   (started, first) = station.start(compiled, latest)
   var running = started
   report.add_batch(first)
@@ -67,7 +67,7 @@ fn replay(compiled: Program, file: cli.FileOrDash, options: Replay) {
 }
 
 fn render(compiled: Program, file: cli.FileOrDash) {
-  var latest = Readings.new(compiled.inputs), screen = List<Text>()
+  var latest = Readings.new(compiled.inputs, compiled.lists), screen = List<Text>()
   each_batch(io.reader_or_stdin(file.path()), "{file}", edit latest, (_, _) => {})
   for each in station.start(compiled, latest).1 { each.apply(edit screen) }
   for line in screen { Console.print(line) }

@@ -2,7 +2,7 @@
 
 import scan { Scanner }
 import ./syntax {
-  Arm, Body, Expr, Form, Input, Let, Link, Mistake, Panel, Parameter, Piece, Source,
+  Arm, Body, Expr, Form, Input, Let, Link, MachineList, Mistake, Panel, Parameter, Piece, Source,
 }
 import ./tokens { eat_keyword, expect_keyword, expect_symbol, expected, next_offset, read_name }
 import ./value { Binary, Format, Kind, Places, Unary, Value, Width }
@@ -20,6 +20,8 @@ fn parse_source(edit input: Scanner) -> Source {
     at = input.offset()
     if eat_keyword(edit input, "input") {
       source.inputs.push(parse_input(edit input))
+    } else if eat_keyword(edit input, "list") {
+      source.lists.push(parse_list(edit input))
     } else if eat_keyword(edit input, "let") {
       source.lets.push(parse_let(edit input))
     } else if eat_keyword(edit input, "panel") {
@@ -29,7 +31,7 @@ fn parse_source(edit input: Scanner) -> Source {
       has_screen = true
       source.screen = parse_body(edit input)
     } else {
-      fail expected(edit input, "`input`, `let`, `panel` or `screen`")
+      fail expected(edit input, "`input`, `list`, `let`, `panel` or `screen`")
     }
   }
 
@@ -43,6 +45,13 @@ fn parse_input(edit input: Scanner) -> Input {
   kind = parse_kind(edit input)
   if not input.eat_token("=") { return Input { name, kind, initial: :unknown } }
   Input { name, kind, initial: tokens.read_value_of_kind(edit input, kind) }
+}
+
+fn parse_list(edit input: Scanner) -> MachineList {
+  name = read_name(edit input)
+  var fields = List<Input>()
+  parse_each(edit input, "\{", "}", (edit inner) => fields.push(parse_input(edit inner)))
+  MachineList { name, fields }
 }
 
 fn parse_kind(edit input: Scanner) -> Kind {

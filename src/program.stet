@@ -4,7 +4,7 @@
 // reading or a step's result changes, it marks the steps that read it. So running the marked steps
 // from lowest to highest brings everything up to date in one pass.
 
-import ./syntax { Input }
+import ./syntax { Input, MachineList }
 import ./value { Binary, Format, Unary, Value }
 
 pub type StepId = Size
@@ -46,12 +46,15 @@ pub data Routine { layout: List<Item> = [], steps: List<StepId> = [] }
 
 pub type Program {
   pub readonly inputs: List<Input>,
+  pub readonly lists: List<MachineList>,
   pub readonly routines: List<Routine> = [Routine {}],
   pub readonly steps: List<Step> = [],
   marks: Map<Signal, List<StepId>> = Map(),
 }
 
-pub fn Program.new(take inputs: List<Input>) -> Program { Program { inputs } }
+pub fn Program.new(take inputs: List<Input>, take lists: List<MachineList>) -> Program {
+  Program { inputs, lists }
+}
 
 // Returns the steps to mark when the signal changes, in order.
 pub fn Program.marks_of(self, signal: Signal) -> [StepId] { @marks.get(signal) else [] }

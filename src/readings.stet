@@ -1,58 +1,195 @@
 // The latest value of every sensor, and what the current batch has changed.
 
 import scan { Scanner }
-import ./syntax { Input, Mistake }
+import ./syntax { Input, MachineList, Mistake, Name }
 import ./tokens { expect_symbol, expected, read_name }
 import ./value { Kind, Value }
 
-type Sensor { kind: Kind, value: Value }
+const id_chars = ascii_set_where(c => c is 'a'..='z' | 'A'..='Z' | '0'..='9' | '_' | '-')
 
-// `before` has the value from the start of the batch, for each sensor that the batch has set.
+// Machines are numbered as they're added, and no number is used again.
+pub type Serial = Size
+
+pub data Machine { list: Size, id: Text, values: List<Value> }
+
+// The inputs of a screen, or the fields of a list's machines.
+type Sensors { declared: List<Input>, positions: Map<Text, Size> }
+
+type Roster { name: Text, fields: Sensors, serials: Map<Text, Serial> = Map() }
+
+// `inputs` and `fields` have the value from the start of the batch, for each sensor that it has
+// set.
+type Batch {
+  first_serial: Serial,
+  inputs: Map<Size, Value> = Map(),
+  fields: Map<(Serial, Size), Value> = Map(),
+  removed: List<(Size, Serial)> = [],
+}
+
 pub type Readings {
-  positions: Map<Text, Size>,
-  sensors: List<Sensor>,
-  before: Map<Size, Value> = Map(),
+  inputs: Sensors,
+  values: List<Value>,
+  rosters: List<Roster>,
+  machines: Map<Serial, Machine> = Map(),
+  next_serial: Serial = 0,
+  batch: Batch = Batch { first_serial: 0 },
 }
 
-// The net effect of a batch. A reading that ends the batch as it began isn't here.
-pub data Changes { inputs: List<Size> = [] }
+type Reading =
+  | input(Size, Value)
+  | field(Serial, field: Size, Value)
+  | add(list: Size, id: Text)
+  | remove(Serial)
 
-pub fn Readings.new(inputs: [Input]) -> Readings {
-  Readings {
-    positions: Map.of_pairs(List.filled_by(inputs.size, at => (inputs[at].name.text, at))),
-    sensors: inputs.map(input => Sensor { kind: input.kind, value: input.initial }),
-  }
+// The net effect of a batch. A reading that ends the batch as it began isn't here, and `fields` is
+// only about machines that were there for the whole batch.
+pub data Changes {
+  inputs: List<Size> = [],
+  fields: List<FieldChange> = [],
+  lists: Map<Size, Turnover> = Map(),
 }
 
-pub fn Readings.input(self, at: Size) -> read Value { @sensors[at].value }
+pub data FieldChange { list: Size, machine: Serial, field: Size }
+pub data Turnover { added: List<Serial> = [], removed: List<Serial> = [] }
 
-// Takes in one line, such as `level = 42`.
+fn Sensors.new(declared: [Input]) -> Sensors {
+  positions = Map.of_pairs(List.filled_by(declared.size, at => (declared[at].name.text, Size(at))))
+  Sensors { declared, positions }
+}
+
+fn Sensors.initial_values(self) -> List<Value> { @declared.map(input => input.initial) }
+
+pub fn Readings.new(inputs: [Input], lists: [MachineList]) -> Readings {
+  sensors = Sensors.new(inputs)
+  rosters = lists.map(list => Roster { name: list.name.text, fields: Sensors.new(list.fields) })
+  Readings { values: sensors.initial_values(), inputs: sensors, rosters }
+}
+
+pub fn Readings.input(self, at: Size) -> read Value { @values[at] }
+
+pub fn Readings.machine(self, serial: Serial) -> read Machine {
+  @machines.get(serial) else panic("nothing reads a machine that has been removed")
+}
+
+// Returns a list's machines, in the order in which they were added.
+pub fn Readings.members(self, list: Size) -> List<Serial> {
+  @rosters[list].serials.values().sorted()
+}
+
+// Takes in one line: `level = 42`, `ovens[a].heat = 180`, `add ovens a` or `remove ovens a`.
 pub fn Readings.add_line(edit self, line: Str) {
   claim if fails { identical(self, old self) }
 
   var input = tokens.scanner(line)
-  name = read_name(edit input, "the name of an input")
-  at = @positions.get(name.text)
+  reading = @parse_reading(edit input)
+  if input.skip_to_token() is not none { fail expected(edit input, "the end of the line") }
+  @apply(reading)
+}
+
+fn Readings.parse_reading(self, edit input: Scanner) -> Reading {
+  name = read_name(edit input, "a reading")
+  if input.eat_token("[") { return @parse_field_reading(edit input, @find_list(name)) }
+  if name.text is "add" | "remove" and input.skip_to_token() != '=' {
+    list = @find_list(read_name(edit input, "the name of a list"))
+    id = read_id(edit input)
+    if name.text == "remove" { return :remove(@rosters[list].find(id)) }
+    if not @rosters[list].serials.has(id.text) { return :add(list, id.text) }
+    fail Mistake {
+      at: id.at,
+      message: "`{@rosters[list].name}` already has a machine called `{id.text}`",
+    }
+  }
+
+  at = @inputs.positions.get(name.text)
     else fail Mistake { at: name.at, message: "there's no input called `{name.text}`" }
-  reading = read_assignment(edit input, @sensors[at].kind)
-  earlier = replace(edit @sensors[at].value, reading)
-  if not @before.has(at) { @before[at] = earlier }
+  :input(at, read_assignment(edit input, @inputs.declared[at].kind))
+}
+
+fn Readings.parse_field_reading(self, edit input: Scanner, list: Size) -> Reading {
+  roster = @rosters[list]
+  serial = roster.find(read_id(edit input))
+  expect_symbol(edit input, "]")
+  expect_symbol(edit input, ".")
+  name = read_name(edit input)
+  at = roster.fields.positions.get(name.text) else fail Mistake {
+    at: name.at,
+    message: "`{roster.name}` has no reading called `{name.text}`",
+  }
+
+  :field(serial, at, read_assignment(edit input, roster.fields.declared[at].kind))
+}
+
+fn Readings.find_list(self, name: Name) -> Size {
+  @rosters.find_where(roster => roster.name == name.text)
+    else fail Mistake { at: name.at, message: "there's no list called `{name.text}`" }
+}
+
+fn Roster.find(self, id: Name) -> Serial {
+  @serials.get(id.text)
+    else fail Mistake { at: id.at, message: "`{@name}` has no machine called `{id.text}`" }
+}
+
+fn read_id(edit input: Scanner) -> Name {
+  at = tokens.next_offset(edit input)
+  text: Text = input.eat_while(id_chars)
+  if text.is_empty() {
+    fail expected(edit input, "a machine's id, of letters, digits, _ and -")
+  }
+
+  Name { text, at }
 }
 
 fn read_assignment(edit input: Scanner, kind: Kind) -> Value {
   expect_symbol(edit input, "=")
-  reading = tokens.read_value_of_kind(edit input, kind)
-  expect_end(edit input)
-  reading
+  tokens.read_value_of_kind(edit input, kind)
 }
 
-fn expect_end(edit input: Scanner) {
-  if input.skip_to_token() is not none { fail expected(edit input, "the end of the line") }
+fn Readings.apply(edit self, take reading: Reading) {
+  match take reading {
+    :input(at, latest) => {
+      earlier = replace(edit @values[at], latest)
+      if not @batch.inputs.has(at) { @batch.inputs[at] = earlier }
+    }
+    :field(serial, at, latest) => {
+      edit machine = @machines.get(serial) else panic("a roster's machines exist")
+      earlier = replace(edit machine.values[at], latest)
+      if not @batch.fields.has((serial, at)) { @batch.fields[(serial, at)] = earlier }
+    }
+    :add(list, id) => {
+      @rosters[list].serials[id] = @next_serial
+      @machines[@next_serial] = Machine { list, id, values: @rosters[list].fields.initial_values() }
+      @next_serial += 1
+    }
+    :remove(serial) => {
+      machine = @machines.swap_remove(serial) else panic("a roster's machines exist")
+      _ = @rosters[machine.list].serials.swap_remove(machine.id)
+      if serial < @batch.first_serial { @batch.removed.push((machine.list, serial)) }
+    }
+  }
 }
 
 pub fn Readings.end_batch(edit self) -> Changes {
-  before = replace(edit @before, Map())
-  Changes {
-    inputs: before.filter_map((at, earlier) => if earlier != @input(at) { at } else { none }),
+  batch = replace(edit @batch, Batch { first_serial: @next_serial })
+  var changes = Changes {}
+  for at, earlier in batch.inputs {
+    if earlier != @values[at] { changes.inputs.push(at) }
   }
+
+  for (serial, field), earlier in batch.fields {
+    machine = @machines.get(serial) else continue
+    if serial < batch.first_serial and earlier != machine.values[field] {
+      changes.fields.push(FieldChange { list: machine.list, machine: serial, field })
+    }
+  }
+
+  for (list, serial) in batch.removed {
+    changes.lists.get_or_insert(list, Turnover {}).removed.push(serial)
+  }
+
+  for serial in batch.first_serial..@next_serial {
+    machine = @machines.get(serial) else continue
+    changes.lists.get_or_insert(machine.list, Turnover {}).added.push(serial)
+  }
+
+  changes
 }

@@ -1,8 +1,14 @@
 import ./parse
 
 fn plant() -> Readings {
-  source = parse.parse(`input level: number = 5 input shift: text screen {}`)
-  Readings.new(source.inputs)
+  source = parse.parse(`
+    input level: number = 5
+    input shift: text
+    input add: bool
+    list ovens { heat: number, on: bool = false }
+    screen {}
+    `)
+  Readings.new(source.inputs, source.lists)
 }
 
 fn Readings.batch(edit self, lines: Str) -> Changes {
@@ -34,4 +40,40 @@ test "a faulty reading is refused" {
   expect refusal("level 1") == "6: expected `=`"
   expect refusal("level = true") == "8: expected number, but this is bool"
   expect refusal("level = 1,5") == "9: expected the end of the line"
+}
+
+fn Readings.ids(self) -> List<Text> { @members(0).map(serial => @machine(serial).id) }
+
+test "machines stay in the order in which they were added" {
+  var readings = plant()
+  expect readings.batch("add ovens b\nadd ovens 7-a\nadd ovens c\novens[c].heat = 9")
+    == Changes { lists: Map.of_pairs([(Size(0), Turnover { added: [0, 1, 2] })]) }
+  expect readings.machine(2).values == [:number(9), :bool(false)]
+  _ = readings.batch("remove ovens b\nadd ovens b")
+  expect readings.ids() == ["7-a", "c", "b"]
+}
+
+test "only a batch's net changes to machines count" {
+  var readings = plant()
+  _ = readings.batch("add ovens a\nadd ovens b")
+  expect readings.batch("add ovens c\novens[c].on = true\nremove ovens c") == Changes {}
+  expect readings.batch("ovens[a].on = true\novens[b].on = true\novens[a].on = false")
+    == Changes { fields: [FieldChange { list: 0, machine: 1, field: 1 }] }
+
+  // A machine that comes back is a new one.
+  expect readings.batch("ovens[b].heat = 1\nremove ovens b\nadd ovens b")
+    == Changes { lists: Map.of_pairs([(Size(0), Turnover { added: [3], removed: [1] })]) }
+  expect readings.machine(3).values == [:unknown, :bool(false)]
+}
+
+test "a faulty reading of a machine is refused" {
+  expect refusal("add = true") == "accepted"
+  expect refusal("add mills a") == "4: there's no list called `mills`"
+  expect refusal("add ovens") == "9: expected a machine's id, of letters, digits, _ and -"
+  expect refusal("add ovens a b") == "12: expected the end of the line"
+  expect refusal("add ovens a\nadd ovens a") == "10: `ovens` already has a machine called `a`"
+  expect refusal("remove ovens a") == "13: `ovens` has no machine called `a`"
+  expect refusal("ovens[a].on = true") == "6: `ovens` has no machine called `a`"
+  expect refusal("add ovens a\novens[a].id = 1") == "9: `ovens` has no reading called `id`"
+  expect refusal("add ovens a\novens[a].on = 1") == "14: expected bool, but this is number"
 }

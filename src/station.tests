@@ -3,7 +3,7 @@ import ./compile
 // Returns the edits of each batch, after those of the first drawing. A `;` separates readings.
 fn replay(source: Str, batches: [Str]) -> List<Text> {
   compiled = compile.compile(source)
-  var latest = Readings.new(compiled.inputs)
+  var latest = Readings.new(compiled.inputs, compiled.lists)
   (started, first) = start(compiled, latest)
   var station = started, described = [describe(first)].map(text => text)
   for batch in batches {

@@ -25,6 +25,10 @@ pub data Link { operator: Binary, operand: Expr }
 pub type Piece = fixed(Text) | field(Expr, Format)
 
 pub data Input { name: Name, kind: Kind, initial: Value }
+
+// Every machine in the list has these fields, and also an `id`.
+pub data MachineList { name: Name, fields: List<Input> }
+
 pub data Let { name: Name, formula: Expr }
 
 pub type Item = line(List<Piece>) | conditional(List<Arm>) | panel(Name, arguments: List<Expr>)
@@ -39,6 +43,7 @@ pub data Panel { name: Name, parameters: List<Parameter>, body: Body }
 
 pub data Source {
   inputs: List<Input> = [],
+  lists: List<MachineList> = [],
   lets: List<Let> = [],
   panels: List<Panel> = [],
   screen: Body = Body {},
