@@ -2,13 +2,20 @@
 
 import graph
 import ./scope { Scope }
-import ./syntax { Body, Expr, Let, Link, Mistake, Name, Panel, Parameter, Piece, Source }
+import ./syntax { Body, Each, Expr, Let, Link, Mistake, Name, Panel, Parameter, Piece, Source }
 import ./value { Kind }
 
 // A source that has no mistakes, and in which each `let` comes after those that it reads.
 pub type Checked { pub readonly source: Source }
 
-type Checker { scope: Scope<Kind>, panels: Map<Text, List<Parameter>> }
+type Meaning = value(Kind) | machine(list: Text)
+
+// `lists` has the kind of each field of each list.
+type Checker {
+  scope: Scope<Meaning>,
+  lists: Map<Text, Map<Text, Kind>>,
+  panels: Map<Text, List<Parameter>>,
+}
 
 pub fn check(take source: Source) -> Checked {
   inputs_and_lists = source.inputs.map(input => input.name) + source.lists.map(list => list.name)
@@ -24,8 +31,12 @@ pub fn check(take source: Source) -> Checked {
   _ = dependency_order(panel_names, at => source.panels[at].body.panels_used())
 
   panels = Map.of(source.panels, panel => (panel.name.text, panel.parameters))
-  var checker = Checker { scope: Scope.new(), panels }
-  for input in source.inputs { checker.scope.define(input.name.text, input.kind) }
+  lists = Map.of(
+    source.lists,
+    list => (list.name.text, Map.of(list.fields, field => (field.name.text, field.kind))),
+  )
+  var checker = Checker { scope: Scope.new(), lists, panels }
+  for input in source.inputs { checker.scope.define(input.name.text, :value(input.kind)) }
   checker.check_lets(edit source.lets)
   for edit panel in source.panels { checker.check_panel(edit panel) }
   checker.check_body(edit source.screen)
@@ -73,14 +84,20 @@ fn Checker.check_lets(edit self, edit lets: List<Let>) {
   lets = order.map(at => lets[at])
   for each in lets {
     kind = @kind_of(each.formula)
-    @scope.define(each.name.text, kind)
+    @scope.define(each.name.text, :value(kind))
   }
 }
 
 fn Checker.check_panel(edit self, edit panel: Panel) {
   refuse_duplicates(panel.parameters.map(parameter => parameter.name))
   @scope.enter()
-  for parameter in panel.parameters { @scope.define(parameter.name.text, parameter.kind) }
+  for parameter in panel.parameters {
+    match parameter.takes {
+      :value(kind) => @scope.define(parameter.name.text, :value(kind))
+      :machine(list) => @define_machine(Each { machine: parameter.name, list })
+    }
+  }
+
   @check_body(edit panel.body)
   @scope.leave()
 }
@@ -93,7 +110,43 @@ fn Checker.check_arguments(edit self, panel: Name, arguments: [Expr]) {
     fail Mistake { at: panel.at, message: "`{panel.text}` takes {wanted}, not {arguments.size}" }
   }
 
-  for at, parameter in parameters { @expect_kind(arguments[at], parameter.kind) }
+  for at, parameter in parameters {
+    match parameter.takes {
+      :value(kind) => @expect_kind(arguments[at], kind)
+      :machine(list) => @expect_machine(arguments[at], list.text)
+    }
+  }
+}
+
+fn Checker.expect_machine(self, expr: Expr, list: Str) {
+  if expr.form is :name(name) and @meaning_of(name, expr.at) == :machine(list) { return }
+  fail Mistake { at: expr.at, message: "expected a machine in `{list}`" }
+}
+
+fn Checker.define_machine(edit self, each: Each) {
+  if not @lists.has(each.list.text) {
+    fail Mistake { at: each.list.at, message: "there's no list called `{each.list.text}`" }
+  }
+
+  @scope.define(each.machine.text, :machine(each.list.text))
+}
+
+fn Checker.meaning_of(self, name: Str, at: Size) -> Meaning {
+  if @scope.find(name) is some(meaning) { return meaning }
+  if @lists.has(name) {
+    fail Mistake { at, message: "`{name}` is a list, so it can only follow `in`" }
+  }
+
+  fail Mistake { at, message: "nothing is called `{name}`" }
+}
+
+fn Checker.kind_of_field(self, machine: Str, at: Size, field: Name) -> Kind {
+  :machine(list) = @meaning_of(machine, at)
+    else fail Mistake { at, message: "`{machine}` isn't a machine" }
+  if field.text == "id" { return :text }
+  fields = @lists.get(list) else panic("a machine's list is checked where it's defined")
+  fields.get(field.text)
+    else fail Mistake { at: field.at, message: "`{list}` has no field called `{field.text}`" }
 }
 
 fn Checker.check_body(edit self, edit body: Body) {
@@ -105,6 +158,12 @@ fn Checker.check_body(edit self, edit body: Body) {
       :conditional(arms) => for edit arm in arms {
         @expect_kind(arm.condition, :bool)
         @check_body(edit arm.body)
+      }
+      :repeat(each, row) => {
+        @scope.enter()
+        @define_machine(each)
+        @check_body(edit row)
+        @scope.leave()
       }
       :panel(name, arguments) => @check_arguments(name, arguments)
     }
@@ -123,8 +182,11 @@ fn Checker.check_pieces(edit self, pieces: [Piece]) {
 fn Checker.kind_of(edit self, expr: Expr) -> Kind {
   match expr.form {
     :literal(constant) => constant.kind() else panic("a formula has no way to write `?`")
-    :name(name) => @scope.find(name)
-      else fail Mistake { at: expr.at, message: "nothing is called `{name}`" }
+    :name(name) => match @meaning_of(name, expr.at) {
+      :value(kind) => kind
+      :machine(_) => fail Mistake { at: expr.at, message: "expected a field, such as `{name}.id`" }
+    }
+    :member(machine, field) => @kind_of_field(machine, expr.at, field)
     :unary(:known, operand) => {
       _ = @kind_of(operand)
       :bool

@@ -65,3 +65,19 @@ test "a list's name and its fields' names are each defined once" {
   expect refusal(`list a { b: bool, b: text } screen {}`) == "b: | `b` is already defined"
   expect refusal(`list a { id: text } screen {}`) == "id: | `id` is already defined"
 }
+
+fn screen_refusal(body: Str) -> Text {
+  refusal("list ovens \{ heat: number } list mills \{} panel p(o in ovens) \{} screen \{ {body} }")
+}
+
+test "a machine is used only through its own list's fields" {
+  expect screen_refusal(`for o in ovens where o.id != "a" { "{o.heat:.1}" p(o) }`) == "accepted"
+  expect screen_refusal(`for o in kilns {}`) == "kilns | there's no list called `kilns`"
+  expect screen_refusal(`for m in mills { "{m.heat }" }`)
+    == "heat | `mills` has no field called `heat`"
+  expect screen_refusal(`for m in mills { "{m }" }`) == "m | expected a field, such as `m.id`"
+  expect screen_refusal(`for m in mills { p(m) }`) == "m) | expected a machine in `ovens`"
+  expect screen_refusal(`for m in mills {} "{m.id }"`) == "m.id | nothing is called `m`"
+  expect screen_refusal(`let a = 1 "{a.id }"`) == "a.id | `a` isn't a machine"
+  expect screen_refusal(`"{mills }"`) == "mills | `mills` is a list, so it can only follow `in`"
+}

@@ -2,18 +2,22 @@
 
 import ./check
 import ./parse
-import ./program { Action, Branch, Code, Part, Program, RoutineId, Span, screen_routine }
+import ./program {
+  Action, Branch, Code, MachineName, Part, Program, RoutineId, Rows, Signal, Span, screen_routine,
+}
 import ./scope { Scope }
-import ./syntax { Arm, Body, Expr, Let, Link, Mistake, Name, Panel, Piece }
+import ./syntax { Arm, Body, Each, Expr, Let, Link, Mistake, Name, Panel, Piece }
 import ./value { Binary }
 
 // Keeps the compiler and the station well inside their stacks.
 const max_panel_depth = 200
 
+type Meaning = value(Code) | machine(Rows)
+
 type Compiler {
   program: Program,
   panels: Map<Text, Panel>,
-  scope: Scope<Code> = Scope.new(),
+  scope: Scope<Meaning> = Scope.new(),
   routine: RoutineId = screen_routine,  // where new steps and lines go
   depth: Int = 0,                       // how many bodies are open
 }
@@ -22,7 +26,10 @@ pub fn compile(text: Str) -> Program {
   source = check.check(parse.parse(text)).source
   panels = Map.of(source.panels, panel => (panel.name.text, panel))
   var compiler = Compiler { program: Program.new(source.inputs, source.lists), panels }
-  for at, input in source.inputs { compiler.scope.define(input.name.text, :load(:input(at))) }
+  for at, input in source.inputs {
+    compiler.scope.define(input.name.text, :value(:load(:input(at))))
+  }
+
   compiler.add_lets(source.lets)
   compiler.add_body(source.screen)
   compiler.program
@@ -30,16 +37,21 @@ pub fn compile(text: Str) -> Program {
 
 fn Compiler.add_lets(edit self, lets: [Let]) {
   for each in lets {
-    code = @derive(each.name.text, each.formula)
-    @scope.define(each.name.text, code)
+    meaning = @derive(each.name.text, each.formula)
+    @scope.define(each.name.text, meaning)
   }
 }
 
-// Returns code that stands for the formula, and costs nothing to read again.
-fn Compiler.derive(edit self, name: Str, formula: Expr) -> Code {
+// Returns something that stands for the formula, and costs nothing to read again.
+fn Compiler.derive(edit self, name: Str, formula: Expr) -> Meaning {
+  if formula.form is :name(other) { return @meaning_of(other) }
   code = @code_for(formula)
-  if code is :constant(_) | :load(_) { return code }
-  :load(:step(@program.add_step(@routine, :derive(name, code))))
+  if code is :constant(_) | :load(_) { return :value(code) }
+  :value(:load(:step(@program.add_step(@routine, :derive(name, code)))))
+}
+
+fn Compiler.meaning_of(self, name: Str) -> Meaning {
+  @scope.find(name) else panic("the checker allows only names that are defined")
 }
 
 fn Compiler.add_body(edit self, body: Body) {
@@ -50,6 +62,7 @@ fn Compiler.add_body(edit self, body: Body) {
     match item {
       :line(pieces) => @add_line(pieces)
       :conditional(arms) => @add_conditional(arms)
+      :repeat(each, row) => @add_repeat(each, row)
       :panel(name, arguments) => @add_panel(name, arguments)
     }
   }
@@ -65,7 +78,7 @@ fn Compiler.add_panel(edit self, name: Name, arguments: [Expr]) {
   }
 
   panel = @panels.get(name.text) else panic("the checker allows only panels that are defined")
-  var meanings = List<Code>()
+  var meanings = List<Meaning>()
   for at, parameter in panel.parameters {
     meanings.push(@derive("{name.text}.{parameter.name.text}", arguments[at]))
   }
@@ -100,6 +113,23 @@ fn Compiler.add_conditional(edit self, arms: [Arm]) {
   if branches.is_empty() { return }
   @add_section(:choose(@next_item(), branches))
   for at, branch in branches { @add_body_to(branch.routine, arms[kept[at]].body) }
+}
+
+fn Compiler.add_repeat(edit self, each: Each, body: Body) {
+  rows = @enter_rows(each)
+  @add_section(:repeat(@next_item(), rows))
+  @add_body_to(rows.routine, body)
+  @scope.leave()
+}
+
+// Adds a routine for a list's rows, and enters a scope in which its machine has a name.
+fn Compiler.enter_rows(edit self, each: Each) -> Rows {
+  list = @program.lists.find_where(list => list.name.text == each.list.text)
+    else panic("the checker allows only lists that are defined")
+  rows = Rows { list, routine: @program.add_routine(MachineName { list, name: each.machine.text }) }
+  @scope.enter()
+  @scope.define(each.machine.text, :machine(rows))
+  rows
 }
 
 // A section's step comes before the steps inside it, so those don't run once it's hidden.
@@ -148,7 +178,11 @@ fn Compiler.parts_for(edit self, pieces: [Piece]) -> List<Part> {
 fn Compiler.code_for(edit self, expr: Expr) -> Code {
   match expr.form {
     :literal(constant) => :constant(constant)
-    :name(name) => @scope.find(name) else panic("the checker allows only names that are defined")
+    :name(name) => {
+      :value(code) = @meaning_of(name) else panic("the checker allows no machine as a value")
+      code
+    }
+    :member(machine, field) => :load(@signal_for(machine, field.text))
     :unary(operator, operand) => match @code_for(operand) {
       :constant(constant) => :constant(operator.apply(constant))
       code => :unary(operator, code)
@@ -168,6 +202,14 @@ fn Compiler.code_for(edit self, expr: Expr) -> Code {
       }
     }
   }
+}
+
+fn Compiler.signal_for(self, machine: Str, field: Str) -> Signal {
+  :machine(rows) = @meaning_of(machine) else panic("the checker allows fields only of machines")
+  if field == "id" { return :machine_id(rows.routine) }
+  at = @program.lists[rows.list].fields.find_where(declared => declared.name.text == field)
+    else panic("the checker allows only fields that are defined")
+  :machine_field(rows.routine, at)
 }
 
 // Only the start of a chain is worked out now, since regrouping could change how it rounds.

@@ -10,14 +10,14 @@ import ./value { Value }
 
 pub type FrameId = idmap.Id<Frame>
 
-// Tells apart the frames of one section.
+// Tells apart the frames of one section: a branch's position, or a machine's serial number.
 pub type Key = Size
 
 // A section of some frame. `item` is its position in that frame's layout.
 pub data SectionId { frame: FrameId, cell: Size, item: Size }
 
 // A closed frame's row is kept, with no height, at least until the batch ends.
-pub data Place { section: SectionId, row: Size }
+pub data Place { section: SectionId, key: Key, row: Size }
 
 type Section { frames: Map<Key, FrameId> = Map(), rows: Heights = Heights.new() }
 
@@ -54,7 +54,7 @@ fn new_frame(compiled: Program, routine: RoutineId, place: Place?, batch: Size) 
 
   cells = compiled.routines[routine].steps.map(step => match compiled.steps[step].action {
     :derive(_, _) | :write(_, _, _) => Cell.value(:unknown)
-    :choose(_, _) => Cell.section(Box.of(Section {}))
+    :choose(_, _) | :repeat(_, _) => Cell.section(Box.of(Section {}))
   })
 
   Frame { routine, place, opened_in_batch: batch, cells, items }
@@ -102,6 +102,12 @@ pub fn Frames.each_related(self, id: FrameId, routine: RoutineId, visit: fn(Fram
 
 pub fn Frames.keys(self, section: SectionId) -> List<Key> { @section(section).frames.keys() }
 
+pub fn Frames.find(self, section: SectionId, key: Key) -> FrameId? {
+  @section(section).frames.get(key)
+}
+
+pub fn Frames.key_of(self, id: FrameId) -> Key? { @live.at(id).place?.key }
+
 // Adds a frame at the end of a section.
 pub fn Frames.open(
   edit self,
@@ -110,7 +116,7 @@ pub fn Frames.open(
   key: Key,
   routine: RoutineId,
 ) -> FrameId {
-  place = Place { section, row: @section(section).rows.count() }
+  place = Place { section, key, row: @section(section).rows.count() }
   id = @live.add(new_frame(compiled, routine, place, @batch))
   @section(section).frames[key] = id
   @section(section).rows.push(0)
@@ -217,7 +223,8 @@ pub fn Frames.end_batch(edit self) {
     var rows = Heights.new()
     for row, id in @in_order(@section(section)) {
       edit frame = @live.at(id)
-      frame.place = Place { section, row }
+      edit place = frame.place else panic("a frame in a section has a place")
+      place.row = row
       rows.push(frame.items.total())
     }
 

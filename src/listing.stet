@@ -1,28 +1,49 @@
 // Prints a Program for an engineer to read. `#3` is step 3, and `name#3` is that step's result.
 
-import ./program { Branch, Code, Item, Part, Program, Signal, Span, StepId }
+import ./program {
+  Branch, Code, Item, MachineName, Part, Program, RoutineId, Rows, Signal, Span, StepId,
+}
 import ./value { Format }
 
 pub fn text_of(compiled: Program) -> Text {
   var lines: List<Text> = ["readings"]
   for at, input in compiled.inputs {
-    lines.push("  {input.name.text}{marks_text(compiled, :input(at))}")
+    lines.push("  {input.name.text}{marks_text(compiled.marks_of(:input(at)))}")
   }
+
+  for list in 0..compiled.lists.size { lines.append(list_lines(compiled, list)) }
 
   for id, routine in compiled.routines {
     lines.append(["", "routine {id}", "  fixed"])
     for item in routine.layout { lines.push("    {item_text(item)}") }
     if not routine.steps.is_empty() { lines.push("  update") }
     for step in routine.steps {
-      lines.push("    {step_text(compiled, step)}{marks_text(compiled, :step(step))}")
+      lines.push("    {step_text(compiled, step)}{marks_text(compiled.marks_of(:step(step)))}")
     }
   }
 
   lines.join("\n")
 }
 
-fn marks_text(compiled: Program, signal: Signal) -> Text {
-  marks = compiled.marks_of(signal)
+// A field's line has the marks of every routine for the list's rows.
+fn list_lines(compiled: Program, list: Size) -> List<Text> {
+  name = compiled.lists[list].name.text
+  var lines: List<Text> = ["  add or remove {name}{marks_text(compiled.marks_of(:members(list)))}"]
+  for at, field in compiled.lists[list].fields {
+    var marks = List<StepId>()
+    for id, routine in compiled.routines {
+      if routine.machine?.list == list { marks.extend(compiled.marks_of(:machine_field(id, at))) }
+    }
+
+    marks.sort()
+    marks.dedup()
+    lines.push("  {name}[].{field.name.text}{marks_text(marks)}")
+  }
+
+  lines
+}
+
+fn marks_text(marks: [StepId]) -> Text {
   if marks.is_empty() { "" } else { "  -> mark {marks.map(step => "#{step}").join(" ")}" }
 }
 
@@ -48,9 +69,19 @@ pub fn step_text(compiled: Program, id: StepId) -> Text {
     :write(_, code, format) => "write {field_text(compiled, code, format)}"
     :choose(_, branches) =>
       "show {branches.map(branch => branch_text(compiled, branch)).join(", else ")}"
+    :repeat(_, rows) => "show {rows_text(compiled, rows)}"
   }
 
   "#{id} {action}"
+}
+
+fn rows_text(compiled: Program, rows: Rows) -> Text {
+  machine = machine_of(compiled, rows.routine)
+  "routine {rows.routine} for {machine.name} in {compiled.lists[rows.list].name.text}"
+}
+
+fn machine_of(compiled: Program, row: RoutineId) -> MachineName {
+  compiled.routines[row].machine else panic("a row's routine has a machine")
 }
 
 fn branch_text(compiled: Program, branch: Branch) -> Text {
@@ -70,6 +101,12 @@ fn signal_text(compiled: Program, signal: Signal) -> Text {
   match signal {
     :input(at) => compiled.inputs[at].name.text
     :step(id) => if compiled.steps[id].action is :derive(name, _) { "{name}#{id}" } else { "#{id}" }
+    :members(list) => compiled.lists[list].name.text
+    :machine_field(row, at) => {
+      machine = machine_of(compiled, row)
+      "{machine.name}.{compiled.lists[machine.list].fields[at].name.text}"
+    }
+    :machine_id(row) => "{machine_of(compiled, row).name}.id"
   }
 }
 

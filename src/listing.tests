@@ -82,3 +82,30 @@ test "a panel's constant arguments become fixed, and the others are calculated o
         #3 write {-gauge.value#1}
     `
 }
+
+test "a list's rows have a routine" {
+  text = listing(`
+    list ovens { on: bool, heat: number }
+    panel row(oven in ovens) { "{oven.id} {oven.heat}" }
+    screen { for o in ovens { row(o) } }
+    `)
+  expect text == `
+    readings
+      add or remove ovens  -> mark #0
+      ovens[].on
+      ovens[].heat  -> mark #2
+
+    routine 0
+      fixed
+        section #0
+      update
+        #0 show routine 1 for o in ovens
+
+    routine 1
+      fixed
+        "{#1} {#2}"
+      update
+        #1 write {o.id}
+        #2 write {o.heat}
+    `
+}

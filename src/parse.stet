@@ -2,7 +2,8 @@
 
 import scan { Scanner }
 import ./syntax {
-  Arm, Body, Expr, Form, Input, Let, Link, MachineList, Mistake, Panel, Parameter, Piece, Source,
+  Arm, Body, Each, Expr, Form, Input, Item, Let, Link, MachineList, Mistake, Panel, Parameter,
+  Piece, Source,
 }
 import ./tokens { eat_keyword, expect_keyword, expect_symbol, expected, next_offset, read_name }
 import ./value { Binary, Format, Kind, Places, Unary, Value, Width }
@@ -50,7 +51,7 @@ fn parse_input(edit input: Scanner) -> Input {
 fn parse_list(edit input: Scanner) -> MachineList {
   name = read_name(edit input)
   var fields = List<Input>()
-  parse_each(edit input, "\{", "}", (edit inner) => fields.push(parse_input(edit inner)))
+  parse_commas(edit input, "\{", "}", (edit inner) => fields.push(parse_input(edit inner)))
   MachineList { name, fields }
 }
 
@@ -69,7 +70,12 @@ fn parse_let(edit input: Scanner) -> Let {
 }
 
 // Calls `parse_one` for each thing between the brackets. A comma after the last one is optional.
-fn parse_each<E>(edit input: Scanner, open: Str, close: Str, parse_one: fn(edit Scanner) fails E) {
+fn parse_commas<E>(
+  edit input: Scanner,
+  open: Str,
+  close: Str,
+  parse_one: fn(edit Scanner) fails E,
+) {
   expect_symbol(edit input, open)
   while not input.eat_token(close) {
     parse_one(edit input)
@@ -81,14 +87,18 @@ fn parse_each<E>(edit input: Scanner, open: Str, close: Str, parse_one: fn(edit 
 fn parse_panel(edit input: Scanner) -> Panel {
   name = read_name(edit input)
   var parameters = List<Parameter>()
-  parse_each(edit input, "(", ")", (edit inner) => parameters.push(parse_parameter(edit inner)))
+  parse_commas(edit input, "(", ")", (edit inner) => parameters.push(parse_parameter(edit inner)))
   Panel { name, parameters, body: parse_body(edit input) }
 }
 
 fn parse_parameter(edit input: Scanner) -> Parameter {
   name = read_name(edit input)
+  if eat_keyword(edit input, "in") {
+    return Parameter { name, takes: :machine(read_name(edit input)) }
+  }
+
   expect_symbol(edit input, ":")
-  Parameter { name, kind: parse_kind(edit input) }
+  Parameter { name, takes: :value(parse_kind(edit input)) }
 }
 
 fn parse_body(edit input: Scanner) -> Body {
@@ -103,10 +113,12 @@ fn parse_body(edit input: Scanner) -> Body {
       body.lets.push(parse_let(edit input))
     } else if eat_keyword(edit input, "if") {
       body.items.push(:conditional(parse_arms(edit input)))
+    } else if eat_keyword(edit input, "for") {
+      body.items.push(parse_repeat(edit input))
     } else {
-      name = read_name(edit input, "a quoted line, a panel, `let`, `if` or `}`")
+      name = read_name(edit input, "a quoted line, a panel, `let`, `if`, `for` or `}`")
       var arguments = List<Expr>()
-      parse_each(edit input, "(", ")", (edit inner) => arguments.push(parse_expr(edit inner)))
+      parse_commas(edit input, "(", ")", (edit inner) => arguments.push(parse_expr(edit inner)))
       body.items.push(:panel(name, arguments))
     }
   }
@@ -126,6 +138,21 @@ fn parse_arms(edit input: Scanner) -> List<Arm> {
   otherwise = Expr { at: input.offset(), form: :literal(:bool(true)) }
   arms.push(Arm { condition: otherwise, body: parse_body(edit input) })
   arms
+}
+
+// A `where` is short for an `if` around the whole body.
+fn parse_repeat(edit input: Scanner) -> Item {
+  each = parse_each(edit input)
+  if not eat_keyword(edit input, "where") { return :repeat(each, parse_body(edit input)) }
+  condition = parse_expr(edit input)
+  arm = Arm { condition, body: parse_body(edit input) }
+  :repeat(each, Body { items: [:conditional([arm])] })
+}
+
+fn parse_each(edit input: Scanner) -> Each {
+  machine = read_name(edit input)
+  expect_keyword(edit input, "in")
+  Each { machine, list: read_name(edit input, "the name of a list") }
 }
 
 // Parses the rest of quoted text, after its opening quote.
@@ -208,6 +235,10 @@ fn parse_operand(edit input: Scanner) -> Form {
   if eat_keyword(edit input, "if") { return parse_choice(edit input) }
 
   name = read_name(edit input, "a value")
+  if input.eat(".") {
+    return :member(name.text, read_name(edit input, "the name of a field"))
+  }
+
   if not input.eat_token("(") { return :name(name.text) }
   function = [Unary.abs, Unary.known].first_where(function => function.symbol == name.text)
     else fail Mistake { at: name.at, message: "there's no function called `{name.text}`" }

@@ -12,8 +12,13 @@ pub type RoutineId = Size
 
 pub const screen_routine: RoutineId = 0
 
-// Something that can change, and that a step can read.
-pub type Signal = input(Size) | step(StepId)
+// Something that a step can read. A machine is named by the routine of its row.
+pub type Signal =
+  | input(Size)
+  | step(StepId)
+  | members(list: Size)
+  | machine_field(row: RoutineId, field: Size)
+  | machine_id(row: RoutineId)
 
 // A formula whose names have been resolved, and whose constant parts have been worked out.
 pub type Code =
@@ -31,8 +36,12 @@ pub type Action =
   | derive(name: Text, Code)
   | write(item: Size, Code, Format)
   | choose(item: Size, List<Branch>)
+  | repeat(item: Size, Rows)
 
 pub data Branch { condition: Code, routine: RoutineId }
+
+// A copy of `routine` for each machine in a list.
+pub data Rows { list: Size, routine: RoutineId }
 
 // `cell` is the step's position in its routine, and so says where its result is kept.
 pub data Step { routine: RoutineId, cell: Size, action: Action, reads: List<Signal> }
@@ -42,7 +51,10 @@ pub type Item = line(List<Span>) | section(StepId)
 
 // The screen has a routine, and so does each part of it that can come and go. A routine's number is
 // higher than those of the routines around it.
-pub data Routine { layout: List<Item> = [], steps: List<StepId> = [] }
+pub data Routine { machine: MachineName? = none, layout: List<Item> = [], steps: List<StepId> = [] }
+
+// What the routine of a list's rows calls its machine.
+pub data MachineName { list: Size, name: Text }
 
 pub type Program {
   pub readonly inputs: List<Input>,
@@ -59,8 +71,8 @@ pub fn Program.new(take inputs: List<Input>, take lists: List<MachineList>) -> P
 // Returns the steps to mark when the signal changes, in order.
 pub fn Program.marks_of(self, signal: Signal) -> [StepId] { @marks.get(signal) else [] }
 
-pub fn Program.add_routine(edit self) -> RoutineId {
-  @routines.push(Routine {})
+pub fn Program.add_routine(edit self, take machine: MachineName? = none) -> RoutineId {
+  @routines.push(Routine { machine })
   @routines.size - 1
 }
 
@@ -81,6 +93,7 @@ fn Action.reads(self) -> List<Signal> {
   match self {
     :derive(_, code) | :write(_, code, _) => code.reads()
     :choose(_, branches) => branches.flat_map(branch => branch.condition.reads())
+    :repeat(_, rows) => [:members(rows.list)]
   }
 }
 

@@ -4,8 +4,8 @@ import idmap
 import ./agenda { Agenda }
 import ./edits { Edit }
 import ./frames { FrameId, Frames, Key, Place, SectionId }
-import ./program { Branch, Code, Part, Program, RoutineId, Signal, StepId, screen_routine }
-import ./readings { Changes, Readings }
+import ./program { Branch, Code, Part, Program, RoutineId, Rows, Signal, StepId, screen_routine }
+import ./readings { Changes, FieldChange, Readings, Serial }
 import ./value { Value }
 
 pub type Station { frames: Frames }
@@ -20,6 +20,7 @@ type Effect =
 type Pass {
   program: read Program,
   readings: read Readings,
+  changes: read Changes,
   agenda: Agenda = Agenda.new(),
   effects: List<Effect> = [],
 }
@@ -27,7 +28,14 @@ type Pass {
 // Draws the screen from nothing, and returns the station with the edits that do that.
 pub fn start(compiled: Program, latest: Readings) -> (Station, List<Edit>) {
   var station = Station { frames: Frames.new(compiled) }
-  var pass = Pass { program: compiled, readings: latest, effects: [:shown(station.frames.root)] }
+  changes = Changes {}
+  var pass = Pass {
+    program: compiled,
+    readings: latest,
+    changes,
+    effects: [:shown(station.frames.root)],
+  }
+
   pass.mark_all(screen_routine, station.frames.root)
   first = station.finish(edit pass)
   (station, first)
@@ -40,8 +48,10 @@ pub fn Station.update(
   latest: Readings,
   changes: Changes,
 ) -> List<Edit> {
-  var pass = Pass { program: compiled, readings: latest }
+  var pass = Pass { program: compiled, readings: latest, changes }
   for at in changes.inputs { @mark_readers(edit pass, :input(at), @frames.root) }
+  for list, _ in changes.lists { @mark_readers(edit pass, :members(list), @frames.root) }
+  for change in changes.fields { @mark_field_readers(edit pass, change) }
   @finish(edit pass)
 }
 
@@ -54,6 +64,22 @@ fn Station.mark_readers(self, edit pass: Pass, signal: Signal, origin: FrameId) 
   for step in compiled.marks_of(signal) {
     @frames.each_related(origin, compiled.steps[step].routine, frame => {
       pass.agenda.mark((step, frame.number()))
+    })
+  }
+}
+
+// Goes straight to the machine's own row, in each place where its list is in use.
+fn Station.mark_field_readers(self, edit pass: Pass, change: FieldChange) {
+  compiled = pass.program
+  for id in compiled.marks_of(:members(change.list)) {
+    step = compiled.steps[id]
+    :repeat(item, rows) = step.action else panic("only a step that has rows reads a list's members")
+    signal = Signal.machine_field(rows.routine, change.field)
+    if compiled.marks_of(signal).is_empty() { continue }
+    @frames.each_related(@frames.root, step.routine, frame => {
+      row = @frames.find(SectionId { frame, cell: step.cell, item }, change.machine)
+        else panic("a machine from an earlier batch has its rows")
+      @mark_readers(edit pass, signal, row)
     })
   }
 }
@@ -89,7 +115,22 @@ fn Station.run(edit self, edit pass: Pass, id: StepId, frame: FrameId) {
     }
     :choose(item, branches) =>
       @choose(edit pass, SectionId { frame, cell: step.cell, item }, branches)
+    :repeat(item, rows) => @repeat(edit pass, SectionId { frame, cell: step.cell, item }, rows)
   }
+}
+
+fn Station.repeat(edit self, edit pass: Pass, section: SectionId, rows: Rows) {
+  if @frames.is_new(section.frame) {
+    for machine in pass.readings.members(rows.list) {
+      @show(edit pass, section, machine, rows.routine)
+    }
+
+    return
+  }
+
+  turnover = pass.changes.lists.get(rows.list) else panic("only a change of members marks this")
+  for machine in turnover.removed { @hide(edit pass, section, machine) }
+  for machine in turnover.added { @show(edit pass, section, machine, rows.routine) }
 }
 
 fn Station.choose(edit self, edit pass: Pass, section: SectionId, branches: [Branch]) {
@@ -151,7 +192,14 @@ fn Station.load(self, pass: Pass, frame: FrameId, signal: Signal) -> Value {
       step = pass.program.steps[id]
       @frames.value(@frames.enclosing(frame, step.routine), step.cell)
     }
+    :machine_field(row, at) => pass.readings.machine(@machine_of(frame, row)).values[at]
+    :machine_id(row) => :text(pass.readings.machine(@machine_of(frame, row)).id)
+    :members(_) => panic("a list isn't a value")
   }
+}
+
+fn Station.machine_of(self, frame: FrameId, row: RoutineId) -> Serial {
+  @frames.key_of(@frames.enclosing(frame, row)) else panic("a row is in a section")
 }
 
 fn Station.part_text(self, pass: Pass, frame: FrameId, part: Part) -> Text {

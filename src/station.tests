@@ -74,3 +74,47 @@ test "neighboring deletions are joined, and come before an insertion" {
     "a = false",
   ])[1] == `delete 1-2; insert 1 "3"`
 }
+
+test "a machine's reading changes only its own row, wherever that has moved" {
+  source = `
+    input limit: number = 5
+    list ovens { heat: number = 0 }
+    screen { for o in ovens { "{o.id} {o.heat}" if o.heat > limit { "hot" } } "end" }
+    `
+  expect replay(source, [
+    "add ovens a; add ovens b; add ovens c",
+    "ovens[c].heat = 3; ovens[a].heat = 9",
+    "limit = 2",
+    "ovens[a].heat = 1; remove ovens a; remove ovens b; add ovens a",
+    "ovens[a].heat = 1",
+  ])
+    == [
+      `insert 1 "end"`,
+      `insert 1 "a 0"; insert 2 "b 0"; insert 3 "c 0"`,
+      `replace 1:3 "0" with "9"; insert 2 "hot"; replace 4:3 "0" with "3"`,
+      `insert 5 "hot"`,
+      `delete 1-3; insert 3 "a 0"`,
+      `replace 3:3 "0" with "1"`,
+    ]
+}
+
+test "a hidden list reappears with the machines that it has now" {
+  source =
+    `input open: bool = true list ovens {} screen { if open { for o in ovens { "{o.id}" } } }`
+  expect replay(source, [
+    "add ovens a; add ovens b",
+    "open = false",
+    "remove ovens a; add ovens c",
+    "open = true",
+  ])[4] == `insert 1 "b"; insert 2 "c"`
+}
+
+test "a machine moves between the groups of nested lists" {
+  source = `
+    list bays {}
+    list ovens { bay: text = "x" }
+    screen { for b in bays { "{b.id}:" for o in ovens where o.bay == b.id { "{o.id}" } } }
+    `
+  expect replay(source, ["add bays x; add bays y; add ovens a", `ovens[a].bay = "y"`])[1..]
+    == [`insert 1 "x:"; insert 2 "a"; insert 3 "y:"`, `delete 2; insert 3 "a"`]
+}

@@ -16,6 +16,7 @@ pub data Expr { at: Size, form: Form }
 pub type Form =
   | literal(Value)
   | name(Text)
+  | member(machine: Text, field: Name)
   | unary(Unary, Expr)
   | chain(first: Expr, links: List<Link>)
   | choice(condition: Expr, if_true: Expr, if_false: Expr)
@@ -31,14 +32,22 @@ pub data MachineList { name: Name, fields: List<Input> }
 
 pub data Let { name: Name, formula: Expr }
 
-pub type Item = line(List<Piece>) | conditional(List<Arm>) | panel(Name, arguments: List<Expr>)
+pub type Item =
+  | line(List<Piece>)
+  | conditional(List<Arm>)
+  | repeat(Each, Body)
+  | panel(Name, arguments: List<Expr>)
+
+// `machine in list`
+pub data Each { machine: Name, list: Name }
 
 // One branch of an `if`. The condition of a last `else` is `true`.
 pub data Arm { condition: Expr, body: Body }
 
 pub data Body { lets: List<Let> = [], items: List<Item> = [] }
 
-pub data Parameter { name: Name, kind: Kind }
+pub type Takes = value(Kind) | machine(list: Name)
+pub data Parameter { name: Name, takes: Takes }
 pub data Panel { name: Name, parameters: List<Parameter>, body: Body }
 
 pub data Source {
@@ -53,7 +62,7 @@ pub data Source {
 pub fn Expr.free_names(self) -> List<Text> {
   match @form {
     :literal(_) => []
-    :name(name) => [name]
+    :name(name) | :member(name, _) => [name]
     :unary(_, operand) => operand.free_names()
     :chain(first, links) => first.free_names() + links.flat_map(link => link.operand.free_names())
     :choice(condition, a, b) => condition.free_names() + a.free_names() + b.free_names()
@@ -71,6 +80,7 @@ fn Item.panels_used(self) -> List<Text> {
   match self {
     :line(_) => []
     :conditional(arms) => arms.flat_map(arm => arm.body.panels_used())
+    :repeat(_, body) => body.panels_used()
     :panel(name, _) => [name.text]
   }
 }
