@@ -207,6 +207,14 @@ fn Checker.kind_of(edit self, expr: Expr) -> Kind {
       @check_pieces(pieces)
       :text
     }
+    :total(total) => {
+      @scope.enter()
+      @define_machine(total.each)
+      @expect_kind(total.amount, total.fold.takes)
+      @expect_kind(total.filter, :bool)
+      @scope.leave()
+      total.fold.gives
+    }
   }
 }
 

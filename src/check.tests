@@ -81,3 +81,14 @@ test "a machine is used only through its own list's fields" {
   expect screen_refusal(`let a = 1 "{a.id }"`) == "a.id | `a` isn't a machine"
   expect screen_refusal(`"{mills }"`) == "mills | `mills` is a list, so it can only follow `in`"
 }
+
+test "a total's parts are checked, and its machine is its own" {
+  expect screen_refusal(`let o = max(o.heat for o in ovens where o.heat > p) let p = 1`)
+    == "accepted"
+  expect screen_refusal(`let a = sum(o.id for o in ovens)`)
+    == "o.id | expected number, but this is text"
+  expect screen_refusal(`let a = count(o in ovens where 1)`)
+    == "1) | expected bool, but this is number"
+  expect screen_refusal(`let a = any(a for o in ovens)`) == "a | `a` depends on itself: a -> a"
+  expect screen_refusal(`let a = min(1, 2)`) == ", | expected `for`"
+}

@@ -3,10 +3,11 @@
 import ./check
 import ./parse
 import ./program {
-  Action, Branch, Code, MachineName, Part, Program, RoutineId, Rows, Signal, Span, screen_routine,
+  Action, Branch, Code, MachineName, Part, Program, RoutineId, Rows, Signal, Span, StepId,
+  screen_routine,
 }
 import ./scope { Scope }
-import ./syntax { Arm, Body, Each, Expr, Let, Link, Mistake, Name, Panel, Piece }
+import ./syntax { Arm, Body, Each, Expr, Let, Link, Mistake, Name, Panel, Piece, Total }
 import ./value { Binary }
 
 // Keeps the compiler and the station well inside their stacks.
@@ -122,6 +123,17 @@ fn Compiler.add_repeat(edit self, each: Each, body: Body) {
   @scope.leave()
 }
 
+fn Compiler.add_total(edit self, total: Total) -> StepId {
+  rows = @enter_rows(total.each)
+  gather = @program.add_step(@routine, :gather(total.fold, rows))
+  outer = replace(edit @routine, rows.routine)
+  action = Action.contribute(total.fold, @code_for(total.amount), @code_for(total.filter))
+  contribute = @program.add_step(rows.routine, action)
+  @routine = outer
+  @scope.leave()
+  @program.add_step(@routine, :total(total.fold, gather, contribute))
+}
+
 // Adds a routine for a list's rows, and enters a scope in which its machine has a name.
 fn Compiler.enter_rows(edit self, each: Each) -> Rows {
   list = @program.lists.find_where(list => list.name.text == each.list.text)
@@ -187,6 +199,7 @@ fn Compiler.code_for(edit self, expr: Expr) -> Code {
       :constant(constant) => :constant(operator.apply(constant))
       code => :unary(operator, code)
     }
+    :total(total) => :load(:step(@add_total(total)))
     :chain(first, links) => @chain_for(first, links)
     :choice(condition, if_true, if_false) => match @code_for(condition) {
       :constant(:bool(truth)) => if truth { @code_for(if_true) } else { @code_for(if_false) }

@@ -6,6 +6,7 @@
 import idmap { IdMap }
 import ./heights { Heights }
 import ./program { Program, RoutineId, Span, StepId, screen_routine }
+import ./totals { Terms }
 import ./value { Value }
 
 pub type FrameId = idmap.Id<Frame>
@@ -13,8 +14,9 @@ pub type FrameId = idmap.Id<Frame>
 // Tells apart the frames of one section: a branch's position, or a machine's serial number.
 pub type Key = Size
 
-// A section of some frame. `item` is its position in that frame's layout.
-pub data SectionId { frame: FrameId, cell: Size, item: Size }
+// A section of some frame. `item` is its position in that frame's layout, and is none for the rows
+// of a total, which show nothing.
+pub data SectionId { frame: FrameId, cell: Size, item: Size? = none }
 
 // A closed frame's row is kept, with no height, at least until the batch ends.
 pub data Place { section: SectionId, key: Key, row: Size }
@@ -22,7 +24,7 @@ pub data Place { section: SectionId, key: Key, row: Size }
 type Section { frames: Map<Key, FrameId> = Map(), rows: Heights = Heights.new() }
 
 // The value of a field is the text that it shows.
-type Cell = value(Value) | section(Box<Section>)
+type Cell = value(Value) | section(Box<Section>) | gathering(Box<Section>, Box<Terms>)
 
 pub type Frame {
   routine: RoutineId,
@@ -53,8 +55,9 @@ fn new_frame(compiled: Program, routine: RoutineId, place: Place?, batch: Size) 
   }
 
   cells = compiled.routines[routine].steps.map(step => match compiled.steps[step].action {
-    :derive(_, _) | :write(_, _, _) => Cell.value(:unknown)
+    :derive(_, _) | :write(_, _, _) | :contribute(_, _, _) | :total(_, _, _) => Cell.value(:unknown)
     :choose(_, _) | :repeat(_, _) => Cell.section(Box.of(Section {}))
+    :gather(fold, _) => Cell.gathering(Box.of(Section {}), Box.of(Terms.new(fold)))
   })
 
   Frame { routine, place, opened_in_batch: batch, cells, items }
@@ -67,14 +70,22 @@ pub fn Frames.is_new(self, id: FrameId) -> Bool { @live.at(id).opened_in_batch =
 pub fn Frames.value(self, id: FrameId, cell: Size) -> edit Value {
   match edit @live.at(id).cells[cell] {
     :value(held) => held
-    :section(_) => panic("no formula reads a section")
+    :section(_) | :gathering(_, _) => panic("no formula reads a section")
   }
 }
 
 fn Frames.section(self, id: SectionId) -> edit Section {
   match edit @live.at(id.frame).cells[id.cell] {
     :section(section) => section.value
+    :gathering(section, _) => section.value
     :value(_) => panic("a SectionId comes from a section's step")
+  }
+}
+
+pub fn Frames.terms(self, id: SectionId) -> edit Terms {
+  match edit @live.at(id.frame).cells[id.cell] {
+    :gathering(_, terms) => terms.value
+    :value(_) | :section(_) => panic("only a total has terms")
   }
 }
 
@@ -106,7 +117,9 @@ pub fn Frames.find(self, section: SectionId, key: Key) -> FrameId? {
   @section(section).frames.get(key)
 }
 
-pub fn Frames.key_of(self, id: FrameId) -> Key? { @live.at(id).place?.key }
+pub fn Frames.place_of(self, id: FrameId) -> Place {
+  @live.at(id).place else panic("every frame but the screen's is in a section")
+}
 
 // Adds a frame at the end of a section.
 pub fn Frames.open(
@@ -163,10 +176,10 @@ fn Frames.forget(edit self, from: FrameId, routine: RoutineId, closed: FrameId) 
 
 fn Frames.grow(edit self, start: Place, lines: Int) {
   var next: Place? = start
-  while next is some(place) {
+  while next is some(place) and place.section.item is some(item) {
     @section(place.section).rows.grow(place.row, lines)
     edit frame = @live.at(place.section.frame)
-    frame.items.grow(place.section.item, lines)
+    frame.items.grow(item, lines)
     next = frame.place
   }
 }
@@ -179,11 +192,12 @@ pub fn Frames.line_of_item(self, id: FrameId, item: Size) -> Int {
 
 pub fn Frames.line_of_place(self, place: Place) -> Int {
   section = place.section
-  @line_of_item(section.frame, section.item) + @section(section).rows.before(place.row)
+  item = section.item else panic("the rows of a total have no lines")
+  @line_of_item(section.frame, item) + @section(section).rows.before(place.row)
 }
 
 fn Frames.in_order(self, section: Section) -> List<FrameId> {
-  section.frames.values().sorted_by(id => @live.at(id).place?.row else panic("a row has a place"))
+  section.frames.values().sorted_by(id => @place_of(id).row)
 }
 
 // Adds the text of a frame, and of the frames inside it.

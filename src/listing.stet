@@ -14,7 +14,8 @@ pub fn text_of(compiled: Program) -> Text {
   for list in 0..compiled.lists.size { lines.append(list_lines(compiled, list)) }
 
   for id, routine in compiled.routines {
-    lines.append(["", "routine {id}", "  fixed"])
+    lines.append(["", "routine {id}"])
+    if not routine.layout.is_empty() { lines.push("  fixed") }
     for item in routine.layout { lines.push("    {item_text(item)}") }
     if not routine.steps.is_empty() { lines.push("  update") }
     for step in routine.steps {
@@ -70,6 +71,13 @@ pub fn step_text(compiled: Program, id: StepId) -> Text {
     :choose(_, branches) =>
       "show {branches.map(branch => branch_text(compiled, branch)).join(", else ")}"
     :repeat(_, rows) => "show {rows_text(compiled, rows)}"
+    :gather(_, rows) => "gather {rows_text(compiled, rows)}"
+    :contribute(fold, amount, filter) => {
+      term = if fold is :count { "1" } else { code_text(compiled, amount) }
+      is_always = filter is :constant(:bool(true))
+      "contribute {term}{if is_always { "" } else { " where {code_text(compiled, filter)}" }}"
+    }
+    :total(fold, _, contribute) => "{fold.word} of #{contribute}"
   }
 
   "#{id} {action}"

@@ -109,3 +109,24 @@ test "a list's rows have a routine" {
         #2 write {o.heat}
     `
 }
+
+test "a total gathers a term from each machine" {
+  text = listing(`list ovens { heat: number } screen { "{count(o in ovens where o.heat > 9)}" }`)
+  expect text == `
+    readings
+      add or remove ovens  -> mark #0
+      ovens[].heat  -> mark #1
+
+    routine 0
+      fixed
+        "{#3}"
+      update
+        #0 gather routine 1 for o in ovens  -> mark #2
+        #2 count of #1  -> mark #3
+        #3 write {#2}
+
+    routine 1
+      update
+        #1 contribute 1 where o.heat > 9  -> mark #2
+    `
+}

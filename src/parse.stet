@@ -3,9 +3,10 @@
 import scan { Scanner }
 import ./syntax {
   Arm, Body, Each, Expr, Form, Input, Item, Let, Link, MachineList, Mistake, Panel, Parameter,
-  Piece, Source,
+  Piece, Source, Total,
 }
 import ./tokens { eat_keyword, expect_keyword, expect_symbol, expected, next_offset, read_name }
+import ./totals { Fold }
 import ./value { Binary, Format, Kind, Places, Unary, Value, Width }
 
 pub fn parse(text: Str) -> Source {
@@ -135,10 +136,11 @@ fn parse_arms(edit input: Scanner) -> List<Arm> {
     if not eat_keyword(edit input, "if") { break }
   }
 
-  otherwise = Expr { at: input.offset(), form: :literal(:bool(true)) }
-  arms.push(Arm { condition: otherwise, body: parse_body(edit input) })
+  arms.push(Arm { condition: always_true(input.offset()), body: parse_body(edit input) })
   arms
 }
+
+fn always_true(at: Size) -> Expr { Expr { at, form: :literal(:bool(true)) } }
 
 // A `where` is short for an `if` around the whole body.
 fn parse_repeat(edit input: Scanner) -> Item {
@@ -240,6 +242,10 @@ fn parse_operand(edit input: Scanner) -> Form {
   }
 
   if not input.eat_token("(") { return :name(name.text) }
+  if Fold.all.first_where(fold => fold.word == name.text) is some(fold) {
+    return :total(parse_total(edit input, fold))
+  }
+
   function = [Unary.abs, Unary.known].first_where(function => function.symbol == name.text)
     else fail Mistake { at: name.at, message: "there's no function called `{name.text}`" }
   :unary(function, parse_until_parenthesis(edit input))
@@ -257,4 +263,22 @@ fn parse_choice(edit input: Scanner) -> Form {
   if_true = parse_expr(edit input)
   expect_keyword(edit input, "else")
   :choice(condition, if_true, parse_expr(edit input))
+}
+
+fn parse_total(edit input: Scanner, fold: Fold) -> Total {
+  var amount = always_true(input.offset())
+  if fold is not :count {
+    amount = parse_expr(edit input)
+    expect_keyword(edit input, "for")
+  }
+
+  each = parse_each(edit input)
+  filter = if eat_keyword(edit input, "where") {
+    parse_expr(edit input)
+  } else {
+    always_true(input.offset())
+  }
+
+  expect_symbol(edit input, ")")
+  Total { fold, amount, each, filter }
 }

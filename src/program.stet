@@ -5,6 +5,7 @@
 // from lowest to highest brings everything up to date in one pass.
 
 import ./syntax { Input, MachineList }
+import ./totals { Fold }
 import ./value { Binary, Format, Unary, Value }
 
 pub type StepId = Size
@@ -31,12 +32,16 @@ pub type Code =
 
 pub type Part = fixed(Text) | field(Code, Format)
 
-// `item` is a position in the layout of the step's routine.
+// `item` is a position in the layout of the step's routine. A total takes three steps: `gather`
+// keeps a row for each machine, `contribute` runs in each row, and `total` has the result.
 pub type Action =
   | derive(name: Text, Code)
   | write(item: Size, Code, Format)
   | choose(item: Size, List<Branch>)
   | repeat(item: Size, Rows)
+  | gather(Fold, Rows)
+  | contribute(Fold, amount: Code, filter: Code)
+  | total(Fold, gather: StepId, contribute: StepId)
 
 pub data Branch { condition: Code, routine: RoutineId }
 
@@ -93,7 +98,9 @@ fn Action.reads(self) -> List<Signal> {
   match self {
     :derive(_, code) | :write(_, code, _) => code.reads()
     :choose(_, branches) => branches.flat_map(branch => branch.condition.reads())
-    :repeat(_, rows) => [:members(rows.list)]
+    :repeat(_, rows) | :gather(_, rows) => [:members(rows.list)]
+    :contribute(_, amount, filter) => amount.reads() + filter.reads()
+    :total(_, gather, contribute) => [:step(gather), :step(contribute)]
   }
 }
 

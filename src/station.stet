@@ -73,7 +73,12 @@ fn Station.mark_field_readers(self, edit pass: Pass, change: FieldChange) {
   compiled = pass.program
   for id in compiled.marks_of(:members(change.list)) {
     step = compiled.steps[id]
-    :repeat(item, rows) = step.action else panic("only a step that has rows reads a list's members")
+    (item, rows): (Size?, Rows) = match step.action {
+      :repeat(item, rows) => (item, rows)
+      :gather(_, rows) => (none, rows)
+      else => panic("only a step that has rows reads a list's members")
+    }
+
     signal = Signal.machine_field(rows.routine, change.field)
     if compiled.marks_of(signal).is_empty() { continue }
     @frames.each_related(@frames.root, step.routine, frame => {
@@ -100,12 +105,7 @@ fn Station.run(edit self, edit pass: Pass, id: StepId, frame: FrameId) {
   compiled = pass.program
   step = compiled.steps[id]
   match step.action {
-    :derive(_, code) => {
-      answer = @evaluate(pass, frame, code)
-      if replace(edit @frames.value(frame, step.cell), answer) != answer {
-        @mark_readers(edit pass, :step(id), frame)
-      }
-    }
+    :derive(_, code) => @store(edit pass, id, frame, @evaluate(pass, frame, code))
     :write(item, code, format) => {
       text = format.show(@evaluate(pass, frame, code))
       if replace(edit @frames.value(frame, step.cell), :text(text)) is :text(before)
@@ -116,7 +116,30 @@ fn Station.run(edit self, edit pass: Pass, id: StepId, frame: FrameId) {
     :choose(item, branches) =>
       @choose(edit pass, SectionId { frame, cell: step.cell, item }, branches)
     :repeat(item, rows) => @repeat(edit pass, SectionId { frame, cell: step.cell, item }, rows)
+    :gather(_, rows) => {
+      @repeat(edit pass, SectionId { frame, cell: step.cell }, rows)
+      @mark_readers(edit pass, :step(id), frame)
+    }
+    :contribute(fold, amount, filter) => {
+      term = fold.term(@evaluate(pass, frame, filter), @evaluate(pass, frame, amount))
+      place = @frames.place_of(frame)
+      if @frames.terms(place.section).set(place.key, term) {
+        @mark_readers(edit pass, :step(id), frame)
+      }
+    }
+    :total(_, gather, _) => {
+      answer = @frames.terms(SectionId { frame, cell: compiled.steps[gather].cell }).total()
+      @store(edit pass, id, frame, answer)
+    }
   }
+}
+
+// A result that hasn't changed marks nothing, so the update stops there.
+fn Station.store(edit self, edit pass: Pass, id: StepId, frame: FrameId, take answer: Value) {
+  edit held = @frames.value(frame, pass.program.steps[id].cell)
+  if held == answer { return }
+  held = answer
+  @mark_readers(edit pass, :step(id), frame)
 }
 
 fn Station.repeat(edit self, edit pass: Pass, section: SectionId, rows: Rows) {
@@ -154,12 +177,15 @@ fn Station.branch_to_show(self, pass: Pass, frame: FrameId, branches: [Branch]) 
 fn Station.show(edit self, edit pass: Pass, section: SectionId, key: Key, routine: RoutineId) {
   frame = @frames.open(pass.program, section, key, routine)
   pass.mark_all(routine, frame)
-  if not @frames.is_new(section.frame) { pass.effects.push(:shown(frame)) }
+  if section.item is not none and not @frames.is_new(section.frame) {
+    pass.effects.push(:shown(frame))
+  }
 }
 
 // No step inside the frame has run yet in this batch, so it has as many lines as the screen shows.
 fn Station.hide(edit self, edit pass: Pass, section: SectionId, key: Key) {
   (place, lines) = @frames.close(section, key)
+  if section.item is none { _ = @frames.terms(section).set(key, none) }
   if lines > 0 { pass.effects.push(:hidden(place, lines)) }
 }
 
@@ -199,7 +225,7 @@ fn Station.load(self, pass: Pass, frame: FrameId, signal: Signal) -> Value {
 }
 
 fn Station.machine_of(self, frame: FrameId, row: RoutineId) -> Serial {
-  @frames.key_of(@frames.enclosing(frame, row)) else panic("a row is in a section")
+  @frames.place_of(@frames.enclosing(frame, row)).key
 }
 
 fn Station.part_text(self, pass: Pass, frame: FrameId, part: Part) -> Text {

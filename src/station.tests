@@ -118,3 +118,27 @@ test "a machine moves between the groups of nested lists" {
   expect replay(source, ["add bays x; add bays y; add ovens a", `ovens[a].bay = "y"`])[1..]
     == [`insert 1 "x:"; insert 2 "a"; insert 3 "y:"`, `delete 2; insert 3 "a"`]
 }
+
+test "totals follow readings, additions and removals" {
+  source = `
+    list ovens { heat: number = 4, on: bool = true }
+    screen { "{count(o in ovens)} {max(o.heat for o in ovens where o.on)}" }
+    `
+  expect replay(source, [
+    "add ovens a; add ovens b; ovens[a].heat = 9",
+    "ovens[b].heat = 5",
+    "ovens[a].on = false",
+    "ovens[a].heat = ?",
+    "ovens[a].on = ?",
+    "remove ovens a",
+  ])
+    == [
+      `insert 1 "0 ?"`,
+      `replace 1:1 "0" with "2"; replace 1:3 "?" with "9"`,
+      "",
+      `replace 1:3 "9" with "5"`,
+      "",
+      `replace 1:3 "5" with "?"`,
+      `replace 1:1 "2" with "1"; replace 1:3 "?" with "5"`,
+    ]
+}

@@ -1,5 +1,6 @@
 // A screen description, as its author wrote it. Each `at` is a byte offset in the source.
 
+import ./totals { Fold }
 import ./value { Binary, Format, Kind, Unary, Value }
 
 // What's wrong with a screen description or a reading.
@@ -21,6 +22,10 @@ pub type Form =
   | chain(first: Expr, links: List<Link>)
   | choice(condition: Expr, if_true: Expr, if_false: Expr)
   | template(List<Piece>)
+  | total(Total)
+
+// `fold(amount for machine in list where filter)`. A part that's left out is `true`.
+pub data Total { fold: Fold, amount: Expr, each: Each, filter: Expr }
 
 pub data Link { operator: Binary, operand: Expr }
 pub type Piece = fixed(Text) | field(Expr, Format)
@@ -67,7 +72,12 @@ pub fn Expr.free_names(self) -> List<Text> {
     :chain(first, links) => first.free_names() + links.flat_map(link => link.operand.free_names())
     :choice(condition, a, b) => condition.free_names() + a.free_names() + b.free_names()
     :template(pieces) => pieces.flat_map(piece => piece.free_names())
+    :total(total) => total.free_names()
   }
+}
+
+pub fn Total.free_names(self) -> List<Text> {
+  (@amount.free_names() + @filter.free_names()).filter(name => name != @each.machine.text)
 }
 
 fn Piece.free_names(self) -> List<Text> {
