@@ -65,6 +65,8 @@ fn new_frame(compiled: Program, routine: RoutineId, place: Place?, batch: Size) 
 
 pub fn Frames.is_open(self, id: FrameId) -> Bool { @live.has(id) }
 
+pub fn Frames.routine_of(self, id: FrameId) -> RoutineId { @live.at(id).routine }
+
 pub fn Frames.is_new(self, id: FrameId) -> Bool { @live.at(id).opened_in_batch == @batch }
 
 pub fn Frames.value(self, id: FrameId, cell: Size) -> edit Value {

@@ -5,11 +5,10 @@ import cli
 import io
 import scan
 import ./compile
-import ./edits { Edit }
 import ./listing
 import ./program { Program }
 import ./readings { Changes, Readings }
-import ./station
+import ./station { Update }
 
 // Compiles operator screens into update routines, and replays readings through them.
 data Options { command: Command }
@@ -21,6 +20,7 @@ type Command =
 
 data Replay {
   screen: Bool,  // also print the edited screen after each batch
+  trace: Bool,   // also list the steps that each batch runs
 }
 
 Options is cli.Cli { command as "COMMAND" }
@@ -31,7 +31,7 @@ data Refusal { file: Text, line: Int, column: Int, message: Text }
 
 fn main() -> u8 {
   options = cli.read<Options>("screens") catch e { return cli.report(e) }
-  run(options.command) catch e {
+  perform(options.command) catch e {
     return match e {
       Refusal(refusal) => {
         io.print_error("{refusal.file}:{refusal.line}:{refusal.column}: {refusal.message}")
@@ -47,7 +47,7 @@ fn main() -> u8 {
   0
 }
 
-fn run(command: Command) {
+fn perform(command: Command) {
   match command {
     :compile(screen) => Console.print(listing.text_of(compile_file(screen)))
     :replay(screen, file, options) => replay(compile_file(screen), file, options)
@@ -58,30 +58,36 @@ fn run(command: Command) {
 fn replay(compiled: Program, file: cli.FileOrDash, options: Replay) {
   input = io.reader_or_stdin(file.path())
   var latest = Readings.new(compiled.inputs, compiled.lists), report = Report { options }
-  (started, first) = station.start(compiled, latest)
+  (started, first) = station.start(compiled, latest, options.trace)
   var running = started
-  report.add_batch(first)
+  report.add_batch(compiled, first)
   each_batch(input, "{file}", edit latest, (now, changes) => {
-    report.add_batch(running.update(compiled, now, changes))
+    report.add_batch(compiled, running.update(compiled, now, changes))
   })
 }
 
 fn render(compiled: Program, file: cli.FileOrDash) {
   var latest = Readings.new(compiled.inputs, compiled.lists), screen = List<Text>()
   each_batch(io.reader_or_stdin(file.path()), "{file}", edit latest, (_, _) => {})
-  for each in station.start(compiled, latest).1 { each.apply(edit screen) }
+  (_, drawing) = station.start(compiled, latest)
+  for each in drawing.edits { each.apply(edit screen) }
   for line in screen { Console.print(line) }
 }
 
 // What a replay has printed so far. `screen` is kept only if the options ask for it.
 type Report { options: Replay, batch: Size = 0, screen: List<Text> = [] }
 
-fn Report.add_batch(edit self, batch: [Edit]) {
+fn Report.add_batch(edit self, compiled: Program, update: Update) {
   Console.print("batch {@batch}")
   @batch += 1
-  for each in batch { Console.print("  {each.describe()}") }
+  for run in update.runs {
+    rows = if run.machines.is_empty() { "" } else { "[{run.machines.join(", ")}] " }
+    Console.print("  run {rows}{listing.step_text(compiled, run.step)}")
+  }
+
+  for each in update.edits { Console.print("  {each.describe()}") }
   if not @options.screen { return }
-  for each in batch { each.apply(edit @screen) }
+  for each in update.edits { each.apply(edit @screen) }
   for line in @screen { Console.print("  |{line}") }
 }
 

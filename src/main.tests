@@ -101,3 +101,20 @@ test "a faulty batch stops the replay, and none of it is shown" with scenarios {
       == CommandResult { exit_code: 2, stderr: "screens: absent: no such file or folder\n" }
   })
 }
+
+test "--trace lists the steps that run" with scenarios {
+  with_tool(() => {
+    write_file("ovens", `list ovens { heat: number } screen { for o in ovens { "{o.heat:.0}" } }`)
+    readings = "add ovens a\novens[a].heat = 1\n\novens[a].heat = 1.1"
+    expect run_command("replay ovens - --trace", input: readings) == printed(`
+      batch 0
+        run #0 show routine 1 for o in ovens
+      batch 1
+        run #0 show routine 1 for o in ovens
+        run [a] #1 write {o.heat:.0}
+        insert 1 "1"
+      batch 2
+        run [a] #1 write {o.heat:.0}
+      `)
+  })
+}

@@ -8,7 +8,13 @@ import ./program { Branch, Code, Part, Program, RoutineId, Rows, Signal, StepId,
 import ./readings { Changes, FieldChange, Readings, Serial }
 import ./value { Value }
 
-pub type Station { frames: Frames }
+pub type Station { frames: Frames, is_tracing: Bool }
+
+// What a batch did. The edits go from top to bottom, and `runs` is empty unless it's traced.
+pub data Update { edits: List<Edit>, runs: List<Run> }
+
+// One run of a step. `machines` has the id of each row that it ran inside, outermost first.
+pub data Run { step: StepId, machines: List<Text> }
 
 // A change to the screen. Its line isn't known until the batch's last step has run.
 type Effect =
@@ -25,29 +31,19 @@ type Pass {
   effects: List<Effect> = [],
 }
 
-// Draws the screen from nothing, and returns the station with the edits that do that.
-pub fn start(compiled: Program, latest: Readings) -> (Station, List<Edit>) {
-  var station = Station { frames: Frames.new(compiled) }
+// Draws the screen from nothing.
+pub fn start(compiled: Program, latest: Readings, is_tracing: Bool = false) -> (Station, Update) {
+  var station = Station { frames: Frames.new(compiled), is_tracing }
   changes = Changes {}
-  var pass = Pass {
-    program: compiled,
-    readings: latest,
-    changes,
-    effects: [:shown(station.frames.root)],
-  }
-
+  var pass = Pass { program: compiled, readings: latest, changes }
+  pass.effects.push(:shown(station.frames.root))
   pass.mark_all(screen_routine, station.frames.root)
   first = station.finish(edit pass)
   (station, first)
 }
 
-// Returns the edits for a batch, from the top of the screen to the bottom.
-pub fn Station.update(
-  edit self,
-  compiled: Program,
-  latest: Readings,
-  changes: Changes,
-) -> List<Edit> {
+// Brings the screen up to date with a batch. Every batch has to be passed here, in order.
+pub fn Station.update(edit self, compiled: Program, latest: Readings, changes: Changes) -> Update {
   var pass = Pass { program: compiled, readings: latest, changes }
   for at in changes.inputs { @mark_readers(edit pass, :input(at), @frames.root) }
   for list, _ in changes.lists { @mark_readers(edit pass, :members(list), @frames.root) }
@@ -89,16 +85,33 @@ fn Station.mark_field_readers(self, edit pass: Pass, change: FieldChange) {
   }
 }
 
-fn Station.finish(edit self, edit pass: Pass) -> List<Edit> {
+fn Station.finish(edit self, edit pass: Pass) -> Update {
+  var runs = List<Run>()
   while pass.agenda.next() is some((step, number)) {
     frame: FrameId = idmap.Id.from_number(number)
-    if @frames.is_open(frame) { @run(edit pass, step, frame) }
+    if not @frames.is_open(frame) { continue }
+    if @is_tracing {
+      runs.push(Run { step, machines: @machines_around(pass, frame) })
+    }
+
+    @run(edit pass, step, frame)
   }
 
   var unordered = List<Edit>()
   for effect in pass.effects { @add_edits(pass.program, effect, edit unordered) }
   @frames.end_batch()
-  edits.in_screen_order(unordered)
+  Update { edits: edits.in_screen_order(unordered), runs }
+}
+
+fn Station.machines_around(self, pass: Pass, frame: FrameId) -> List<Text> {
+  if frame == @frames.root { return [] }
+  place = @frames.place_of(frame)
+  var ids = @machines_around(pass, place.section.frame)
+  if pass.program.routines[@frames.routine_of(frame)].machine is not none {
+    ids.push(pass.readings.machine(place.key).id)
+  }
+
+  ids
 }
 
 fn Station.run(edit self, edit pass: Pass, id: StepId, frame: FrameId) {

@@ -1,21 +1,35 @@
 import ./compile
+import ./listing
 
-// Returns the edits of each batch, after those of the first drawing. A `;` separates readings.
-fn replay(source: Str, batches: [Str]) -> List<Text> {
+// Returns what each batch did, after the first drawing. A `;` separates readings.
+fn updates(source: Str, batches: [Str]) -> List<Update> {
   compiled = compile.compile(source)
   var latest = Readings.new(compiled.inputs, compiled.lists)
-  (started, first) = start(compiled, latest)
-  var station = started, described = [describe(first)].map(text => text)
+  (started, first) = start(compiled, latest, is_tracing: true)
+  var station = started, all: List<Update> = [first]
   for batch in batches {
     for line in batch.split(';') { latest.add_line(line) }
     changes = latest.end_batch()
-    described.push(describe(station.update(compiled, latest, changes)))
+    all.push(station.update(compiled, latest, changes))
   }
 
-  described
+  all
 }
 
-fn describe(batch: [Edit]) -> Text { batch.map(each => each.describe()).join("; ") }
+fn replay(source: Str, batches: [Str]) -> List<Text> {
+  updates(source, batches).map(update => update.edits.map(each => each.describe()).join("; "))
+}
+
+// Names the steps that the last batch ran: a derived value by its name, and others by their action.
+fn last_runs(source: Str, batches: [Str]) -> Text {
+  compiled = compile.compile(source)
+  updates(source, batches)[batches.size].runs
+    .map(run => {
+      word = listing.step_text(compiled, run.step).words().get(1) else panic("a step has an action")
+      "{word}{run.machines.map(id => "[{id}]").join("")}"
+    })
+    .join(" ")
+}
 
 test "only the fields whose text changes are replaced" {
   source = `
@@ -141,4 +155,37 @@ test "totals follow readings, additions and removals" {
       `replace 1:3 "5" with "?"`,
       `replace 1:1 "2" with "1"; replace 1:3 "?" with "5"`,
     ]
+}
+
+test "a derived value is calculated once, after its inputs, and only if one has changed" {
+  source = `
+    input a: number = 1
+    input b: number = 1
+    let gap = high - low
+    let high = low + b + a
+    let low = abs(a)
+    screen { "{gap}" }
+    `
+  expect last_runs(source, ["a = 2; b = 5; a = 3"]) == "low high gap write"
+  expect last_runs(source, ["b = 2"]) == "high gap write"
+  expect last_runs(source, ["a = -1; b = 3"]) == "low high"
+  expect last_runs(source, ["a = 2; a = 1"]) == ""
+}
+
+test "nothing runs in a hidden section, even in the batch that hides it" {
+  source = `input on: bool = true input a: number screen { if on { let b = a * 2 "{b}" } }`
+  expect last_runs(source, ["a = 1; on = false"]) == "show"
+  expect last_runs(source, ["on = false", "a = 2"]) == ""
+  expect last_runs(source, ["on = false", "a = 2; on = true"]) == "show b write"
+}
+
+test "a machine's reading runs steps for that machine alone" {
+  source = `
+    list ovens { heat: number = 0, on: bool }
+    screen { for o in ovens { "{o.id} {o.heat}" } "{sum(o.heat for o in ovens)}" }
+    `
+  setup = "add ovens a; add ovens b; add ovens c"
+  expect last_runs(source, [setup, "ovens[b].heat = 1"]) == "write[b] contribute[b] sum write"
+  expect last_runs(source, [setup, "ovens[b].on = true"]) == ""
+  expect last_runs(source, [setup, "remove ovens a"]) == "show gather sum"
 }
