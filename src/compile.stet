@@ -48,7 +48,27 @@ fn Compiler.derive(edit self, name: Str, formula: Expr) -> Meaning {
   if formula.form is :name(other) { return @meaning_of(other) }
   code = @code_for(formula)
   if code is :constant(_) | :load(_) { return :value(code) }
-  :value(:load(:step(@program.add_step(@routine, :derive(name, code)))))
+  :value(:load(:step(@program.add_step(@home_for(code.reads()), :derive(name, code)))))
+}
+
+// Returns the routine that should calculate a value. One that's the same for every row of a list
+// moves out of that list, so that it's calculated once and not once for each machine.
+fn Compiler.home_for(self, reads: [Signal]) -> RoutineId {
+  limit = @program.outermost_reader(reads)
+  var home = @routine, inner = @routine
+  while inner > limit and @program.routines[inner].parent is some(parent) {
+    if @program.routines[inner].machine is not none { home = parent }
+    inner = parent
+  }
+
+  home
+}
+
+fn Meaning.reads(self) -> List<Signal> {
+  match self {
+    :value(code) => code.reads()
+    :machine(rows) => [:machine_id(rows.routine)]
+  }
 }
 
 fn Compiler.meaning_of(self, name: Str) -> Meaning {
@@ -106,7 +126,7 @@ fn Compiler.add_conditional(edit self, arms: [Arm]) {
     if condition is :constant(:unknown) { break }
     is_last = condition is :constant(_)
     if is_last and branches.is_empty() { return @add_body(arm.body) }
-    branches.push(Branch { condition, routine: @program.add_routine() })
+    branches.push(Branch { condition, routine: @program.add_routine(@routine) })
     kept.push(at)
     if is_last { break }
   }
@@ -124,21 +144,27 @@ fn Compiler.add_repeat(edit self, each: Each, body: Body) {
 }
 
 fn Compiler.add_total(edit self, total: Total) -> StepId {
+  home = @home_for(total.free_names().flat_map(name => @meaning_of(name).reads()))
+  outer = replace(edit @routine, home)
   rows = @enter_rows(total.each)
-  gather = @program.add_step(@routine, :gather(total.fold, rows))
-  outer = replace(edit @routine, rows.routine)
+  gather = @program.add_step(home, :gather(total.fold, rows))
+  @routine = rows.routine
   action = Action.contribute(total.fold, @code_for(total.amount), @code_for(total.filter))
   contribute = @program.add_step(rows.routine, action)
   @routine = outer
   @scope.leave()
-  @program.add_step(@routine, :total(total.fold, gather, contribute))
+  @program.add_step(home, :total(total.fold, gather, contribute))
 }
 
 // Adds a routine for a list's rows, and enters a scope in which its machine has a name.
 fn Compiler.enter_rows(edit self, each: Each) -> Rows {
   list = @program.lists.find_where(list => list.name.text == each.list.text)
     else panic("the checker allows only lists that are defined")
-  rows = Rows { list, routine: @program.add_routine(MachineName { list, name: each.machine.text }) }
+  rows = Rows {
+    list,
+    routine: @program.add_routine(@routine, MachineName { list, name: each.machine.text }),
+  }
+
   @scope.enter()
   @scope.define(each.machine.text, :machine(rows))
   rows

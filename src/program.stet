@@ -56,7 +56,12 @@ pub type Item = line(List<Span>) | section(StepId)
 
 // The screen has a routine, and so does each part of it that can come and go. A routine's number is
 // higher than those of the routines around it.
-pub data Routine { machine: MachineName? = none, layout: List<Item> = [], steps: List<StepId> = [] }
+pub data Routine {
+  parent: RoutineId? = none,
+  machine: MachineName? = none,
+  layout: List<Item> = [],
+  steps: List<StepId> = [],
+}
 
 // What the routine of a list's rows calls its machine.
 pub data MachineName { list: Size, name: Text }
@@ -76,8 +81,26 @@ pub fn Program.new(take inputs: List<Input>, take lists: List<MachineList>) -> P
 // Returns the steps to mark when the signal changes, in order.
 pub fn Program.marks_of(self, signal: Signal) -> [StepId] { @marks.get(signal) else [] }
 
-pub fn Program.add_routine(edit self, take machine: MachineName? = none) -> RoutineId {
-  @routines.push(Routine { machine })
+// Returns the outermost routine in which all of the signals can be read.
+pub fn Program.outermost_reader(self, signals: [Signal]) -> RoutineId {
+  var outermost = screen_routine
+  for signal in signals {
+    outermost = max(outermost, match signal {
+      :input(_) | :members(_) => screen_routine
+      :step(id) => @steps[id].routine
+      :machine_field(row, _) | :machine_id(row) => row
+    })
+  }
+
+  outermost
+}
+
+pub fn Program.add_routine(
+  edit self,
+  parent: RoutineId,
+  take machine: MachineName? = none,
+) -> RoutineId {
+  @routines.push(Routine { parent, machine })
   @routines.size - 1
 }
 

@@ -189,3 +189,21 @@ test "a machine's reading runs steps for that machine alone" {
   expect last_runs(source, [setup, "ovens[b].on = true"]) == ""
   expect last_runs(source, [setup, "remove ovens a"]) == "show gather sum"
 }
+
+test "a value that's the same in every row is calculated once" {
+  source = `
+    input scale: number = 1
+    list ovens { heat: number = 1 }
+    screen {
+      for o in ovens where o.heat > 0 {
+        let top = scale * max(p.heat for p in ovens)
+        let rank = count(p in ovens where p.heat > o.heat)
+        "{top} {rank}"
+      }
+    }
+    `
+  setup = "add ovens a; add ovens b"
+  expect last_runs(source, [setup, "scale = 2"]) == "top write[a] write[b]"
+  expect replay(source, [setup, "ovens[b].heat = 3"])[2]
+    == `replace 1:1 "1" with "3"; replace 1:3 "0" with "1"; replace 2:1 "1" with "3"`
+}
