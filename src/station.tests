@@ -1,5 +1,8 @@
+import random
 import ./compile
 import ./listing
+import ./model
+import ./random_screens
 
 // Returns what each batch did, after the first drawing. A `;` separates readings.
 fn updates(source: Str, batches: [Str]) -> List<Update> {
@@ -206,4 +209,54 @@ test "a value that's the same in every row is calculated once" {
   expect last_runs(source, [setup, "scale = 2"]) == "top write[a] write[b]"
   expect replay(source, [setup, "ovens[b].heat = 3"])[2]
     == `replace 1:1 "1" with "3"; replace 1:3 "0" with "1"; replace 2:1 "1" with "3"`
+}
+
+// The test makes the edits by itself, and refuses one that's misplaced or that changes nothing.
+fn make_edits(edit screen: List<Text>, batch: [Edit]) {
+  expect batch.map(each => each.line).is_sorted()
+  for each in batch {
+    at = each.line - 1
+    match each.change {
+      :insert(text) => screen.insert(at, text)
+      :delete(count) => {
+        expect count > 0
+        for _ in 0..count { _ = screen.remove(at) }
+      }
+      :replace(column, before, after) => {
+        chars = screen[at].char_list().map(char => "{char}")
+        end = column - 1 + before.char_count()
+        expect before != after and chars[column - 1..end].join("") == before
+        screen[at] = chars[..column - 1].join("") + after + chars[end..].join("")
+      }
+    }
+  }
+}
+
+test "after each batch, the edited screen equals the model's fresh rendering" (seed: u64) {
+  set_time_limit(120s)
+  var rng = random.new(seed), plant = model.Plant {}, screen = List<Text>()
+  design = random_screens.design(edit rng)
+  compiled = compile.compile(design.source())
+  var latest = Readings.new(compiled.inputs, compiled.lists)
+  (started, first) = start(compiled, latest, is_tracing: true)
+  var station = started
+  make_edits(edit screen, first.edits)
+  expect screen == design.render(plant)
+
+  for _ in 0..25 {
+    for _ in 0..rng.between(1, 6) {
+      latest.add_line(random_screens.reading(edit rng, edit plant))
+    }
+
+    changes = latest.end_batch()
+    update = station.update(compiled, latest, changes)
+    make_edits(edit screen, update.edits)
+    expect screen == design.render(plant)
+    expect Set.of(update.runs).size == update.runs.size
+    expect update.runs.map(run => run.step).is_sorted()
+  }
+
+  var fresh = List<Text>()
+  make_edits(edit fresh, start(compiled, latest).1.edits)
+  expect fresh == screen
 }
