@@ -3,8 +3,7 @@
 import ./check
 import ./parse
 import ./program {
-  Action, Branch, Code, MachineName, Part, Program, RoutineId, Rows, Signal, Span, StepId,
-  screen_routine,
+  Action, Branch, Code, MachineName, Part, Program, RoutineId, Rows, Signal, Span, screen_routine,
 }
 import ./scope { Scope }
 import ./syntax { Arm, Body, Each, Expr, Let, Link, Mistake, Name, Panel, Piece, Total }
@@ -46,6 +45,7 @@ fn Compiler.add_lets(edit self, lets: [Let]) {
 // Returns something that stands for the formula, and costs nothing to read again.
 fn Compiler.derive(edit self, name: Str, formula: Expr) -> Meaning {
   if formula.form is :name(other) { return @meaning_of(other) }
+  if formula.form is :total(total) { return :value(@add_total(total, name)) }
   code = @code_for(formula)
   if code is :constant(_) | :load(_) { return :value(code) }
   :value(:load(:step(@program.add_step(@home_for(code.reads()), :derive(name, code)))))
@@ -143,8 +143,8 @@ fn Compiler.add_repeat(edit self, each: Each, body: Body) {
   @scope.leave()
 }
 
-fn Compiler.add_total(edit self, total: Total) -> StepId {
-  home = @home_for(total.free_names().flat_map(name => @meaning_of(name).reads()))
+fn Compiler.add_total(edit self, total: Total, take name: Text?) -> Code {
+  home = @home_for(total.free_names().flat_map(free => @meaning_of(free).reads()))
   outer = replace(edit @routine, home)
   rows = @enter_rows(total.each)
   gather = @program.add_step(home, :gather(total.fold, rows))
@@ -153,7 +153,7 @@ fn Compiler.add_total(edit self, total: Total) -> StepId {
   contribute = @program.add_step(rows.routine, action)
   @routine = outer
   @scope.leave()
-  @program.add_step(home, :total(total.fold, gather, contribute))
+  :load(:step(@program.add_step(home, :total(name, total.fold, gather, contribute))))
 }
 
 // Adds a routine for a list's rows, and enters a scope in which its machine has a name.
@@ -225,7 +225,7 @@ fn Compiler.code_for(edit self, expr: Expr) -> Code {
       :constant(constant) => :constant(operator.apply(constant))
       code => :unary(operator, code)
     }
-    :total(total) => :load(:step(@add_total(total)))
+    :total(total) => @add_total(total, none)
     :chain(first, links) => @chain_for(first, links)
     :choice(condition, if_true, if_false) => match @code_for(condition) {
       :constant(:bool(truth)) => if truth { @code_for(if_true) } else { @code_for(if_false) }

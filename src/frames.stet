@@ -55,7 +55,8 @@ fn new_frame(compiled: Program, routine: RoutineId, place: Place?, batch: Size) 
   }
 
   cells = compiled.routines[routine].steps.map(step => match compiled.steps[step].action {
-    :derive(_, _) | :write(_, _, _) | :contribute(_, _, _) | :total(_, _, _) => Cell.value(:unknown)
+    :derive(_, _) | :write(_, _, _) | :contribute(_, _, _) | :total(_, _, _, _) =>
+      Cell.value(:unknown)
     :choose(_, _) | :repeat(_, _) => Cell.section(Box.of(Section {}))
     :gather(fold, _) => Cell.gathering(Box.of(Section {}), Box.of(Terms.new(fold)))
   })

@@ -77,7 +77,8 @@ pub fn step_text(compiled: Program, id: StepId) -> Text {
       is_always = filter is :constant(:bool(true))
       "contribute {term}{if is_always { "" } else { " where {code_text(compiled, filter)}" }}"
     }
-    :total(fold, _, contribute) => "{fold.word} of #{contribute}"
+    :total(none, fold, _, contribute) => "{fold.word} of #{contribute}"
+    :total(some(name), fold, _, contribute) => "{name} = {fold.word} of #{contribute}"
   }
 
   "#{id} {action}"
@@ -108,7 +109,10 @@ fn field_text(compiled: Program, code: Code, format: Format) -> Text {
 fn signal_text(compiled: Program, signal: Signal) -> Text {
   match signal {
     :input(at) => compiled.inputs[at].name.text
-    :step(id) => if compiled.steps[id].action is :derive(name, _) { "{name}#{id}" } else { "#{id}" }
+    :step(id) => match compiled.steps[id].action {
+      :derive(name, _) | :total(some(name), _, _, _) => "{name}#{id}"
+      else => "#{id}"
+    }
     :members(list) => compiled.lists[list].name.text
     :machine_field(row, at) => {
       machine = machine_of(compiled, row)

@@ -130,3 +130,8 @@ test "a total gathers a term from each machine" {
         #1 contribute 1 where o.heat > 9  -> mark #2
     `
 }
+
+test "a total that has a name is listed by it" {
+  text = listing(`list ovens {} let size = count(o in ovens) screen { "{size}" }`)
+  expect text.contains("#2 size = count of #1  -> mark #3\n    #3 write \{size#2}")
+}

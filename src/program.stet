@@ -41,7 +41,7 @@ pub type Action =
   | repeat(item: Size, Rows)
   | gather(Fold, Rows)
   | contribute(Fold, amount: Code, filter: Code)
-  | total(Fold, gather: StepId, contribute: StepId)
+  | total(name: Text?, Fold, gather: StepId, contribute: StepId)
 
 pub data Branch { condition: Code, routine: RoutineId }
 
@@ -123,7 +123,7 @@ fn Action.reads(self) -> List<Signal> {
     :choose(_, branches) => branches.flat_map(branch => branch.condition.reads())
     :repeat(_, rows) | :gather(_, rows) => [:members(rows.list)]
     :contribute(_, amount, filter) => amount.reads() + filter.reads()
-    :total(_, gather, contribute) => [:step(gather), :step(contribute)]
+    :total(_, _, gather, contribute) => [:step(gather), :step(contribute)]
   }
 }
 

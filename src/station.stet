@@ -140,7 +140,7 @@ fn Station.run(edit self, edit pass: Pass, id: StepId, frame: FrameId) {
         @mark_readers(edit pass, :step(id), frame)
       }
     }
-    :total(_, gather, _) => {
+    :total(_, _, gather, _) => {
       answer = @frames.terms(SectionId { frame, cell: compiled.steps[gather].cell }).total()
       @store(edit pass, id, frame, answer)
     }
