@@ -73,13 +73,37 @@ pub type Program {
   pub readonly steps: List<Step> = [],
   marks: Map<Signal, List<StepId>> = Map(),
 }
+  // A change marks every step that reads it, and no other.
+  claim every id in 0..@steps.size {
+    every signal in @steps[id].reads { is_marked(@marks, signal, id) }
+  }
+  claim every signal: Signal, id: StepId {
+    if is_marked(@marks, signal, id) { id < @steps.size and @steps[id].reads.has(signal) }
+  }
+
+  // A step comes after the steps that it reads.
+  claim every id in 0..@steps.size { @steps[id].reads.all(signal => signal.is_ready_before(id)) }
+
+spec fn is_marked(marks: Map<Signal, List<StepId>>, signal: Signal, step: Int) -> Bool {
+  marks.get(signal) is some(marked) and any each in marked { each == step }
+}
+
+fn Signal.is_ready_before(self, step: StepId) -> Bool {
+  if self is :step(other) { other < step } else { true }
+}
 
 pub fn Program.new(take inputs: List<Input>, take lists: List<MachineList>) -> Program {
   Program { inputs, lists }
 }
 
 // Returns the steps to mark when the signal changes, in order.
-pub fn Program.marks_of(self, signal: Signal) -> [StepId] { @marks.get(signal) else [] }
+pub fn Program.marks_of(self, signal: Signal) -> [StepId] {
+  claim every id: StepId {
+    result.has(id) == (id < @steps.size and @steps[id].reads.has(signal))
+  }
+
+  @marks.get(signal) else []
+}
 
 // Returns the outermost routine in which all of the signals can be read.
 pub fn Program.outermost_reader(self, signals: [Signal]) -> RoutineId {
@@ -111,10 +135,30 @@ pub fn Program.add_item(edit self, routine: RoutineId, take item: Item) {
 pub fn Program.add_step(edit self, routine: RoutineId, take action: Action) -> StepId {
   id = @steps.size
   reads = Set.of(action.reads()).keys()
-  for signal in reads { @marks.get_or_insert(signal, []).push(id) }
+  if not reads.all(signal => signal.is_ready_before(id)) {
+    panic("a step reads only earlier steps")
+  }
+
+  add_marks(edit @marks, reads, id)
   @steps.push(Step { routine, cell: @routines[routine].steps.size, action, reads })
   @routines[routine].steps.push(id)
   id
+}
+
+fn add_marks(edit marks: Map<Signal, List<StepId>>, reads: [Signal], step: StepId) {
+  claim every signal: Signal, id: StepId {
+    is_marked(marks, signal, id)
+      == (is_marked(old marks, signal, id) or (id == step and reads.has(signal)))
+  }
+
+  for at, next in reads {
+    invariant every signal: Signal, id: StepId {
+      is_marked(marks, signal, id)
+        == (is_marked(old marks, signal, id) or (id == step and reads[..at].has(signal)))
+    }
+
+    marks.get_or_insert(next, []).push(step)
+  }
 }
 
 fn Action.reads(self) -> List<Signal> {
