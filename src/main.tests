@@ -118,3 +118,25 @@ test "--trace lists the steps that run" with scenarios {
       `)
   })
 }
+
+const bottling: [u8] = embed "../examples/bottling.screen"
+const bottling_readings: [u8] = embed "../examples/bottling.readings"
+
+test "the bottling example ends with the same screen, whether edited or drawn afresh"
+    with scenarios {
+  files: [(Str, [u8])] = [("screen", bottling), ("readings", bottling_readings)]
+  scenarios.run(main, autostart: false, files: files, () => {
+    screen = `
+      BOTTLING LINE 2, early shift
+      Tank       80.0 %
+      Output      5.0 bottles/s
+      Fillers: 1 of 1 running
+        north running   66.0 °C
+      Hottest    66.0 °C
+      `
+    expect run_command("render screen readings") == printed(screen)
+    edited = screen.lines().map(line => "  |{line}\n").join("")
+    expect run_command("replay screen readings --screen --trace").stdout.ends_with(edited)
+    expect run_command("compile screen").stdout.contains("#5 gauge.value = output#2 / 60")
+  })
+}

@@ -1,0 +1,59 @@
+#!/bin/sh
+# Replays 200,000 batches over 100,000 machines, and then compiles and replays a screen with 50,000
+# inputs. An update that visited the whole list or the whole screen would take many minutes.
+set -eu
+
+cat > plant <<'END'
+input clock: number = 0
+list machines { temp: number = 20, running: bool = true }
+screen {
+  "Time {clock}, hottest {max(m.temp for m in machines)}"
+  for m in machines where m.running {
+    let excess = m.temp - average(other.temp for other in machines where other.id == "m0")
+    "{m.id:<8}{m.temp:6.1}"
+    if excess > 979 { "  overheated at {clock}" }
+  }
+  "{count(m in machines where m.running)} running"
+}
+END
+awk 'BEGIN {
+  for (n = 0; n < 100000; n++) print "add machines m" n
+  for (n = 1; n <= 200000; n++) {
+    id = "m" (1 + n * 7919 % 99999)
+    print "\nclock = " n
+    if (n % 4 == 0) print "remove machines " id "\nadd machines " id
+    else if (n % 4 == 1) print "machines[" id "].running = " (n % 3 ? "true" : "false")
+    else print "machines[" id "].temp = " (n % 20002 == 2 ? 1000 : n % 900)
+  }
+}' > readings
+
+# Checks how many batches a replay listed, and that it was quick.
+replay() {
+  start=$(date +%s)
+  "$PROGRAM" replay "$1" "$2" > edits
+  seconds=$(( $(date +%s) - start ))
+  echo "replaying $1 took $seconds s"
+  [ "$(grep -c '^batch' edits)" = "$3" ]
+  [ "$seconds" -lt 60 ]
+}
+
+replay plant readings 200002
+
+# The edits leave as many lines as a fresh rendering has.
+"$PROGRAM" render plant readings > fresh
+awk '$1 == "insert" { lines++ }
+  $1 == "delete" { lines -= split($2, ends, "-") == 2 ? ends[2] - ends[1] + 1 : 1 }
+  END { print lines }' edits > counted
+[ "$(cat counted)" -eq "$(wc -l < fresh)" ]
+
+# Each derived value in the chain is written before the one that it reads.
+awk 'BEGIN {
+  for (n = 0; n < 50000; n++) print "input s" n ": number = 0\nlet d" n " = d" n + 1 " + 1"
+  print "input last: number = 0\nlet d50000 = last\nscreen {"
+  for (n = 0; n < 50000; n++) print "if s" n " >= 0 { \"{s" n "}\" }"
+  print "\"{d0}\" }"
+}' > wide
+awk 'BEGIN { for (n = 0; n < 50000; n++) print "s" n " = " (n % 2 ? 1 : -1) "\n"; print "last = 1" }' > readings
+"$PROGRAM" compile wide > routines
+replay wide readings 50002
+[ "$(tail -n 1 edits)" = '  replace 25001:1 "50000" with "50001"' ]
