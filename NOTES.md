@@ -13,3 +13,17 @@ SPEC.md is a brief, so the screen language, the readings format and the edit for
 4. A changed reading touches only what depends on it. Fixed content and fields whose text is unchanged are never written again.
 5. The screen never makes up a value. What can't be known shows as `?`, and never as zero or "OK".
 6. A faulty screen or batch is refused with its place in the file, and no part of a faulty batch reaches the screen.
+
+## Other rules
+- In rule 2, each use of a panel and each row of a list has its own derived values. One that's the same for every row is calculated once, outside the list, even while no row shows it.
+- A top-level derived value is kept up to date even if only hidden sections read it.
+- Within a batch, a sensor's last reading wins. A batch that changes nothing is still listed, with no edits. Comments alone don't make a batch.
+- A faulty reading stops the replay, after the batches before it have been listed.
+- Lists start empty, and show machines in the order in which they were added. A machine that's removed and added again is new: it goes to the end, with its initial values.
+- A machine's id has only ASCII letters, digits, `_` and `-`.
+- A branch that's swapped for another is deleted and inserted whole, even if some of their text is the same.
+- A total is unknown if any machine's term or `where` is, except that one known machine can settle `any` or `all`. With no machines, `count` and `sum` are 0, `any` is false, `all` is true, and the others are unknown.
+- Products, quotients, averages and formats round half away from zero. A number with more than 6 decimal places is refused, not rounded.
+- Widths and columns count Unicode characters, not terminal cells. Text is never cut to its width, and can't hold control characters.
+- An inner name may hide an outer one.
+- A width is at most 9999. Formulas, sections and panels may each nest about 200 deep.
