@@ -151,14 +151,7 @@ fn add_marks(edit marks: Map<Signal, List<StepId>>, reads: [Signal], step: StepI
       == (is_marked(old marks, signal, id) or (id == step and reads.has(signal)))
   }
 
-  for at, next in reads {
-    invariant every signal: Signal, id: StepId {
-      is_marked(marks, signal, id)
-        == (is_marked(old marks, signal, id) or (id == step and reads[..at].has(signal)))
-    }
-
-    marks.get_or_insert(next, []).push(step)
-  }
+  for next in reads { marks.get_or_insert(next, []).push(step) }
 }
 
 fn Action.reads(self) -> List<Signal> {
