@@ -89,4 +89,5 @@ Checked on every run: a step reads only earlier steps, and is never marked after
 
 Only tested:
 - After each batch, the edited screen equals a fresh rendering, including sections that reappear. Random screens and readings are compared with a separate plain model after every batch. The model leaves out `*`, `/`, text inputs and most formats, which have example tests.
+- A batch runs only the steps that its changes reach, and never replaces a field with the same text.
 - Parsing, the messages for mistakes, the listing, and that nothing from a faulty batch is shown.
