@@ -17,6 +17,17 @@ fn Fold.is_ranked(self) -> Bool { self is :least | :greatest }
 
 // Returns what a machine adds to the total, or none if the total's `where` leaves it out.
 pub fn Fold.term(self, is_included: Value, amount: Value) -> Value? {
+  // Only a `where` that's known to be false leaves a machine out.
+  claim (result is none) == (is_included is :bool(false))
+  claim if is_included is :bool(true) { result == amount }
+
+  // A machine that may or may not be included never moves a total, or settles one.
+  claim if is_included is :unknown {
+    is_harmless = (self is :any_true and amount is :bool(false))
+      or (self is :all_true and amount is :bool(true))
+    if is_harmless { result == amount } else { result is some(:unknown) }
+  }
+
   match (is_included, self) {
     (:bool(true), _) => amount
     (:bool(false), _) => none
@@ -37,6 +48,9 @@ pub type Terms {
   ranked: SortedMap<(Int, Size), ()> = SortedMap.new(),  // `known` in order, for min and max
 }
   claim @sum == @known.values().sum()
+  claim every _, amount in @known {
+    if @fold.takes is :bool { 0 <= amount <= 1 } else { value.is_in_range(amount) }
+  }
   claim @ranked.is_valid()
   claim every machine, amount in @known { not @fold.is_ranked() or @ranked.has((amount, machine)) }
   claim every entry in @ranked.entries() {
@@ -47,6 +61,9 @@ pub fn Terms.new(fold: Fold) -> Terms { Terms { fold } }
 
 // Returns whether that changes the machine's term.
 pub fn Terms.set(edit self, machine: Size, term: Value?) -> Bool {
+  require (term?.kind() else @fold.takes) == @fold.takes
+
+  claim @fold == old @fold
   claim @known.get(machine) == amount_of(term) and @unknown.has(machine) == (term is some(:unknown))
   claim every other: Size {
     other == machine
@@ -54,6 +71,9 @@ pub fn Terms.set(edit self, machine: Size, term: Value?) -> Bool {
         and @unknown.has(other) == (old @unknown).has(other))
   }
 
+  claim result
+    == (@known.get(machine) != (old @known).get(machine)
+      or @unknown.has(machine) != (old @unknown).has(machine))
   claim result or identical(self, old self)
 
   amount = amount_of(term)
@@ -76,6 +96,13 @@ pub fn Terms.set(edit self, machine: Size, term: Value?) -> Bool {
 }
 
 fn amount_of(term: Value?) -> Int? {
+  claim match term {
+    some(:number(number)) => result == number.units
+    some(:bool(true)) => result == 1
+    some(:bool(false)) => result == 0
+    else => result is none
+  }
+
   match try term {
     :number(number) => number.units
     :bool(truth) => if truth { 1 } else { 0 }
@@ -88,7 +115,19 @@ pub fn Terms.total(self) -> Value {
   // A machine with no reading is never just left out of a figure.
   claim if @unknown.size > 0 { result is not :number(_) }
 
-  claim if @fold is :sum and result is :number(total) { total.units == @known.values().sum() }
+  spec is_complete = @unknown.size == 0
+  spec count = @known.size
+  spec sum = @known.values().sum()
+  claim if @fold is :count and is_complete { value.is_answer(result, count * 1_000_000) }
+  claim if @fold is :sum and is_complete { value.is_answer(result, sum) }
+  claim if @fold is :average | :least | :greatest and is_complete and count > 0 {
+    result is :number(_)
+  }
+
+  claim if @fold is :average and result is :number(mean) {
+    count > 0 and mean.units == value.nearest(sum, count)
+  }
+
   claim if @fold is :least and result is :number(least) {
     (every _, amount in @known { least.units <= amount })
       and any _, amount in @known { least.units == amount }
@@ -97,6 +136,19 @@ pub fn Terms.total(self) -> Value {
   claim if @fold is :greatest and result is :number(most) {
     (every _, amount in @known { most.units >= amount })
       and any _, amount in @known { most.units == amount }
+  }
+
+  claim result is :unknown or result.kind() == @fold.gives
+
+  // One known machine can settle `any` or `all`. The opposite answer takes every machine.
+  claim if @fold is :any_true {
+    (result is :bool(true)) == (any _, amount in @known { amount == 1 })
+      and (result is :bool(false)) == (is_complete and every _, amount in @known { amount == 0 })
+  }
+
+  claim if @fold is :all_true {
+    (result is :bool(false)) == (any _, amount in @known { amount == 0 })
+      and (result is :bool(true)) == (is_complete and every _, amount in @known { amount == 1 })
   }
 
   match @fold {
@@ -123,5 +175,8 @@ fn from_millionths(millionths: i128) -> Value {
 
 // Rounds half away from zero, as `/` does.
 fn rounded_share(total: i128, count: i128) -> i128 {
+  require count > 0
+  claim result == value.nearest(total, count)
+
   if total >= 0 { (2 * total + count) / (2 * count) } else { (2 * total - count) / (2 * count) }
 }

@@ -39,6 +39,35 @@ pub type Places = Int where 0 <= it <= 6
 // How a field shows its value. Text that's wider than `width` isn't cut.
 pub data Format { is_left_aligned: Bool = false, width: Width = 0, places: Places? = none }
 
+// Whether that many millionths have at most 12 digits before the point.
+pub spec fn is_in_range(millionths: Int) -> Bool {
+  -1_000_000_000_000_000_000 < millionths < 1_000_000_000_000_000_000
+}
+
+// Whether `answer` is the number with that many millionths, or is unknown because there's none.
+pub spec fn is_answer(answer: Value, millionths: Int) -> Bool {
+  if is_in_range(millionths) {
+    answer is :number(number) and number.units == millionths
+  } else {
+    answer is :unknown
+  }
+}
+
+// The whole number that's nearest to a fraction. A tie goes away from zero.
+pub spec fn nearest(top: Int, bottom: Int) -> Int {
+  require bottom > 0
+
+  toward_zero = top / bottom
+  left_over = top - toward_zero * bottom
+  if 2 * left_over >= bottom {
+    toward_zero + 1
+  } else if 2 * left_over <= -bottom {
+    toward_zero - 1
+  } else {
+    toward_zero
+  }
+}
+
 // Returns the answer to a calculation, which is unknown if there's none or it's out of range.
 pub fn from_exact(exact: Exact?) -> Value {
   if exact is some(answer) and Number.of(answer) is some(number) {
