@@ -55,6 +55,12 @@ pub spec fn is_answer(answer: Value, millionths: Int) -> Bool {
 
 // The whole number that's nearest to a fraction. A tie goes away from zero.
 pub spec fn nearest(top: Int, bottom: Int) -> Int {
+  require bottom != 0
+
+  if bottom < 0 { nearest_share(-top, -bottom) } else { nearest_share(top, bottom) }
+}
+
+spec fn nearest_share(top: Int, bottom: Int) -> Int {
   require bottom > 0
 
   toward_zero = top / bottom
@@ -91,6 +97,13 @@ pub fn Unary.apply(self, operand: Value) -> Value {
     if self is :known { result is :bool(false) } else { result is :unknown }
   }
 
+  claim if self is :known and operand is not :unknown { result is :bool(true) }
+  claim if self is :invert and operand is :bool(truth) { result == :bool(not truth) }
+  claim if operand is :number(number) {
+    (self is not :negate or is_answer(result, -number.units))
+      and (self is not :abs or is_answer(result, max(number.units, -number.units)))
+  }
+
   match (self, operand) {
     (:known, _) => :bool(operand is not :unknown)
     (_, :unknown) => :unknown
@@ -114,6 +127,17 @@ pub fn Binary.apply(self, left: Value, right: Value) -> Value {
   }
 
   claim if self is :divide and right is :number(divisor) and divisor == 0 { result is :unknown }
+  claim if left is :number(a) and right is :number(b) { @is_right_for(a.units, b.units, result) }
+
+  claim if left is :bool(a) and right is :bool(b) {
+    (self is not :either or result == :bool(a or b))
+      and (self is not :both or result == :bool(a and b))
+  }
+
+  claim if left is not :unknown and right is not :unknown {
+    (self is not :equal or result == :bool(left == right))
+      and (self is not :unequal or result == :bool(left != right))
+  }
 
   match (self, left, right) {
     (:either, :bool(true), _) | (:either, _, :bool(true)) => :bool(true)
@@ -130,8 +154,38 @@ pub fn Binary.apply(self, left: Value, right: Value) -> Value {
     (:add, :number(a), :number(b)) => from_exact(a + b)
     (:subtract, :number(a), :number(b)) => from_exact(a - b)
     (:multiply, :number(a), :number(b)) => from_exact(a.mul(b, :half_up))
-    (:divide, :number(a), :number(b)) => from_exact(a.mul_div_decimal(Exact(1), b, :half_up))
+    (:divide, :number(a), :number(b)) => quotient(a, b)
     else => panic("the checker allows only operands of the right kind")
+  }
+}
+
+// The divisor is made positive, since std promises how `mul_div` rounds only for those.
+fn quotient(a: Number, b: Number) -> Value {
+  claim if b != 0 { is_answer(result, nearest(a.units * 1_000_000, b.units)) }
+  claim if b == 0 { result is :unknown }
+
+  top = if b < 0 { -a } else { a }
+  from_exact(top.mul_div_decimal(Exact(1), b.abs(), :half_up))
+}
+
+// What an operator has to give for two numbers, in millionths.
+spec fn Binary.is_right_for(self, a: Int, b: Int, answer: Value) -> Bool {
+  match self {
+    :either | :both => true  // The checker allows these only for bools.
+    :equal => answer == :bool(a == b)
+    :unequal => answer == :bool(a != b)
+    :at_most => answer == :bool(a <= b)
+    :at_least => answer == :bool(a >= b)
+    :less => answer == :bool(a < b)
+    :greater => answer == :bool(a > b)
+    :add => is_answer(answer, a + b)
+    :subtract => is_answer(answer, a - b)
+    :multiply => is_answer(answer, nearest(a * b, 1_000_000))
+    :divide => if b == 0 {
+      answer is :unknown
+    } else {
+      is_answer(answer, nearest(a * 1_000_000, b))
+    }
   }
 }
 
