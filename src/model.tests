@@ -7,10 +7,11 @@ pub type Amount = Int?
 pub const one = 1_000_000
 
 pub type Formula =
-  | constant(Int)
+  | constant(millionths: Int)
   | name(Text)
   | field(machine: Text, field: Text)
   | same_id(Text, Text)
+  | bracketed(Formula)
   | unary(Text, Formula)
   | binary(Formula, Text, Formula)
   | pick(Formula, Formula, Formula)
@@ -74,15 +75,35 @@ fn Node.source(self) -> Text {
   }
 }
 
-fn Formula.source(self) -> Text {
+// A formula on a higher level binds more tightly.
+fn Formula.level(self) -> Int {
   match self {
-    :constant(whole) => "{whole}"
+    :pick(_, _, _) => 0
+    :binary(_, "or", _) => 1
+    :binary(_, "and", _) => 2
+    :unary("not", _) => 3
+    :binary(_, "+" | "-", _) => 5
+    :binary(_, "*" | "/", _) => 6
+    :binary(_, _, _) | :same_id(_, _) => 4
+    else => 7
+  }
+}
+
+// Writes only the brackets that are needed, so that `(a / b) * c` comes out as one chain.
+fn Formula.source(self, min_level: Int = 0) -> Text {
+  level = @level()
+  if level < min_level { return "({@source()})" }
+  match self {
+    :constant(millionths) => shown(millionths)
     :name(name) => name
     :field(machine, field) => "{machine}.{field}"
-    :same_id(a, b) => "({a}.id == {b}.id)"
-    :unary(word, operand) => "({word}({operand.source()}))"
-    :binary(left, word, right) => "({left.source()} {word} {right.source()})"
-    :pick(condition, a, b) => "(if {condition.source()} then {a.source()} else {b.source()})"
+    :same_id(a, b) => "{a}.id == {b}.id"
+    :bracketed(inner) => "({inner.source()})"
+    :unary("not", operand) => "not {operand.source(level)}"
+    :unary("-", operand) => "-{operand.source(level)}"
+    :unary(word, operand) => "{word}({operand.source()})"
+    :binary(left, word, right) => "{left.source(level)} {word} {right.source(level + 1)}"
+    :pick(condition, a, b) => "if {condition.source()} then {a.source()} else {b.source()}"
     :total(word, amount, machine, list, filter) => {
       start = if word == "count" { "" } else { "{amount.source()} for " }
       "{word}({start}{machine} in list{list} where {filter.source()})"
@@ -136,11 +157,20 @@ fn Design.lines_of(self, block: Block, plant: Plant, globals: Names, outer: Name
   })
 }
 
-fn shown(amount: Amount) -> Text {
+pub fn shown(amount: Amount) -> Text {
   millionths = amount else return "?"
   var text = "{millionths.abs() / one}.{(millionths.abs() % one).zero_pad(6)}"
   while text.ends_with("0") { _ = text.pop() }
   "{if millionths < 0 { "-" } else { "" }}{text.trim_suffix(".")}"
+}
+
+// Rounds half away from zero. The answer is unknown if it has over 12 digits before its point.
+fn fraction(top: i128, bottom: i128) -> Amount {
+  if bottom == 0 { return none }
+  (over, under) = (max(top, -top), max(bottom, -bottom))
+  size = over / under + if over % under * 2 >= under { 1 } else { 0 }
+  if size >= 1_000_000_000_000 * one { return none }
+  Int(if (top < 0) == (bottom < 0) { size } else { -size })
 }
 
 fn truth(holds: Bool) -> Amount {
@@ -157,10 +187,11 @@ fn both(a: Amount, b: Amount) -> Amount { inverted(any_true([inverted(a), invert
 
 fn Formula.amount(self, plant: Plant, names: Names) -> Amount {
   match self {
-    :constant(whole) => whole * one
+    :constant(millionths) => millionths
     :name(name) => names.values[name]
     :field(machine, field) => names.machines[machine].values[field]
     :same_id(a, b) => truth(names.machines[a].id == names.machines[b].id)
+    :bracketed(inner) => inner.amount(plant, names)
     :unary(word, operand) => unary(word, operand.amount(plant, names))
     :binary(left, word, right) =>
       binary(left.amount(plant, names), word, right.amount(plant, names))
@@ -192,8 +223,10 @@ fn binary(left: Amount, word: Str, right: Amount) -> Amount {
   match word {
     "or" => any_true([left, right])
     "and" => both(left, right)
-    "+" => (try left) + (try right)
-    "-" => (try left) - (try right)
+    "+" => fraction((try left) + (try right), 1)
+    "-" => fraction((try left) - (try right), 1)
+    "*" => fraction(i128(try left) * (try right), one)
+    "/" => fraction(i128(try left) * one, try right)
     ">" => truth((try left) > (try right))
     "<" => truth((try left) < (try right))
     ">=" => truth((try left) >= (try right))
@@ -221,7 +254,7 @@ fn total(word: Str, rows: [(Amount, Amount)]) -> Amount {
   match word {
     "min" => amounts.min()
     "max" => amounts.max()
-    "average" => amounts.sum().mul_div(1, amounts.size, :half_up)
-    else => amounts.sum()
+    "average" => fraction(amounts.sum(), amounts.size)
+    else => fraction(amounts.sum(), 1)
   }
 }

@@ -1,7 +1,7 @@
 // Makes up screens and readings for the model. There are few names and values, so that they meet.
 
 import random { Rng }
-import ./model { Amount, Block, Design, Formula, Node, Plant, Sensors }
+import ./model { Amount, Block, Design, Formula, Node, Plant, Sensors, one }
 
 // What a formula or a block may use.
 data Context {
@@ -18,6 +18,21 @@ fn Context.with_machine(self, list: Size) -> (Text, Context) {
 
 fn one_of(edit rng: Rng, words: Str) -> Text {
   rng.choice(words.words().list()) else panic("no words")
+}
+
+// Most are small and whole. The others make a result round, or go out of range.
+fn millionths(edit rng: Rng) -> Int {
+  if rng.chance(0.8) { return rng.below(4) * one }
+  odd = [1, 5_000, 250_000, 500_000, 2_449_999, 7 * one, 300 * one, 1_000_000_000_000 * one - 1]
+  odd[rng.below(odd.size)]
+}
+
+// A screen that's all formulas, which go deeper than those of `design`.
+pub fn formulas(edit rng: Rng) -> Design {
+  var context = Context { numbers: ["x", "y"] }
+  globals = lets(edit rng, edit context)
+  nodes = List.filled_by(10, _ => Node.line(none, [number(edit rng, context, rng.between(1, 3))]))
+  Design { panels: [], top: Block { lets: globals, nodes } }
 }
 
 pub fn design(edit rng: Rng) -> Design {
@@ -81,17 +96,31 @@ fn node(edit rng: Rng, context: Context, depth: Int) -> Node {
   :line(machine?.0, List.filled_by(Size(count), _ => number(edit rng, context, 1)))
 }
 
+// Joins two to four operands. Each one after the first goes on either side of those so far.
+fn chain(edit rng: Rng, words: Str, operand: fn(edit Rng) -> Formula) -> Formula {
+  var made = operand(edit rng)
+  for _ in 0..rng.between(1, 3) {
+    (word, next) = (one_of(edit rng, words), operand(edit rng))
+    made = if rng.chance(0.8) { :binary(made, word, next) } else { :binary(next, word, made) }
+    if rng.chance(0.1) { made = :bracketed(made) }
+  }
+
+  made
+}
+
 fn number(edit rng: Rng, context: Context, depth: Int) -> Formula {
-  match rng.below(if depth > 0 { 10 } else { 5 }) {
-    0 => :constant(rng.below(3))
+  match rng.below(if depth > 0 { 12 } else { 5 }) {
+    0 => :constant(millionths(edit rng))
     1 | 2 if rng.choice(context.machines) is some((name, _)) =>
       :field(name, one_of(edit rng, "x y"))
     5 => :unary(one_of(edit rng, "abs -"), number(edit rng, context, depth - 1))
-    6 => :binary(
-      number(edit rng, context, depth - 1),
-      one_of(edit rng, "+ -"),
-      number(edit rng, context, depth - 1),
-    )
+    6 | 10 | 11 => chain(edit rng, "+ - * /", (edit inner) => {
+      if inner.chance(0.3) {
+        :constant(millionths(edit inner))
+      } else {
+        number(edit inner, context, depth - 1)
+      }
+    })
     7 => :pick(
       condition(edit rng, context, 0),
       number(edit rng, context, depth - 1),
@@ -117,10 +146,10 @@ fn condition(edit rng: Rng, context: Context, depth: Int) -> Formula {
     1 => :unary("known", number(edit rng, context, 0))
     2 if context.machines is [(first, _), .., (last, _)] => :same_id(first, last)
     6 => :unary("not", condition(edit rng, context, depth - 1))
-    7 => :binary(
-      condition(edit rng, context, 0),
-      one_of(edit rng, "and or"),
-      condition(edit rng, context, 0),
+    7 => chain(
+      edit rng,
+      "and or and or == !=",
+      (edit inner) => condition(edit inner, context, depth - 1),
     )
     8 => {
       list = Size(rng.below(2))
@@ -162,15 +191,15 @@ pub fn reading(edit rng: Rng, edit plant: Plant) -> Text {
 
 fn assignment(edit rng: Rng, edit sensors: Sensors) -> Text {
   name = one_of(edit rng, "x y on")
-  whole = if name == "on" { rng.below(2) } else { rng.between(-1, 3) }
-  (amount, text): (Amount, Text) = if rng.chance(0.08) {
-    (none, "?")
+  amount: Amount = if rng.chance(0.08) {
+    none
   } else if name == "on" {
-    (whole, "{whole == 1}")
+    rng.below(2)
   } else {
-    (whole * model.one, "{whole}")
+    millionths(edit rng) * if rng.chance(0.2) { -1 } else { 1 }
   }
 
   sensors.values[name] = amount
+  text = if name == "on" and amount is some(bit) { "{bit == 1}" } else { model.shown(amount) }
   "{name} = {text}"
 }

@@ -48,6 +48,11 @@ test "only the fields whose text changes are replaced" {
   ]
 }
 
+test "constants after a reading aren't regrouped, since that would round differently" {
+  source = `input x: number = 3 screen { "{1 / x * 300} {1 / 3 * 300 * x} {10 - x - 1}" }`
+  expect replay(source, []) == [`insert 1 "99.9999 299.9997 6"`]
+}
+
 test "a value that two paths reach never shows a mix of old and new" {
   source = `
     input a: number = 1
@@ -232,10 +237,9 @@ fn make_edits(edit screen: List<Text>, batch: [Edit]) {
   }
 }
 
-test "after each batch, the edited screen equals the model's fresh rendering" (seed: u64) {
-  set_time_limit(120s)
-  var rng = random.new(seed), plant = model.Plant {}, screen = List<Text>()
-  design = random_screens.design(edit rng)
+// Replays random batches, and compares the edited screen with the model's after each.
+fn compare_with_model(design: model.Design, edit rng: random.Rng) {
+  var plant = model.Plant {}, screen = List<Text>()
   compiled = compile.compile(design.source())
   var latest = Readings.new(compiled.inputs, compiled.lists)
   (started, first) = start(compiled, latest, is_tracing: true)
@@ -259,4 +263,18 @@ test "after each batch, the edited screen equals the model's fresh rendering" (s
   var fresh = List<Text>()
   make_edits(edit fresh, start(compiled, latest).1.edits)
   expect fresh == screen
+}
+
+test "after each batch, the edited screen equals the model's fresh rendering" (seed: u64) {
+  set_time_limit(120s)
+  var rng = random.new(seed)
+  design = random_screens.design(edit rng)
+  compare_with_model(design, edit rng)
+}
+
+test "long and deep formulas give the model's answers" (seed: u64) {
+  set_time_limit(120s)
+  var rng = random.new(seed)
+  design = random_screens.formulas(edit rng)
+  compare_with_model(design, edit rng)
 }
