@@ -1,9 +1,10 @@
 // Turns a screen description into a Program. Whatever no reading can change becomes fixed content.
 
 import ./check
+import ./formulas { Code, Part }
 import ./parse
 import ./program {
-  Action, Branch, Code, MachineName, Part, Program, RoutineId, Rows, Signal, Span, screen_routine,
+  Action, Branch, MachineName, Program, RoutineId, Rows, Signal, Span, screen_routine,
 }
 import ./scope { Scope }
 import ./syntax { Arm, Body, Each, Expr, Let, Link, Mistake, Name, Panel, Piece, Total }

@@ -1,8 +1,7 @@
 // Prints a Program for an engineer to read. `#3` is step 3, and `name#3` is that step's result.
 
-import ./program {
-  Branch, Code, Item, MachineName, Part, Program, RoutineId, Rows, Signal, Span, StepId,
-}
+import ./formulas { Code, Part }
+import ./program { Branch, Item, MachineName, Program, RoutineId, Rows, Signal, Span, StepId }
 import ./value { Format }
 
 pub fn text_of(compiled: Program) -> Text {

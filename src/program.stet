@@ -4,9 +4,10 @@
 // reading or a step's result changes, it marks the steps that read it. So running the marked steps
 // from lowest to highest brings everything up to date in one pass.
 
+import ./formulas { Code }
 import ./syntax { Input, MachineList }
 import ./totals { Fold }
-import ./value { Binary, Format, Unary, Value }
+import ./value { Format }
 
 pub type StepId = Size
 pub type RoutineId = Size
@@ -20,17 +21,6 @@ pub type Signal =
   | members(list: Size)
   | machine_field(row: RoutineId, field: Size)
   | machine_id(row: RoutineId)
-
-// A formula whose names have been resolved, and whose constant parts have been worked out.
-pub type Code =
-  | constant(Value)
-  | load(Signal)
-  | unary(Unary, Code)
-  | chain(first: Code, links: List<(Binary, Code)>)
-  | choice(condition: Code, if_true: Code, if_false: Code)
-  | template(List<Part>)
-
-pub type Part = fixed(Text) | field(Code, Format)
 
 // `item` is a position in the layout of the step's routine. A total takes three steps: `gather`
 // keeps a row for each machine, `contribute` runs in each row, and `total` has the result.
@@ -79,6 +69,11 @@ pub type Program {
   }
   claim every signal: Signal, id: StepId {
     if is_marked(@marks, signal, id) { id < @steps.size and @steps[id].reads.has(signal) }
+  }
+
+  // What a step is recorded as reading is what its action needs.
+  claim every step in @steps {
+    every signal: Signal { step.reads.has(signal) == step.action.needs(signal) }
   }
 
   // A step comes after the steps that it reads.
@@ -154,7 +149,19 @@ fn add_marks(edit marks: Map<Signal, List<StepId>>, reads: [Signal], step: StepI
   for next in reads { marks.get_or_insert(next, []).push(step) }
 }
 
+pub spec fn Action.needs(self, signal: Signal) -> Bool {
+  match self {
+    :derive(_, code) | :write(_, code, _) => code.mentions(signal)
+    :choose(_, branches) => any branch in branches { branch.condition.mentions(signal) }
+    :repeat(_, rows) | :gather(_, rows) => signal is :members(list) and list == rows.list
+    :contribute(_, amount, filter) => amount.mentions(signal) or filter.mentions(signal)
+    :total(_, _, gather, contribute) => signal is :step(id) and (id == gather or id == contribute)
+  }
+}
+
 fn Action.reads(self) -> List<Signal> {
+  claim every signal: Signal { result.has(signal) == @needs(signal) }
+
   match self {
     :derive(_, code) | :write(_, code, _) => code.reads()
     :choose(_, branches) => branches.flat_map(branch => branch.condition.reads())
@@ -162,19 +169,4 @@ fn Action.reads(self) -> List<Signal> {
     :contribute(_, amount, filter) => amount.reads() + filter.reads()
     :total(_, _, gather, contribute) => [:step(gather), :step(contribute)]
   }
-}
-
-pub fn Code.reads(self) -> List<Signal> {
-  match self {
-    :constant(_) => []
-    :load(signal) => [signal]
-    :unary(_, operand) => operand.reads()
-    :chain(first, links) => first.reads() + links.flat_map(((_, operand)) => operand.reads())
-    :choice(condition, a, b) => condition.reads() + a.reads() + b.reads()
-    :template(parts) => parts.flat_map(part => part.reads())
-  }
-}
-
-fn Part.reads(self) -> List<Signal> {
-  if self is :field(code, _) { code.reads() } else { [] }
 }

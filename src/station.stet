@@ -3,8 +3,9 @@
 import idmap
 import ./agenda { Agenda }
 import ./edits { Edit }
+import ./formulas { Code }
 import ./frames { FrameId, Frames, Key, Place, SectionId }
-import ./program { Branch, Code, Part, Program, RoutineId, Rows, Signal, StepId, screen_routine }
+import ./program { Branch, Program, RoutineId, Rows, Signal, StepId, screen_routine }
 import ./readings { Changes, FieldChange, Readings, Serial }
 import ./value { Value }
 
@@ -203,25 +204,7 @@ fn Station.hide(edit self, edit pass: Pass, section: SectionId, key: Key) {
 }
 
 fn Station.evaluate(self, pass: Pass, frame: FrameId, code: Code) -> Value {
-  match code {
-    :constant(constant) => constant
-    :load(signal) => @load(pass, frame, signal)
-    :unary(operator, operand) => operator.apply(@evaluate(pass, frame, operand))
-    :chain(first, links) => {
-      var answer = @evaluate(pass, frame, first)
-      for (operator, operand) in links {
-        answer = operator.apply(answer, @evaluate(pass, frame, operand))
-      }
-
-      answer
-    }
-    :choice(condition, if_true, if_false) => match @evaluate(pass, frame, condition) {
-      :bool(true) => @evaluate(pass, frame, if_true)
-      :bool(false) => @evaluate(pass, frame, if_false)
-      else => :unknown
-    }
-    :template(parts) => :text(parts.map(part => @part_text(pass, frame, part)).join(""))
-  }
+  code.evaluate(signal => @load(pass, frame, signal))
 }
 
 fn Station.load(self, pass: Pass, frame: FrameId, signal: Signal) -> Value {
@@ -239,13 +222,6 @@ fn Station.load(self, pass: Pass, frame: FrameId, signal: Signal) -> Value {
 
 fn Station.machine_of(self, frame: FrameId, row: RoutineId) -> Serial {
   @frames.place_of(@frames.enclosing(frame, row)).key
-}
-
-fn Station.part_text(self, pass: Pass, frame: FrameId, part: Part) -> Text {
-  match part {
-    :fixed(text) => text
-    :field(code, format) => format.show(@evaluate(pass, frame, code))
-  }
 }
 
 fn Station.add_edits(self, compiled: Program, effect: Effect, edit found: List<Edit>) {

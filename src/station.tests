@@ -53,6 +53,11 @@ test "constants after a reading aren't regrouped, since that would round differe
   expect replay(source, []) == [`insert 1 "99.9999 299.9997 6"`]
 }
 
+test "quoted text follows each of its fields" {
+  source = `input a: number = 1 input b: number = 1 let t = "{a} of {b}" screen { "{t}" }`
+  expect replay(source, ["b = 2"])[1] == `replace 1:1 "1 of 1" with "1 of 2"`
+}
+
 test "a value that two paths reach never shows a mix of old and new" {
   source = `
     input a: number = 1

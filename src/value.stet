@@ -201,6 +201,20 @@ pub fn Format.show(self, value: Value) -> Text {
   if @is_left_aligned { text.pad_end(@width) } else { text.pad_start(@width) }
 }
 
+// Returns what a field adds to the quoted text that it's in.
+pub fn Format.quote(self, value: Value) -> Value { :text(@show(value)) }
+
+// Returns the value of quoted text, given those of its parts.
+pub fn joined(parts: [Value]) -> Value {
+  var whole = ""
+  for part in parts {
+    :text(words) = part else panic("a field's value is formatted before it's joined")
+    whole.add(words)
+  }
+
+  :text(whole)
+}
+
 fn number_text(number: Number, places: Places?) -> Text {
   kept = places else return number.text().without_trailing_zeros()
   rounded = number.round(kept, :half_up) else panic("a Number is far below the largest Exact")
