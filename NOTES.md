@@ -4,6 +4,7 @@
 SPEC.md is a brief, so the screen language, the readings format and the edit format are our own. These choices are the ones that an owner might want another way.
 
 - What should a screen show for a sensor that has no reading, or for a division by zero? We show `?`, and anything that depends on it is unknown too.
+- Is quoted text known if one of its fields isn't? It still shows, as in `? of 2`, but `known` is false for it and comparing it is unknown. Otherwise `if "{state}" != "fault"` would show "OK" for a dead sensor, against rule 5.
 - Which branch of a conditional section shows when its condition is unknown? Neither does, so that a dead sensor never shows the "all is well" branch. It doesn't show the alarm branch either, so a screen should test `known(x)` where that matters.
 
 ## Rules that must always hold

@@ -36,7 +36,7 @@ The readings may be `-`, for standard input, and `replay` answers each batch as 
 - **Totals** are `count(m in list)`, and `sum(x for m in list)` with `average`, `min`, `max`, `any` and `all` in the same form. Each may end with `where condition`.
 - A **field** is `{formula}` or `{formula:format}`. The format `8.2` means at least 8 wide with 2 decimal places, and `<8` aligns to the left. The escapes are `\"`, `\\` and `\{`.
 - **Numbers** are exact, with up to 12 digits before the point and 6 after.
-- An input with no reading, a division by zero and a result out of range are **unknown**. They show as `?`, and so does what depends on them. An `if` section whose condition is unknown shows no branch at all, so test `known(x)` where that matters.
+- An input with no reading, a division by zero and a result out of range are **unknown**. They show as `?`, and so does what depends on them. Quoted text shows a `?` for just that field, but is unknown to `==`, `!=` and `known`. An `if` section whose condition is unknown shows no branch at all, so test `known(x)` where that matters.
 
 ## Readings
 Each line is one reading, and a blank line ends a batch. `?` is the value of a sensor that has failed.

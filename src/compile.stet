@@ -182,7 +182,7 @@ fn Compiler.next_item(self) -> Size { @program.routines[@routine].layout.size }
 fn Compiler.add_line(edit self, pieces: [Piece]) {
   item = @next_item()
   var spans = List<Span>()
-  for part in @parts_for(pieces) {
+  for part in formulas.merge_constants(@parts_for(pieces)) {
     spans.push(match part {
       :fixed(text) => :fixed(text)
       :field(code, format) => :field(@program.add_step(@routine, :write(item, code, format)))
@@ -192,25 +192,15 @@ fn Compiler.add_line(edit self, pieces: [Piece]) {
   @program.add_item(@routine, :line(spans))
 }
 
-// A field whose value is constant joins the fixed text around it.
 fn Compiler.parts_for(edit self, pieces: [Piece]) -> List<Part> {
-  var parts = List<Part>(), fixed = ""
+  var parts = List<Part>()
   for piece in pieces {
-    match piece {
-      :fixed(text) => fixed.add(text)
-      :field(formula, format) => {
-        code = @code_for(formula)
-        if code is :constant(constant) {
-          fixed.add(format.show(constant))
-        } else {
-          if not fixed.is_empty() { parts.push(:fixed(replace(edit fixed, ""))) }
-          parts.push(:field(code, format))
-        }
-      }
-    }
+    parts.push(match piece {
+      :fixed(text) => :fixed(text)
+      :field(formula, format) => :field(@code_for(formula), format)
+    })
   }
 
-  if not fixed.is_empty() { parts.push(:fixed(fixed)) }
   parts
 }
 
@@ -233,14 +223,7 @@ fn Compiler.code_for(edit self, expr: Expr) -> Code {
       :constant(_) => :constant(:unknown)
       code => :choice(code, @code_for(if_true), @code_for(if_false))
     }
-    :template(pieces) => {
-      parts = @parts_for(pieces)
-      match parts {
-        [] => :constant(:text(""))
-        [:fixed(text)] => :constant(:text(text))
-        else => :template(parts)
-      }
-    }
+    :template(pieces) => formulas.folded_template(@parts_for(pieces))
   }
 }
 

@@ -126,6 +126,38 @@ fn Part.evaluate(self, load: fn(Signal) -> Value) -> Value {
   }
 }
 
+// Returns the formula for quoted text, with its constant fields worked out.
+pub fn folded_template(take parts: List<Part>) -> Code {
+  // Fixed text can't record that the whole is incomplete, so an unknown constant stays a field.
+  has_gap = parts.any(part => part is :field(:constant(constant), _) and not constant.is_known())
+  merged = merge_constants(parts)
+  text: Text = match merged {
+    [] => ""
+    [:fixed(whole)] => whole
+    else => return :template(if has_gap { parts } else { merged })
+  }
+
+  :constant(if has_gap { :incomplete(text) } else { :text(text) })
+}
+
+// A field whose value is constant joins the fixed text around it.
+pub fn merge_constants(parts: [Part]) -> List<Part> {
+  var merged = List<Part>(), fixed = ""
+  for part in parts {
+    match part {
+      :fixed(text) => fixed.add(text)
+      :field(:constant(constant), format) => fixed.add(format.show(constant))
+      :field(_, _) => {
+        if not fixed.is_empty() { merged.push(:fixed(replace(edit fixed, ""))) }
+        merged.push(part)
+      }
+    }
+  }
+
+  if not fixed.is_empty() { merged.push(:fixed(fixed)) }
+  merged
+}
+
 // A formula's value can't change unless one of the signals that it reads does.
 pub proof fn only_reads_matter(
   code: Code,

@@ -94,6 +94,28 @@ test "an unknown condition shows no branch" {
     == [`insert 1 "ok"`, "", "delete 1", `insert 1 "warm"`, `delete 1; insert 1 "hot"`]
 }
 
+test "a dead sensor doesn't pass for a good one by being put in quoted text" {
+  source = `
+    input state: text
+    let code = "L2-{state}"
+    screen {
+      if code == "L2-fault" { "ALARM" } else { "OK" }
+      "{code} {known(code)} {"[{code}]" != "x"}"
+    }
+    `
+  expect replay(source, [`state = "?"`, "state = ?"]) == [
+    `insert 1 "L2-? false ?"`,
+    `insert 1 "OK"; replace 2:6 "false" with "true"; replace 2:11 "?" with "true"`,
+    `delete 1; replace 1:6 "true" with "false"; replace 1:12 "true" with "?"`,
+  ]
+}
+
+test "nor does a constant that has no answer" {
+  source =
+    `input a: number = 1 screen { "{"{1 / 0}" == "0"} {"{a}{1 / 0}" != "10"} {"{a}{1 / 0}"}" }`
+  expect replay(source, []) == [`insert 1 "? ? 1?"`]
+}
+
 test "neighboring deletions are joined, and come before an insertion" {
   source = `input a: bool = true screen { if a { "1" } if not a { "2" } if a {} if a { "3" } }`
   expect replay(source, ["a = false"])[1] == `delete 1; insert 1 "2"; delete 2`

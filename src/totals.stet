@@ -107,7 +107,7 @@ fn amount_of(term: Value?) -> Int? {
     :number(number) => number.units
     :bool(truth) => if truth { 1 } else { 0 }
     :unknown => none
-    :text(_) => panic("the checker allows no total of text")
+    :text(_) | :incomplete(_) => panic("the checker allows no total of text")
   }
 }
 

@@ -7,8 +7,9 @@ pub type Number = Exact where -1_000_000_000_000 < it < 1_000_000_000_000
 
 pub type Kind = number | text | bool
 
-// A value is unknown if a sensor has no reading, or if a formula has no answer.
-pub type Value = unknown | number(Number) | text(Text) | bool(Bool)
+// A value is unknown if a sensor has no reading, or if a formula has no answer. Quoted text is
+// incomplete if a field of it is unknown: it shows with a `?` there, but no operator can use it.
+pub type Value = unknown | number(Number) | text(Text) | incomplete(Text) | bool(Bool)
 
 pub table Unary | symbol: Str {
   negate        | "-"
@@ -87,17 +88,23 @@ pub fn Value.kind(self) -> Kind? {
   match self {
     :unknown => none
     :number(_) => :number
-    :text(_) => :text
+    :text(_) | :incomplete(_) => :text
     :bool(_) => :bool
   }
 }
 
+pub fn Value.is_known(self) -> Bool {
+  claim result == (self is :number(_) | :text(_) | :bool(_))
+
+  self is not :unknown | :incomplete(_)
+}
+
 pub fn Unary.apply(self, operand: Value) -> Value {
-  claim if operand is :unknown {
+  claim if not operand.is_known() {
     if self is :known { result is :bool(false) } else { result is :unknown }
   }
 
-  claim if self is :known and operand is not :unknown { result is :bool(true) }
+  claim if self is :known and operand.is_known() { result is :bool(true) }
   claim if self is :invert and operand is :bool(truth) { result == :bool(not truth) }
   claim if operand is :number(number) {
     (self is not :negate or is_answer(result, -number.units))
@@ -105,8 +112,8 @@ pub fn Unary.apply(self, operand: Value) -> Value {
   }
 
   match (self, operand) {
-    (:known, _) => :bool(operand is not :unknown)
-    (_, :unknown) => :unknown
+    (:known, _) => :bool(operand.is_known())
+    _ if not operand.is_known() => :unknown
     (:negate, :number(number)) => :number(-number)
     (:abs, :number(number)) => :number(number.abs())
     (:invert, :bool(truth)) => :bool(not truth)
@@ -116,7 +123,7 @@ pub fn Unary.apply(self, operand: Value) -> Value {
 
 pub fn Binary.apply(self, left: Value, right: Value) -> Value {
   // An unknown operand gives a known answer only if the other operand settles it.
-  claim if left is :unknown or right is :unknown {
+  claim if not left.is_known() or not right.is_known() {
     if self is :either and (left is :bool(true) or right is :bool(true)) {
       result is :bool(true)
     } else if self is :both and (left is :bool(false) or right is :bool(false)) {
@@ -134,7 +141,7 @@ pub fn Binary.apply(self, left: Value, right: Value) -> Value {
       and (self is not :both or result == :bool(a and b))
   }
 
-  claim if left is not :unknown and right is not :unknown {
+  claim if left.is_known() and right.is_known() {
     (self is not :equal or result == :bool(left == right))
       and (self is not :unequal or result == :bool(left != right))
   }
@@ -142,7 +149,7 @@ pub fn Binary.apply(self, left: Value, right: Value) -> Value {
   match (self, left, right) {
     (:either, :bool(true), _) | (:either, _, :bool(true)) => :bool(true)
     (:both, :bool(false), _) | (:both, _, :bool(false)) => :bool(false)
-    (_, :unknown, _) | (_, _, :unknown) => :unknown
+    _ if not left.is_known() or not right.is_known() => :unknown
     (:either, _, _) => :bool(false)
     (:both, _, _) => :bool(true)
     (:equal, _, _) => :bool(left == right)
@@ -194,7 +201,7 @@ pub fn Format.show(self, value: Value) -> Text {
   text = match value {
     :unknown => "?"
     :number(number) => number_text(number, @places)
-    :text(words) => words
+    :text(words) | :incomplete(words) => words
     :bool(truth) => "{truth}"
   }
 
@@ -202,17 +209,23 @@ pub fn Format.show(self, value: Value) -> Text {
 }
 
 // Returns what a field adds to the quoted text that it's in.
-pub fn Format.quote(self, value: Value) -> Value { :text(@show(value)) }
+pub fn Format.quote(self, value: Value) -> Value {
+  claim result.is_known() == value.is_known()
+
+  if value.is_known() { :text(@show(value)) } else { :incomplete(@show(value)) }
+}
 
 // Returns the value of quoted text, given those of its parts.
 pub fn joined(parts: [Value]) -> Value {
+  claim result.is_known() == every part in parts { part.is_known() }
+
   var whole = ""
   for part in parts {
-    :text(words) = part else panic("a field's value is formatted before it's joined")
+    :text(words) | :incomplete(words) = part else panic("a field is formatted before it's joined")
     whole.add(words)
   }
 
-  :text(whole)
+  if parts.all(part => part.is_known()) { :text(whole) } else { :incomplete(whole) }
 }
 
 fn number_text(number: Number, places: Places?) -> Text {
@@ -224,7 +237,7 @@ fn number_text(number: Number, places: Places?) -> Text {
 
 // Returns the value as it's written in a screen or a reading.
 pub fn Value.literal(self) -> Text {
-  if self is :text(words) { quoted(words) } else { Format {}.show(self) }
+  if self is :text(words) | :incomplete(words) { quoted(words) } else { Format {}.show(self) }
 }
 
 pub fn quoted(text: Str) -> Text { "\"{escaped(text)}\"" }
