@@ -1,25 +1,27 @@
 // A slow, plain model of a screen, which shares no code with the program. It has its own tree,
 // which it can write as source, and it renders everything from scratch each time.
 
-// A number is in millionths, a bool is 1 or 0, and none is unknown.
-pub type Amount = Int?
+// Text has a gap if it quotes something that's unknown.
+pub type Datum = unknown | number(millionths: Int) | bool(Bool) | text(Text, has_gap: Bool)
 
 pub const one = 1_000_000
 
 pub type Formula =
-  | constant(millionths: Int)
+  | constant(Datum)
   | name(Text)
   | field(machine: Text, field: Text)
-  | same_id(Text, Text)
+  | quoted(List<Piece>)
   | bracketed(Formula)
   | unary(Text, Formula)
   | binary(Formula, Text, Formula)
   | pick(Formula, Formula, Formula)
   | total(word: Text, amount: Formula, machine: Text, list: Size, filter: Formula)
 
-// A line starts with the id of `machine`, if it has one.
+pub type Piece = fixed(Text) | field(Formula, Style)
+pub data Style { is_left: Bool = false, width: Int = 0, places: Int? = none }
+
 pub type Node =
-  | line(machine: Text?, numbers: List<Formula>)
+  | line(List<Piece>)
   | when(arms: List<(Formula, Block)>, otherwise: Block)
   | each(machine: Text, list: Size, Block)
   | panel(Size, machine: Text, Formula)
@@ -30,19 +32,23 @@ pub data Block { lets: List<(Text, Formula)> = [], nodes: List<Node> = [] }
 // Every panel takes `m1 in list0` and `given: number`. The lets of `top` are global.
 pub data Design { panels: List<Block>, top: Block }
 
-// The inputs, and each machine's fields, are the numbers x and y and the bool on.
+// The inputs, and each machine's fields, are the numbers x and y, the bool on and the text tag.
 pub data Sensors {
   id: Text = "",
-  values: Map<Text, Amount> = Map.of_pairs([("x", some(one)), ("y", 0), ("on", none)]),
+  values: Map<Text, Datum> = Map.of_pairs([
+    ("x", Datum.number(one)),
+    ("y", :number(0)),
+    ("on", :unknown),
+    ("tag", :text("a", false)),
+  ]),
 }
 
 pub data Plant { inputs: Sensors = Sensors {}, lists: List<List<Sensors>> = [[], []] }
 
 pub fn Design.source(self) -> Text {
-  var text = "input x: number = 1 input y: number = 0 input on: bool\n"
-  for list in 0..2 {
-    text.add("list list{list} \{ x: number = 1, y: number = 0, on: bool }\n")
-  }
+  sensors = ["x: number = 1", "y: number = 0", "on: bool", `tag: text = "a"`]
+  var text = sensors.map(sensor => "input {sensor}\n").join("")
+  for list in 0..2 { text.add("list list{list} \{ {sensors.join(", ")} }\n") }
 
   for at, panel in @panels {
     text.add("panel p{at}(m1 in list0, given: number) {panel.source()}\n")
@@ -62,10 +68,7 @@ fn Block.source(self) -> Text {
 
 fn Node.source(self) -> Text {
   match self {
-    :line(machine, numbers) => {
-      label = if machine is some(name) { "\{{name}.id:<2}" } else { "" }
-      "\"{label}°{numbers.map(number => " \{{number.source()}}").join("")}\""
-    }
+    :line(pieces) => quoted_source(pieces)
     :when(arms, otherwise) => {
       arms.map(((condition, block)) => "if {condition.source()} {block.source()} else ").join("")
         + otherwise.source()
@@ -84,7 +87,7 @@ fn Formula.level(self) -> Int {
     :unary("not", _) => 3
     :binary(_, "+" | "-", _) => 5
     :binary(_, "*" | "/", _) => 6
-    :binary(_, _, _) | :same_id(_, _) => 4
+    :binary(_, _, _) => 4
     else => 7
   }
 }
@@ -94,10 +97,10 @@ fn Formula.source(self, min_level: Int = 0) -> Text {
   level = @level()
   if level < min_level { return "({@source()})" }
   match self {
-    :constant(millionths) => shown(millionths)
+    :constant(datum) => datum.source()
     :name(name) => name
     :field(machine, field) => "{machine}.{field}"
-    :same_id(a, b) => "{a}.id == {b}.id"
+    :quoted(pieces) => quoted_source(pieces)
     :bracketed(inner) => "({inner.source()})"
     :unary("not", operand) => "not {operand.source(level)}"
     :unary("-", operand) => "-{operand.source(level)}"
@@ -111,7 +114,30 @@ fn Formula.source(self, min_level: Int = 0) -> Text {
   }
 }
 
-data Names { values: Map<Text, Amount>, machines: Map<Text, Sensors> = Map() }
+fn quoted_source(pieces: [Piece]) -> Text {
+  inside = pieces.map(piece => match piece {
+    :fixed(text) => escaped(text)
+    :field(formula, style) => "\{{formula.source()}{style.source()}}"
+  })
+
+  "\"{inside.join("")}\""
+}
+
+fn escaped(text: Str) -> Text {
+  text.replace(`\`, `\\`).replace(`"`, `\"`).replace(`{`, `\{`)
+}
+
+fn Style.source(self) -> Text {
+  if self == Style {} { return "" }
+  places = if @places is some(count) { ".{count}" } else { "" }
+  ":{if @is_left { "<" } else { "" }}{if @width > 0 { "{@width}" } else { "" }}{places}"
+}
+
+pub fn Datum.source(self) -> Text {
+  if self is :text(text, _) { "\"{escaped(text)}\"" } else { Style {}.show(self) }
+}
+
+data Names { values: Map<Text, Datum>, machines: Map<Text, Sensors> = Map() }
 
 fn Names.with_machine(self, name: Str, machine: Sensors) -> Names {
   var names = self
@@ -121,7 +147,7 @@ fn Names.with_machine(self, name: Str, machine: Sensors) -> Names {
 
 fn Names.with_lets(self, plant: Plant, block: Block) -> Names {
   var names = self
-  for (name, formula) in block.lets { names.values[name] = formula.amount(plant, names) }
+  for (name, formula) in block.lets { names.values[name] = formula.datum(plant, names) }
   names
 }
 
@@ -133,17 +159,12 @@ pub fn Design.render(self, plant: Plant) -> List<Text> {
 fn Design.lines_of(self, block: Block, plant: Plant, globals: Names, outer: Names) -> List<Text> {
   names = outer.with_lets(plant, block)
   block.nodes.flat_map(node => match node {
-    :line(machine, numbers) => {
-      label = if machine is some(name) { "{names.machines[name].id} " } else { "" }
-      ["{label}°{numbers.map(number => " {shown(number.amount(plant, names))}").join("")}"].map(
-        line => line
-      )
-    }
+    :line(pieces) => List.filled(1, Style {}.show(quoted(pieces, plant, names)))
     :when(arms, otherwise) => match arms.first_where(
-      ((condition, _)) => condition.amount(plant, names) != 0
+      ((condition, _)) => condition.datum(plant, names) != :bool(false)
     ) {
       none => @lines_of(otherwise, plant, globals, names)
-      some((condition, _)) if condition.amount(plant, names) is none => List<Text>()
+      some((condition, _)) if condition.datum(plant, names) is :unknown => List<Text>()
       some((_, chosen)) => @lines_of(chosen, plant, globals, names)
     }
     :each(name, list, row) => plant.lists[list].flat_map(machine => {
@@ -151,93 +172,135 @@ fn Design.lines_of(self, block: Block, plant: Plant, globals: Names, outer: Name
     })
     :panel(at, machine, given) => {
       var inner = globals.with_machine("m1", names.machines[machine])
-      inner.values["given"] = given.amount(plant, names)
+      inner.values["given"] = given.datum(plant, names)
       @lines_of(@panels[at], plant, globals, inner)
     }
   })
 }
 
-pub fn shown(amount: Amount) -> Text {
-  millionths = amount else return "?"
-  var text = "{millionths.abs() / one}.{(millionths.abs() % one).zero_pad(6)}"
-  while text.ends_with("0") { _ = text.pop() }
-  "{if millionths < 0 { "-" } else { "" }}{text.trim_suffix(".")}"
+fn Style.show(self, datum: Datum) -> Text {
+  text: Text = match datum {
+    :unknown => "?"
+    :number(millionths) => digits(millionths, @places else fewest_places(millionths))
+    :bool(holds) => if holds { "true" } else { "false" }
+    :text(words, _) => words
+  }
+
+  padding = " ".repeat(max(@width - text.char_count(), 0))
+  if @is_left { text + padding } else { padding + text }
 }
 
-// Rounds half away from zero. The answer is unknown if it has over 12 digits before its point.
-fn fraction(top: i128, bottom: i128) -> Amount {
-  if bottom == 0 { return none }
+fn fewest_places(millionths: Int) -> Int {
+  var places = 0
+  while millionths % 10.pow(6 - places) != 0 { places += 1 }
+  places
+}
+
+fn digits(millionths: Int, places: Int) -> Text {
+  kept = Int(rounded(millionths, 10.pow(6 - places)))
+  whole = "{if kept < 0 { "-" } else { "" }}{kept.abs() / 10.pow(places)}"
+  if places == 0 { whole } else { "{whole}.{(kept.abs() % 10.pow(places)).zero_pad(places)}" }
+}
+
+// Rounds half away from zero.
+fn rounded(top: i128, bottom: i128) -> i128 {
   (over, under) = (max(top, -top), max(bottom, -bottom))
   size = over / under + if over % under * 2 >= under { 1 } else { 0 }
-  if size >= 1_000_000_000_000 * one { return none }
-  Int(if (top < 0) == (bottom < 0) { size } else { -size })
+  if (top < 0) == (bottom < 0) { size } else { -size }
 }
 
-fn truth(holds: Bool) -> Amount {
-  if holds { 1 } else { 0 }
+// The answer is unknown if it has over 12 digits before its point.
+fn fraction(top: i128, bottom: i128) -> Datum {
+  if bottom == 0 { return :unknown }
+  answer = rounded(top, bottom)
+  if max(answer, -answer) < 1_000_000_000_000 * one { :number(Int(answer)) } else { :unknown }
 }
 
-fn any_true(amounts: [Amount]) -> Amount {
-  if amounts.has(1) { 1 } else if amounts.has(none) { none } else { 0 }
+fn Datum.is_known(self) -> Bool { self is not :unknown | :text(_, true) }
+
+fn any_true(data: [Datum]) -> Datum {
+  if data.has(:bool(true)) { return :bool(true) }
+  if data.has(:unknown) { :unknown } else { :bool(false) }
 }
 
-fn inverted(amount: Amount) -> Amount { 1 - try amount }
+fn inverted(datum: Datum) -> Datum {
+  if datum is :bool(holds) { :bool(not holds) } else { :unknown }
+}
 
-fn both(a: Amount, b: Amount) -> Amount { inverted(any_true([inverted(a), inverted(b)])) }
+fn both(a: Datum, b: Datum) -> Datum { inverted(any_true([inverted(a), inverted(b)])) }
 
-fn Formula.amount(self, plant: Plant, names: Names) -> Amount {
+fn quoted(pieces: [Piece], plant: Plant, names: Names) -> Datum {
+  var text = "", has_gap = false
+  for piece in pieces {
+    match piece {
+      :fixed(words) => text.add(words)
+      :field(formula, style) => {
+        datum = formula.datum(plant, names)
+        text.add(style.show(datum))
+        has_gap = has_gap or not datum.is_known()
+      }
+    }
+  }
+
+  :text(text, has_gap)
+}
+
+fn Formula.datum(self, plant: Plant, names: Names) -> Datum {
   match self {
-    :constant(millionths) => millionths
+    :constant(datum) => datum
     :name(name) => names.values[name]
+    :field(machine, "id") => :text(names.machines[machine].id, false)
     :field(machine, field) => names.machines[machine].values[field]
-    :same_id(a, b) => truth(names.machines[a].id == names.machines[b].id)
-    :bracketed(inner) => inner.amount(plant, names)
-    :unary(word, operand) => unary(word, operand.amount(plant, names))
-    :binary(left, word, right) =>
-      binary(left.amount(plant, names), word, right.amount(plant, names))
-    :pick(condition, a, b) => if (try condition.amount(plant, names)) == 1 {
-      a.amount(plant, names)
-    } else {
-      b.amount(plant, names)
+    :quoted(pieces) => quoted(pieces, plant, names)
+    :bracketed(inner) => inner.datum(plant, names)
+    :unary(word, operand) => unary(word, operand.datum(plant, names))
+    :binary(left, word, right) => binary(left.datum(plant, names), word, right.datum(plant, names))
+    :pick(condition, a, b) => match condition.datum(plant, names) {
+      :bool(true) => a.datum(plant, names)
+      :bool(false) => b.datum(plant, names)
+      else => :unknown
     }
     :total(word, amount, name, list, filter) => total(word, plant.lists[list].map(machine => {
       inner = names.with_machine(name, machine)
       (
-        filter.amount(plant, inner),
-        if word == "count" { some(one) } else { amount.amount(plant, inner) },
+        filter.datum(plant, inner),
+        if word == "count" { Datum.number(one) } else { amount.datum(plant, inner) },
       )
     }))
   }
 }
 
-fn unary(word: Str, operand: Amount) -> Amount {
-  match word {
-    "known" => truth(operand is not none)
-    "not" => inverted(operand)
-    "abs" => (try operand).abs()
-    else => -(try operand)
+fn unary(word: Str, operand: Datum) -> Datum {
+  match (word, operand) {
+    ("known", _) => :bool(operand.is_known())
+    ("not", _) => inverted(operand)
+    ("abs", :number(a)) => :number(a.abs())
+    ("-", :number(a)) => :number(-a)
+    else => :unknown
   }
 }
 
-fn binary(left: Amount, word: Str, right: Amount) -> Amount {
-  match word {
-    "or" => any_true([left, right])
-    "and" => both(left, right)
-    "+" => fraction((try left) + (try right), 1)
-    "-" => fraction((try left) - (try right), 1)
-    "*" => fraction(i128(try left) * (try right), one)
-    "/" => fraction(i128(try left) * one, try right)
-    ">" => truth((try left) > (try right))
-    "<" => truth((try left) < (try right))
-    ">=" => truth((try left) >= (try right))
-    "<=" => truth((try left) <= (try right))
-    "!=" => truth((try left) != (try right))
-    else => truth((try left) == (try right))
+fn binary(left: Datum, word: Str, right: Datum) -> Datum {
+  if word == "or" { return any_true([left, right]) }
+  if word == "and" { return both(left, right) }
+  if not left.is_known() or not right.is_known() { return :unknown }
+  match (left, word, right) {
+    (_, "==", _) => :bool(left == right)
+    (_, "!=", _) => :bool(left != right)
+    (:number(a), "+", :number(b)) => fraction(a + b, 1)
+    (:number(a), "-", :number(b)) => fraction(a - b, 1)
+    (:number(a), "*", :number(b)) => fraction(i128(a) * b, one)
+    (:number(a), "/", :number(b)) => fraction(i128(a) * one, b)
+    (:number(a), ">", :number(b)) => :bool(a > b)
+    (:number(a), "<", :number(b)) => :bool(a < b)
+    (:number(a), ">=", :number(b)) => :bool(a >= b)
+    (:number(a), "<=", :number(b)) => :bool(a <= b)
+    else => panic("a random formula's operands have the right kinds")
   }
 }
 
 // Each row has a machine's filter and its amount.
-fn total(word: Str, rows: [(Amount, Amount)]) -> Amount {
+fn total(word: Str, rows: [(Datum, Datum)]) -> Datum {
   if word == "any" {
     return any_true(rows.map(((filter, amount)) => both(filter, amount)))
   }
@@ -247,13 +310,15 @@ fn total(word: Str, rows: [(Amount, Amount)]) -> Amount {
   }
 
   var amounts = List<Int>()
-  for (filter, amount) in rows {
-    if (try filter) == 1 { amounts.push(try amount) }
+  for row in rows {
+    if row is (:bool(false), _) { continue }
+    (:bool(true), :number(amount)) = row else return :unknown
+    amounts.push(amount)
   }
 
   match word {
-    "min" => amounts.min()
-    "max" => amounts.max()
+    "min" => :number(amounts.min() else return :unknown)
+    "max" => :number(amounts.max() else return :unknown)
     "average" => fraction(amounts.sum(), amounts.size)
     else => fraction(amounts.sum(), 1)
   }

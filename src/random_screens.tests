@@ -1,46 +1,68 @@
 // Makes up screens and readings for the model. There are few names and values, so that they meet.
 
 import random { Rng }
-import ./model { Amount, Block, Design, Formula, Node, Plant, Sensors, one }
+import ./model { Block, Datum, Design, Formula, Node, Piece, Plant, Sensors, Style, one }
+
+type Kind = number | bool | text
+type Meaning = value(Kind) | machine(list: Size)
+
+const sensors: List<(Text, Kind)> = [("x", :number), ("y", :number), ("on", :bool), ("tag", :text)]
+const texts: List<Text> = ["", "a", "b", " ", "?", "1", "°é", `"{#\}`]
 
 // What a formula or a block may use.
 data Context {
-  numbers: List<Text>,
-  machines: List<(Text, Size)> = [],
+  names: Map<Text, Meaning> =
+    Map.of_pairs(sensors.map(((name, kind)) => (name, Meaning.value(kind)))),
   panels: Size = 0,
-  level: Int = 0,
 }
 
-fn Context.with_machine(self, list: Size) -> (Text, Context) {
-  name = "m{@machines.size + 1}"
-  (name, Context { ..self, machines: @machines + [(name, list)] })
+fn Context.new_name(self) -> Text { "n{@names.size}" }
+
+fn Context.with_name(self, name: Str, meaning: Meaning) -> Context {
+  var inner = self
+  inner.names[name] = meaning
+  inner
 }
 
-fn one_of(edit rng: Rng, words: Str) -> Text {
-  rng.choice(words.words().list()) else panic("no words")
+fn Context.names_for(self, wanted: Meaning) -> List<Text> {
+  @names.keys().filter(name => @names[name] == wanted)
 }
+
+fn pick<T: Copy>(edit rng: Rng, items: [T]) -> T { rng.choice(items) else panic("nothing to pick") }
+
+fn one_of(edit rng: Rng, words: Str) -> Text { pick(edit rng, words.words().list()) }
+
+fn any_kind(edit rng: Rng) -> Kind { pick(edit rng, [Kind.number, :number, :bool, :text]) }
 
 // Most are small and whole. The others make a result round, or go out of range.
 fn millionths(edit rng: Rng) -> Int {
   if rng.chance(0.8) { return rng.below(4) * one }
   odd = [1, 5_000, 250_000, 500_000, 2_449_999, 7 * one, 300 * one, 1_000_000_000_000 * one - 1]
-  odd[rng.below(odd.size)]
+  pick(edit rng, odd)
+}
+
+fn constant(edit rng: Rng, kind: Kind) -> Datum {
+  match kind {
+    :number => :number(millionths(edit rng))
+    :bool => :bool(rng.chance(0.5))
+    :text => :text(pick(edit rng, texts), false)
+  }
 }
 
 // A screen that's all formulas, which go deeper than those of `design`.
 pub fn formulas(edit rng: Rng) -> Design {
-  var context = Context { numbers: ["x", "y"] }
+  var context = Context {}
   globals = lets(edit rng, edit context)
-  nodes = List.filled_by(10, _ => Node.line(none, [number(edit rng, context, rng.between(1, 3))]))
+  nodes = List.filled_by(6, _ => Node.line(pieces(edit rng, context, rng.between(1, 3))))
   Design { panels: [], top: Block { lets: globals, nodes } }
 }
 
 pub fn design(edit rng: Rng) -> Design {
-  var context = Context { numbers: ["x", "y"] }
+  var context = Context {}
   globals = lets(edit rng, edit context)
   var panels = List<Block>()
   for _ in 0..2 {
-    (_, inner) = Context { ..context, numbers: context.numbers + ["given"] }.with_machine(0)
+    inner = context.with_name("m1", :machine(0)).with_name("given", :value(:number))
     panels.push(block(edit rng, inner, 1))
     context.panels += 1
   }
@@ -53,13 +75,12 @@ pub fn design(edit rng: Rng) -> Design {
 
 fn lets(edit rng: Rng, edit context: Context) -> List<(Text, Formula)> {
   var made = List<(Text, Formula)>()
-  for at in 0..rng.below(3) {
-    name = "v{context.level}_{at}"
-    made.push((name, number(edit rng, context, 2)))
-    context.numbers.push(name)
+  for _ in 0..rng.below(3) {
+    (name, kind) = (context.new_name(), any_kind(edit rng))
+    made.push((name, formula(edit rng, context, kind, 2)))
+    context.names[name] = :value(kind)
   }
 
-  context.level += 1
   made
 }
 
@@ -76,24 +97,37 @@ fn node(edit rng: Rng, context: Context, depth: Int) -> Node {
     count = rng.between(1, 2)
     arms = List.filled_by(
       Size(count),
-      _ => (condition(edit rng, context, 1), block(edit rng, context, depth - 1)),
+      _ => (formula(edit rng, context, :bool, 1), block(edit rng, context, depth - 1)),
     )
     return :when(arms, block(edit rng, context, depth - 1))
   }
 
   if roll is 3 | 4 {
-    list = Size(rng.below(2))
-    (name, inner) = context.with_machine(list)
-    return :each(name, list, block(edit rng, inner, depth - 1))
+    (name, list) = (context.new_name(), Size(rng.below(2)))
+    return :each(name, list, block(edit rng, context.with_name(name, :machine(list)), depth - 1))
   }
 
-  machine = rng.choice(context.machines)
-  if roll is 5 | 6 and context.panels > 0 and machine is some((name, 0)) {
-    return :panel(Size(rng.below(context.panels)), name, number(edit rng, context, 1))
+  machine = rng.choice(context.names_for(:machine(0)))
+  if roll is 5 | 6 and context.panels > 0 and machine is some(name) {
+    return :panel(Size(rng.below(context.panels)), name, formula(edit rng, context, :number, 1))
   }
 
-  count = rng.below(3)
-  :line(machine?.0, List.filled_by(Size(count), _ => number(edit rng, context, 1)))
+  :line(pieces(edit rng, context, 1))
+}
+
+fn pieces(edit rng: Rng, context: Context, depth: Int) -> List<Piece> {
+  count = rng.below(6)
+  List.filled_by(Size(count), _ => {
+    if rng.chance(0.4) { return Piece.fixed(pick(edit rng, texts)) }
+    kind = any_kind(edit rng)
+    Piece.field(formula(edit rng, context, kind, depth), style(edit rng, kind))
+  })
+}
+
+fn style(edit rng: Rng, kind: Kind) -> Style {
+  if rng.chance(0.6) { return Style {} }
+  places: Int? = if kind is :number and rng.chance(0.6) { rng.below(7) } else { none }
+  Style { is_left: rng.chance(0.5), width: rng.below(7), places }
 }
 
 // Joins two to four operands. Each one after the first goes on either side of those so far.
@@ -108,66 +142,67 @@ fn chain(edit rng: Rng, words: Str, operand: fn(edit Rng) -> Formula) -> Formula
   made
 }
 
-fn number(edit rng: Rng, context: Context, depth: Int) -> Formula {
-  match rng.below(if depth > 0 { 12 } else { 5 }) {
-    0 => :constant(millionths(edit rng))
-    1 | 2 if rng.choice(context.machines) is some((name, _)) =>
-      :field(name, one_of(edit rng, "x y"))
-    5 => :unary(one_of(edit rng, "abs -"), number(edit rng, context, depth - 1))
-    6 | 10 | 11 => chain(edit rng, "+ - * /", (edit inner) => {
-      if inner.chance(0.3) {
-        :constant(millionths(edit inner))
-      } else {
-        number(edit inner, context, depth - 1)
-      }
-    })
-    7 => :pick(
-      condition(edit rng, context, 0),
-      number(edit rng, context, depth - 1),
-      number(edit rng, context, depth - 1),
-    )
-    8 | 9 => {
-      list = Size(rng.below(2))
-      (name, inner) = context.with_machine(list)
-      word = one_of(edit rng, "count sum average min max")
-      :total(word, number(edit rng, inner, depth - 1), name, list, condition(edit rng, inner, 0))
+fn formula(edit rng: Rng, context: Context, kind: Kind, depth: Int) -> Formula {
+  if depth <= 0 or rng.chance(0.4) {
+    return if kind is :bool and rng.chance(0.6) {
+      comparison(edit rng, context, 0)
+    } else {
+      leaf(edit rng, context, kind)
     }
-    else => :name(rng.choice(context.numbers) else panic("x is always there"))
+  }
+
+  below = depth - 1
+  match (kind, rng.below(7)) {
+    (_, 0) => :pick(
+      formula(edit rng, context, :bool, below),
+      formula(edit rng, context, kind, below),
+      formula(edit rng, context, kind, below),
+    )
+    (:text, _) => :quoted(pieces(edit rng, context, below))
+    (:number, 1) => :unary(one_of(edit rng, "abs -"), formula(edit rng, context, kind, below))
+    (:number, 2 | 3) => total(edit rng, context, "count sum average min max", kind, below)
+    (:number, _) =>
+      chain(edit rng, "+ - * /", (edit inner) => formula(edit inner, context, kind, below))
+    (:bool, 1) => :unary("not", formula(edit rng, context, kind, below))
+    (:bool, 2) => total(edit rng, context, "any all", kind, below)
+    (:bool, 3) => chain(
+      edit rng,
+      "and or and or == !=",
+      (edit inner) => formula(edit inner, context, kind, below),
+    )
+    (:bool, _) => comparison(edit rng, context, depth)
   }
 }
 
-fn condition(edit rng: Rng, context: Context, depth: Int) -> Formula {
-  match rng.below(if depth > 0 { 10 } else { 6 }) {
-    0 => if rng.choice(context.machines) is some((name, _)) {
-      :field(name, "on")
-    } else {
-      :name("on")
-    }
-    1 => :unary("known", number(edit rng, context, 0))
-    2 if context.machines is [(first, _), .., (last, _)] => :same_id(first, last)
-    6 => :unary("not", condition(edit rng, context, depth - 1))
-    7 => chain(
-      edit rng,
-      "and or and or == !=",
-      (edit inner) => condition(edit inner, context, depth - 1),
-    )
-    8 => {
-      list = Size(rng.below(2))
-      (name, inner) = context.with_machine(list)
-      :total(
-        one_of(edit rng, "any all"),
-        condition(edit rng, inner, 0),
-        name,
-        list,
-        condition(edit rng, inner, 0),
-      )
-    }
-    else => :binary(
-      number(edit rng, context, depth),
-      one_of(edit rng, "< <= == != >= >"),
-      number(edit rng, context, 0),
-    )
+// A constant, a name or a machine's field.
+fn leaf(edit rng: Rng, context: Context, kind: Kind) -> Formula {
+  if rng.chance(0.25) { return :constant(constant(edit rng, kind)) }
+  machine = rng.choice(context.names_for(:machine(0)) + context.names_for(:machine(1)))
+  if machine is some(name) and rng.chance(0.55) {
+    return :field(name, one_of(edit rng, match kind {
+      :number => "x y"
+      :bool => "on"
+      :text => "id tag"
+    }))
   }
+
+  name = rng.choice(context.names_for(:value(kind))) else return :constant(constant(edit rng, kind))
+  :name(name)
+}
+
+fn comparison(edit rng: Rng, context: Context, depth: Int) -> Formula {
+  kind = pick(edit rng, [Kind.number, :number, :text])
+  left = formula(edit rng, context, kind, depth)
+  if rng.chance(0.2) { return :unary("known", left) }
+  word = one_of(edit rng, if kind is :number { "< <= == != >= >" } else { "== !=" })
+  :binary(left, word, leaf(edit rng, context, kind))
+}
+
+fn total(edit rng: Rng, context: Context, words: Str, kind: Kind, depth: Int) -> Formula {
+  (name, list) = (context.new_name(), Size(rng.below(2)))
+  inner = context.with_name(name, :machine(list))
+  amount = formula(edit rng, inner, kind, depth)
+  :total(one_of(edit rng, words), amount, name, list, formula(edit rng, inner, :bool, 0))
 }
 
 // Changes one thing in the plant, and returns the reading that says so.
@@ -189,17 +224,15 @@ pub fn reading(edit rng: Rng, edit plant: Plant) -> Text {
   "remove list{list} {id}"
 }
 
-fn assignment(edit rng: Rng, edit sensors: Sensors) -> Text {
-  name = one_of(edit rng, "x y on")
-  amount: Amount = if rng.chance(0.08) {
-    none
-  } else if name == "on" {
-    rng.below(2)
-  } else {
-    millionths(edit rng) * if rng.chance(0.2) { -1 } else { 1 }
+fn assignment(edit rng: Rng, edit target: Sensors) -> Text {
+  (name, kind) = pick(edit rng, sensors)
+  datum: Datum = match constant(edit rng, kind) {
+    _ if rng.chance(0.08) => :unknown
+    _ if rng.chance(0.1) => target.values[name]
+    :number(amount) if rng.chance(0.2) => :number(-amount)
+    other => other
   }
 
-  sensors.values[name] = amount
-  text = if name == "on" and amount is some(bit) { "{bit == 1}" } else { model.shown(amount) }
-  "{name} = {text}"
+  target.values[name] = datum
+  "{name} = {datum.source()}"
 }
