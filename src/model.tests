@@ -23,7 +23,7 @@ pub data Style { is_left: Bool = false, width: Int = 0, places: Int? = none }
 pub type Node =
   | line(List<Piece>)
   | when(arms: List<(Formula, Block)>, otherwise: Block)
-  | each(machine: Text, list: Size, Block)
+  | each(machine: Text, list: Size, filter: Formula?, Block)
   | panel(Size, machine: Text, Formula)
 
 // Each derived value may read the earlier ones.
@@ -70,10 +70,13 @@ fn Node.source(self) -> Text {
   match self {
     :line(pieces) => quoted_source(pieces)
     :when(arms, otherwise) => {
-      arms.map(((condition, block)) => "if {condition.source()} {block.source()} else ").join("")
-        + otherwise.source()
+      tests = arms.map(((condition, block)) => "if {condition.source()} {block.source()}")
+      tests.join(" else ") + if otherwise == Block {} { "" } else { " else {otherwise.source()}" }
     }
-    :each(machine, list, block) => "for {machine} in list{list} {block.source()}"
+    :each(machine, list, filter, block) => {
+      condition = if filter is some(formula) { "where {formula.source()} " } else { "" }
+      "for {machine} in list{list} {condition}{block.source()}"
+    }
     :panel(at, machine, given) => "p{at}({machine}, {given.source()})"
   }
 }
@@ -167,8 +170,10 @@ fn Design.lines_of(self, block: Block, plant: Plant, globals: Names, outer: Name
       some((condition, _)) if condition.datum(plant, names) is :unknown => List<Text>()
       some((_, chosen)) => @lines_of(chosen, plant, globals, names)
     }
-    :each(name, list, row) => plant.lists[list].flat_map(machine => {
-      @lines_of(row, plant, globals, names.with_machine(name, machine))
+    :each(name, list, filter, row) => plant.lists[list].flat_map(machine => {
+      inner = names.with_machine(name, machine)
+      is_left_out = filter is some(formula) and formula.datum(plant, inner) != :bool(true)
+      if is_left_out { List<Text>() } else { @lines_of(row, plant, globals, inner) }
     })
     :panel(at, machine, given) => {
       var inner = globals.with_machine("m1", names.machines[machine])

@@ -9,14 +9,16 @@ type Meaning = value(Kind) | machine(list: Size)
 const sensors: List<(Text, Kind)> = [("x", :number), ("y", :number), ("on", :bool), ("tag", :text)]
 const texts: List<Text> = ["", "a", "b", " ", "?", "1", "°é", `"{#\}`]
 
+// An inner name often hides an input, a parameter, a machine or another derived value.
+const global_names = "a b c"
+const inner_names = "a b x on tag m1 given"
+
 // What a formula or a block may use.
 data Context {
   names: Map<Text, Meaning> =
     Map.of_pairs(sensors.map(((name, kind)) => (name, Meaning.value(kind)))),
   panels: Size = 0,
 }
-
-fn Context.new_name(self) -> Text { "n{@names.size}" }
 
 fn Context.with_name(self, name: Str, meaning: Meaning) -> Context {
   var inner = self
@@ -52,14 +54,14 @@ fn constant(edit rng: Rng, kind: Kind) -> Datum {
 // A screen that's all formulas, which go deeper than those of `design`.
 pub fn formulas(edit rng: Rng) -> Design {
   var context = Context {}
-  globals = lets(edit rng, edit context)
+  globals = lets(edit rng, edit context, global_names)
   nodes = List.filled_by(6, _ => Node.line(pieces(edit rng, context, rng.between(1, 3))))
   Design { panels: [], top: Block { lets: globals, nodes } }
 }
 
 pub fn design(edit rng: Rng) -> Design {
   var context = Context {}
-  globals = lets(edit rng, edit context)
+  globals = lets(edit rng, edit context, global_names)
   var panels = List<Block>()
   for _ in 0..2 {
     inner = context.with_name("m1", :machine(0)).with_name("given", :value(:number))
@@ -73,10 +75,15 @@ pub fn design(edit rng: Rng) -> Design {
   }
 }
 
-fn lets(edit rng: Rng, edit context: Context) -> List<(Text, Formula)> {
+// A name hides the outer one throughout its block, so the earlier lets can't use either.
+fn lets(edit rng: Rng, edit context: Context, choices: Str) -> List<(Text, Formula)> {
+  count = Size(rng.below(4))
+  names = rng.sample(choices.words().list(), count)
+  for name in names { _ = context.names.swap_remove(name) }
+
   var made = List<(Text, Formula)>()
-  for _ in 0..rng.below(3) {
-    (name, kind) = (context.new_name(), any_kind(edit rng))
+  for name in names {
+    kind = any_kind(edit rng)
     made.push((name, formula(edit rng, context, kind, 2)))
     context.names[name] = :value(kind)
   }
@@ -86,7 +93,7 @@ fn lets(edit rng: Rng, edit context: Context) -> List<(Text, Formula)> {
 
 fn block(edit rng: Rng, outer: Context, depth: Int) -> Block {
   var context = outer
-  made = lets(edit rng, edit context)
+  made = lets(edit rng, edit context, inner_names)
   count = rng.below(4)
   Block { lets: made, nodes: List.filled_by(Size(count), _ => node(edit rng, context, depth)) }
 }
@@ -99,12 +106,14 @@ fn node(edit rng: Rng, context: Context, depth: Int) -> Node {
       Size(count),
       _ => (formula(edit rng, context, :bool, 1), block(edit rng, context, depth - 1)),
     )
-    return :when(arms, block(edit rng, context, depth - 1))
+    return :when(arms, if rng.chance(0.3) { Block {} } else { block(edit rng, context, depth - 1) })
   }
 
   if roll is 3 | 4 {
-    (name, list) = (context.new_name(), Size(rng.below(2)))
-    return :each(name, list, block(edit rng, context.with_name(name, :machine(list)), depth - 1))
+    (name, list) = (one_of(edit rng, inner_names), Size(rng.below(2)))
+    inner = context.with_name(name, :machine(list))
+    filter: Formula? = if rng.chance(0.3) { formula(edit rng, inner, :bool, 1) } else { none }
+    return :each(name, list, filter, block(edit rng, inner, depth - 1))
   }
 
   machine = rng.choice(context.names_for(:machine(0)))
@@ -199,7 +208,7 @@ fn comparison(edit rng: Rng, context: Context, depth: Int) -> Formula {
 }
 
 fn total(edit rng: Rng, context: Context, words: Str, kind: Kind, depth: Int) -> Formula {
-  (name, list) = (context.new_name(), Size(rng.below(2)))
+  (name, list) = (one_of(edit rng, inner_names), Size(rng.below(2)))
   inner = context.with_name(name, :machine(list))
   amount = formula(edit rng, inner, kind, depth)
   :total(one_of(edit rng, words), amount, name, list, formula(edit rng, inner, :bool, 0))
