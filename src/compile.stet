@@ -212,10 +212,7 @@ fn Compiler.code_for(edit self, expr: Expr) -> Code {
       code
     }
     :member(machine, field) => :load(@signal_for(machine, field.text))
-    :unary(operator, operand) => match @code_for(operand) {
-      :constant(constant) => :constant(operator.apply(constant))
-      code => :unary(operator, code)
-    }
+    :unary(operator, operand) => formulas.folded_unary(operator, @code_for(operand))
     :total(total) => @add_total(total, none)
     :chain(first, links) => @chain_for(first, links)
     :choice(condition, if_true, if_false) => match @code_for(condition) {
@@ -235,17 +232,9 @@ fn Compiler.signal_for(self, machine: Str, field: Str) -> Signal {
   :machine_field(rows.routine, at)
 }
 
-// Only the start of a chain is worked out now, since regrouping could change how it rounds.
 fn Compiler.chain_for(edit self, first: Expr, links: [Link]) -> Code {
-  var start = @code_for(first), rest = List<(Binary, Code)>()
-  for link in links {
-    operand = @code_for(link.operand)
-    if rest.is_empty() and start is :constant(left) and operand is :constant(right) {
-      start = :constant(link.operator.apply(left, right))
-    } else {
-      rest.push((link.operator, operand))
-    }
-  }
-
-  if rest.is_empty() { start } else { :chain(start, rest) }
+  start = @code_for(first)
+  var rest = List<(Binary, Code)>()
+  for link in links { rest.push((link.operator, @code_for(link.operand))) }
+  formulas.folded_chain(start, rest)
 }

@@ -126,6 +126,77 @@ fn Part.evaluate(self, load: fn(Signal) -> Value) -> Value {
   }
 }
 
+// The formula's value if the signals have these values, and any others are unknown.
+spec fn Code.meaning_in(self, values: Map<Signal, Value>) -> Value {
+  @meaning(signal => values.get(signal) else :unknown)
+}
+
+pub fn folded_unary(operator: Unary, take operand: Code) -> Code {
+  claim every values: Map<Signal, Value> {
+    result.meaning_in(values) == Code.unary(operator, operand).meaning_in(values)
+  }
+
+  if operand is :constant(constant) {
+    :constant(operator.apply(constant))
+  } else {
+    :unary(operator, operand)
+  }
+}
+
+// Only the start of a chain is worked out now, since regrouping could change how it rounds.
+pub fn folded_chain(take first: Code, take links: List<(Binary, Code)>) -> Code {
+  claim every values: Map<Signal, Value> {
+    result.meaning_in(values) == Code.chain(first, links).meaning_in(values)
+  }
+
+  :constant(constant) = first else return :chain(first, links)
+  var start = constant
+  for done, (operator, operand) in links {
+    invariant every values: Map<Signal, Value> {
+      start == chain_meaning(constant, links, done, signal => values.get(signal) else :unknown)
+    }
+
+    :constant(right) = operand else {
+      prove every values: Map<Signal, Value> {
+        chain_meaning(
+          start,
+          links[done..],
+          links.size - done,
+          signal => values.get(signal) else :unknown,
+        ) == chain_meaning(constant, links, links.size, signal => values.get(signal) else :unknown)
+      } by {
+        chain_splits(
+          constant,
+          links,
+          done,
+          links.size - done,
+          signal => values.get(signal) else :unknown,
+        )
+      }
+
+      return :chain(:constant(start), links[done..])
+    }
+
+    start = operator.apply(start, right)
+  }
+
+  :constant(start)
+}
+
+proof fn chain_splits(
+  start: Value,
+  links: [(Binary, Code)],
+  done: Int,
+  more: Int,
+  load: fn(Signal) -> Value,
+) {
+  require 0 <= done and 0 <= more and done + more <= links.size
+  claim chain_meaning(start, links, done + more, load)
+    == chain_meaning(chain_meaning(start, links, done, load), links[done..], more, load)
+
+  if more > 0 { chain_splits(start, links, done, more - 1, load) }
+}
+
 // Returns the formula for quoted text, with its constant fields worked out.
 pub fn folded_template(take parts: List<Part>) -> Code {
   // Fixed text can't record that the whole is incomplete, so an unknown constant stays a field.
