@@ -42,6 +42,7 @@ pub spec fn Code.meaning(self, load: fn(Signal) -> Value) -> Value {
   }
 }
 
+// The value of a chain after its first `count` links.
 spec fn chain_meaning(
   start: Value,
   links: [(Binary, Code)],
@@ -152,28 +153,10 @@ pub fn folded_chain(take first: Code, take links: List<(Binary, Code)>) -> Code 
   :constant(constant) = first else return :chain(first, links)
   var start = constant
   for done, (operator, operand) in links {
-    invariant every values: Map<Signal, Value> {
-      start == chain_meaning(constant, links, done, signal => values.get(signal) else :unknown)
-    }
+    invariant every values: Map<Signal, Value> { start == chain_in(constant, links, done, values) }
 
     :constant(right) = operand else {
-      prove every values: Map<Signal, Value> {
-        chain_meaning(
-          start,
-          links[done..],
-          links.size - done,
-          signal => values.get(signal) else :unknown,
-        ) == chain_meaning(constant, links, links.size, signal => values.get(signal) else :unknown)
-      } by {
-        chain_splits(
-          constant,
-          links,
-          done,
-          links.size - done,
-          signal => values.get(signal) else :unknown,
-        )
-      }
-
+      proof chain_splits(constant, links, done, links.size - done)
       return :chain(:constant(start), links[done..])
     }
 
@@ -183,25 +166,45 @@ pub fn folded_chain(take first: Code, take links: List<(Binary, Code)>) -> Code 
   :constant(start)
 }
 
-proof fn chain_splits(
+proof fn chain_splits(start: Value, links: [(Binary, Code)], done: Int, more: Int) {
+  require 0 <= done and 0 <= more and done + more <= links.size
+  claim every values: Map<Signal, Value> {
+    middle = chain_in(start, links, done, values)
+    chain_in(start, links, done + more, values) == chain_in(middle, links[done..], more, values)
+  }
+
+  if more > 0 { chain_splits(start, links, done, more - 1) }
+}
+
+spec fn chain_in(
   start: Value,
   links: [(Binary, Code)],
-  done: Int,
-  more: Int,
-  load: fn(Signal) -> Value,
-) {
-  require 0 <= done and 0 <= more and done + more <= links.size
-  claim chain_meaning(start, links, done + more, load)
-    == chain_meaning(chain_meaning(start, links, done, load), links[done..], more, load)
-
-  if more > 0 { chain_splits(start, links, done, more - 1, load) }
+  count: Int,
+  values: Map<Signal, Value>,
+) -> Value {
+  chain_meaning(start, links, count, signal => values.get(signal) else :unknown)
 }
 
 // Returns the formula for quoted text, with its constant fields worked out.
 pub fn folded_template(take parts: List<Part>) -> Code {
+  // It has the same text as before, and is incomplete in the same cases.
+  claim every values: Map<Signal, Value> {
+    (text, is_known) = (text_in(parts, values), all_known(parts, values))
+    match result {
+      :constant(whole) =>
+        whole.kind() == :text and whole.words() == text and whole.is_known() == is_known
+      :template(kept) => text_in(kept, values) == text and all_known(kept, values) == is_known
+      else => false
+    }
+  }
+
   // Fixed text can't record that the whole is incomplete, so an unknown constant stays a field.
   has_gap = parts.any(part => part is :field(:constant(constant), _) and not constant.is_known())
   merged = merge_constants(parts)
+  prove every values: Map<Signal, Value> {
+    all_known(parts, values) == (not has_gap and all_known(merged, values))
+  }
+
   text: Text = match merged {
     [] => ""
     [:fixed(whole)] => whole
@@ -211,10 +214,35 @@ pub fn folded_template(take parts: List<Part>) -> Code {
   :constant(if has_gap { :incomplete(text) } else { :text(text) })
 }
 
+spec fn Part.meaning_in(self, values: Map<Signal, Value>) -> Value {
+  @meaning(signal => values.get(signal) else :unknown)
+}
+
+spec fn text_in(parts: [Part], values: Map<Signal, Value>) -> [u8] {
+  parts.flat_map(part => part.meaning_in(values).words())
+}
+
+spec fn all_known(parts: [Part], values: Map<Signal, Value>) -> Bool {
+  every part in parts { part.meaning_in(values).is_known() }
+}
+
 // A field whose value is constant joins the fixed text around it.
 pub fn merge_constants(parts: [Part]) -> List<Part> {
+  claim every values: Map<Signal, Value> { text_in(result, values) == text_in(parts, values) }
+  claim every part in result {
+    part is :fixed(_) or (parts.has(part) and part is not :field(:constant(_), _))
+  }
+
+  claim every part in parts {
+    part is :fixed(_) | :field(:constant(_), _) or result.has(part)
+  }
+
   var merged = List<Part>(), fixed = ""
-  for part in parts {
+  for done, part in parts {
+    invariant every values: Map<Signal, Value> {
+      text_in(merged, values) + fixed == text_in(parts[..done], values)
+    }
+
     match part {
       :fixed(text) => fixed.add(text)
       :field(:constant(constant), format) => fixed.add(format.show(constant))

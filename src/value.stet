@@ -208,6 +208,10 @@ pub fn Format.show(self, value: Value) -> Text {
   if @is_left_aligned { text.pad_end(@width) } else { text.pad_start(@width) }
 }
 
+pub spec fn Value.words(self) -> [u8] {
+  if self is :text(words) | :incomplete(words) { words } else { [] }
+}
+
 // Returns what a field adds to the quoted text that it's in.
 pub fn Format.quote(self, value: Value) -> Value {
   claim result.is_known() == value.is_known()
@@ -218,6 +222,8 @@ pub fn Format.quote(self, value: Value) -> Value {
 // Returns the value of quoted text, given those of its parts.
 pub fn joined(parts: [Value]) -> Value {
   claim result.is_known() == every part in parts { part.is_known() }
+
+  claim result.kind() == :text and result.words() == parts.flat_map(part => part.words())
 
   var whole = ""
   for part in parts {
