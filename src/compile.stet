@@ -1,6 +1,7 @@
 // Turns a screen description into a Program. Whatever no reading can change becomes fixed content.
 
 import ./check
+import ./folding
 import ./formulas { Code, Part }
 import ./parse
 import ./program {
@@ -182,7 +183,7 @@ fn Compiler.next_item(self) -> Size { @program.routines[@routine].layout.size }
 fn Compiler.add_line(edit self, pieces: [Piece]) {
   item = @next_item()
   var spans = List<Span>()
-  for part in formulas.merge_constants(@parts_for(pieces)) {
+  for part in folding.merge_constants(@parts_for(pieces)) {
     spans.push(match part {
       :fixed(text) => :fixed(text)
       :field(code, format) => :field(@program.add_step(@routine, :write(item, code, format)))
@@ -212,7 +213,7 @@ fn Compiler.code_for(edit self, expr: Expr) -> Code {
       code
     }
     :member(machine, field) => :load(@signal_for(machine, field.text))
-    :unary(operator, operand) => formulas.folded_unary(operator, @code_for(operand))
+    :unary(operator, operand) => folding.unary(operator, @code_for(operand))
     :total(total) => @add_total(total, none)
     :chain(first, links) => @chain_for(first, links)
     :choice(condition, if_true, if_false) => match @code_for(condition) {
@@ -220,7 +221,7 @@ fn Compiler.code_for(edit self, expr: Expr) -> Code {
       :constant(_) => :constant(:unknown)
       code => :choice(code, @code_for(if_true), @code_for(if_false))
     }
-    :template(pieces) => formulas.folded_template(@parts_for(pieces))
+    :template(pieces) => folding.template(@parts_for(pieces))
   }
 }
 
@@ -236,5 +237,5 @@ fn Compiler.chain_for(edit self, first: Expr, links: [Link]) -> Code {
   start = @code_for(first)
   var rest = List<(Binary, Code)>()
   for link in links { rest.push((link.operator, @code_for(link.operand))) }
-  formulas.folded_chain(start, rest)
+  folding.chain(start, rest)
 }

@@ -43,7 +43,7 @@ pub spec fn Code.meaning(self, load: fn(Signal) -> Value) -> Value {
 }
 
 // The value of a chain after its first `count` links.
-spec fn chain_meaning(
+pub spec fn chain_meaning(
   start: Value,
   links: [(Binary, Code)],
   count: Int,
@@ -54,7 +54,7 @@ spec fn chain_meaning(
   operator.apply(chain_meaning(start, links, count - 1, load), operand.meaning(load))
 }
 
-spec fn Part.meaning(self, load: fn(Signal) -> Value) -> Value {
+pub spec fn Part.meaning(self, load: fn(Signal) -> Value) -> Value {
   match self {
     :fixed(text) => :text(text)
     :field(code, format) => format.quote(code.meaning(load))
@@ -125,136 +125,6 @@ fn Part.evaluate(self, load: fn(Signal) -> Value) -> Value {
     :fixed(text) => :text(text)
     :field(code, format) => format.quote(code.evaluate(load))
   }
-}
-
-// The formula's value if the signals have these values, and any others are unknown.
-spec fn Code.meaning_in(self, values: Map<Signal, Value>) -> Value {
-  @meaning(signal => values.get(signal) else :unknown)
-}
-
-pub fn folded_unary(operator: Unary, take operand: Code) -> Code {
-  claim every values: Map<Signal, Value> {
-    result.meaning_in(values) == Code.unary(operator, operand).meaning_in(values)
-  }
-
-  if operand is :constant(constant) {
-    :constant(operator.apply(constant))
-  } else {
-    :unary(operator, operand)
-  }
-}
-
-// Only the start of a chain is worked out now, since regrouping could change how it rounds.
-pub fn folded_chain(take first: Code, take links: List<(Binary, Code)>) -> Code {
-  claim every values: Map<Signal, Value> {
-    result.meaning_in(values) == Code.chain(first, links).meaning_in(values)
-  }
-
-  :constant(constant) = first else return :chain(first, links)
-  var start = constant
-  for done, (operator, operand) in links {
-    invariant every values: Map<Signal, Value> { start == chain_in(constant, links, done, values) }
-
-    :constant(right) = operand else {
-      proof chain_splits(constant, links, done, links.size - done)
-      return :chain(:constant(start), links[done..])
-    }
-
-    start = operator.apply(start, right)
-  }
-
-  :constant(start)
-}
-
-proof fn chain_splits(start: Value, links: [(Binary, Code)], done: Int, more: Int) {
-  require 0 <= done and 0 <= more and done + more <= links.size
-  claim every values: Map<Signal, Value> {
-    middle = chain_in(start, links, done, values)
-    chain_in(start, links, done + more, values) == chain_in(middle, links[done..], more, values)
-  }
-
-  if more > 0 { chain_splits(start, links, done, more - 1) }
-}
-
-spec fn chain_in(
-  start: Value,
-  links: [(Binary, Code)],
-  count: Int,
-  values: Map<Signal, Value>,
-) -> Value {
-  chain_meaning(start, links, count, signal => values.get(signal) else :unknown)
-}
-
-// Returns the formula for quoted text, with its constant fields worked out.
-pub fn folded_template(take parts: List<Part>) -> Code {
-  // It has the same text as before, and is incomplete in the same cases.
-  claim every values: Map<Signal, Value> {
-    (text, is_known) = (text_in(parts, values), all_known(parts, values))
-    match result {
-      :constant(whole) =>
-        whole.kind() == :text and whole.words() == text and whole.is_known() == is_known
-      :template(kept) => text_in(kept, values) == text and all_known(kept, values) == is_known
-      else => false
-    }
-  }
-
-  // Fixed text can't record that the whole is incomplete, so an unknown constant stays a field.
-  has_gap = parts.any(part => part is :field(:constant(constant), _) and not constant.is_known())
-  merged = merge_constants(parts)
-  prove every values: Map<Signal, Value> {
-    all_known(parts, values) == (not has_gap and all_known(merged, values))
-  }
-
-  text: Text = match merged {
-    [] => ""
-    [:fixed(whole)] => whole
-    else => return :template(if has_gap { parts } else { merged })
-  }
-
-  :constant(if has_gap { :incomplete(text) } else { :text(text) })
-}
-
-spec fn Part.meaning_in(self, values: Map<Signal, Value>) -> Value {
-  @meaning(signal => values.get(signal) else :unknown)
-}
-
-spec fn text_in(parts: [Part], values: Map<Signal, Value>) -> [u8] {
-  parts.flat_map(part => part.meaning_in(values).words())
-}
-
-spec fn all_known(parts: [Part], values: Map<Signal, Value>) -> Bool {
-  every part in parts { part.meaning_in(values).is_known() }
-}
-
-// A field whose value is constant joins the fixed text around it.
-pub fn merge_constants(parts: [Part]) -> List<Part> {
-  claim every values: Map<Signal, Value> { text_in(result, values) == text_in(parts, values) }
-  claim every part in result {
-    part is :fixed(_) or (parts.has(part) and part is not :field(:constant(_), _))
-  }
-
-  claim every part in parts {
-    part is :fixed(_) | :field(:constant(_), _) or result.has(part)
-  }
-
-  var merged = List<Part>(), fixed = ""
-  for done, part in parts {
-    invariant every values: Map<Signal, Value> {
-      text_in(merged, values) + fixed == text_in(parts[..done], values)
-    }
-
-    match part {
-      :fixed(text) => fixed.add(text)
-      :field(:constant(constant), format) => fixed.add(format.show(constant))
-      :field(_, _) => {
-        if not fixed.is_empty() { merged.push(:fixed(replace(edit fixed, ""))) }
-        merged.push(part)
-      }
-    }
-  }
-
-  if not fixed.is_empty() { merged.push(:fixed(fixed)) }
-  merged
 }
 
 // A formula's value can't change unless one of the signals that it reads does.
