@@ -34,6 +34,7 @@ pub type Readings {
   next_serial: Serial = 0,
   batch: Batch = Batch { first_serial: 0 },
 }
+  claim @batch.first_serial <= @next_serial
 
 type Reading =
   | input(Size, Value)
@@ -76,9 +77,38 @@ pub fn Readings.members(self, list: Size) -> List<Serial> {
   @rosters[list].serials.values().sorted()
 }
 
+// The value that an input had when the batch began.
+spec fn Readings.input_at_start(self, at: Size) -> Value? {
+  @batch.inputs.get(at) else @values.get(at)
+}
+
+// The value that a field has now. It's none unless the machine has been there for the whole batch.
+spec fn Readings.field_now(self, serial: Serial, at: Size) -> Value? {
+  if serial < @batch.first_serial and @machines.get(serial) is some(machine) {
+    machine.values.get(at)
+  } else {
+    none
+  }
+}
+
+spec fn Readings.field_at_start(self, serial: Serial, at: Size) -> Value? {
+  if @field_now(serial, at) is some(now) { @batch.fields.get((serial, at)) else now } else { none }
+}
+
+// Whether the batch's starting values are still the ones in `earlier`.
+spec fn Readings.remembers(self, earlier: Readings) -> Bool {
+  @batch.first_serial == earlier.batch.first_serial
+    and (every at: Size { @input_at_start(at) == earlier.input_at_start(at) })
+    and every serial: Serial, at: Size {
+      @field_now(serial, at) is none
+        or @field_at_start(serial, at) == earlier.field_at_start(serial, at)
+    }
+}
+
 // Takes in one line: `level = 42`, `ovens[a].heat = 180`, `add ovens a` or `remove ovens a`.
 pub fn Readings.add_line(edit self, line: Str) {
   claim if fails { identical(self, old self) }
+  claim @remembers(old self)
 
   var input = tokens.scanner(line)
   reading = @parse_reading(edit input)
@@ -145,6 +175,8 @@ fn read_assignment(edit input: Scanner, kind: Kind) -> Value {
 }
 
 fn Readings.apply(edit self, take reading: Reading) {
+  claim @remembers(old self)
+
   match take reading {
     :input(at, latest) => {
       earlier = replace(edit @values[at], latest)
@@ -169,6 +201,22 @@ fn Readings.apply(edit self, take reading: Reading) {
 }
 
 pub fn Readings.end_batch(edit self) -> Changes {
+  // A sensor is listed exactly if it ends the batch with another value than it began with.
+  claim every at: Size {
+    result.inputs.has(at) == ((old self).input_at_start(at) != @values.get(at))
+  }
+
+  claim every serial: Serial, at: Size {
+    (any change in result.fields { change.machine == serial and change.field == at })
+      == ((old self).field_at_start(serial, at) != (old self).field_now(serial, at))
+  }
+
+  // The next batch begins with the values that this one ends with.
+  claim @values == old @values and identical(@machines, old @machines)
+  claim @batch.first_serial == @next_serial
+    and @batch.inputs.is_empty()
+    and @batch.fields.is_empty()
+
   batch = replace(edit @batch, Batch { first_serial: @next_serial })
   var changes = Changes {}
   for at, earlier in batch.inputs {
