@@ -3,6 +3,7 @@ import ./compile
 import ./listing
 import ./model
 import ./random_screens
+import ./snapshot { Snapshot }
 
 // Returns what each batch did, after the first drawing. A `;` separates readings.
 fn updates(source: Str, batches: [Str]) -> List<Update> {
@@ -225,6 +226,15 @@ test "a machine's reading runs steps for that machine alone" {
   expect last_runs(source, [setup, "remove ovens a"]) == "show gather sum"
 }
 
+test "a term that hasn't changed, or a reading that repeats, goes no further" {
+  source = `
+    list ovens { heat: number = 1, state: text = "on" }
+    screen { for o in ovens { "{o.state}" } "{count(o in ovens where o.heat > 0)}" }
+    `
+  expect last_runs(source, ["add ovens a", "ovens[a].heat = 2"]) == "contribute[a]"
+  expect last_runs(source, ["add ovens a", `ovens[a].state = "on"`]) == ""
+}
+
 test "a value that's the same in every row is calculated once" {
   source = `
     input scale: number = 1
@@ -304,4 +314,25 @@ test "long and deep formulas give the model's answers" (seed: u64) {
   var rng = random.new(seed)
   design = random_screens.formulas(edit rng)
   compare_with_model(design, edit rng)
+}
+
+test "a batch runs each step that its changes reach, and no other" (seed: u64) {
+  set_time_limit(120s)
+  var rng = random.new(seed), plant = model.Plant {}
+  compiled = compile.compile(random_screens.design(edit rng).source())
+  var latest = Readings.new(compiled.inputs, compiled.lists)
+  var station = start(compiled, latest, is_tracing: true).0, before = Snapshot.of(compiled, latest)
+  for _ in 0..25 {
+    for _ in 0..rng.between(1, 6) {
+      latest.add_line(random_screens.reading(edit rng, edit plant))
+    }
+
+    changes = latest.end_batch()
+    runs = Set.of(station.update(compiled, latest, changes).runs)
+    after = Snapshot.of(compiled, latest)
+    reached = after.reached_since(before)
+    expect runs.difference(reached).keys() == []
+    expect reached.difference(runs).keys() == []
+    before = after
+  }
 }
