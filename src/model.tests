@@ -35,6 +35,7 @@ pub data Design { panels: List<Block>, top: Block }
 // The inputs, and each machine's fields, are the numbers x and y, the bool on and the text tag.
 pub data Sensors {
   id: Text = "",
+  arrival: Int = 0,  // tells a machine from an earlier one that had its id
   values: Map<Text, Datum> = Map.of_pairs([
     ("x", Datum.number(one)),
     ("y", :number(0)),
@@ -43,7 +44,15 @@ pub data Sensors {
   ]),
 }
 
-pub data Plant { inputs: Sensors = Sensors {}, lists: List<List<Sensors>> = [[], []] }
+pub data Plant {
+  inputs: Sensors = Sensors {},
+  lists: List<List<Sensors>> = [[], []],
+  arrivals: Int = 0,
+}
+
+// `place` names the nodes, branches and machines that lead to the line, so it's the same for as
+// long as the line stays on the screen.
+pub data Line { place: Text, text: Text, fields: List<Text> }
 
 pub fn Design.source(self) -> Text {
   sensors = ["x: number = 1", "y: number = 0", "on: bool", `tag: text = "a"`]
@@ -154,33 +163,58 @@ fn Names.with_lets(self, plant: Plant, block: Block) -> Names {
   names
 }
 
-pub fn Design.render(self, plant: Plant) -> List<Text> {
+pub fn Design.render(self, plant: Plant) -> List<Line> {
   globals = Names { values: plant.inputs.values }.with_lets(plant, @top)
   @lines_of(Block { nodes: @top.nodes }, plant, globals, globals)
 }
 
-fn Design.lines_of(self, block: Block, plant: Plant, globals: Names, outer: Names) -> List<Text> {
+fn Design.lines_of(self, block: Block, plant: Plant, globals: Names, outer: Names) -> List<Line> {
   names = outer.with_lets(plant, block)
-  block.nodes.flat_map(node => match node {
-    :line(pieces) => List.filled(1, Style {}.show(quoted(pieces, plant, names)))
-    :when(arms, otherwise) => match arms.first_where(
-      ((condition, _)) => condition.datum(plant, names) != :bool(false)
-    ) {
-      none => @lines_of(otherwise, plant, globals, names)
-      some((condition, _)) if condition.datum(plant, names) is :unknown => List<Text>()
-      some((_, chosen)) => @lines_of(chosen, plant, globals, names)
+  var lines = List<Line>()
+  for at, node in block.nodes {
+    lines.append(within(at, @node_lines(node, plant, globals, names)))
+  }
+
+  lines
+}
+
+fn within(position: Int, lines: [Line]) -> List<Line> {
+  lines.map(line => Line { ..line, place: "{position}/{line.place}" })
+}
+
+fn Design.node_lines(self, node: Node, plant: Plant, globals: Names, names: Names) -> List<Line> {
+  match node {
+    :line(pieces) => {
+      var fields = List<Text>()
+      for piece in pieces {
+        if piece is :field(formula, style) { fields.push(style.show(formula.datum(plant, names))) }
+      }
+
+      [Line { place: "", text: Style {}.show(quoted(pieces, plant, names)), fields }]
+    }
+    :when(arms, otherwise) => {
+      for at, (condition, chosen) in arms {
+        :bool(holds) = condition.datum(plant, names) else return []
+        if holds { return within(at, @lines_of(chosen, plant, globals, names)) }
+      }
+
+      within(arms.size, @lines_of(otherwise, plant, globals, names))
     }
     :each(name, list, filter, row) => plant.lists[list].flat_map(machine => {
       inner = names.with_machine(name, machine)
       is_left_out = filter is some(formula) and formula.datum(plant, inner) != :bool(true)
-      if is_left_out { List<Text>() } else { @lines_of(row, plant, globals, inner) }
+      if is_left_out {
+        List<Line>()
+      } else {
+        within(machine.arrival, @lines_of(row, plant, globals, inner))
+      }
     })
     :panel(at, machine, given) => {
       var inner = globals.with_machine("m1", names.machines[machine])
       inner.values["given"] = given.datum(plant, names)
       @lines_of(@panels[at], plant, globals, inner)
     }
-  })
+  }
 }
 
 fn Style.show(self, datum: Datum) -> Text {

@@ -221,7 +221,8 @@ pub fn reading(edit rng: Rng, edit plant: Plant) -> Text {
   id = one_of(edit rng, "a b c d")
   edit machines = plant.lists[list]
   at = machines.find_where(machine => machine.id == id) else {
-    machines.push(Sensors { id })
+    plant.arrivals += 1
+    machines.push(Sensors { id, arrival: plant.arrivals })
     return "add list{list} {id}"
   }
 

@@ -274,15 +274,37 @@ fn make_edits(edit screen: List<Text>, batch: [Edit]) {
   }
 }
 
+// Only a line that wasn't showing may be inserted, and only a field that has changed be replaced.
+fn expect_least_edits(batch: [Edit], before: [model.Line], after: [model.Line]) {
+  earlier = Map.of(before, line => (line.place, line.fields))
+  var needed = List<Text>()
+  for at, line in after {
+    fields = earlier.get(line.place) else {
+      needed.push("{at + 1}: {line.text}")
+      continue
+    }
+
+    for field, text in line.fields {
+      if text != fields[field] { needed.push("{at + 1}: {fields[field]} -> {text}") }
+    }
+  }
+
+  expect needed == batch.filter_map(each => match each.change {
+    :insert(text) => some("{each.line}: {text}")
+    :replace(_, was, now) => some("{each.line}: {was} -> {now}")
+    :delete(_) => none
+  })
+}
+
 // Replays random batches, and compares the edited screen with the model's after each.
 fn compare_with_model(design: model.Design, edit rng: random.Rng) {
   var plant = model.Plant {}, screen = List<Text>()
   compiled = compile.compile(design.source())
   var latest = Readings.new(compiled.inputs, compiled.lists)
   (started, first) = start(compiled, latest, is_tracing: true)
-  var station = started
+  var station = started, lines = design.render(plant)
   make_edits(edit screen, first.edits)
-  expect screen == design.render(plant)
+  expect screen == lines.map(line => line.text)
 
   for _ in 0..25 {
     for _ in 0..rng.between(1, 6) {
@@ -291,8 +313,10 @@ fn compare_with_model(design: model.Design, edit rng: random.Rng) {
 
     changes = latest.end_batch()
     update = station.update(compiled, latest, changes)
+    before = replace(edit lines, design.render(plant))
     make_edits(edit screen, update.edits)
-    expect screen == design.render(plant)
+    expect screen == lines.map(line => line.text)
+    expect_least_edits(update.edits, before, lines)
     expect Set.of(update.runs).size == update.runs.size
     expect update.runs.map(run => run.step).is_sorted()
   }
