@@ -18,6 +18,7 @@ data Context {
   names: Map<Text, Meaning> =
     Map.of_pairs(sensors.map(((name, kind)) => (name, Meaning.value(kind)))),
   panels: Size = 0,
+  may_use_known: Bool = true,
 }
 
 fn Context.with_name(self, name: Str, meaning: Meaning) -> Context {
@@ -59,8 +60,8 @@ pub fn formulas(edit rng: Rng) -> Design {
   Design { panels: [], top: Block { lets: globals, nodes } }
 }
 
-pub fn design(edit rng: Rng) -> Design {
-  var context = Context {}
+pub fn design(edit rng: Rng, may_use_known: Bool = true) -> Design {
+  var context = Context { may_use_known }
   globals = lets(edit rng, edit context, global_names)
   var panels = List<Block>()
   for _ in 0..2 {
@@ -202,7 +203,7 @@ fn leaf(edit rng: Rng, context: Context, kind: Kind) -> Formula {
 fn comparison(edit rng: Rng, context: Context, depth: Int) -> Formula {
   kind = pick(edit rng, [Kind.number, :number, :text])
   left = formula(edit rng, context, kind, depth)
-  if rng.chance(0.2) { return :unary("known", left) }
+  if context.may_use_known and rng.chance(0.2) { return :unary("known", left) }
   word = one_of(edit rng, if kind is :number { "< <= == != >= >" } else { "== !=" })
   :binary(left, word, leaf(edit rng, context, kind))
 }

@@ -321,9 +321,7 @@ fn compare_with_model(design: model.Design, edit rng: random.Rng) {
     expect update.runs.map(run => run.step).is_sorted()
   }
 
-  var fresh = List<Text>()
-  make_edits(edit fresh, start(compiled, latest).1.edits)
-  expect fresh == screen
+  expect drawn(compiled, latest) == screen
 }
 
 test "after each batch, the edited screen equals the model's fresh rendering" (seed: u64) {
@@ -358,5 +356,34 @@ test "a batch runs each step that its changes reach, and no other" (seed: u64) {
     expect runs.difference(reached).keys() == []
     expect reached.difference(runs).keys() == []
     before = after
+  }
+}
+
+fn drawn(compiled: Program, latest: Readings) -> List<Text> {
+  var screen = List<Text>()
+  make_edits(edit screen, start(compiled, latest).1.edits)
+  screen
+}
+
+// This needs no model: a line that has no `?` would have been there with the sensor working too.
+test "when a sensor dies, lines can vanish or show `?`, but say nothing new" (seed: u64) {
+  set_time_limit(120s)
+  var rng = random.new(seed), plant = model.Plant {}
+  compiled = compile.compile(random_screens.design(edit rng, may_use_known: false).source())
+  var latest = Readings.new(compiled.inputs, compiled.lists)
+  for _ in 0..40 {
+    reading = random_screens.reading(edit rng, edit plant)
+    latest.add_line(reading)
+    (sensor, some(_)) = reading.cut('=') else continue
+    var failed = copy latest
+    failed.add_line("{sensor}= ?")
+
+    working = drawn(compiled, latest)
+    var next = 0
+    for line in drawn(compiled, failed).filter(line => not line.has('?')) {
+      while next < working.size and working[next] != line { next += 1 }
+      expect working.get(next) == line
+      next += 1
+    }
   }
 }

@@ -166,6 +166,18 @@ pub fn Binary.apply(self, left: Value, right: Value) -> Value {
   }
 }
 
+// A dead sensor never decides an answer: any reading in its place would give the same one.
+pub proof fn nothing_is_made_up(operator: Binary, dead: Value, reading: Value, other: Value) {
+  require not dead.is_known()
+  claim if operator.apply(dead, other).is_known() {
+    operator.apply(dead, other) == operator.apply(reading, other)
+  }
+
+  claim if operator.apply(other, dead).is_known() {
+    operator.apply(other, dead) == operator.apply(other, reading)
+  }
+}
+
 // The divisor is made positive, since std promises how `mul_div` rounds only for those.
 fn quotient(a: Number, b: Number) -> Value {
   claim if b != 0 { is_answer(result, nearest(a.units * 1_000_000, b.units)) }
