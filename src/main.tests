@@ -1,5 +1,8 @@
 // These tests run the real main on a simulated machine.
+import random
 import server/scenarios { CommandResult, run_command, write_file }
+import ./model
+import ./random_screens
 
 const tank = `
   input level: number = 50  # percent
@@ -99,6 +102,56 @@ test "a faulty batch stops the replay, and none of it is shown" with scenarios {
       == CommandResult { exit_code: 1, stderr: "log:1:1: this line isn't UTF-8\n" }
     expect run_command("replay tank absent")
       == CommandResult { exit_code: 2, stderr: "screens: absent: no such file or folder\n" }
+  })
+}
+
+// Each has the column at which it goes wrong.
+const faulty_readings: List<(Text, Int)> = [
+  ("x = true", 5),
+  ("x = 1 2", 7),
+  ("y = 0.0000001", 5),
+  ("y = -1000000000000", 6),
+  (`tag = "°C`, 10),
+  ("z = 1", 1),
+  ("add list2 a", 5),
+  ("remove list0 e", 14),
+  ("list1[e].on = true", 7),
+]
+
+test "the commands show the model's screen, and nothing of a faulty batch after it" (seed: u64)
+    with scenarios {
+  set_time_limit(120s)
+  var rng = random.new(seed), plant = model.Plant {}, good = ""
+  design = random_screens.design(edit rng)
+  for _ in 0..6 {
+    for _ in 0..4 { good.add("{random_screens.reading(edit rng, edit plant)}\n") }
+    good.add("\n")
+  }
+
+  screen = design.render(plant).map(line => line.text)
+  var bad = copy good
+  for _ in 0..rng.below(4) { bad.add("{random_screens.reading(edit rng, edit plant)}\n") }
+  (fault, column) = faulty_readings[rng.below(faulty_readings.size)]
+  place = "bad:{bad.count("\n") + 1}:{column}: "
+  bad.add("{fault}\n{if rng.chance(0.5) { "\nx = 9\n" } else { "" }}")
+
+  with_tool(() => {
+    for (name, text) in [("screen", design.source()), ("good", good), ("bad", bad)] {
+      write_file(name, text)
+    }
+
+    expect run_command("render screen good")
+      == CommandResult { stdout: screen.map(line => "{line}\n").join("") }
+    replayed = run_command("replay screen good --screen").stdout
+    (_, some(last_batch)) = replayed.cut_text("batch 6\n") else panic("a batch is missing")
+    expect last_batch.lines().filter(line => line.starts_with("  |")).map(line => "{line[3..]}")
+      == screen
+
+    refused = run_command("replay screen bad --screen")
+    expect refused.exit_code == 1 and refused.stdout == replayed
+    expect refused.stderr.starts_with(place)
+    expect run_command("render screen bad")
+      == CommandResult { exit_code: 1, stderr: refused.stderr }
   })
 }
 

@@ -387,3 +387,46 @@ test "when a sensor dies, lines can vanish or show `?`, but say nothing new" (se
     }
   }
 }
+
+const word_chars = ascii_set_where(c => c is 'a'..='z' | '0'..='9')
+
+// Writes one name or keyword in place of another, anywhere after the inputs and lists.
+fn with_slip(source: Str, edit rng: random.Rng) -> Text {
+  var words = List<(Int, Int)>(), at = source.find_bytes("panel") else panic("a design has panels")
+  while at < source.size {
+    end = source.skip(at, word_chars)
+    if end > at { words.push((at, end)) }
+    at = end + 1
+  }
+
+  (from, to) = words[rng.below(words.size)]
+  (other_from, other_to) = words[rng.below(words.size)]
+  "{source[..from]}{source[other_from..other_to]}{source[to..]}"
+}
+
+// The compiler and the station panic at anything that the checker should have refused.
+test "a screen with a slip in it is either refused or kept up to date" (seed: u64) {
+  set_time_limit(120s)
+  var rng = random.new(seed)
+  original = random_screens.design(edit rng).source()
+  for _ in 0..20 {
+    source = with_slip(original, edit rng)
+    compiled = compile.compile(source) catch mistake {
+      expect mistake.at <= source.size
+      continue
+    }
+
+    var latest = Readings.new(compiled.inputs, compiled.lists), plant = model.Plant {}
+    var station = start(compiled, latest).0, screen = drawn(compiled, latest)
+    for _ in 0..4 {
+      for _ in 0..6 {
+        latest.add_line(random_screens.reading(edit rng, edit plant))
+      }
+
+      changes = latest.end_batch()
+      make_edits(edit screen, station.update(compiled, latest, changes).edits)
+    }
+
+    expect screen == drawn(compiled, latest)
+  }
+}
