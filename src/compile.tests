@@ -1,3 +1,6 @@
+import random
+import ./random_screens
+
 test "what no reading can change becomes fixed text" {
   compiled = compile(`
     let limit = 2 * 40
@@ -33,4 +36,26 @@ test "panels that are nested too deeply are refused" {
   }
 
   expect compile("{panels} panel p5000() \{} screen \{ p4900() }").steps.is_empty()
+}
+
+// Returns the innermost row of a list that a routine is, or is inside.
+fn row_around(compiled: Program, routine: RoutineId) -> RoutineId? {
+  if compiled.routines[routine].machine is not none { return routine }
+  row_around(compiled, try compiled.routines[routine].parent)
+}
+
+test "a derived value is calculated for each row only if it reads something of that row" (
+  seed: u64,
+) {
+  set_time_limit(120s)
+  var rng = random.new(seed)
+  compiled = compile(random_screens.design(edit rng).source())
+  for step in compiled.steps.filter(step => step.action is :derive(_, _)) {
+    row = row_around(compiled, step.routine) else continue
+    expect step.reads.any(signal => match signal {
+      :step(id) => row_around(compiled, compiled.steps[id].routine) == row
+      :machine_field(owner, _) | :machine_id(owner) => owner == row
+      :input(_) | :members(_) => false
+    })
+  }
 }
