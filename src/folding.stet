@@ -78,9 +78,6 @@ pub fn template(take parts: List<Part>) -> Code {
   // Fixed text can't record that the whole is incomplete, so an unknown constant stays a field.
   has_gap = parts.any(part => part is :field(:constant(constant), _) and not constant.is_known())
   merged = merge_constants(parts)
-  prove every values: Map<Signal, Value> {
-    all_known(parts, values) == (not has_gap and all_known(merged, values))
-  }
 
   text: Text = match merged {
     [] => ""

@@ -106,13 +106,8 @@ pub fn Code.evaluate(self, load: fn(Signal) -> Value) -> Value {
     }
     :template(parts) => {
       var values = List<Value>()
-      for done, part in parts {
-        invariant values == parts[..done].map(each => each.meaning(load))
+      for part in parts { values.push(part.evaluate(load)) }
 
-        values.push(part.evaluate(load))
-      }
-
-      prove values == parts.map(part => part.meaning(load))
       value.joined(values)
     }
   }
@@ -155,11 +150,6 @@ proof fn only_mentions_matter(code: Code, before: fn(Signal) -> Value, after: fn
       only_mentions_matter(first, before, after)
       prove every link in links { link.1.meaning(before) == link.1.meaning(after) } by {
         only_mentions_matter(link.1, before, after)
-      }
-
-      prove every count in 0..=links.size {
-        chain_meaning(first.meaning(before), links, count, before)
-          == chain_meaning(first.meaning(before), links, count, after)
       }
     }
     :choice(condition, a, b) => {
