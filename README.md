@@ -77,17 +77,24 @@ Steps are numbered across all routines, each after the steps that it reads. A li
 A replay of 200,000 small batches over 100,000 machines (test/size.sh) takes about 4 seconds and 270 MB.
 
 ## What's proved, and what's only tested
-Proved, for all inputs:
+Proved, for all inputs. A proof covers the calls that return, so that nothing panics is only tested.
 - The markers hand out no step twice in a batch for the same row, hand them out in rising order, and lose none.
-- The steps listed for a change are exactly those recorded as reading it. Finding what a formula reads, and which rows to mark, is only tested.
+- A step is recorded as reading exactly what its formulas mention, and a formula's value can't change unless one of those does. The steps listed for a change are exactly those that read it. Resolving names, fetching a value from the right row and choosing which rows to mark are only tested.
+- An input, or a field of a machine that's there for the whole batch, counts as changed exactly if it ends the batch with another value than it began with. Storing each reading, and listing the machines that came and went, are only tested.
+- Working out constants doesn't change the value of an operator, a chain of operators or quoted text, or the text of a line. Dropping the branches that a constant condition rules out is only tested.
+- Each operator gives the exact answer, rounded half away from zero. Given known operands, it's unknown only for a division by zero or a result out of range.
+- An operator with an unknown operand gives unknown, except for `known`, and an `and` or `or` that the other side settles. Quoted text is known only if all of its fields are. How a format rounds and pads is only tested.
+- Each of the seven totals is right for the terms that it holds. It's unknown only if a term is unknown and no other settles it, if it's out of range, or if it's an `average`, `min` or `max` of nothing. Only a `where` that's false leaves a machine out, and setting a term reports a change only if there is one. Feeding a total the right terms is only tested.
 - The running heights that give an edit's line equal a plain sum of the heights put in. Putting the right ones in is only tested.
-- A `sum`, `min` or `max` that gives a number is right for the terms that it holds, and no total gives a number while one of its terms is unknown. Feeding it the right terms is only tested.
-- Dividing by zero is unknown. An operator with an unknown operand gives unknown, except for `known`, and an `and` or `or` that the other side settles.
 - A refused line of readings changes no value.
 
-Checked on every run: a step reads only earlier steps, and is never marked after its turn.
+Checked on every run: a step reads only earlier steps and is never marked after its turn, and a total's terms are of its kind.
 
-Only tested:
-- After each batch, the edited screen equals a fresh rendering, including sections that reappear. Random screens and readings are compared with a separate plain model after every batch. The model leaves out `*`, `/`, text inputs and most formats, which have example tests.
-- A batch runs only the steps that its changes reach, and never replaces a field with the same text.
-- Parsing, the messages for mistakes, the listing, and that nothing from a faulty batch is shown.
+Only tested, on random screens and readings as well as examples:
+- After each batch, the edited screen equals a separate plain model's fresh rendering, including sections that reappear. The random screens have every operator, total and kind of value, formats, long chains, and inner names that hide outer ones. Their lists have at most four machines, and test/size.sh checks only the number of lines that a long list leaves.
+- A batch inserts only lines that weren't showing, and replaces only fields whose text has changed.
+- A batch runs exactly the steps that are new or whose inputs have changed, each once and in order. A derived value that's the same for every row is calculated outside its list, though for a total that has only an example.
+- On a screen that doesn't use `known`, a sensor that dies can make lines vanish or show `?`, but makes none say anything new.
+- A faulty reading is refused with its place, and nothing from its batch is shown. A screen with one wrong word is either refused or kept up to date.
+
+Only tested on examples: the messages for mistakes, their places in a screen, and the listing.
