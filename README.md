@@ -77,7 +77,7 @@ Steps are numbered across all routines, each after the steps that it reads. A li
 A replay of 200,000 small batches over 100,000 machines (test/size.sh) takes about 4 seconds and 270 MB.
 
 ## What's proved, and what's only tested
-Proved, for all inputs. A proof covers the calls that return, so that nothing panics is only tested.
+Proved, for all inputs. Most of the proofs cover only the calls that return, and the absence of panics is only tested.
 - The markers hand out no step twice in a batch for the same row, hand them out in rising order, and lose none.
 - A step is recorded as reading exactly what its formulas mention, and a formula's value can't change unless one of those does. The steps listed for a change are exactly those that read it. Resolving names, fetching a value from the right row and choosing which rows to mark are only tested.
 - An input, or a field of a machine that's there for the whole batch, counts as changed exactly if it ends the batch with another value than it began with. Storing each reading, and listing the machines that came and went, are only tested.
