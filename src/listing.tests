@@ -135,3 +135,23 @@ test "a total that has a name is listed by it" {
   text = listing(`list ovens {} let size = count(o in ovens) screen { "{size}" }`)
   expect text.contains("#2 size = count of #1  -> mark #3\n    #3 write \{size#2}")
 }
+
+test "a panel's machine isn't confused with an inner one that has its caller's name for it" {
+  text = listing(`
+    list ovens { temp: number }
+    panel rank(me in ovens) { "{count(o in ovens where o.temp > me.temp)} are hotter" }
+    screen { for o in ovens { rank(o) } }
+    `)
+  expect text.contains("#1 gather routine 2 for o' in ovens")
+  expect text.contains("#2 contribute 1 where o'.temp > o.temp")
+}
+
+test "a brace in constant text isn't listed as a field" {
+  text = listing(`input a: number screen { "{if a > 0 then "\{a}" else "{a}"}" }`)
+  expect text.contains(`#0 write {if a > 0 then "\{a}" else "{a}"}`)
+}
+
+test "constant text that quotes an unknown value isn't listed as known text" {
+  text = listing(`input t: text screen { "{t == "{1 / 0}" or t == "?"}" }`)
+  expect text.contains(`#0 write {t == ?"?" or (t == "?")}`)
+}
