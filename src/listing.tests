@@ -1,4 +1,7 @@
+import random
 import ./compile
+import ./model
+import ./random_screens
 
 fn listing(source: Str) -> Text { text_of(compile.compile(source)) }
 
@@ -154,4 +157,45 @@ test "a brace in constant text isn't listed as a field" {
 test "constant text that quotes an unknown value isn't listed as known text" {
   text = listing(`input t: text screen { "{t == "{1 / 0}" or t == "?"}" }`)
   expect text.contains(`#0 write {t == ?"?" or (t == "?")}`)
+}
+
+// Returns the signals of a routine and of those around it, which are all that its steps can read.
+fn signals_around(compiled: Program, id: RoutineId) -> List<Signal> {
+  routine = compiled.routines[id]
+  var signals = routine.steps.map(step => Signal.step(step))
+  if routine.machine is some(machine) {
+    signals.push(:machine_id(id))
+    for at in 0..compiled.lists[machine.list].fields.size { signals.push(:machine_field(id, at)) }
+  }
+
+  if routine.parent is some(parent) { return signals + signals_around(compiled, parent) }
+  signals + List.filled_by(compiled.inputs.size, at => Signal.input(at))
+}
+
+test "within a routine, no two things that a step can read are listed by one name" (seed: u64) {
+  set_time_limit(120s)
+  var rng = random.new(seed)
+  compiled = compile.compile(random_screens.design(edit rng).source())
+  for id in 0..compiled.routines.size {
+    names = signals_around(compiled, id).map(signal => signal_text(compiled, signal))
+    expect Set.of(names).keys() == names
+  }
+}
+
+test "a listed field that reads only inputs compiles to the same field again" (seed: u64) {
+  set_time_limit(120s)
+  var rng = random.new(seed)
+  compiled = compile.compile(random_screens.formulas(edit rng).source())
+  blank = model.Design { panels: [], top: model.Block {} }.source()
+  for step in compiled.steps.filter(step => step.reads.all(signal => signal is :input(_))) {
+    :write(_, code, format) = step.action else continue
+    source = blank.replace("screen \{", "screen \{ \"{field_text(compiled, code, format)}\"")
+    again = compile.compile(source) catch mistake {
+      // A screen has no way to write a constant that's unknown.
+      expect source[mistake.at..].starts_with("?")
+      continue
+    }
+
+    expect again.steps.map(each => each.action) == [:write(0, code, format)]
+  }
 }
