@@ -74,6 +74,8 @@ The screen has a routine, and so does each branch and each list's row. `compile`
 
 Steps are numbered across all routines, each after the steps that it reads. A line such as `ovens[].temp  -> mark #1 #6` says which steps a change marks. A batch runs the marked steps from lowest to highest, and a step marks others only if its result changed. A hidden section has no state and runs nothing. When it appears, all of its steps are marked.
 
+In a routine, `o'` is a machine called `o` inside the row of another `o`. A `?` is a constant that's unknown, and `?"…"` is constant text with an unknown field.
+
 A replay of 200,000 small batches over 100,000 machines (test/size.sh) takes about 4 seconds and 270 MB.
 
 ## What's proved, and what's only tested

@@ -1,8 +1,9 @@
 // Prints a Program for an engineer to read. `#3` is step 3, and `name#3` is that step's result.
+// `m'` is a machine that's called `m` inside the row of another `m`.
 
 import ./formulas { Code, Part }
 import ./program { Branch, Item, MachineName, Program, RoutineId, Rows, Signal, Span, StepId }
-import ./value { Format }
+import ./value { Format, fixed_text }
 
 pub fn text_of(compiled: Program) -> Text {
   var lines: List<Text> = ["readings"]
@@ -61,8 +62,6 @@ fn span_text(span: Span) -> Text {
   }
 }
 
-fn fixed_text(text: Str) -> Text { value.escaped(text).replace("\{", `\{`) }
-
 pub fn step_text(compiled: Program, id: StepId) -> Text {
   action = match compiled.steps[id].action {
     :derive(name, code) => "{name} = {code_text(compiled, code)}"
@@ -84,12 +83,24 @@ pub fn step_text(compiled: Program, id: StepId) -> Text {
 }
 
 fn rows_text(compiled: Program, rows: Rows) -> Text {
-  machine = machine_of(compiled, rows.routine)
-  "routine {rows.routine} for {machine.name} in {compiled.lists[rows.list].name.text}"
+  name = machine_text(compiled, rows.routine)
+  "routine {rows.routine} for {name} in {compiled.lists[rows.list].name.text}"
 }
 
 fn machine_of(compiled: Program, row: RoutineId) -> MachineName {
   compiled.routines[row].machine else panic("a row's routine has a machine")
+}
+
+// A panel can still read a machine whose name is hidden, so the inner one needs another name.
+fn machine_text(compiled: Program, row: RoutineId) -> Text {
+  name = machine_of(compiled, row).name
+  var text = name, inner = row
+  while compiled.routines[inner].parent is some(outer) {
+    if compiled.routines[outer].machine is some(other) and other.name == name { text.add("'") }
+    inner = outer
+  }
+
+  text
 }
 
 fn branch_text(compiled: Program, branch: Branch) -> Text {
@@ -114,10 +125,10 @@ fn signal_text(compiled: Program, signal: Signal) -> Text {
     }
     :members(list) => compiled.lists[list].name.text
     :machine_field(row, at) => {
-      machine = machine_of(compiled, row)
-      "{machine.name}.{compiled.lists[machine.list].fields[at].name.text}"
+      field = compiled.lists[machine_of(compiled, row).list].fields[at]
+      "{machine_text(compiled, row)}.{field.name.text}"
     }
-    :machine_id(row) => "{machine_of(compiled, row).name}.id"
+    :machine_id(row) => "{machine_text(compiled, row)}.id"
   }
 }
 

@@ -182,11 +182,15 @@ test "within a routine, no two things that a step can read are listed by one nam
   }
 }
 
+fn with_unknown_constant(design: model.Design) -> Text {
+  design.source().replace("input y: number = 0", "let y = 1 / 0")
+}
+
 test "a listed field that reads only inputs compiles to the same field again" (seed: u64) {
   set_time_limit(120s)
   var rng = random.new(seed)
-  compiled = compile.compile(random_screens.formulas(edit rng).source())
-  blank = model.Design { panels: [], top: model.Block {} }.source()
+  compiled = compile.compile(with_unknown_constant(random_screens.formulas(edit rng)))
+  blank = with_unknown_constant(model.Design { panels: [], top: model.Block {} })
   for step in compiled.steps.filter(step => step.reads.all(signal => signal is :input(_))) {
     :write(_, code, format) = step.action else continue
     source = blank.replace("screen \{", "screen \{ \"{field_text(compiled, code, format)}\"")

@@ -253,11 +253,19 @@ fn number_text(number: Number, places: Places?) -> Text {
   digits[..digits.size - (Exact.places - kept)].trim_suffix(".")
 }
 
-// Returns the value as it's written in a screen or a reading.
+// Returns the value as it's written in a screen or a reading. Neither can hold incomplete text,
+// which gets a `?` before it.
 pub fn Value.literal(self) -> Text {
-  if self is :text(words) | :incomplete(words) { quoted(words) } else { Format {}.show(self) }
+  match self {
+    :text(words) => "\"{fixed_text(words)}\""
+    :incomplete(words) => "?\"{fixed_text(words)}\""
+    :unknown | :number(_) | :bool(_) => Format {}.show(self)
+  }
 }
+
+// Returns the text as it's written inside a screen's quotes, where a bare brace begins a field.
+pub fn fixed_text(text: Str) -> Text { escaped(text).replace("\{", `\{`) }
 
 pub fn quoted(text: Str) -> Text { "\"{escaped(text)}\"" }
 
-pub fn escaped(text: Str) -> Text { text.replace(`\`, `\\`).replace(`"`, `\"`) }
+fn escaped(text: Str) -> Text { text.replace(`\`, `\\`).replace(`"`, `\"`) }
