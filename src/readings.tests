@@ -77,3 +77,11 @@ test "a faulty reading of a machine is refused" {
   expect refusal("add ovens a\novens[a].id = 1") == "9: `ovens` has no reading called `id`"
   expect refusal("add ovens a\novens[a].on = 1") == "14: expected bool, but this is number"
 }
+
+test "a mistyped id is refused, and not taken for another" {
+  expect refusal("add ovens line#2") == "14: a machine's id can have only letters, digits, _ and -"
+  expect refusal("add ovens line\nremove ovens line#2")
+    == "17: a machine's id can have only letters, digits, _ and -"
+  expect refusal("add ovens-1") == "9: expected a space before the machine's id"
+  expect refusal("add ovens line # the second") == "accepted"
+}
