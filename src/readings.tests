@@ -1,3 +1,4 @@
+import random
 import ./parse
 
 fn plant() -> Readings {
@@ -84,4 +85,30 @@ test "a mistyped id is refused, and not taken for another" {
     == "17: a machine's id can have only letters, digits, _ and -"
   expect refusal("add ovens-1") == "9: expected a space before the machine's id"
   expect refusal("add ovens line # the second") == "accepted"
+}
+
+// `rest` is whatever follows the list's name. Only its words say what the line should do.
+test "a line adds or removes exactly the machine that its third word names" (seed: u64) {
+  var rng = random.new(seed)
+  chars: List<Text> = ["a", "a", "a", "-", "7", " ", " ", " ", "\t", "#", ".", "]", "é"]
+  for _ in 0..50 {
+    rest = List.filled_by(Size(rng.below(7)), _ => chars[rng.below(chars.size)]).join("")
+    words = "ovens{rest}".words().list()
+    var named: Text? = none
+    if words is ["ovens", id, ..]
+        and id.chars.all(char => char is 'a' | '-' | '7')
+        and (words.size == 2 or words[2].starts_with("#")) {
+      named = id
+    }
+
+    var readings = plant()
+    readings.add_line("add ovens{rest}") catch _ {}
+    expect readings.ids() == if named is some(id) { [id] } else { List<Text>() }
+
+    var full = plant()
+    _ = full.batch("add ovens a\nadd ovens aa\nadd ovens -")
+    kept = full.ids().filter(id => named != id)
+    full.add_line("remove ovens{rest}") catch _ {}
+    expect full.ids() == kept
+  }
 }
