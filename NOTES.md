@@ -21,7 +21,7 @@ SPEC.md is a brief, so the screen language, the readings format and the edit for
 - Within a batch, a sensor's last reading wins. A batch that changes nothing is still listed, with no edits. Comments alone don't make a batch.
 - A faulty reading stops the replay, after the batches before it have been listed.
 - Lists start empty, and show machines in the order in which they were added. A machine that's removed and added again is new: it goes to the end, with its initial values.
-- A machine's id has only ASCII letters, digits, `_` and `-`.
+- A machine's id has only ASCII letters, digits, `_` and `-`. After `add` or `remove` it's a word of its own, so `line#2` is refused, and isn't `line` with a comment.
 - A branch that's swapped for another is deleted and inserted whole, even if some of their text is the same.
 - A total is unknown if any machine's term or `where` is, except that one known machine can settle `any` or `all`. With no machines, `count` and `sum` are 0, `any` is false, `all` is true, and the others are unknown.
 - Products, quotients, averages and formats round half away from zero. A number with more than 6 decimal places is refused, not rounded.

@@ -39,7 +39,7 @@ The readings may be `-`, for standard input, and `replay` answers each batch as 
 - An input with no reading, a division by zero and a result out of range are **unknown**. They show as `?`, and so does what depends on them. Quoted text shows a `?` for just that field, but is unknown to `==`, `!=` and `known`. An `if` section whose condition is unknown shows no branch at all, so test `known(x)` where that matters.
 
 ## Readings
-Each line is one reading, and a blank line ends a batch. `?` is the value of a sensor that has failed.
+Each line is one reading, and a blank line ends a batch. `?` is the value of a sensor that has failed, and `#` begins a comment.
 
     add ovens a
     add ovens b

@@ -121,7 +121,7 @@ fn Readings.parse_reading(self, edit input: Scanner) -> Reading {
   if input.eat_token("[") { return @parse_field_reading(edit input, @find_list(name)) }
   if name.text is "add" | "remove" and input.skip_to_token() != '=' {
     list = @find_list(read_name(edit input, "the name of a list"))
-    id = read_id(edit input)
+    id = read_id_as_word(edit input)
     if name.text == "remove" { return :remove(@rosters[list].find(id)) }
     if not @rosters[list].serials.has(id.text) { return :add(list, id.text) }
     fail Mistake {
@@ -167,6 +167,24 @@ fn read_id(edit input: Scanner) -> Name {
   }
 
   Name { text, at }
+}
+
+// Without spaces around it, `line#2` would pass for `line` and a comment, and `ovens-1` for `-1`.
+fn read_id_as_word(edit input: Scanner) -> Name {
+  end_of_list = input.offset()
+  id = read_id(edit input)
+  if id.at == end_of_list {
+    fail Mistake { at: id.at, message: "expected a space before the machine's id" }
+  }
+
+  if input.peek_byte() is some(next) and not next.is_space() {
+    fail Mistake {
+      at: input.offset(),
+      message: "a machine's id can have only letters, digits, _ and -",
+    }
+  }
+
+  id
 }
 
 fn read_assignment(edit input: Scanner, kind: Kind) -> Value {
