@@ -105,6 +105,17 @@ test "a faulty batch stops the replay, and none of it is shown" with scenarios {
   })
 }
 
+test "a comment doesn't swallow the lines after a bare carriage return" with scenarios {
+  with_tool(() => {
+    write_file("log", "# Monday\rlevel = 15\r")
+    expect run_command("render tank log")
+      == CommandResult { exit_code: 1, stderr: "log:1:9: a line has to end with LF or CR LF\n" }
+
+    write_file("mixed", "screen \{\n\"TANK\" # the title\r\"ALARM\"\n}")
+    expect run_command("render mixed -", input: "") == printed("TANK\nALARM")
+  })
+}
+
 // Each has the column at which it goes wrong.
 const faulty_readings: List<(Text, Int)> = [
   ("x = true", 5),
