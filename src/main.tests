@@ -166,6 +166,38 @@ test "the commands show the model's screen, and nothing of a faulty batch after 
   })
 }
 
+// Gives each line one of the endings, and some of them a comment.
+fn with_comments(text: Str, endings: [Str], edit rng: random.Rng) -> Text {
+  var noted = ""
+  for line in text.lines() {
+    comment = if rng.chance(0.5) { " # a note" } else { "" }
+    noted.add("{line}{comment}{endings[rng.below(endings.size)]}")
+  }
+
+  noted
+}
+
+test "no comment or line ending loses a line of a screen, or a reading" (seed: u64) with scenarios {
+  set_time_limit(120s)
+  var rng = random.new(seed), plant = model.Plant {}
+  design = random_screens.design(edit rng)
+  lines = List.filled_by(4, _ => random_screens.reading(edit rng, edit plant)).join("\n")
+  screen = design.render(plant).map(line => "{line.text}\n").join("")
+  source = with_comments(design.source(), ["\n", "\r\n", "\r"], edit rng)
+  log = with_comments(lines, ["\n", "\n", "\r\n", "\r\n", "\r"], edit rng)
+
+  with_tool(() => {
+    write_file("screen", source)
+    rendered = run_command("render screen -", input: log)
+    if log.trim_end().replace("\r\n", "\n").has('\r') {
+      expect rendered.exit_code == 1 and rendered.stdout == ""
+      expect rendered.stderr.ends_with("a line has to end with LF or CR LF\n")
+    } else {
+      expect rendered == CommandResult { stdout: screen }
+    }
+  })
+}
+
 test "--trace lists the steps that run" with scenarios {
   with_tool(() => {
     write_file("ovens", `list ovens { heat: number } screen { for o in ovens { "{o.heat:.0}" } }`)
