@@ -19,6 +19,7 @@ SPEC.md is a brief, so the screen language, the readings format and the edit for
 - In rule 2, each use of a panel and each row of a list has its own derived values. One that's the same for every row is calculated once, outside the list, even while no row shows it.
 - A top-level derived value is kept up to date even if only hidden sections read it.
 - Within a batch, a sensor's last reading wins. A batch that changes nothing is still listed, with no edits. Comments alone don't make a batch.
+- A line of readings ends with LF or CR LF, and one with a bare CR inside it is refused. A screen's lines may also end with CR.
 - A faulty reading stops the replay, after the batches before it have been listed.
 - Lists start empty, and show machines in the order in which they were added. A machine that's removed and added again is new: it goes to the end, with its initial values.
 - A machine's id has only ASCII letters, digits, `_` and `-`. After `add` or `remove` it's a word of its own, so `line#2` is refused, and isn't `line` with a comment.

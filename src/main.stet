@@ -9,6 +9,7 @@ import ./listing
 import ./program { Program }
 import ./readings { Changes, Readings }
 import ./station { Update }
+import ./syntax { Mistake }
 
 // Compiles operator screens into update routines, and replays readings through them.
 data Options { command: Command }
@@ -108,9 +109,14 @@ fn each_batch(
         changes = latest.end_batch()
         handle(latest, changes)
       }
-    } else if not line.trim_start().starts_with("#") {
-      is_in_batch = true
-      latest.add_line(line) catch mistake {
+    } else {
+      {
+        refuse_second_line(line)
+        if not line.trim_start().starts_with("#") {
+          is_in_batch = true
+          latest.add_line(line)
+        }
+      } catch mistake {
         column = scan.position(line, mistake.at).column
         fail Refusal { file, line: line_number, column, message: mistake.message }
       }
@@ -123,8 +129,17 @@ fn each_batch(
   }
 }
 
+// The input isn't split at a bare CR, so a comment before one would hide the readings after it.
+fn refuse_second_line(line: Str) {
+  indent = line.size - line.trim_start().size
+  if line.trim().find('\r') is some(at) {
+    fail Mistake { at: indent + at, message: "a line has to end with LF or CR LF" }
+  }
+}
+
 fn compile_file(file: cli.File) -> Program {
-  text = io.read_text(file.path()).trim_prefix("\u{feff}")
+  written = io.read_text(file.path())
+  text = written.trim_prefix("\u{feff}").replace("\r\n", "\n").replace("\r", "\n")
   compile.compile(text) catch mistake {
     place = scan.position(text, mistake.at)
     fail Refusal {
