@@ -192,8 +192,33 @@ fn read_assignment(edit input: Scanner, kind: Kind) -> Value {
   tokens.read_value_of_kind(edit input, kind)
 }
 
+// The value that a field has now, however long its machine has been there.
+spec fn Readings.field(self, serial: Serial, at: Size) -> Value? {
+  if @machines.get(serial) is some(machine) { machine.values.get(at) } else { none }
+}
+
 fn Readings.apply(edit self, take reading: Reading) {
   claim @remembers(old self)
+
+  // A reading is stored for the sensor that it names, and for no other.
+  claim every at: Size {
+    if reading is :input(named, latest) and named == at {
+      @values.get(at) == latest
+    } else {
+      @values.get(at) == (old @values).get(at)
+    }
+  }
+
+  claim every serial: Serial, at: Size {
+    match reading {
+      :field(named, field, latest) if named == serial and field == at =>
+        @field(serial, at) == latest
+      :add(list, _) if serial == old @next_serial =>
+        @field(serial, at) == (old @rosters)[list].fields.initial_values().get(at)
+      :remove(named) if named == serial => not @machines.has(serial)
+      else => @field(serial, at) == (old self).field(serial, at)
+    }
+  }
 
   match take reading {
     :input(at, latest) => {
@@ -228,6 +253,8 @@ pub fn Readings.end_batch(edit self) -> Changes {
     (any change in result.fields { change.machine == serial and change.field == at })
       == ((old self).field_at_start(serial, at) != (old self).field_now(serial, at))
   }
+
+  claim every change in result.fields { @machines.get(change.machine)?.list == change.list }
 
   // The next batch begins with the values that this one ends with.
   claim @values == old @values and identical(@machines, old @machines)

@@ -227,6 +227,7 @@ pub spec fn Value.words(self) -> [u8] {
 // Returns what a field adds to the quoted text that it's in.
 pub fn Format.quote(self, value: Value) -> Value {
   claim result.is_known() == value.is_known()
+  claim result.kind() == :text and result.words() == @show(value).bytes
 
   if value.is_known() { :text(@show(value)) } else { :incomplete(@show(value)) }
 }
