@@ -53,6 +53,14 @@ pub data Changes {
 pub data FieldChange { list: Size, machine: Serial, field: Size }
 pub data Turnover { added: List<Serial> = [], removed: List<Serial> = [] }
 
+spec fn Changes.adds(self, list: Size, machine: Serial) -> Bool {
+  @lists.get(list) is some(turnover) and turnover.added.has(machine)
+}
+
+spec fn Changes.removes(self, list: Size, machine: Serial) -> Bool {
+  @lists.get(list) is some(turnover) and turnover.removed.has(machine)
+}
+
 fn Sensors.new(declared: [Input]) -> Sensors {
   positions = Map.of_pairs(List.filled_by(declared.size, at => (declared[at].name.text, Size(at))))
   Sensors { declared, positions }
@@ -220,6 +228,15 @@ fn Readings.apply(edit self, take reading: Reading) {
     }
   }
 
+  // A machine's removal is recorded exactly if the machine was there when the batch began.
+  claim every list: Size, serial: Serial {
+    is_news = reading is :remove(named)
+      and named == serial
+      and serial < @batch.first_serial
+      and (old @machines).get(serial)?.list == list
+    @batch.removed.has((list, serial)) == (is_news or (old @batch.removed).has((list, serial)))
+  }
+
   match take reading {
     :input(at, latest) => {
       earlier = replace(edit @values[at], latest)
@@ -255,6 +272,16 @@ pub fn Readings.end_batch(edit self) -> Changes {
   }
 
   claim every change in result.fields { @machines.get(change.machine)?.list == change.list }
+
+  // A machine is listed as new exactly if it came during the batch, and is still there.
+  claim every list: Size, serial: Serial {
+    result.adds(list, serial)
+      == (old @batch.first_serial <= serial < @next_serial and @machines.get(serial)?.list == list)
+  }
+
+  claim every list: Size, serial: Serial {
+    result.removes(list, serial) == (old @batch.removed).has((list, serial))
+  }
 
   // The next batch begins with the values that this one ends with.
   claim @values == old @values and identical(@machines, old @machines)
