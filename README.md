@@ -93,7 +93,7 @@ Proved, for all inputs. Most of the proofs cover only the calls that return, and
 Checked on every run: a step reads only earlier steps and is never marked after its turn, and a total's terms are of its kind.
 
 Only tested, on random screens and readings as well as examples:
-- After each batch, the edited screen equals a separate plain model's fresh rendering, including sections that reappear. The random screens have every operator, total and kind of value, formats, long chains, and inner names that hide outer ones. Their lists have at most four machines, and test/size.sh checks only the number of lines that a long list leaves.
+- After each batch, the edited screen equals a separate plain model's fresh rendering, including sections that reappear. The random screens have every operator, total and kind of value, formats, long chains, and inner names that hide outer ones. Their lists have at most four machines, or 80 on a simpler screen. With 100,000, test/size.sh checks only the number of lines.
 - A batch inserts only lines that weren't showing, and replaces only fields whose text has changed.
 - A batch runs exactly the steps that are new or whose inputs have changed, each once and in order. A derived value that's the same for every row is calculated outside its list, though for a total that has only an example.
 - On a screen that doesn't use `known`, a sensor that dies can make lines vanish or show `?`, but makes none say anything new.

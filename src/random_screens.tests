@@ -215,11 +215,34 @@ fn total(edit rng: Rng, context: Context, words: Str, kind: Kind, depth: Int) ->
   :total(one_of(edit rng, words), amount, name, list, formula(edit rng, inner, :bool, 0))
 }
 
+// A screen for long lists, whose rows come and go and change in height. No list is inside another,
+// so that the model stays quick.
+pub fn flat(edit rng: Rng) -> Design {
+  row = Context {}.with_name("m", :machine(0))
+  var nodes = List<Node>()
+  for word in ["min", "max", "average"] {
+    figure = Formula.total(word, :field("m", "x"), "m", 0, :unary("known", :field("m", "x")))
+    nodes.push(:line([:field(figure, Style {})]))
+  }
+
+  for _ in 0..2 {
+    details = Block { nodes: List.filled_by(2, _ => Node.line(pieces(edit rng, row, 0))) }
+    lines: List<Node> = [
+      :line([:field(:field("m", "id"), Style {})] + pieces(edit rng, row, 0)),
+      :when([(formula(edit rng, row, :bool, 0), details)], Block {}),
+    ]
+    filter: Formula? = if rng.chance(0.5) { formula(edit rng, row, :bool, 0) } else { none }
+    nodes.push(:each("m", 0, filter, Block { nodes: lines }))
+  }
+
+  Design { panels: [], top: Block { nodes } }
+}
+
 // Changes one thing in the plant, and returns the reading that says so.
-pub fn reading(edit rng: Rng, edit plant: Plant) -> Text {
+pub fn reading(edit rng: Rng, edit plant: Plant, max_machines: Int = 4) -> Text {
   if rng.chance(0.25) { return assignment(edit rng, edit plant.inputs) }
   list = rng.below(2)
-  id = one_of(edit rng, "a b c d")
+  id = (10 + rng.below(max_machines)).to_radix(36, 1)
   edit machines = plant.lists[list]
   at = machines.find_where(machine => machine.id == id) else {
     plant.arrivals += 1

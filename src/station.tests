@@ -297,7 +297,12 @@ fn expect_least_edits(batch: [Edit], before: [model.Line], after: [model.Line]) 
 }
 
 // Replays random batches, and compares the edited screen with the model's after each.
-fn compare_with_model(design: model.Design, edit rng: random.Rng) {
+fn compare_with_model(
+  design: model.Design,
+  edit rng: random.Rng,
+  max_machines: Int = 4,
+  max_readings: Int = 6,
+) {
   var plant = model.Plant {}, screen = List<Text>()
   compiled = compile.compile(design.source())
   var latest = Readings.new(compiled.inputs, compiled.lists)
@@ -307,8 +312,8 @@ fn compare_with_model(design: model.Design, edit rng: random.Rng) {
   expect screen == lines.map(line => line.text)
 
   for _ in 0..25 {
-    for _ in 0..rng.between(1, 6) {
-      latest.add_line(random_screens.reading(edit rng, edit plant))
+    for _ in 0..rng.between(1, max_readings) {
+      latest.add_line(random_screens.reading(edit rng, edit plant, max_machines))
     }
 
     changes = latest.end_batch()
@@ -336,6 +341,13 @@ test "long and deep formulas give the model's answers" (seed: u64) {
   var rng = random.new(seed)
   design = random_screens.formulas(edit rng)
   compare_with_model(design, edit rng)
+}
+
+test "long lists give the model's screen, as their machines come and go" (seed: u64) {
+  set_time_limit(120s)
+  var rng = random.new(seed)
+  design = random_screens.flat(edit rng)
+  compare_with_model(design, edit rng, max_machines: 80, max_readings: 250)
 }
 
 test "a batch runs each step that its changes reach, and no other" (seed: u64) {
