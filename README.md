@@ -95,7 +95,7 @@ Checked on every run: a step reads only earlier steps and is never marked after 
 Only tested, on random screens and readings as well as examples:
 - After each batch, the edited screen equals a separate plain model's fresh rendering, including sections that reappear. The random screens have every operator, total and kind of value, formats, long chains, and inner names that hide outer ones. Their lists have at most four machines, or 80 on a simpler screen. With 100,000, test/size.sh checks only the number of lines.
 - A batch inserts only lines that weren't showing, and replaces only fields whose text has changed.
-- A batch runs exactly the steps that are new or whose inputs have changed, each once and in order. A derived value that's the same for every row is calculated outside its list, though for a total that has only an example.
+- A batch runs exactly the steps that are new or whose inputs have changed, each once and in order. A derived value or a total that doesn't mention a row's machine, even through other values, is calculated outside that list.
 - On a screen that doesn't use `known`, a sensor that dies can make lines vanish or show `?`, but makes none say anything new.
 - A faulty reading is refused with its place, and nothing from its batch is shown. A screen with one wrong word is either refused or kept up to date.
 

@@ -1,4 +1,5 @@
 import random
+import ./model
 import ./random_screens
 
 test "what no reading can change becomes fixed text" {
@@ -57,5 +58,19 @@ test "a derived value is calculated for each row only if it reads something of t
       :machine_field(owner, _) | :machine_id(owner) => owner == row
       :input(_) | :members(_) => false
     })
+  }
+}
+
+// The formulas are made up before they're put in a list, so they can't mention its machine.
+test "a total that doesn't mention a row's machine is calculated outside its list" (seed: u64) {
+  set_time_limit(120s)
+  var rng = random.new(seed)
+  rows = model.Node.each("row", 0, :field("row", "on"), random_screens.formulas(edit rng).top)
+  compiled = compile(model.Design { panels: [], top: model.Block { nodes: [rows] } }.source())
+  for step in compiled.steps {
+    row = row_around(compiled, step.routine) else continue
+    if compiled.routines[row].machine?.name == "row" {
+      expect step.action is :choose(_, _) | :write(_, _, _)
+    }
   }
 }
