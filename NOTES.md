@@ -5,7 +5,10 @@ SPEC.md is a brief, so the screen language, the readings format and the edit for
 
 - What should a screen show for a sensor that has no reading, or for a division by zero? We show `?`, and anything that depends on it is unknown too.
 - Is quoted text known if one of its fields isn't? It still shows, as in `? of 2`, but `known` is false for it and comparing it is unknown. Otherwise `if "{state}" != "fault"` would show "OK" for a dead sensor, against rule 5.
-- Which branch of a conditional section shows when its condition is unknown? Neither does, so that a dead sensor never shows the "all is well" branch. It doesn't show the alarm branch either, so a screen should test `known(x)` where that matters.
+- Which branch of a conditional section shows when its condition is unknown? Neither does, so that a dead sensor never shows the "all is well" branch. It doesn't show the alarm branch either, so a screen should test `known(x)` where that matters. In the same way, `for o in ovens where o.temp > limit` leaves out an oven whose sensor is dead.
+- Does the end of the readings end a batch? It does, so that a file needs no last blank line or line break. But if a feed dies partway through `level = 125`, the screen shows 12. The alternative is to refuse a last line that has no line break, or a last batch that has no blank line.
+- How large may a list inside another list's row be? Each pair of machines is kept, whatever its `where` says, so ranking 1,000 machines against each other takes about 400 MB. A total costs that much whenever it mentions the row's machine, even in a part that a constant rules out. The alternative is to index lists by the fields that a `where` compares.
+- Do the stations show characters that aren't one cell wide, such as Chinese ones? Widths and columns count Unicode characters, so such text would push its row out of line. The alternative is to count terminal cells.
 
 ## Rules that must always hold
 1. After each batch, applying the listed edits gives the same screen text as a complete fresh rendering.
@@ -16,7 +19,7 @@ SPEC.md is a brief, so the screen language, the readings format and the edit for
 6. A faulty screen or batch is refused with its place in the file, and no part of a faulty batch reaches the screen.
 
 ## Other rules
-- In rule 2, each use of a panel and each row of a list has its own derived values. One that's the same for every row is calculated once, outside the list, even while no row shows it.
+- In rule 2, each use of a panel and each row of a list has its own derived values. One that doesn't mention the row's machine, even through other values, is calculated once, outside the list, even while no row shows it.
 - A top-level derived value is kept up to date even if only hidden sections read it.
 - Within a batch, a sensor's last reading wins. A batch that changes nothing is still listed, with no edits. Comments alone don't make a batch.
 - A line of readings ends with LF or CR LF, and one with a bare CR inside it is refused. A screen's lines may also end with CR.
@@ -24,8 +27,8 @@ SPEC.md is a brief, so the screen language, the readings format and the edit for
 - Lists start empty, and show machines in the order in which they were added. A machine that's removed and added again is new: it goes to the end, with its initial values.
 - A machine's id has only ASCII letters, digits, `_` and `-`. After `add` or `remove` it's a word of its own, so `line#2` is refused, and isn't `line` with a comment.
 - A branch that's swapped for another is deleted and inserted whole, even if some of their text is the same.
-- A total is unknown if any machine's term or `where` is, except that one known machine can settle `any` or `all`. With no machines, `count` and `sum` are 0, `any` is false, `all` is true, and the others are unknown.
-- Products, quotients, averages and formats round half away from zero. A number with more than 6 decimal places is refused, not rounded.
-- Widths and columns count Unicode characters, not terminal cells. Text is never cut to its width, and can't hold control characters.
+- A total is unknown if any machine's term or `where` is, except that `any` and `all` are known if the unknown values couldn't change them. With no machines, `count` and `sum` are 0, `any` is false, `all` is true, and the others are unknown.
+- Products, quotients, averages and formats round half away from zero. A number that needs more than 6 decimal places is refused, not rounded.
+- Text is never cut to its width, and can't hold control characters.
 - An inner name may hide an outer one.
 - A width is at most 9999. Formulas, sections and panels may each nest about 200 deep.

@@ -36,10 +36,10 @@ The readings may be `-`, for standard input, and `replay` answers each batch as 
 - **Totals** are `count(m in list)`, and `sum(x for m in list)` with `average`, `min`, `max`, `any` and `all` in the same form. Each may end with `where condition`.
 - A **field** is `{formula}` or `{formula:format}`. The format `8.2` means at least 8 wide with 2 decimal places, and `<8` aligns to the left. The escapes are `\"`, `\\` and `\{`.
 - **Numbers** are exact, with up to 12 digits before the point and 6 after.
-- An input with no reading, a division by zero and a result out of range are **unknown**. They show as `?`, and so does what depends on them. Quoted text shows a `?` for just that field, but is unknown to `==`, `!=` and `known`. An `if` section whose condition is unknown shows no branch at all, so test `known(x)` where that matters.
+- An input with no reading, a division by zero and a result out of range are **unknown**. They show as `?`, and so does what depends on them. Quoted text shows a `?` for just that field, but is unknown to `==`, `!=` and `known`. An `if` section whose condition is unknown shows no branch at all, and a `for` leaves out a machine whose `where` is unknown, so test `known(x)` where that matters.
 
 ## Readings
-Each line is one reading, and a blank line ends a batch. `?` is the value of a sensor that has failed, and `#` begins a comment.
+Each line is one reading, and a batch ends at a blank line or the end of the input. `?` is the value of a sensor that has failed, and `#` begins a comment.
 
     add ovens a
     add ovens b
@@ -72,11 +72,11 @@ The screen has a routine, and so does each branch and each list's row. `compile`
         #5 write {o.id:<6}
         #6 write {o.temp:5.1}
 
-Steps are numbered across all routines, each after the steps that it reads. A line such as `ovens[].temp  -> mark #1 #6` says which steps a change marks. A batch runs the marked steps from lowest to highest, and a step marks others only if its result changed. A hidden section has no state and runs nothing. When it appears, all of its steps are marked.
+Steps are numbered across all routines, each after the steps that it reads. A line such as `ovens[].temp  -> mark #1 #6` says which steps a change marks. A batch runs the marked steps from lowest to highest, and a step marks others only if its result changed. A hidden section has no state and runs nothing. When it appears, all of its steps are marked. A value that doesn't mention a row's machine is moved out of that list, so it stays up to date even while no row shows it.
 
 In a routine, `o'` is a machine called `o` inside the row of another `o`. A `?` is a constant that's unknown, and `?"…"` is constant text with an unknown field.
 
-A replay of 200,000 small batches over 100,000 machines (test/size.sh) takes about 4 seconds and 270 MB.
+A replay of 200,000 small batches over 100,000 machines (test/size.sh) takes about 4 seconds and 270 MB. A list or a total that depends on another list's row costs as much again for each of those rows.
 
 ## What's proved, and what's only tested
 Proved, for all inputs. Most of the proofs cover only the calls that return, and the absence of panics is only tested.
@@ -98,5 +98,7 @@ Only tested, on random screens and readings as well as examples:
 - A batch runs exactly the steps that are new or whose inputs have changed, each once and in order. A derived value or a total that doesn't mention a row's machine, even through other values, is calculated outside that list.
 - On a screen that doesn't use `known`, a sensor that dies can make lines vanish or show `?`, but makes none say anything new.
 - A faulty reading is refused with its place, and nothing from its batch is shown. A screen with one wrong word is either refused or kept up to date.
+- `add` and `remove` act only on the machine that they name, and no comment or line ending hides a line.
+- The listing never gives one name to two things that a step can read, and a listed field that reads only inputs compiles to the same field again.
 
-Only tested on examples: the messages for mistakes, their places in a screen, and the listing.
+Only tested on examples: the messages for mistakes, their places in a screen, and the layout of the listing.
