@@ -228,6 +228,16 @@ fn Readings.apply(edit self, take reading: Reading) {
     }
   }
 
+  // Only `add` makes a machine, which takes the next number. None moves to another list.
+  claim @next_serial == old @next_serial + if reading is :add(_, _) { 1 } else { 0 }
+  claim every serial: Serial {
+    match reading {
+      :add(list, _) if serial == old @next_serial => @machines.get(serial)?.list == list
+      :remove(named) if named == serial => not @machines.has(serial)
+      else => @machines.get(serial)?.list == (old @machines).get(serial)?.list
+    }
+  }
+
   // A machine's removal is recorded exactly if the machine was there when the batch began.
   claim every list: Size, serial: Serial {
     is_news = reading is :remove(named)
