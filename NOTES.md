@@ -3,12 +3,8 @@
 ## Open questions
 SPEC.md is a brief, so the screen language, the readings format and the edit format are our own. These choices are the ones that an owner might want another way.
 
-- What should a screen show for a sensor that has no reading, or for a division by zero? We show `?`, and anything that depends on it is unknown too.
-- Is quoted text known if one of its fields isn't? It still shows, as in `? of 2`, but `known` is false for it and comparing it is unknown. Otherwise `if "{state}" != "fault"` would show "OK" for a dead sensor, against rule 5.
-- Which branch of a conditional section shows when its condition is unknown? Neither does, so that a dead sensor never shows the "all is well" branch. It doesn't show the alarm branch either, so a screen should test `known(x)` where that matters. In the same way, `for o in ovens where o.temp > limit` leaves out an oven whose sensor is dead.
 - Does the end of the readings end a batch? It does, so that a file needs no last blank line or line break. But if a feed dies partway through `level = 125`, the screen shows 12. The alternative is to refuse a last line that has no line break, or a last batch that has no blank line.
-- How large may a list inside another list's row be? Each pair of machines is kept, whatever its `where` says, so ranking 1,000 machines against each other takes about 400 MB. A total costs that much whenever it mentions the row's machine, even in a part that a constant rules out. The alternative is to index lists by the fields that a `where` compares.
-- Do the stations show characters that aren't one cell wide, such as Chinese ones? Widths and columns count Unicode characters, so such text would push its row out of line. The alternative is to count terminal cells.
+- Should a total that mentions a row's machine only in a part that a constant rules out be calculated for each row? It is, so it keeps every pair of machines.
 
 ## Rules that must always hold
 1. After each batch, applying the listed edits gives the same screen text as a complete fresh rendering.
@@ -19,6 +15,11 @@ SPEC.md is a brief, so the screen language, the readings format and the edit for
 6. A faulty screen or batch is refused with its place in the file, and no part of a faulty batch reaches the screen.
 
 ## Other rules
+- A sensor that has no reading, a division by zero and whatever depends on them are unknown, and show as `?`.
+- Quoted text with an unknown field still shows, as in `? of 2`, but is unknown to `==`, `!=` and `known`. Otherwise `if "{state}" != "fault"` would show "OK" for a dead sensor, against rule 5.
+- A conditional section whose condition is unknown shows neither branch, and an unknown `where` leaves its machine out of a `for`.
+- Widths and columns count Unicode characters, not terminal cells.
+- A list or a total that really depends on another list's row may keep every pair of machines, whatever its `where` says.
 - In rule 2, each use of a panel and each row of a list has its own derived values. One that doesn't mention the row's machine, even through other values, is calculated once, outside the list, even while no row shows it.
 - A top-level derived value is kept up to date even if only hidden sections read it.
 - Within a batch, a sensor's last reading wins. A batch that changes nothing is still listed, with no edits. Comments alone don't make a batch.
