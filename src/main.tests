@@ -116,6 +116,58 @@ test "a comment doesn't swallow the lines after a bare carriage return" with sce
   })
 }
 
+const pump = `
+  input level: number = 100
+  input pump: bool = false
+  screen {
+    "Level {level}"
+    if level < 20 { "LOW LEVEL" }
+    "Pump {pump}"
+  }
+  `
+
+fn cut_off(file: Str, line: Int) -> Text {
+  "{file}:{line}:1: this line has no line break, so it may have been cut off\n"
+}
+
+test "a line that's cut off is refused, and so is the rest of its batch" with scenarios {
+  with_tool(() => {
+    write_file("pump", pump)
+    ended = printed(`
+      batch 0
+        insert 1 "Level 100"
+        insert 2 "Pump false"
+      batch 1
+        replace 1:7 "100" with "120"
+      `).stdout
+    for rest in ["level = 12"[..], "# the level follo", "  ", "\r", "level = 125\r"] {
+      for ending in ["\n"[..], "\r\n"] {
+        log = "level = 120\n\npump = true\n".replace("\n", ending) + rest
+        expect run_command("replay pump -", input: log)
+          == CommandResult { exit_code: 1, stdout: ended, stderr: cut_off("-", 4) }
+      }
+    }
+
+    expect run_command("replay pump -", input: "level = 120\n\npump = true\nlevel = 125\r\n")
+      == printed(
+        ended + `
+          batch 2
+            replace 1:7 "120" with "125"
+            replace 2:6 "false" with "true"
+          `
+      )
+  })
+}
+
+test "a removal that's cut off doesn't take another machine" with scenarios {
+  with_tool(() => {
+    write_file("ovens", `list ovens { temp: number = 0 } screen { for o in ovens { "{o.id}" } }`)
+    write_file("day", "add ovens a1\nadd ovens a12\n\nremove ovens a1")
+    expect run_command("render ovens day")
+      == CommandResult { exit_code: 1, stderr: cut_off("day", 4) }
+  })
+}
+
 // Each has the column at which it goes wrong.
 const faulty_readings: List<(Text, Int)> = [
   ("x = true", 5),
