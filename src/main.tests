@@ -168,6 +168,58 @@ test "a removal that's cut off doesn't take another machine" with scenarios {
   })
 }
 
+// Returns a log of random batches, and the plant as it is after each number of lines.
+fn random_log(edit rng: random.Rng) -> (List<u8>, List<model.Plant>) {
+  var log = "", plant = model.Plant {}, plants: List<model.Plant> = [model.Plant {}]
+  for _ in 0..12 {
+    line: Text = match rng.below(8) {
+      0 | 1 => " ".repeat(rng.below(3))
+      2 => "# 20 °C"
+      else => random_screens.reading(edit rng, edit plant)
+    }
+
+    log.add(line + if rng.chance(0.5) { "\n" } else { "\r\n" })
+    plants.push(plant)
+  }
+
+  (log.into_bytes(), plants)
+}
+
+test "wherever the readings are cut, only their whole lines reach the screen" (seed: u64)
+    with scenarios {
+  set_time_limit(120s)
+  var rng = random.new(seed)
+  design = random_screens.formulas(edit rng)
+  (log, plants) = random_log(edit rng)
+  cuts = List.filled_by(6, _ => rng.below(log.size + 1))
+
+  with_tool(() => {
+    write_file("screen", design.source())
+    for cut in cuts {
+      arrived = log[..cut]
+      write_file("log", arrived)
+      lines = arrived.split('\n').list()
+      whole = lines[..lines.size - 1]
+      if lines[whole.size].is_empty() {
+        screen = design.render(plants[whole.size]).map(line => "{line.text}\n").join("")
+        expect run_command("render screen log") == CommandResult { stdout: screen }
+        continue
+      }
+
+      // The batches that had ended are those above the last blank line.
+      ended = whole[..whole.find_last_where(line => line.trim().is_empty()) else 0]
+      listed = run_command("replay screen -", input: ended.flat_map(line => concat([line, "\n"])))
+      expect listed.exit_code == 0
+      for file in ["log"[..], "-"] {
+        refused = CommandResult { exit_code: 1, stderr: cut_off(file, lines.size) }
+        expect run_command("render screen {file}", input: arrived) == refused
+        expect run_command("replay screen {file}", input: arrived)
+          == CommandResult { ..refused, stdout: listed.stdout }
+      }
+    }
+  })
+}
+
 // Each has the column at which it goes wrong.
 const faulty_readings: List<(Text, Int)> = [
   ("x = true", 5),
