@@ -3,7 +3,6 @@
 ## Open questions
 SPEC.md is a brief, so the screen language, the readings format and the edit format are our own. These choices are the ones that an owner might want another way.
 
-- Does the end of the readings end a batch? It does, so that a file needs no last blank line or line break. But if a feed dies partway through `level = 125`, the screen shows 12. The alternative is to refuse a last line that has no line break, or a last batch that has no blank line.
 - Should a total that mentions a row's machine only in a part that a constant rules out be calculated for each row? It is, so it keeps every pair of machines.
 
 ## Rules that must always hold
@@ -13,6 +12,7 @@ SPEC.md is a brief, so the screen language, the readings format and the edit for
 4. A changed reading touches only what depends on it. Fixed content and fields whose text is unchanged are never written again.
 5. The screen never makes up a value. What can't be known shows as `?`, and never as zero or "OK".
 6. A faulty screen or batch is refused with its place in the file, and no part of a faulty batch reaches the screen.
+7. However the readings are cut off, no part of an unfinished line reaches the screen.
 
 ## Other rules
 - A sensor that has no reading, a division by zero and whatever depends on them are unknown, and show as `?`.
@@ -23,7 +23,8 @@ SPEC.md is a brief, so the screen language, the readings format and the edit for
 - In rule 2, each use of a panel and each row of a list has its own derived values. One that doesn't mention the row's machine, even through other values, is calculated once, outside the list, even while no row shows it.
 - A top-level derived value is kept up to date even if only hidden sections read it.
 - Within a batch, a sensor's last reading wins. A batch that changes nothing is still listed, with no edits. Comments alone don't make a batch.
-- A line of readings ends with LF or CR LF, and one with a bare CR inside it is refused. A screen's lines may also end with CR.
+- Every line of readings ends with LF or CR LF, and one with a bare CR inside it is refused. Anything after the last LF is refused as cut off, at column 1, even a comment, spaces or a lone CR. A screen's lines may also end with CR, and its last needs no line break.
+- Readings may be empty, or have only a byte-order mark.
 - A faulty reading stops the replay, after the batches before it have been listed.
 - Lists start empty, and show machines in the order in which they were added. A machine that's removed and added again is new: it goes to the end, with its initial values.
 - A machine's id has only ASCII letters, digits, `_` and `-`. After `add` or `remove` it's a word of its own, so `line#2` is refused, and isn't `line` with a comment.

@@ -41,6 +41,8 @@ The readings may be `-`, for standard input, and `replay` answers each batch as 
 ## Readings
 Each line is one reading, and a batch ends at a blank line or the end of the input. `?` is the value of a sensor that has failed, and `#` begins a comment.
 
+Every line ends with LF or CR LF, the last one too. Anything after the last LF may have been cut off, so it's refused, along with the rest of its batch. But the input can't show that a feed died between two lines of a batch: the lines that had arrived then count as the whole batch.
+
     add ovens a
     add ovens b
     ovens[a].temp = 65
@@ -98,6 +100,7 @@ Only tested, on random screens and readings as well as examples:
 - A batch runs exactly the steps that are new or whose inputs have changed, each once and in order. A derived value or a total that doesn't mention a row's machine, even through other values, is calculated outside that list.
 - On a screen that doesn't use `known`, a sensor that dies can make lines vanish or show `?`, but makes none say anything new.
 - A faulty reading is refused with its place, and nothing from its batch is shown. A screen with one wrong word is either refused or kept up to date.
+- Readings that are cut partway through a line are refused at that line, and only the batches that had ended are listed.
 - `add` and `remove` act only on the machine that they name, and no comment or line ending hides a line.
 - The listing never gives one name to two things that a step can read, and a listed field that reads only inputs compiles to the same field again.
 

@@ -11,6 +11,8 @@ import ./readings { Changes, Readings }
 import ./station { Update }
 import ./syntax { Mistake }
 
+const byte_order_mark = "\u{feff}"
+
 // Compiles operator screens into update routines, and replays readings through them.
 data Options { command: Command }
 
@@ -99,11 +101,8 @@ fn each_batch(
   edit latest: Readings,
   handle: fn(Readings, Changes),
 ) {
-  var line_number = 0, is_in_batch = false
-  input.each_line(bytes => {
-    line_number += 1
-    line = bytes.utf8()
-      else fail Refusal { file, line: line_number, column: 1, message: "this line isn't UTF-8" }
+  var is_in_batch = false
+  each_whole_line(input, file, (line_number, line) => {
     if line.is_blank() {
       if replace(edit is_in_batch, false) {
         changes = latest.end_batch()
@@ -129,6 +128,28 @@ fn each_batch(
   }
 }
 
+// Calls `handle` with each line and its number. Whatever follows the last LF is refused unread,
+// since a feed that dies partway through `level = 125` leaves what looks like a good reading.
+fn each_whole_line<E>(take input: io.Reader, file: Str, handle: fn(Int, Str) fails E) {
+  var number = 0
+  loop {
+    start = input.position()
+    raw = input.read_until('\n') else return
+    has_line_break = input.position() > start + raw.size
+    bytes = if start == 0 { raw.strip_prefix(byte_order_mark) else raw } else { raw }
+    number += 1
+    if not has_line_break {
+      if bytes.is_empty() { return }
+      message = "this line has no line break, so it may have been cut off"
+      fail Refusal { file, line: number, column: 1, message }
+    }
+
+    line = bytes.utf8()
+      else fail Refusal { file, line: number, column: 1, message: "this line isn't UTF-8" }
+    handle(number, line.trim_suffix("\r"))
+  }
+}
+
 // The input isn't split at a bare CR, so a comment before one would hide the readings after it.
 fn refuse_second_line(line: Str) {
   indent = line.size - line.trim_start().size
@@ -139,7 +160,7 @@ fn refuse_second_line(line: Str) {
 
 fn compile_file(file: cli.File) -> Program {
   written = io.read_text(file.path())
-  text = written.trim_prefix("\u{feff}").replace("\r\n", "\n").replace("\r", "\n")
+  text = written.trim_prefix(byte_order_mark).replace("\r\n", "\n").replace("\r", "\n")
   compile.compile(text) catch mistake {
     place = scan.position(text, mistake.at)
     fail Refusal {

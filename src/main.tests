@@ -54,7 +54,7 @@ test "replay lists the edits of each batch" with scenarios {
   with_tool(() => {
     write_file(
       "log",
-      "# Monday\n\nlevel = 15\n# noise\nlevel = 16\r\n \r\n\nlevel = 16\n\nlevel = 17",
+      "# Monday\n\nlevel = 15\n# noise\nlevel = 16\r\n \r\n\nlevel = 16\n\nlevel = 17\n",
     )
     expect run_command("replay tank log") == printed(`
       batch 0
@@ -92,14 +92,17 @@ test "a faulty batch stops the replay, and none of it is shown" with scenarios {
   with_tool(() => {
     write_file("log", "level = 51\n\nlevel = 52\nlevel = high\n\nlevel = 53\n")
     refusal = "log:4:9: expected a number, quoted text, true, false or ?\n"
-    good = run_command("replay tank -", input: "level = 51").stdout
+    good = run_command("replay tank -", input: "level = 51\n").stdout
     expect run_command("replay tank log")
       == CommandResult { exit_code: 1, stdout: good, stderr: refusal }
     expect run_command("render tank log") == CommandResult { exit_code: 1, stderr: refusal }
 
-    write_file("log", [u8('l'), 0xff])
+    write_file("log", [u8('l'), 0xff, '\n'])
     expect run_command("render tank log")
       == CommandResult { exit_code: 1, stderr: "log:1:1: this line isn't UTF-8\n" }
+    write_file("log", "# °".bytes[..3])
+    expect run_command("render tank log")
+      == CommandResult { exit_code: 1, stderr: cut_off("log", 1) }
     expect run_command("replay tank absent")
       == CommandResult { exit_code: 2, stderr: "screens: absent: no such file or folder\n" }
   })
@@ -107,9 +110,12 @@ test "a faulty batch stops the replay, and none of it is shown" with scenarios {
 
 test "a comment doesn't swallow the lines after a bare carriage return" with scenarios {
   with_tool(() => {
-    write_file("log", "# Monday\rlevel = 15\r")
+    write_file("log", "# Monday\rlevel = 15\r\n")
     expect run_command("render tank log")
       == CommandResult { exit_code: 1, stderr: "log:1:9: a line has to end with LF or CR LF\n" }
+    write_file("log", "# Monday\rlevel = 15\r")
+    expect run_command("render tank log")
+      == CommandResult { exit_code: 1, stderr: cut_off("log", 1) }
 
     write_file("mixed", "screen \{\n\"TANK\" # the title\r\"ALARM\"\n}")
     expect run_command("render mixed -", input: "") == printed("TANK\nALARM")
@@ -165,6 +171,19 @@ test "a removal that's cut off doesn't take another machine" with scenarios {
     write_file("day", "add ovens a1\nadd ovens a12\n\nremove ovens a1")
     expect run_command("render ovens day")
       == CommandResult { exit_code: 1, stderr: cut_off("day", 4) }
+  })
+}
+
+test "a byte-order mark isn't a line, or a part of the first" with scenarios {
+  with_tool(() => {
+    for empty in [""[..], "\u{feff}"] {
+      expect run_command("render tank -", input: empty) == printed("TANK 7\nLevel  50% ok")
+    }
+
+    expect run_command("render tank -", input: "\u{feff}level = 15\n")
+      == printed("TANK 7\nLevel  15% LOW")
+    expect run_command("render tank -", input: "\u{feff}level = 15")
+      == CommandResult { exit_code: 1, stderr: cut_off("-", 1) }
   })
 }
 
@@ -293,9 +312,12 @@ test "no comment or line ending loses a line of a screen, or a reading" (seed: u
   with_tool(() => {
     write_file("screen", source)
     rendered = run_command("render screen -", input: log)
-    if log.trim_end().replace("\r\n", "\n").has('\r') {
+    whole_lines = log[..log.find_last('\n') else 0]
+    if whole_lines.trim_end().replace("\r\n", "\n").has('\r') {
       expect rendered.exit_code == 1 and rendered.stdout == ""
       expect rendered.stderr.ends_with("a line has to end with LF or CR LF\n")
+    } else if log.ends_with("\r") {
+      expect rendered == CommandResult { exit_code: 1, stderr: cut_off("-", log.count("\n") + 1) }
     } else {
       expect rendered == CommandResult { stdout: screen }
     }
@@ -305,7 +327,7 @@ test "no comment or line ending loses a line of a screen, or a reading" (seed: u
 test "--trace lists the steps that run" with scenarios {
   with_tool(() => {
     write_file("ovens", `list ovens { heat: number } screen { for o in ovens { "{o.heat:.0}" } }`)
-    readings = "add ovens a\novens[a].heat = 1\n\novens[a].heat = 1.1"
+    readings = "add ovens a\novens[a].heat = 1\n\novens[a].heat = 1.1\n"
     expect run_command("replay ovens - --trace", input: readings) == printed(`
       batch 0
         run #0 show routine 1 for o in ovens

@@ -1,6 +1,6 @@
 #!/bin/sh
-# Tests what only the built program shows: that it answers a live feed, and that its stack holds the
-# deepest nesting that it accepts.
+# Tests what only the built program shows: that it answers a live feed, notices one that dies, and
+# has the stack for the deepest nesting that it accepts.
 set -eu
 
 # The feed doesn't end until the edit for its first batch has been printed.
@@ -17,6 +17,13 @@ echo 'input level: number = 1 screen { "{level}" }' > tank
   echo 'level = 3'
 } | "$PROGRAM" replay tank - > out
 [ "$(tail -n 1 out)" = '  replace 1:1 "2" with "3"' ]
+
+# A feed that dies partway through a line fails, and nothing of its open batch is listed.
+code=0
+printf 'level = 2\n\nlevel = 3\nlevel = 12' | "$PROGRAM" replay tank - > out 2> errors || code=$?
+[ "$code" = 1 ]
+[ "$(tail -n 1 out)" = '  replace 1:1 "1" with "2"' ]
+grep -q '^-:4:1: this line has no line break' errors
 
 awk 'function times(text, count,  all) { while (count-- > 0) all = all text; return all }
 BEGIN {
