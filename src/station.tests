@@ -253,6 +253,46 @@ test "a value that's the same in every row is calculated once" {
     == `replace 1:1 "1" with "3"; replace 1:3 "0" with "1"; replace 2:1 "1" with "3"`
 }
 
+test "a total that mentions a row only where a switch rules it out is calculated once" {
+  source = `
+    input limit: number = 70
+    list ovens { temp: number = 60, limit: number = 50 }
+    panel row(o in ovens, own: bool) {
+      "{o.id} {count(p in ovens where p.temp > (if own then o.limit else limit))}"
+    }
+    screen { for o in ovens { row(o, false) } }
+    `
+  batches = ["add ovens a; add ovens b"[..], "ovens[b].temp = 75"]
+  expect last_runs(source, batches) == "contribute[b] count write[a] write[b]"
+}
+
+test "so is a value in which a constant on either side settles an `and` or an `or`" {
+  settled = each(
+    "own and o.on",
+    "o.on and own",
+    "not own or o.on",
+    "o.on or not own",
+    "o.temp > 1 and o.on and own and o.on",
+    "count(q in ovens where q.temp > o.temp) > 0 and own",
+  )
+  source = `
+    input on: bool = true
+    list ovens { temp: number = 0, on: bool = true }
+    let own = false
+    screen {
+      for o in ovens {
+        let same = on == (SETTLED)
+        "{same} {count(p in ovens where p.on == (SETTLED))}"
+      }
+    }
+    `.replace("SETTLED", settled)
+  setup = "add ovens a; add ovens b"
+  expect last_runs(source, [setup, "on = false"]) == "same write[a] write[b]"
+  expect last_runs(source, [setup, "ovens[b].on = false"])
+    == "contribute[b] count write[a] write[b]"
+  expect last_runs(source, [setup, "ovens[b].temp = 5"]) == ""
+}
+
 // The test makes the edits by itself, and refuses one that's misplaced or that changes nothing.
 fn make_edits(edit screen: List<Text>, batch: [Edit]) {
   expect batch.map(each => each.line).is_sorted()
