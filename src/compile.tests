@@ -74,3 +74,22 @@ test "a total that doesn't mention a row's machine is calculated outside its lis
     }
   }
 }
+
+test "a value that mentions a row only where that's ruled out is calculated outside its list" (
+  seed: u64,
+) {
+  set_time_limit(120s)
+  var rng = random.new(seed)
+  compiled = compile(random_screens.switched(edit rng).source())
+  for step in compiled.steps {
+    row = row_around(compiled, step.routine) else continue
+    if compiled.routines[row].machine?.name == "row" {
+      expect step.action is :write(_, _, _) | :derive("mine", _)
+    }
+  }
+
+  // A total that's ruled out isn't calculated at all.
+  for id, step in compiled.steps {
+    if step.action is :total(none, _, _, _) { expect not compiled.marks_of(:step(id)).is_empty() }
+  }
+}

@@ -13,10 +13,11 @@ const texts: List<Text> = ["", "a", "b", " ", "?", "1", "°é", `"{#\}`]
 const global_names = "a b c"
 const inner_names = "a b x on tag m1 given"
 
-// What a formula or a block may use.
+// What a formula or a block may use. `barred` has names that are only for a part that's ruled out.
 data Context {
   names: Map<Text, Meaning> =
     Map.of_pairs(sensors.map(((name, kind)) => (name, Meaning.value(kind)))),
+  barred: Map<Text, Meaning> = Map(),
   panels: Size = 0,
   may_use_known: Bool = true,
 }
@@ -153,6 +154,10 @@ fn chain(edit rng: Rng, words: Str, operand: fn(edit Rng) -> Formula) -> Formula
 }
 
 fn formula(edit rng: Rng, context: Context, kind: Kind, depth: Int) -> Formula {
+  if not context.barred.is_empty() and rng.chance(0.25) {
+    return with_ruled_out_part(edit rng, context, kind, depth)
+  }
+
   if depth <= 0 or rng.chance(0.4) {
     return if kind is :bool and rng.chance(0.6) {
       comparison(edit rng, context, 0)
@@ -213,6 +218,59 @@ fn total(edit rng: Rng, context: Context, words: Str, kind: Kind, depth: Int) ->
   inner = context.with_name(name, :machine(list))
   amount = formula(edit rng, inner, kind, depth)
   :total(one_of(edit rng, words), amount, name, list, formula(edit rng, inner, :bool, 0))
+}
+
+// A list whose formulas mention its machine `row`, or `mine`, which depends on that, only where a
+// constant rules them out. Its switches are the derived values `yes` and `no`.
+pub fn switched(edit rng: Rng) -> Design {
+  var context = Context {
+    barred: Map.of_pairs([("row", Meaning.machine(0)), ("mine", :value(:number))]),
+  }
+
+  var made: List<(Text, Formula)> = [("mine", :unary("-", :field("row", "x")))]
+  made.append(lets(edit rng, edit context, global_names))
+  nodes = List.filled_by(3, _ => Node.line(pieces(edit rng, context, 2)))
+  switches: List<(Text, Formula)> = [
+    ("yes", :constant(:bool(true))),
+    ("no", :unary("not", :name("yes"))),
+  ]
+  rows = Node.each("row", 0, none, Block { lets: made, nodes })
+  Design { panels: [], top: Block { lets: switches, nodes: [rows] } }
+}
+
+fn with_ruled_out_part(edit rng: Rng, context: Context, kind: Kind, depth: Int) -> Formula {
+  truth = rng.chance(0.5)
+  condition = switch(edit rng, context, truth)
+  kept = formula(edit rng, context, kind, depth - 1)
+  dropped = ruled_out(edit rng, context, kind)
+  match (kind, rng.below(8)) {
+    (_, 0) => {
+      no_answer = Formula.binary(:constant(:number(one)), "/", :constant(:number(0)))
+      :pick(:binary(no_answer, ">", no_answer), dropped, dropped)
+    }
+    (:bool, 1..=3) => :binary(condition, if truth { "and" } else { "or" }, kept)
+    else => if truth { :pick(condition, kept, dropped) } else { :pick(condition, dropped, kept) }
+  }
+}
+
+// A formula that a constant makes true, or false, whatever the readings are.
+fn switch(edit rng: Rng, context: Context, truth: Bool) -> Formula {
+  settles = if truth { "or" } else { "and" }
+  match rng.below(7) {
+    0 => :constant(:bool(truth))
+    1 => :binary(:constant(:number(0)), if truth { "<" } else { ">" }, :constant(:number(one)))
+    2 => :unary("not", switch(edit rng, context, not truth))
+    3 => :binary(switch(edit rng, context, truth), settles, ruled_out(edit rng, context, :bool))
+    4 => :binary(ruled_out(edit rng, context, :bool), settles, switch(edit rng, context, truth))
+    else => :name(if truth { "yes" } else { "no" })
+  }
+}
+
+// Any formula, which may use the barred names too.
+fn ruled_out(edit rng: Rng, context: Context, kind: Kind) -> Formula {
+  var open = Context { ..context, barred: Map() }
+  for name, meaning in context.barred { open.names[name] = meaning }
+  formula(edit rng, open, kind, 1)
 }
 
 // A screen for long lists, whose rows come and go and change in height. No list is inside another,

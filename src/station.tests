@@ -383,6 +383,13 @@ test "long and deep formulas give the model's answers" (seed: u64) {
   compare_with_model(design, edit rng)
 }
 
+test "formulas with parts that a constant rules out give the model's answers" (seed: u64) {
+  set_time_limit(120s)
+  var rng = random.new(seed)
+  design = random_screens.switched(edit rng)
+  compare_with_model(design, edit rng)
+}
+
 test "long lists give the model's screen, as their machines come and go" (seed: u64) {
   set_time_limit(120s)
   var rng = random.new(seed)
