@@ -1,9 +1,7 @@
 # Notes
 
 ## Open questions
-SPEC.md is a brief, so the screen language, the readings format and the edit format are our own. These choices are the ones that an owner might want another way.
-
-- Should a total that mentions a row's machine only in a part that a constant rules out be calculated for each row? It is, so it keeps every pair of machines.
+None.
 
 ## Rules that must always hold
 1. After each batch, applying the listed edits gives the same screen text as a complete fresh rendering.
@@ -13,6 +11,7 @@ SPEC.md is a brief, so the screen language, the readings format and the edit for
 5. The screen never makes up a value. What can't be known shows as `?`, and never as zero or "OK".
 6. A faulty screen or batch is refused with its place in the file, and no part of a faulty batch reaches the screen.
 7. However the readings are cut off, no part of an unfinished line reaches the screen.
+8. A value that mentions a row's machine only where a constant rules it out is calculated once, outside that list.
 
 ## Other rules
 - A sensor that has no reading, a division by zero and whatever depends on them are unknown, and show as `?`.
@@ -21,6 +20,7 @@ SPEC.md is a brief, so the screen language, the readings format and the edit for
 - Widths and columns count Unicode characters, not terminal cells.
 - A list or a total that really depends on another list's row may keep every pair of machines, whatever its `where` says.
 - In rule 2, each use of a panel and each row of a list has its own derived values. One that doesn't mention the row's machine, even through other values, is calculated once, outside the list, even while no row shows it.
+- In rule 8, a constant rules out a branch of `if … then … else` that a constant condition doesn't take, and the rest of an `and` or `or` that a constant on either side settles. An unknown constant takes neither branch, and settles nothing. Nothing cleverer counts, such as `o.temp - o.temp` being 0. A mistake in such a part is still refused.
 - A top-level derived value is kept up to date even if only hidden sections read it.
 - Within a batch, a sensor's last reading wins. A batch that changes nothing is still listed, with no edits. Comments alone don't make a batch.
 - Every line of readings ends with LF or CR LF, and one with a bare CR inside it is refused. Anything after the last LF is refused as cut off, at column 1, even a comment, spaces or a lone CR. A screen's lines may also end with CR, and its last needs no line break.

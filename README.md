@@ -74,7 +74,7 @@ The screen has a routine, and so does each branch and each list's row. `compile`
         #5 write {o.id:<6}
         #6 write {o.temp:5.1}
 
-Steps are numbered across all routines, each after the steps that it reads. A line such as `ovens[].temp  -> mark #1 #6` says which steps a change marks. A batch runs the marked steps from lowest to highest, and a step marks others only if its result changed. A hidden section has no state and runs nothing. When it appears, all of its steps are marked. A value that doesn't mention a row's machine is moved out of that list, so it stays up to date even while no row shows it.
+Steps are numbered across all routines, each after the steps that it reads. A line such as `ovens[].temp  -> mark #1 #6` says which steps a change marks. A batch runs the marked steps from lowest to highest, and a step marks others only if its result changed. A hidden section has no state and runs nothing. When it appears, all of its steps are marked. A value that doesn't mention a row's machine is moved out of that list, so it stays up to date even while no row shows it. A mention doesn't count in a part that a constant rules out: a branch of `if … then … else` that a constant condition doesn't take, or the rest of an `and` or `or` that a constant on either side settles.
 
 In a routine, `o'` is a machine called `o` inside the row of another `o`. A `?` is a constant that's unknown, and `?"…"` is constant text with an unknown field.
 
@@ -85,7 +85,7 @@ Proved, for all inputs. Most of the proofs cover only the calls that return, and
 - The markers hand out no step twice in a batch for the same row, hand them out in rising order, and lose none.
 - A step is recorded as reading exactly what its formulas mention, and a formula's value can't change unless one of those does. The steps listed for a change are exactly those that read it. Resolving names, fetching a value from the right row and choosing which rows to mark are only tested.
 - An input, or a field of a machine that's there for the whole batch, counts as changed exactly if it ends the batch with another value than it began with. A reading is stored for its own sensor and no other, and a batch lists exactly the machines that came and went. Getting the right reading from a line of text is only tested.
-- Working out constants doesn't change the value of an operator, a chain of operators or quoted text, or the text of a line. Dropping the branches that a constant condition rules out is only tested.
+- Working out constants doesn't change the value of an operator, a chain of operators or quoted text, or the text of a line. That includes dropping the rest of an `and` or `or` that a constant settles. Dropping the branches that a constant condition rules out is only tested.
 - Each operator gives the exact answer, rounded half away from zero. Given known operands, it's unknown only for a division by zero or a result out of range.
 - An operator with an unknown operand gives unknown, except for `known`, and an `and` or `or` that the other side settles. Quoted text is known only if all of its fields are. How a format rounds and pads is only tested.
 - Each of the seven totals is right for the terms that it holds. It's unknown only if a term is unknown and no other settles it, if it's out of range, or if it's an `average`, `min` or `max` of nothing. Only a `where` that's false leaves a machine out, and setting a term reports a change only if there is one. Feeding a total the right terms is only tested.
@@ -97,7 +97,7 @@ Checked on every run: a step reads only earlier steps and is never marked after 
 Only tested, on random screens and readings as well as examples:
 - After each batch, the edited screen equals a separate plain model's fresh rendering, including sections that reappear. The random screens have every operator, total and kind of value, formats, long chains, and inner names that hide outer ones. Their lists have at most four machines, or 80 on a simpler screen. With 100,000, test/size.sh checks only the number of lines.
 - A batch inserts only lines that weren't showing, and replaces only fields whose text has changed.
-- A batch runs exactly the steps that are new or whose inputs have changed, each once and in order. A derived value or a total that doesn't mention a row's machine, even through other values, is calculated outside that list.
+- A batch runs exactly the steps that are new or whose inputs have changed, each once and in order. A derived value or a total that doesn't mention a row's machine, even through other values, is calculated outside that list. So is one that mentions it only where a constant rules it out.
 - On a screen that doesn't use `known`, a sensor that dies can make lines vanish or show `?`, but makes none say anything new.
 - A faulty reading is refused with its place, and nothing from its batch is shown. A screen with one wrong word is either refused or kept up to date.
 - Readings that are cut partway through a line are refused at that line, and only the batches that had ended are listed.

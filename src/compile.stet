@@ -47,16 +47,17 @@ fn Compiler.add_lets(edit self, lets: [Let]) {
 // Returns something that stands for the formula, and costs nothing to read again.
 fn Compiler.derive(edit self, name: Str, formula: Expr) -> Meaning {
   if formula.form is :name(other) { return @meaning_of(other) }
-  if formula.form is :total(total) { return :value(@add_total(total, name)) }
+  if formula.form is :total(total) { return :value(:load(@add_total(total, name))) }
   code = @code_for(formula)
   if code is :constant(_) | :load(_) { return :value(code) }
-  :value(:load(:step(@program.add_step(@home_for(code.reads()), :derive(name, code)))))
+  home = @home_for(@program.outermost_reader(code.reads()))
+  :value(:load(:step(@program.add_step(home, :derive(name, code)))))
 }
 
-// Returns the routine that should calculate a value. One that's the same for every row of a list
-// moves out of that list, so that it's calculated once and not once for each machine.
-fn Compiler.home_for(self, reads: [Signal]) -> RoutineId {
-  limit = @program.outermost_reader(reads)
+// Returns the routine that should calculate a value, which can't go further out than `limit`. One
+// that's the same for every row of a list moves out of that list, so that it's calculated once and
+// not once for each machine.
+fn Compiler.home_for(self, limit: RoutineId) -> RoutineId {
   var home = @routine, inner = @routine
   while inner > limit and @program.routines[inner].parent is some(parent) {
     if @program.routines[inner].machine is not none { home = parent }
@@ -64,13 +65,6 @@ fn Compiler.home_for(self, reads: [Signal]) -> RoutineId {
   }
 
   home
-}
-
-fn Meaning.reads(self) -> List<Signal> {
-  match self {
-    :value(code) => code.reads()
-    :machine(rows) => [:machine_id(rows.routine)]
-  }
 }
 
 fn Compiler.meaning_of(self, name: Str) -> Meaning {
@@ -145,8 +139,8 @@ fn Compiler.add_repeat(edit self, each: Each, body: Body) {
   @scope.leave()
 }
 
-fn Compiler.add_total(edit self, total: Total, take name: Text?) -> Code {
-  home = @home_for(total.free_names().flat_map(free => @meaning_of(free).reads()))
+fn Compiler.add_total(edit self, total: Total, take name: Text?) -> Signal {
+  home = @home_for(@outermost_for(total))
   outer = replace(edit @routine, home)
   rows = @enter_rows(total.each)
   gather = @program.add_step(home, :gather(total.fold, rows))
@@ -155,13 +149,37 @@ fn Compiler.add_total(edit self, total: Total, take name: Text?) -> Code {
   contribute = @program.add_step(rows.routine, action)
   @routine = outer
   @scope.leave()
-  :load(:step(@program.add_step(home, :total(name, total.fold, gather, contribute))))
+  :step(@program.add_step(home, :total(name, total.fold, gather, contribute)))
+}
+
+// Returns the outermost routine in which a total can be calculated, once its constants are worked
+// out. Its own machine has no routine yet, and counts as the screen's, since that ties it to no
+// row.
+fn Compiler.outermost_for(edit self, total: Total) -> RoutineId {
+  rows = Rows { list: @list_of(total.each), routine: screen_routine }
+  @scope.enter()
+  @scope.define(total.each.machine.text, :machine(rows))
+  var pending = List<read Total>(), outermost = screen_routine
+  reads = @draft(total.amount, edit pending).reads() + @draft(total.filter, edit pending).reads()
+  for signal in reads {
+    outermost = max(outermost, match signal {
+      :pending_total(at) => @outermost_for(pending[at])
+      else => @program.outermost_reader([signal])
+    })
+  }
+
+  @scope.leave()
+  outermost
+}
+
+fn Compiler.list_of(self, each: Each) -> Size {
+  @program.lists.find_where(list => list.name.text == each.list.text)
+    else panic("the checker allows only lists that are defined")
 }
 
 // Adds a routine for a list's rows, and enters a scope in which its machine has a name.
 fn Compiler.enter_rows(edit self, each: Each) -> Rows {
-  list = @program.lists.find_where(list => list.name.text == each.list.text)
-    else panic("the checker allows only lists that are defined")
+  list = @list_of(each)
   rows = Rows {
     list,
     routine: @program.add_routine(@routine, MachineName { list, name: each.machine.text }),
@@ -182,8 +200,9 @@ fn Compiler.next_item(self) -> Size { @program.routines[@routine].layout.size }
 
 fn Compiler.add_line(edit self, pieces: [Piece]) {
   item = @next_item()
-  var spans = List<Span>()
-  for part in folding.merge_constants(@parts_for(pieces)) {
+  var pending = List<read Total>(), spans = List<Span>()
+  drafts = folding.merge_constants(@draft_parts(pieces, edit pending))
+  for part in drafts.map(draft => draft.with_signals(signal => @place(signal, pending))) {
     spans.push(match part {
       :fixed(text) => :fixed(text)
       :field(code, format) => :field(@program.add_step(@routine, :write(item, code, format)))
@@ -193,19 +212,36 @@ fn Compiler.add_line(edit self, pieces: [Piece]) {
   @program.add_item(@routine, :line(spans))
 }
 
-fn Compiler.parts_for(edit self, pieces: [Piece]) -> List<Part> {
+// Constants are worked out first, so that a total that they rule out is given no steps.
+fn Compiler.code_for(edit self, expr: Expr) -> Code {
+  var pending = List<read Total>()
+  draft = @draft(expr, edit pending)
+  draft.with_signals(signal => @place(signal, pending))
+}
+
+// Returns the signal as a step can read it, which for a pending total means adding its steps.
+fn Compiler.place(edit self, signal: Signal, pending: [read Total]) -> Signal {
+  if signal is :pending_total(at) { @add_total(pending[at], none) } else { signal }
+}
+
+fn Compiler.draft_parts(self, pieces: [Piece], edit pending: List<read Total>) -> List<Part> {
+  from pieces
+
   var parts = List<Part>()
   for piece in pieces {
     parts.push(match piece {
       :fixed(text) => :fixed(text)
-      :field(formula, format) => :field(@code_for(formula), format)
+      :field(formula, format) => :field(@draft(formula, edit pending), format)
     })
   }
 
   parts
 }
 
-fn Compiler.code_for(edit self, expr: Expr) -> Code {
+// Resolves a formula's names and works out its constants. Its totals are left in `pending`.
+fn Compiler.draft(self, expr: Expr, edit pending: List<read Total>) -> Code {
+  from expr
+
   match expr.form {
     :literal(constant) => :constant(constant)
     :name(name) => {
@@ -213,15 +249,27 @@ fn Compiler.code_for(edit self, expr: Expr) -> Code {
       code
     }
     :member(machine, field) => :load(@signal_for(machine, field.text))
-    :unary(operator, operand) => folding.unary(operator, @code_for(operand))
-    :total(total) => @add_total(total, none)
-    :chain(first, links) => @chain_for(first, links)
-    :choice(condition, if_true, if_false) => match @code_for(condition) {
-      :constant(:bool(truth)) => if truth { @code_for(if_true) } else { @code_for(if_false) }
-      :constant(_) => :constant(:unknown)
-      code => :choice(code, @code_for(if_true), @code_for(if_false))
+    :unary(operator, operand) => folding.unary(operator, @draft(operand, edit pending))
+    :total(total) => {
+      pending.push(total)
+      :load(:pending_total(pending.size - 1))
     }
-    :template(pieces) => folding.template(@parts_for(pieces))
+    :chain(first, links) => {
+      start = @draft(first, edit pending)
+      var rest = List<(Binary, Code)>()
+      for link in links {
+        rest.push((link.operator, @draft(link.operand, edit pending)))
+      }
+
+      folding.chain(start, rest)
+    }
+    :choice(condition, if_true, if_false) => match @draft(condition, edit pending) {
+      :constant(:bool(true)) => @draft(if_true, edit pending)
+      :constant(:bool(false)) => @draft(if_false, edit pending)
+      :constant(_) => :constant(:unknown)
+      code => :choice(code, @draft(if_true, edit pending), @draft(if_false, edit pending))
+    }
+    :template(pieces) => folding.template(@draft_parts(pieces, edit pending))
   }
 }
 
@@ -231,11 +279,4 @@ fn Compiler.signal_for(self, machine: Str, field: Str) -> Signal {
   at = @program.lists[rows.list].fields.find_where(declared => declared.name.text == field)
     else panic("the checker allows only fields that are defined")
   :machine_field(rows.routine, at)
-}
-
-fn Compiler.chain_for(edit self, first: Expr, links: [Link]) -> Code {
-  start = @code_for(first)
-  var rest = List<(Binary, Code)>()
-  for link in links { rest.push((link.operator, @code_for(link.operand))) }
-  folding.chain(start, rest)
 }

@@ -56,7 +56,7 @@ test "a derived value is calculated for each row only if it reads something of t
     expect step.reads.any(signal => match signal {
       :step(id) => row_around(compiled, compiled.steps[id].routine) == row
       :machine_field(owner, _) | :machine_id(owner) => owner == row
-      :input(_) | :members(_) => false
+      :input(_) | :members(_) | :pending_total(_) => false
     })
   }
 }
@@ -90,6 +90,6 @@ test "a value that mentions a row only where that's ruled out is calculated outs
 
   // A total that's ruled out isn't calculated at all.
   for id, step in compiled.steps {
-    if step.action is :total(none, _, _, _) { expect not compiled.marks_of(:step(id)).is_empty() }
+    if step.action is :total(_, _, _, _) { expect not compiled.marks_of(:step(id)).is_empty() }
   }
 }

@@ -21,36 +21,51 @@ pub fn unary(operator: Unary, take operand: Code) -> Code {
   }
 }
 
-// Only the start of a chain is worked out now, since regrouping could change how it rounds.
+// Only the start of a chain is worked out now, since regrouping could change how it rounds. That
+// start reaches past any `and` or `or` that a constant settles, whatever is on its other side.
 pub fn chain(take first: Code, take links: List<(Binary, Code)>) -> Code {
   claim every values: Map<Signal, Value> {
     value_in(result, values) == value_in(Code.chain(first, links), values)
   }
 
-  :constant(constant) = first else return :chain(first, links)
-  var start = constant
-  for done, (operator, operand) in links {
-    invariant every values: Map<Signal, Value> { start == chain_in(constant, links, done, values) }
-
-    :constant(right) = operand else {
-      proof chain_splits(constant, links, done, links.size - done)
-      return :chain(:constant(start), links[done..])
+  // `start` stands for the chain up to the end of its first `done` links.
+  var start = first, done = 0
+  for at, (operator, operand) in links {
+    invariant 0 <= done <= at
+    invariant every values: Map<Signal, Value> {
+      value_in(start, values) == chain_in(value_in(old first, values), links, done, values)
     }
 
-    start = operator.apply(start, right)
+    if settles(operand, operator) {
+      start = operand
+    } else if done < at {
+      continue
+    } else if not settles(start, operator) {
+      (:constant(left), :constant(right)) = (start, operand) else continue
+      start = :constant(operator.apply(left, right))
+    }
+
+    done = at + 1
   }
 
-  :constant(start)
+  proof chain_splits(old first, links, done, links.size - done)
+  if done == links.size { start } else { :chain(start, links[done..]) }
 }
 
-proof fn chain_splits(start: Value, links: [(Binary, Code)], done: Int, more: Int) {
+// Whether the operand is a constant that's the operator's answer, whatever the other operand is.
+fn settles(operand: Code, operator: Binary) -> Bool {
+  operand is :constant(:bool(truth)) and operator == if truth { :either } else { :both }
+}
+
+proof fn chain_splits(first: Code, links: [(Binary, Code)], done: Int, more: Int) {
   require 0 <= done and 0 <= more and done + more <= links.size
   claim every values: Map<Signal, Value> {
+    start = value_in(first, values)
     middle = chain_in(start, links, done, values)
     chain_in(start, links, done + more, values) == chain_in(middle, links[done..], more, values)
   }
 
-  if more > 0 { chain_splits(start, links, done, more - 1) }
+  if more > 0 { chain_splits(first, links, done, more - 1) }
 }
 
 spec fn chain_in(

@@ -82,6 +82,26 @@ fn Part.reads(self) -> List<Signal> {
   if self is :field(code, _) { code.reads() } else { [] }
 }
 
+// Returns the formula with each signal changed for another, going from left to right.
+pub fn Code.with_signals(self, change: fn(Signal) -> Signal) -> Code {
+  match self {
+    :constant(_) => self
+    :load(signal) => :load(change(signal))
+    :unary(operator, operand) => :unary(operator, operand.with_signals(change))
+    :chain(first, links) => :chain(
+      first.with_signals(change),
+      links.map(((operator, operand)) => (operator, operand.with_signals(change))),
+    )
+    :choice(condition, a, b) =>
+      :choice(condition.with_signals(change), a.with_signals(change), b.with_signals(change))
+    :template(parts) => :template(parts.map(part => part.with_signals(change)))
+  }
+}
+
+pub fn Part.with_signals(self, change: fn(Signal) -> Signal) -> Part {
+  if self is :field(code, format) { :field(code.with_signals(change), format) } else { self }
+}
+
 pub fn Code.evaluate(self, load: fn(Signal) -> Value) -> Value {
   claim result == @meaning(load)
 

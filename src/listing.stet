@@ -129,6 +129,7 @@ fn signal_text(compiled: Program, signal: Signal) -> Text {
       "{machine_text(compiled, row)}.{field.name.text}"
     }
     :machine_id(row) => "{machine_text(compiled, row)}.id"
+    :pending_total(_) => panic("no step reads a pending total")
   }
 }
 

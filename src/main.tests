@@ -324,6 +324,44 @@ test "no comment or line ending loses a line of a screen, or a reading" (seed: u
   })
 }
 
+test "a panel's switch decides what its totals count, and hides no mistake" with scenarios {
+  with_tool(() => {
+    write_file(
+      "rows",
+      `
+        input limit: number = 70
+        list ovens { temp: number = 60, limit: number = 50 }
+        panel row(o in ovens, own: bool) {
+          "{o.id} {count(p in ovens where p.temp > (if own then o.limit else limit))} {
+            count(p in ovens where p.temp > o.temp or not own)
+          }"
+        }
+        screen {
+          for o in ovens { row(o, false) }
+          for o in ovens { row(o, true) }
+        }
+        `,
+    )
+    readings = "add ovens a\nadd ovens b\nadd ovens c\n\n"
+      + "ovens[b].temp = 75\novens[c].temp = ?\novens[a].limit = 65\n\n"
+      + "limit = 55\novens[c].temp = 52\n"
+    expect run_command("render rows -", input: readings)
+      == printed("a 2 3\nb 2 3\nc 2 3\na 1 1\nb 3 0\nc 3 2")
+
+    write_file(
+      "slip",
+      `
+        list ovens { temp: number }
+        screen {
+          for o in ovens { "{count(p in ovens where false and p.temp > o.heat)}" }
+        }
+        `,
+    )
+    expect run_command("compile slip")
+      == CommandResult { exit_code: 1, stderr: "slip:3:66: `ovens` has no field called `heat`\n" }
+  })
+}
+
 test "--trace lists the steps that run" with scenarios {
   with_tool(() => {
     write_file("ovens", `list ovens { heat: number } screen { for o in ovens { "{o.heat:.0}" } }`)

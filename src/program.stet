@@ -14,13 +14,15 @@ pub type RoutineId = Size
 
 pub const screen_routine: RoutineId = 0
 
-// Something that a step can read. A machine is named by the routine of its row.
+// Something that a formula can read. A machine is named by the routine of its row. A total is
+// pending while its formula is being compiled, until it's given its steps.
 pub type Signal =
   | input(Size)
   | step(StepId)
   | members(list: Size)
   | machine_field(row: RoutineId, field: Size)
   | machine_id(row: RoutineId)
+  | pending_total(Size)
 
 // `item` is a position in the layout of the step's routine. A total takes three steps: `gather`
 // keeps a row for each machine, `contribute` runs in each row, and `total` has the result.
@@ -84,7 +86,7 @@ spec fn is_marked(marks: Map<Signal, List<StepId>>, signal: Signal, step: Int) -
 }
 
 fn Signal.is_ready_before(self, step: StepId) -> Bool {
-  if self is :step(other) { other < step } else { true }
+  if self is :step(other) { other < step } else { self is not :pending_total(_) }
 }
 
 pub fn Program.new(take inputs: List<Input>, take lists: List<MachineList>) -> Program {
@@ -108,6 +110,7 @@ pub fn Program.outermost_reader(self, signals: [Signal]) -> RoutineId {
       :input(_) | :members(_) => screen_routine
       :step(id) => @steps[id].routine
       :machine_field(row, _) | :machine_id(row) => row
+      :pending_total(_) => panic("a pending total has no routine yet")
     })
   }
 

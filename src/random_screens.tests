@@ -221,7 +221,7 @@ fn total(edit rng: Rng, context: Context, words: Str, kind: Kind, depth: Int) ->
 }
 
 // A list whose formulas mention its machine `row`, or `mine`, which depends on that, only where a
-// constant rules them out. Its switches are the derived values `yes` and `no`.
+// constant rules them out. Its switches are `yes` and `no`, and it shows all its derived values.
 pub fn switched(edit rng: Rng) -> Design {
   var context = Context {
     barred: Map.of_pairs([("row", Meaning.machine(0)), ("mine", :value(:number))]),
@@ -229,7 +229,8 @@ pub fn switched(edit rng: Rng) -> Design {
 
   var made: List<(Text, Formula)> = [("mine", :unary("-", :field("row", "x")))]
   made.append(lets(edit rng, edit context, global_names))
-  nodes = List.filled_by(3, _ => Node.line(pieces(edit rng, context, 2)))
+  shown = Node.line(made.map(((name, _)) => Piece.field(:name(name), Style {})))
+  nodes = List.filled_by(3, _ => Node.line(pieces(edit rng, context, 2))) + [shown]
   switches: List<(Text, Formula)> = [
     ("yes", :constant(:bool(true))),
     ("no", :unary("not", :name("yes"))),

@@ -217,6 +217,7 @@ fn Station.load(self, pass: Pass, frame: FrameId, signal: Signal) -> Value {
     :machine_field(row, at) => pass.readings.machine(@machine_of(frame, row)).values[at]
     :machine_id(row) => :text(pass.readings.machine(@machine_of(frame, row)).id)
     :members(_) => panic("a list isn't a value")
+    :pending_total(_) => panic("no step reads a pending total")
   }
 }
 

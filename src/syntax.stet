@@ -76,7 +76,7 @@ pub fn Expr.free_names(self) -> List<Text> {
   }
 }
 
-pub fn Total.free_names(self) -> List<Text> {
+fn Total.free_names(self) -> List<Text> {
   (@amount.free_names() + @filter.free_names()).filter(name => name != @each.machine.text)
 }
 

@@ -46,6 +46,20 @@ awk '$1 == "insert" { lines++ }
   END { print lines }' edits > counted
 [ "$(cat counted)" -eq "$(wc -l < fresh)" ]
 
+# With its switch off, the panel's total takes one term from each of 1,000 ovens, and not each pair.
+cat > switched <<'END'
+input limit: number = 50
+list ovens { temp: number = 60, limit: number = 70 }
+panel row(o in ovens, own: bool) {
+  "{o.id} {count(p in ovens where p.temp > (if own then o.limit else limit))}"
+}
+screen { for o in ovens { row(o, false) } }
+END
+awk 'BEGIN { for (n = 1; n <= 1000; n++) print "add ovens o" n }' > readings
+"$PROGRAM" replay switched readings --trace > edits
+[ "$(grep -c contribute edits)" = 1000 ]
+[ "$(tail -n 1 edits)" = '  insert 1000 "o1000 1000"' ]
+
 # Each derived value in the chain is written before the one that it reads.
 awk 'BEGIN {
   for (n = 0; n < 50000; n++) print "input s" n ": number = 0\nlet d" n " = d" n + 1 " + 1"
