@@ -12,6 +12,7 @@ None.
 6. A faulty screen or batch is refused with its place in the file, and no part of a faulty batch reaches the screen.
 7. However the readings are cut off, no part of an unfinished line reaches the screen.
 8. A value that mentions a row's machine only where a constant rules it out is calculated once, outside that list.
+9. A screen that gives an operator the wrong kind of value is refused with its place.
 
 ## Other rules
 - A sensor that has no reading, a division by zero and whatever depends on them are unknown, and show as `?`.

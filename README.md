@@ -104,4 +104,6 @@ Only tested, on random screens and readings as well as examples:
 - `add` and `remove` act only on the machine that they name, and no comment or line ending hides a line.
 - The listing never gives one name to two things that a step can read, and a listed field that reads only inputs compiles to the same field again.
 
-Only tested on examples: the messages for mistakes, their places in a screen, and the layout of the listing.
+Only tested, for every operator and total with every mix of kinds: an operand of the wrong kind is refused with its place, even in a part that a constant rules out, and the answer has the right kind. The proofs about operators and constants rely on that.
+
+Only tested on examples: the messages for other mistakes, their places in a screen, and the layout of the listing.

@@ -1,12 +1,16 @@
 import ./parse
+import ./totals { Fold }
+import ./value { Binary, Unary }
+
+fn mistake_in(text: Str) -> Mistake? {
+  _ = check(parse.parse(text)) catch mistake { return mistake }
+  none
+}
 
 // Returns the mistake's message, after the word that it points to.
 fn refusal(text: Str) -> Text {
-  _ = check(parse.parse(text)) catch mistake {
-    return "{text[mistake.at..].words().first() else ""} | {mistake.message}"
-  }
-
-  "accepted"
+  mistake = mistake_in(text) else return "accepted"
+  "{text[mistake.at..].words().first() else ""} | {mistake.message}"
 }
 
 fn formula_refusal(formula: Str) -> Text {
@@ -40,6 +44,113 @@ test "each operand has to be of the right kind" {
   expect formula_refusal("if n then 1 else 2") == "n | expected bool, but this is number"
   expect formula_refusal("if b then 1 else t") == "t | expected number, but this is text"
   expect formula_refusal(`"{t :.1}"`) == "t | expected number, but this is text"
+}
+
+// Every way to use an operator, with a name of each kind that it takes, and the kind of its answer.
+const signatures: List<(Text, Kind)> = [
+  ("b or b", :bool),
+  ("b and b", :bool),
+  ("n == n", :bool),
+  ("t == t", :bool),
+  ("b == b", :bool),
+  ("n != n", :bool),
+  ("t != t", :bool),
+  ("b != b", :bool),
+  ("n <= n", :bool),
+  ("n >= n", :bool),
+  ("n < n", :bool),
+  ("n > n", :bool),
+  ("n + n", :number),
+  ("n - n", :number),
+  ("n * n", :number),
+  ("n / n", :number),
+  ("- n", :number),
+  ("not b", :bool),
+  ("abs(n)", :number),
+  ("known(n)", :bool),
+  ("known(t)", :bool),
+  ("known(b)", :bool),
+  ("if b then n else n", :number),
+  ("if b then t else t", :text),
+  ("if b then b else b", :bool),
+  ("count(m in ovens where b)", :number),
+  ("sum(n for m in ovens where b)", :number),
+  ("average(n for m in ovens where b)", :number),
+  ("min(n for m in ovens where b)", :number),
+  ("max(n for m in ovens where b)", :number),
+  ("any(b for m in ovens where b)", :bool),
+  ("all(b for m in ovens where b)", :bool),
+]
+
+// Returns every operator that the language has, with `_` for each operand.
+fn operator_shapes() -> List<Text> {
+  totals = Fold.all.map(fold => {
+    "{fold.word}({if fold is :count { "" } else { "_ for " }}m in ovens where _)"
+  })
+
+  Binary.all.map(operator => "_ {operator.symbol} _")
+    + Unary.all.map(
+      operator => operator.symbol + if operator is :negate | :invert { " _" } else { "(_)" }
+    )
+    + totals
+    + ["if _ then _ else _"]
+}
+
+// Each has `_` for a formula of any kind. In the last ones, a constant rules that formula out.
+const surroundings: List<Text> = [
+  "let x = _ screen \{}",
+  `screen { for o in ovens { "{_}" } }`,
+  `panel unused() { "{"{_}"}" } screen {}`,
+  "screen \{ if false \{ let x = _ } }",
+  "let x = if true then b else known(_) screen \{}",
+  "let x = false and known(_) screen \{}",
+  "let x = count(o in ovens where known(_) or true) screen \{}",
+]
+
+const declarations = "input n: number input t: text input b: bool list ovens \{} "
+
+fn letter(kind: Kind) -> Text { kind.name[..1] }
+
+test "every operator takes just its own kinds, and any other is refused at the operand" {
+  shape = each(operator_shapes()).split('_').list()
+  var formula: Text = shape[0], wrong: (Size, Kind, Kind)? = none
+  for rest in shape[1..] {
+    // An operand is right if some signature goes on with it. Only the first wrong one is reported.
+    found = each(Kind.all)
+    allowed = Kind.all.filter(kind => signatures.any(((use, _)) => {
+      use.starts_with(formula + letter(kind) + rest)
+    }))
+
+    if wrong is none and not allowed.has(found) {
+      expect allowed.size == 1
+      wrong = (formula.size, allowed[0], found)
+    }
+
+    formula.add(letter(found) + rest)
+  }
+
+  (before, some(after)) = each(surroundings).cut('_') else panic("each has a place for a formula")
+  mistake = mistake_in(declarations + before + formula + after)
+  if wrong is some((offset, wanted, found)) {
+    expect mistake == Mistake {
+      at: declarations.size + before.size + offset,
+      message: "expected {wanted.name}, but this is {found.name}",
+    }
+  } else {
+    expect mistake is none
+  }
+}
+
+test "an operator's answer has its own kind, whatever its operands have" {
+  (formula, answer) = each(signatures)
+  wanted = each(Kind.all)
+  expect refusal("{declarations}panel p(x: {wanted.name}) \{} screen \{ p({formula}) }").ends_with(
+    if wanted == answer {
+      "accepted"
+    } else {
+      "| expected {wanted.name}, but this is {answer.name}"
+    }
+  )
 }
 
 test "a section's condition is a bool, and its names stay inside it" {

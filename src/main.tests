@@ -50,6 +50,33 @@ test "a faulty screen or command line is refused" with scenarios {
   })
 }
 
+test "a screen that gives an operator the wrong kind of value is refused with its place"
+    with scenarios {
+  with_tool(() => {
+    write_file(
+      "flow",
+      `
+        input flow: number = 0
+        input level: number = 0
+        screen { if flow and level { "running" } else { "stopped" } }
+        `,
+    )
+    expect run_command("render flow -")
+      == CommandResult { exit_code: 1, stderr: "flow:3:13: expected bool, but this is number\n" }
+
+    write_file(
+      "bay",
+      `
+        input area: text = "A"
+        input bay: text = "7"
+        screen { "Bay {area + bay}" }
+        `,
+    )
+    expect run_command("render bay -")
+      == CommandResult { exit_code: 1, stderr: "bay:3:16: expected number, but this is text\n" }
+  })
+}
+
 test "replay lists the edits of each batch" with scenarios {
   with_tool(() => {
     write_file(
