@@ -22,6 +22,7 @@ None.
 - A list or a total that really depends on another list's row may keep every pair of machines, whatever its `where` says.
 - In rule 2, each use of a panel and each row of a list has its own derived values. One that doesn't mention the row's machine, even through other values, is calculated once, outside the list, even while no row shows it.
 - In rule 8, a constant rules out a branch of `if … then … else` that a constant condition doesn't take, and the rest of an `and` or `or` that a constant on either side settles. An unknown constant takes neither branch, and settles nothing. Nothing cleverer counts, such as `o.temp - o.temp` being 0. A mistake in such a part is still refused.
+- Where lists are nested, a value stays in the innermost row whose machine it really mentions, and so is repeated for each row around that one.
 - A top-level derived value is kept up to date even if only hidden sections read it.
 - Within a batch, a sensor's last reading wins. A batch that changes nothing is still listed, with no edits. Comments alone don't make a batch.
 - Every line of readings ends with LF or CR LF, and one with a bare CR inside it is refused. Anything after the last LF is refused as cut off, at column 1, even a comment, spaces or a lone CR. A screen's lines may also end with CR, and its last needs no line break.

@@ -83,7 +83,7 @@ A replay of 200,000 small batches over 100,000 machines (test/size.sh) takes abo
 ## What's proved, and what's only tested
 Proved, for all inputs. Most of the proofs cover only the calls that return, and the absence of panics is only tested.
 - The markers hand out no step twice in a batch for the same row, hand them out in rising order, and lose none.
-- A step is recorded as reading exactly what its formulas mention, and a formula's value can't change unless one of those does. The steps listed for a change are exactly those that read it. Resolving names, fetching a value from the right row and choosing which rows to mark are only tested.
+- A step is recorded as reading exactly what its formulas mention, and a formula's value can't change unless one of those does. The steps listed for a change are exactly those that read it. Resolving names, tying a formula to its totals, fetching a value from the right row and choosing which rows to mark are only tested.
 - An input, or a field of a machine that's there for the whole batch, counts as changed exactly if it ends the batch with another value than it began with. A reading is stored for its own sensor and no other, and a batch lists exactly the machines that came and went. Getting the right reading from a line of text is only tested.
 - Working out constants doesn't change the value of an operator, a chain of operators or quoted text, or the text of a line. That includes dropping the rest of an `and` or `or` that a constant settles. Dropping the branches that a constant condition rules out is only tested.
 - Each operator gives the exact answer, rounded half away from zero. Given known operands, it's unknown only for a division by zero or a result out of range.

@@ -112,6 +112,7 @@ pub fn Code.evaluate(self, load: fn(Signal) -> Value) -> Value {
     :chain(first, links) => {
       var answer = first.evaluate(load)
       for done, (operator, operand) in links {
+        // The loop works forward through the links that `chain_meaning` takes from the end.
         invariant answer == chain_meaning(first.meaning(load), links, done, load)
 
         answer = operator.apply(answer, operand.evaluate(load))
