@@ -4,7 +4,7 @@
 None.
 
 ## Rules that must always hold
-1. After each batch, applying the listed edits gives the same screen text as a complete fresh rendering.
+1. After each batch, applying the listed edits gives the same screen text as a complete fresh rendering, with each list in order and within its limit.
 2. A derived value is calculated at most once per batch, and only after its inputs.
 3. A section that was hidden shows current values as soon as it reappears.
 4. A changed reading touches only what depends on it. Fixed content and fields whose text is unchanged are never written again.
@@ -13,6 +13,8 @@ None.
 7. However the readings are cut off, no part of an unfinished line reaches the screen.
 8. A value that mentions a row's machine only where a constant rules it out is calculated once, outside that list.
 9. A screen that gives an operator the wrong kind of value is refused with its place.
+10. A row is never redrawn just to change its place, and no list moves more rows than it has to.
+11. One changed key doesn't cost time in proportion to the list's length, except for row numbers that the screen uses.
 
 ## Other rules
 - A sensor that has no reading, a division by zero and whatever depends on them are unknown, and show as `?`.
@@ -28,7 +30,12 @@ None.
 - Every line of readings ends with LF or CR LF, and one with a bare CR inside it is refused. Anything after the last LF is refused as cut off, at column 1, even a comment, spaces or a lone CR. A screen's lines may also end with CR, and its last needs no line break.
 - Readings may be empty, or have only a byte-order mark.
 - A faulty reading stops the replay, after the batches before it have been listed.
-- Lists start empty, and show machines in the order in which they were added. A machine that's removed and added again is new: it goes to the end, with its initial values.
+- Lists start empty, and show machines in the order in which they were added, except where `order by` tells them apart. A machine that's removed and added again is new: it has its initial values, comes after those that it ties with, and is deleted and inserted, not moved.
+- An unknown key comes before all known ones, in either direction, so that good readings never push a dead sensor off the screen.
+- A row beyond a list's limit is a hidden section, for rule 3. A row number is a position and not a reading, so rule 5 lets it change when a sensor dies.
+- A value that mentions a row's number belongs to that row, as if it mentioned the row's machine. A `let` in the row may hide the number.
+- A list's moves come before those of the lists inside it. A row that loses all its lines is deleted where it stood, and one that had none is inserted at its new place. One that swaps all its lines for others is still moved.
+- A list inside another list's row is ranked again for each of those rows, even if its keys don't mention them.
 - A machine's id has only ASCII letters, digits, `_` and `-`. After `add` or `remove` it's a word of its own, so `line#2` is refused, and isn't `line` with a comment.
 - A branch that's swapped for another is deleted and inserted whole, even if some of their text is the same.
 - A total is unknown if any machine's term or `where` is, except that `any` and `all` are known if the unknown values couldn't change them. With no machines, `count` and `sum` are 0, `any` is false, `all` is true, and the others are unknown.
