@@ -1,0 +1,139 @@
+// Rows in the order of their ranks, in a weight-balanced tree. Adding a row, removing one and
+// finding where one stands all take logarithmic time.
+
+import ./ranks { Rank }
+
+pub data Rung { rank: Rank, height: Int }
+
+pub type Ladder { root: Tree = :empty }
+
+type Tree = empty | node(Node)
+
+// `count` and `height` are totals, for the rung and both sides.
+type Node { left: Tree, rung: Rung, right: Tree, count: Size, height: Int }
+
+pub fn Ladder.new() -> Ladder { Ladder {} }
+
+pub fn Ladder.count(self) -> Size { @root.count() }
+
+// Returns how many rungs come before the rank, which needn't be on the ladder.
+pub fn Ladder.count_before(self, rank: Rank) -> Size { @root.count_before(rank) }
+
+// Returns the total height of the first `count` rungs.
+pub fn Ladder.height_before(self, count: Size) -> Int {
+  require count <= @count()
+
+  @root.height_before(count)
+}
+
+pub fn Ladder.at(self, position: Size) -> read Rung {
+  require position < @count()
+
+  @root.at(position)
+}
+
+pub fn Ladder.add(edit self, take rung: Rung) {
+  position = @count_before(rung.rank)
+  @root = inserted(replace(edit @root, :empty), position, rung)
+}
+
+pub fn Ladder.remove(edit self, rank: Rank) -> Rung {
+  position = @count_before(rank)
+  (rest, rung) = removed(replace(edit @root, :empty), position)
+  if rung.rank != rank { panic("only a rank that's on the ladder is removed") }
+  @root = rest
+  rung
+}
+
+fn Tree.count(self) -> Size {
+  if self is :node(node) { node.count } else { 0 }
+}
+
+fn Tree.height(self) -> Int {
+  if self is :node(node) { node.height } else { 0 }
+}
+
+fn Tree.count_before(self, rank: Rank) -> Size {
+  :node(node) = self else return 0
+  if node.rung.rank < rank {
+    node.left.count() + 1 + node.right.count_before(rank)
+  } else {
+    node.left.count_before(rank)
+  }
+}
+
+fn Tree.height_before(self, count: Size) -> Int {
+  :node(node) = self else return 0
+  here = node.left.count()
+  if count <= here { return node.left.height_before(count) }
+  node.left.height() + node.rung.height + node.right.height_before(count - here - 1)
+}
+
+fn Tree.at(self, position: Size) -> read Rung {
+  :node(node) = self else panic("the position is in the tree")
+  here = node.left.count()
+  if position == here { return node.rung }
+  if position < here { node.left.at(position) } else { node.right.at(position - here - 1) }
+}
+
+fn inserted(take tree: Tree, position: Size, take added: Rung) -> Tree {
+  if tree is :empty { return joined(:empty, added, :empty) }
+  (left, rung, right) = parts(tree)
+  here = left.count()
+  if position <= here {
+    balanced(inserted(left, position, added), rung, right)
+  } else {
+    balanced(left, rung, inserted(right, position - here - 1, added))
+  }
+}
+
+fn removed(take tree: Tree, position: Size) -> (Tree, Rung) {
+  (left, rung, right) = parts(tree)
+  here = left.count()
+  if position < here {
+    (rest, found) = removed(left, position)
+    return (balanced(rest, rung, right), found)
+  }
+
+  if position > here {
+    (rest, found) = removed(right, position - here - 1)
+    return (balanced(left, rung, rest), found)
+  }
+
+  if right is :empty { return (left, rung) }
+  (rest, next) = removed(right, 0)
+  (balanced(left, next, rest), rung)
+}
+
+fn parts(take tree: Tree) -> (Tree, Rung, Tree) {
+  :node(node) = take tree else panic("an empty tree has no parts")
+  (take node.left, take node.rung, take node.right)
+}
+
+fn joined(take left: Tree, take rung: Rung, take right: Tree) -> Tree {
+  count = left.count() + 1 + right.count()
+  height = left.height() + rung.height + right.height()
+  :node(Node { left, rung, right, count, height })
+}
+
+fn Tree.weight(self) -> Int { @count() + 1 }
+
+// Joins two sides that were in balance until one of them gained or lost a rung. The factors 3 and 2
+// are the only whole numbers with which a single or a double rotation always restores that.
+fn balanced(take left: Tree, take rung: Rung, take right: Tree) -> Tree {
+  if right.weight() > 3 * left.weight() {
+    (inner, top, outer) = parts(right)
+    if inner.weight() < 2 * outer.weight() { return joined(joined(left, rung, inner), top, outer) }
+    (first, middle, second) = parts(inner)
+    return joined(joined(left, rung, first), middle, joined(second, top, outer))
+  }
+
+  if left.weight() > 3 * right.weight() {
+    (outer, top, inner) = parts(left)
+    if inner.weight() < 2 * outer.weight() { return joined(outer, top, joined(inner, rung, right)) }
+    (first, middle, second) = parts(inner)
+    return joined(joined(outer, top, first), middle, joined(second, rung, right))
+  }
+
+  joined(left, rung, right)
+}
