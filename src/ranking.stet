@@ -1,0 +1,115 @@
+// The machines that pass a list's `where`, in order, and which of them are within its limit.
+
+import ./ladder { Ladder, Rung }
+import ./ranks { Rank }
+import ./readings { Serial }
+import ./value { Value }
+
+// `earlier` has the rank from the start of the batch, for each machine whose rank has been changed.
+pub type Ranking {
+  ranks: Map<Serial, Rank> = Map(),
+  ladder: Ladder = Ladder.new(),
+  earlier: Map<Serial, Rank?> = Map(),
+  showing: Size = 0,
+}
+
+// The positions from `start` up to `end`, which count from 0.
+pub data Stretch { start: Size, end: Size }
+
+// What a batch did to the rows within the limit. The rows in `reranked` and `renumbered` were
+// within it both before and after, and `renumbered` is in order.
+pub data Shift {
+  hidden: List<Serial> = [],
+  shown: List<Serial> = [],
+  reranked: List<Serial> = [],
+  renumbered: List<Stretch> = [],
+}
+
+// Returns how many rows a `first` allows.
+pub fn rows_allowed(limit: Value) -> Size {
+  if limit is :number(number) and number > 0 { Size(number.units / 1_000_000) } else { 0 }
+}
+
+pub fn Ranking.new() -> Ranking { Ranking {} }
+
+pub fn Ranking.rank_of(self, machine: Serial) -> read Rank {
+  @ranks.get(machine) else panic("only a machine that passes `where` has a row")
+}
+
+pub fn Ranking.position_of(self, machine: Serial) -> Size {
+  @ladder.count_before(@rank_of(machine))
+}
+
+pub fn Ranking.machine_at(self, position: Size) -> Serial { @ladder.at(position).rank.machine }
+
+// A machine that's left out has no rank. Returns whether this changes the machine's.
+pub fn Ranking.set(edit self, machine: Serial, take latest: Rank?) -> Bool {
+  require (latest?.machine else machine) == machine
+
+  if @ranks.get(machine) == latest { return false }
+  earlier = @ranks.swap_remove(machine)
+  if earlier is some(rank) { _ = @ladder.remove(rank) }
+  if not @earlier.has(machine) { @earlier[machine] = earlier }
+  if latest is some(rank) {
+    @ladder.add(Rung { rank, height: 0 })
+    @ranks[machine] = rank
+  }
+
+  true
+}
+
+// Ends a batch. The machines whose ranks are the same come in stretches between the others, and all
+// of a stretch has slid by the same distance, so only those that cross the limit are visited.
+pub fn Ranking.settle(edit self, limit: Size?) -> Shift {
+  room = Room { was: @showing, now: min(limit else @ranks.size, @ranks.size) }
+  @showing = room.now
+  var marks = List<(Rank, Bool)>()
+  for machine, earlier in replace(edit @earlier, Map()) {
+    if earlier is some(rank) { marks.push((rank, false)) }
+    if @ranks.get(machine) is some(rank) { marks.push((rank, true)) }
+  }
+
+  marks.sort()
+  var shift = Shift {}, was = Map<Serial, Int>(), now = Map<Serial, Size>()
+  var start: Size = 0, slide = 0
+  for (rank, is_latest) in marks {
+    end = @ladder.count_before(rank)
+    @add_unchanged(Stretch { start, end }, slide, room, edit shift)
+    if is_latest { now[rank.machine] = end } else { was[rank.machine] = end - slide }
+    start = if is_latest { end + 1 } else { end }
+    slide += if is_latest { 1 } else { -1 }
+  }
+
+  @add_unchanged(Stretch { start, end: @ranks.size }, slide, room, edit shift)
+  was.retain((_, position) => position < room.was)
+  now.retain((_, position) => position < room.now)
+  shift.hidden.append(was.keys().filter(machine => not now.has(machine)))
+  for machine, position in now {
+    earlier = was.get(machine) else {
+      shift.shown.push(machine)
+      continue
+    }
+
+    shift.reranked.push(machine)
+    if earlier != position {
+      shift.renumbered.push(Stretch { start: position, end: position + 1 })
+    }
+  }
+
+  shift.renumbered.sort_by(stretch => stretch.start)
+  shift
+}
+
+// How many rows showed before the batch, and how many do now.
+data Room { was: Size, now: Size }
+
+// Adds what has become of some machines that are each `slide` further down than they were.
+fn Ranking.add_unchanged(self, stretch: Stretch, slide: Int, room: Room, edit shift: Shift) {
+  Stretch { start, end } = stretch
+  showed_to = Size((room.was + slide).clamp(start, end))
+  shows_to = Size(room.now.clamp(start, end))
+  for position in shows_to..showed_to { shift.hidden.push(@machine_at(position)) }
+  for position in showed_to..shows_to { shift.shown.push(@machine_at(position)) }
+  kept = Stretch { start, end: min(showed_to, shows_to) }
+  if slide != 0 and kept.end > start { shift.renumbered.push(kept) }
+}
