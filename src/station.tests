@@ -299,6 +299,7 @@ fn make_edits(edit screen: List<Text>, batch: [Edit]) {
   for each in batch {
     at = each.line - 1
     match each.change {
+      :move(_, _) => panic("no list moves its rows yet")
       :insert(text) => screen.insert(at, text)
       :delete(count) => {
         expect count > 0
@@ -332,7 +333,7 @@ fn expect_least_edits(batch: [Edit], before: [model.Line], after: [model.Line]) 
   expect needed == batch.filter_map(each => match each.change {
     :insert(text) => some("{each.line}: {text}")
     :replace(_, was, now) => some("{each.line}: {was} -> {now}")
-    :delete(_) => none
+    :move(_, _) | :delete(_) => none
   })
 }
 
