@@ -35,10 +35,12 @@ pub type Frame {
   inner: Map<RoutineId, Set<FrameId>> = Map(),  // all the frames inside this one, at any depth
 }
 
+// While a batch's steps run, every height is as the screen shows it. `settle` then adds `growth`.
 pub type Frames {
   live: IdMap<Frame>,
   pub readonly root: FrameId,
   batch: Size = 0,
+  growth: List<(Place, Int)> = [],
   thinned: Set<SectionId> = Set(),  // the sections that have lost a frame in this batch
 }
 
@@ -136,7 +138,7 @@ pub fn Frames.open(
   id = @live.add(new_frame(compiled, routine, place, @batch))
   @section(section).frames[key] = id
   @section(section).rows.push(0)
-  @grow(place, @live.at(id).items.total())
+  @grow_later(place, @live.at(id).items.total())
 
   var outer = id
   while @parent(outer) is some(parent) {
@@ -153,7 +155,7 @@ pub fn Frames.close(edit self, section: SectionId, key: Key) -> (Place, Int) {
   frame = @live.remove(id) else panic("a section's frames are open")
   place = frame.place else panic("a frame in a section has a place")
   height = frame.items.total()
-  @grow(place, -height)
+  @grow_later(place, -height)
   @thinned.add(section)
 
   @forget(section.frame, frame.routine, id)
@@ -175,6 +177,15 @@ fn Frames.forget(edit self, from: FrameId, routine: RoutineId, closed: FrameId) 
     _ = inner.swap_remove(closed)
     next = @parent(outer)
   }
+}
+
+fn Frames.grow_later(edit self, place: Place, lines: Int) {
+  if lines != 0 { @growth.push((place, lines)) }
+}
+
+// Brings the heights up to date, once a batch's last step has run.
+pub fn Frames.settle(edit self) {
+  for (place, lines) in replace(edit @growth, []) { @grow(place, lines) }
 }
 
 fn Frames.grow(edit self, start: Place, lines: Int) {

@@ -98,6 +98,7 @@ fn Station.finish(edit self, edit pass: Pass) -> Update {
     @run(edit pass, step, frame)
   }
 
+  @frames.settle()
   var unordered = List<Edit>()
   for effect in pass.effects { @add_edits(pass.program, effect, edit unordered) }
   @frames.end_batch()
@@ -196,7 +197,6 @@ fn Station.show(edit self, edit pass: Pass, section: SectionId, key: Key, routin
   }
 }
 
-// No step inside the frame has run yet in this batch, so it has as many lines as the screen shows.
 fn Station.hide(edit self, edit pass: Pass, section: SectionId, key: Key) {
   (place, lines) = @frames.close(section, key)
   if section.item is none { _ = @frames.terms(section).set(key, none) }
