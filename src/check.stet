@@ -2,7 +2,9 @@
 
 import graph
 import ./scope { Scope }
-import ./syntax { Body, Each, Expr, Let, Link, Mistake, Name, Panel, Parameter, Piece, Source }
+import ./syntax {
+  Body, Each, Expr, Let, Link, Mistake, Name, Ordering, Panel, Parameter, Piece, Source,
+}
 import ./value { Kind }
 
 // A source that has no mistakes, and in which each `let` comes after those that it reads.
@@ -165,10 +167,20 @@ fn Checker.check_body(edit self, edit body: Body) {
         @check_body(edit row)
         @scope.leave()
       }
+      :ordered(ordering, row) => @check_ordered(ordering, edit row)
       :panel(name, arguments) => @check_arguments(name, arguments)
     }
   }
 
+  @scope.leave()
+}
+
+fn Checker.check_ordered(edit self, ordering: Ordering, edit row: Body) {
+  @scope.enter()
+  @define_machine(ordering.each)
+  @expect_kind(ordering.filter, :bool)
+  for key in ordering.keys { _ = @kind_of(key.formula) }
+  @check_body(edit row)
   @scope.leave()
 }
 

@@ -203,3 +203,16 @@ test "a total's parts are checked, and its machine is its own" {
   expect screen_refusal(`let a = any(a for o in ovens)`) == "a | `a` depends on itself: a -> a"
   expect screen_refusal(`let a = min(1, 2)`) == ", | expected `for`"
 }
+
+test "an ordered list's `where` is a bool, and its keys are of any kind" {
+  expect screen_refusal(`for o in ovens order by o.heat, o.id descending, true { p(o) }`)
+    == "accepted"
+  expect screen_refusal(`for o in ovens where o.heat order by 1 {}`)
+    == "o.heat | expected bool, but this is number"
+  expect screen_refusal(`for o in ovens order by o.id, o {}`)
+    == "o | expected a field, such as `o.id`"
+  expect screen_refusal(`for o in ovens order by a { let a = 1 }`) == "a | nothing is called `a`"
+  expect screen_refusal(`for o in ovens order by 1 {} "{o.id }"`) == "o.id | nothing is called `o`"
+  expect refusal(`list a {} panel p() { for m in a order by 1 { p() } } screen {}`)
+    == "p() | `p` depends on itself: p -> p"
+}

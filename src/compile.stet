@@ -5,10 +5,11 @@ import ./folding
 import ./formulas { Code, Part }
 import ./parse
 import ./program {
-  Action, Branch, MachineName, Program, RoutineId, Rows, Signal, Span, screen_routine,
+  Action, Arrangement, Branch, MachineName, OrderKey, Program, RoutineId, Rows, Signal, Span,
+  StepId, screen_routine,
 }
 import ./scope { Scope }
-import ./syntax { Arm, Body, Each, Expr, Let, Link, Mistake, Name, Panel, Piece, Total }
+import ./syntax { Arm, Body, Each, Expr, Let, Link, Mistake, Name, Ordering, Panel, Piece, Total }
 import ./value { Binary }
 
 // Keeps the compiler and the station well inside their stacks.
@@ -80,6 +81,7 @@ fn Compiler.add_body(edit self, body: Body) {
       :line(pieces) => @add_line(pieces)
       :conditional(arms) => @add_conditional(arms)
       :repeat(each, row) => @add_repeat(each, row)
+      :ordered(ordering, row) => @add_ordered(ordering, row)
       :panel(name, arguments) => @add_panel(name, arguments)
     }
   }
@@ -137,6 +139,30 @@ fn Compiler.add_repeat(edit self, each: Each, body: Body) {
   @add_section(:repeat(@next_item(), rows))
   @add_body_to(rows.routine, body)
   @scope.leave()
+}
+
+fn Compiler.add_ordered(edit self, ordering: Ordering, body: Body) {
+  (survey, rank) = @add_ranking(ordering)
+  rows = @enter_rows(ordering.each)
+  @add_section(:arrange(@next_item(), Arrangement { rows, survey, rank }))
+  @add_body_to(rows.routine, body)
+  @scope.leave()
+}
+
+// The `where` and the keys have a routine of their own, so a row that doesn't show runs only those.
+fn Compiler.add_ranking(edit self, ordering: Ordering) -> (StepId, StepId) {
+  rows = @enter_rows(ordering.each)
+  survey = @program.add_step(@routine, :survey(rows))
+  outer = replace(edit @routine, rows.routine)
+  filter = @code_for(ordering.filter)
+  keys = ordering.keys.map(key => OrderKey {
+    code: @code_for(key.formula),
+    is_descending: key.is_descending,
+  })
+
+  @routine = outer
+  @scope.leave()
+  (survey, @program.add_step(rows.routine, :rank(filter, keys)))
 }
 
 fn Compiler.add_total(edit self, total: Total, take name: Text?) -> Signal {

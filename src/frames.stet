@@ -4,8 +4,12 @@
 // section has no frame, so it has no old values that could come back when it's shown again.
 
 import idmap { IdMap }
+import ./edits { Edit }
 import ./heights { Heights }
+import ./ladder { Rung }
+import ./lineup { Lineup, Plan, Row }
 import ./program { Program, RoutineId, Span, StepId, screen_routine }
+import ./ranking { Ranking }
 import ./totals { Terms }
 import ./value { Value }
 
@@ -15,16 +19,24 @@ pub type FrameId = idmap.Id<Frame>
 pub type Key = Size
 
 // A section of some frame. `item` is its position in that frame's layout, and is none for the rows
-// of a total, which show nothing.
+// of a total or a survey, which show nothing.
 pub data SectionId { frame: FrameId, cell: Size, item: Size? = none }
 
-// A closed frame's row is kept, with no height, at least until the batch ends.
+// A closed frame's row is kept, with no height, at least until the batch ends. An ordered list
+// has no use for `row`.
 pub data Place { section: SectionId, key: Key, row: Size }
 
-type Section { frames: Map<Key, FrameId> = Map(), rows: Heights = Heights.new() }
+type Section { frames: Map<Key, FrameId> = Map(), stacking: Stacking }
+
+// Frames are stacked as they were opened, or by the ranks that are in another cell.
+type Stacking = as_opened(Heights) | by_rank(survey: Size, Box<Lineup>)
 
 // The value of a field is the text that it shows.
-type Cell = value(Value) | section(Box<Section>) | gathering(Box<Section>, Box<Terms>)
+type Cell =
+  | value(Value)
+  | section(Box<Section>)
+  | gathering(Box<Section>, Box<Terms>)
+  | survey(Box<Section>, Box<Ranking>)
 
 pub type Frame {
   routine: RoutineId,
@@ -41,7 +53,8 @@ pub type Frames {
   pub readonly root: FrameId,
   batch: Size = 0,
   growth: List<(Place, Int)> = [],
-  thinned: Set<SectionId> = Set(),  // the sections that have lost a frame in this batch
+  old_tops: Map<SectionId, Int> = Map(),  // the first line of each list whose rows may move
+  thinned: Set<SectionId> = Set(),        // the sections that have lost a frame in this batch
 }
 
 pub fn Frames.new(compiled: Program) -> Frames {
@@ -57,14 +70,21 @@ fn new_frame(compiled: Program, routine: RoutineId, place: Place?, batch: Size) 
   }
 
   cells = compiled.routines[routine].steps.map(step => match compiled.steps[step].action {
-    :derive(_, _) | :write(_, _, _) | :contribute(_, _, _) | :total(_, _, _, _) =>
+    :derive(_, _) | :write(_, _, _) | :contribute(_, _, _) | :total(_, _, _, _) | :rank(_, _) =>
       Cell.value(:unknown)
-    :choose(_, _) | :repeat(_, _) => Cell.section(Box.of(Section {}))
-    :gather(fold, _) => Cell.gathering(Box.of(Section {}), Box.of(Terms.new(fold)))
+    :choose(_, _) | :repeat(_, _) => Cell.section(plain_section())
+    :gather(fold, _) => Cell.gathering(plain_section(), Box.of(Terms.new(fold)))
+    :survey(_) => Cell.survey(plain_section(), Box.of(Ranking.new()))
+    :arrange(_, list) => {
+      stacking = Stacking.by_rank(compiled.steps[list.survey].cell, Box.of(Lineup.new()))
+      Cell.section(Box.of(Section { stacking }))
+    }
   })
 
   Frame { routine, place, opened_in_batch: batch, cells, items }
 }
+
+fn plain_section() -> Box<Section> { Box.of(Section { stacking: :as_opened(Heights.new()) }) }
 
 pub fn Frames.is_open(self, id: FrameId) -> Bool { @live.has(id) }
 
@@ -75,7 +95,7 @@ pub fn Frames.is_new(self, id: FrameId) -> Bool { @live.at(id).opened_in_batch =
 pub fn Frames.value(self, id: FrameId, cell: Size) -> edit Value {
   match edit @live.at(id).cells[cell] {
     :value(held) => held
-    :section(_) | :gathering(_, _) => panic("no formula reads a section")
+    :section(_) | :gathering(_, _) | :survey(_, _) => panic("no formula reads a section")
   }
 }
 
@@ -83,6 +103,7 @@ fn Frames.section(self, id: SectionId) -> edit Section {
   match edit @live.at(id.frame).cells[id.cell] {
     :section(section) => section.value
     :gathering(section, _) => section.value
+    :survey(section, _) => section.value
     :value(_) => panic("a SectionId comes from a section's step")
   }
 }
@@ -90,7 +111,21 @@ fn Frames.section(self, id: SectionId) -> edit Section {
 pub fn Frames.terms(self, id: SectionId) -> edit Terms {
   match edit @live.at(id.frame).cells[id.cell] {
     :gathering(_, terms) => terms.value
-    :value(_) | :section(_) => panic("only a total has terms")
+    :value(_) | :section(_) | :survey(_, _) => panic("only a total has terms")
+  }
+}
+
+pub fn Frames.ranking(self, id: SectionId) -> edit Ranking {
+  match edit @live.at(id.frame).cells[id.cell] {
+    :survey(_, ranking) => ranking.value
+    :value(_) | :section(_) | :gathering(_, _) => panic("only a survey has ranks")
+  }
+}
+
+fn Frames.lineup(self, id: SectionId) -> edit Lineup {
+  match edit @section(id).stacking {
+    :by_rank(_, lineup) => lineup.value
+    :as_opened(_) => panic("only an ordered list has a lineup")
   }
 }
 
@@ -126,7 +161,7 @@ pub fn Frames.place_of(self, id: FrameId) -> Place {
   @live.at(id).place else panic("every frame but the screen's is in a section")
 }
 
-// Adds a frame at the end of a section.
+// Adds a frame at the end of a section, or where its rank puts it.
 pub fn Frames.open(
   edit self,
   compiled: Program,
@@ -134,10 +169,14 @@ pub fn Frames.open(
   key: Key,
   routine: RoutineId,
 ) -> FrameId {
-  place = Place { section, key, row: @section(section).rows.count() }
+  var place = Place { section, key, row: 0 }
+  if edit @section(section).stacking is :as_opened(rows) {
+    place.row = rows.count()
+    rows.push(0)
+  }
+
   id = @live.add(new_frame(compiled, routine, place, @batch))
   @section(section).frames[key] = id
-  @section(section).rows.push(0)
   @grow_later(place, @live.at(id).items.total())
 
   var outer = id
@@ -183,15 +222,67 @@ fn Frames.grow_later(edit self, place: Place, lines: Int) {
   if lines != 0 { @growth.push((place, lines)) }
 }
 
-// Brings the heights up to date, once a batch's last step has run.
-pub fn Frames.settle(edit self) {
-  for (place, lines) in replace(edit @growth, []) { @grow(place, lines) }
+// Notes that a row of an ordered list has another rank.
+pub fn Frames.rerank(edit self, section: SectionId, key: Key) {
+  if @lineup(section).is_empty() { return }
+  if not @old_tops.has(section) { @old_tops[section] = @line_of_section(section) }
+  @growth.push((Place { section, key, row: 0 }, 0))
 }
 
-fn Frames.grow(edit self, start: Place, lines: Int) {
+// Brings the heights and the orders up to date, once a batch's last step has run. Returns the
+// moves.
+pub fn Frames.settle(edit self) -> List<Edit> {
+  var touched = Map<SectionId, Set<Key>>(), plans = Map<SectionId, Plan>()
+  for (place, lines) in replace(edit @growth, []) { @grow(place, lines, edit touched) }
+  for section, keys in touched {
+    rows = keys.map(key => @row_of(section, key))
+    plan = @lineup(section).update(rows)
+    if not plan.moves.is_empty() { plans[section] = plan }
+  }
+
+  @moves_of(plans)
+}
+
+fn Frames.row_of(self, section: SectionId, machine: Key) -> Row {
+  height = if @find(section, machine) is some(id) { @live.at(id).items.total() } else { 0 }
+  if height == 0 { return Row { machine, rung: none } }
+  :by_rank(survey, _) = @section(section).stacking else panic("only an ordered list has ranks")
+  rank = @ranking(SectionId { frame: section.frame, cell: survey }).rank_of(machine)
+  Row { machine, rung: Rung { rank, height } }
+}
+
+// The lists go from top to bottom, each before those inside it. So a row is moved just as it was.
+fn Frames.moves_of(self, plans: Map<SectionId, Plan>) -> List<Edit> {
+  var moves = List<Edit>()
+  tops = plans.map((section, _) => (@top_after_outer_moves(section, plans), section))
+  for (top, section) in tops.sorted_by(((top, section)) => (top, @routine_of(section.frame))) {
+    for move in plans[section].moves {
+      moves.push(Edit { line: top + move.from, change: :move(move.lines, top + move.to) })
+    }
+  }
+
+  moves
+}
+
+fn Frames.top_after_outer_moves(self, section: SectionId, plans: Map<SectionId, Plan>) -> Int {
+  var top = @old_tops[section], next = @live.at(section.frame).place
+  while next is some(place) {
+    if plans.get(place.section) is some(plan) { top += plan.slides[place.key] }
+    next = @live.at(place.section.frame).place
+  }
+
+  top
+}
+
+// Adds to `touched` each row of an ordered list that the place is in.
+fn Frames.grow(edit self, start: Place, lines: Int, edit touched: Map<SectionId, Set<Key>>) {
   var next: Place? = start
   while next is some(place) and place.section.item is some(item) {
-    @section(place.section).rows.grow(place.row, lines)
+    match edit @section(place.section).stacking {
+      :as_opened(rows) => rows.grow(place.row, lines)
+      :by_rank(_, _) => touched.get_or_insert(place.section, Set()).add(place.key)
+    }
+
     edit frame = @live.at(place.section.frame)
     frame.items.grow(item, lines)
     next = frame.place
@@ -204,14 +295,23 @@ pub fn Frames.line_of_item(self, id: FrameId, item: Size) -> Int {
   frame.items.before(item) + if frame.place is some(place) { @line_of_place(place) } else { 1 }
 }
 
-pub fn Frames.line_of_place(self, place: Place) -> Int {
-  section = place.section
-  item = section.item else panic("the rows of a total have no lines")
-  @line_of_item(section.frame, item) + @section(section).rows.before(place.row)
+fn Frames.line_of_section(self, section: SectionId) -> Int {
+  @line_of_item(section.frame, section.item else panic("these rows have no lines"))
 }
 
+pub fn Frames.line_of_place(self, place: Place) -> Int {
+  @line_of_section(place.section) + match @section(place.section).stacking {
+    :as_opened(rows) => rows.before(place.row)
+    :by_rank(_, lineup) => lineup.value.offset_of(place.key)
+  }
+}
+
+// An ordered list leaves out the frames that have no lines.
 fn Frames.in_order(self, section: Section) -> List<FrameId> {
-  section.frames.values().sorted_by(id => @place_of(id).row)
+  match section.stacking {
+    :as_opened(_) => section.frames.values().sorted_by(id => @place_of(id).row)
+    :by_rank(_, lineup) => lineup.value.machines().map(machine => section.frames[machine])
+  }
 }
 
 // Adds the text of a frame, and of the frames inside it.
@@ -246,8 +346,10 @@ pub fn Frames.text_of(self, compiled: Program, id: FrameId, spans: [Span]) -> Te
 // Drops the empty rows of a section once they're most of it. Earlier Places are then out of date.
 pub fn Frames.end_batch(edit self) {
   @batch += 1
+  @old_tops = Map()
   for section in replace(edit @thinned, Set()) {
-    if @section(section).rows.count() <= 2 * @section(section).frames.size { continue }
+    :as_opened(stacked) = @section(section).stacking else continue
+    if stacked.count() <= 2 * @section(section).frames.size { continue }
     var rows = Heights.new()
     for row, id in @in_order(@section(section)) {
       edit frame = @live.at(id)
@@ -256,6 +358,6 @@ pub fn Frames.end_batch(edit self) {
       rows.push(frame.items.total())
     }
 
-    @section(section).rows = rows
+    @section(section).stacking = :as_opened(rows)
   }
 }

@@ -2,7 +2,9 @@
 // `m'` is a machine that's called `m` inside the row of another `m`.
 
 import ./formulas { Code, Part }
-import ./program { Branch, Item, MachineName, Program, RoutineId, Rows, Signal, Span, StepId }
+import ./program {
+  Branch, Item, MachineName, OrderKey, Program, RoutineId, Rows, Signal, Span, StepId,
+}
 import ./value { Format, fixed_text }
 
 pub fn text_of(compiled: Program) -> Text {
@@ -72,14 +74,27 @@ pub fn step_text(compiled: Program, id: StepId) -> Text {
     :gather(_, rows) => "gather {rows_text(compiled, rows)}"
     :contribute(fold, amount, filter) => {
       term = if fold is :count { "1" } else { code_text(compiled, amount) }
-      is_always = filter is :constant(:bool(true))
-      "contribute {term}{if is_always { "" } else { " where {code_text(compiled, filter)}" }}"
+      "contribute {term}{where_text(compiled, filter)}"
     }
     :total(none, fold, _, contribute) => "{fold.word} of #{contribute}"
     :total(some(name), fold, _, contribute) => "{name} = {fold.word} of #{contribute}"
+    :survey(rows) => "survey {rows_text(compiled, rows)}"
+    :rank(filter, keys) => "rank{where_text(compiled, filter)} {keys_text(compiled, keys)}"
+    :arrange(_, list) => "show {rows_text(compiled, list.rows)} in the order of #{list.rank}"
   }
 
   "#{id} {action}"
+}
+
+fn where_text(compiled: Program, filter: Code) -> Text {
+  if filter is :constant(:bool(true)) { "" } else { " where {code_text(compiled, filter)}" }
+}
+
+fn keys_text(compiled: Program, keys: [OrderKey]) -> Text {
+  texts = keys.map(
+    key => code_text(compiled, key.code) + if key.is_descending { " descending" } else { "" }
+  )
+  "by {texts.join(", ")}"
 }
 
 fn rows_text(compiled: Program, rows: Rows) -> Text {

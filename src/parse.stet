@@ -2,8 +2,8 @@
 
 import scan { Scanner }
 import ./syntax {
-  Arm, Body, Each, Expr, Form, Input, Item, Let, Link, MachineList, Mistake, Panel, Parameter,
-  Piece, Source, Total,
+  Arm, Body, Each, Expr, Form, Input, Item, Key, Let, Link, MachineList, Mistake, Ordering, Panel,
+  Parameter, Piece, Source, Total,
 }
 import ./tokens { eat_keyword, expect_keyword, expect_symbol, expected, next_offset, read_name }
 import ./totals { Fold }
@@ -142,13 +142,29 @@ fn parse_arms(edit input: Scanner) -> List<Arm> {
 
 fn always_true(at: Size) -> Expr { Expr { at, form: :literal(:bool(true)) } }
 
-// A `where` is short for an `if` around the whole body.
 fn parse_repeat(edit input: Scanner) -> Item {
   each = parse_each(edit input)
-  if not eat_keyword(edit input, "where") { return :repeat(each, parse_body(edit input)) }
-  condition = parse_expr(edit input)
-  arm = Arm { condition, body: parse_body(edit input) }
-  :repeat(each, Body { items: [:conditional([arm])] })
+  filter: Expr? = if eat_keyword(edit input, "where") { parse_expr(edit input) } else { none }
+  keys = parse_keys(edit input)
+  body = parse_body(edit input)
+  if not keys.is_empty() {
+    return :ordered(Ordering { each, filter: filter else always_true(each.list.at), keys }, body)
+  }
+
+  // In a plain list, a `where` is short for an `if` around the whole body.
+  condition = filter else return :repeat(each, body)
+  :repeat(each, Body { items: [:conditional([Arm { condition, body }])] })
+}
+
+fn parse_keys(edit input: Scanner) -> List<Key> {
+  if not eat_keyword(edit input, "order") { return [] }
+  expect_keyword(edit input, "by")
+  var keys = List<Key>()
+  loop {
+    formula = parse_expr(edit input)
+    keys.push(Key { formula, is_descending: eat_keyword(edit input, "descending") })
+    if not input.eat_token(",") { return keys }
+  }
 }
 
 fn parse_each(edit input: Scanner) -> Each {

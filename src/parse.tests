@@ -55,3 +55,11 @@ test "deep nesting is refused, and a long sum isn't" {
   expect refusal("let a = {opening.repeat(5000)}").ends_with("this is nested too deeply")
   expect refusal("let a = 1{" + 1".repeat(5000)} screen \{}") == "accepted"
 }
+
+test "`order by` follows `where`, and only in a list of rows" {
+  expect refusal(`screen { for o in a order o.id {} }`) == "26: expected `by`"
+  expect refusal(`screen { for o in a order by {} }`) == "29: expected a value"
+  expect refusal(`screen { for o in a order by 1, {} }`) == "32: expected a value"
+  expect refusal(`screen { for o in a order by 1 where true {} }`) == "31: expected `\{`"
+  expect refusal(`let a = count(o in b order by 1)`) == "21: expected `)`"
+}

@@ -25,7 +25,9 @@ pub type Signal =
   | pending_total(Size)
 
 // `item` is a position in the layout of the step's routine. A total takes three steps: `gather`
-// keeps a row for each machine, `contribute` runs in each row, and `total` has the result.
+// keeps a row for each machine, `contribute` runs in each row, and `total` has the result. So does
+// an ordered list: `survey` keeps a row for each machine, `rank` runs in each of those, and
+// `arrange` shows rows of another routine, in the order of their ranks.
 pub type Action =
   | derive(name: Text, Code)
   | write(item: Size, Code, Format)
@@ -34,8 +36,14 @@ pub type Action =
   | gather(Fold, Rows)
   | contribute(Fold, amount: Code, filter: Code)
   | total(name: Text?, Fold, gather: StepId, contribute: StepId)
+  | survey(Rows)
+  | rank(filter: Code, keys: List<OrderKey>)
+  | arrange(item: Size, Arrangement)
 
 pub data Branch { condition: Code, routine: RoutineId }
+
+pub data OrderKey { code: Code, is_descending: Bool }
+pub data Arrangement { rows: Rows, survey: StepId, rank: StepId }
 
 // A copy of `routine` for each machine in a list.
 pub data Rows { list: Size, routine: RoutineId }
@@ -156,9 +164,12 @@ pub spec fn Action.needs(self, signal: Signal) -> Bool {
   match self {
     :derive(_, code) | :write(_, code, _) => code.mentions(signal)
     :choose(_, branches) => any branch in branches { branch.condition.mentions(signal) }
-    :repeat(_, rows) | :gather(_, rows) => signal is :members(list) and list == rows.list
+    :repeat(_, rows) | :gather(_, rows) | :survey(rows) =>
+      signal is :members(list) and list == rows.list
     :contribute(_, amount, filter) => amount.mentions(signal) or filter.mentions(signal)
     :total(_, _, gather, contribute) => signal is :step(id) and (id == gather or id == contribute)
+    :rank(filter, keys) => filter.mentions(signal) or any key in keys { key.code.mentions(signal) }
+    :arrange(_, list) => signal == :members(list.rows.list) or signal == :step(list.rank)
   }
 }
 
@@ -168,8 +179,10 @@ fn Action.reads(self) -> List<Signal> {
   match self {
     :derive(_, code) | :write(_, code, _) => code.reads()
     :choose(_, branches) => branches.flat_map(branch => branch.condition.reads())
-    :repeat(_, rows) | :gather(_, rows) => [:members(rows.list)]
+    :repeat(_, rows) | :gather(_, rows) | :survey(rows) => [:members(rows.list)]
     :contribute(_, amount, filter) => amount.reads() + filter.reads()
     :total(_, _, gather, contribute) => [:step(gather), :step(contribute)]
+    :rank(filter, keys) => filter.reads() + keys.flat_map(key => key.code.reads())
+    :arrange(_, list) => [:members(list.rows.list), :step(list.rank)]
   }
 }

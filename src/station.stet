@@ -5,13 +5,17 @@ import ./agenda { Agenda }
 import ./edits { Edit }
 import ./formulas { Code }
 import ./frames { FrameId, Frames, Key, Place, SectionId }
-import ./program { Branch, Program, RoutineId, Rows, Signal, StepId, screen_routine }
+import ./program {
+  Arrangement, Branch, OrderKey, Program, RoutineId, Rows, Signal, StepId, screen_routine,
+}
+import ./ranks { Rank, SortKey }
 import ./readings { Changes, FieldChange, Readings, Serial }
 import ./value { Value }
 
 pub type Station { frames: Frames, is_tracing: Bool }
 
-// What a batch did. The edits go from top to bottom, and `runs` is empty unless it's traced.
+// What a batch did. Its moves come first, and then the other edits from top to bottom. `runs`
+// is empty unless it's traced.
 pub data Update { edits: List<Edit>, runs: List<Run> }
 
 // One run of a step. `machines` has the id of each row that it ran inside, outermost first.
@@ -72,16 +76,19 @@ fn Station.mark_field_readers(self, edit pass: Pass, change: FieldChange) {
     step = compiled.steps[id]
     (item, rows): (Size?, Rows) = match step.action {
       :repeat(item, rows) => (item, rows)
-      :gather(_, rows) => (none, rows)
+      :gather(_, rows) | :survey(rows) => (none, rows)
+      :arrange(item, list) => (item, list.rows)
       else => panic("only a step that has rows reads a list's members")
     }
 
     signal = Signal.machine_field(rows.routine, change.field)
     if compiled.marks_of(signal).is_empty() { continue }
     @frames.each_related(@frames.root, step.routine, frame => {
-      row = @frames.find(SectionId { frame, cell: step.cell, item }, change.machine)
-        else panic("a machine from an earlier batch has its rows")
-      @mark_readers(edit pass, signal, row)
+      if @frames.find(SectionId { frame, cell: step.cell, item }, change.machine) is some(row) {
+        @mark_readers(edit pass, signal, row)
+      } else if step.action is not :arrange(_, _) {
+        panic("a machine from an earlier batch has its rows")
+      }
     })
   }
 }
@@ -98,11 +105,11 @@ fn Station.finish(edit self, edit pass: Pass) -> Update {
     @run(edit pass, step, frame)
   }
 
-  @frames.settle()
+  moves = @frames.settle()
   var unordered = List<Edit>()
   for effect in pass.effects { @add_edits(pass.program, effect, edit unordered) }
   @frames.end_batch()
-  Update { edits: edits.in_screen_order(unordered), runs }
+  Update { edits: moves + edits.in_screen_order(unordered), runs }
 }
 
 fn Station.machines_around(self, pass: Pass, frame: FrameId) -> List<Text> {
@@ -132,7 +139,11 @@ fn Station.run(edit self, edit pass: Pass, id: StepId, frame: FrameId) {
       @choose(edit pass, SectionId { frame, cell: step.cell, item }, branches)
     :repeat(item, rows) => @repeat(edit pass, SectionId { frame, cell: step.cell, item }, rows)
     :gather(_, rows) => {
-      @repeat(edit pass, SectionId { frame, cell: step.cell }, rows)
+      section = SectionId { frame, cell: step.cell }
+      for machine in @repeat(edit pass, section, rows) {
+        _ = @frames.terms(section).set(machine, none)
+      }
+
       @mark_readers(edit pass, :step(id), frame)
     }
     :contribute(fold, amount, filter) => {
@@ -146,6 +157,20 @@ fn Station.run(edit self, edit pass: Pass, id: StepId, frame: FrameId) {
       answer = @frames.terms(SectionId { frame, cell: compiled.steps[gather].cell }).total()
       @store(edit pass, id, frame, answer)
     }
+    :survey(rows) => {
+      section = SectionId { frame, cell: step.cell }
+      for machine in @repeat(edit pass, section, rows) {
+        _ = @frames.ranking(section).set(machine, none)
+      }
+    }
+    :rank(filter, keys) => {
+      rank = @rank(pass, frame, filter, keys)
+      place = @frames.place_of(frame)
+      if @frames.ranking(place.section).set(place.key, rank) {
+        @mark_readers(edit pass, :step(id), frame)
+      }
+    }
+    :arrange(item, list) => @arrange(edit pass, SectionId { frame, cell: step.cell, item }, list)
   }
 }
 
@@ -157,18 +182,42 @@ fn Station.store(edit self, edit pass: Pass, id: StepId, frame: FrameId, take an
   @mark_readers(edit pass, :step(id), frame)
 }
 
-fn Station.repeat(edit self, edit pass: Pass, section: SectionId, rows: Rows) {
+// Returns the machines that have lost their rows.
+fn Station.repeat(
+  edit self,
+  edit pass: Pass,
+  section: SectionId,
+  rows: Rows,
+) -> ignorable List<Serial> {
   if @frames.is_new(section.frame) {
     for machine in pass.readings.members(rows.list) {
       @show(edit pass, section, machine, rows.routine)
     }
 
-    return
+    return []
   }
 
   turnover = pass.changes.lists.get(rows.list) else panic("only a change of members marks this")
   for machine in turnover.removed { @hide(edit pass, section, machine) }
   for machine in turnover.added { @show(edit pass, section, machine, rows.routine) }
+  turnover.removed
+}
+
+// A machine has no rank unless its `where` is known to be true.
+fn Station.rank(self, pass: Pass, frame: FrameId, filter: Code, keys: [OrderKey]) -> Rank? {
+  if @evaluate(pass, frame, filter) is not :bool(true) { return none }
+  Rank {
+    keys: keys.map(key => SortKey.of(@evaluate(pass, frame, key.code), key.is_descending)),
+    machine: @frames.place_of(frame).key,
+  }
+}
+
+fn Station.arrange(edit self, edit pass: Pass, section: SectionId, list: Arrangement) {
+  survey = SectionId { frame: section.frame, cell: pass.program.steps[list.survey].cell }
+  shift = @frames.ranking(survey).settle(none)
+  for machine in shift.hidden { @hide(edit pass, section, machine) }
+  for machine in shift.shown { @show(edit pass, section, machine, list.rows.routine) }
+  for machine in shift.reranked { @frames.rerank(section, machine) }
 }
 
 fn Station.choose(edit self, edit pass: Pass, section: SectionId, branches: [Branch]) {
@@ -199,7 +248,6 @@ fn Station.show(edit self, edit pass: Pass, section: SectionId, key: Key, routin
 
 fn Station.hide(edit self, edit pass: Pass, section: SectionId, key: Key) {
   (place, lines) = @frames.close(section, key)
-  if section.item is none { _ = @frames.terms(section).set(key, none) }
   if lines > 0 { pass.effects.push(:hidden(place, lines)) }
 }
 
@@ -230,9 +278,10 @@ fn Station.add_edits(self, compiled: Program, effect: Effect, edit found: List<E
     :hidden(place, lines) =>
       found.push(Edit { line: @frames.line_of_place(place), change: :delete(lines) })
     :shown(frame) => {
-      top = @frames.line_of_item(frame, 0)
       var lines = List<Text>()
       @frames.add_lines(compiled, frame, edit lines)
+      if lines.is_empty() { return }
+      top = @frames.line_of_item(frame, 0)
       for at, text in take lines { found.push(Edit { line: top + at, change: :insert(text) }) }
     }
     :rewritten(frame, step, item, before) => {

@@ -41,10 +41,16 @@ pub type Item =
   | line(List<Piece>)
   | conditional(List<Arm>)
   | repeat(Each, Body)
+  | ordered(Ordering, Body)
   | panel(Name, arguments: List<Expr>)
 
 // `machine in list`
 pub data Each { machine: Name, list: Name }
+
+// `for machine in list where filter order by keys`. A `where` that's left out is `true`.
+pub data Ordering { each: Each, filter: Expr, keys: List<Key> }
+
+pub data Key { formula: Expr, is_descending: Bool }
 
 // One branch of an `if`. The condition of a last `else` is `true`.
 pub data Arm { condition: Expr, body: Body }
@@ -90,7 +96,7 @@ fn Item.panels_used(self) -> List<Text> {
   match self {
     :line(_) => []
     :conditional(arms) => arms.flat_map(arm => arm.body.panels_used())
-    :repeat(_, body) => body.panels_used()
+    :repeat(_, body) | :ordered(_, body) => body.panels_used()
     :panel(name, _) => [name.text]
   }
 }
