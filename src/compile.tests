@@ -65,7 +65,13 @@ test "a derived value is calculated for each row only if it reads something of t
 test "a total that doesn't mention a row's machine is calculated outside its list" (seed: u64) {
   set_time_limit(120s)
   var rng = random.new(seed)
-  rows = model.Node.each("row", 0, :field("row", "on"), random_screens.formulas(edit rng).top)
+  rows = model.Node.each(
+    "row",
+    0,
+    :field("row", "on"),
+    model.Order {},
+    random_screens.formulas(edit rng).top,
+  )
   compiled = compile(model.Design { panels: [], top: model.Block { nodes: [rows] } }.source())
   for step in compiled.steps {
     row = row_around(compiled, step.routine) else continue

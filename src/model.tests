@@ -23,8 +23,11 @@ pub data Style { is_left: Bool = false, width: Int = 0, places: Int? = none }
 pub type Node =
   | line(List<Piece>)
   | when(arms: List<(Formula, Block)>, otherwise: Block)
-  | each(machine: Text, list: Size, filter: Formula?, Block)
+  | each(machine: Text, list: Size, filter: Formula?, Order, Block)
   | panel(Size, machine: Text, Formula)
+
+// The parts of a `for` that a total doesn't take. Each key says whether it's descending.
+pub data Order { keys: List<(Formula, Bool)> = [] }
 
 // Each derived value may read the earlier ones.
 pub data Block { lets: List<(Text, Formula)> = [], nodes: List<Node> = [] }
@@ -51,8 +54,8 @@ pub data Plant {
 }
 
 // `place` names the nodes, branches and machines that lead to the line, so it's the same for as
-// long as the line stays on the screen.
-pub data Line { place: Text, text: Text, fields: List<Text> }
+// long as the line stays on the screen. The place of each row that it's in is in `rows`.
+pub data Line { place: Text, text: Text, fields: List<Text>, rows: List<Text> = [] }
 
 pub fn Design.source(self) -> Text {
   sensors = ["x: number = 1", "y: number = 0", "on: bool", `tag: text = "a"`]
@@ -82,12 +85,19 @@ fn Node.source(self) -> Text {
       tests = arms.map(((condition, block)) => "if {condition.source()} {block.source()}")
       tests.join(" else ") + if otherwise == Block {} { "" } else { " else {otherwise.source()}" }
     }
-    :each(machine, list, filter, block) => {
+    :each(machine, list, filter, order, block) => {
       condition = if filter is some(formula) { "where {formula.source()} " } else { "" }
-      "for {machine} in list{list} {condition}{block.source()}"
+      "for {machine} in list{list} {condition}{order.source()}{block.source()}"
     }
     :panel(at, machine, given) => "p{at}({machine}, {given.source()})"
   }
+}
+
+fn Order.source(self) -> Text {
+  keys = @keys.map(
+    ((key, is_descending)) => key.source() + if is_descending { " descending" } else { "" }
+  )
+  if keys.is_empty() { "" } else { "order by {keys.join(", ")} " }
 }
 
 // A formula on a higher level binds more tightly.
@@ -179,7 +189,32 @@ fn Design.lines_of(self, block: Block, plant: Plant, globals: Names, outer: Name
 }
 
 fn within(position: Int, lines: [Line]) -> List<Line> {
-  lines.map(line => Line { ..line, place: "{position}/{line.place}" })
+  lines.map(line => Line {
+    ..line,
+    place: "{position}/{line.place}",
+    rows: line.rows.map(row => "{position}/{row}"),
+  })
+}
+
+// Whether a machine with the keys `a` has to come before one with the keys `b`.
+fn Order.puts_before(self, a: [Datum], b: [Datum]) -> Bool {
+  for at, (_, is_descending) in @keys {
+    if a[at].is_known() != b[at].is_known() { return b[at].is_known() }
+    if not a[at].is_known() or a[at] == b[at] { continue }
+    return if is_descending { is_lower(b[at], a[at]) } else { is_lower(a[at], b[at]) }
+  }
+
+  false
+}
+
+fn is_lower(a: Datum, b: Datum) -> Bool {
+  match (a, b) {
+    (:number(low), :number(high)) => low < high
+    (:bool(low), :bool(high)) => not low and high
+    (:text(low, _), :text(high, _)) =>
+      low.char_list().map(c => Int(c)) < high.char_list().map(c => Int(c))
+    else => panic("a key has one kind")
+  }
 }
 
 fn Design.node_lines(self, node: Node, plant: Plant, globals: Names, names: Names) -> List<Line> {
@@ -200,15 +235,28 @@ fn Design.node_lines(self, node: Node, plant: Plant, globals: Names, names: Name
 
       within(arms.size, @lines_of(otherwise, plant, globals, names))
     }
-    :each(name, list, filter, row) => plant.lists[list].flat_map(machine => {
-      inner = names.with_machine(name, machine)
-      is_left_out = filter is some(formula) and formula.datum(plant, inner) != :bool(true)
-      if is_left_out {
-        List<Line>()
-      } else {
-        within(machine.arrival, @lines_of(row, plant, globals, inner))
+    :each(name, list, filter, order, block) => {
+      var rows = List<(Sensors, List<Datum>)>(), lines = List<Line>()
+      for machine in plant.lists[list] {
+        inner = names.with_machine(name, machine)
+        if filter is some(formula) and formula.datum(plant, inner) != :bool(true) { continue }
+        keys = order.keys.map(((key, _)) => key.datum(plant, inner))
+        rows.insert(
+          rows.find_where(row => order.puts_before(keys, row.1)) else rows.size,
+          (machine, keys),
+        )
       }
-    })
+
+      for (machine, _) in rows {
+        row = @lines_of(block, plant, globals, names.with_machine(name, machine))
+        lines.append(within(machine.arrival, row.map(line => Line {
+          ..line,
+          rows: line.rows + [""],
+        })))
+      }
+
+      lines
+    }
     :panel(at, machine, given) => {
       var inner = globals.with_machine("m1", names.machines[machine])
       inner.values["given"] = given.datum(plant, names)

@@ -1,13 +1,13 @@
 // Makes up screens and readings for the model. There are few names and values, so that they meet.
 
 import random { Rng }
-import ./model { Block, Datum, Design, Formula, Node, Piece, Plant, Sensors, Style, one }
+import ./model { Block, Datum, Design, Formula, Node, Order, Piece, Plant, Sensors, Style, one }
 
 type Kind = number | bool | text
 type Meaning = value(Kind) | machine(list: Size)
 
 const sensors: List<(Text, Kind)> = [("x", :number), ("y", :number), ("on", :bool), ("tag", :text)]
-const texts: List<Text> = ["", "a", "b", " ", "?", "1", "°é", `"{#\}`]
+const texts: List<Text> = ["", "a", "b", " ", "?", "1", "°é", `"{#\}`, "ab", "Z"]
 
 // An inner name often hides an input, a parameter, a machine or another derived value.
 const global_names = "a b c"
@@ -20,6 +20,7 @@ data Context {
   barred: Map<Text, Meaning> = Map(),
   panels: Size = 0,
   may_use_known: Bool = true,
+  may_order: Bool = true,
 }
 
 fn Context.with_name(self, name: Str, meaning: Meaning) -> Context {
@@ -61,8 +62,8 @@ pub fn formulas(edit rng: Rng) -> Design {
   Design { panels: [], top: Block { lets: globals, nodes } }
 }
 
-pub fn design(edit rng: Rng, may_use_known: Bool = true) -> Design {
-  var context = Context { may_use_known }
+pub fn design(edit rng: Rng, may_use_known: Bool = true, may_order: Bool = true) -> Design {
+  var context = Context { may_use_known, may_order }
   globals = lets(edit rng, edit context, global_names)
   var panels = List<Block>()
   for _ in 0..2 {
@@ -115,7 +116,8 @@ fn node(edit rng: Rng, context: Context, depth: Int) -> Node {
     (name, list) = (one_of(edit rng, inner_names), Size(rng.below(2)))
     inner = context.with_name(name, :machine(list))
     filter: Formula? = if rng.chance(0.3) { formula(edit rng, inner, :bool, 1) } else { none }
-    return :each(name, list, filter, block(edit rng, inner, depth - 1))
+    parts = if context.may_order and rng.chance(0.5) { order(edit rng, inner) } else { Order {} }
+    return :each(name, list, filter, parts, block(edit rng, inner, depth - 1))
   }
 
   machine = rng.choice(context.names_for(:machine(0)))
@@ -124,6 +126,16 @@ fn node(edit rng: Rng, context: Context, depth: Int) -> Node {
   }
 
   :line(pieces(edit rng, context, 1))
+}
+
+fn order(edit rng: Rng, row: Context) -> Order {
+  count = Size(rng.between(1, 3))
+  keys = List.filled_by(count, _ => {
+    kind = any_kind(edit rng)
+    (formula(edit rng, row, kind, 1), rng.chance(0.5))
+  })
+
+  Order { keys }
 }
 
 fn pieces(edit rng: Rng, context: Context, depth: Int) -> List<Piece> {
@@ -235,7 +247,7 @@ pub fn switched(edit rng: Rng) -> Design {
     ("yes", :constant(:bool(true))),
     ("no", :unary("not", :name("yes"))),
   ]
-  rows = Node.each("row", 0, none, Block { lets: made, nodes })
+  rows = Node.each("row", 0, none, Order {}, Block { lets: made, nodes })
   Design { panels: [], top: Block { lets: switches, nodes: [rows] } }
 }
 
@@ -291,10 +303,43 @@ pub fn flat(edit rng: Rng) -> Design {
       :when([(formula(edit rng, row, :bool, 0), details)], Block {}),
     ]
     filter: Formula? = if rng.chance(0.5) { formula(edit rng, row, :bool, 0) } else { none }
-    nodes.push(:each("m", 0, filter, Block { nodes: lines }))
+    nodes.push(:each("m", 0, filter, Order {}, Block { nodes: lines }))
   }
 
   Design { panels: [], top: Block { nodes } }
+}
+
+// Ordered lists whose rows often change places, gain their first line or lose their last. They're
+// `depth` deep, with lines that come and go around each.
+pub fn ordered(edit rng: Rng, depth: Int) -> Design {
+  Design { panels: [], top: Block { nodes: ordered_nodes(edit rng, Context {}, depth) } }
+}
+
+fn ordered_nodes(edit rng: Rng, context: Context, depth: Int) -> List<Node> {
+  if depth == 0 { return [passing_lines(edit rng, context)] }
+  (name, list) = ("m{depth}", Size(rng.below(2)))
+  inner = context.with_name(name, :machine(list))
+  filter: Formula? = if rng.chance(0.3) { formula(edit rng, inner, :bool, 0) } else { none }
+  var parts = order(edit rng, inner)
+  parts.keys.insert(rng.below(2), (:field(name, one_of(edit rng, "x y on tag")), rng.chance(0.5)))
+  if depth > 1 and rng.chance(0.2) { parts = Order {} }
+
+  var nodes = ordered_nodes(edit rng, inner, depth - 1)
+  if rng.chance(0.5) { nodes.push(:line([:field(:field(name, "id"), Style {})])) }
+  [
+    passing_lines(edit rng, context),
+    :each(name, list, filter, parts, Block { nodes }),
+    passing_lines(edit rng, context),
+  ]
+}
+
+fn passing_lines(edit rng: Rng, context: Context) -> Node {
+  blocks = List.filled_by(2, _ => {
+    count = Size(rng.below(3))
+    Block { nodes: List.filled_by(count, _ => Node.line(pieces(edit rng, context, 0))) }
+  })
+
+  :when([(formula(edit rng, context, :bool, 0), blocks[0])], blocks[1])
 }
 
 // Changes one thing in the plant, and returns the reading that says so.

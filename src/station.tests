@@ -391,11 +391,13 @@ test "a row is moved before the rows inside it, and before lines above it come o
 
 // The test makes the edits by itself, and refuses one that's misplaced or that changes nothing.
 fn make_edits(edit screen: List<Text>, batch: [Edit]) {
-  expect batch.map(each => each.line).is_sorted()
+  moves = batch.count(each => each.change is :move(_, _))
+  expect batch[..moves].all(each => each.change is :move(_, _))
+  expect batch[moves..].map(each => each.line).is_sorted()
   for each in batch {
     at = each.line - 1
     match each.change {
-      :move(_, _) => panic("no list moves its rows yet")
+      :move(count, to) => make_move(edit screen, each.line, count, to)
       :insert(text) => screen.insert(at, text)
       :delete(count) => {
         expect count > 0
@@ -409,6 +411,67 @@ fn make_edits(edit screen: List<Text>, batch: [Edit]) {
       }
     }
   }
+}
+
+fn make_move<T>(edit screen: List<T>, line: Int, count: Int, to: Int) {
+  expect count > 0 and to != line
+  var taken = List<T>()
+  for _ in 0..count { taken.push(screen.remove(line - 1)) }
+  for at, each in take taken { screen.insert(to - 1 + at, each) }
+}
+
+// Returns the rows of each list that have lines on both screens, in the order of the first.
+fn lasting_rows(lines: [model.Line], other: [model.Line]) -> Map<Text, List<Text>> {
+  others = Set.of(other.flat_map(line => line.rows))
+  var lists = Map<Text, List<Text>>()
+  for row in Set.of(lines.flat_map(line => line.rows)) {
+    (list, _) = row.trim_suffix("/").cut_last('/')
+    if others.has(row) { lists.get_or_insert(list, []).push(row) }
+  }
+
+  lists
+}
+
+// Every row outside the longest sequence that's in both orders takes a move.
+fn fewest_moves(before: [Text], after: [Text]) -> Int {
+  places = before.map(row => after.find(row) else panic("both orders have the same rows"))
+  var longest = List.filled(places.size, 1)
+  for at in 0..places.size {
+    for earlier in 0..at {
+      if places[earlier] < places[at] { longest[at] = max(longest[at], longest[earlier] + 1) }
+    }
+  }
+
+  places.size - (longest.max() else 0)
+}
+
+// Each move carries one lasting row just as it was, and each list gets its new order by the fewest.
+fn expect_least_moves(batch: [Edit], before: [model.Line], after: [model.Line]) {
+  (old_order, new_order) = (lasting_rows(before, after), lasting_rows(after, before))
+  var screen = copy before, moves = 0
+  for each in batch {
+    :move(count, to) = each.change else continue
+    carried = screen[each.line - 1..each.line - 1 + count]
+    expect carried[0].rows.any(row => {
+      carried == before.filter(line => line.rows.has(row)) and after.any(line => line.rows.has(row))
+    })
+
+    make_move(edit screen, each.line, count, to)
+    moves += 1
+  }
+
+  expect lasting_rows(screen, after) == new_order
+  expect moves == old_order.map((list, rows) => fewest_moves(rows, new_order[list])).sum()
+
+  // The other edits leave every line that lasts, and no other.
+  var places: List<Text?> = screen.map(line => some(line.place))
+  for each in batch {
+    if each.change is :delete(count) { places.remove_range(each.line - 1, each.line - 1 + count) }
+    if each.change is :insert(_) { places.insert(each.line - 1, none) }
+  }
+
+  earlier = Set.of(before.map(line => line.place))
+  expect places == after.map(line => if earlier.has(line.place) { some(line.place) } else { none })
 }
 
 // Only a line that wasn't showing may be inserted, and only a field that has changed be replaced.
@@ -459,6 +522,7 @@ fn compare_with_model(
     make_edits(edit screen, update.edits)
     expect screen == lines.map(line => line.text)
     expect_least_edits(update.edits, before, lines)
+    expect_least_moves(update.edits, before, lines)
     expect Set.of(update.runs).size == update.runs.size
     expect update.runs.map(run => run.step).is_sorted()
   }
@@ -494,6 +558,27 @@ test "long lists give the model's screen, as their machines come and go" (seed: 
   compare_with_model(design, edit rng, max_machines: 80, max_readings: 250)
 }
 
+test "ordered lists inside each other give the model's screen, by the fewest moves" (seed: u64) {
+  set_time_limit(120s)
+  var rng = random.new(seed)
+  depth = rng.between(2, 3)
+  design = random_screens.ordered(edit rng, depth)
+  compare_with_model(
+    design,
+    edit rng,
+    max_machines: if depth == 2 { 5 } else { 3 },
+    max_readings: 12,
+  )
+}
+
+test "so do long ordered lists, whether a few of their rows change or most do" (seed: u64) {
+  set_time_limit(120s)
+  var rng = random.new(seed)
+  design = random_screens.ordered(edit rng, 1)
+  max_readings = if rng.chance(0.5) { 20 } else { 200 }
+  compare_with_model(design, edit rng, max_machines: 40, max_readings: max_readings)
+}
+
 test "a batch runs each step that its changes reach, and no other" (seed: u64) {
   set_time_limit(120s)
   var rng = random.new(seed), plant = model.Plant {}
@@ -522,10 +607,13 @@ fn drawn(compiled: Program, latest: Readings) -> List<Text> {
 }
 
 // This needs no model: a line that has no `?` would have been there with the sensor working too.
+// Ordered lists are left out, since a dead sensor changes their order.
 test "when a sensor dies, lines can vanish or show `?`, but say nothing new" (seed: u64) {
   set_time_limit(120s)
   var rng = random.new(seed), plant = model.Plant {}
-  compiled = compile.compile(random_screens.design(edit rng, may_use_known: false).source())
+  compiled = compile.compile(
+    random_screens.design(edit rng, may_use_known: false, may_order: false).source()
+  )
   var latest = Readings.new(compiled.inputs, compiled.lists)
   for _ in 0..40 {
     reading = random_screens.reading(edit rng, edit plant)
