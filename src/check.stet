@@ -180,6 +180,11 @@ fn Checker.check_ordered(edit self, ordering: Ordering, edit row: Body) {
   @define_machine(ordering.each)
   @expect_kind(ordering.filter, :bool)
   for key in ordering.keys { _ = @kind_of(key.formula) }
+  @scope.leave()
+  if ordering.limit is some(limit) { @expect_kind(limit, :number) }
+
+  @scope.enter()
+  @define_machine(ordering.each)
   @check_body(edit row)
   @scope.leave()
 }

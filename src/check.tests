@@ -216,3 +216,10 @@ test "an ordered list's `where` is a bool, and its keys are of any kind" {
   expect refusal(`list a {} panel p() { for m in a order by 1 { p() } } screen {}`)
     == "p() | `p` depends on itself: p -> p"
 }
+
+test "a limit is a number, and sees only names from outside the row" {
+  expect screen_refusal(`for o in ovens first "2" {}`) == `"2" | expected number, but this is text`
+  expect screen_refusal(`for o in ovens first o.heat {}`) == "o.heat | nothing is called `o`"
+  expect screen_refusal(`for o in ovens first a { let a = 1 }`) == "a | nothing is called `a`"
+  expect screen_refusal(`for o in ovens { for o in mills first o.heat {} }`) == "accepted"
+}

@@ -143,8 +143,9 @@ fn Compiler.add_repeat(edit self, each: Each, body: Body) {
 
 fn Compiler.add_ordered(edit self, ordering: Ordering, body: Body) {
   (survey, rank) = @add_ranking(ordering)
+  limit = ordering.limit.map(formula => @code_for(formula))
   rows = @enter_rows(ordering.each)
-  @add_section(:arrange(@next_item(), Arrangement { rows, survey, rank }))
+  @add_section(:arrange(@next_item(), Arrangement { rows, survey, rank, limit }))
   @add_body_to(rows.routine, body)
   @scope.leave()
 }

@@ -79,8 +79,11 @@ pub fn step_text(compiled: Program, id: StepId) -> Text {
     :total(none, fold, _, contribute) => "{fold.word} of #{contribute}"
     :total(some(name), fold, _, contribute) => "{name} = {fold.word} of #{contribute}"
     :survey(rows) => "survey {rows_text(compiled, rows)}"
-    :rank(filter, keys) => "rank{where_text(compiled, filter)} {keys_text(compiled, keys)}"
-    :arrange(_, list) => "show {rows_text(compiled, list.rows)} in the order of #{list.rank}"
+    :rank(filter, keys) => "rank{where_text(compiled, filter)}{keys_text(compiled, keys)}"
+    :arrange(_, list) => {
+      first = if list.limit is some(limit) { ", first {code_text(compiled, limit)}" } else { "" }
+      "show {rows_text(compiled, list.rows)} in the order of #{list.rank}{first}"
+    }
   }
 
   "#{id} {action}"
@@ -94,7 +97,7 @@ fn keys_text(compiled: Program, keys: [OrderKey]) -> Text {
   texts = keys.map(
     key => code_text(compiled, key.code) + if key.is_descending { " descending" } else { "" }
   )
-  "by {texts.join(", ")}"
+  if keys.is_empty() { " as added" } else { " by {texts.join(", ")}" }
 }
 
 fn rows_text(compiled: Program, rows: Rows) -> Text {

@@ -389,6 +389,74 @@ test "a panel's switch decides what its totals count, and hides no mistake" with
   })
 }
 
+test "keys of every kind put a list in order, with unknown ones first" with scenarios {
+  with_tool(() => {
+    write_file(
+      "ovens",
+      `
+        list ovens { area: text, temp: number, on: bool = true }
+        screen {
+          "area, then hottest"
+          for o in ovens order by o.area, o.temp descending { "{o.id}" }
+          "on first"
+          for o in ovens order by o.on descending first 5 { "{o.id}" }
+          "label"
+          for o in ovens order by "{o.area}{o.temp}" descending first 4 { "{o.id} {o.area}{o.temp}" }
+        }
+        `,
+    )
+    readings = `
+      add ovens p; ovens[p].area = "a"; ovens[p].temp = 9; ovens[p].on = false
+      add ovens q; ovens[q].area = "a"; ovens[q].temp = 10
+      add ovens r; ovens[r].area = "Z"; ovens[r].temp = -5
+      add ovens s; ovens[s].area = "a"
+      add ovens t; ovens[t].temp = 1; ovens[t].on = ?
+      add ovens u; ovens[u].area = "a"; ovens[u].temp = 10
+      `.replace("; ", "\n")
+    screen = "area, then hottest|t|r|s|q|u|p|on first|t|q|r|s|u|label|s a?|t ?1|p a9|q a10"
+    expect run_command("render ovens -", input: "{readings}\n")
+      == printed(screen.replace("|", "\n"))
+  })
+}
+
+test "the words of an ordered list are still good names" with scenarios {
+  with_tool(() => {
+    write_file(
+      "words",
+      `
+        input first: number = 2
+        input descending: number = -1
+        list order { by: number }
+        screen {
+          for by in order where by.by > first order by by.by * descending descending first first {
+            "{by.id} {by.by}"
+          }
+        }
+        `,
+    )
+    readings = [("a", 5), ("b", 1), ("c", 4), ("d", 3)]
+      .map(((id, by)) => "add order {id}\norder[{id}].by = {by}\n")
+      .join("")
+    expect run_command("render words -", input: readings) == printed("d 3\nc 4")
+  })
+}
+
+test "a limit that mentions its row is refused with its place" with scenarios {
+  with_tool(() => {
+    write_file(
+      "ovens",
+      `
+        list ovens { temp: number }
+        screen {
+          for o in ovens order by o.temp first o.temp { "{o.id}" }
+        }
+        `,
+    )
+    expect run_command("replay ovens -", input: "add ovens a\n")
+      == CommandResult { exit_code: 1, stderr: "ovens:3:40: nothing is called `o`\n" }
+  })
+}
+
 test "--trace lists the steps that run" with scenarios {
   with_tool(() => {
     write_file("ovens", `list ovens { heat: number } screen { for o in ovens { "{o.heat:.0}" } }`)

@@ -27,7 +27,7 @@ pub type Node =
   | panel(Size, machine: Text, Formula)
 
 // The parts of a `for` that a total doesn't take. Each key says whether it's descending.
-pub data Order { keys: List<(Formula, Bool)> = [] }
+pub data Order { keys: List<(Formula, Bool)> = [], limit: Formula? = none }
 
 // Each derived value may read the earlier ones.
 pub data Block { lets: List<(Text, Formula)> = [], nodes: List<Node> = [] }
@@ -97,7 +97,8 @@ fn Order.source(self) -> Text {
   keys = @keys.map(
     ((key, is_descending)) => key.source() + if is_descending { " descending" } else { "" }
   )
-  if keys.is_empty() { "" } else { "order by {keys.join(", ")} " }
+  first = if @limit is some(limit) { "first {limit.source()} " } else { "" }
+  if keys.is_empty() { first } else { "order by {keys.join(", ")} {first}" }
 }
 
 // A formula on a higher level binds more tightly.
@@ -245,6 +246,11 @@ fn Design.node_lines(self, node: Node, plant: Plant, globals: Names, names: Name
           rows.find_where(row => order.puts_before(keys, row.1)) else rows.size,
           (machine, keys),
         )
+      }
+
+      if order.limit is some(limit) {
+        :number(millionths) = limit.datum(plant, names) else return []
+        while not rows.is_empty() and rows.size * one > millionths { _ = rows.pop() }
       }
 
       for (machine, _) in rows {

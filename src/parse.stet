@@ -144,16 +144,25 @@ fn always_true(at: Size) -> Expr { Expr { at, form: :literal(:bool(true)) } }
 
 fn parse_repeat(edit input: Scanner) -> Item {
   each = parse_each(edit input)
-  filter: Expr? = if eat_keyword(edit input, "where") { parse_expr(edit input) } else { none }
+  filter = parse_after(edit input, "where")
   keys = parse_keys(edit input)
+  limit = parse_after(edit input, "first")
   body = parse_body(edit input)
-  if not keys.is_empty() {
-    return :ordered(Ordering { each, filter: filter else always_true(each.list.at), keys }, body)
+  if not keys.is_empty() or limit is not none {
+    return :ordered(
+      Ordering { each, filter: filter else always_true(each.list.at), keys, limit },
+      body,
+    )
   }
 
   // In a plain list, a `where` is short for an `if` around the whole body.
   condition = filter else return :repeat(each, body)
   :repeat(each, Body { items: [:conditional([Arm { condition, body }])] })
+}
+
+// Parses a formula, if the word comes next.
+fn parse_after(edit input: Scanner, word: Str) -> Expr? {
+  if eat_keyword(edit input, word) { parse_expr(edit input) } else { none }
 }
 
 fn parse_keys(edit input: Scanner) -> List<Key> {
@@ -289,12 +298,7 @@ fn parse_total(edit input: Scanner, fold: Fold) -> Total {
   }
 
   each = parse_each(edit input)
-  filter = if eat_keyword(edit input, "where") {
-    parse_expr(edit input)
-  } else {
-    always_true(input.offset())
-  }
-
+  filter = parse_after(edit input, "where") else always_true(input.offset())
   expect_symbol(edit input, ")")
   Total { fold, amount, each, filter }
 }

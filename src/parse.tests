@@ -56,10 +56,13 @@ test "deep nesting is refused, and a long sum isn't" {
   expect refusal("let a = 1{" + 1".repeat(5000)} screen \{}") == "accepted"
 }
 
-test "`order by` follows `where`, and only in a list of rows" {
+test "`where`, `order by` and `first` come in that order, and the last two only in a list of rows" {
   expect refusal(`screen { for o in a order o.id {} }`) == "26: expected `by`"
   expect refusal(`screen { for o in a order by {} }`) == "29: expected a value"
   expect refusal(`screen { for o in a order by 1, {} }`) == "32: expected a value"
   expect refusal(`screen { for o in a order by 1 where true {} }`) == "31: expected `\{`"
+  expect refusal(`screen { for o in a first 1 order by 1 {} }`) == "28: expected `\{`"
+  expect refusal(`screen { for o in a first {} }`) == "26: expected a value"
   expect refusal(`let a = count(o in b order by 1)`) == "21: expected `)`"
+  expect refusal(`let a = count(o in b first 1)`) == "21: expected `)`"
 }

@@ -43,7 +43,7 @@ pub type Action =
 pub data Branch { condition: Code, routine: RoutineId }
 
 pub data OrderKey { code: Code, is_descending: Bool }
-pub data Arrangement { rows: Rows, survey: StepId, rank: StepId }
+pub data Arrangement { rows: Rows, survey: StepId, rank: StepId, limit: Code? }
 
 // A copy of `routine` for each machine in a list.
 pub data Rows { list: Size, routine: RoutineId }
@@ -169,7 +169,9 @@ pub spec fn Action.needs(self, signal: Signal) -> Bool {
     :contribute(_, amount, filter) => amount.mentions(signal) or filter.mentions(signal)
     :total(_, _, gather, contribute) => signal is :step(id) and (id == gather or id == contribute)
     :rank(filter, keys) => filter.mentions(signal) or any key in keys { key.code.mentions(signal) }
-    :arrange(_, list) => signal == :members(list.rows.list) or signal == :step(list.rank)
+    :arrange(_, list) => signal == :members(list.rows.list)
+      or signal == :step(list.rank)
+      or (list.limit is some(limit) and limit.mentions(signal))
   }
 }
 
@@ -184,5 +186,6 @@ fn Action.reads(self) -> List<Signal> {
     :total(_, _, gather, contribute) => [:step(gather), :step(contribute)]
     :rank(filter, keys) => filter.reads() + keys.flat_map(key => key.code.reads())
     :arrange(_, list) => [:members(list.rows.list), :step(list.rank)]
+      + (list.limit.map(limit => limit.reads()) else [])
   }
 }

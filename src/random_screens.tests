@@ -116,7 +116,12 @@ fn node(edit rng: Rng, context: Context, depth: Int) -> Node {
     (name, list) = (one_of(edit rng, inner_names), Size(rng.below(2)))
     inner = context.with_name(name, :machine(list))
     filter: Formula? = if rng.chance(0.3) { formula(edit rng, inner, :bool, 1) } else { none }
-    parts = if context.may_order and rng.chance(0.5) { order(edit rng, inner) } else { Order {} }
+    parts = if context.may_order and rng.chance(0.5) {
+      order(edit rng, context, inner)
+    } else {
+      Order {}
+    }
+
     return :each(name, list, filter, parts, block(edit rng, inner, depth - 1))
   }
 
@@ -128,14 +133,16 @@ fn node(edit rng: Rng, context: Context, depth: Int) -> Node {
   :line(pieces(edit rng, context, 1))
 }
 
-fn order(edit rng: Rng, row: Context) -> Order {
-  count = Size(rng.between(1, 3))
+fn order(edit rng: Rng, outer: Context, row: Context) -> Order {
+  count = Size(rng.below(4))
   keys = List.filled_by(count, _ => {
     kind = any_kind(edit rng)
     (formula(edit rng, row, kind, 1), rng.chance(0.5))
   })
 
-  Order { keys }
+  if rng.chance(0.5) { return Order { keys } }
+  spare = Formula.constant(:number(pick(edit rng, [0, one, 2 * one, 12 * one])))
+  Order { keys, limit: :binary(formula(edit rng, outer, :number, 1), "+", spare) }
 }
 
 fn pieces(edit rng: Rng, context: Context, depth: Int) -> List<Piece> {
@@ -320,8 +327,11 @@ fn ordered_nodes(edit rng: Rng, context: Context, depth: Int) -> List<Node> {
   (name, list) = ("m{depth}", Size(rng.below(2)))
   inner = context.with_name(name, :machine(list))
   filter: Formula? = if rng.chance(0.3) { formula(edit rng, inner, :bool, 0) } else { none }
-  var parts = order(edit rng, inner)
-  parts.keys.insert(rng.below(2), (:field(name, one_of(edit rng, "x y on tag")), rng.chance(0.5)))
+  var parts = order(edit rng, context, inner)
+  parts.keys.insert(
+    rng.below(parts.keys.size + 1),
+    (:field(name, one_of(edit rng, "x y on tag")), rng.chance(0.5)),
+  )
   if depth > 1 and rng.chance(0.2) { parts = Order {} }
 
   var nodes = ordered_nodes(edit rng, inner, depth - 1)

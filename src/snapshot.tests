@@ -105,7 +105,14 @@ fn Walk.visit_section(edit self, id: StepId, here: Surroundings) {
 }
 
 fn Walk.visit_ordered(edit self, id: StepId, list: Arrangement, outer: Surroundings) {
-  for rank in outer.ranks[id] { _ = @visit_row(list.rows, rank.machine, outer) }
+  for at, rank in outer.ranks[id] {
+    if list.limit is some(limit) {
+      :number(rows) = outer.value_of(limit) else return
+      if rows.units < (at + 1) * 1_000_000 { return }
+    }
+
+    _ = @visit_row(list.rows, rank.machine, outer)
+  }
 }
 
 fn Walk.visit_rows(edit self, rows: Rows, outer: Surroundings) -> List<Answer> {

@@ -8,6 +8,7 @@ import ./frames { FrameId, Frames, Key, Place, SectionId }
 import ./program {
   Arrangement, Branch, OrderKey, Program, RoutineId, Rows, Signal, StepId, screen_routine,
 }
+import ./ranking
 import ./ranks { Rank, SortKey }
 import ./readings { Changes, FieldChange, Readings, Serial }
 import ./value { Value }
@@ -214,7 +215,8 @@ fn Station.rank(self, pass: Pass, frame: FrameId, filter: Code, keys: [OrderKey]
 
 fn Station.arrange(edit self, edit pass: Pass, section: SectionId, list: Arrangement) {
   survey = SectionId { frame: section.frame, cell: pass.program.steps[list.survey].cell }
-  shift = @frames.ranking(survey).settle(none)
+  limit = list.limit.map(code => ranking.rows_allowed(@evaluate(pass, section.frame, code)))
+  shift = @frames.ranking(survey).settle(limit)
   for machine in shift.hidden { @hide(edit pass, section, machine) }
   for machine in shift.shown { @show(edit pass, section, machine, list.rows.routine) }
   for machine in shift.reranked { @frames.rerank(section, machine) }

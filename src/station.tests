@@ -389,6 +389,53 @@ test "a row is moved before the rows inside it, and before lines above it come o
   ])[2] == "move 10-13 to 2; move 5 to 3; move 5 to 4; delete 1"
 }
 
+test "a row beyond the limit runs only its keys, and comes back with current values" {
+  source = `
+    list ovens { temp: number, note: text = "ok" }
+    screen { for o in ovens order by o.temp descending first 2 { let loud = "{o.note}!" "{loud}" } }
+    `
+  setup = machines("ovens", "temp", "a=90 b=80 c=70")
+  unseen = `ovens[c].note = "door open"; ovens[c].temp = 75`
+  expect last_runs(source, [setup, unseen]) == "rank[c] show"
+  expect last_runs(source, [setup, `ovens[b].note = "cold"; ovens[b].temp = 1`])
+    == "rank[b] show loud[c] write[c]"
+  expect replay(source, [setup, unseen, "ovens[c].temp = ?"])[2..]
+    == ["", `insert 1 "door open!"; delete 3`]
+}
+
+test "the outer and inner lists each have their own order and limit" {
+  source = `
+    list halls { rows: number = 3 }
+    list ovens { hall: text, temp: number }
+    screen {
+      for h in halls order by max(o.temp for o in ovens where o.hall == h.id) descending {
+        "hall {h.id}"
+        for o in ovens where o.hall == h.id order by o.temp descending first h.rows { "  {o.id}" }
+      }
+    }
+    `
+  setup: List<Text> = [
+    "add halls x; add halls y; add halls z; halls[y].rows = 1",
+    machines("ovens", "temp", "a=90 b=80 c=70 d=60 e=65 f=50"),
+    `ovens[a].hall = "x"; ovens[b].hall = "x"; ovens[c].hall = "x"`,
+    `ovens[d].hall = "y"; ovens[e].hall = "y"; ovens[f].hall = "z"`,
+  ]
+  expect replay(source, [
+    setup.join(";"),
+    "ovens[c].temp = 91",
+    "ovens[f].temp = 99",
+    "halls[y].rows = 2",
+  ])
+    == [
+      "",
+      `insert 1 "hall x"; insert 2 "  a"; insert 3 "  b"; insert 4 "  c"; `
+        + `insert 5 "hall y"; insert 6 "  e"; insert 7 "hall z"; insert 8 "  f"`,
+      "move 4 to 2",
+      "move 7-8 to 1",
+      `insert 9 "  d"`,
+    ]
+}
+
 // The test makes the edits by itself, and refuses one that's misplaced or that changes nothing.
 fn make_edits(edit screen: List<Text>, batch: [Edit]) {
   moves = batch.count(each => each.change is :move(_, _))
@@ -607,7 +654,7 @@ fn drawn(compiled: Program, latest: Readings) -> List<Text> {
 }
 
 // This needs no model: a line that has no `?` would have been there with the sensor working too.
-// Ordered lists are left out, since a dead sensor changes their order.
+// Ordered lists are left out, since a dead sensor changes their order and what's in their limit.
 test "when a sensor dies, lines can vanish or show `?`, but say nothing new" (seed: u64) {
   set_time_limit(120s)
   var rng = random.new(seed), plant = model.Plant {}
