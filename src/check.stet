@@ -176,6 +176,7 @@ fn Checker.check_body(edit self, edit body: Body) {
 }
 
 fn Checker.check_ordered(edit self, ordering: Ordering, edit row: Body) {
+  if ordering.number is some(number) { refuse_duplicates([number, ordering.each.machine]) }
   @scope.enter()
   @define_machine(ordering.each)
   @expect_kind(ordering.filter, :bool)
@@ -185,6 +186,7 @@ fn Checker.check_ordered(edit self, ordering: Ordering, edit row: Body) {
 
   @scope.enter()
   @define_machine(ordering.each)
+  if ordering.number is some(number) { @scope.define(number.text, :value(:number)) }
   @check_body(edit row)
   @scope.leave()
 }

@@ -223,3 +223,13 @@ test "a limit is a number, and sees only names from outside the row" {
   expect screen_refusal(`for o in ovens first a { let a = 1 }`) == "a | nothing is called `a`"
   expect screen_refusal(`for o in ovens { for o in mills first o.heat {} }`) == "accepted"
 }
+
+test "a row's number has any name but its machine's, and is seen only inside the braces" {
+  expect screen_refusal(`for n, o in ovens { "{n:.1}" p(o) }`) == "accepted"
+  expect screen_refusal(`for n, o in ovens { let n = true if n {} }`) == "accepted"
+  expect screen_refusal(`let n = true for n, o in ovens where n { "{-n}" }`) == "accepted"
+  expect screen_refusal(`for o, o in ovens {}`) == "o | `o` is already defined"
+  expect screen_refusal(`for n, o in ovens { if n {} }`) == "n | expected bool, but this is number"
+  outside = each("where n > 1 \{}"[..], "order by n \{}", "first n \{}", `{} "{n }"`)
+  expect screen_refusal("for n, o in ovens {outside}") == "n | nothing is called `n`"
+}

@@ -145,7 +145,9 @@ fn Compiler.add_ordered(edit self, ordering: Ordering, body: Body) {
   (survey, rank) = @add_ranking(ordering)
   limit = ordering.limit.map(formula => @code_for(formula))
   rows = @enter_rows(ordering.each)
-  @add_section(:arrange(@next_item(), Arrangement { rows, survey, rank, limit }))
+  number = ordering.number.map(name => name.text)
+  step = @add_section(:arrange(@next_item(), Arrangement { rows, number, survey, rank, limit }))
+  if number is some(name) { @scope.define(name, :value(:load(:row_number(step)))) }
   @add_body_to(rows.routine, body)
   @scope.leave()
 }
@@ -218,9 +220,10 @@ fn Compiler.enter_rows(edit self, each: Each) -> Rows {
 }
 
 // A section's step comes before the steps inside it, so those don't run once it's hidden.
-fn Compiler.add_section(edit self, take action: Action) {
+fn Compiler.add_section(edit self, take action: Action) -> ignorable StepId {
   step = @program.add_step(@routine, action)
   @program.add_item(@routine, :section(step))
+  step
 }
 
 fn Compiler.next_item(self) -> Size { @program.routines[@routine].layout.size }

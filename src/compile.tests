@@ -56,6 +56,7 @@ test "a derived value is calculated for each row only if it reads something of t
     expect step.reads.any(signal => match signal {
       :step(id) => row_around(compiled, compiled.steps[id].routine) == row
       :machine_field(owner, _) | :machine_id(owner) => owner == row
+      :row_number(arrange) => compiled.arrangement(arrange).rows.routine == row
       :input(_) | :members(_) | :pending_total(_) => false
     })
   }

@@ -1,5 +1,6 @@
-// Prints a Program for an engineer to read. `#3` is step 3, and `name#3` is that step's result.
-// `m'` is a machine that's called `m` inside the row of another `m`.
+// Prints a Program for an engineer to read. `#3` is step 3, and `name#3` is that step's result,
+// or the number that it gives a row. `m'` is a machine that's called `m` inside the row of another
+// `m`.
 
 import ./formulas { Code, Part }
 import ./program {
@@ -21,7 +22,9 @@ pub fn text_of(compiled: Program) -> Text {
     for item in routine.layout { lines.push("    {item_text(item)}") }
     if not routine.steps.is_empty() { lines.push("  update") }
     for step in routine.steps {
-      lines.push("    {step_text(compiled, step)}{marks_text(compiled.marks_of(:step(step)))}")
+      is_list = compiled.steps[step].action is :arrange(_, _)
+      marks = compiled.marks_of(if is_list { :row_number(step) } else { :step(step) })
+      lines.push("    {step_text(compiled, step)}{marks_text(marks)}")
     }
   }
 
@@ -82,7 +85,7 @@ pub fn step_text(compiled: Program, id: StepId) -> Text {
     :rank(filter, keys) => "rank{where_text(compiled, filter)}{keys_text(compiled, keys)}"
     :arrange(_, list) => {
       first = if list.limit is some(limit) { ", first {code_text(compiled, limit)}" } else { "" }
-      "show {rows_text(compiled, list.rows)} in the order of #{list.rank}{first}"
+      "show {rows_text(compiled, list.rows, list.number)} in the order of #{list.rank}{first}"
     }
   }
 
@@ -100,9 +103,10 @@ fn keys_text(compiled: Program, keys: [OrderKey]) -> Text {
   if keys.is_empty() { " as added" } else { " by {texts.join(", ")}" }
 }
 
-fn rows_text(compiled: Program, rows: Rows) -> Text {
-  name = machine_text(compiled, rows.routine)
-  "routine {rows.routine} for {name} in {compiled.lists[rows.list].name.text}"
+fn rows_text(compiled: Program, rows: Rows, number: Text? = none) -> Text {
+  machine = machine_text(compiled, rows.routine)
+  names = if number is some(name) { "{name}, {machine}" } else { machine }
+  "routine {rows.routine} for {names} in {compiled.lists[rows.list].name.text}"
 }
 
 fn machine_of(compiled: Program, row: RoutineId) -> MachineName {
@@ -147,6 +151,8 @@ fn signal_text(compiled: Program, signal: Signal) -> Text {
       "{machine_text(compiled, row)}.{field.name.text}"
     }
     :machine_id(row) => "{machine_text(compiled, row)}.id"
+    :row_number(id) =>
+      "{compiled.arrangement(id).number else panic("only a named number is read")}#{id}"
     :pending_total(_) => panic("no step reads a pending total")
   }
 }

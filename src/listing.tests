@@ -113,6 +113,51 @@ test "a list's rows have a routine" {
     `
 }
 
+test "an ordered list ranks each machine in one routine, and shows its rows in another" {
+  text = listing(`
+    input room: number
+    list ovens { on: bool, heat: number }
+    screen {
+      for n, o in ovens where o.on order by o.heat descending, o.id first room - 1 { "{n} {o.heat}" }
+      for o in ovens first 3 {}
+    }
+    `)
+  expect text == `
+    readings
+      room  -> mark #2
+      add or remove ovens  -> mark #0 #2 #5 #7
+      ovens[].on  -> mark #1
+      ovens[].heat  -> mark #1 #4
+
+    routine 0
+      fixed
+        section #2
+        section #7
+      update
+        #0 survey routine 1 for o in ovens
+        #2 show routine 2 for n, o in ovens in the order of #1, first room - 1  -> mark #3
+        #5 survey routine 3 for o in ovens
+        #7 show routine 4 for o in ovens in the order of #6, first 3
+
+    routine 1
+      update
+        #1 rank where o.on by o.heat descending, o.id  -> mark #2
+
+    routine 2
+      fixed
+        "{#3} {#4}"
+      update
+        #3 write {n#2}
+        #4 write {o.heat}
+
+    routine 3
+      update
+        #6 rank as added  -> mark #7
+
+    routine 4
+    `
+}
+
 test "a total gathers a term from each machine" {
   text = listing(`list ovens { heat: number } screen { "{count(o in ovens where o.heat > 9)}" }`)
   expect text == `
@@ -163,6 +208,12 @@ test "constant text that quotes an unknown value isn't listed as known text" {
 fn signals_around(compiled: Program, id: RoutineId) -> List<Signal> {
   routine = compiled.routines[id]
   var signals = routine.steps.map(step => Signal.step(step))
+  for step, each in compiled.steps {
+    if each.action is :arrange(_, list) and list.rows.routine == id and list.number is not none {
+      signals.push(:row_number(step))
+    }
+  }
+
   if routine.machine is some(machine) {
     signals.push(:machine_id(id))
     for at in 0..compiled.lists[machine.list].fields.size { signals.push(:machine_field(id, at)) }

@@ -27,7 +27,7 @@ pub type Node =
   | panel(Size, machine: Text, Formula)
 
 // The parts of a `for` that a total doesn't take. Each key says whether it's descending.
-pub data Order { keys: List<(Formula, Bool)> = [], limit: Formula? = none }
+pub data Order { number: Text? = none, keys: List<(Formula, Bool)> = [], limit: Formula? = none }
 
 // Each derived value may read the earlier ones.
 pub data Block { lets: List<(Text, Formula)> = [], nodes: List<Node> = [] }
@@ -87,7 +87,8 @@ fn Node.source(self) -> Text {
     }
     :each(machine, list, filter, order, block) => {
       condition = if filter is some(formula) { "where {formula.source()} " } else { "" }
-      "for {machine} in list{list} {condition}{order.source()}{block.source()}"
+      number = if order.number is some(name) { "{name}, " } else { "" }
+      "for {number}{machine} in list{list} {condition}{order.source()}{block.source()}"
     }
     :panel(at, machine, given) => "p{at}({machine}, {given.source()})"
   }
@@ -253,8 +254,10 @@ fn Design.node_lines(self, node: Node, plant: Plant, globals: Names, names: Name
         while not rows.is_empty() and rows.size * one > millionths { _ = rows.pop() }
       }
 
-      for (machine, _) in rows {
-        row = @lines_of(block, plant, globals, names.with_machine(name, machine))
+      for at, (machine, _) in rows {
+        var inner = names.with_machine(name, machine)
+        if order.number is some(number) { inner.values[number] = :number((at + 1) * one) }
+        row = @lines_of(block, plant, globals, inner)
         lines.append(within(machine.arrival, row.map(line => Line {
           ..line,
           rows: line.rows + [""],

@@ -2,8 +2,8 @@
 
 import scan { Scanner }
 import ./syntax {
-  Arm, Body, Each, Expr, Form, Input, Item, Key, Let, Link, MachineList, Mistake, Ordering, Panel,
-  Parameter, Piece, Source, Total,
+  Arm, Body, Each, Expr, Form, Input, Item, Key, Let, Link, MachineList, Mistake, Name, Ordering,
+  Panel, Parameter, Piece, Source, Total,
 }
 import ./tokens { eat_keyword, expect_keyword, expect_symbol, expected, next_offset, read_name }
 import ./totals { Fold }
@@ -143,14 +143,16 @@ fn parse_arms(edit input: Scanner) -> List<Arm> {
 fn always_true(at: Size) -> Expr { Expr { at, form: :literal(:bool(true)) } }
 
 fn parse_repeat(edit input: Scanner) -> Item {
-  each = parse_each(edit input)
+  var number: Name? = none, machine = read_name(edit input)
+  if input.eat_token(",") { number = replace(edit machine, read_name(edit input)) }
+  each = parse_each(edit input, machine)
   filter = parse_after(edit input, "where")
   keys = parse_keys(edit input)
   limit = parse_after(edit input, "first")
   body = parse_body(edit input)
-  if not keys.is_empty() or limit is not none {
+  if number is not none or not keys.is_empty() or limit is not none {
     return :ordered(
-      Ordering { each, filter: filter else always_true(each.list.at), keys, limit },
+      Ordering { number, each, filter: filter else always_true(each.list.at), keys, limit },
       body,
     )
   }
@@ -176,8 +178,8 @@ fn parse_keys(edit input: Scanner) -> List<Key> {
   }
 }
 
-fn parse_each(edit input: Scanner) -> Each {
-  machine = read_name(edit input)
+// Parses the rest of `machine in list`.
+fn parse_each(edit input: Scanner, take machine: Name) -> Each {
   expect_keyword(edit input, "in")
   Each { machine, list: read_name(edit input, "the name of a list") }
 }
@@ -297,7 +299,8 @@ fn parse_total(edit input: Scanner, fold: Fold) -> Total {
     expect_keyword(edit input, "for")
   }
 
-  each = parse_each(edit input)
+  machine = read_name(edit input)
+  each = parse_each(edit input, machine)
   filter = parse_after(edit input, "where") else always_true(input.offset())
   expect_symbol(edit input, ")")
   Total { fold, amount, each, filter }

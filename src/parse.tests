@@ -66,3 +66,12 @@ test "`where`, `order by` and `first` come in that order, and the last two only 
   expect refusal(`let a = count(o in b order by 1)`) == "21: expected `)`"
   expect refusal(`let a = count(o in b first 1)`) == "21: expected `)`"
 }
+
+test "a list of rows may name their number, and a total may not" {
+  expect parse(`screen { for n, o in a {} }`).screen.items[0] is :ordered(list, _)
+    and list.number?.text == "n"
+    and list.each.machine.text == "o"
+  expect refusal(`screen { for n, in a {} }`) == "16: expected a name, but `in` is a reserved word"
+  expect refusal(`screen { for n, o, p in a {} }`) == "17: expected `in`"
+  expect refusal(`let a = count(n, o in b)`) == "15: expected `in`"
+}

@@ -14,14 +14,16 @@ pub type RoutineId = Size
 
 pub const screen_routine: RoutineId = 0
 
-// Something that a formula can read. A machine is named by the routine of its row. A total is
-// pending while its formula is being compiled, until it's given its steps.
+// Something that a formula can read. A machine is named by the routine of its row, and a row's
+// number by the step that arranges its list. A total is pending while its formula is being
+// compiled, until it's given its steps.
 pub type Signal =
   | input(Size)
   | step(StepId)
   | members(list: Size)
   | machine_field(row: RoutineId, field: Size)
   | machine_id(row: RoutineId)
+  | row_number(arrange: StepId)
   | pending_total(Size)
 
 // `item` is a position in the layout of the step's routine. A total takes three steps: `gather`
@@ -43,7 +45,9 @@ pub type Action =
 pub data Branch { condition: Code, routine: RoutineId }
 
 pub data OrderKey { code: Code, is_descending: Bool }
-pub data Arrangement { rows: Rows, survey: StepId, rank: StepId, limit: Code? }
+
+// `number` is what the rows call their number.
+pub data Arrangement { rows: Rows, number: Text?, survey: StepId, rank: StepId, limit: Code? }
 
 // A copy of `routine` for each machine in a list.
 pub data Rows { list: Size, routine: RoutineId }
@@ -94,7 +98,11 @@ spec fn is_marked(marks: Map<Signal, List<StepId>>, signal: Signal, step: Int) -
 }
 
 fn Signal.is_ready_before(self, step: StepId) -> Bool {
-  if self is :step(other) { other < step } else { self is not :pending_total(_) }
+  if self is :step(other) | :row_number(other) {
+    other < step
+  } else {
+    self is not :pending_total(_)
+  }
 }
 
 pub fn Program.new(take inputs: List<Input>, take lists: List<MachineList>) -> Program {
@@ -110,6 +118,11 @@ pub fn Program.marks_of(self, signal: Signal) -> [StepId] {
   @marks.get(signal) else []
 }
 
+pub fn Program.arrangement(self, step: StepId) -> read Arrangement {
+  :arrange(_, list) = @steps[step].action else panic("a row's number comes from its list's step")
+  list
+}
+
 // Returns the outermost routine in which all of the signals can be read.
 pub fn Program.outermost_reader(self, signals: [Signal]) -> RoutineId {
   var outermost = screen_routine
@@ -118,6 +131,7 @@ pub fn Program.outermost_reader(self, signals: [Signal]) -> RoutineId {
       :input(_) | :members(_) => screen_routine
       :step(id) => @steps[id].routine
       :machine_field(row, _) | :machine_id(row) => row
+      :row_number(arrange) => @arrangement(arrange).rows.routine
       :pending_total(_) => panic("a pending total has no routine yet")
     })
   }

@@ -29,6 +29,10 @@ fn Context.with_name(self, name: Str, meaning: Meaning) -> Context {
   inner
 }
 
+fn Context.with_number(self, parts: Order) -> Context {
+  if parts.number is some(name) { @with_name(name, :value(:number)) } else { self }
+}
+
 fn Context.names_for(self, wanted: Meaning) -> List<Text> {
   @names.keys().filter(name => @names[name] == wanted)
 }
@@ -117,12 +121,12 @@ fn node(edit rng: Rng, context: Context, depth: Int) -> Node {
     inner = context.with_name(name, :machine(list))
     filter: Formula? = if rng.chance(0.3) { formula(edit rng, inner, :bool, 1) } else { none }
     parts = if context.may_order and rng.chance(0.5) {
-      order(edit rng, context, inner)
+      order(edit rng, context, name, list)
     } else {
       Order {}
     }
 
-    return :each(name, list, filter, parts, block(edit rng, inner, depth - 1))
+    return :each(name, list, filter, parts, block(edit rng, inner.with_number(parts), depth - 1))
   }
 
   machine = rng.choice(context.names_for(:machine(0)))
@@ -133,16 +137,19 @@ fn node(edit rng: Rng, context: Context, depth: Int) -> Node {
   :line(pieces(edit rng, context, 1))
 }
 
-fn order(edit rng: Rng, outer: Context, row: Context) -> Order {
+fn order(edit rng: Rng, outer: Context, machine: Str, list: Size) -> Order {
+  row = outer.with_name(machine, :machine(list))
+  name = one_of(edit rng, inner_names)
+  number: Text? = if name != machine and rng.chance(0.6) { name } else { none }
   count = Size(rng.below(4))
   keys = List.filled_by(count, _ => {
     kind = any_kind(edit rng)
     (formula(edit rng, row, kind, 1), rng.chance(0.5))
   })
 
-  if rng.chance(0.5) { return Order { keys } }
+  if rng.chance(0.5) { return Order { number, keys } }
   spare = Formula.constant(:number(pick(edit rng, [0, one, 2 * one, 12 * one])))
-  Order { keys, limit: :binary(formula(edit rng, outer, :number, 1), "+", spare) }
+  Order { number, keys, limit: :binary(formula(edit rng, outer, :number, 1), "+", spare) }
 }
 
 fn pieces(edit rng: Rng, context: Context, depth: Int) -> List<Piece> {
@@ -324,17 +331,17 @@ pub fn ordered(edit rng: Rng, depth: Int) -> Design {
 
 fn ordered_nodes(edit rng: Rng, context: Context, depth: Int) -> List<Node> {
   if depth == 0 { return [passing_lines(edit rng, context)] }
-  (name, list) = ("m{depth}", Size(rng.below(2)))
+  (name, list) = ("row{depth}", Size(rng.below(2)))
   inner = context.with_name(name, :machine(list))
   filter: Formula? = if rng.chance(0.3) { formula(edit rng, inner, :bool, 0) } else { none }
-  var parts = order(edit rng, context, inner)
+  var parts = order(edit rng, context, name, list)
   parts.keys.insert(
     rng.below(parts.keys.size + 1),
     (:field(name, one_of(edit rng, "x y on tag")), rng.chance(0.5)),
   )
   if depth > 1 and rng.chance(0.2) { parts = Order {} }
 
-  var nodes = ordered_nodes(edit rng, inner, depth - 1)
+  var nodes = ordered_nodes(edit rng, inner.with_number(parts), depth - 1)
   if rng.chance(0.5) { nodes.push(:line([:field(:field(name, "id"), Style {})])) }
   [
     passing_lines(edit rng, context),

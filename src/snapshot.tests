@@ -111,7 +111,9 @@ fn Walk.visit_ordered(edit self, id: StepId, list: Arrangement, outer: Surroundi
       if rows.units < (at + 1) * 1_000_000 { return }
     }
 
-    _ = @visit_row(list.rows, rank.machine, outer)
+    var numbered = outer
+    numbered.values[:row_number(id)] = :number(value.Number(at + 1))
+    _ = @visit_row(list.rows, rank.machine, numbered)
   }
 }
 

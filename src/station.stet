@@ -8,10 +8,10 @@ import ./frames { FrameId, Frames, Key, Place, SectionId }
 import ./program {
   Arrangement, Branch, OrderKey, Program, RoutineId, Rows, Signal, StepId, screen_routine,
 }
-import ./ranking
+import ./ranking { Ranking, Stretch }
 import ./ranks { Rank, SortKey }
 import ./readings { Changes, FieldChange, Readings, Serial }
-import ./value { Value }
+import ./value { Number, Value }
 
 pub type Station { frames: Frames, is_tracing: Bool }
 
@@ -171,7 +171,8 @@ fn Station.run(edit self, edit pass: Pass, id: StepId, frame: FrameId) {
         @mark_readers(edit pass, :step(id), frame)
       }
     }
-    :arrange(item, list) => @arrange(edit pass, SectionId { frame, cell: step.cell, item }, list)
+    :arrange(item, list) =>
+      @arrange(edit pass, id, SectionId { frame, cell: step.cell, item }, list)
   }
 }
 
@@ -213,13 +214,40 @@ fn Station.rank(self, pass: Pass, frame: FrameId, filter: Code, keys: [OrderKey]
   }
 }
 
-fn Station.arrange(edit self, edit pass: Pass, section: SectionId, list: Arrangement) {
-  survey = SectionId { frame: section.frame, cell: pass.program.steps[list.survey].cell }
+fn Station.arrange(edit self, edit pass: Pass, id: StepId, section: SectionId, list: Arrangement) {
+  survey = survey_of(pass, section.frame, list)
   limit = list.limit.map(code => ranking.rows_allowed(@evaluate(pass, section.frame, code)))
   shift = @frames.ranking(survey).settle(limit)
   for machine in shift.hidden { @hide(edit pass, section, machine) }
   for machine in shift.shown { @show(edit pass, section, machine, list.rows.routine) }
   for machine in shift.reranked { @frames.rerank(section, machine) }
+  compiled = pass.program
+  for reader in compiled.marks_of(:row_number(id)) {
+    @mark_renumbered(edit pass, reader, section, list, shift.renumbered)
+  }
+}
+
+fn survey_of(pass: Pass, frame: FrameId, list: Arrangement) -> SectionId {
+  SectionId { frame, cell: pass.program.steps[list.survey].cell }
+}
+
+// Marks a step that reads a row's number, in each row whose number has changed.
+fn Station.mark_renumbered(
+  self,
+  edit pass: Pass,
+  reader: StepId,
+  section: SectionId,
+  list: Arrangement,
+  renumbered: [Stretch],
+) {
+  routine = pass.program.steps[reader].routine
+  ranks = @frames.ranking(survey_of(pass, section.frame, list))
+  for stretch in renumbered {
+    for position in stretch.start..stretch.end {
+      row = @frames.find(section, ranks.machine_at(position)) else panic("a renumbered row shows")
+      @frames.each_related(row, routine, frame => pass.agenda.mark((reader, frame.number())))
+    }
+  }
 }
 
 fn Station.choose(edit self, edit pass: Pass, section: SectionId, branches: [Branch]) {
@@ -266,6 +294,12 @@ fn Station.load(self, pass: Pass, frame: FrameId, signal: Signal) -> Value {
     }
     :machine_field(row, at) => pass.readings.machine(@machine_of(frame, row)).values[at]
     :machine_id(row) => :text(pass.readings.machine(@machine_of(frame, row)).id)
+    :row_number(id) => {
+      list = pass.program.arrangement(id)
+      place = @frames.place_of(@frames.enclosing(frame, list.rows.routine))
+      position = @frames.ranking(survey_of(pass, place.section.frame, list)).position_of(place.key)
+      :number(Number(position + 1))
+    }
     :members(_) => panic("a list isn't a value")
     :pending_total(_) => panic("no step reads a pending total")
   }

@@ -436,6 +436,77 @@ test "the outer and inner lists each have their own order and limit" {
     ]
 }
 
+test "row numbers follow the rows that come into the limit, leave it and move" {
+  source = `
+    list ovens { temp: number, note: text = "ok" }
+    screen {
+      for n, o in ovens order by o.temp descending first 3 { "{n} {o.id} {o.note}" }
+      "END"
+    }
+    `
+  expect replay(source, [
+    machines("ovens", "temp", "a=90 b=80 c=70 d=60 e=50"),
+    `ovens[d].note = "door open"; ovens[e].temp = 65`,
+    "ovens[d].temp = 95",
+    "remove ovens d",
+    "ovens[c].temp = 91",
+  ])
+    == [
+      `insert 1 "END"`,
+      `insert 1 "1 a ok"; insert 2 "2 b ok"; insert 3 "3 c ok"`,
+      "",
+      `insert 1 "1 d door open"; replace 2:1 "1" with "2"; replace 3:1 "2" with "3"; delete 4`,
+      `delete 1; replace 1:1 "2" with "1"; replace 2:1 "3" with "2"; insert 3 "3 c ok"`,
+      `move 3 to 1; replace 1:1 "3" with "1"; replace 2:1 "1" with "2"; replace 3:1 "2" with "3"`,
+    ]
+}
+
+test "a row with no lines still has a number, and counts toward a limit that changes" {
+  source = `
+    input room: number = 2
+    list ovens { on: bool = true, quiet: bool = false }
+    screen { for n, o in ovens where o.on first room { if not o.quiet { "{n} {o.id}" } } }
+    `
+  expect replay(source, [
+    "add ovens a; add ovens b; add ovens c; add ovens d",
+    "room = 3.9",
+    "ovens[a].quiet = true",
+    "ovens[b].on = ?",
+    "room = ?",
+    "room = 1000",
+    "room = -1",
+  ])
+    == [
+      "",
+      `insert 1 "1 a"; insert 2 "2 b"`,
+      `insert 3 "3 c"`,
+      "delete 1",
+      `delete 1; replace 1:1 "3" with "2"; insert 2 "3 d"`,
+      "delete 1-2",
+      `insert 1 "2 c"; insert 2 "3 d"`,
+      "delete 1-2",
+    ]
+}
+
+test "a value that mentions a row's number belongs to the row, and runs only if that changes" {
+  source = `
+    input n: number = 0
+    list ovens { temp: number }
+    screen {
+      for n, o in ovens where o.temp > n order by o.temp {
+        let above = count(p in ovens where p.temp > 10 * n)
+        "{o.id} {above}"
+      }
+    }
+    `
+  setup = machines("ovens", "temp", "a=5 b=15 c=25")
+  expect replay(source, [setup, "n = 5"])[1..] == [
+    `insert 1 "a 2"; insert 2 "b 1"; insert 3 "c 0"`,
+    `delete 1; replace 1:3 "1" with "2"; replace 2:3 "0" with "1"`,
+  ]
+  expect last_runs(source, [setup, "n = 1"]) == "rank[a] rank[b] rank[c]"
+}
+
 // The test makes the edits by itself, and refuses one that's misplaced or that changes nothing.
 fn make_edits(edit screen: List<Text>, batch: [Edit]) {
   moves = batch.count(each => each.change is :move(_, _))
@@ -626,15 +697,15 @@ test "so do long ordered lists, whether a few of their rows change or most do" (
   compare_with_model(design, edit rng, max_machines: 40, max_readings: max_readings)
 }
 
-test "a batch runs each step that its changes reach, and no other" (seed: u64) {
-  set_time_limit(120s)
-  var rng = random.new(seed), plant = model.Plant {}
-  compiled = compile.compile(random_screens.design(edit rng).source())
+// Replays random batches, and compares the steps that each runs with those that it has to.
+fn compare_with_snapshots(design: model.Design, edit rng: random.Rng, max_machines: Int = 4) {
+  var plant = model.Plant {}
+  compiled = compile.compile(design.source())
   var latest = Readings.new(compiled.inputs, compiled.lists)
   var station = start(compiled, latest, is_tracing: true).0, before = Snapshot.of(compiled, latest)
   for _ in 0..25 {
     for _ in 0..rng.between(1, 6) {
-      latest.add_line(random_screens.reading(edit rng, edit plant))
+      latest.add_line(random_screens.reading(edit rng, edit plant, max_machines))
     }
 
     changes = latest.end_batch()
@@ -645,6 +716,21 @@ test "a batch runs each step that its changes reach, and no other" (seed: u64) {
     expect reached.difference(runs).keys() == []
     before = after
   }
+}
+
+test "a batch runs each step that its changes reach, and no other" (seed: u64) {
+  set_time_limit(120s)
+  var rng = random.new(seed)
+  design = random_screens.design(edit rng)
+  compare_with_snapshots(design, edit rng)
+}
+
+test "that holds for rows that cross a limit or get another number, too" (seed: u64) {
+  set_time_limit(120s)
+  var rng = random.new(seed)
+  depth = rng.between(1, 2)
+  design = random_screens.ordered(edit rng, depth)
+  compare_with_snapshots(design, edit rng, max_machines: if depth == 1 { 10 } else { 4 })
 }
 
 fn drawn(compiled: Program, latest: Readings) -> List<Text> {

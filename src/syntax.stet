@@ -47,9 +47,9 @@ pub type Item =
 // `machine in list`
 pub data Each { machine: Name, list: Name }
 
-// `for machine in list where filter order by keys first limit`. A `where` that's left out is
-// `true`.
-pub data Ordering { each: Each, filter: Expr, keys: List<Key>, limit: Expr? }
+// `for number, machine in list where filter order by keys first limit`. A `where` that's left out
+// is `true`.
+pub data Ordering { number: Name?, each: Each, filter: Expr, keys: List<Key>, limit: Expr? }
 
 pub data Key { formula: Expr, is_descending: Bool }
 
