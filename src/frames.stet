@@ -151,6 +151,11 @@ pub fn Frames.each_related(self, id: FrameId, routine: RoutineId, visit: fn(Fram
   }
 }
 
+// Returns how many frames of `routine` are inside frame `id`.
+pub fn Frames.count_inside(self, id: FrameId, routine: RoutineId) -> Size {
+  @live.at(id).inner.get(routine)?.size else 0
+}
+
 pub fn Frames.keys(self, section: SectionId) -> List<Key> { @section(section).frames.keys() }
 
 pub fn Frames.find(self, section: SectionId, key: Key) -> FrameId? {

@@ -242,6 +242,18 @@ fn Station.mark_renumbered(
 ) {
   routine = pass.program.steps[reader].routine
   ranks = @frames.ranking(survey_of(pass, section.frame, list))
+
+  // If most of those rows hide the step, it's quicker to start from the rows that show it.
+  if @frames.count_inside(section.frame, routine) < renumbered.sum(each => each.end - each.start) {
+    return @frames.each_related(section.frame, routine, frame => {
+      position = ranks.position_of(@machine_of(frame, list.rows.routine))
+      at = renumbered.partition_point(stretch => stretch.end <= position)
+      if renumbered.get(at) is some(stretch) and stretch.start <= position {
+        pass.agenda.mark((reader, frame.number()))
+      }
+    })
+  }
+
   for stretch in renumbered {
     for position in stretch.start..stretch.end {
       row = @frames.find(section, ranks.machine_at(position)) else panic("a renumbered row shows")

@@ -507,6 +507,16 @@ test "a value that mentions a row's number belongs to the row, and runs only if 
   expect last_runs(source, [setup, "n = 1"]) == "rank[a] rank[b] rank[c]"
 }
 
+test "a number that few rows show is written again only in those whose number has changed" {
+  source = `
+    list ovens { temp: number }
+    screen { for n, o in ovens order by o.temp { if o.id == "a" or o.id == "c" or o.id == "g" { "{n}" } } }
+    `
+  setup = machines("ovens", "temp", "a=1 b=2 c=3 d=4 e=5 f=6 g=7")
+  expect last_runs(source, [setup, "ovens[b].temp = 6.5"]) == "rank[b] show write[c]"
+  expect replay(source, [setup, "ovens[b].temp = 6.5"])[2] == `replace 2:1 "3" with "2"`
+}
+
 // The test makes the edits by itself, and refuses one that's misplaced or that changes nothing.
 fn make_edits(edit screen: List<Text>, batch: [Edit]) {
   moves = batch.count(each => each.change is :move(_, _))
