@@ -44,3 +44,8 @@ batch 3
   delete 1
 END
 diff expected out
+
+# Ordered lists can nest as deeply as plain ones.
+sed 's/for m in machines {/for i, m in machines order by m.n first 1 {/g' deep > ordered
+printf 'add machines a\n\nmachines[a].n = 5\n\non = false\n' | "$PROGRAM" replay ordered - > out
+diff expected out
