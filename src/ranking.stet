@@ -27,6 +27,11 @@ pub data Shift {
 
 // Returns how many rows a `first` allows.
 pub fn rows_allowed(limit: Value) -> Size {
+  // Row `n` is allowed exactly if the limit is known, and is at least `n`.
+  claim every n: Size {
+    n == 0 or (n <= result) == (limit is :number(number) and n * 1_000_000 <= number.units)
+  }
+
   if limit is :number(number) and number > 0 { Size(number.units / 1_000_000) } else { 0 }
 }
 

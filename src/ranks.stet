@@ -27,3 +27,25 @@ pub fn SortKey.of(key: Value, is_descending: Bool) -> SortKey {
     }
   }
 }
+
+// Good readings never push a dead sensor off the screen, whichever way its key runs.
+pub proof fn unknown_keys_come_first(dead: Value, other: Value, is_descending: Bool) {
+  require not dead.is_known()
+  claim if other.is_known() {
+    SortKey.of(dead, is_descending) < SortKey.of(other, is_descending)
+  } else {
+    SortKey.of(dead, is_descending) == SortKey.of(other, is_descending)
+  }
+}
+
+pub proof fn numbers_and_bools_rise(a: Value, b: Value) {
+  claim if a is :number(x) and b is :number(y) {
+    (SortKey.of(a, false) < SortKey.of(b, false)) == (x < y)
+      and (SortKey.of(a, true) < SortKey.of(b, true)) == (x > y)
+  }
+
+  claim if a is :bool(x) and b is :bool(y) {
+    (SortKey.of(a, false) < SortKey.of(b, false)) == (not x and y)
+      and (SortKey.of(a, true) < SortKey.of(b, true)) == (x and not y)
+  }
+}
