@@ -6,38 +6,77 @@ import ./ranks { Rank }
 pub data Rung { rank: Rank, height: Int }
 
 pub type Ladder { root: Tree = :empty }
+  claim is_in_order(@root.rungs())
 
 type Tree = empty | node(Node)
 
 // `count` and `height` are totals, for the rung and both sides.
 type Node { left: Tree, rung: Rung, right: Tree, count: Size, height: Int }
+  claim @count == @left.rungs().size + 1 + @right.rungs().size
+  claim @height == height_of(@left.rungs()) + @rung.height + height_of(@right.rungs())
+
+spec fn Tree.rungs(self) -> [Rung] {
+  if self is :node(node) { node.left.rungs() + [node.rung] + node.right.rungs() } else { [] }
+}
+
+pub spec fn Ladder.rungs(self) -> [Rung] { @root.rungs() }
+
+spec fn height_of(rungs: [Rung]) -> Int { rungs.sum(rung => rung.height) }
+
+spec fn is_in_order(rungs: [Rung]) -> Bool {
+  every later in 0..rungs.size, at in 0..later { not (rungs[later].rank < rungs[at].rank) }
+}
+
+// Whether just the first `count` rungs come before the rank.
+spec fn splits(rungs: [Rung], count: Int, rank: Rank) -> Bool {
+  0 <= count <= rungs.size and every at in 0..rungs.size { (rungs[at].rank < rank) == (at < count) }
+}
 
 pub fn Ladder.new() -> Ladder { Ladder {} }
 
-pub fn Ladder.count(self) -> Size { @root.count() }
+pub fn Ladder.count(self) -> Size {
+  claim result == @rungs().size
+
+  @root.count()
+}
 
 // Returns how many rungs come before the rank, which needn't be on the ladder.
-pub fn Ladder.count_before(self, rank: Rank) -> Size { @root.count_before(rank) }
+pub fn Ladder.count_before(self, rank: Rank) -> Size {
+  claim splits(@rungs(), result, rank)
+
+  @root.count_before(rank)
+}
 
 // Returns the total height of the first `count` rungs.
 pub fn Ladder.height_before(self, count: Size) -> Int {
   require count <= @count()
+  claim result == height_of(@rungs()[..count])
 
   @root.height_before(count)
 }
 
 pub fn Ladder.at(self, position: Size) -> read Rung {
   require position < @count()
+  claim result == @rungs()[position]
 
   @root.at(position)
 }
 
 pub fn Ladder.add(edit self, take rung: Rung) {
+  spec before = old @rungs()
+  spec place = old @count_before(rung.rank)
+  claim @rungs() == before[..place] + [rung] + before[place..]
+
   position = @count_before(rung.rank)
   @root = inserted(replace(edit @root, :empty), position, rung)
 }
 
 pub fn Ladder.remove(edit self, rank: Rank) -> Rung {
+  spec before = old @rungs()
+  spec place = old @count_before(rank)
+  claim result.rank == rank and before.get(place) == result
+  claim @rungs() == before[..place] + before[place + 1..]
+
   position = @count_before(rank)
   (rest, rung) = removed(replace(edit @root, :empty), position)
   if rung.rank != rank { panic("only a rank that's on the ladder is removed") }
@@ -46,14 +85,21 @@ pub fn Ladder.remove(edit self, rank: Rank) -> Rung {
 }
 
 fn Tree.count(self) -> Size {
+  claim result == @rungs().size
+
   if self is :node(node) { node.count } else { 0 }
 }
 
 fn Tree.height(self) -> Int {
+  claim result == height_of(@rungs())
+
   if self is :node(node) { node.height } else { 0 }
 }
 
 fn Tree.count_before(self, rank: Rank) -> Size {
+  proved require is_in_order(@rungs())
+  claim splits(@rungs(), result, rank)
+
   :node(node) = self else return 0
   if node.rung.rank < rank {
     node.left.count() + 1 + node.right.count_before(rank)
@@ -63,6 +109,9 @@ fn Tree.count_before(self, rank: Rank) -> Size {
 }
 
 fn Tree.height_before(self, count: Size) -> Int {
+  proved require count <= @rungs().size
+  claim result == height_of(@rungs()[..count])
+
   :node(node) = self else return 0
   here = node.left.count()
   if count <= here { return node.left.height_before(count) }
@@ -70,6 +119,8 @@ fn Tree.height_before(self, count: Size) -> Int {
 }
 
 fn Tree.at(self, position: Size) -> read Rung {
+  claim @rungs().get(position) == result
+
   :node(node) = self else panic("the position is in the tree")
   here = node.left.count()
   if position == here { return node.rung }
@@ -77,6 +128,9 @@ fn Tree.at(self, position: Size) -> read Rung {
 }
 
 fn inserted(take tree: Tree, position: Size, take added: Rung) -> Tree {
+  proved require position <= tree.rungs().size
+  claim result.rungs() == tree.rungs()[..position] + [added] + tree.rungs()[position..]
+
   if tree is :empty { return joined(:empty, added, :empty) }
   (left, rung, right) = parts(tree)
   here = left.count()
@@ -88,6 +142,9 @@ fn inserted(take tree: Tree, position: Size, take added: Rung) -> Tree {
 }
 
 fn removed(take tree: Tree, position: Size) -> (Tree, Rung) {
+  claim tree.rungs().get(position) == result.1
+  claim result.0.rungs() == tree.rungs()[..position] + tree.rungs()[position + 1..]
+
   (left, rung, right) = parts(tree)
   here = left.count()
   if position < here {
@@ -106,11 +163,15 @@ fn removed(take tree: Tree, position: Size) -> (Tree, Rung) {
 }
 
 fn parts(take tree: Tree) -> (Tree, Rung, Tree) {
+  claim tree.rungs() == result.0.rungs() + [result.1] + result.2.rungs()
+
   :node(node) = take tree else panic("an empty tree has no parts")
   (take node.left, take node.rung, take node.right)
 }
 
 fn joined(take left: Tree, take rung: Rung, take right: Tree) -> Tree {
+  claim result.rungs() == left.rungs() + [rung] + right.rungs()
+
   count = left.count() + 1 + right.count()
   height = left.height() + rung.height + right.height()
   :node(Node { left, rung, right, count, height })
@@ -121,6 +182,8 @@ fn Tree.weight(self) -> Int { @count() + 1 }
 // Joins two sides that were in balance until one of them gained or lost a rung. The factors 3 and 2
 // are the only whole numbers with which a single or a double rotation always restores that.
 fn balanced(take left: Tree, take rung: Rung, take right: Tree) -> Tree {
+  claim result.rungs() == left.rungs() + [rung] + right.rungs()
+
   if right.weight() > 3 * left.weight() {
     (inner, top, outer) = parts(right)
     if inner.weight() < 2 * outer.weight() { return joined(joined(left, rung, inner), top, outer) }
