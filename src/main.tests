@@ -474,6 +474,36 @@ test "--trace lists the steps that run" with scenarios {
   })
 }
 
+test "--trace lists an ordered list's steps, and --screen makes its moves" with scenarios {
+  with_tool(() => {
+    write_file(
+      "ovens",
+      `
+        list ovens { temp: number = 0 }
+        screen { for n, o in ovens order by o.temp descending first 2 { "{n} {o.id}" "--" } }
+        `,
+    )
+    readings = "add ovens a\nadd ovens b\nadd ovens c\n\novens[b].temp = 1\n"
+    replayed = run_command("replay ovens - --trace --screen", input: readings).stdout
+    expect replayed.cut_text("batch 2\n").1
+      == `
+        run [b] #1 rank by o.temp descending
+        run #2 show routine 2 for n, o in ovens in the order of #1, first 2
+        run [a] #3 write {n#2}
+        run [b] #3 write {n#2}
+        move 3-4 to 1
+        replace 1:1 "2" with "1"
+        replace 3:1 "1" with "2"
+        |1 b
+        |--
+        |2 a
+        |--
+        `.lines()
+        .map(line => "  {line}\n")
+        .join("")
+  })
+}
+
 const bottling: [u8] = embed "../examples/bottling.screen"
 const bottling_readings: [u8] = embed "../examples/bottling.readings"
 
