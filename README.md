@@ -34,9 +34,20 @@ The readings may be `-`, for standard input, and `replay` answers each batch as 
 - A **panel** sees its parameters and the top-level names. It takes values, and machines from a list.
 - **Formulas** have `+ - * /`, `< <= == != >= >`, `and or not`, `if c then a else b`, `abs(x)`, `known(x)` and quoted text with fields. Every machine has an `id`, which is text.
 - **Totals** are `count(m in list)`, and `sum(x for m in list)` with `average`, `min`, `max`, `any` and `all` in the same form. Each may end with `where condition`.
+- A **list** may be numbered, put in order and limited, as in the next section.
 - A **field** is `{formula}` or `{formula:format}`. The format `8.2` means at least 8 wide with 2 decimal places, and `<8` aligns to the left. The escapes are `\"`, `\\` and `\{`.
 - **Numbers** are exact, with up to 12 digits before the point and 6 after.
 - An input with no reading, a division by zero and a result out of range are **unknown**. They show as `?`, and so does what depends on them. Quoted text shows a `?` for just that field, but is unknown to `==`, `!=` and `known`. An `if` section whose condition is unknown shows no branch at all, and a `for` leaves out a machine whose `where` is unknown, so test `known(x)` where that matters.
+
+## Order, limits and row numbers
+
+    for n, o in ovens where o.on order by o.temp descending, o.id first 10 { "{n} {o.id}" }
+
+`n,`, `where`, `order by` and `first` are each optional, and come in that order. Totals take only `where`. The words `order`, `by`, `descending` and `first` aren't reserved.
+
+- **Keys** are formulas of any kind, and see the same names as `where`. Numbers rise, text goes by Unicode code point, and false comes before true. `descending` reverses just the key that it follows. Later keys settle ties, and machines that tie on every key stay in the order in which they were added. An unknown key comes first in either direction, and ties with other unknown keys. Quoted text with an unknown field is one.
+- **`first`** shows at most that many of the machines that pass `where`, counting those whose rows have no lines. It's a number formula that sees only names from outside the row. It's rounded down, and if it's below 1 or unknown, no row shows. A row beyond the limit is hidden, and only its `where` and keys are kept up to date.
+- **The row number** has any name but the machine's, and is seen only inside the braces. It counts from 1, as `first` does, and is always known.
 
 ## Readings
 Each line is one reading, and a batch ends at a blank line or the end of the input. `?` is the value of a sensor that has failed, and `#` begins a comment.
@@ -64,6 +75,8 @@ With the screen above, `replay` prints this. Batch 0 is the first drawing. A pos
       delete 3
       insert 3 "1 too hot"
 
+A row of an ordered list that has lines both before and after a batch changes place only by a move. `move 7 to 2` or `move 7-9 to 2` takes those lines out, and puts them back so that the first of them is line 2. Each move carries one whole row, with the lines that it had before the batch, and each list makes the fewest moves that give its new order. A batch lists its moves first, each on the screen that the one before it left, and then its other edits from top to bottom.
+
 ## Routines
 The screen has a routine, and so does each branch and each list's row. `compile` prints this one for the rows that are on:
 
@@ -74,11 +87,21 @@ The screen has a routine, and so does each branch and each list's row. `compile`
         #5 write {o.id:<6}
         #6 write {o.temp:5.1}
 
-Steps are numbered across all routines, each after the steps that it reads. A line such as `ovens[].temp  -> mark #1 #6` says which steps a change marks. A batch runs the marked steps from lowest to highest, and a step marks others only if its result changed. A hidden section has no state and runs nothing. When it appears, all of its steps are marked. A value that doesn't mention a row's machine is moved out of that list, so it stays up to date even while no row shows it. A mention doesn't count in a part that a constant rules out: a branch of `if … then … else` that a constant condition doesn't take, or the rest of an `and` or `or` that a constant on either side settles.
+Steps are numbered across all routines, each after the steps that it reads. A line such as `ovens[].temp  -> mark #1 #6` says which steps a change marks. A batch runs the marked steps from lowest to highest, and a step marks others only if its result changed. A hidden section has no state and runs nothing. When it appears, all of its steps are marked. A value that doesn't mention a row's machine or number is moved out of that list, so it stays up to date even while no row shows it. A mention doesn't count in a part that a constant rules out: a branch of `if … then … else` that a constant condition doesn't take, or the rest of an `and` or `or` that a constant on either side settles.
+
+A list that has a row number, `order by` or `first` takes three steps. For the list above, they are:
+
+    #0 survey routine 1 for o in ovens
+    #1 rank where o.on by o.temp descending, o.id  -> mark #2
+    #2 show routine 2 for n, o in ovens in the order of #1, first 10  -> mark #3
+
+`survey` keeps a copy of routine 1 for every machine. `rank` runs there, and works out the machine's `where` and keys, or says `as added` if there are no keys. `show` keeps a copy of routine 2 for just the rows within the limit. `n#2` is the number that it gives a row, and it marks the steps that read that only in rows whose number has changed.
 
 In a routine, `o'` is a machine called `o` inside the row of another `o`. A `?` is a constant that's unknown, and `?"…"` is constant text with an unknown field.
 
-A replay of 200,000 small batches over 100,000 machines (test/size.sh) takes about 4 seconds and 270 MB. A list or a total that depends on another list's row costs as much again for each of those rows.
+A replay of 200,000 small batches over 100,000 machines (test/size.sh) takes about 4 seconds and 270 MB. A list or a total that depends on another list's row costs as much again for each of those rows, and so does an ordered list inside one.
+
+Adding 100,000 machines to an ordered list and then changing 100,000 keys, one in each batch, takes about 3.5 seconds and 180 MB, or 1.5 seconds and 110 MB with `first 10`. One change takes logarithmic time, plus that of the row numbers that it changes on the screen.
 
 ## What's proved, and what's only tested
 Proved, for all inputs. Most of the proofs cover only the calls that return, and the absence of panics is only tested.
@@ -90,15 +113,20 @@ Proved, for all inputs. Most of the proofs cover only the calls that return, and
 - An operator with an unknown operand gives unknown, except for `known`, and an `and` or `or` that the other side settles. Quoted text is known only if all of its fields are. How a format rounds and pads is only tested.
 - Each of the seven totals is right for the terms that it holds. It's unknown only if a term is unknown and no other settles it, if it's out of range, or if it's an `average`, `min` or `max` of nothing. Only a `where` that's false leaves a machine out, and setting a term reports a change only if there is one. Feeding a total the right terms is only tested.
 - The running heights that give an edit's line equal a plain sum of the heights put in. Putting the right ones in is only tested.
+- An unknown key sorts before every known one in either direction, and ties with other unknown keys. Numbers and bools sort upward, or downward if `descending`. The order of text, and how ties are settled, are only tested.
+- A limit allows row `n` exactly if it's known and is at least `n`. Showing just those rows is only tested.
+- The tree that holds an ordered list keeps its rows sorted, adds and removes only the row that it's given, and gives each row's position and the height above it rightly. That it stays balanced is only tested.
+- Given a list's old and new order, the rows that are chosen to stay are in order in both, and no other choice leaves more in place. Working out those orders, and the moves for the other rows, is only tested.
 - A refused line of readings changes no value.
 
 Checked on every run: a step reads only earlier steps and is never marked after its turn, and a total's terms are of its kind.
 
 Only tested, on random screens and readings as well as examples:
-- After each batch, the edited screen equals a separate plain model's fresh rendering, including sections that reappear. The random screens have every operator, total and kind of value, formats, long chains, and inner names that hide outer ones. Their lists have at most four machines, or 80 on a simpler screen. With 100,000, test/size.sh checks only the number of lines.
+- After each batch, the edited screen equals a separate plain model's fresh rendering, including sections that reappear. The random screens have every operator, total and kind of value, formats, long chains, ordered lists with limits and row numbers, and inner names that hide outer ones. Their lists have at most four or five machines, or up to 80 on a simpler screen. With 100,000, test/size.sh and test/order.sh check only the number of lines that the edits leave, and test/order.sh that no changed key takes two moves, and that `render` agrees with `sort`.
 - A batch inserts only lines that weren't showing, and replaces only fields whose text has changed.
-- A batch runs exactly the steps that are new or whose inputs have changed, each once and in order. A derived value or a total that doesn't mention a row's machine, even through other values, is calculated outside that list. So is one that mentions it only where a constant rules it out.
-- On a screen that doesn't use `known`, a sensor that dies can make lines vanish or show `?`, but makes none say anything new.
+- Each move carries one whole row as it was, and no list makes more moves than it has to, even inside another.
+- A batch runs exactly the steps that are new or whose inputs have changed, each once and in order. A derived value or a total that doesn't mention a row's machine or number, even through other values, is calculated outside that list. So is one that mentions it only where a constant rules it out.
+- On a screen that doesn't use `known`, `order by`, `first` or row numbers, a sensor that dies can make lines vanish or show `?`, but makes none say anything new.
 - A faulty reading is refused with its place, and nothing from its batch is shown. A screen with one wrong word is either refused or kept up to date.
 - Readings that are cut partway through a line are refused at that line, and only the batches that had ended are listed.
 - `add` and `remove` act only on the machine that they name, and no comment or line ending hides a line.
