@@ -116,7 +116,7 @@ Proved, for all inputs. Most of the proofs cover only the calls that return, and
 - An unknown key sorts before every known one in either direction, and ties with other unknown keys. Numbers and bools sort upward, or downward if `descending`. The order of text, and how ties are settled, are only tested.
 - A limit allows row `n` exactly if it's known and is at least `n`. Showing just those rows is only tested.
 - The tree that holds an ordered list keeps its rows sorted, adds and removes only the row that it's given, and gives each row's position and the height above it rightly. That it stays balanced is only tested.
-- Given a list's old and new order, the rows that are chosen to stay are in order in both, and no other choice leaves more in place. Working out those orders, and the moves for the other rows, is only tested.
+- Given a list's old and new order, as blocks of rows that keep together, the blocks that are chosen to stay are in order in both, and no other choice of blocks leaves more rows in place. Working out the blocks, and the moves for the other rows, is only tested.
 - A refused line of readings changes no value.
 
 Checked on every run: a step reads only earlier steps and is never marked after its turn, and a total's terms are of its kind.

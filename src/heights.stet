@@ -93,7 +93,7 @@ pub fn Heights.grow(edit self, at: Size, lines: Int) {
 }
 
 // The next span that holds the one at `at` is at `at | (at + 1)`.
-pub proof fn next_span_is_nearest(at: Size) {
+proof fn next_span_is_nearest(at: Size) {
   claim every other: Size {
     if at < other < (at | (at + 1)) { span_start(other) > at }
   }

@@ -1,8 +1,6 @@
 // Chooses the rows that stay where they are when a list changes its order. Every other row takes a
 // move, so the fewest moves leave the most rows that are already in order among themselves.
 
-import ./heights
-
 // Some neighboring rows that keep together. A block with a lower `place` is higher in the new
 // order.
 pub data Block { place: Size, rows: Size }
@@ -44,6 +42,8 @@ pub fn most_that_can_stay(blocks: [Block]) -> List<Size> {
   var chains = Chains { best: List.filled_by(places, _ => none) }
   for done, block in blocks {
     invariant chains.all.size == done and chains.best.size == places
+
+    // No choice that ends with one of the blocks so far has more rows than that block's chain.
     invariant are_best(chains.all, blocks)
 
     previous = chains.best_before(block.place)
@@ -161,7 +161,6 @@ fn Chains.add(edit self, chain: Chain) {
     }
 
     if beats(@all, id, @best[next]) { @best[next] = id }
-    proof heights.next_span_is_nearest(next)
     next |= next + 1
   }
 }
