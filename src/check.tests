@@ -233,3 +233,14 @@ test "a row's number has any name but its machine's, and is seen only inside the
   outside = each("where n > 1 \{}"[..], "order by n \{}", "first n \{}", `{} "{n }"`)
   expect screen_refusal("for n, o in ovens {outside}") == "n | nothing is called `n`"
 }
+
+test "a list's `else` sees only names from outside the row" {
+  name = each("o", "n", "mine")
+  source = `list a {} screen { for n, o in a { let mine = 1 } else { "{NAME }" } }`
+  expect refusal(source.replace("NAME", name)) == "{name} | nothing is called `{name}`"
+}
+
+test "a panel can't use itself in a list's `else`" {
+  expect refusal(`list a {} panel p () { for o in a {} else { p() } } screen {}`)
+    == "p | `p` depends on itself: p -> p"
+}

@@ -457,6 +457,58 @@ test "a limit that mentions its row is refused with its place" with scenarios {
   })
 }
 
+test "a list's `else` may hold another list, and use a name that the row hides" with scenarios {
+  with_tool(() => {
+    write_file(
+      "ovens",
+      `
+        input n: number = 7
+        list ovens { on: bool = false }
+        screen {
+          for n, o in ovens where o.on { "{n} {o.id}" } else {
+            "None of {n} running"
+            for o in ovens { "{o.id} is off" } else { "No ovens" }
+          }
+        }
+        `,
+    )
+    expect run_command("render ovens -", input: "add ovens a\nadd ovens b\n")
+      == printed("None of 7 running\na is off\nb is off")
+  })
+}
+
+test "an `else` that mentions its list's row, or has no braces, is refused with its place"
+    with scenarios {
+  with_tool(() => {
+    write_file(
+      "gone",
+      `
+        list ovens { temp: number = 60 }
+        screen {
+          for o in ovens { "{o.id}" } else {
+            "{o.id} is gone"
+          }
+        }
+        `,
+    )
+    expect run_command("compile gone")
+      == CommandResult { exit_code: 1, stderr: "gone:4:7: nothing is called `o`\n" }
+
+    write_file(
+      "quiet",
+      `
+        input quiet: bool = false
+        list ovens { temp: number = 60 }
+        screen {
+          for o in ovens { "{o.id}" } else if quiet { "No ovens" }
+        }
+        `,
+    )
+    expect run_command("compile quiet")
+      == CommandResult { exit_code: 1, stderr: "quiet:4:36: expected `\{`\n" }
+  })
+}
+
 test "--trace lists the steps that run" with scenarios {
   with_tool(() => {
     write_file("ovens", `list ovens { heat: number } screen { for o in ovens { "{o.heat:.0}" } }`)

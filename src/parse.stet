@@ -115,7 +115,7 @@ fn parse_body(edit input: Scanner) -> Body {
     } else if eat_keyword(edit input, "if") {
       body.items.push(:conditional(parse_arms(edit input)))
     } else if eat_keyword(edit input, "for") {
-      body.items.push(parse_repeat(edit input))
+      body.items.append(parse_repeat(edit input))
     } else {
       name = read_name(edit input, "a quoted line, a panel, `let`, `if`, `for` or `}`")
       var arguments = List<Expr>()
@@ -142,7 +142,8 @@ fn parse_arms(edit input: Scanner) -> List<Arm> {
 
 fn always_true(at: Size) -> Expr { Expr { at, form: :literal(:bool(true)) } }
 
-fn parse_repeat(edit input: Scanner) -> Item {
+// Returns the list, and then the section for its `else` if it has one.
+fn parse_repeat(edit input: Scanner) -> List<Item> {
   var number: Name? = none, machine = read_name(edit input)
   if input.eat_token(",") { number = replace(edit machine, read_name(edit input)) }
   each = parse_each(edit input, machine)
@@ -150,16 +151,26 @@ fn parse_repeat(edit input: Scanner) -> Item {
   keys = parse_keys(edit input)
   limit = parse_after(edit input, "first")
   body = parse_body(edit input)
-  if number is not none or not keys.is_empty() or limit is not none {
-    return :ordered(
-      Ordering { number, each, filter: filter else always_true(each.list.at), keys, limit },
-      body,
-    )
+  passes = filter else always_true(each.list.at)
+  rows: Item = if number is not none or not keys.is_empty() or limit is not none {
+    :ordered(Ordering { number, each, filter: passes, keys, limit }, body)
+  } else if filter is some(condition) {
+    // In a plain list, a `where` is short for an `if` around the whole body.
+    :repeat(each, Body { items: [:conditional([Arm { condition, body }])] })
+  } else {
+    :repeat(each, body)
   }
 
-  // In a plain list, a `where` is short for an `if` around the whole body.
-  condition = filter else return :repeat(each, body)
-  :repeat(each, Body { items: [:conditional([Arm { condition, body }])] })
+  if not eat_keyword(edit input, "else") { return [rows] }
+  [rows, :conditional([Arm { condition: none_passes(each, passes), body: parse_body(edit input) }])]
+}
+
+// Returns `not any(filter for machine in list)`. That's unknown if no machine passes but one might,
+// so a dead sensor can't bring on a list's `else`.
+fn none_passes(take each: Each, take filter: Expr) -> Expr {
+  at = filter.at
+  total = Total { fold: :any_true, amount: filter, each, filter: always_true(at) }
+  Expr { at, form: :unary(:invert, Expr { at, form: :total(total) }) }
 }
 
 // Parses a formula, if the word comes next.

@@ -75,3 +75,15 @@ test "a list of rows may name their number, and a total may not" {
   expect refusal(`screen { for n, o, p in a {} }`) == "17: expected `in`"
   expect refusal(`let a = count(n, o in b)`) == "15: expected `in`"
 }
+
+test "a list of rows may end with one `else` in braces, and a total may not" {
+  expect refusal(`screen { if a { for o in b {} else {} } else {} }`) == "accepted"
+  expect refusal(`screen { for o in a {} else if b {} }`) == "28: expected `\{`"
+  expect refusal(`screen { for o in a {} else "none" }`) == "28: expected `\{`"
+  expect refusal(`screen { for o in a {} else {} else {} }`)
+    == "31: expected a quoted line, a panel, `let`, `if`, `for` or `}`, but `else` is a reserved word"
+  expect refusal(`let a = count(o in b else {})`) == "21: expected `)`"
+  expect refusal(`screen { "{count(o in b) else {}}" }`) == "25: expected `}`"
+  expect refusal("screen \{ {`for o in a {} else { `.repeat(5000)}")
+    .ends_with("this is nested too deeply")
+}
