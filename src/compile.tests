@@ -72,6 +72,7 @@ test "a total that doesn't mention a row's machine is calculated outside its lis
     :field("row", "on"),
     model.Order {},
     random_screens.formulas(edit rng).top,
+    none,
   )
   compiled = compile(model.Design { panels: [], top: model.Block { nodes: [rows] } }.source())
   for step in compiled.steps {

@@ -23,7 +23,7 @@ pub data Style { is_left: Bool = false, width: Int = 0, places: Int? = none }
 pub type Node =
   | line(List<Piece>)
   | when(arms: List<(Formula, Block)>, otherwise: Block)
-  | each(machine: Text, list: Size, filter: Formula?, Order, Block)
+  | each(machine: Text, list: Size, filter: Formula?, Order, Block, otherwise: Block?)
   | panel(Size, machine: Text, Formula)
 
 // The parts of a `for` that a total doesn't take. Each key says whether it's descending.
@@ -85,10 +85,11 @@ fn Node.source(self) -> Text {
       tests = arms.map(((condition, block)) => "if {condition.source()} {block.source()}")
       tests.join(" else ") + if otherwise == Block {} { "" } else { " else {otherwise.source()}" }
     }
-    :each(machine, list, filter, order, block) => {
+    :each(machine, list, filter, order, block, otherwise) => {
       condition = if filter is some(formula) { "where {formula.source()} " } else { "" }
       number = if order.number is some(name) { "{name}, " } else { "" }
-      "for {number}{machine} in list{list} {condition}{order.source()}{block.source()}"
+      ending = if otherwise is some(instead) { " else {instead.source()}" } else { "" }
+      "for {number}{machine} in list{list} {condition}{order.source()}{block.source()}{ending}"
     }
     :panel(at, machine, given) => "p{at}({machine}, {given.source()})"
   }
@@ -237,16 +238,28 @@ fn Design.node_lines(self, node: Node, plant: Plant, globals: Names, names: Name
 
       within(arms.size, @lines_of(otherwise, plant, globals, names))
     }
-    :each(name, list, filter, order, block) => {
-      var rows = List<(Sensors, List<Datum>)>(), lines = List<Line>()
+    :each(name, list, filter, order, block, otherwise) => {
+      var rows = List<(Sensors, List<Datum>)>(), lines = List<Line>(), is_in_doubt = false
       for machine in plant.lists[list] {
         inner = names.with_machine(name, machine)
-        if filter is some(formula) and formula.datum(plant, inner) != :bool(true) { continue }
+        passes = if filter is some(formula) {
+          formula.datum(plant, inner)
+        } else {
+          Datum.bool(true)
+        }
+
+        if passes is :unknown { is_in_doubt = true }
+        if passes != :bool(true) { continue }
         keys = order.keys.map(((key, _)) => key.datum(plant, inner))
         rows.insert(
           rows.find_where(row => order.puts_before(keys, row.1)) else rows.size,
           (machine, keys),
         )
+      }
+
+      if rows.is_empty() and not is_in_doubt and otherwise is some(instead) {
+        // No row has this place, since arrivals count from 1.
+        return within(0, @lines_of(instead, plant, globals, names))
       }
 
       if order.limit is some(limit) {

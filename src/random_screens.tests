@@ -126,7 +126,9 @@ fn node(edit rng: Rng, context: Context, depth: Int) -> Node {
       Order {}
     }
 
-    return :each(name, list, filter, parts, block(edit rng, inner.with_number(parts), depth - 1))
+    row = block(edit rng, inner.with_number(parts), depth - 1)
+    otherwise: Block? = if rng.chance(0.5) { block(edit rng, context, depth - 1) } else { none }
+    return :each(name, list, filter, parts, row, otherwise)
   }
 
   machine = rng.choice(context.names_for(:machine(0)))
@@ -261,7 +263,7 @@ pub fn switched(edit rng: Rng) -> Design {
     ("yes", :constant(:bool(true))),
     ("no", :unary("not", :name("yes"))),
   ]
-  rows = Node.each("row", 0, none, Order {}, Block { lets: made, nodes })
+  rows = Node.each("row", 0, none, Order {}, Block { lets: made, nodes }, none)
   Design { panels: [], top: Block { lets: switches, nodes: [rows] } }
 }
 
@@ -317,7 +319,9 @@ pub fn flat(edit rng: Rng) -> Design {
       :when([(formula(edit rng, row, :bool, 0), details)], Block {}),
     ]
     filter: Formula? = if rng.chance(0.5) { formula(edit rng, row, :bool, 0) } else { none }
-    nodes.push(:each("m", 0, filter, Order {}, Block { nodes: lines }))
+    nodes.push(
+      :each("m", 0, filter, Order {}, Block { nodes: lines }, maybe_else(edit rng, Context {}))
+    )
   }
 
   Design { panels: [], top: Block { nodes } }
@@ -345,9 +349,14 @@ fn ordered_nodes(edit rng: Rng, context: Context, depth: Int) -> List<Node> {
   if rng.chance(0.5) { nodes.push(:line([:field(:field(name, "id"), Style {})])) }
   [
     passing_lines(edit rng, context),
-    :each(name, list, filter, parts, Block { nodes }),
+    :each(name, list, filter, parts, Block { nodes }, maybe_else(edit rng, context)),
     passing_lines(edit rng, context),
   ]
+}
+
+fn maybe_else(edit rng: Rng, context: Context) -> Block? {
+  if rng.chance(0.5) { return none }
+  Block { nodes: [:line(pieces(edit rng, context, 0)), passing_lines(edit rng, context)] }
 }
 
 fn passing_lines(edit rng: Rng, context: Context) -> Node {
@@ -357,6 +366,36 @@ fn passing_lines(edit rng: Rng, context: Context) -> Node {
   })
 
   :when([(formula(edit rng, context, :bool, 0), blocks[0])], blocks[1])
+}
+
+// Lists that each have a `where` and an `else`, with more of them in their rows, in their `else`
+// and in a panel that's used more than once.
+pub fn often_empty(edit rng: Rng, may_use_known: Bool = true, may_order: Bool = true) -> Design {
+  context = Context { may_use_known, may_order }
+  inner = context.with_name("m1", :machine(0)).with_name("given", :value(:number))
+  panel = often_empty_block(edit rng, inner, 1)
+  Design { panels: [panel], top: often_empty_block(edit rng, Context { ..context, panels: 1 }, 2) }
+}
+
+fn often_empty_block(edit rng: Rng, context: Context, depth: Int) -> Block {
+  var nodes: List<Node> = [:line(pieces(edit rng, context, 0))]
+  if depth == 0 { return Block { nodes } }
+  (name, list) = ("row{depth}", Size(rng.below(2)))
+  inner = context.with_name(name, :machine(list))
+  filter = formula(edit rng, inner, :bool, 1)
+  parts = if context.may_order and rng.chance(0.5) {
+    order(edit rng, context, name, list)
+  } else {
+    Order {}
+  }
+
+  var row = often_empty_block(edit rng, inner.with_number(parts), depth - 1)
+  if list == 0 and context.panels > 0 {
+    row.nodes.push(:panel(0, name, formula(edit rng, inner.with_number(parts), :number, 0)))
+  }
+
+  nodes.push(:each(name, list, filter, parts, row, often_empty_block(edit rng, context, depth - 1)))
+  Block { nodes }
 }
 
 // Changes one thing in the plant, and returns the reading that says so.

@@ -853,6 +853,15 @@ test "so do long ordered lists, whether a few of their rows change or most do" (
   compare_with_model(design, edit rng, max_machines: 40, max_readings: max_readings)
 }
 
+test "lists that are often empty give the model's screen, with their rows or their `else`" (
+  seed: u64,
+) {
+  set_time_limit(120s)
+  var rng = random.new(seed)
+  design = random_screens.often_empty(edit rng)
+  compare_with_model(design, edit rng, max_machines: 2)
+}
+
 // Replays random batches, and compares the steps that each runs with those that it has to.
 fn compare_with_snapshots(design: model.Design, edit rng: random.Rng, max_machines: Int = 4) {
   var plant = model.Plant {}
@@ -896,13 +905,9 @@ fn drawn(compiled: Program, latest: Readings) -> List<Text> {
 }
 
 // This needs no model: a line that has no `?` would have been there with the sensor working too.
-// Ordered lists are left out, since a dead sensor changes their order and what's in their limit.
-test "when a sensor dies, lines can vanish or show `?`, but say nothing new" (seed: u64) {
-  set_time_limit(120s)
-  var rng = random.new(seed), plant = model.Plant {}
-  compiled = compile.compile(
-    random_screens.design(edit rng, may_use_known: false, may_order: false).source()
-  )
+fn expect_nothing_new_from_dead_sensors(design: model.Design, edit rng: random.Rng) {
+  var plant = model.Plant {}
+  compiled = compile.compile(design.source())
   var latest = Readings.new(compiled.inputs, compiled.lists)
   for _ in 0..40 {
     reading = random_screens.reading(edit rng, edit plant)
@@ -919,6 +924,21 @@ test "when a sensor dies, lines can vanish or show `?`, but say nothing new" (se
       next += 1
     }
   }
+}
+
+// Ordered lists are left out, since a dead sensor changes their order and what's in their limit.
+test "when a sensor dies, lines can vanish or show `?`, but say nothing new" (seed: u64) {
+  set_time_limit(120s)
+  var rng = random.new(seed)
+  design = random_screens.design(edit rng, may_use_known: false, may_order: false)
+  expect_nothing_new_from_dead_sensors(design, edit rng)
+}
+
+test "nor does a sensor that dies bring on a list's `else`" (seed: u64) {
+  set_time_limit(120s)
+  var rng = random.new(seed)
+  design = random_screens.often_empty(edit rng, may_use_known: false, may_order: false)
+  expect_nothing_new_from_dead_sensors(design, edit rng)
 }
 
 const word_chars = ascii_set_where(c => c is 'a'..='z' | '0'..='9')
