@@ -17,12 +17,16 @@ const max_panel_depth = 200
 
 type Meaning = value(Code) | machine(Rows)
 
+// Where a total is in the source, and the routine that calculates it.
+data TotalSite { at: Size, home: RoutineId }
+
 type Compiler {
   program: Program,
   panels: Map<Text, Panel>,
   scope: Scope<Meaning> = Scope.new(),
-  routine: RoutineId = screen_routine,  // where new steps and lines go
-  depth: Int = 0,                       // how many bodies are open
+  totals: Map<TotalSite, StepId> = Map(),  // those of the screen, or of this use of a panel
+  routine: RoutineId = screen_routine,     // where new steps and lines go
+  depth: Int = 0,                          // how many bodies are open
 }
 
 pub fn compile(text: Str) -> Program {
@@ -103,10 +107,12 @@ fn Compiler.add_panel(edit self, name: Name, arguments: [Expr]) {
   }
 
   callers = @scope.set_aside()
+  callers_totals = replace(edit @totals, Map())
   @scope.enter()
   for at, parameter in panel.parameters { @scope.define(parameter.name.text, meanings[at]) }
   @add_body(panel.body)
   @scope.restore(callers)
+  @totals = callers_totals
 }
 
 fn Compiler.add_body_to(edit self, routine: RoutineId, body: Body) {
@@ -168,8 +174,13 @@ fn Compiler.add_ranking(edit self, ordering: Ordering) -> (StepId, StepId) {
   (survey, @program.add_step(rows.routine, :rank(filter, keys)))
 }
 
+// A list's `where` is compiled again for its `else`. The two share each total that moves out of the
+// list.
 fn Compiler.add_total(edit self, total: Total, take name: Text?) -> Signal {
   home = @home_for(@outermost_for(total))
+  site = TotalSite { at: total.each.machine.at, home }
+  if @totals.get(site) is some(step) { return :step(step) }
+
   outer = replace(edit @routine, home)
   rows = @enter_rows(total.each)
   gather = @program.add_step(home, :gather(total.fold, rows))
@@ -178,7 +189,9 @@ fn Compiler.add_total(edit self, total: Total, take name: Text?) -> Signal {
   contribute = @program.add_step(rows.routine, action)
   @routine = outer
   @scope.leave()
-  :step(@program.add_step(home, :total(name, total.fold, gather, contribute)))
+  step = @program.add_step(home, :total(name, total.fold, gather, contribute))
+  @totals[site] = step
+  :step(step)
 }
 
 // Returns the outermost routine in which a total can be calculated, once its constants are worked

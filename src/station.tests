@@ -663,6 +663,22 @@ test "an inner list's `else` belongs to the outer row, and moves with it" {
     ]
 }
 
+test "a total in a `where` is calculated once for the rows and the `else`, in each use of a panel" {
+  source = `
+    list ovens { temp: number }
+    panel above(floor: number) {
+      for o in ovens where o.temp > min(p.temp for p in ovens where p.temp > floor) ORDER {
+        "{floor}: {o.id}"
+      } else { "{floor}: none" }
+    }
+    screen { above(0) above(5) }
+    `.replace("ORDER", each("", "order by o.temp"))
+  setup = machines("ovens", "temp", "a=1 b=9")
+  batches = [setup[..], "ovens[a].temp = 6"]
+  expect replay(source, batches)[1..] == [`insert 1 "0: b"; delete 2`, `insert 2 "5: b"; delete 3`]
+  expect last_runs(source, batches).count("min") == 2
+}
+
 // The test makes the edits by itself, and refuses one that's misplaced or that changes nothing.
 fn make_edits(edit screen: List<Text>, batch: [Edit]) {
   moves = batch.count(each => each.change is :move(_, _))
