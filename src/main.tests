@@ -556,6 +556,47 @@ test "--trace lists an ordered list's steps, and --screen makes its moves" with 
   })
 }
 
+test "compile and --trace list the steps of a list's `else`, and --screen shows it" with scenarios {
+  with_tool(() => {
+    write_file(
+      "ovens",
+      `
+        list ovens { on: bool = true }
+        screen { for o in ovens where o.on { "{o.id}" } else { "All off" } }
+        `,
+    )
+    expect run_command("compile ovens").stdout
+        .lines()
+        .filter(line => line.starts_with("    #"))
+        .map(line => line.trim())
+        .join("\n")
+      == `
+        #0 show routine 1 for o in ovens
+        #3 gather routine 3 for o in ovens  -> mark #5
+        #5 any of #4  -> mark #6
+        #6 show routine 4 if (not #5)
+        #1 show routine 2 if o.on
+        #2 write {o.id}
+        #4 contribute o.on  -> mark #5
+        `
+
+    readings = "add ovens a\n\novens[a].on = false\n"
+    replayed = run_command("replay ovens - --trace --screen", input: readings).stdout
+    expect replayed.cut_text("batch 2\n").1
+      == `
+        run [a] #1 show routine 2 if o.on
+        run [a] #4 contribute o.on
+        run #5 any of #4
+        run #6 show routine 4 if (not #5)
+        delete 1
+        insert 1 "All off"
+        |All off
+        `.lines()
+        .map(line => "  {line}\n")
+        .join("")
+  })
+}
+
 const bottling: [u8] = embed "../examples/bottling.screen"
 const bottling_readings: [u8] = embed "../examples/bottling.readings"
 
