@@ -49,3 +49,7 @@ diff expected out
 sed 's/for m in machines {/for i, m in machines order by m.n first 1 {/g' deep > ordered
 printf 'add machines a\n\nmachines[a].n = 5\n\non = false\n' | "$PROGRAM" replay ordered - > out
 diff expected out
+
+# So can lists that are each in the `else` of another.
+sed 's/for m in machines {/for m in machines where m.n < 0 {} else {/g' deep > otherwise
+[ "$(printf 'add machines a\nmachines[a].n = 5\n' | "$PROGRAM" render otherwise -)" = 5 ]
