@@ -34,7 +34,7 @@ The readings may be `-`, for standard input, and `replay` answers each batch as 
 - A **panel** sees its parameters and the top-level names. It takes values, and machines from a list.
 - **Formulas** have `+ - * /`, `< <= == != >= >`, `and or not`, `if c then a else b`, `abs(x)`, `known(x)` and quoted text with fields. Every machine has an `id`, which is text.
 - **Totals** are `count(m in list)`, and `sum(x for m in list)` with `average`, `min`, `max`, `any` and `all` in the same form. Each may end with `where condition`.
-- A **list** may be numbered, put in order and limited, as in the next section.
+- A **list** may be numbered, put in order and limited, and may end with an `else`, as in the next two sections.
 - A **field** is `{formula}` or `{formula:format}`. The format `8.2` means at least 8 wide with 2 decimal places, and `<8` aligns to the left. The escapes are `\"`, `\\` and `\{`.
 - **Numbers** are exact, with up to 12 digits before the point and 6 after.
 - An input with no reading, a division by zero and a result out of range are **unknown**. They show as `?`, and so does what depends on them. Quoted text shows a `?` for just that field, but is unknown to `==`, `!=` and `known`. An `if` section whose condition is unknown shows no branch at all, and a `for` leaves out a machine whose `where` is unknown, so test `known(x)` where that matters.
@@ -48,6 +48,16 @@ The readings may be `-`, for standard input, and `replay` answers each batch as 
 - **Keys** are formulas of any kind, and see the same names as `where`. Numbers rise, text goes by Unicode code point, and false comes before true. `descending` reverses just the key that it follows. Later keys settle ties, and machines that tie on every key stay in the order in which they were added. An unknown key comes first in either direction, and ties with other unknown keys. Quoted text with an unknown field is one.
 - **`first`** shows at most that many of the machines that pass `where`, counting those whose rows have no lines. It's a number formula that sees only names from outside the row. It's rounded down, and if it's below 1 or unknown, no row shows. A row beyond the limit is hidden, and only its `where` and keys are kept up to date.
 - **The row number** has any name but the machine's, and is seen only inside the braces. It counts from 1, as `first` does, and is always known.
+
+## Empty lists
+
+    for o in ovens where o.temp > limit { "! {o.id}" } else { "No alarms" }
+
+Any `for` may end with an `else`, and a total may not. Its braces hold anything that a branch of an `if` may, and see only names from outside the row. There's no `else if` after a list.
+
+- It shows if, at the end of a batch, the list has no machines or its `where` is false for all of them. A machine that passes keeps it away, even if its row has no lines or is beyond the limit.
+- **A dead sensor doesn't pass for "No alarms".** If no machine passes, but the `where` is unknown for one, neither rows nor the `else` show. To list such a machine, write `where not known(o.temp) or o.temp > limit`, and to ignore it, `where known(o.temp) and o.temp > limit`.
+- Its lines come and go as those of an `if` section just below the list do.
 
 ## Readings
 Each line is one reading, and a batch ends at a blank line or the end of the input. `?` is the value of a sensor that has failed, and `#` begins a comment.
@@ -97,11 +107,22 @@ A list that has a row number, `order by` or `first` takes three steps. For the l
 
 `survey` keeps a copy of routine 1 for every machine. `rank` runs there, and works out the machine's `where` and keys, or says `as added` if there are no keys. `show` keeps a copy of routine 2 for just the rows within the limit. `n#2` is the number that it gives a row, and it marks the steps that read that only in rows whose number has changed.
 
+A list's `else` is compiled as `if not any(…) { … }` just below the list, where `any` is of the list's `where`, or of `true` if it has none. So it adds four steps. For "No alarms" above, they are:
+
+    #3 gather routine 3 for o in ovens  -> mark #5
+    #4 contribute o.temp > limit  -> mark #5
+    #5 any of #4  -> mark #6
+    #6 show routine 4 if (not #5)
+
+`gather` keeps a copy of routine 3 for every machine, `contribute` runs there and says whether that machine passes, and `any` says whether one does. Routine 4 has the lines of the `else`. So each machine's `where` is worked out twice, once for its row and once here. The two share its derived values, and any total in it that doesn't mention the row's machine.
+
 In a routine, `o'` is a machine called `o` inside the row of another `o`. A `?` is a constant that's unknown, and `?"…"` is constant text with an unknown field.
 
 A replay of 200,000 small batches over 100,000 machines (test/size.sh) takes about 4 seconds and 270 MB. A list or a total that depends on another list's row costs as much again for each of those rows, and so does an ordered list inside one.
 
 Adding 100,000 machines to an ordered list and then changing 100,000 keys, one in each batch, takes about 3.5 seconds and 180 MB, or 1.5 seconds and 110 MB with `first 10`. One change takes logarithmic time, plus that of the row numbers that it changes on the screen.
+
+An `else` on a list of 100,000 machines takes about 40 MB more. One machine's change visits no other to find out whether the list is empty.
 
 ## What's proved, and what's only tested
 Proved, for all inputs. Most of the proofs cover only the calls that return, and the absence of panics is only tested.
@@ -122,7 +143,8 @@ Proved, for all inputs. Most of the proofs cover only the calls that return, and
 Checked on every run: a step reads only earlier steps and is never marked after its turn, and a total's terms are of its kind.
 
 Only tested, on random screens and readings as well as examples:
-- After each batch, the edited screen equals a separate plain model's fresh rendering, including sections that reappear. The random screens have every operator, total and kind of value, formats, long chains, ordered lists with limits and row numbers, and inner names that hide outer ones. Their lists have at most four or five machines, or up to 80 on a simpler screen. With 100,000, test/size.sh and test/order.sh check only the number of lines that the edits leave, and test/order.sh that no changed key takes two moves, and that `render` agrees with `sort`.
+- After each batch, the edited screen equals a separate plain model's fresh rendering, including sections that reappear. The random screens have every operator, total and kind of value, formats, long chains, ordered lists with limits and row numbers, lists with an `else`, and inner names that hide outer ones. Their lists have at most four or five machines, or up to 80 on a simpler screen. With 100,000, test/size.sh and test/order.sh check only the number of lines that the edits leave, and test/order.sh that no changed key takes two moves, and that `render` agrees with `sort`.
+- A list's `else` shows just when the model's does, and so never along with its rows. With 100,000 machines and one alarm at a time, test/else.sh checks every edit.
 - A batch inserts only lines that weren't showing, and replaces only fields whose text has changed.
 - Each move carries one whole row as it was, and no list makes more moves than it has to, even inside another.
 - A batch runs exactly the steps that are new or whose inputs have changed, each once and in order. A derived value or a total that doesn't mention a row's machine or number, even through other values, is calculated outside that list. So is one that mentions it only where a constant rules it out.
