@@ -125,22 +125,24 @@ Adding 100,000 machines to an ordered list and then changing 100,000 keys, one i
 An `else` on a list of 100,000 machines takes about 40 MB more. One machine's change visits no other to find out whether the list is empty.
 
 ## What's proved, and what's only tested
-Proved, for all inputs. Most of the proofs cover only the calls that return, and the absence of panics is only tested.
-- The markers hand out no step twice in a batch for the same row, hand them out in rising order, and lose none.
-- A step is recorded as reading exactly what its formulas mention, and a formula's value can't change unless one of those does. The steps listed for a change are exactly those that read it. Resolving names, tying a formula to its totals, fetching a value from the right row and choosing which rows to mark are only tested.
-- An input, or a field of a machine that's there for the whole batch, counts as changed exactly if it ends the batch with another value than it began with. A reading is stored for its own sensor and no other, and a batch lists exactly the machines that came and went. Getting the right reading from a line of text is only tested.
-- Working out constants doesn't change the value of an operator, a chain of operators or quoted text, or the text of a line. That includes dropping the rest of an `and` or `or` that a constant settles. Dropping the branches that a constant condition rules out is only tested.
-- Each operator gives the exact answer, rounded half away from zero. Given known operands, it's unknown only for a division by zero or a result out of range.
-- An operator with an unknown operand gives unknown, except for `known`, and an `and` or `or` that the other side settles. Quoted text is known only if all of its fields are. How a format rounds and pads is only tested.
-- Each of the seven totals is right for the terms that it holds. It's unknown only if a term is unknown and no other settles it, if it's out of range, or if it's an `average`, `min` or `max` of nothing. Only a `where` that's false leaves a machine out, and setting a term reports a change only if there is one. Feeding a total the right terms is only tested.
-- The running heights that give an edit's line equal a plain sum of the heights put in. Putting the right ones in is only tested.
-- An unknown key sorts before every known one in either direction, and ties with other unknown keys. Numbers and bools sort upward, or downward if `descending`. The order of text, and how ties are settled, are only tested.
-- A limit allows row `n` exactly if it's known and is at least `n`. Showing just those rows is only tested.
-- The tree that holds an ordered list keeps its rows sorted, adds and removes only the row that it's given, and gives each row's position and the height above it rightly. That it stays balanced is only tested.
-- Given a list's old and new order, as blocks of rows that keep together, the blocks that are chosen to stay are in order in both, and no other choice of blocks leaves more rows in place. Working out the blocks, and the moves for the other rows, is only tested.
-- A refused line of readings changes no value.
+The proofs cover parts of the program. How those parts are joined is only tested, and so is the main rule, that the edited screen equals a fresh rendering. That includes reading a screen (its names, and which operators bind first), splitting readings into batches, and writing a value as text (its digits, rounding, padding and `?`). Most proofs say nothing about a call that panics, and the absence of panics is only tested.
 
-Checked on every run: a step reads only earlier steps and is never marked after its turn, and a total's terms are of its kind.
+Proved, for all inputs:
+- **Steps.** In a batch, every marked step gets its turn, in rising order, and only once for each row. Choosing the rows in which to mark it is only tested.
+- **What a change reaches.** A change's list of steps to mark has exactly those whose formulas mention it, and nothing else can change a formula's value. Tying a formula to its totals, and fetching a value from the right row, are only tested.
+- **Readings.** A reading is stored for its own sensor and no other. A line that's refused for what it says changes no value. Getting the right reading from a line, refusing a line that's cut off, and keeping the rest of a faulty batch off the screen are only tested.
+- **Batches.** A sensor counts as changed exactly if it ends the batch with another value than it began with. For a machine's sensor, the machine has to be there for the whole batch. A batch reports every machine that came or went, and no other as new. That it reports each just once, and the new ones in the order in which they were added, is only tested.
+- **Constants.** Working them out in advance doesn't change the value of an operator, a chain of operators or quoted text, or the text of a line. That includes dropping the rest of an `and` or `or` that a constant settles. Dropping the branches that a constant condition rules out is only tested.
+- **Operators.** Each gives the exact answer, rounded half away from zero to 6 decimal places. The next operator gets that rounded answer, so `1 / 3 * 300` is 99.9999. Given known operands, an answer is unknown only for a division by zero or a result out of range.
+- **Unknown values.** An operator with an unknown operand gives unknown, except for `known`, and an `and` or `or` that the other side settles. Quoted text is known only if all of its fields are.
+- **Totals.** Each of the seven is right for the values that it's given. A machine is left out of a total only if its `where` is false. A total is unknown only if a machine's value or `where` is unknown and the others don't settle it, if it's out of range, or if it's an `average`, `min` or `max` of nothing. Giving it each machine's current value is only tested.
+- **Line numbers.** A running count of the lines above a row equals the sum of the heights that it's given. Giving it the right heights, and getting an edit's line from those counts, are only tested.
+- **Comparing two keys.** An unknown key comes before every known one in either direction, and ties with other unknown keys. Numbers and bools rise, or fall if `descending`. The order of text, how ties are settled, and that a list uses the keys and directions that its screen names are only tested.
+- **Limits.** A limit allows row `n` exactly if it's known and is at least `n`. Showing just those rows is only tested.
+- **Ordered lists.** The tree that holds a list's rows keeps them sorted, adds or removes one without disturbing the others, and knows each row's position and the lines above it. That it stays balanced, and so fast, is only tested.
+- **Fewest moves.** Given a list's old and new order, as blocks of rows that keep together, the blocks chosen to stay are already in order, and no other choice leaves more rows in place. Finding the blocks, and the moves for the other rows, is only tested.
+
+Checked on every run, which stops with a panic if one fails: a step reads only earlier steps and is never marked after its turn, a total's values are of its kind, and the row that's taken out of a tree is the one that was asked for.
 
 Only tested, on random screens and readings as well as examples:
 - After each batch, the edited screen equals a separate plain model's fresh rendering, including sections that reappear. The random screens have every operator, total and kind of value, formats, long chains, ordered lists with limits and row numbers, lists with an `else`, and inner names that hide outer ones. Their lists have at most four or five machines, or up to 80 on a simpler screen. With 100,000, test/size.sh and test/order.sh check only the number of lines that the edits leave, and test/order.sh that no changed key takes two moves, and that `render` agrees with `sort`.
