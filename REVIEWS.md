@@ -39,3 +39,46 @@ Each of these follows README.md or NOTES.md, and could still hurt an operator. T
 6. **Grouping keeps every pair of machines.** 100 production lines that each list their own alarms among 10,000 ovens, with an `else`, take 870 MB.
 7. **Each operator rounds to 6 places.** With `x` at 3, `{1 / x * 300}` shows 99.9999. `{4999.6 / 1000000:.2}` is rounded twice, and shows 0.01 for 0.0049996.
 8. **Wide characters put columns out of line.** `{"炉":<4}` gets three spaces, so it fills five terminal cells.
+
+## 2027-01-07, at 7304007
+A second review of the same code, which looked where the first didn't. It found one more bug about speed, and no wrong screen, wrong edit or panic. The bug above is still open.
+
+### What was tried
+- About 380,000 copies of the examples, with up to a few words or lines changed at random. Each refusal gave a place inside its file. For the 106,000 that compiled, `--trace` named the steps as `compile` does, neither option changed the edits, and `render` agreed with `--screen`.
+- 300 batches of up to 3,000 changes among about 5,000 machines, with order, a changing limit, row numbers, and neighboring fields that become empty. Every edit was applied by a separate program, and every screen was right.
+- A feed of 3,000,000 batches that kept adding and removing machines. Its memory and speed stayed level.
+- Feeds through a terminal, a pipe that doesn't block, and a socket. A reset or a hang-up in the middle of a batch gives exit code 2, and lists nothing of that batch.
+- A slow reader of the output, files reached through links, readings that were replaced or emptied while in use, the same log twice, and wrong command lines.
+- About 20 large screens, such as 3,000 lists, 20,000 `else if` branches, 30,000 uses of a panel and a chain of 100,000 derived values.
+
+### Bug: moving among rows that hide their number is slow, if many other rows show theirs
+The screen numbers only the ovens that are in alarm:
+
+    list ovens { temp: number = 50 }
+    screen {
+      for n, o in ovens order by o.temp descending {
+        if o.temp > 80 { "{n} ! {o.id}" } else { "{o.id}" }
+      }
+    }
+
+In the readings, 30,000 ovens are in alarm, and a cool one goes up and down among the other cool ones:
+
+    seq -f 'add ovens m%.0f' 100000
+    seq -f 'ovens[m%.0f].temp = 90' 30000
+    for i in $(seq 10000); do printf '\novens[m100000].temp = %d\n' $((i % 2 * 20 + 40)); done
+
+**The right answer** takes under a second. Each of the 10,000 batches has one edit, a move, and changes no number on the screen. README.md says that one change takes logarithmic time, "plus that of the row numbers that it changes on the screen".
+
+**What it did:** `replay` took 55 s, and 62 s on a second run. Without `{n}` it lists the same edits for those batches in 0.4 s. The time grows with the rows in alarm: 2,000 such batches take 0.5 s with 1,000 of them, and 9.9 s with 30,000. Unlike the bug above, this number goes through no formula.
+
+### For the owner to decide
+Nothing in NOTES.md rules these out, and each could still hurt an operator or an engineer. The first three were seen on `for o in ovens where o.temp > 80 { "! {o.id}" } else { "No alarms" }`.
+
+1. **An ordinary slip in a live feed ends the replay.** A late reading for an oven that was just removed, a second `add ovens a` from a feed that has reconnected, and a sensor that this screen doesn't declare are each refused with exit code 1. The last screen says "No alarms", and the later reading of 95 is never seen.
+2. **A feed that sends no blank lines shows nothing, and gives no warning.** With a reading of 95 or 96 arriving each second, the screen stayed at "No alarms". And an alarm that comes and goes within one batch never shows.
+3. **Nothing marks the end of a batch's edits** until the next batch begins. A live station has to make them as they come, and between `insert 1 "! a"` and `delete 2` it shows both the alarm and "No alarms".
+4. **A total that no row shows can still keep every pair of machines.** Take a panel with `let hotter = count(p in ovens where p.temp > o.temp)`, which only `if details { … }` reads. With `details` the constant `false`, 3,000 ovens take 6 s and 3.3 GB. With the `let` inside that branch, they take 14 MB. Such a total takes as much memory after `o.id == selected and`, in an `else if` that only one row reaches, or in the row of an inner list that's empty.
+5. **A row number in a condition costs every row that's renumbered.** With `if n <= 10 { … }` in the row, 200 changes of one key among 100,000 ovens take 6 s. `first 10` prints the same bytes in 0.15 s. Rule 11 allows this, but the sentence of README.md that's quoted above doesn't.
+6. **`--screen` is slow when most of a long list changes.** Reversing 200,000 rows takes 20 s with it, and 1.6 s without. For 100,000 rows it takes 5 s.
+7. **A format with a leading zero is accepted, and pads with spaces.** `"{h:02}:{m:02}"` shows ` 7: 5`, and not `07:05`.
+8. **A flat table of codes counts as nesting.** A formula with 250 cases of `if code == 1 then "…" else if …` is refused as "nested too deeply", though a section can have 20,000.
