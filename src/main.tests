@@ -201,6 +201,65 @@ test "a removal that's cut off doesn't take another machine" with scenarios {
   })
 }
 
+test "a reading with many decimal places doesn't end a replay" with scenarios {
+  with_tool(() => {
+    write_file(
+      "ovens",
+      `
+        list ovens { temp: number = 20 }
+        screen { for o in ovens where o.temp > 80 { "! {o.id} {o.temp}" } else { "No alarms" } }
+        `,
+    )
+    readings = ["95.1234567"[..], "99", "80.0000004"].map(temp => "\novens[a].temp = {temp}\n")
+    expect run_command("replay ovens -", input: "add ovens a\n" + readings.join("")) == printed(`
+      batch 0
+        insert 1 "No alarms"
+      batch 1
+      batch 2
+        insert 1 "! a 95.123457"
+        delete 2
+      batch 3
+        replace 1:5 "95.123457" with "99"
+      batch 4
+        delete 1
+        insert 1 "No alarms"
+      `)
+  })
+}
+
+test "a reading is rounded once, and refused only if it's then too large" with scenarios {
+  with_tool(() => {
+    write_file("x", `input x: number = 1 screen { "{x}" }`)
+    readings = [
+      "21.700000762939453"[..],
+      "21.7000005",
+      "-0.000000499999999999999999999999999999999999999",
+      "-2.0000005",
+      "9.9999995",
+      "999999999999.9999994",
+      "999999999999.9999995",
+    ].map(x => "x = {x}\n")
+    replayed = run_command("replay x -", input: readings.join("\n"))
+    expect replayed.exit_code == 1 and replayed.stderr.starts_with("-:13:5: ")
+    expect replayed.stdout
+      == printed(`
+        batch 0
+          insert 1 "1"
+        batch 1
+          replace 1:1 "1" with "21.700001"
+        batch 2
+        batch 3
+          replace 1:1 "21.700001" with "0"
+        batch 4
+          replace 1:1 "0" with "-2.000001"
+        batch 5
+          replace 1:1 "-2.000001" with "10"
+        batch 6
+          replace 1:1 "10" with "999999999999.999999"
+        `).stdout
+  })
+}
+
 test "a byte-order mark isn't a line, or a part of the first" with scenarios {
   with_tool(() => {
     for empty in [""[..], "\u{feff}"] {
