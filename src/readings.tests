@@ -112,3 +112,36 @@ test "a line adds or removes exactly the machine that its third word names" (see
     expect full.ids() == kept
   }
 }
+
+// Most digits are those that make a tie, fall just short of one, or carry.
+fn random_digits(edit rng: random.Rng, count: Int) -> Text {
+  choices = ["9"[..], "09", "0459", "0123456789"][rng.below(4)]
+  List.filled_by(Size(count), _ => "{Char(choices[rng.below(choices.size)])}").join("")
+}
+
+test "a reading of any length is the nearest millionth, and a tie goes away from zero" (seed: u64) {
+  var rng = random.new(seed)
+  for _ in 0..50 {
+    (before, after) = (rng.between(1, 13), rng.between(1, 24))
+    (whole, fraction) = (random_digits(edit rng, before), random_digits(edit rng, after))
+    var exact: i128 = 0
+    for digit in (whole + fraction.pad_end(24, '0')).bytes { exact = 10 * exact + digit - '0' }
+    millionth: i128 = 1_000_000_000_000_000_000
+    nearest = (exact + millionth / 2) / millionth
+
+    // Digits past the 24th can't change which millionth is nearest.
+    tail = if after == 24 { random_digits(edit rng, 2000) } else { "" }
+    sign = if rng.chance(0.5) { -1 } else { 1 }
+    written = "{if sign < 0 { "-" } else { "" }}{whole}.{fraction}{tail}"
+    lines = "level = {written}\nadd ovens a\novens[a].heat = {written}"
+    if nearest >= 1_000_000_000_000 * 1_000_000 {
+      expect refusal(lines).contains("a number can have up to 12 digits before its point")
+      continue
+    }
+
+    var readings = plant()
+    _ = readings.batch(lines)
+    expect readings.input(0) is :number(level) and level.units == sign * nearest
+    expect readings.machine(0).values[0] == readings.input(0)
+  }
+}
