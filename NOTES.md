@@ -16,6 +16,7 @@
 10. A row is never redrawn just to change its place, and no list moves more rows than it has to.
 11. One changed key doesn't cost time in proportion to the list's length, except for row numbers that the screen uses.
 12. A list's rows and its `else` are never on the screen together after a batch.
+13. No reading is refused just for its decimal places.
 
 ## Other rules
 - A sensor that has no reading, a division by zero and whatever depends on them are unknown, and show as `?`.
@@ -40,7 +41,7 @@
 - A machine's id has only ASCII letters, digits, `_` and `-`. After `add` or `remove` it's a word of its own, so `line#2` is refused, and isn't `line` with a comment.
 - A branch that's swapped for another is deleted and inserted whole, even if some of their text is the same.
 - A total is unknown if any machine's term or `where` is, except that `any` and `all` are known if the unknown values couldn't change them. With no machines, `count` and `sum` are 0, `any` is false, `all` is true, and the others are unknown.
-- Products, quotients, averages and formats round half away from zero. A number that needs more than 6 decimal places is refused, not rounded.
+- Products, quotients, averages and formats round half away from zero. A number in a screen that needs more than 6 decimal places is refused, even as a sensor's initial value.
 - Text is never cut to its width, and can't hold control characters.
 - An inner name may hide an outer one.
 - A width is at most 9999. Formulas, sections and panels may each nest about 200 deep.

@@ -62,6 +62,8 @@ Any `for` may end with an `else`, and a total may not. Its braces hold anything 
 ## Readings
 Each line is one reading, and a batch ends at a blank line or the end of the input. `?` is the value of a sensor that has failed, and `#` begins a comment.
 
+A number may have any count of decimal places. It's rounded to 6, once and half away from zero, and the rounded number is the reading for every purpose. It's refused if it then needs 13 digits before its point, or if it has an exponent, as `1e3` does. A number in a screen is never rounded, so one that needs more than 6 places is refused.
+
 Every line ends with LF or CR LF, the last one too. Anything after the last LF may have been cut off, so it's refused, along with the rest of its batch. But the input can't show that a feed died between two lines of a batch: the lines that had arrived then count as the whole batch.
 
     add ovens a
@@ -152,6 +154,7 @@ Only tested, on random screens and readings as well as examples:
 - A batch runs exactly the steps that are new or whose inputs have changed, each once and in order. A derived value or a total that doesn't mention a row's machine or number, even through other values, is calculated outside that list. So is one that mentions it only where a constant rules it out.
 - On a screen that doesn't use `known`, `order by`, `first` or row numbers, a sensor that dies can make lines vanish or show `?`, but makes none say anything new.
 - A faulty reading is refused with its place, and nothing from its batch is shown. A screen with one wrong word is either refused or kept up to date.
+- A reading with any count of decimal places is stored as the nearest millionth.
 - Readings that are cut partway through a line are refused at that line, and only the batches that had ended are listed.
 - `add` and `remove` act only on the machine that they name, and no comment or line ending hides a line.
 - The listing never gives one name to two things that a step can read, and a listed field that reads only inputs compiles to the same field again.

@@ -329,7 +329,8 @@ test "wherever the readings are cut, only their whole lines reach the screen" (s
 const faulty_readings: List<(Text, Int)> = [
   ("x = true", 5),
   ("x = 1 2", 7),
-  ("y = 0.0000001", 5),
+  ("y = 999999999999.9999995", 5),
+  ("y = 1e3", 5),
   ("y = -1000000000000", 6),
   (`tag = "°C`, 10),
   ("z = 1", 1),

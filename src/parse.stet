@@ -46,7 +46,7 @@ fn parse_input(edit input: Scanner) -> Input {
   expect_symbol(edit input, ":")
   kind = parse_kind(edit input)
   if not input.eat_token("=") { return Input { name, kind, initial: :unknown } }
-  Input { name, kind, initial: tokens.read_value_of_kind(edit input, kind) }
+  Input { name, kind, initial: tokens.read_value_of_kind(edit input, kind, :in_screen) }
 }
 
 fn parse_list(edit input: Scanner) -> MachineList {
@@ -263,7 +263,7 @@ fn parse_operand(edit input: Scanner) -> Form {
 
   if input.eat("(") { return parse_until_parenthesis(edit input).form }
   if input.peek_byte() is some('0'..='9') {
-    return :literal(:number(tokens.read_number(edit input)))
+    return :literal(:number(tokens.read_number(edit input, :in_screen)))
   }
 
   if eat_keyword(edit input, "true") { return :literal(:bool(true)) }

@@ -50,6 +50,12 @@ test "a mistake says where it is" {
     == "13: a format has a width of up to 9999, and 0 to 6 decimal places"
 }
 
+test "a number in a screen isn't rounded, even as a sensor's initial value" {
+  start = each("let a = "[..], "input a: number = ", "list a \{ b: number = ")
+  expect refusal("{start}0.1234567")
+    == "{start.size}: a number can have up to 12 digits before its point and 6 after"
+}
+
 test "deep nesting is refused, and a long sum isn't" {
   opening = each("(", "-", "not ", `"{`, "if ")
   expect refusal("let a = {opening.repeat(5000)}").ends_with("this is nested too deeply")

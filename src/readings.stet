@@ -197,7 +197,7 @@ fn read_id_as_word(edit input: Scanner) -> Name {
 
 fn read_assignment(edit input: Scanner, kind: Kind) -> Value {
   expect_symbol(edit input, "=")
-  tokens.read_value_of_kind(edit input, kind)
+  tokens.read_value_of_kind(edit input, kind, :in_reading)
 }
 
 // The value that a field has now, however long its machine has been there.

@@ -47,8 +47,14 @@ pub fn read_name(edit input: Scanner, what: Str = "a name") -> Name {
   Name { text, at }
 }
 
+// Where a value is written. A screen's numbers have to be exact, and a reading's are rounded.
+pub table Origin | number_limit: Str {
+  in_screen      | "a number can have up to 12 digits before its point and 6 after"
+  in_reading     | "a number can have up to 12 digits before its point, once it's rounded"
+}
+
 // Reads a number that has no sign.
-pub fn read_number(edit input: Scanner) -> Number {
+pub fn read_number(edit input: Scanner, origin: Origin) -> Number {
   at = next_offset(edit input)
   has_whole = not input.eat_while(digits).is_empty()
   has_fraction = not input.eat(".") or not input.eat_while(digits).is_empty()
@@ -57,11 +63,18 @@ pub fn read_number(edit input: Scanner) -> Number {
     fail Mistake { at, message: "expected a number, such as 12 or 0.5" }
   }
 
-  if Exact.read(input.text_since(at)) is some(exact) and Number.of(exact) is some(number) {
-    return number
-  }
+  written = input.text_since(at)
+  found = if origin is :in_reading { rounded(written) } else { Exact.read(written) }
+  if found is some(exact) and Number.of(exact) is some(number) { return number }
+  fail Mistake { at, message: origin.number_limit }
+}
 
-  fail Mistake { at, message: "a number can have up to 12 digits before its point and 6 after" }
+// Rounds a number that has no sign. A tie goes up, so only the first digit that's dropped matters.
+fn rounded(written: Str) -> Exact? {
+  point = written.find('.') else return Exact.read(written)
+  end = point + 1 + Exact.places
+  kept = try Exact.read(written.first_bytes(end))
+  if written.get(end) is some('5'..='9') { kept.checked_add(Exact.units(1)) } else { kept }
 }
 
 // Reads quoted text up to its closing quote, or to a field if it may have those, and stops there.
@@ -91,19 +104,19 @@ pub fn read_fixed_text(edit input: Scanner, has_fields: Bool) -> Text {
 }
 
 // Reads a value with no formula in it, as a reading or an input's initial value is.
-pub fn read_value_of_kind(edit input: Scanner, kind: Kind) -> Value {
+pub fn read_value_of_kind(edit input: Scanner, kind: Kind, origin: Origin) -> Value {
   at = next_offset(edit input)
-  found = read_value(edit input)
+  found = read_value(edit input, origin)
   if found.kind() is some(other) and other != kind { fail syntax.wrong_kind(at, kind, other) }
   found
 }
 
-fn read_value(edit input: Scanner) -> Value {
+fn read_value(edit input: Scanner, origin: Origin) -> Value {
   if input.eat_token("?") { return :unknown }
   if eat_keyword(edit input, "true") { return :bool(true) }
   if eat_keyword(edit input, "false") { return :bool(false) }
-  if input.eat_token("-") { return :number(-read_number(edit input)) }
-  if input.peek_byte() is some('0'..='9') { return :number(read_number(edit input)) }
+  if input.eat_token("-") { return :number(-read_number(edit input, origin)) }
+  if input.peek_byte() is some('0'..='9') { return :number(read_number(edit input, origin)) }
   if not input.eat("\"") {
     fail expected(edit input, "a number, quoted text, true, false or ?")
   }
