@@ -260,6 +260,55 @@ test "a reading is rounded once, and refused only if it's then too large" with s
   })
 }
 
+test "a width that begins with 0 pads a number with zeros, and a `?` with spaces" with scenarios {
+  with_tool(() => {
+    write_file(
+      "clock",
+      `
+        input h: number = 7
+        input m: number = 5
+        input x: number = -7.25
+        let clock = "{h:02}:{m:02}"
+        screen {
+          "{h:02}:{m:02}"
+          "{x:06.1} {m:0.1} {m:10}"
+          "at {clock}"
+        }
+        `,
+    )
+    readings = "x = -0.04\n\nh = ?\nx = 123456.78\n\nh = 12\nx = ?\n"
+    expect run_command("replay clock -", input: readings) == printed(`
+      batch 0
+        insert 1 "07:05"
+        insert 2 "-007.3 5.0          5"
+        insert 3 "at 07:05"
+      batch 1
+        replace 2:1 "-007.3" with "0000.0"
+      batch 2
+        replace 1:1 "07" with " ?"
+        replace 2:1 "0000.0" with "123456.8"
+        replace 3:4 "07:05" with " ?:05"
+      batch 3
+        replace 1:1 " ?" with "12"
+        replace 2:1 "123456.8" with "     ?"
+        replace 3:4 " ?:05" with "12:05"
+      `)
+    listed = run_command("compile clock").stdout
+    expect listed.contains(`#0 clock = "{h:02}:{m:02}"`) and listed.contains(`#3 write {x:06.1}`)
+  })
+}
+
+test "such a width on text is refused with its place" with scenarios {
+  with_tool(() => {
+    write_file(
+      "ids",
+      `list ovens { temp: number = 0 }` + "\n" + `screen { for o in ovens { "{o.id:04}" } }`,
+    )
+    expect run_command("compile ids")
+      == CommandResult { exit_code: 1, stderr: "ids:2:29: expected number, but this is text\n" }
+  })
+}
+
 test "a byte-order mark isn't a line, or a part of the first" with scenarios {
   with_tool(() => {
     for empty in [""[..], "\u{feff}"] {
