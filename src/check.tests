@@ -46,6 +46,22 @@ test "each operand has to be of the right kind" {
   expect formula_refusal(`"{t :.1}"`) == "t | expected number, but this is text"
 }
 
+test "zeros are only for a number that's aligned to the right, wherever the field is" {
+  (name, align) = (each("n"[..], "t", "b"), each(""[..], "<"))
+  (width, has_zeros) =
+    each((""[..], false), ("0", false), ("10", false), ("00", true), ("007", true))
+  (before, some(after)) = each(surroundings).cut('_') else panic("each has a place for a formula")
+  start = declarations + before + `"{`
+  place = mistake_in("{start}{name}:{align}{width}}\"{after}")?.at
+  if has_zeros and align == "<" {
+    expect place == start.size + 2
+  } else if has_zeros and name != "n" {
+    expect place == start.size
+  } else {
+    expect place is none
+  }
+}
+
 // Every way to use an operator, with a name of each kind that it takes, and the kind of its answer.
 const signatures: List<(Text, Kind)> = [
   ("b or b", :bool),

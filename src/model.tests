@@ -18,7 +18,13 @@ pub type Formula =
   | total(word: Text, amount: Formula, machine: Text, list: Size, filter: Formula)
 
 pub type Piece = fixed(Text) | field(Formula, Style)
-pub data Style { is_left: Bool = false, width: Int = 0, places: Int? = none }
+
+pub data Style {
+  is_left: Bool = false,
+  has_zeros: Bool = false,
+  width: Int = 0,
+  places: Int? = none,
+}
 
 pub type Node =
   | line(List<Piece>)
@@ -155,7 +161,8 @@ fn escaped(text: Str) -> Text {
 fn Style.source(self) -> Text {
   if self == Style {} { return "" }
   places = if @places is some(count) { ".{count}" } else { "" }
-  ":{if @is_left { "<" } else { "" }}{if @width > 0 { "{@width}" } else { "" }}{places}"
+  width = if @has_zeros { "0{@width}" } else if @width > 0 { "{@width}" } else { "" }
+  ":{if @is_left { "<" } else { "" }}{width}{places}"
 }
 
 pub fn Datum.source(self) -> Text {
@@ -295,7 +302,13 @@ fn Style.show(self, datum: Datum) -> Text {
     :text(words, _) => words
   }
 
-  padding = " ".repeat(max(@width - text.char_count(), 0))
+  missing = max(@width - text.char_count(), 0)
+  if @has_zeros and datum is :number(_) {
+    first_digit = if text.starts_with("-") { 1 } else { 0 }
+    return "{text[..first_digit]}{"0".repeat(missing)}{text[first_digit..]}"
+  }
+
+  padding = " ".repeat(missing)
   if @is_left { text + padding } else { padding + text }
 }
 

@@ -166,6 +166,10 @@ fn pieces(edit rng: Rng, context: Context, depth: Int) -> List<Piece> {
 fn style(edit rng: Rng, kind: Kind) -> Style {
   if rng.chance(0.6) { return Style {} }
   places: Int? = if kind is :number and rng.chance(0.6) { rng.below(7) } else { none }
+  if kind is :number and rng.chance(0.4) {
+    return Style { has_zeros: true, width: rng.below(12), places }
+  }
+
   Style { is_left: rng.chance(0.5), width: rng.below(7), places }
 }
 
