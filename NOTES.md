@@ -17,6 +17,7 @@
 11. One changed key doesn't cost time in proportion to the list's length, except for row numbers that the screen uses.
 12. A list's rows and its `else` are never on the screen together after a batch.
 13. No reading is refused just for its decimal places.
+14. An unknown value is never padded with zeros.
 
 ## Other rules
 - A sensor that has no reading, a division by zero and whatever depends on them are unknown, and show as `?`.

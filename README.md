@@ -35,7 +35,7 @@ The readings may be `-`, for standard input, and `replay` answers each batch as 
 - **Formulas** have `+ - * /`, `< <= == != >= >`, `and or not`, `if c then a else b`, `abs(x)`, `known(x)` and quoted text with fields. Every machine has an `id`, which is text.
 - **Totals** are `count(m in list)`, and `sum(x for m in list)` with `average`, `min`, `max`, `any` and `all` in the same form. Each may end with `where condition`.
 - A **list** may be numbered, put in order and limited, and may end with an `else`, as in the next two sections.
-- A **field** is `{formula}` or `{formula:format}`. The format `8.2` means at least 8 wide with 2 decimal places, and `<8` aligns to the left. The escapes are `\"`, `\\` and `\{`.
+- A **field** is `{formula}` or `{formula:format}`. The format `8.2` means at least 8 wide with 2 decimal places, and `<8` aligns to the left. A width of two or more digits that begins with 0, as in `08.2`, pads a number with zeros after any minus sign, though a `?` still gets spaces. Such a width is refused on text, on a bool and after `<`. The escapes are `\"`, `\\` and `\{`.
 - **Numbers** are exact, with up to 12 digits before the point and 6 after.
 - An input with no reading, a division by zero and a result out of range are **unknown**. They show as `?`, and so does what depends on them. Quoted text shows a `?` for just that field, but is unknown to `==`, `!=` and `known`. An `if` section whose condition is unknown shows no branch at all, and a `for` leaves out a machine whose `where` is unknown, so test `known(x)` where that matters.
 

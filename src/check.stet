@@ -194,7 +194,8 @@ fn Checker.check_ordered(edit self, ordering: Ordering, edit row: Body) {
 fn Checker.check_pieces(edit self, pieces: [Piece]) {
   for piece in pieces {
     :field(formula, format) = piece else continue
-    if format.places is none { _ = @kind_of(formula) } else { @expect_kind(formula, :number) }
+    needs_number = format.places is not none or format.padding is :zeros
+    if needs_number { @expect_kind(formula, :number) } else { _ = @kind_of(formula) }
   }
 }
 

@@ -131,10 +131,9 @@ fn branch_text(compiled: Program, branch: Branch) -> Text {
 }
 
 fn field_text(compiled: Program, code: Code, format: Format) -> Text {
-  alignment = if format.is_left_aligned { "<" } else { "" }
-  width = if format.width > 0 { "{format.width}" } else { "" }
+  width = if format.width > 0 or format.padding is :zeros { "{format.width}" } else { "" }
   places = if format.places is some(count) { ".{count}" } else { "" }
-  suffix = if format == Format {} { "" } else { ":{alignment}{width}{places}" }
+  suffix = if format == Format {} { "" } else { ":{format.padding.symbol}{width}{places}" }
   "\{{code_text(compiled, code)}{suffix}}"
 }
 

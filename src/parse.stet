@@ -7,7 +7,7 @@ import ./syntax {
 }
 import ./tokens { eat_keyword, expect_keyword, expect_symbol, expected, next_offset, read_name }
 import ./totals { Fold }
-import ./value { Binary, Format, Kind, Places, Unary, Value, Width }
+import ./value { Binary, Format, Kind, Padding, Places, Unary, Value, Width }
 
 pub fn parse(text: Str) -> Source {
   var input = tokens.scanner(text)
@@ -214,11 +214,22 @@ fn parse_format(edit input: Scanner) -> Format {
   at = input.offset()
   is_left_aligned = input.eat("<")
   width_digits = input.eat_while(tokens.digits)
+  has_zeros = width_digits.size > 1 and width_digits.starts_with("0")
+  padding: Padding = match (is_left_aligned, has_zeros) {
+    (false, false) => :spaces_before
+    (true, false) => :spaces_after
+    (false, true) => :zeros
+    (true, true) => fail Mistake {
+      at,
+      message: "a field that's aligned to the left can't be padded with zeros",
+    }
+  }
+
   width = if width_digits.is_empty() { 0 } else { width_digits.to_int() }
   if width is some(number) and Width.of(number) is some(columns) {
-    if not input.eat(".") { return Format { is_left_aligned, width: columns } }
+    if not input.eat(".") { return Format { padding, width: columns } }
     if input.eat_while(tokens.digits).to_int() is some(count) and Places.of(count) is some(places) {
-      return Format { is_left_aligned, width: columns, places }
+      return Format { padding, width: columns, places }
     }
   }
 

@@ -34,7 +34,7 @@ test "a line has fixed text and fields" {
   source = parse(`input t: number = -4 screen { "T \{{t:<6.1}}" }`)
   expect source.inputs[0].initial == :number(-4)
   expect source.screen.items[0] is :line([:fixed("T \{"), :field(_, format), :fixed("}")])
-    and format == Format { is_left_aligned: true, width: 6, places: 1 }
+    and format == Format { padding: :spaces_after, width: 6, places: 1 }
 }
 
 test "a mistake says where it is" {

@@ -37,8 +37,15 @@ pub table Binary | symbol: Str | level: Int {
 pub type Width = Int where 0 <= it <= 9999
 pub type Places = Int where 0 <= it <= 6
 
+// What fills a field's width, and how a format says so.
+pub table Padding | symbol: Str {
+  spaces_before   | ""
+  spaces_after    | "<"
+  zeros           | "0"
+}
+
 // How a field shows its value. Text that's wider than `width` isn't cut.
-pub data Format { is_left_aligned: Bool = false, width: Width = 0, places: Places? = none }
+pub data Format { padding: Padding = :spaces_before, width: Width = 0, places: Places? = none }
 
 // Whether that many millionths have at most 12 digits before the point.
 pub spec fn is_in_range(millionths: Int) -> Bool {
@@ -210,6 +217,11 @@ spec fn Binary.is_right_for(self, a: Int, b: Int, answer: Value) -> Bool {
 
 // Returns the text that a field shows for a value.
 pub fn Format.show(self, value: Value) -> Text {
+  // What's unknown can't be taken for a number, whatever the format is.
+  claim if value is :unknown {
+    result.has('?') and result.bytes.all(byte => byte is '?' | ' ')
+  }
+
   text = match value {
     :unknown => "?"
     :number(number) => number_text(number, @places)
@@ -217,7 +229,16 @@ pub fn Format.show(self, value: Value) -> Text {
     :bool(truth) => "{truth}"
   }
 
-  if @is_left_aligned { text.pad_end(@width) } else { text.pad_start(@width) }
+  match @padding {
+    :zeros if value is :number(_) => with_zeros(text, @width)
+    :zeros | :spaces_before => text.pad_start(@width)
+    :spaces_after => text.pad_end(@width)
+  }
+}
+
+fn with_zeros(number: Str, width: Width) -> Text {
+  digits = number.strip_prefix("-") else return number.pad_start(width, '0')
+  "-" + digits.pad_start(width - 1, '0')
 }
 
 pub spec fn Value.words(self) -> [u8] {

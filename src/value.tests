@@ -36,7 +36,7 @@ test "a format rounds and pads" {
   expect Format { places: 1 }.show(:number(-0.04)) == "0.0"
   expect Format { width: 6, places: 2 }.show(:number(1.005)) == "  1.01"
   expect Format { width: 3, places: 2 }.show(:unknown) == "  ?"
-  expect Format { width: 3, is_left_aligned: true }.show(:text("°C")) == "°C "
+  expect Format { width: 3, padding: :spaces_after }.show(:text("°C")) == "°C "
   expect Format { width: 2 }.show(:bool(false)) == "false"
 }
 
