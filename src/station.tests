@@ -517,6 +517,30 @@ test "a number that few rows show is written again only in those whose number ha
   expect replay(source, [setup, "ovens[b].temp = 6.5"])[2] == `replace 2:1 "3" with "2"`
 }
 
+test "a row that hid its number while it moved shows the right one later" {
+  source = `
+    input limit: number = 80
+    list ovens { temp: number = 50 }
+    screen {
+      for n, o in ovens order by o.temp descending {
+        if o.temp > limit { "{n} ! {o.id}" } else { "{o.id}" }
+      }
+    }
+    `
+  expect replay(source, [
+    machines("ovens", "temp", "a=90 b=50 c=50 d=50"),
+    "ovens[d].temp = 60",
+    "limit = 55",
+    "remove ovens a",
+  ])[1..]
+    == [
+      `insert 1 "1 ! a"; insert 2 "b"; insert 3 "c"; insert 4 "d"`,
+      "move 4 to 2",
+      `delete 2; insert 2 "2 ! d"`,
+      `delete 1; replace 1:1 "2" with "1"`,
+    ]
+}
+
 test "a list's `else` comes and goes below its rows, and only the end of a batch counts" {
   source = `
     input limit: number = 80

@@ -1,0 +1,30 @@
+#!/bin/sh
+# Renumbers many rows that don't read their numbers, among 100,000 machines. If a change visited
+# those rows, or the others that do read theirs, each replay would take minutes.
+set -eu
+
+# Replays a list with that row, and checks that it's quick and ends with the expected edits.
+try() {
+  cat > screen <<END
+list ovens { temp: number = 50 }
+screen { for n, o in ovens order by o.temp descending { $1 } }
+END
+  echo "$1"
+  timeout 30 "$PROGRAM" replay screen readings > edits
+  sed '1,/^batch 2$/d' edits | cmp expected -
+}
+
+# The first 30,000 ovens are in alarm, and the last goes up and down among the others.
+awk 'BEGIN {
+  for (n = 1; n <= 100000; n++) print "add ovens m" n
+  for (n = 1; n <= 30000; n++) print "ovens[m" n "].temp = 90"
+  for (n = 1; n <= 20000; n++) print "\novens[m100000].temp = " (n % 2 ? 60 : 40)
+}' > readings
+awk 'BEGIN {
+  for (n = 1; n <= 20000; n++) {
+    if (n > 1) print "batch " n + 1
+    print n % 2 ? "  move 100000 to 30001" : "  move 30001 to 100000"
+  }
+}' > expected
+
+try 'if o.temp > 80 { "{n} ! {o.id}" } else { "{o.id}" }'
