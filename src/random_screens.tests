@@ -358,6 +358,77 @@ fn ordered_nodes(edit rng: Rng, context: Context, depth: Int) -> List<Node> {
   ]
 }
 
+// Numbered lists, `depth` deep, whose rows often start or stop reading their numbers.
+pub fn numbered(edit rng: Rng, depth: Int) -> Design {
+  var context = Context {}
+  inner = context.with_name("m1", :machine(0)).with_name("given", :value(:number))
+  panel = Block { nodes: [passing_number(edit rng, inner, ["given"])] }
+  Design { panels: [panel], top: Block { nodes: [numbered_list(edit rng, context, [], depth)] } }
+}
+
+// `numbers` has the names of the rows' numbers, and of the values that depend on them.
+fn numbered_list(edit rng: Rng, outer: Context, numbers: [Text], depth: Int) -> Node {
+  (name, number) = ("row{depth}", "n{depth}")
+  row = outer.with_name(name, :machine(0))
+  key = if numbers.is_empty() or rng.chance(0.7) {
+    Formula.field(name, "x")
+  } else {
+    :binary(:field(name, "x"), "*", maybe_number(edit rng, row, numbers))
+  }
+
+  limit: Formula? = if rng.chance(0.2) { formula(edit rng, outer, :number, 0) } else { none }
+  var names = numbers + [number], body = Block {}
+  for at in 0..rng.below(3) {
+    body.lets.push(("r{depth}_{at}", maybe_number(edit rng, row, names)))
+    names.push("r{depth}_{at}")
+  }
+
+  // This moves out of the list, and may be what makes a row read its number.
+  body.lets.push(("same", formula(edit rng, outer, :bool, 1)))
+  inner = row.with_name("same", :value(:bool))
+  body.nodes = [
+    :line([:field(:field(name, "id"), Style {})]),
+    passing_number(edit rng, inner, names),
+  ]
+  if rng.chance(0.3) {
+    body.nodes.push(:panel(0, name, maybe_number(edit rng, inner, names)))
+  }
+
+  if depth > 1 {
+    body.nodes.push(numbered_list(edit rng, inner, names, depth - 1))
+  }
+
+  :each(name, 0, none, Order { number, keys: [(key, false)], limit }, body, none)
+}
+
+// A line that may need one of the numbers, often in a section that may need one too.
+fn passing_number(edit rng: Rng, context: Context, numbers: [Text]) -> Node {
+  line = Node.line([:field(maybe_number(edit rng, context, numbers), Style {})])
+  if rng.chance(0.2) { return line }
+  var arms = List<(Formula, Block)>()
+  for _ in 0..rng.between(1, 2) {
+    var condition = formula(edit rng, context, :bool, 0)
+    if rng.chance(0.3) {
+      is_near_top = Formula.binary(:name(pick(edit rng, numbers)), "<", :constant(:number(3 * one)))
+      condition = :binary(condition, one_of(edit rng, "and or"), is_near_top)
+    }
+
+    arms.push((condition, Block { nodes: [line] }))
+  }
+
+  :when(arms, Block {})
+}
+
+fn maybe_number(edit rng: Rng, context: Context, numbers: [Text]) -> Formula {
+  (number, other) = (Formula.name(pick(edit rng, numbers)), leaf(edit rng, context, :number))
+  match rng.below(6) {
+    0 => number
+    1 => :binary(number, "+", other)
+    2 => :total("count", other, "each", 1, :binary(:field("each", "x"), "<", number))
+    else => :pick(formula(edit rng, context, :bool, 0), number, other)
+  }
+}
+
 fn maybe_else(edit rng: Rng, context: Context) -> Block? {
   if rng.chance(0.5) { return none }
   Block { nodes: [:line(pieces(edit rng, context, 0)), passing_lines(edit rng, context)] }

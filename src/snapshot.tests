@@ -2,7 +2,7 @@
 // and after the batch, and compares what each was given.
 
 import ./formulas { Code }
-import ./program { Arrangement, Program, RoutineId, Rows, Signal, StepId }
+import ./program { Action, Arrangement, Program, RoutineId, Rows, Signal, StepId }
 import ./ranks { Rank, SortKey }
 import ./readings { Readings, Serial }
 import ./station { Run }
@@ -14,12 +14,16 @@ import ./value { Value }
 data Given {
   rows: List<Serial>,
   values: List<Value?> = [],
+  numbers: List<(Row, Value)> = [],
   members: List<Serial> = [],
   ranks: List<Rank> = [],
 }
 
-// Every step that's in a part of the screen that shows.
-pub type Snapshot { steps: Map<Run, Given> = Map() }
+// A row of an ordered list, and the machines that lead to it.
+data Row { arrange: StepId, machines: List<Serial> }
+
+// Every step that's in a part of the screen that shows, and the rows that read their numbers.
+pub type Snapshot { steps: Map<Run, Given> = Map(), reading: Set<Row> = Set() }
 
 // One copy of a routine, and the values that its steps can read.
 data Surroundings {
@@ -27,23 +31,73 @@ data Surroundings {
   rows: List<Serial> = [],
   ids: List<Text> = [],
   ranks: Map<StepId, List<Rank>> = Map(),  // of each ordered list's rows
+  numbered: Map<Signal, Row> = Map(),      // the row that each number belongs to
 }
 
-type Walk { program: read Program, readings: read Readings, steps: Map<Run, Given> = Map() }
+type Walk { program: read Program, readings: read Readings, now: Snapshot = Snapshot {} }
 
 pub fn Snapshot.of(compiled: Program, latest: Readings) -> Snapshot {
   var walk = Walk { program: compiled, readings: latest }, top = Surroundings {}
   for at in 0..compiled.inputs.size { top.values[:input(at)] = latest.input(at) }
   _ = walk.visit(program.screen_routine, top)
-  Snapshot { steps: walk.steps }
+  walk.now
 }
 
 // Returns the steps that are new, or that have been given something else.
 pub fn Snapshot.reached_since(self, earlier: Snapshot) -> Set<Run> {
-  Set.of(@steps.keys().filter(run => earlier.steps.get(run) != @steps[run]))
+  Set.of(@steps.keys().filter(run => earlier.would_run(run, @steps[run])))
+}
+
+// Another number counts only in a row that was reading it.
+fn Snapshot.would_run(self, run: Run, now: Given) -> Bool {
+  was = @steps.get(run) else return true
+  Given { ..was, numbers: now.numbers } != now
+    or now.numbers.any(number => @reading.has(number.0) and not was.numbers.has(number))
 }
 
 fn Surroundings.value_of(self, code: Code) -> Value { code.evaluate(signal => @values[signal]) }
+
+// Returns the rows whose numbers a formula needs, going from left to right.
+fn Surroundings.rows_read(self, code: Code) -> List<Row> {
+  match code {
+    :constant(_) => []
+    :load(signal) => if @numbered.get(signal) is some(row) { [row] } else { [] }
+    :unary(_, operand) => @rows_read(operand)
+    :chain(first, links) => {
+      var rows = @rows_read(first)
+      for at, (operator, operand) in links {
+        so_far = @value_of(:chain(first, links[..at]))
+        if (so_far, operator) is (:bool(false), :both) | (:bool(true), :either) { continue }
+        rows.append(@rows_read(operand))
+      }
+
+      rows
+    }
+    :choice(condition, a, b) => @rows_read(condition) + match @value_of(condition) {
+      :bool(holds) => @rows_read(if holds { a } else { b })
+      else => []
+    }
+    :template(parts) =>
+      parts.flat_map(part => if part is :field(inner, _) { @rows_read(inner) } else { [] })
+  }
+}
+
+// Returns the formulas that a step has to work out.
+fn Surroundings.formulas_of(self, action: Action) -> List<Code> {
+  match action {
+    :derive(_, code) | :write(_, code, _) => [code]
+    :choose(_, branches) => {
+      conditions = branches.map(branch => branch.condition)
+      last = conditions.find_where(code => @value_of(code) != :bool(false)) else return conditions
+      conditions[..last + 1]
+    }
+    :contribute(_, amount, filter) => [amount, filter]
+    :rank(filter, keys) => [filter]
+      + if @value_of(filter) == :bool(true) { keys.map(key => key.code) } else { [] }
+    :arrange(_, list) => if list.limit is some(limit) { [limit] } else { [] }
+    :repeat(_, _) | :gather(_, _) | :total(_, _, _, _) | :survey(_) => []
+  }
+}
 
 // What the row of a total or of a survey gives to it.
 data Answer { term: Value? = none, rank: Rank? = none }
@@ -53,7 +107,16 @@ fn Walk.visit(edit self, routine: RoutineId, take here: Surroundings) -> Answer 
   var answer = Answer {}
   for id in compiled.routines[routine].steps {
     step = compiled.steps[id]
-    var given = Given { rows: here.rows, values: step.reads.map(signal => here.values.get(signal)) }
+    var given = Given { rows: here.rows }
+    for signal in step.reads {
+      if here.numbered.get(signal) is some(row) {
+        given.numbers.push((row, here.values[signal]))
+      } else {
+        given.values.push(here.values.get(signal))
+      }
+    }
+
+    @now.reading.extend(here.formulas_of(step.action).flat_map(code => here.rows_read(code)))
     match step.action {
       :derive(_, code) => here.values[:step(id)] = here.value_of(code)
       :write(_, _, _) | :choose(_, _) => {}
@@ -83,7 +146,7 @@ fn Walk.visit(edit self, routine: RoutineId, take here: Surroundings) -> Answer 
       }
     }
 
-    @steps[Run { step: id, machines: here.ids }] = given
+    @now.steps[Run { step: id, machines: here.ids }] = given
   }
 
   // Sections come last, since a value that was moved out of one comes after that section's step.
@@ -113,6 +176,7 @@ fn Walk.visit_ordered(edit self, id: StepId, list: Arrangement, outer: Surroundi
 
     var numbered = outer
     numbered.values[:row_number(id)] = :number(value.Number(at + 1))
+    numbered.numbered[:row_number(id)] = Row { arrange: id, machines: outer.rows + [rank.machine] }
     _ = @visit_row(list.rows, rank.machine, numbered)
   }
 }

@@ -893,6 +893,14 @@ test "so do long ordered lists, whether a few of their rows change or most do" (
   compare_with_model(design, edit rng, max_machines: 40, max_readings: max_readings)
 }
 
+test "rows that start and stop reading their numbers give the model's screen" (seed: u64) {
+  set_time_limit(120s)
+  var rng = random.new(seed)
+  depth = rng.between(1, 2)
+  design = random_screens.numbered(edit rng, depth)
+  compare_with_model(design, edit rng, max_machines: if depth == 1 { 10 } else { 4 })
+}
+
 test "lists that are often empty give the model's screen, with their rows or their `else`" (
   seed: u64,
 ) {
@@ -935,6 +943,14 @@ test "that holds for rows that cross a limit or get another number, too" (seed: 
   var rng = random.new(seed)
   depth = rng.between(1, 2)
   design = random_screens.ordered(edit rng, depth)
+  compare_with_snapshots(design, edit rng, max_machines: if depth == 1 { 10 } else { 4 })
+}
+
+test "a renumbered row runs nothing, unless it reads its number" (seed: u64) {
+  set_time_limit(120s)
+  var rng = random.new(seed)
+  depth = rng.between(1, 2)
+  design = random_screens.numbered(edit rng, depth)
   compare_with_snapshots(design, edit rng, max_machines: if depth == 1 { 10 } else { 4 })
 }
 

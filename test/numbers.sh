@@ -7,6 +7,7 @@ set -eu
 try() {
   cat > screen <<END
 list ovens { temp: number = 50 }
+list bays {}
 screen { for n, o in ovens order by o.temp descending { $1 } }
 END
   echo "$1"
@@ -16,6 +17,7 @@ END
 
 # The first 30,000 ovens are in alarm, and the last goes up and down among the others.
 awk 'BEGIN {
+  print "add bays a"
   for (n = 1; n <= 100000; n++) print "add ovens m" n
   for (n = 1; n <= 30000; n++) print "ovens[m" n "].temp = 90"
   for (n = 1; n <= 20000; n++) print "\novens[m100000].temp = " (n % 2 ? 60 : 40)
@@ -28,3 +30,7 @@ awk 'BEGIN {
 }' > expected
 
 try 'if o.temp > 80 { "{n} ! {o.id}" } else { "{o.id}" }'
+try 'if o.temp <= 80 { "{o.id}" } else if n <= 10 { "{n} ! {o.id}" } else { "! {o.id}" }'
+try 'if o.temp > 80 and n <= 10 { "! {o.id}" } else { "{o.id}" }'
+try '"{if o.temp > 80 then "{n} ! " else ""}{o.id}"'
+try 'for b in bays { if o.temp > 80 { "{n} {b.id}" } else { "{o.id}" } }'
