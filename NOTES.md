@@ -14,7 +14,7 @@
 8. A value that mentions a row's machine only where a constant rules it out is calculated once, outside that list.
 9. A screen that gives an operator the wrong kind of value is refused with its place.
 10. A row is never redrawn just to change its place, and no list moves more rows than it has to.
-11. One changed key doesn't cost time in proportion to the list's length, except for row numbers that the screen uses.
+11. One changed key doesn't cost time in proportion to the list's length, except for renumbered rows that read their number.
 12. A list's rows and its `else` are never on the screen together after a batch.
 13. No reading is refused just for its decimal places.
 14. An unknown value is never padded with zeros.

@@ -107,7 +107,7 @@ A list that has a row number, `order by` or `first` takes three steps. For the l
     #1 rank where o.on by o.temp descending, o.id  -> mark #2
     #2 show routine 2 for n, o in ovens in the order of #1, first 10  -> mark #3
 
-`survey` keeps a copy of routine 1 for every machine. `rank` runs there, and works out the machine's `where` and keys, or says `as added` if there are no keys. `show` keeps a copy of routine 2 for just the rows within the limit. `n#2` is the number that it gives a row, and it marks the steps that read that only in rows whose number has changed.
+`survey` keeps a copy of routine 1 for every machine. `rank` runs there, and works out the machine's `where` and keys, or says `as added` if there are no keys. `show` keeps a copy of routine 2 for just the rows within the limit. `n#2` is the number that it gives a row, and it marks the steps that read that only in rows whose number has changed, and that are reading it.
 
 A list's `else` is compiled as `if not any(…) { … }` just below the list, where `any` is of the list's `where`, or of `true` if it has none. So it adds four steps. For "No alarms" above, they are:
 
@@ -122,7 +122,7 @@ In a routine, `o'` is a machine called `o` inside the row of another `o`. A `?` 
 
 A replay of 200,000 small batches over 100,000 machines (test/size.sh) takes about 4 seconds and 270 MB. A list or a total that depends on another list's row costs as much again for each of those rows, and so does an ordered list inside one.
 
-Adding 100,000 machines to an ordered list and then changing 100,000 keys, one in each batch, takes about 3.5 seconds and 180 MB, or 1.5 seconds and 110 MB with `first 10`. One change takes logarithmic time, plus that of the row numbers that it changes on the screen.
+Adding 100,000 machines to an ordered list and then changing 100,000 keys, one in each batch, takes about 3.5 seconds and 180 MB, or 1.5 seconds and 110 MB with `first 10`. One change takes logarithmic time, plus that of each renumbered row that reads its number, even if nothing in that row then changes. So `if n <= 10` costs time in every row that's passed, and `first 10` doesn't. A row doesn't read its number in a section that's hidden, in a branch of a formula that isn't taken, or after an `and` or `or` that's already settled, as in `o.temp > 80 and n <= 10` for a cool oven.
 
 An `else` on a list of 100,000 machines takes about 40 MB more. One machine's change visits no other to find out whether the list is empty.
 

@@ -54,7 +54,7 @@ pub fn chain(take first: Code, take links: List<(Binary, Code)>) -> Code {
 
 // Whether the operand is a constant that's the operator's answer, whatever the other operand is.
 fn settles(operand: Code, operator: Binary) -> Bool {
-  operand is :constant(:bool(truth)) and operator == if truth { :either } else { :both }
+  operand is :constant(constant) and operator.is_settled_by(constant)
 }
 
 proof fn chain_splits(first: Code, links: [(Binary, Code)], done: Int, more: Int) {

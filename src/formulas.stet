@@ -102,6 +102,7 @@ pub fn Part.with_signals(self, change: fn(Signal) -> Signal) -> Part {
   if self is :field(code, format) { :field(code.with_signals(change), format) } else { self }
 }
 
+// Loads only the signals that it gets to, since a row that loads its number costs time to renumber.
 pub fn Code.evaluate(self, load: fn(Signal) -> Value) -> Value {
   claim result == @meaning(load)
 
@@ -115,6 +116,7 @@ pub fn Code.evaluate(self, load: fn(Signal) -> Value) -> Value {
         // The loop works forward through the links that `chain_meaning` takes from the end.
         invariant answer == chain_meaning(first.meaning(load), links, done, load)
 
+        if operator.is_settled_by(answer) { continue }
         answer = operator.apply(answer, operand.evaluate(load))
       }
 

@@ -45,6 +45,9 @@ pub type Frame {
   cells: List<Cell>,
   items: Heights,
   inner: Map<RoutineId, Set<FrameId>> = Map(),  // all the frames inside this one, at any depth
+  // by cell, the rows whose numbers its step read when it last ran
+  numbers: List<List<FrameId>> = [],
+  readers: Size = 0,  // how many steps in this row, at any depth, are reading its number
 }
 
 // While a batch's steps run, every height is as the screen shows it. `settle` then adds `growth`.
@@ -202,11 +205,20 @@ pub fn Frames.close(edit self, section: SectionId, key: Key) -> (Place, Int) {
   @grow_later(place, -height)
   @thinned.add(section)
 
+  var numbers = take frame.numbers
   @forget(section.frame, frame.routine, id)
   for routine, inner in frame.inner {
     for each in inner {
-      _ = @live.remove(each)
+      closed = @live.remove(each) else panic("the index has only open frames")
+      numbers.append(take closed.numbers)
       @forget(section.frame, routine, each)
+    }
+  }
+
+  if frame.readers > 0 { @ranking(@survey_of(section)).set_reading(key, false) }
+  for rows in numbers {
+    for row in rows {
+      if @is_open(row) { @add_readers(row, -1) }
     }
   }
 
@@ -221,6 +233,31 @@ fn Frames.forget(edit self, from: FrameId, routine: RoutineId, closed: FrameId) 
     _ = inner.swap_remove(closed)
     next = @parent(outer)
   }
+}
+
+// Records the rows whose numbers a step has just read, in place of those that it read before.
+pub fn Frames.set_numbers(edit self, id: FrameId, cell: Size, rows: [FrameId]) {
+  edit numbers = @live.at(id).numbers
+  if (numbers.get(cell) else []) == rows { return }
+  numbers.grow_to(cell + 1, [])
+  earlier = replace(edit numbers[cell], copy rows)
+  for row in rows { @add_readers(row, 1) }
+  for row in earlier { @add_readers(row, -1) }
+}
+
+fn Frames.add_readers(edit self, row: FrameId, count: Int) {
+  edit frame = @live.at(row)
+  was_reading = frame.readers > 0
+  frame.readers += count
+  if was_reading == (frame.readers > 0) { return }
+  place = @place_of(row)
+  @ranking(@survey_of(place.section)).set_reading(place.key, not was_reading)
+}
+
+// Returns the section that has an ordered list's ranks.
+pub fn Frames.survey_of(self, list: SectionId) -> SectionId {
+  :by_rank(survey, _) = @section(list).stacking else panic("only an ordered list has ranks")
+  SectionId { frame: list.frame, cell: survey }
 }
 
 fn Frames.grow_later(edit self, place: Place, lines: Int) {
@@ -251,8 +288,7 @@ pub fn Frames.settle(edit self) -> List<Edit> {
 fn Frames.row_of(self, section: SectionId, machine: Key) -> Row {
   height = if @find(section, machine) is some(id) { @live.at(id).items.total() } else { 0 }
   if height == 0 { return Row { machine, rung: none } }
-  :by_rank(survey, _) = @section(section).stacking else panic("only an ordered list has ranks")
-  rank = @ranking(SectionId { frame: section.frame, cell: survey }).rank_of(machine)
+  rank = @ranking(@survey_of(section)).rank_of(machine)
   Row { machine, rung: Rung { rank, height } }
 }
 

@@ -62,6 +62,12 @@ pub fn Ladder.at(self, position: Size) -> read Rung {
   @root.at(position)
 }
 
+// Visits each rung from position `start` up to `end` whose height isn't 0. It takes logarithmic
+// time to pass over any number of the others, so long as no height is negative.
+pub fn Ladder.each_with_height(self, start: Size, end: Size, visit: fn(Size, Rung)) {
+  @root.each_with_height(0, start, end, visit)
+}
+
 pub fn Ladder.add(edit self, take rung: Rung) {
   spec before = old @rungs()
   spec place = old @count_before(rung.rank)
@@ -82,6 +88,18 @@ pub fn Ladder.remove(edit self, rank: Rank) -> Rung {
   if rung.rank != rank { panic("only a rank that's on the ladder is removed") }
   @root = rest
   rung
+}
+
+pub fn Ladder.set_height(edit self, position: Size, height: Int) {
+  require position < @count()
+  claim @rungs() == with_height(old @rungs(), position, height)
+
+  @root.set_height(position, height)
+}
+
+spec fn with_height(rungs: [Rung], position: Size, height: Int) -> [Rung] {
+  rung = rungs.get(position) else return rungs
+  rungs[..position] + [Rung { rank: rung.rank, height }] + rungs[position + 1..]
 }
 
 fn Tree.count(self) -> Size {
@@ -125,6 +143,32 @@ fn Tree.at(self, position: Size) -> read Rung {
   here = node.left.count()
   if position == here { return node.rung }
   if position < here { node.left.at(position) } else { node.right.at(position - here - 1) }
+}
+
+// The tree's own rungs begin at position `first`.
+fn Tree.each_with_height(self, first: Size, start: Size, end: Size, visit: fn(Size, Rung)) {
+  :node(node) = self else return
+  if node.height == 0 { return }
+  here = first + node.left.count()
+  if start < here { node.left.each_with_height(first, start, end, visit) }
+  if start <= here < end and node.rung.height != 0 { visit(here, node.rung) }
+  if here + 1 < end { node.right.each_with_height(here + 1, start, end, visit) }
+}
+
+fn Tree.set_height(edit self, position: Size, height: Int) {
+  claim @rungs() == with_height(old @rungs(), position, height)
+
+  :node(node) = edit self else panic("the position is in the tree")
+  here = node.left.count()
+  if position < here {
+    node.left.set_height(position, height)
+  } else if position > here {
+    node.right.set_height(position - here - 1, height)
+  } else {
+    node.rung.height = height
+  }
+
+  node.height = node.left.height() + node.rung.height + node.right.height()
 }
 
 fn inserted(take tree: Tree, position: Size, take added: Rung) -> Tree {

@@ -16,7 +16,10 @@ test "agrees with a sorted list, and stays in balance" (seed: u64) {
     rung = Rung { rank: rank(Size(rng.below(machines))), height: rng.below(4) }
     at = plain.count(other => other.rank < rung.rank)
     expect ladder.count_before(rung.rank) == at
-    if plain.get(at)?.rank == rung.rank {
+    if plain.get(at)?.rank == rung.rank and rng.chance(0.3) {
+      ladder.set_height(at, rung.height)
+      plain[at] = rung
+    } else if plain.get(at)?.rank == rung.rank {
       expect ladder.remove(rung.rank) == plain.remove(at)
     } else {
       ladder.add(rung)
@@ -29,6 +32,13 @@ test "agrees with a sorted list, and stays in balance" (seed: u64) {
   expect List.filled_by(ladder.count(), at => copy ladder.at(at)) == plain
   for count in 0..=plain.size {
     expect ladder.height_before(count) == plain[..count].sum(rung => rung.height)
+
+    start = Size(rng.below(count + 1))
+    var visited = List<(Int, Rung)>()
+    ladder.each_with_height(start, count, (at, rung) => visited.push((at, rung)))
+    expect visited == List
+      .filled_by(count, at => (at, plain[at]))
+      .filter(((at, rung)) => at >= start and rung.height > 0)
   }
 }
 

@@ -384,8 +384,8 @@ fn numbered_list(edit rng: Rng, outer: Context, numbers: [Text], depth: Int) -> 
   }
 
   // This moves out of the list, and may be what makes a row read its number.
-  body.lets.push(("same", formula(edit rng, outer, :bool, 1)))
-  inner = row.with_name("same", :value(:bool))
+  body.lets.push(("same{depth}", formula(edit rng, outer, :bool, 1)))
+  inner = row.with_name("same{depth}", :value(:bool))
   body.nodes = [
     :line([:field(:field(name, "id"), Style {})]),
     passing_number(edit rng, inner, names),

@@ -6,6 +6,7 @@ import ./readings { Serial }
 import ./value { Value }
 
 // `earlier` has the rank from the start of the batch, for each machine whose rank has been changed.
+// A rung's height is 1 if its row reads its number, and otherwise 0.
 pub type Ranking {
   ranks: Map<Serial, Rank> = Map(),
   ladder: Ladder = Ladder.new(),
@@ -45,7 +46,7 @@ pub fn Ranking.position_of(self, machine: Serial) -> Size {
   @ladder.count_before(@rank_of(machine))
 }
 
-pub fn Ranking.machine_at(self, position: Size) -> Serial { @ladder.at(position).rank.machine }
+fn Ranking.machine_at(self, position: Size) -> Serial { @ladder.at(position).rank.machine }
 
 // A machine that's left out has no rank. Returns whether this changes the machine's.
 pub fn Ranking.set(edit self, machine: Serial, take latest: Rank?) -> Bool {
@@ -53,14 +54,28 @@ pub fn Ranking.set(edit self, machine: Serial, take latest: Rank?) -> Bool {
 
   if @ranks.get(machine) == latest { return false }
   earlier = @ranks.swap_remove(machine)
-  if earlier is some(rank) { _ = @ladder.remove(rank) }
+  height = if earlier is some(rank) { @ladder.remove(rank).height } else { 0 }
   if not @earlier.has(machine) { @earlier[machine] = earlier }
   if latest is some(rank) {
-    @ladder.add(Rung { rank, height: 0 })
+    @ladder.add(Rung { rank, height })
     @ranks[machine] = rank
   }
 
   true
+}
+
+// Notes whether a machine's row reads its number. That's forgotten when the machine loses its rank.
+pub fn Ranking.set_reading(edit self, machine: Serial, is_reading: Bool) {
+  if @ranks.has(machine) {
+    @ladder.set_height(@position_of(machine), if is_reading { 1 } else { 0 })
+  }
+}
+
+// Visits each machine in the stretches whose row reads its number, and none of the others.
+pub fn Ranking.each_reading(self, stretches: [Stretch], visit: fn(Size, Serial)) {
+  for Stretch { start, end } in stretches {
+    @ladder.each_with_height(start, end, (position, rung) => visit(position, rung.rank.machine))
+  }
 }
 
 // Ends a batch. The machines whose ranks are the same come in stretches between the others, and all

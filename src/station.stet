@@ -8,7 +8,7 @@ import ./frames { FrameId, Frames, Key, Place, SectionId }
 import ./program {
   Arrangement, Branch, OrderKey, Program, RoutineId, Rows, Signal, StepId, screen_routine,
 }
-import ./ranking { Ranking, Stretch }
+import ./ranking
 import ./ranks { Rank, SortKey }
 import ./readings { Changes, FieldChange, Readings, Serial }
 import ./value { Number, Value }
@@ -35,6 +35,7 @@ type Pass {
   changes: read Changes,
   agenda: Agenda = Agenda.new(),
   effects: List<Effect> = [],
+  numbers: List<FrameId> = [],  // the rows whose numbers the running step has read
 }
 
 // Draws the screen from nothing.
@@ -104,6 +105,8 @@ fn Station.finish(edit self, edit pass: Pass) -> Update {
     }
 
     @run(edit pass, step, frame)
+    @frames.set_numbers(frame, pass.program.steps[step].cell, pass.numbers)
+    pass.numbers.clear()
   }
 
   moves = @frames.settle()
@@ -128,9 +131,9 @@ fn Station.run(edit self, edit pass: Pass, id: StepId, frame: FrameId) {
   compiled = pass.program
   step = compiled.steps[id]
   match step.action {
-    :derive(_, code) => @store(edit pass, id, frame, @evaluate(pass, frame, code))
+    :derive(_, code) => @store(edit pass, id, frame, @evaluate(edit pass, frame, code))
     :write(item, code, format) => {
-      text = format.show(@evaluate(pass, frame, code))
+      text = format.show(@evaluate(edit pass, frame, code))
       if replace(edit @frames.value(frame, step.cell), :text(text)) is :text(before)
           and before != text {
         pass.effects.push(:rewritten(frame, id, item, before))
@@ -148,7 +151,7 @@ fn Station.run(edit self, edit pass: Pass, id: StepId, frame: FrameId) {
       @mark_readers(edit pass, :step(id), frame)
     }
     :contribute(fold, amount, filter) => {
-      term = fold.term(@evaluate(pass, frame, filter), @evaluate(pass, frame, amount))
+      term = fold.term(@evaluate(edit pass, frame, filter), @evaluate(edit pass, frame, amount))
       place = @frames.place_of(frame)
       if @frames.terms(place.section).set(place.key, term) {
         @mark_readers(edit pass, :step(id), frame)
@@ -165,7 +168,7 @@ fn Station.run(edit self, edit pass: Pass, id: StepId, frame: FrameId) {
       }
     }
     :rank(filter, keys) => {
-      rank = @rank(pass, frame, filter, keys)
+      rank = @rank(edit pass, frame, filter, keys)
       place = @frames.place_of(frame)
       if @frames.ranking(place.section).set(place.key, rank) {
         @mark_readers(edit pass, :step(id), frame)
@@ -206,64 +209,59 @@ fn Station.repeat(
 }
 
 // A machine has no rank unless its `where` is known to be true.
-fn Station.rank(self, pass: Pass, frame: FrameId, filter: Code, keys: [OrderKey]) -> Rank? {
-  if @evaluate(pass, frame, filter) is not :bool(true) { return none }
+fn Station.rank(self, edit pass: Pass, frame: FrameId, filter: Code, keys: [OrderKey]) -> Rank? {
+  if @evaluate(edit pass, frame, filter) is not :bool(true) { return none }
   Rank {
-    keys: keys.map(key => SortKey.of(@evaluate(pass, frame, key.code), key.is_descending)),
+    keys: keys.map(key => SortKey.of(@evaluate(edit pass, frame, key.code), key.is_descending)),
     machine: @frames.place_of(frame).key,
   }
 }
 
 fn Station.arrange(edit self, edit pass: Pass, id: StepId, section: SectionId, list: Arrangement) {
-  survey = survey_of(pass, section.frame, list)
-  limit = list.limit.map(code => ranking.rows_allowed(@evaluate(pass, section.frame, code)))
+  survey = @frames.survey_of(section)
+  limit = list.limit.map(code => ranking.rows_allowed(@evaluate(edit pass, section.frame, code)))
   shift = @frames.ranking(survey).settle(limit)
   for machine in shift.hidden { @hide(edit pass, section, machine) }
   for machine in shift.shown { @show(edit pass, section, machine, list.rows.routine) }
   for machine in shift.reranked { @frames.rerank(section, machine) }
+  var renumbered = Set<FrameId>()
+  @frames.ranking(survey).each_reading(shift.renumbered, (_, machine) => {
+    renumbered.add(@frames.find(section, machine) else panic("a renumbered row shows"))
+  })
+
   compiled = pass.program
   for reader in compiled.marks_of(:row_number(id)) {
-    @mark_renumbered(edit pass, reader, section, list, shift.renumbered)
+    @mark_in_rows(edit pass, reader, section, list.rows.routine, renumbered)
   }
 }
 
-fn survey_of(pass: Pass, frame: FrameId, list: Arrangement) -> SectionId {
-  SectionId { frame, cell: pass.program.steps[list.survey].cell }
-}
-
-// Marks a step that reads a row's number, in each row whose number has changed.
-fn Station.mark_renumbered(
+// Marks a step in some of a list's rows.
+fn Station.mark_in_rows(
   self,
   edit pass: Pass,
-  reader: StepId,
-  section: SectionId,
-  list: Arrangement,
-  renumbered: [Stretch],
+  step: StepId,
+  list: SectionId,
+  row_routine: RoutineId,
+  rows: Set<FrameId>,
 ) {
-  routine = pass.program.steps[reader].routine
-  ranks = @frames.ranking(survey_of(pass, section.frame, list))
+  routine = pass.program.steps[step].routine
 
   // If most of those rows hide the step, it's quicker to start from the rows that show it.
-  if @frames.count_inside(section.frame, routine) < renumbered.sum(each => each.end - each.start) {
-    return @frames.each_related(section.frame, routine, frame => {
-      position = ranks.position_of(@machine_of(frame, list.rows.routine))
-      at = renumbered.partition_point(stretch => stretch.end <= position)
-      if renumbered.get(at) is some(stretch) and stretch.start <= position {
-        pass.agenda.mark((reader, frame.number()))
+  if @frames.count_inside(list.frame, routine) < rows.size {
+    return @frames.each_related(list.frame, routine, frame => {
+      if rows.has(@frames.enclosing(frame, row_routine)) {
+        pass.agenda.mark((step, frame.number()))
       }
     })
   }
 
-  for stretch in renumbered {
-    for position in stretch.start..stretch.end {
-      row = @frames.find(section, ranks.machine_at(position)) else panic("a renumbered row shows")
-      @frames.each_related(row, routine, frame => pass.agenda.mark((reader, frame.number())))
-    }
+  for row in rows {
+    @frames.each_related(row, routine, frame => pass.agenda.mark((step, frame.number())))
   }
 }
 
 fn Station.choose(edit self, edit pass: Pass, section: SectionId, branches: [Branch]) {
-  chosen = @branch_to_show(pass, section.frame, branches)
+  chosen = @branch_to_show(edit pass, section.frame, branches)
   showing: Key? = @frames.keys(section).first()
   if chosen == showing { return }
   if showing is some(key) { @hide(edit pass, section, key) }
@@ -271,9 +269,9 @@ fn Station.choose(edit self, edit pass: Pass, section: SectionId, branches: [Bra
 }
 
 // An unknown condition hides the whole section, since the branches after it might not apply.
-fn Station.branch_to_show(self, pass: Pass, frame: FrameId, branches: [Branch]) -> Key? {
+fn Station.branch_to_show(self, edit pass: Pass, frame: FrameId, branches: [Branch]) -> Key? {
   for at, branch in branches {
-    :bool(holds) = @evaluate(pass, frame, branch.condition) else return none
+    :bool(holds) = @evaluate(edit pass, frame, branch.condition) else return none
     if holds { return at }
   }
 
@@ -293,11 +291,11 @@ fn Station.hide(edit self, edit pass: Pass, section: SectionId, key: Key) {
   if lines > 0 { pass.effects.push(:hidden(place, lines)) }
 }
 
-fn Station.evaluate(self, pass: Pass, frame: FrameId, code: Code) -> Value {
-  code.evaluate(signal => @load(pass, frame, signal))
+fn Station.evaluate(self, edit pass: Pass, frame: FrameId, code: Code) -> Value {
+  code.evaluate(signal => @load(edit pass, frame, signal))
 }
 
-fn Station.load(self, pass: Pass, frame: FrameId, signal: Signal) -> Value {
+fn Station.load(self, edit pass: Pass, frame: FrameId, signal: Signal) -> Value {
   match signal {
     :input(at) => pass.readings.input(at)
     :step(id) => {
@@ -307,9 +305,10 @@ fn Station.load(self, pass: Pass, frame: FrameId, signal: Signal) -> Value {
     :machine_field(row, at) => pass.readings.machine(@machine_of(frame, row)).values[at]
     :machine_id(row) => :text(pass.readings.machine(@machine_of(frame, row)).id)
     :row_number(id) => {
-      list = pass.program.arrangement(id)
-      place = @frames.place_of(@frames.enclosing(frame, list.rows.routine))
-      position = @frames.ranking(survey_of(pass, place.section.frame, list)).position_of(place.key)
+      row = @frames.enclosing(frame, pass.program.arrangement(id).rows.routine)
+      pass.numbers.push_unique(row)
+      place = @frames.place_of(row)
+      position = @frames.ranking(@frames.survey_of(place.section)).position_of(place.key)
       :number(Number(position + 1))
     }
     :members(_) => panic("a list isn't a value")

@@ -173,6 +173,11 @@ pub fn Binary.apply(self, left: Value, right: Value) -> Value {
   }
 }
 
+// Whether that operand is the operator's answer, whatever the other one is.
+pub fn Binary.is_settled_by(self, operand: Value) -> Bool {
+  operand is :bool(truth) and self == if truth { :either } else { :both }
+}
+
 // A dead sensor never decides an answer: any reading in its place would give the same one.
 pub proof fn nothing_is_made_up(operator: Binary, dead: Value, reading: Value, other: Value) {
   require not dead.is_known()
