@@ -541,6 +541,27 @@ test "a row that hid its number while it moved shows the right one later" {
     ]
 }
 
+test "a value that's derived from a row's number costs nothing where it doesn't show" {
+  source = `
+    input offset: number = 10
+    list ovens { temp: number = 0 }
+    panel row(o in ovens, place: number, numbered: bool) {
+      if numbered { "{place} {o.id}" } else { "{o.id}" }
+    }
+    screen {
+      for n, o in ovens order by o.temp descending { row(o, n + offset, false) }
+      for n, o in ovens order by o.temp descending { row(o, n + offset, true) }
+    }
+    `
+  batches = ["add ovens a; add ovens b; add ovens c"[..], "ovens[c].temp = 90", "offset = 0"]
+  expect replay(source, batches)[2..] == [
+    `move 3 to 1; move 6 to 4; `
+      + `replace 4:1 "13" with "11"; replace 5:1 "11" with "12"; replace 6:1 "12" with "13"`,
+    `replace 4:1 "11" with "1"; replace 5:1 "12" with "2"; replace 6:1 "13" with "3"`,
+  ]
+  expect last_runs(source, batches[..2]).count("row.place") == 3
+}
+
 test "a list's `else` comes and goes below its rows, and only the end of a batch counts" {
   source = `
     input limit: number = 80

@@ -6,8 +6,12 @@ set -eu
 # Replays a list with that row, and checks that it's quick and ends with the expected edits.
 try() {
   cat > screen <<END
+input offset: number = 0
 list ovens { temp: number = 50 }
 list bays {}
+panel row(o in ovens, place: number, numbered: bool) {
+  if numbered { "{place} {o.id}" } else { "{o.id}" }
+}
 screen { for n, o in ovens order by o.temp descending { $1 } }
 END
   echo "$1"
@@ -34,3 +38,7 @@ try 'if o.temp <= 80 { "{o.id}" } else if n <= 10 { "{n} ! {o.id}" } else { "! {
 try 'if o.temp > 80 and n <= 10 { "! {o.id}" } else { "{o.id}" }'
 try '"{if o.temp > 80 then "{n} ! " else ""}{o.id}"'
 try 'for b in bays { if o.temp > 80 { "{n} {b.id}" } else { "{o.id}" } }'
+
+# The number goes into a value that nothing reads.
+try 'row(o, n + offset, false)'
+try 'let r = n + 1 "{o.id}"'
