@@ -15,6 +15,7 @@ data Given {
   rows: List<Serial>,
   values: List<Value?> = [],
   numbers: List<(Row, Value)> = [],
+  sources: List<Set<Row>> = [],  // for each value, the rows whose numbers went into it
   members: List<Serial> = [],
   ranks: List<Rank> = [],
 }
@@ -22,22 +23,38 @@ data Given {
 // A row of an ordered list, and the machines that lead to it.
 data Row { arrange: StepId, machines: List<Serial> }
 
-// Every step that's in a part of the screen that shows, and the rows that read their numbers.
-pub type Snapshot { steps: Map<Run, Given> = Map(), reading: Set<Row> = Set() }
+// Every step that's in a part of the screen that shows.
+pub type Snapshot {
+  steps: Map<Run, Given> = Map(),
+  reading: Set<Row> = Set(),      // the rows whose lines or sections need their numbers
+  held: Map<Row, Value> = Map(),  // the number that a row's derived values and totals come from
+  // the lists that had a row run for something other than its number
+  catching_up: Set<Run> = Set(),
+}
 
 // One copy of a routine, and the values that its steps can read.
 data Surroundings {
   values: Map<Signal, Value> = Map(),
   rows: List<Serial> = [],
   ids: List<Text> = [],
-  ranks: Map<StepId, List<Rank>> = Map(),  // of each ordered list's rows
-  numbered: Map<Signal, Row> = Map(),      // the row that each number belongs to
+  ranks: Map<StepId, List<Rank>> = Map(),   // of each ordered list's rows
+  numbered: Map<Signal, Row> = Map(),       // the row that each number belongs to
+  sources: Map<Signal, List<Row>> = Map(),  // the rows whose numbers went into each value
 }
 
-type Walk { program: read Program, readings: read Readings, now: Snapshot = Snapshot {} }
+type Walk {
+  program: read Program,
+  readings: read Readings,
+  earlier: read Snapshot,
+  now: Snapshot = Snapshot {},
+}
 
-pub fn Snapshot.of(compiled: Program, latest: Readings) -> Snapshot {
-  var walk = Walk { program: compiled, readings: latest }, top = Surroundings {}
+pub fn Snapshot.of(
+  compiled: Program,
+  latest: Readings,
+  earlier: Snapshot = Snapshot {},
+) -> Snapshot {
+  var walk = Walk { program: compiled, readings: latest, earlier }, top = Surroundings {}
   for at in 0..compiled.inputs.size { top.values[:input(at)] = latest.input(at) }
   _ = walk.visit(program.screen_routine, top)
   walk.now
@@ -45,14 +62,17 @@ pub fn Snapshot.of(compiled: Program, latest: Readings) -> Snapshot {
 
 // Returns the steps that are new, or that have been given something else.
 pub fn Snapshot.reached_since(self, earlier: Snapshot) -> Set<Run> {
-  Set.of(@steps.keys().filter(run => earlier.would_run(run, @steps[run])))
+  Set.of(@steps.keys().filter(run => earlier.would_run(run, @steps[run]))).union(@catching_up)
 }
 
-// Another number counts only in a row that was reading it.
+// Another number counts only in a row that was reading it, or that has just caught up with it.
 fn Snapshot.would_run(self, run: Run, now: Given) -> Bool {
   was = @steps.get(run) else return true
   Given { ..was, numbers: now.numbers } != now
-    or now.numbers.any(number => @reading.has(number.0) and not was.numbers.has(number))
+    or now.numbers.any(
+      ((row, number)) => (@reading.has(row) or @held.has(row))
+        and not was.numbers.has((row, number))
+    )
 }
 
 fn Surroundings.value_of(self, code: Code) -> Value { code.evaluate(signal => @values[signal]) }
@@ -61,7 +81,7 @@ fn Surroundings.value_of(self, code: Code) -> Value { code.evaluate(signal => @v
 fn Surroundings.rows_read(self, code: Code) -> List<Row> {
   match code {
     :constant(_) => []
-    :load(signal) => if @numbered.get(signal) is some(row) { [row] } else { [] }
+    :load(signal) => @sources.get(signal) else []
     :unary(_, operand) => @rows_read(operand)
     :chain(first, links) => {
       var rows = @rows_read(first)
@@ -82,7 +102,7 @@ fn Surroundings.rows_read(self, code: Code) -> List<Row> {
   }
 }
 
-// Returns the formulas that a step has to work out.
+// Returns the formulas that a step has to work out, other than a total's.
 fn Surroundings.formulas_of(self, action: Action) -> List<Code> {
   match action {
     :derive(_, code) | :write(_, code, _) => [code]
@@ -91,12 +111,20 @@ fn Surroundings.formulas_of(self, action: Action) -> List<Code> {
       last = conditions.find_where(code => @value_of(code) != :bool(false)) else return conditions
       conditions[..last + 1]
     }
-    :contribute(_, amount, filter) => [amount, filter]
     :rank(filter, keys) => [filter]
       + if @value_of(filter) == :bool(true) { keys.map(key => key.code) } else { [] }
     :arrange(_, list) => if list.limit is some(limit) { [limit] } else { [] }
-    :repeat(_, _) | :gather(_, _) | :total(_, _, _, _) | :survey(_) => []
+    :repeat(_, _) | :gather(_, _) | :contribute(_, _, _) | :total(_, _, _, _) | :survey(_) => []
   }
+}
+
+// A total counts as reading every number that it mentions, even through other values.
+fn numbers_mentioned(compiled: Program, id: StepId) -> List<Signal> {
+  compiled.steps[id].reads.flat_map(signal => match signal {
+    :row_number(_) => [signal]
+    :step(other) => numbers_mentioned(compiled, other)
+    else => List<Signal>()
+  })
 }
 
 // What the row of a total or of a survey gives to it.
@@ -113,10 +141,18 @@ fn Walk.visit(edit self, routine: RoutineId, take here: Surroundings) -> Answer 
         given.numbers.push((row, here.values[signal]))
       } else {
         given.values.push(here.values.get(signal))
+        given.sources.push(Set.of(here.rows_read(:load(signal))))
       }
     }
 
-    @now.reading.extend(here.formulas_of(step.action).flat_map(code => here.rows_read(code)))
+    rows_read = here.formulas_of(step.action).flat_map(code => here.rows_read(code))
+    match step.action {
+      :derive(_, _) => here.sources[:step(id)] = rows_read
+      :total(_, _, _, _) => here.sources[:step(id)] =
+        numbers_mentioned(compiled, id).map(number => here.numbered[number])
+      else => @now.reading.extend(rows_read)
+    }
+
     match step.action {
       :derive(_, code) => here.values[:step(id)] = here.value_of(code)
       :write(_, _, _) | :choose(_, _) => {}
@@ -174,9 +210,30 @@ fn Walk.visit_ordered(edit self, id: StepId, list: Arrangement, outer: Surroundi
       if rows.units < (at + 1) * 1_000_000 { return }
     }
 
+    row = Row { arrange: id, machines: outer.rows + [rank.machine] }
     var numbered = outer
-    numbered.values[:row_number(id)] = :number(value.Number(at + 1))
-    numbered.numbered[:row_number(id)] = Row { arrange: id, machines: outer.rows + [rank.machine] }
+    numbered.numbered[:row_number(id)] = row
+    numbered.sources[:row_number(id)] = [row]
+
+    // A row that wasn't reading its number keeps the old one, unless something else in it runs.
+    var number = Value.number(value.Number(at + 1))
+    if @earlier.held.get(row) is some(held) and not @earlier.reading.has(row) {
+      numbered.values[:row_number(id)] = held
+      var trial = Walk { program: @program, readings: @readings, earlier: @earlier }
+      _ = trial.visit_row(list.rows, rank.machine, numbered)
+      if trial.now.reached_since(@earlier).is_empty() {
+        number = held
+      } else {
+        @now.catching_up.add(Run { step: id, machines: outer.ids })
+      }
+    }
+
+    readers = @program.marks_of(:row_number(id)).map(reader => @program.steps[reader].action)
+    if readers.any(action => action is :derive(_, _) | :contribute(_, _, _)) {
+      @now.held[row] = number
+    }
+
+    numbered.values[:row_number(id)] = number
     _ = @visit_row(list.rows, rank.machine, numbered)
   }
 }

@@ -944,7 +944,7 @@ fn compare_with_snapshots(design: model.Design, edit rng: random.Rng, max_machin
 
     changes = latest.end_batch()
     runs = Set.of(station.update(compiled, latest, changes).runs)
-    after = Snapshot.of(compiled, latest)
+    after = Snapshot.of(compiled, latest, before)
     reached = after.reached_since(before)
     expect runs.difference(reached).keys() == []
     expect reached.difference(runs).keys() == []

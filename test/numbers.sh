@@ -42,3 +42,10 @@ try 'for b in bays { if o.temp > 80 { "{n} {b.id}" } else { "{o.id}" } }'
 # The number goes into a value that nothing reads.
 try 'row(o, n + offset, false)'
 try 'let r = n + 1 "{o.id}"'
+try 'let later = count(b in bays where n > o.temp) "{o.id}"'
+
+# Only the rows in alarm read such a value.
+try 'row(o, n + offset, o.temp > 80)'
+try 'let r = n + 1 let s = 2 * r if o.temp > 80 { "{s}" } else { "{o.id}" } if o.temp > 95 { "{r}" }'
+try 'let label = if o.temp > 80 then "{n} ! " else "" "{label}{o.id}"'
+try 'let later = count(b in bays where n > 5) if o.temp > 80 { "{later}" } else { "{o.id}" }'
