@@ -3,6 +3,7 @@
 import ./check
 import ./folding
 import ./formulas { Code, Part }
+import ./numbering
 import ./parse
 import ./program {
   Action, Arrangement, Branch, MachineName, OrderKey, Program, RoutineId, Rows, Signal, Span,
@@ -39,7 +40,7 @@ pub fn compile(text: Str) -> Program {
 
   compiler.add_lets(source.lets)
   compiler.add_body(source.screen)
-  compiler.program
+  numbering.with_deriving_lists_last(take compiler.program)
 }
 
 fn Compiler.add_lets(edit self, lets: [Let]) {

@@ -158,6 +158,28 @@ test "an ordered list ranks each machine in one routine, and shows its rows in a
     `
 }
 
+test "a list that derives a value from its number comes after all that's outside its rows" {
+  text = listing(`
+    input limit: number
+    list ovens { heat: number }
+    screen {
+      for n, o in ovens { let r = n + 1 let high = limit + 10 if o.heat > high { "{r}" } }
+      "{limit}"
+    }
+    `)
+  expect text.lines().filter(line => line.starts_with("    #")).map(line => line.trim()).join("\n")
+    == `
+      #0 survey routine 1 for o in ovens
+      #2 high = limit + 10  -> mark #6
+      #3 write {limit}
+      #4 show routine 2 for n, o in ovens in the order of #1  -> mark #5
+      #1 rank as added  -> mark #4
+      #5 r = n#4 + 1  -> mark #7
+      #6 show routine 3 if (o.heat > high#2)
+      #7 write {r#5}
+      `
+}
+
 test "a total gathers a term from each machine" {
   text = listing(`list ovens { heat: number } screen { "{count(o in ovens where o.heat > 9)}" }`)
   expect text == `
