@@ -37,6 +37,7 @@
 - Lists start empty, and show machines in the order in which they were added, except where `order by` tells them apart. A machine that's removed and added again is new: it has its initial values, comes after those that it ties with, and is deleted and inserted, not moved.
 - A row beyond a list's limit is a hidden section, for rule 3. A row number is a position and not a reading, so it may change when a sensor dies, without breaking rule 5.
 - A value that mentions a row's number belongs to that row, as if it mentioned the row's machine. A `let` in the row may hide the number.
+- A value that's derived from a row's number isn't kept up to date while nothing in that row needs it. It's current by the time that anything does.
 - A list's moves come before those of the lists inside it. A row that loses all its lines is deleted where it stood, and one that had none is inserted at its new place. One that swaps all its lines for others is still moved.
 - A list inside another list's row is ranked again for each of those rows, even if its keys don't mention them.
 - A machine's id has only ASCII letters, digits, `_` and `-`. After `add` or `remove` it's a word of its own, so `line#2` is refused, and isn't `line` with a comment.

@@ -38,6 +38,14 @@ type Cell =
   | gathering(Box<Section>, Box<Terms>)
   | survey(Box<Section>, Box<Ranking>)
 
+// The rows whose numbers a step used when it last ran, directly or through other values. A step
+// that only works out a value isn't a reader, since nothing on the screen may need that value.
+pub data Use { rows: List<FrameId> = [], is_reader: Bool = false }
+
+// Where a row stood when its steps were last given its number, and its list's count of renumberings
+// when that was last known to be right.
+pub data Standing { position: Size = 0, as_of: Size = 0 }
+
 pub type Frame {
   routine: RoutineId,
   place: Place?,
@@ -46,8 +54,9 @@ pub type Frame {
   items: Heights,
   inner: Map<RoutineId, Set<FrameId>> = Map(),  // all the frames inside this one, at any depth
   // by cell, the rows whose numbers its step read when it last ran
-  numbers: List<List<FrameId>> = [],
+  uses: List<Use> = [],  // by cell, as far as the last step that has used a number
   readers: Size = 0,  // how many steps in this row, at any depth, are reading its number
+  standing: Standing = Standing {},  // only a list that derives from its number relies on this
 }
 
 // While a batch's steps run, every height is as the screen shows it. `settle` then adds `growth`.
@@ -205,23 +214,18 @@ pub fn Frames.close(edit self, section: SectionId, key: Key) -> (Place, Int) {
   @grow_later(place, -height)
   @thinned.add(section)
 
-  var numbers = take frame.numbers
+  var uses = take frame.uses
   @forget(section.frame, frame.routine, id)
   for routine, inner in frame.inner {
     for each in inner {
       closed = @live.remove(each) else panic("the index has only open frames")
-      numbers.append(take closed.numbers)
+      uses.append(take closed.uses)
       @forget(section.frame, routine, each)
     }
   }
 
   if frame.readers > 0 { @ranking(@survey_of(section)).set_reading(key, false) }
-  for rows in numbers {
-    for row in rows {
-      if @is_open(row) { @add_readers(row, -1) }
-    }
-  }
-
+  for use in uses { @add_readers(use, -1) }
   (place, height)
 }
 
@@ -235,23 +239,35 @@ fn Frames.forget(edit self, from: FrameId, routine: RoutineId, closed: FrameId) 
   }
 }
 
-// Records the rows whose numbers a step has just read, in place of those that it read before.
-pub fn Frames.set_numbers(edit self, id: FrameId, cell: Size, rows: [FrameId]) {
-  edit numbers = @live.at(id).numbers
-  if (numbers.get(cell) else []) == rows { return }
-  numbers.grow_to(cell + 1, [])
-  earlier = replace(edit numbers[cell], copy rows)
-  for row in rows { @add_readers(row, 1) }
-  for row in earlier { @add_readers(row, -1) }
+// Returns the rows whose numbers went into a step's result.
+pub fn Frames.rows_used(self, id: FrameId, cell: Size) -> [FrameId] {
+  if @live.at(id).uses.get(cell) is some(use) { use.rows } else { [] }
 }
 
-fn Frames.add_readers(edit self, row: FrameId, count: Int) {
-  edit frame = @live.at(row)
-  was_reading = frame.readers > 0
-  frame.readers += count
-  if was_reading == (frame.readers > 0) { return }
-  place = @place_of(row)
-  @ranking(@survey_of(place.section)).set_reading(place.key, not was_reading)
+// Records what a step has just used. Returns whether that differs from when it last ran.
+pub fn Frames.set_use(edit self, id: FrameId, cell: Size, take use: Use) -> ignorable Bool {
+  if @rows_used(id, cell) == use.rows { return false }
+  @add_readers(use, 1)
+  edit uses = @live.at(id).uses
+  uses.grow_to(cell + 1, Use {})
+  @add_readers(replace(edit uses[cell], use), -1)
+  true
+}
+
+pub fn Frames.is_reading(self, row: FrameId) -> Bool { @live.at(row).readers > 0 }
+
+pub fn Frames.standing(self, row: FrameId) -> edit Standing { @live.at(row).standing }
+
+fn Frames.add_readers(edit self, use: Use, count: Int) {
+  if not use.is_reader { return }
+  for row in use.rows {
+    edit frame = @live.get(row) else continue  // The row has closed along with its reader.
+    was_reading = frame.readers > 0
+    frame.readers += count
+    if was_reading == (frame.readers > 0) { continue }
+    place = @place_of(row)
+    @ranking(@survey_of(place.section)).set_reading(place.key, not was_reading)
+  }
 }
 
 // Returns the section that has an ordered list's ranks.

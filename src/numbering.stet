@@ -6,7 +6,28 @@
 // the rows that could mark one inside them.
 
 import ./formulas { Code }
-import ./program { Action, Arrangement, Branch, Item, OrderKey, Program, Signal, Span, StepId }
+import ./program {
+  Action, Arrangement, Branch, Item, OrderKey, Program, RoutineId, Signal, Span, StepId,
+}
+
+// Returns, for each step, the routines of the rows whose numbers it mentions, even through other
+// steps.
+pub fn mentions(compiled: Program) -> List<List<RoutineId>> {
+  var all = List<List<RoutineId>>()
+  for step in compiled.steps {
+    var rows = List<RoutineId>()
+    for signal in step.reads {
+      if signal is :row_number(list) { rows.push_unique(compiled.arrangement(list).rows.routine) }
+      if signal is :step(other) {
+        for row in all[other] { rows.push_unique(row) }
+      }
+    }
+
+    all.push(rows)
+  }
+
+  all
+}
 
 // Returns, for each routine, the deriving lists whose rows it's in.
 pub fn deriving_lists(compiled: Program) -> List<List<StepId>> {

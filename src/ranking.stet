@@ -12,6 +12,7 @@ pub type Ranking {
   ladder: Ladder = Ladder.new(),
   earlier: Map<Serial, Rank?> = Map(),
   showing: Size = 0,
+  pub readonly renumberings: Size = 0,  // how many batches have renumbered a row
 }
 
 // The positions from `start` up to `end`, which count from 0.
@@ -47,6 +48,11 @@ pub fn Ranking.position_of(self, machine: Serial) -> Size {
 }
 
 fn Ranking.machine_at(self, position: Size) -> Serial { @ladder.at(position).rank.machine }
+
+// This is quicker than `position_of`, since it compares no keys.
+pub fn Ranking.is_at(self, machine: Serial, position: Size) -> Bool {
+  position < @ladder.count() and @machine_at(position) == machine
+}
 
 // A machine that's left out has no rank. Returns whether this changes the machine's.
 pub fn Ranking.set(edit self, machine: Serial, take latest: Rank?) -> Bool {
@@ -117,6 +123,7 @@ pub fn Ranking.settle(edit self, limit: Size?) -> Shift {
   }
 
   shift.renumbered.sort_by(stretch => stretch.start)
+  if not shift.renumbered.is_empty() { @renumberings += 1 }
   shift
 }
 

@@ -4,16 +4,22 @@ import idmap
 import ./agenda { Agenda }
 import ./edits { Edit }
 import ./formulas { Code }
-import ./frames { FrameId, Frames, Key, Place, SectionId }
+import ./frames { FrameId, Frames, Key, Place, SectionId, Standing, Use }
+import ./numbering
 import ./program {
   Arrangement, Branch, OrderKey, Program, RoutineId, Rows, Signal, StepId, screen_routine,
 }
-import ./ranking
+import ./ranking { Stretch }
 import ./ranks { Rank, SortKey }
 import ./readings { Changes, FieldChange, Readings, Serial }
 import ./value { Number, Value }
 
-pub type Station { frames: Frames, is_tracing: Bool }
+pub type Station {
+  frames: Frames,
+  is_tracing: Bool,
+  mentions: List<List<RoutineId>>,     // for each step, the rows whose numbers it might use
+  deriving_lists: List<List<StepId>>,  // for each routine, those that it's in
+}
 
 // What a batch did. Its moves come first, and then the other edits from top to bottom. `runs`
 // is empty unless it's traced.
@@ -35,12 +41,19 @@ type Pass {
   changes: read Changes,
   agenda: Agenda = Agenda.new(),
   effects: List<Effect> = [],
-  numbers: List<FrameId> = [],  // the rows whose numbers the running step has read
+  rows_used: List<FrameId> = [],  // those whose numbers the running step has used
+  catching_up: Map<SectionId, List<FrameId>> = Map(),  // marked rows that may have fallen behind
 }
 
 // Draws the screen from nothing.
 pub fn start(compiled: Program, latest: Readings, is_tracing: Bool = false) -> (Station, Update) {
-  var station = Station { frames: Frames.new(compiled), is_tracing }
+  var station = Station {
+    frames: Frames.new(compiled),
+    is_tracing,
+    mentions: numbering.mentions(compiled),
+    deriving_lists: numbering.deriving_lists(compiled),
+  }
+
   changes = Changes {}
   var pass = Pass { program: compiled, readings: latest, changes }
   pass.effects.push(:shown(station.frames.root))
@@ -64,11 +77,28 @@ fn Pass.mark_all(edit self, routine: RoutineId, frame: FrameId) {
 
 fn Station.mark_readers(self, edit pass: Pass, signal: Signal, origin: FrameId) {
   compiled = pass.program
-  for step in compiled.marks_of(signal) {
-    @frames.each_related(origin, compiled.steps[step].routine, frame => {
-      pass.agenda.mark((step, frame.number()))
-    })
+  for step in compiled.marks_of(signal) { @mark(edit pass, step, origin) }
+}
+
+// Marks a step in each frame that a change in `origin` can reach.
+fn Station.mark(self, edit pass: Pass, step: StepId, origin: FrameId) {
+  routine = pass.program.steps[step].routine
+  @frames.each_related(origin, routine, frame => pass.agenda.mark((step, frame.number())))
+  for list in @deriving_lists[routine] {
+    // If a list has had its turn, the mark comes from inside its row, which is then up to date.
+    if pass.agenda.latest is some((running, _)) and running >= list { continue }
+    @frames.each_related(origin, routine, frame => @catch_up(edit pass, list, frame))
   }
+}
+
+// A marked step may start to need a value that has fallen behind its row's number.
+fn Station.catch_up(self, edit pass: Pass, list: StepId, frame: FrameId) {
+  row = @frames.enclosing(frame, pass.program.arrangement(list).rows.routine)
+  if @frames.is_reading(row) { return }
+  section = @frames.place_of(row).section
+  edit rows = pass.catching_up.get_or_insert(section, [])
+  rows.push(row)
+  if rows.size == 1 { pass.agenda.mark((list, section.frame.number())) }
 }
 
 // Goes straight to the machine's own row, in each place where its list is in use.
@@ -105,8 +135,7 @@ fn Station.finish(edit self, edit pass: Pass) -> Update {
     }
 
     @run(edit pass, step, frame)
-    @frames.set_numbers(frame, pass.program.steps[step].cell, pass.numbers)
-    pass.numbers.clear()
+    if not @mentions[step].is_empty() { @note_rows_used(edit pass, step, frame) }
   }
 
   moves = @frames.settle()
@@ -179,6 +208,27 @@ fn Station.run(edit self, edit pass: Pass, id: StepId, frame: FrameId) {
   }
 }
 
+// Records whose numbers a step has just used. Those that read a value use the same ones, so they
+// run again if that changes, even if the value doesn't.
+fn Station.note_rows_used(edit self, edit pass: Pass, id: StepId, frame: FrameId) {
+  compiled = pass.program
+  step = compiled.steps[id]
+  var rows = replace(edit pass.rows_used, [])
+  rows.sort_by(row => row.number())
+  match step.action {
+    :derive(_, _) => if @frames.set_use(frame, step.cell, Use { rows }) {
+      @mark_readers(edit pass, :step(id), frame)
+    }
+
+    // A total counts as using every number that it mentions, so its terms needn't say.
+    :contribute(_, _, _) => {}
+    :total(_, _, _, _) => @frames.set_use(frame, step.cell, Use {
+      rows: @mentions[id].map(row => @frames.enclosing(frame, row)),
+    })
+    else => @frames.set_use(frame, step.cell, Use { rows, is_reader: true })
+  }
+}
+
 // A result that hasn't changed marks nothing, so the update stops there.
 fn Station.store(edit self, edit pass: Pass, id: StepId, frame: FrameId, take answer: Value) {
   edit held = @frames.value(frame, pass.program.steps[id].cell)
@@ -224,15 +274,50 @@ fn Station.arrange(edit self, edit pass: Pass, id: StepId, section: SectionId, l
   for machine in shift.hidden { @hide(edit pass, section, machine) }
   for machine in shift.shown { @show(edit pass, section, machine, list.rows.routine) }
   for machine in shift.reranked { @frames.rerank(section, machine) }
-  var renumbered = Set<FrameId>()
-  @frames.ranking(survey).each_reading(shift.renumbered, (_, machine) => {
-    renumbered.add(@frames.find(section, machine) else panic("a renumbered row shows"))
-  })
-
+  renumbered = @renumber(edit pass, section, shift.renumbered)
   compiled = pass.program
   for reader in compiled.marks_of(:row_number(id)) {
     @mark_in_rows(edit pass, reader, section, list.rows.routine, renumbered)
   }
+
+  if not @deriving_lists[list.rows.routine].has(id) { return }
+  for machine in shift.shown {
+    row = @frames.find(section, machine) else panic("the row has just been shown")
+    @frames.standing(row).position = @position_of(row)
+  }
+}
+
+// Returns the rows that need their new number: those that read it, and those that are catching up.
+fn Station.renumber(
+  edit self,
+  edit pass: Pass,
+  list: SectionId,
+  stretches: [Stretch],
+) -> Set<FrameId> {
+  var positions = List<(FrameId, Size)>(), renumbered = Set<FrameId>()
+  ranks = @frames.ranking(@frames.survey_of(list))
+  as_of = ranks.renumberings
+  ranks.each_reading(stretches, (position, machine) => {
+    row = @frames.find(list, machine) else panic("a renumbered row shows")
+    positions.push((row, position))
+    renumbered.add(row)
+  })
+
+  for row in pass.catching_up.swap_remove(list) else [] {
+    if not @frames.is_open(row) or @frames.standing(row).as_of == as_of { continue }
+    (machine, was) = (@frames.place_of(row).key, @frames.standing(row).position)
+    position = if ranks.is_at(machine, was) { was } else { ranks.position_of(machine) }
+    positions.push((row, position))
+    if position != was { renumbered.add(row) }
+  }
+
+  for (row, position) in positions { @frames.standing(row) = Standing { position, as_of } }
+  renumbered
+}
+
+fn Station.position_of(self, row: FrameId) -> Size {
+  place = @frames.place_of(row)
+  @frames.ranking(@frames.survey_of(place.section)).position_of(place.key)
 }
 
 // Marks a step in some of a list's rows.
@@ -249,15 +334,11 @@ fn Station.mark_in_rows(
   // If most of those rows hide the step, it's quicker to start from the rows that show it.
   if @frames.count_inside(list.frame, routine) < rows.size {
     return @frames.each_related(list.frame, routine, frame => {
-      if rows.has(@frames.enclosing(frame, row_routine)) {
-        pass.agenda.mark((step, frame.number()))
-      }
+      if rows.has(@frames.enclosing(frame, row_routine)) { @mark(edit pass, step, frame) }
     })
   }
 
-  for row in rows {
-    @frames.each_related(row, routine, frame => pass.agenda.mark((step, frame.number())))
-  }
+  for row in rows { @mark(edit pass, step, row) }
 }
 
 fn Station.choose(edit self, edit pass: Pass, section: SectionId, branches: [Branch]) {
@@ -300,16 +381,19 @@ fn Station.load(self, edit pass: Pass, frame: FrameId, signal: Signal) -> Value 
     :input(at) => pass.readings.input(at)
     :step(id) => {
       step = pass.program.steps[id]
-      @frames.value(@frames.enclosing(frame, step.routine), step.cell)
+      holder = @frames.enclosing(frame, step.routine)
+      if not @mentions[id].is_empty() {
+        for row in @frames.rows_used(holder, step.cell) { pass.rows_used.push_unique(row) }
+      }
+
+      @frames.value(holder, step.cell)
     }
     :machine_field(row, at) => pass.readings.machine(@machine_of(frame, row)).values[at]
     :machine_id(row) => :text(pass.readings.machine(@machine_of(frame, row)).id)
     :row_number(id) => {
       row = @frames.enclosing(frame, pass.program.arrangement(id).rows.routine)
-      pass.numbers.push_unique(row)
-      place = @frames.place_of(row)
-      position = @frames.ranking(@frames.survey_of(place.section)).position_of(place.key)
-      :number(Number(position + 1))
+      pass.rows_used.push_unique(row)
+      :number(Number(@position_of(row) + 1))
     }
     :members(_) => panic("a list isn't a value")
     :pending_total(_) => panic("no step reads a pending total")
