@@ -1,7 +1,7 @@
 # Notes
 
 ## Open questions
-- Should a list's `else` show when no machine passes `where`, but some machine's `where` is unknown? The ticket shows it when `where` "leaves them all out", and an unknown `where` does leave its machine out. But a dead sensor would then bring on "No alarms", against rule 5, which the ticket doesn't name. So neither the rows nor the `else` show, as with an `if` whose condition is unknown. A screen that wants the `else` there can say `where known(o.temp) and o.temp > limit`.
+None.
 
 ## Rules that must always hold
 1. After each batch, applying the listed edits gives the same screen text as a complete fresh rendering, with each list in order and within its limit.
@@ -23,7 +23,7 @@
 - A sensor that has no reading, a division by zero and whatever depends on them are unknown, and show as `?`.
 - Quoted text with an unknown field still shows, as in `? of 2`, but is unknown to `==`, `!=` and `known`. Otherwise `if "{state}" != "fault"` would show "OK" for a dead sensor, against rule 5.
 - A conditional section whose condition is unknown shows neither branch, and an unknown `where` leaves its machine out of a `for`.
-- A list's `else` shows only if, at the end of a batch, the list has no machines or its `where` is known to be false for all of them. The limit plays no part, even if it's unknown. Otherwise it's a hidden section, for rule 3.
+- A list's `else` shows only if, at the end of a batch, the list has no machines or its `where` is known to be false for all of them. So while a machine's `where` is unknown and none passes, neither the rows nor the `else` show. The limit plays no part, even if it's unknown. Otherwise it's a hidden section, for rule 3.
 - Widths and columns count Unicode characters, not terminal cells.
 - A list or a total that really depends on another list's row may keep every pair of machines, whatever its `where` says.
 - In rule 2, each use of a panel and each row of a list has its own derived values. One that doesn't mention the row's machine, even through other values, is calculated once, outside the list, even while no row shows it.
