@@ -309,6 +309,17 @@ test "such a width on text is refused with its place" with scenarios {
   })
 }
 
+test "forty texts that each quote the one before twice are refused with a place" with scenarios {
+  first = each(`input t0: text = "x"`[..], `let t0 = "x"`)
+  texts = List.filled_by(40, at => "let t{at + 1} = \"\{t{at}}\{t{at}}\"\n").join("")
+  with_tool(() => {
+    write_file("s.screen", "{first}\n{texts}screen \{ \"\{t40}\" }\n")
+    refused = run_command("render s.screen -")
+    expect refused.exit_code == 1 and refused.stdout.is_empty()
+    expect refused.stderr.starts_with("s.screen:")
+  })
+}
+
 test "a byte-order mark isn't a line, or a part of the first" with scenarios {
   with_tool(() => {
     for empty in [""[..], "\u{feff}"] {
