@@ -39,6 +39,76 @@ test "panels that are nested too deeply are refused" {
   expect compile("{panels} panel p5000() \{} screen \{ p4900() }").steps.is_empty()
 }
 
+// Returns a formula that quotes `T` a few times, and how long it can get if `T` has that length.
+fn quoting(edit rng: random.Rng, length: Int) -> (Text, Int) {
+  var text = "", total = 0
+  for _ in 0..rng.between(2, 4) {
+    pieces: List<(Text, Int)> = [
+      (`{T}`, length),
+      (`°C {T}`, 3 + length),
+      (`{T:<900}`, max(900, length)),
+      (`{"({T})"}`, length + 2),
+      (`{if on then T else ""}`, length),
+      (`{if on then "" else T}`, length),
+    ]
+    (piece, size) = pieces[rng.below(pieces.size)]
+    text.add(piece)
+    total += size
+  }
+
+  ("\"{text}\"", total)
+}
+
+test "however texts grow, the first with over a million characters is refused" (seed: u64) {
+  set_time_limit(120s)
+  var rng = random.new(seed)
+
+  // A number counts as 20 characters. So does text from a reading, unless it starts longer.
+  firsts: List<(Text, Int)> = [
+    (`"é"`, 1),
+    (`"{1 / 0}"`, 20),
+    ("empty", 20),
+    ("dead", 20),
+    ("long", 50),
+    ("m.id", 20),
+    ("m.long", 50),
+    (`"{n}"`, 20),
+    (`"{count(o in mills)}"`, 20),
+  ]
+  (first, first_length) = firsts[rng.below(firsts.size)]
+  long = "long: text = \"{"é".repeat(50)}\""
+  var source = `input on: bool input empty: text = "" input dead: text`
+    + " input {long} list mills \{ {long} } screen \{ for n, m in mills \{ p0({first}) } }"
+    + " panel p0(t0: text) \{"
+
+  // Each text is a derived value, or else the argument of another panel.
+  var length = first_length, count = 0, last_start = 0
+  while length <= 1_000_000 {
+    (quoted, longer) = quoting(edit rng, length)
+    formula = quoted.replace("T", "t{count}")
+    length = longer
+    count += 1
+    last_start = source.size
+    source.add(
+      if rng.chance(0.5) {
+        " let t{count} = {formula}"
+      } else {
+        " p{count}({formula}) } panel p{count}(t{count}: text) \{"
+      }
+    )
+  }
+
+  _ = compile("{source[..last_start]} }")
+  mistake = mistake_in("{source} }")
+  expect mistake?.message == "this text could have more than 1,000,000 characters"
+  expect (mistake?.at else 0) > last_start
+}
+
+fn mistake_in(source: Str) -> Mistake? {
+  _ = compile(source) catch mistake { return mistake }
+  none
+}
+
 // Returns the innermost row of a list that a routine is, or is inside.
 fn row_around(compiled: Program, routine: RoutineId) -> RoutineId? {
   if compiled.routines[routine].machine is not none { return routine }
