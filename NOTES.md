@@ -1,7 +1,7 @@
 # Notes
 
 ## Open questions
-None.
+- Should the readings be limited too? The ticket's limits refuse a screen for what it multiplies by itself. But forty lists inside each other still use up all memory once the list has two machines, and so can a very long text reading that a screen repeats many times. Refusing those would end a live replay on a good reading, and refusing the nesting would lose screens that work today, so neither is done.
 
 ## Rules that must always hold
 1. After each batch, applying the listed edits gives the same screen text as a complete fresh rendering, with each list in order and within its limit.
@@ -18,6 +18,7 @@ None.
 12. A list's rows and its `else` are never on the screen together after a batch.
 13. No reading is refused just for its decimal places.
 14. An unknown value is never padded with zeros.
+15. A screen that multiplies beyond the limits in README.md is refused with its place.
 
 ## Other rules
 - A sensor that has no reading, a division by zero and whatever depends on them are unknown, and show as `?`.

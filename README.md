@@ -59,6 +59,17 @@ Any `for` may end with an `else`, and a total may not. Its braces hold anything 
 - **A dead sensor doesn't pass for "No alarms".** If no machine passes, but the `where` is unknown for one, neither rows nor the `else` show. To list such a machine, write `where not known(o.temp) or o.temp > limit`, and to ignore it, `where known(o.temp) and o.temp > limit`.
 - Its lines come and go as those of an `if` section just below the list do.
 
+## Limits on size
+Panels and texts can multiply, so a screen is measured as if it were written out in full, with a panel's body at each use. A branch that a constant condition rules out doesn't count. A screen is refused if it has more than:
+
+- **1,000,000 characters in one quoted text in a formula.** A field counts as its width or its value, whichever is longer. A number, a bool or a reading counts as 20 characters, or as its initial text if that's longer, and `if … then … else` counts as its longer side.
+- **5,000,000 parts.** Each line, `if`, `for` and use of a panel is a part, and so is each formula, and each smaller one inside it. A branch, a list and a total each add one more, plus one for each of those that they're inside. A formula counts again for each total that it's inside.
+- **250,000,000 characters in all,** counting every name, every line and the value of every formula.
+
+So 100,000 uses of a panel can have 50 parts and 2,500 characters each. The place that's given is that of the text that's too long, or else of what takes the screen over the limit. If that's inside a panel, it's the outermost use. A refusal takes about a second at most, and a screen that's just within the limits can take 2 to 3 GB.
+
+The limits are on the screen, and not on the readings. A list's row counts once, however many machines it gets, and a text reading may be of any length. So lists inside lists, or a very long reading that's shown many times, can still use up memory.
+
 ## Readings
 Each line is one reading, and a batch ends at a blank line or the end of the input. `?` is the value of a sensor that has failed, and `#` begins a comment.
 
@@ -156,6 +167,7 @@ Only tested, on random screens and readings as well as examples:
 - A batch runs exactly the steps that are new or whose inputs have changed, each once and in order. A new number counts only in a row that reads it or is catching up, and a derived value counts as changed if it starts or stops using a number. With 100,000 machines, test/numbers.sh times twelve ways to hide a number, and checks every move. A derived value or a total that doesn't mention a row's machine or number, even through other values, is calculated outside that list. So is one that mentions it only where a constant rules it out.
 - On a screen that doesn't use `known`, `order by`, `first` or row numbers, a sensor that dies can make lines vanish or show `?`, but makes none say anything new.
 - A faulty reading is refused with its place, and nothing from its batch is shown. A screen with one wrong word is either refused or kept up to date.
+- However a text grows, it's refused as soon as it passes its limit, and no sooner. For the other two limits, test/limits.sh multiplies each thing that a panel can hold, and checks that 100,000 uses of a small one still work.
 - A reading with any count of decimal places is stored as the nearest millionth.
 - Readings that are cut partway through a line are refused at that line, and only the batches that had ended are listed.
 - `add` and `remove` act only on the machine that they name, and no comment or line ending hides a line.

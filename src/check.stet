@@ -156,7 +156,7 @@ fn Checker.check_body(edit self, edit body: Body) {
   @check_lets(edit body.lets)
   for edit item in body.items {
     match edit item {
-      :line(pieces) => @check_pieces(pieces)
+      :line(_, pieces) => @check_pieces(pieces)
       :conditional(arms) => for edit arm in arms {
         @expect_kind(arm.condition, :bool)
         @check_body(edit arm.body)

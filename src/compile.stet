@@ -3,6 +3,7 @@
 import ./check
 import ./folding
 import ./formulas { Code, Part }
+import ./limits { Tally, plain_length }
 import ./numbering
 import ./parse
 import ./program {
@@ -16,7 +17,10 @@ import ./value { Binary }
 // Keeps the compiler and the station well inside their stacks.
 const max_panel_depth = 200
 
-type Meaning = value(Code) | machine(Rows)
+// A formula, and how many characters its value counts for in the limits.
+data Measured { code: Code, length: Int = plain_length }
+
+type Meaning = value(Measured) | machine(Rows)
 
 // Where a total is in the source, and the routine that calculates it.
 data TotalSite { at: Size, home: RoutineId }
@@ -25,6 +29,7 @@ type Compiler {
   program: Program,
   panels: Map<Text, Panel>,
   scope: Scope<Meaning> = Scope.new(),
+  tally: Tally = Tally.new(),
   totals: Map<TotalSite, StepId> = Map(),  // those of the screen, or of this use of a panel
   routine: RoutineId = screen_routine,     // where new steps and lines go
   depth: Int = 0,                          // how many bodies are open
@@ -35,7 +40,8 @@ pub fn compile(text: Str) -> Program {
   panels = Map.of(source.panels, panel => (panel.name.text, panel))
   var compiler = Compiler { program: Program.new(source.inputs, source.lists), panels }
   for at, input in source.inputs {
-    compiler.scope.define(input.name.text, :value(:load(:input(at))))
+    reading = Measured { code: :load(:input(at)), length: limits.sensor_length(input) }
+    compiler.scope.define(input.name.text, :value(reading))
   }
 
   compiler.add_lets(source.lets)
@@ -52,12 +58,22 @@ fn Compiler.add_lets(edit self, lets: [Let]) {
 
 // Returns something that stands for the formula, and costs nothing to read again.
 fn Compiler.derive(edit self, name: Str, formula: Expr) -> Meaning {
-  if formula.form is :name(other) { return @meaning_of(other) }
-  if formula.form is :total(total) { return :value(:load(@add_total(total, name))) }
-  code = @code_for(formula)
-  if code is :constant(_) | :load(_) { return :value(code) }
+  @tally.add(formula.at, characters: name.size)
+  if formula.form is :name(other) and @meaning_of(other) is :machine(rows) {
+    @tally.add_formula(formula, plain_length)
+    return :machine(rows)
+  }
+
+  if formula.form is :total(total) {
+    @tally.add_formula(formula, plain_length)
+    return :value(Measured { code: :load(@add_total(total, name)) })
+  }
+
+  Measured { code, length } = @measured_code_for(formula)
+  if code is :constant(_) | :load(_) { return :value(Measured { code, length }) }
   home = @home_for(@program.outermost_reader(code.reads()))
-  :value(:load(:step(@program.add_step(home, :derive(name, code)))))
+  step = @program.add_step(home, :derive(name, code))
+  :value(Measured { code: :load(:step(step)), length })
 }
 
 // Returns the routine that should calculate a value, which can't go further out than `limit`. One
@@ -82,8 +98,9 @@ fn Compiler.add_body(edit self, body: Body) {
   @scope.enter()
   @add_lets(body.lets)
   for item in body.items {
+    @tally.add_item(item)
     match item {
-      :line(pieces) => @add_line(pieces)
+      :line(at, pieces) => @add_line(at, pieces)
       :conditional(arms) => @add_conditional(arms)
       :repeat(each, row) => @add_repeat(each, row)
       :ordered(ordering, row) => @add_ordered(ordering, row)
@@ -109,11 +126,25 @@ fn Compiler.add_panel(edit self, name: Name, arguments: [Expr]) {
 
   callers = @scope.set_aside()
   callers_totals = replace(edit @totals, Map())
+  callers_use = @tally.panel_use
+  @tally.panel_use = callers_use else name.at
   @scope.enter()
   for at, parameter in panel.parameters { @scope.define(parameter.name.text, meanings[at]) }
   @add_body(panel.body)
   @scope.restore(callers)
   @totals = callers_totals
+  @tally.panel_use = callers_use
+}
+
+// A routine counts once for each that it's inside, since all of their frames keep track of its own.
+fn Compiler.add_routine(edit self, at: Size, take machine: MachineName? = none) -> RoutineId {
+  var next: RoutineId? = @routine
+  while next is some(outer) {
+    @tally.add(at, parts: 1)
+    next = @program.routines[outer].parent
+  }
+
+  @program.add_routine(@routine, machine)
 }
 
 fn Compiler.add_body_to(edit self, routine: RoutineId, body: Body) {
@@ -131,7 +162,7 @@ fn Compiler.add_conditional(edit self, arms: [Arm]) {
     if condition is :constant(:unknown) { break }
     is_last = condition is :constant(_)
     if is_last and branches.is_empty() { return @add_body(arm.body) }
-    branches.push(Branch { condition, routine: @program.add_routine(@routine) })
+    branches.push(Branch { condition, routine: @add_routine(arm.condition.at) })
     kept.push(at)
     if is_last { break }
   }
@@ -154,7 +185,10 @@ fn Compiler.add_ordered(edit self, ordering: Ordering, body: Body) {
   rows = @enter_rows(ordering.each)
   number = ordering.number.map(name => name.text)
   step = @add_section(:arrange(@next_item(), Arrangement { rows, number, survey, rank, limit }))
-  if number is some(name) { @scope.define(name, :value(:load(:row_number(step)))) }
+  if number is some(name) {
+    @scope.define(name, :value(Measured { code: :load(:row_number(step)) }))
+  }
+
   @add_body_to(rows.routine, body)
   @scope.leave()
 }
@@ -203,7 +237,8 @@ fn Compiler.outermost_for(edit self, total: Total) -> RoutineId {
   @scope.enter()
   @scope.define(total.each.machine.text, :machine(rows))
   var pending = List<read Total>(), outermost = screen_routine
-  reads = @draft(total.amount, edit pending).reads() + @draft(total.filter, edit pending).reads()
+  reads = @draft(total.amount, edit pending).code.reads()
+    + @draft(total.filter, edit pending).code.reads()
   for signal in reads {
     outermost = max(outermost, match signal {
       :pending_total(at) => @outermost_for(pending[at])
@@ -225,7 +260,7 @@ fn Compiler.enter_rows(edit self, each: Each) -> Rows {
   list = @list_of(each)
   rows = Rows {
     list,
-    routine: @program.add_routine(@routine, MachineName { list, name: each.machine.text }),
+    routine: @add_routine(each.machine.at, MachineName { list, name: each.machine.text }),
   }
 
   @scope.enter()
@@ -242,10 +277,12 @@ fn Compiler.add_section(edit self, take action: Action) -> ignorable StepId {
 
 fn Compiler.next_item(self) -> Size { @program.routines[@routine].layout.size }
 
-fn Compiler.add_line(edit self, pieces: [Piece]) {
+fn Compiler.add_line(edit self, at: Size, pieces: [Piece]) {
   item = @next_item()
   var pending = List<read Total>(), spans = List<Span>()
-  drafts = folding.merge_constants(@draft_parts(pieces, edit pending))
+  (parts, length) = @draft_parts(pieces, edit pending)
+  @tally.add(at, characters: length)
+  drafts = folding.merge_constants(parts)
   for part in drafts.map(draft => draft.with_signals(signal => @place(signal, pending))) {
     spans.push(match part {
       :fixed(text) => :fixed(text)
@@ -256,11 +293,13 @@ fn Compiler.add_line(edit self, pieces: [Piece]) {
   @program.add_item(@routine, :line(spans))
 }
 
+fn Compiler.code_for(edit self, expr: Expr) -> Code { @measured_code_for(expr).code }
+
 // Constants are worked out first, so that a total that they rule out is given no steps.
-fn Compiler.code_for(edit self, expr: Expr) -> Code {
+fn Compiler.measured_code_for(edit self, expr: Expr) -> Measured {
   var pending = List<read Total>()
   draft = @draft(expr, edit pending)
-  draft.with_signals(signal => @place(signal, pending))
+  Measured { ..draft, code: draft.code.with_signals(signal => @place(signal, pending)) }
 }
 
 // Returns the signal as a step can read it, which for a pending total means adding its steps.
@@ -268,59 +307,87 @@ fn Compiler.place(edit self, signal: Signal, pending: [read Total]) -> Signal {
   if signal is :pending_total(at) { @add_total(pending[at], none) } else { signal }
 }
 
-fn Compiler.draft_parts(self, pieces: [Piece], edit pending: List<read Total>) -> List<Part> {
+// Also returns the length of the whole text.
+fn Compiler.draft_parts(
+  edit self,
+  pieces: [Piece],
+  edit pending: List<read Total>,
+) -> (List<Part>, Int) {
   from pieces
 
-  var parts = List<Part>()
+  var parts = List<Part>(), length = 0
   for piece in pieces {
-    parts.push(match piece {
-      :fixed(text) => :fixed(text)
-      :field(formula, format) => :field(@draft(formula, edit pending), format)
-    })
+    match piece {
+      :fixed(text) => {
+        length += text.char_count()
+        parts.push(:fixed(text))
+      }
+      :field(formula, format) => {
+        field = @draft(formula, edit pending)
+        length += max(field.length, format.width)
+        parts.push(:field(field.code, format))
+      }
+    }
   }
 
-  parts
+  (parts, length)
 }
 
 // Resolves a formula's names and works out its constants. Its totals are left in `pending`.
-fn Compiler.draft(self, expr: Expr, edit pending: List<read Total>) -> Code {
+fn Compiler.draft(edit self, expr: Expr, edit pending: List<read Total>) -> Measured {
   from expr
 
-  match expr.form {
-    :literal(constant) => :constant(constant)
+  drafted = match expr.form {
+    :literal(constant) => Measured { code: :constant(constant) }
     :name(name) => {
-      :value(code) = @meaning_of(name) else panic("the checker allows no machine as a value")
-      code
+      :value(named) = @meaning_of(name) else panic("the checker allows no machine as a value")
+      named
     }
-    :member(machine, field) => :load(@signal_for(machine, field.text))
-    :unary(operator, operand) => folding.unary(operator, @draft(operand, edit pending))
+    :member(machine, field) => @draft_member(machine, field.text)
+    :unary(operator, operand) => Measured {
+      code: folding.unary(operator, @draft(operand, edit pending).code),
+    }
     :total(total) => {
       pending.push(total)
-      :load(:pending_total(pending.size - 1))
+      Measured { code: :load(:pending_total(pending.size - 1)) }
     }
     :chain(first, links) => {
-      start = @draft(first, edit pending)
+      start = @draft(first, edit pending).code
       var rest = List<(Binary, Code)>()
       for link in links {
-        rest.push((link.operator, @draft(link.operand, edit pending)))
+        rest.push((link.operator, @draft(link.operand, edit pending).code))
       }
 
-      folding.chain(start, rest)
+      Measured { code: folding.chain(start, rest) }
     }
-    :choice(condition, if_true, if_false) => match @draft(condition, edit pending) {
+    :choice(condition, if_true, if_false) => match @draft(condition, edit pending).code {
       :constant(:bool(true)) => @draft(if_true, edit pending)
       :constant(:bool(false)) => @draft(if_false, edit pending)
-      :constant(_) => :constant(:unknown)
-      code => :choice(code, @draft(if_true, edit pending), @draft(if_false, edit pending))
+      :constant(_) => Measured { code: :constant(:unknown) }
+      code => {
+        (a, b) = (@draft(if_true, edit pending), @draft(if_false, edit pending))
+        Measured { code: :choice(code, a.code, b.code), length: max(a.length, b.length) }
+      }
     }
-    :template(pieces) => folding.template(@draft_parts(pieces, edit pending))
+    :template(pieces) => {
+      (parts, length) = @draft_parts(pieces, edit pending)
+      limits.check_text(expr.at, length)
+      Measured { code: folding.template(parts), length }
+    }
   }
+
+  @tally.add_formula(expr, drafted.length)
+  drafted
 }
 
-fn Compiler.signal_for(self, machine: Str, field: Str) -> Signal {
+fn Compiler.draft_member(self, machine: Str, field: Str) -> Measured {
   :machine(rows) = @meaning_of(machine) else panic("the checker allows fields only of machines")
-  if field == "id" { return :machine_id(rows.routine) }
-  at = @program.lists[rows.list].fields.find_where(declared => declared.name.text == field)
+  if field == "id" { return Measured { code: :load(:machine_id(rows.routine)) } }
+  fields = @program.lists[rows.list].fields
+  at = fields.find_where(declared => declared.name.text == field)
     else panic("the checker allows only fields that are defined")
-  :machine_field(rows.routine, at)
+  Measured {
+    code: :load(:machine_field(rows.routine, at)),
+    length: limits.sensor_length(fields[at]),
+  }
 }

@@ -104,6 +104,26 @@ test "however texts grow, the first with over a million characters is refused" (
   expect (mistake?.at else 0) > last_start
 }
 
+test "too large a screen is refused at its own use of a panel, or else where it passes the limit" {
+  wide = "\"{`{a:9999}`.repeat(10_000)}\""
+  panels = "input a: number panel inner() \{ {wide} } panel outer() \{ inner() }"
+  last = each("outer()"[..], wide[..])
+  before = "{panels} screen \{ outer() inner()  "
+  expect mistake_in("{before}}") is none
+  expect mistake_in("{before}{last} outer() }")?.at == before.size
+}
+
+test "what a constant rules out doesn't count toward the limits" {
+  panels = List.filled_by(40, at => {
+    use = "p{at}(on, if on then t else \"\{t}\{t}\")"
+    "panel p{at + 1}(on: bool, t: text) \{ if on \{ {use} } else \{ {use} {use} } }"
+  })
+
+  compiled =
+    compile(panels.join("\n") + ` panel p0(on: bool, t: text) { "{t}" } screen { p40(true, "x") }`)
+  expect compiled.routines[0].layout == [:line([:fixed("x")])]
+}
+
 fn mistake_in(source: Str) -> Mistake? {
   _ = compile(source) catch mistake { return mistake }
   none

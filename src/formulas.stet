@@ -83,7 +83,7 @@ fn Part.reads(self) -> List<Signal> {
 }
 
 // Returns the formula with each signal changed for another, going from left to right.
-pub fn Code.with_signals(self, change: fn(Signal) -> Signal) -> Code {
+pub fn Code.with_signals<E>(self, change: fn(Signal) -> Signal fails E) -> Code {
   match self {
     :constant(_) => self
     :load(signal) => :load(change(signal))
@@ -98,7 +98,7 @@ pub fn Code.with_signals(self, change: fn(Signal) -> Signal) -> Code {
   }
 }
 
-pub fn Part.with_signals(self, change: fn(Signal) -> Signal) -> Part {
+pub fn Part.with_signals<E>(self, change: fn(Signal) -> Signal fails E) -> Part {
   if self is :field(code, format) { :field(code.with_signals(change), format) } else { self }
 }
 

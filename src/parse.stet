@@ -108,8 +108,9 @@ fn parse_body(edit input: Scanner) -> Body {
   expect_symbol(edit input, "\{")
   var body = Body {}
   while not input.eat_token("}") {
+    at = input.offset()
     if input.eat("\"") {
-      body.items.push(:line(parse_pieces(edit input)))
+      body.items.push(:line(at, parse_pieces(edit input)))
     } else if eat_keyword(edit input, "let") {
       body.lets.push(parse_let(edit input))
     } else if eat_keyword(edit input, "if") {

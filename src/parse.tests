@@ -33,7 +33,7 @@ test "operators group as they do in arithmetic" {
 test "a line has fixed text and fields" {
   source = parse(`input t: number = -4 screen { "T \{{t:<6.1}}" }`)
   expect source.inputs[0].initial == :number(-4)
-  expect source.screen.items[0] is :line([:fixed("T \{"), :field(_, format), :fixed("}")])
+  expect source.screen.items[0] is :line(_, [:fixed("T \{"), :field(_, format), :fixed("}")])
     and format == Format { padding: :spaces_after, width: 6, places: 1 }
 }
 

@@ -38,7 +38,7 @@ pub data MachineList { name: Name, fields: List<Input> }
 pub data Let { name: Name, formula: Expr }
 
 pub type Item =
-  | line(List<Piece>)
+  | line(at: Size, List<Piece>)
   | conditional(List<Arm>)
   | repeat(Each, Body)
   | ordered(Ordering, Body)
@@ -95,7 +95,7 @@ pub fn Body.panels_used(self) -> List<Text> { @items.flat_map(item => item.panel
 
 fn Item.panels_used(self) -> List<Text> {
   match self {
-    :line(_) => []
+    :line(_, _) => []
     :conditional(arms) => arms.flat_map(arm => arm.body.panels_used())
     :repeat(_, body) | :ordered(_, body) => body.panels_used()
     :panel(name, _) => [name.text]
