@@ -49,3 +49,7 @@ try 'row(o, n + offset, o.temp > 80)'
 try 'let r = n + 1 let s = 2 * r if o.temp > 80 { "{s}" } else { "{o.id}" } if o.temp > 95 { "{r}" }'
 try 'let label = if o.temp > 80 then "{n} ! " else "" "{label}{o.id}"'
 try 'let later = count(b in bays where n > 5) if o.temp > 80 { "{later}" } else { "{o.id}" }'
+
+# Every row shows a total, but only in the rows in alarm do its terms get as far as the number.
+try '"{count(b in bays where o.temp > 80 and n > 5)} {o.id}"'
+try '"{sum(n for b in bays where o.temp > 80)} {o.id}"'
