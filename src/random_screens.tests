@@ -421,10 +421,15 @@ fn passing_number(edit rng: Rng, context: Context, numbers: [Text]) -> Node {
 
 fn maybe_number(edit rng: Rng, context: Context, numbers: [Text]) -> Formula {
   (number, other) = (Formula.name(pick(edit rng, numbers)), leaf(edit rng, context, :number))
-  match rng.below(6) {
+  match rng.below(7) {
     0 => number
     1 => :binary(number, "+", other)
     2 => :total("count", other, "each", 1, :binary(:field("each", "x"), "<", number))
+    3 => {
+      term = context.with_name("each", :machine(1))
+      amount = maybe_number(edit rng, term, numbers)
+      :total("sum", amount, "each", 1, formula(edit rng, term, :bool, 0))
+    }
     else => :pick(formula(edit rng, context, :bool, 0), number, other)
   }
 }

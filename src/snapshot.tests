@@ -102,7 +102,7 @@ fn Surroundings.rows_read(self, code: Code) -> List<Row> {
   }
 }
 
-// Returns the formulas that a step has to work out, other than a total's.
+// Returns the formulas that a step has to work out.
 fn Surroundings.formulas_of(self, action: Action) -> List<Code> {
   match action {
     :derive(_, code) | :write(_, code, _) => [code]
@@ -114,21 +114,17 @@ fn Surroundings.formulas_of(self, action: Action) -> List<Code> {
     :rank(filter, keys) => [filter]
       + if @value_of(filter) == :bool(true) { keys.map(key => key.code) } else { [] }
     :arrange(_, list) => if list.limit is some(limit) { [limit] } else { [] }
-    :repeat(_, _) | :gather(_, _) | :contribute(_, _, _) | :total(_, _, _, _) | :survey(_) => []
+    :contribute(_, amount, filter) => if @value_of(filter) == :bool(false) {
+      [filter]
+    } else {
+      [filter, amount]
+    }
+    :repeat(_, _) | :gather(_, _) | :total(_, _, _, _) | :survey(_) => []
   }
 }
 
-// A total counts as reading every number that it mentions, even through other values.
-fn numbers_mentioned(compiled: Program, id: StepId) -> List<Signal> {
-  compiled.steps[id].reads.flat_map(signal => match signal {
-    :row_number(_) => [signal]
-    :step(other) => numbers_mentioned(compiled, other)
-    else => List<Signal>()
-  })
-}
-
 // What the row of a total or of a survey gives to it.
-data Answer { term: Value? = none, rank: Rank? = none }
+data Answer { term: Value? = none, sources: List<Row> = [], rank: Rank? = none }
 
 fn Walk.visit(edit self, routine: RoutineId, take here: Surroundings) -> Answer {
   compiled = @program
@@ -148,8 +144,7 @@ fn Walk.visit(edit self, routine: RoutineId, take here: Surroundings) -> Answer 
     rows_read = here.formulas_of(step.action).flat_map(code => here.rows_read(code))
     match step.action {
       :derive(_, _) => here.sources[:step(id)] = rows_read
-      :total(_, _, _, _) => here.sources[:step(id)] =
-        numbers_mentioned(compiled, id).map(number => here.numbered[number])
+      :contribute(_, _, _) => answer.sources = rows_read
       else => @now.reading.extend(rows_read)
     }
 
@@ -164,7 +159,10 @@ fn Walk.visit(edit self, routine: RoutineId, take here: Surroundings) -> Answer 
         :gather(_, rows) = compiled.steps[gather].action else panic("a total has its gather")
         var terms = Terms.new(fold)
         given.members = @readings.members(rows.list)
-        given.values = @visit_rows(rows, here).map(row => row.term)
+        answers = @visit_rows(rows, here)
+        given.values = answers.map(row => row.term)
+        given.sources = answers.map(row => Set.of(row.sources))
+        here.sources[:step(id)] = answers.flat_map(row => row.sources)
         for at, each in given.values { _ = terms.set(at, each) }
         here.values[:step(id)] = terms.total()
       }
