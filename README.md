@@ -135,7 +135,7 @@ In a routine, `o'` is a machine called `o` inside the row of another `o`. A `?` 
 
 A replay of 200,000 small batches over 100,000 machines (test/size.sh) takes about 4 seconds and 270 MB. A list or a total that depends on another list's row costs as much again for each of those rows, and so does an ordered list inside one.
 
-Adding 100,000 machines to an ordered list and then changing 100,000 keys, one in each batch, takes about 3.5 seconds and 180 MB, or 1.5 seconds and 110 MB with `first 10`. One change takes logarithmic time, plus that of each renumbered row that reads its number, even if nothing in that row then changes. So `if n <= 10` costs time in every row that's passed, and `first 10` doesn't. A row doesn't read its number in a section that's hidden, in a branch of a formula that isn't taken, or after an `and` or `or` that's already settled, as in `o.temp > 80 and n <= 10` for a cool oven. A derived value or a panel's argument counts only where a line or a section really reads it. So does a total, which then counts as reading every number that it mentions.
+Adding 100,000 machines to an ordered list and then changing 100,000 keys, one in each batch, takes about 3.5 seconds and 180 MB, or 1.5 seconds and 110 MB with `first 10`. One change takes logarithmic time, plus that of each renumbered row that reads its number, even if nothing in that row then changes. So `if n <= 10` costs time in every row that's passed, and `first 10` doesn't. A row doesn't read its number in a section that's hidden, in a branch of a formula that isn't taken, or after an `and` or `or` that's already settled, as in `o.temp > 80 and n <= 10` for a cool oven. Formulas go from left to right, so `n <= 10 and o.temp > 80` does read it. A total doesn't read the amount of a machine whose `where` is false. A derived value, a total or a panel's argument counts only where a line or a section really reads it.
 
 An `else` on a list of 100,000 machines takes about 40 MB more. One machine's change visits no other to find out whether the list is empty.
 
@@ -164,7 +164,7 @@ Only tested, on random screens and readings as well as examples:
 - A list's `else` shows just when the model's does, and so never along with its rows. With 100,000 machines and one alarm at a time, test/else.sh checks every edit.
 - A batch inserts only lines that weren't showing, and replaces only fields whose text has changed.
 - Each move carries one whole row as it was, and no list makes more moves than it has to, even inside another.
-- A batch runs exactly the steps that are new or whose inputs have changed, each once and in order. A new number counts only in a row that reads it or is catching up, and a derived value counts as changed if it starts or stops using a number. With 100,000 machines, test/numbers.sh times twelve ways to hide a number, and checks every move. A derived value or a total that doesn't mention a row's machine or number, even through other values, is calculated outside that list. So is one that mentions it only where a constant rules it out.
+- A batch runs exactly the steps that are new or whose inputs have changed, each once and in order. A new number counts only in a row that reads it or is catching up, and a derived value or a term counts as changed if it starts or stops using a number. With 100,000 machines, test/numbers.sh times fourteen ways to hide a number, and checks every move. A derived value or a total that doesn't mention a row's machine or number, even through other values, is calculated outside that list. So is one that mentions it only where a constant rules it out.
 - On a screen that doesn't use `known`, `order by`, `first` or row numbers, a sensor that dies can make lines vanish or show `?`, but makes none say anything new.
 - A faulty reading is refused with its place, and nothing from its batch is shown. A screen with one wrong word is either refused or kept up to date.
 - However a text grows, it's refused as soon as it passes its limit, and no sooner. For the other two limits, test/limits.sh multiplies each thing that a panel can hold, and checks that 100,000 uses of a small one still work.

@@ -31,16 +31,21 @@ type Section { frames: Map<Key, FrameId> = Map(), stacking: Stacking }
 // Frames are stacked as they were opened, or by the ranks that are in another cell.
 type Stacking = as_opened(Heights) | by_rank(survey: Size, Box<Lineup>)
 
+// For each row whose number a total's terms have used, how many of them have.
+pub type TermUses = Map<FrameId, Size>
+
 // The value of a field is the text that it shows.
 type Cell =
   | value(Value)
   | section(Box<Section>)
-  | gathering(Box<Section>, Box<Terms>)
+  | gathering(Box<Section>, Box<Terms>, Box<TermUses>)
   | survey(Box<Section>, Box<Ranking>)
 
-// The rows whose numbers a step used when it last ran, directly or through other values. A step
-// that only works out a value isn't a reader, since nothing on the screen may need that value.
-pub data Use { rows: List<FrameId> = [], is_reader: Bool = false }
+// The rows whose numbers a step used when it last ran, directly or through other values.
+pub data Use { rows: List<FrameId> = [], role: Role = :value }
+
+// A step that only works out a value or a term isn't a reader, since the screen may not need that.
+pub type Role = value | term | reader
 
 // Where a row stood when its steps were last given its number, and its list's count of renumberings
 // when that was last known to be right.
@@ -53,7 +58,6 @@ pub type Frame {
   cells: List<Cell>,
   items: Heights,
   inner: Map<RoutineId, Set<FrameId>> = Map(),  // all the frames inside this one, at any depth
-  // by cell, the rows whose numbers its step read when it last ran
   uses: List<Use> = [],  // by cell, as far as the last step that has used a number
   readers: Size = 0,  // how many steps in this row, at any depth, are reading its number
   standing: Standing = Standing {},  // only a list that derives from its number relies on this
@@ -85,7 +89,7 @@ fn new_frame(compiled: Program, routine: RoutineId, place: Place?, batch: Size) 
     :derive(_, _) | :write(_, _, _) | :contribute(_, _, _) | :total(_, _, _, _) | :rank(_, _) =>
       Cell.value(:unknown)
     :choose(_, _) | :repeat(_, _) => Cell.section(plain_section())
-    :gather(fold, _) => Cell.gathering(plain_section(), Box.of(Terms.new(fold)))
+    :gather(fold, _) => Cell.gathering(plain_section(), Box.of(Terms.new(fold)), Box.of(Map()))
     :survey(_) => Cell.survey(plain_section(), Box.of(Ranking.new()))
     :arrange(_, list) => {
       stacking = Stacking.by_rank(compiled.steps[list.survey].cell, Box.of(Lineup.new()))
@@ -107,14 +111,14 @@ pub fn Frames.is_new(self, id: FrameId) -> Bool { @live.at(id).opened_in_batch =
 pub fn Frames.value(self, id: FrameId, cell: Size) -> edit Value {
   match edit @live.at(id).cells[cell] {
     :value(held) => held
-    :section(_) | :gathering(_, _) | :survey(_, _) => panic("no formula reads a section")
+    :section(_) | :gathering(_, _, _) | :survey(_, _) => panic("no formula reads a section")
   }
 }
 
 fn Frames.section(self, id: SectionId) -> edit Section {
   match edit @live.at(id.frame).cells[id.cell] {
     :section(section) => section.value
-    :gathering(section, _) => section.value
+    :gathering(section, _, _) => section.value
     :survey(section, _) => section.value
     :value(_) => panic("a SectionId comes from a section's step")
   }
@@ -122,7 +126,14 @@ fn Frames.section(self, id: SectionId) -> edit Section {
 
 pub fn Frames.terms(self, id: SectionId) -> edit Terms {
   match edit @live.at(id.frame).cells[id.cell] {
-    :gathering(_, terms) => terms.value
+    :gathering(_, terms, _) => terms.value
+    :value(_) | :section(_) | :survey(_, _) => panic("only a total has terms")
+  }
+}
+
+pub fn Frames.term_uses(self, id: SectionId) -> edit TermUses {
+  match edit @live.at(id.frame).cells[id.cell] {
+    :gathering(_, _, uses) => uses.value
     :value(_) | :section(_) | :survey(_, _) => panic("only a total has terms")
   }
 }
@@ -130,7 +141,7 @@ pub fn Frames.terms(self, id: SectionId) -> edit Terms {
 pub fn Frames.ranking(self, id: SectionId) -> edit Ranking {
   match edit @live.at(id.frame).cells[id.cell] {
     :survey(_, ranking) => ranking.value
-    :value(_) | :section(_) | :gathering(_, _) => panic("only a survey has ranks")
+    :value(_) | :section(_) | :gathering(_, _, _) => panic("only a survey has ranks")
   }
 }
 
@@ -215,6 +226,7 @@ pub fn Frames.close(edit self, section: SectionId, key: Key) -> (Place, Int) {
   @thinned.add(section)
 
   var uses = take frame.uses
+  for use in uses { @add_term_uses(section, use, -1) }
   @forget(section.frame, frame.routine, id)
   for routine, inner in frame.inner {
     for each in inner {
@@ -247,11 +259,25 @@ pub fn Frames.rows_used(self, id: FrameId, cell: Size) -> [FrameId] {
 // Records what a step has just used. Returns whether that differs from when it last ran.
 pub fn Frames.set_use(edit self, id: FrameId, cell: Size, take use: Use) -> ignorable Bool {
   if @rows_used(id, cell) == use.rows { return false }
-  @add_readers(use, 1)
+  @add_use(id, use, 1)
   edit uses = @live.at(id).uses
   uses.grow_to(cell + 1, Use {})
-  @add_readers(replace(edit uses[cell], use), -1)
+  @add_use(id, replace(edit uses[cell], use), -1)
   true
+}
+
+fn Frames.add_use(edit self, id: FrameId, use: Use, count: Int) {
+  @add_readers(use, count)
+  @add_term_uses(@place_of(id).section, use, count)
+}
+
+fn Frames.add_term_uses(edit self, total: SectionId, use: Use, count: Int) {
+  if use.role is not :term { return }
+  edit counts = @term_uses(total)
+  for row in use.rows {
+    counts.get_or_insert(row, 0) += count
+    if counts[row] == 0 { _ = counts.swap_remove(row) }
+  }
 }
 
 pub fn Frames.is_reading(self, row: FrameId) -> Bool { @live.at(row).readers > 0 }
@@ -259,7 +285,7 @@ pub fn Frames.is_reading(self, row: FrameId) -> Bool { @live.at(row).readers > 0
 pub fn Frames.standing(self, row: FrameId) -> edit Standing { @live.at(row).standing }
 
 fn Frames.add_readers(edit self, use: Use, count: Int) {
-  if not use.is_reader { return }
+  if use.role is not :reader { return }
   for row in use.rows {
     edit frame = @live.get(row) else continue  // The row has closed along with its reader.
     was_reading = frame.readers > 0

@@ -4,7 +4,7 @@ import idmap
 import ./agenda { Agenda }
 import ./edits { Edit }
 import ./formulas { Code }
-import ./frames { FrameId, Frames, Key, Place, SectionId, Standing, Use }
+import ./frames { FrameId, Frames, Key, Place, Role, SectionId, Standing, Use }
 import ./numbering
 import ./program {
   Arrangement, Branch, OrderKey, Program, RoutineId, Rows, Signal, StepId, screen_routine,
@@ -180,15 +180,20 @@ fn Station.run(edit self, edit pass: Pass, id: StepId, frame: FrameId) {
       @mark_readers(edit pass, :step(id), frame)
     }
     :contribute(fold, amount, filter) => {
-      term = fold.term(@evaluate(edit pass, frame, filter), @evaluate(edit pass, frame, amount))
+      term = match @evaluate(edit pass, frame, filter) {
+        :bool(false) => none  // The amount isn't needed, and might read a row's number.
+        is_included => fold.term(is_included, @evaluate(edit pass, frame, amount))
+      }
+
       place = @frames.place_of(frame)
       if @frames.terms(place.section).set(place.key, term) {
         @mark_readers(edit pass, :step(id), frame)
       }
     }
     :total(_, _, gather, _) => {
-      answer = @frames.terms(SectionId { frame, cell: compiled.steps[gather].cell }).total()
-      @store(edit pass, id, frame, answer)
+      section = SectionId { frame, cell: compiled.steps[gather].cell }
+      pass.rows_used = @frames.term_uses(section).keys()
+      @store(edit pass, id, frame, @frames.terms(section).total())
     }
     :survey(rows) => {
       section = SectionId { frame, cell: step.cell }
@@ -215,18 +220,14 @@ fn Station.note_rows_used(edit self, edit pass: Pass, id: StepId, frame: FrameId
   step = compiled.steps[id]
   var rows = replace(edit pass.rows_used, [])
   rows.sort_by(row => row.number())
-  match step.action {
-    :derive(_, _) => if @frames.set_use(frame, step.cell, Use { rows }) {
-      @mark_readers(edit pass, :step(id), frame)
-    }
-
-    // A total counts as using every number that it mentions, so its terms needn't say.
-    :contribute(_, _, _) => {}
-    :total(_, _, _, _) => @frames.set_use(frame, step.cell, Use {
-      rows: @mentions[id].map(row => @frames.enclosing(frame, row)),
-    })
-    else => @frames.set_use(frame, step.cell, Use { rows, is_reader: true })
+  role: Role = match step.action {
+    :derive(_, _) | :total(_, _, _, _) => :value
+    :contribute(_, _, _) => :term
+    else => :reader
   }
+
+  has_changed = @frames.set_use(frame, step.cell, Use { rows, role })
+  if has_changed and role is not :reader { @mark_readers(edit pass, :step(id), frame) }
 }
 
 // A result that hasn't changed marks nothing, so the update stops there.
