@@ -140,7 +140,7 @@ Adding 100,000 machines to an ordered list and then changing 100,000 keys, one i
 An `else` on a list of 100,000 machines takes about 40 MB more. One machine's change visits no other to find out whether the list is empty.
 
 ## What's proved, and what's only tested
-The proofs cover parts of the program. How those parts are joined is only tested, and so is the main rule, that the edited screen equals a fresh rendering. That includes reading a screen (its names, and which operators bind first), splitting readings into batches, and writing a value as text (its digits, rounding, padding and `?`). Most proofs say nothing about a call that panics, and the absence of panics is only tested.
+The proofs cover parts of the program. How those parts are joined is only tested, and so is the main rule, that the edited screen equals a fresh rendering. That includes reading a screen (its names, and which operators bind first), splitting readings into batches, and writing a value as text (its digits, rounding and width). Most proofs say nothing about a call that panics, and the absence of panics is only tested.
 
 Proved, for all inputs:
 - **Steps.** In a batch, every marked step gets its turn, in rising order, and only once for each row. Choosing the rows in which to mark it is only tested.
@@ -149,7 +149,7 @@ Proved, for all inputs:
 - **Batches.** A sensor counts as changed exactly if it ends the batch with another value than it began with. For a machine's sensor, the machine has to be there for the whole batch. A batch reports every machine that came or went, and no other as new. That it reports each just once, and the new ones in the order in which they were added, is only tested.
 - **Constants.** Working them out in advance doesn't change the value of an operator, a chain of operators or quoted text, or the text of a line. That includes dropping the rest of an `and` or `or` that a constant settles. Dropping the branches that a constant condition rules out is only tested.
 - **Operators.** Each gives the exact answer, rounded half away from zero to 6 decimal places. The next operator gets that rounded answer, so `1 / 3 * 300` is 99.9999. Given known operands, an answer is unknown only for a division by zero or a result out of range.
-- **Unknown values.** An operator with an unknown operand gives unknown, except for `known`, and an `and` or `or` that the other side settles. Quoted text is known only if all of its fields are.
+- **Unknown values.** An operator with an unknown operand gives unknown, except for `known`, and an `and` or `or` that the other side settles. Quoted text is known only if all of its fields are. Whatever its format, an unknown number shows as `?`, padded with nothing but spaces.
 - **Totals.** Each of the seven is right for the values that it's given. A machine is left out of a total only if its `where` is false. A total is unknown only if a machine's value or `where` is unknown and the others don't settle it, if it's out of range, or if it's an `average`, `min` or `max` of nothing. Giving it each machine's current value is only tested.
 - **Line numbers.** A running count of the lines above a row equals the sum of the heights that it's given. Giving it the right heights, and getting an edit's line from those counts, are only tested.
 - **Comparing two keys.** An unknown key comes before every known one in either direction, and ties with other unknown keys. Numbers and bools rise, or fall if `descending`. The order of text, how ties are settled, and that a list uses the keys and directions that its screen names are only tested.
