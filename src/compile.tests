@@ -1,5 +1,6 @@
 import random
 import ./model
+import ./picking { pick }
 import ./random_screens
 
 test "what no reading can change becomes fixed text" {
@@ -51,7 +52,7 @@ fn quoting(edit rng: random.Rng, length: Int) -> (Text, Int) {
       (`{if on then T else ""}`, length),
       (`{if on then "" else T}`, length),
     ]
-    (piece, size) = pieces[rng.below(pieces.size)]
+    (piece, size) = pick(edit rng, pieces)
     text.add(piece)
     total += size
   }
@@ -75,7 +76,7 @@ test "however texts grow, the first with over a million characters is refused" (
     (`"{n}"`, 20),
     (`"{count(o in mills)}"`, 20),
   ]
-  (first, first_length) = firsts[rng.below(firsts.size)]
+  (first, first_length) = pick(edit rng, firsts)
   long = "long: text = \"{"é".repeat(50)}\""
   var source = `input on: bool input empty: text = "" input dead: text`
     + " input {long} list mills \{ {long} } screen \{ for n, m in mills \{ p0({first}) } }"

@@ -5,6 +5,11 @@ import ./random_screens
 
 fn listing(source: Str) -> Text { text_of(compile.compile(source)) }
 
+// Returns just the lines of a listing that are steps, without their indent.
+pub fn steps_in(text: Str) -> Text {
+  text.lines().filter(line => line.starts_with("    #")).map(line => line.trim()).join("\n")
+}
+
 test "formulas are listed with their grouping and their escapes" {
   text = listing(`
     input a: number
@@ -167,8 +172,7 @@ test "a list that derives a value from its number comes after all that's outside
       "{limit}"
     }
     `)
-  expect text.lines().filter(line => line.starts_with("    #")).map(line => line.trim()).join("\n")
-    == `
+  expect steps_in(text) == `
       #0 survey routine 1 for o in ovens
       #2 high = limit + 10  -> mark #6
       #3 write {limit}

@@ -2,6 +2,7 @@
 import random
 import server/scenarios { CommandResult, run_command, write_file }
 import ./model
+import ./picking { pick }
 import ./random_screens
 
 const tank = `
@@ -412,7 +413,7 @@ test "the commands show the model's screen, and nothing of a faulty batch after 
   screen = design.render(plant).map(line => line.text)
   var bad = copy good
   for _ in 0..rng.below(4) { bad.add("{random_screens.reading(edit rng, edit plant)}\n") }
-  (fault, column) = faulty_readings[rng.below(faulty_readings.size)]
+  (fault, column) = pick(edit rng, faulty_readings)
   place = "bad:{bad.count("\n") + 1}:{column}: "
   bad.add("{fault}\n{if rng.chance(0.5) { "\nx = 9\n" } else { "" }}")
 
@@ -441,7 +442,7 @@ fn with_comments(text: Str, endings: [Str], edit rng: random.Rng) -> Text {
   var noted = ""
   for line in text.lines() {
     comment = if rng.chance(0.5) { " # a note" } else { "" }
-    noted.add("{line}{comment}{endings[rng.below(endings.size)]}")
+    noted.add("{line}{comment}{pick(edit rng, endings)}")
   }
 
   noted
@@ -685,20 +686,15 @@ test "compile and --trace list the steps of a list's `else`, and --screen shows 
         screen { for o in ovens where o.on { "{o.id}" } else { "All off" } }
         `,
     )
-    expect run_command("compile ovens").stdout
-        .lines()
-        .filter(line => line.starts_with("    #"))
-        .map(line => line.trim())
-        .join("\n")
-      == `
-        #0 show routine 1 for o in ovens
-        #3 gather routine 3 for o in ovens  -> mark #5
-        #5 any of #4  -> mark #6
-        #6 show routine 4 if (not #5)
-        #1 show routine 2 if o.on
-        #2 write {o.id}
-        #4 contribute o.on  -> mark #5
-        `
+    expect listing.steps_in(run_command("compile ovens").stdout) == `
+      #0 show routine 1 for o in ovens
+      #3 gather routine 3 for o in ovens  -> mark #5
+      #5 any of #4  -> mark #6
+      #6 show routine 4 if (not #5)
+      #1 show routine 2 if o.on
+      #2 write {o.id}
+      #4 contribute o.on  -> mark #5
+      `
 
     readings = "add ovens a\n\novens[a].on = false\n"
     replayed = run_command("replay ovens - --trace --screen", input: readings).stdout

@@ -2,6 +2,7 @@
 
 import random { Rng }
 import ./model { Block, Datum, Design, Formula, Node, Order, Piece, Plant, Sensors, Style, one }
+import ./picking { pick }
 
 type Kind = number | bool | text
 type Meaning = value(Kind) | machine(list: Size)
@@ -36,8 +37,6 @@ fn Context.with_number(self, parts: Order) -> Context {
 fn Context.names_for(self, wanted: Meaning) -> List<Text> {
   @names.keys().filter(name => @names[name] == wanted)
 }
-
-fn pick<T: Copy>(edit rng: Rng, items: [T]) -> T { rng.choice(items) else panic("nothing to pick") }
 
 fn one_of(edit rng: Rng, words: Str) -> Text { pick(edit rng, words.words().list()) }
 

@@ -1,5 +1,6 @@
 import random
 import ./parse
+import ./picking { pick }
 
 fn plant() -> Readings {
   source = parse.parse(`
@@ -92,7 +93,7 @@ test "a line adds or removes exactly the machine that its third word names" (see
   var rng = random.new(seed)
   chars: List<Text> = ["a", "a", "a", "-", "7", " ", " ", " ", "\t", "#", ".", "]", "é"]
   for _ in 0..50 {
-    rest = List.filled_by(Size(rng.below(7)), _ => chars[rng.below(chars.size)]).join("")
+    rest = List.filled_by(Size(rng.below(7)), _ => pick(edit rng, chars)).join("")
     words = "ovens{rest}".words().list()
     var named: Text? = none
     if words is ["ovens", id, ..]
@@ -115,8 +116,8 @@ test "a line adds or removes exactly the machine that its third word names" (see
 
 // Most digits are those that make a tie, fall just short of one, or carry.
 fn random_digits(edit rng: random.Rng, count: Int) -> Text {
-  choices = ["9"[..], "09", "0459", "0123456789"][rng.below(4)]
-  List.filled_by(Size(count), _ => "{Char(choices[rng.below(choices.size)])}").join("")
+  choices = pick(edit rng, ["9"[..], "09", "0459", "0123456789"])
+  List.filled_by(Size(count), _ => "{Char(pick(edit rng, choices.bytes))}").join("")
 }
 
 test "a reading of any length is the nearest millionth, and a tie goes away from zero" (seed: u64) {

@@ -2,6 +2,7 @@ import random
 import ./compile
 import ./listing
 import ./model
+import ./picking { pick }
 import ./random_screens
 import ./snapshot { Snapshot }
 
@@ -1029,8 +1030,8 @@ fn with_slip(source: Str, edit rng: random.Rng) -> Text {
     at = end + 1
   }
 
-  (from, to) = words[rng.below(words.size)]
-  (other_from, other_to) = words[rng.below(words.size)]
+  (from, to) = pick(edit rng, words)
+  (other_from, other_to) = pick(edit rng, words)
   "{source[..from]}{source[other_from..other_to]}{source[to..]}"
 }
 
