@@ -1,50 +1,9 @@
 import random
-import ./compile
-import ./listing
 import ./model
 import ./picking { pick }
 import ./random_screens
+import ./rig { Rig, last_runs, machines, replay }
 import ./snapshot { Snapshot }
-
-// Returns what each batch did, after the first drawing. A `;` separates readings.
-fn updates(source: Str, batches: [Str]) -> List<Update> {
-  compiled = compile.compile(source)
-  var latest = Readings.new(compiled.inputs, compiled.lists)
-  (started, first) = start(compiled, latest, is_tracing: true)
-  var station = started, all: List<Update> = [first]
-  for batch in batches {
-    for line in batch.split(';') { latest.add_line(line) }
-    changes = latest.end_batch()
-    all.push(station.update(compiled, latest, changes))
-  }
-
-  all
-}
-
-fn replay(source: Str, batches: [Str]) -> List<Text> {
-  updates(source, batches).map(update => update.edits.map(each => each.describe()).join("; "))
-}
-
-// Returns a batch that adds each machine in a text such as "a=1 b=2", with that value in one field.
-fn machines(list: Str, field: Str, values: Str) -> Text {
-  values.words()
-    .map(word => {
-      (id, some(reading)) = word.cut('=') else panic("each machine has a value")
-      "add {list} {id}; {list}[{id}].{field} = {reading}"
-    })
-    .join(";")
-}
-
-// Names the steps that the last batch ran: a derived value by its name, and others by their action.
-fn last_runs(source: Str, batches: [Str]) -> Text {
-  compiled = compile.compile(source)
-  updates(source, batches)[batches.size].runs
-    .map(run => {
-      word = listing.step_text(compiled, run.step).words().get(1) else panic("a step has an action")
-      "{word}{run.machines.map(id => "[{id}]").join("")}"
-    })
-    .join(" ")
-}
 
 test "only the fields whose text changes are replaced" {
   source = `
@@ -832,6 +791,28 @@ fn expect_least_edits(batch: [Edit], before: [model.Line], after: [model.Line]) 
   })
 }
 
+// Changes `count` things in the plant, and gives the rig a batch of the readings that say so.
+fn random_batch(
+  edit rig: Rig,
+  edit rng: random.Rng,
+  edit plant: model.Plant,
+  count: Int,
+  max_machines: Int = 4,
+) -> Update {
+  for _ in 0..count {
+    rig.add_line(random_screens.reading(edit rng, edit plant, max_machines))
+  }
+
+  rig.end_batch()
+}
+
+// Returns the screen as a new station would draw it.
+fn drawn_afresh(rig: Rig) -> List<Text> {
+  var screen = List<Text>()
+  make_edits(edit screen, start(rig.compiled, rig.latest).1.edits)
+  screen
+}
+
 // Replays random batches, and compares the edited screen with the model's after each.
 fn compare_with_model(
   design: model.Design,
@@ -839,21 +820,14 @@ fn compare_with_model(
   max_machines: Int = 4,
   max_readings: Int = 6,
 ) {
-  var plant = model.Plant {}, screen = List<Text>()
-  compiled = compile.compile(design.source())
-  var latest = Readings.new(compiled.inputs, compiled.lists)
-  (started, first) = start(compiled, latest, is_tracing: true)
-  var station = started, lines = design.render(plant)
-  make_edits(edit screen, first.edits)
+  var rig = Rig.new(design.source()), plant = model.Plant {}
+  var screen = List<Text>(), lines = design.render(plant)
+  make_edits(edit screen, rig.first_drawing.edits)
   expect screen == lines.map(line => line.text)
 
   for _ in 0..25 {
-    for _ in 0..rng.between(1, max_readings) {
-      latest.add_line(random_screens.reading(edit rng, edit plant, max_machines))
-    }
-
-    changes = latest.end_batch()
-    update = station.update(compiled, latest, changes)
+    count = rng.between(1, max_readings)
+    update = random_batch(edit rig, edit rng, edit plant, count, max_machines)
     before = replace(edit lines, design.render(plant))
     make_edits(edit screen, update.edits)
     expect screen == lines.map(line => line.text)
@@ -863,7 +837,7 @@ fn compare_with_model(
     expect update.runs.map(run => run.step).is_sorted()
   }
 
-  expect drawn(compiled, latest) == screen
+  expect drawn_afresh(rig) == screen
 }
 
 test "after each batch, the edited screen equals the model's fresh rendering" (seed: u64) {
@@ -934,18 +908,12 @@ test "lists that are often empty give the model's screen, with their rows or the
 
 // Replays random batches, and compares the steps that each runs with those that it has to.
 fn compare_with_snapshots(design: model.Design, edit rng: random.Rng, max_machines: Int = 4) {
-  var plant = model.Plant {}
-  compiled = compile.compile(design.source())
-  var latest = Readings.new(compiled.inputs, compiled.lists)
-  var station = start(compiled, latest, is_tracing: true).0, before = Snapshot.of(compiled, latest)
+  var rig = Rig.new(design.source()), plant = model.Plant {}
+  var before = Snapshot.of(rig.compiled, rig.latest)
   for _ in 0..25 {
-    for _ in 0..rng.between(1, 6) {
-      latest.add_line(random_screens.reading(edit rng, edit plant, max_machines))
-    }
-
-    changes = latest.end_batch()
-    runs = Set.of(station.update(compiled, latest, changes).runs)
-    after = Snapshot.of(compiled, latest, before)
+    count = rng.between(1, 6)
+    runs = Set.of(random_batch(edit rig, edit rng, edit plant, count, max_machines).runs)
+    after = Snapshot.of(rig.compiled, rig.latest, before)
     reached = after.reached_since(before)
     expect runs.difference(reached).keys() == []
     expect reached.difference(runs).keys() == []
@@ -976,27 +944,19 @@ test "a renumbered row runs nothing, unless it reads its number" (seed: u64) {
   compare_with_snapshots(design, edit rng, max_machines: if depth == 1 { 10 } else { 4 })
 }
 
-fn drawn(compiled: Program, latest: Readings) -> List<Text> {
-  var screen = List<Text>()
-  make_edits(edit screen, start(compiled, latest).1.edits)
-  screen
-}
-
 // This needs no model: a line that has no `?` would have been there with the sensor working too.
 fn expect_nothing_new_from_dead_sensors(design: model.Design, edit rng: random.Rng) {
-  var plant = model.Plant {}
-  compiled = compile.compile(design.source())
-  var latest = Readings.new(compiled.inputs, compiled.lists)
+  var rig = Rig.new(design.source()), plant = model.Plant {}
   for _ in 0..40 {
     reading = random_screens.reading(edit rng, edit plant)
-    latest.add_line(reading)
+    rig.add_line(reading)
     (sensor, some(_)) = reading.cut('=') else continue
-    var failed = copy latest
+    var failed = copy rig
     failed.add_line("{sensor}= ?")
 
-    working = drawn(compiled, latest)
+    working = drawn_afresh(rig)
     var next = 0
-    for line in drawn(compiled, failed).filter(line => not line.has('?')) {
+    for line in drawn_afresh(failed).filter(line => not line.has('?')) {
       while next < working.size and working[next] != line { next += 1 }
       expect working.get(next) == line
       next += 1
@@ -1042,22 +1002,16 @@ test "a screen with a slip in it is either refused or kept up to date" (seed: u6
   original = random_screens.design(edit rng).source()
   for _ in 0..20 {
     source = with_slip(original, edit rng)
-    compiled = compile.compile(source) catch mistake {
+    var rig = Rig.new(source) catch mistake {
       expect mistake.at <= source.size
       continue
     }
 
-    var latest = Readings.new(compiled.inputs, compiled.lists), plant = model.Plant {}
-    var station = start(compiled, latest).0, screen = drawn(compiled, latest)
+    var plant = model.Plant {}, screen = drawn_afresh(rig)
     for _ in 0..4 {
-      for _ in 0..6 {
-        latest.add_line(random_screens.reading(edit rng, edit plant))
-      }
-
-      changes = latest.end_batch()
-      make_edits(edit screen, station.update(compiled, latest, changes).edits)
+      make_edits(edit screen, random_batch(edit rig, edit rng, edit plant, count: 6).edits)
     }
 
-    expect screen == drawn(compiled, latest)
+    expect screen == drawn_afresh(rig)
   }
 }
