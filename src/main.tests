@@ -299,7 +299,7 @@ test "a width that begins with 0 pads a number with zeros, and a `?` with spaces
   })
 }
 
-test "such a width on text is refused with its place" with scenarios {
+test "a width that begins with 0 is refused on text, with its place" with scenarios {
   with_tool(() => {
     write_file(
       "ids",

@@ -81,7 +81,7 @@ test "a dead sensor doesn't pass for a good one by being put in quoted text" {
   ]
 }
 
-test "nor does a constant that has no answer" {
+test "a constant that has no answer doesn't pass for a known one by being put in quoted text" {
   source =
     `input a: number = 1 screen { "{"{1 / 0}" == "0"} {"{a}{1 / 0}" != "10"} {"{a}{1 / 0}"}" }`
   expect replay(source, []) == [`insert 1 "? ? 1?"`]
@@ -236,7 +236,7 @@ test "a total that mentions a row only where a switch rules it out is calculated
   expect last_runs(source, batches) == "contribute[b] count write[a] write[b]"
 }
 
-test "so is a value in which a constant on either side settles an `and` or an `or`" {
+test "a value that mentions a row only in an `and` or `or` that a constant settles runs once" {
   settled = each(
     "own and o.on",
     "o.on and own",
@@ -571,7 +571,7 @@ test "a machine beyond the limit keeps the `else` away" {
   ]) == [`insert 1 "No alarms"`, `insert 1 "1 b"; delete 2`, "delete 1", `insert 1 "No alarms"`, ""]
 }
 
-test "so does a machine whose row has no lines" {
+test "a machine whose row has no lines keeps the `else` away" {
   source = `
     list ovens { on: bool = false }
     screen { for o in ovens { if o.on { "{o.id} is on" } } else { "No ovens" } }
@@ -881,7 +881,7 @@ test "ordered lists inside each other give the model's screen, by the fewest mov
   )
 }
 
-test "so do long ordered lists, whether a few of their rows change or most do" (seed: u64) {
+test "long ordered lists give the model's screen, whether few rows change or most do" (seed: u64) {
   set_time_limit(120s)
   var rng = random.new(seed)
   design = random_screens.ordered(edit rng, 1)
@@ -928,7 +928,7 @@ test "a batch runs each step that its changes reach, and no other" (seed: u64) {
   compare_with_snapshots(design, edit rng)
 }
 
-test "that holds for rows that cross a limit or get another number, too" (seed: u64) {
+test "rows that cross a limit or get another number run just the steps that they must" (seed: u64) {
   set_time_limit(120s)
   var rng = random.new(seed)
   depth = rng.between(1, 2)
@@ -972,7 +972,7 @@ test "when a sensor dies, lines can vanish or show `?`, but say nothing new" (se
   expect_nothing_new_from_dead_sensors(design, edit rng)
 }
 
-test "nor does a sensor that dies bring on a list's `else`" (seed: u64) {
+test "a sensor that dies doesn't bring on a list's `else`" (seed: u64) {
   set_time_limit(120s)
   var rng = random.new(seed)
   design = random_screens.often_empty(edit rng, may_use_known: false, may_order: false)
