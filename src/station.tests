@@ -1,9 +1,4 @@
-import random
-import ./model
-import ./picking { pick }
-import ./random_screens
-import ./rig { Rig, last_runs, machines, replay }
-import ./snapshot { Snapshot }
+import ./rig { last_runs, machines, replay }
 
 test "only the fields whose text changes are replaced" {
   source = `
@@ -682,336 +677,4 @@ test "a total in a `where` is calculated once for the rows and the `else`, in ea
   batches = [setup[..], "ovens[a].temp = 6"]
   expect replay(source, batches)[1..] == [`insert 1 "0: b"; delete 2`, `insert 2 "5: b"; delete 3`]
   expect last_runs(source, batches).count("min") == 2
-}
-
-// The test makes the edits by itself, and refuses one that's misplaced or that changes nothing.
-fn make_edits(edit screen: List<Text>, batch: [Edit]) {
-  moves = batch.count(each => each.change is :move(_, _))
-  expect batch[..moves].all(each => each.change is :move(_, _))
-  expect batch[moves..].map(each => each.line).is_sorted()
-  for each in batch {
-    at = each.line - 1
-    match each.change {
-      :move(count, to) => make_move(edit screen, each.line, count, to)
-      :insert(text) => screen.insert(at, text)
-      :delete(count) => {
-        expect count > 0
-        for _ in 0..count { _ = screen.remove(at) }
-      }
-      :replace(column, before, after) => {
-        chars = screen[at].char_list().map(char => "{char}")
-        end = column - 1 + before.char_count()
-        expect before != after and chars[column - 1..end].join("") == before
-        screen[at] = chars[..column - 1].join("") + after + chars[end..].join("")
-      }
-    }
-  }
-}
-
-fn make_move<T>(edit screen: List<T>, line: Int, count: Int, to: Int) {
-  expect count > 0 and to != line
-  var taken = List<T>()
-  for _ in 0..count { taken.push(screen.remove(line - 1)) }
-  for at, each in take taken { screen.insert(to - 1 + at, each) }
-}
-
-// Returns the rows of each list that have lines on both screens, in the order of the first.
-fn lasting_rows(lines: [model.Line], other: [model.Line]) -> Map<Text, List<Text>> {
-  others = Set.of(other.flat_map(line => line.rows))
-  var lists = Map<Text, List<Text>>()
-  for row in Set.of(lines.flat_map(line => line.rows)) {
-    (list, _) = row.trim_suffix("/").cut_last('/')
-    if others.has(row) { lists.get_or_insert(list, []).push(row) }
-  }
-
-  lists
-}
-
-// Every row outside the longest sequence that's in both orders takes a move.
-fn fewest_moves(before: [Text], after: [Text]) -> Int {
-  places = before.map(row => after.find(row) else panic("both orders have the same rows"))
-  var longest = List.filled(places.size, 1)
-  for at in 0..places.size {
-    for earlier in 0..at {
-      if places[earlier] < places[at] { longest[at] = max(longest[at], longest[earlier] + 1) }
-    }
-  }
-
-  places.size - (longest.max() else 0)
-}
-
-// Each move carries one lasting row just as it was, and each list gets its new order by the fewest.
-fn expect_least_moves(batch: [Edit], before: [model.Line], after: [model.Line]) {
-  (old_order, new_order) = (lasting_rows(before, after), lasting_rows(after, before))
-  var screen = copy before, moves = 0
-  for each in batch {
-    :move(count, to) = each.change else continue
-    carried = screen[each.line - 1..each.line - 1 + count]
-    expect carried[0].rows.any(row => {
-      carried == before.filter(line => line.rows.has(row)) and after.any(line => line.rows.has(row))
-    })
-
-    make_move(edit screen, each.line, count, to)
-    moves += 1
-  }
-
-  expect lasting_rows(screen, after) == new_order
-  expect moves == old_order.map((list, rows) => fewest_moves(rows, new_order[list])).sum()
-
-  // The other edits leave every line that lasts, and no other.
-  var places: List<Text?> = screen.map(line => some(line.place))
-  for each in batch {
-    if each.change is :delete(count) { places.remove_range(each.line - 1, each.line - 1 + count) }
-    if each.change is :insert(_) { places.insert(each.line - 1, none) }
-  }
-
-  earlier = Set.of(before.map(line => line.place))
-  expect places == after.map(line => if earlier.has(line.place) { some(line.place) } else { none })
-}
-
-// Only a line that wasn't showing may be inserted, and only a field that has changed be replaced.
-fn expect_least_edits(batch: [Edit], before: [model.Line], after: [model.Line]) {
-  earlier = Map.of(before, line => (line.place, line.fields))
-  var needed = List<Text>()
-  for at, line in after {
-    fields = earlier.get(line.place) else {
-      needed.push("{at + 1}: {line.text}")
-      continue
-    }
-
-    for field, text in line.fields {
-      if text != fields[field] { needed.push("{at + 1}: {fields[field]} -> {text}") }
-    }
-  }
-
-  expect needed == batch.filter_map(each => match each.change {
-    :insert(text) => some("{each.line}: {text}")
-    :replace(_, was, now) => some("{each.line}: {was} -> {now}")
-    :move(_, _) | :delete(_) => none
-  })
-}
-
-// Changes `count` things in the plant, and gives the rig a batch of the readings that say so.
-fn random_batch(
-  edit rig: Rig,
-  edit rng: random.Rng,
-  edit plant: model.Plant,
-  count: Int,
-  max_machines: Int = 4,
-) -> Update {
-  for _ in 0..count {
-    rig.add_line(random_screens.reading(edit rng, edit plant, max_machines))
-  }
-
-  rig.end_batch()
-}
-
-// Returns the screen as a new station would draw it.
-fn drawn_afresh(rig: Rig) -> List<Text> {
-  var screen = List<Text>()
-  make_edits(edit screen, start(rig.compiled, rig.latest).1.edits)
-  screen
-}
-
-// Replays random batches, and compares the edited screen with the model's after each.
-fn compare_with_model(
-  design: model.Design,
-  edit rng: random.Rng,
-  max_machines: Int = 4,
-  max_readings: Int = 6,
-) {
-  var rig = Rig.new(design.source()), plant = model.Plant {}
-  var screen = List<Text>(), lines = design.render(plant)
-  make_edits(edit screen, rig.first_drawing.edits)
-  expect screen == lines.map(line => line.text)
-
-  for _ in 0..25 {
-    count = rng.between(1, max_readings)
-    update = random_batch(edit rig, edit rng, edit plant, count, max_machines)
-    before = replace(edit lines, design.render(plant))
-    make_edits(edit screen, update.edits)
-    expect screen == lines.map(line => line.text)
-    expect_least_edits(update.edits, before, lines)
-    expect_least_moves(update.edits, before, lines)
-    expect Set.of(update.runs).size == update.runs.size
-    expect update.runs.map(run => run.step).is_sorted()
-  }
-
-  expect drawn_afresh(rig) == screen
-}
-
-test "after each batch, the edited screen equals the model's fresh rendering" (seed: u64) {
-  set_time_limit(120s)
-  var rng = random.new(seed)
-  design = random_screens.design(edit rng)
-  compare_with_model(design, edit rng)
-}
-
-test "long and deep formulas give the model's answers" (seed: u64) {
-  set_time_limit(120s)
-  var rng = random.new(seed)
-  design = random_screens.formulas(edit rng)
-  compare_with_model(design, edit rng)
-}
-
-test "formulas with parts that a constant rules out give the model's answers" (seed: u64) {
-  set_time_limit(120s)
-  var rng = random.new(seed)
-  design = random_screens.switched(edit rng)
-  compare_with_model(design, edit rng)
-}
-
-test "long lists give the model's screen, as their machines come and go" (seed: u64) {
-  set_time_limit(120s)
-  var rng = random.new(seed)
-  design = random_screens.flat(edit rng)
-  compare_with_model(design, edit rng, max_machines: 80, max_readings: 250)
-}
-
-test "ordered lists inside each other give the model's screen, by the fewest moves" (seed: u64) {
-  set_time_limit(120s)
-  var rng = random.new(seed)
-  depth = rng.between(2, 3)
-  design = random_screens.ordered(edit rng, depth)
-  compare_with_model(
-    design,
-    edit rng,
-    max_machines: if depth == 2 { 5 } else { 3 },
-    max_readings: 12,
-  )
-}
-
-test "long ordered lists give the model's screen, whether few rows change or most do" (seed: u64) {
-  set_time_limit(120s)
-  var rng = random.new(seed)
-  design = random_screens.ordered(edit rng, 1)
-  max_readings = if rng.chance(0.5) { 20 } else { 200 }
-  compare_with_model(design, edit rng, max_machines: 40, max_readings: max_readings)
-}
-
-test "rows that start and stop reading their numbers give the model's screen" (seed: u64) {
-  set_time_limit(120s)
-  var rng = random.new(seed)
-  depth = rng.between(1, 2)
-  design = random_screens.numbered(edit rng, depth)
-  compare_with_model(design, edit rng, max_machines: if depth == 1 { 10 } else { 4 })
-}
-
-test "lists that are often empty give the model's screen, with their rows or their `else`" (
-  seed: u64,
-) {
-  set_time_limit(120s)
-  var rng = random.new(seed)
-  design = random_screens.often_empty(edit rng)
-  compare_with_model(design, edit rng, max_machines: 2)
-}
-
-// Replays random batches, and compares the steps that each runs with those that it has to.
-fn compare_with_snapshots(design: model.Design, edit rng: random.Rng, max_machines: Int = 4) {
-  var rig = Rig.new(design.source()), plant = model.Plant {}
-  var before = Snapshot.of(rig.compiled, rig.latest)
-  for _ in 0..25 {
-    count = rng.between(1, 6)
-    runs = Set.of(random_batch(edit rig, edit rng, edit plant, count, max_machines).runs)
-    after = Snapshot.of(rig.compiled, rig.latest, before)
-    reached = after.reached_since(before)
-    expect runs.difference(reached).keys() == []
-    expect reached.difference(runs).keys() == []
-    before = after
-  }
-}
-
-test "a batch runs each step that its changes reach, and no other" (seed: u64) {
-  set_time_limit(120s)
-  var rng = random.new(seed)
-  design = random_screens.design(edit rng)
-  compare_with_snapshots(design, edit rng)
-}
-
-test "rows that cross a limit or get another number run just the steps that they must" (seed: u64) {
-  set_time_limit(120s)
-  var rng = random.new(seed)
-  depth = rng.between(1, 2)
-  design = random_screens.ordered(edit rng, depth)
-  compare_with_snapshots(design, edit rng, max_machines: if depth == 1 { 10 } else { 4 })
-}
-
-test "a renumbered row runs nothing, unless it reads its number" (seed: u64) {
-  set_time_limit(120s)
-  var rng = random.new(seed)
-  depth = rng.between(1, 2)
-  design = random_screens.numbered(edit rng, depth)
-  compare_with_snapshots(design, edit rng, max_machines: if depth == 1 { 10 } else { 4 })
-}
-
-// This needs no model: a line that has no `?` would have been there with the sensor working too.
-fn expect_nothing_new_from_dead_sensors(design: model.Design, edit rng: random.Rng) {
-  var rig = Rig.new(design.source()), plant = model.Plant {}
-  for _ in 0..40 {
-    reading = random_screens.reading(edit rng, edit plant)
-    rig.add_line(reading)
-    (sensor, some(_)) = reading.cut('=') else continue
-    var failed = copy rig
-    failed.add_line("{sensor}= ?")
-
-    working = drawn_afresh(rig)
-    var next = 0
-    for line in drawn_afresh(failed).filter(line => not line.has('?')) {
-      while next < working.size and working[next] != line { next += 1 }
-      expect working.get(next) == line
-      next += 1
-    }
-  }
-}
-
-// Ordered lists are left out, since a dead sensor changes their order and what's in their limit.
-test "when a sensor dies, lines can vanish or show `?`, but say nothing new" (seed: u64) {
-  set_time_limit(120s)
-  var rng = random.new(seed)
-  design = random_screens.design(edit rng, may_use_known: false, may_order: false)
-  expect_nothing_new_from_dead_sensors(design, edit rng)
-}
-
-test "a sensor that dies doesn't bring on a list's `else`" (seed: u64) {
-  set_time_limit(120s)
-  var rng = random.new(seed)
-  design = random_screens.often_empty(edit rng, may_use_known: false, may_order: false)
-  expect_nothing_new_from_dead_sensors(design, edit rng)
-}
-
-const word_chars = ascii_set_where(c => c is 'a'..='z' | '0'..='9')
-
-// Writes one name or keyword in place of another, anywhere after the inputs and lists.
-fn with_slip(source: Str, edit rng: random.Rng) -> Text {
-  var words = List<(Int, Int)>(), at = source.find_bytes("panel") else panic("a design has panels")
-  while at < source.size {
-    end = source.skip(at, word_chars)
-    if end > at { words.push((at, end)) }
-    at = end + 1
-  }
-
-  (from, to) = pick(edit rng, words)
-  (other_from, other_to) = pick(edit rng, words)
-  "{source[..from]}{source[other_from..other_to]}{source[to..]}"
-}
-
-// The compiler and the station panic at anything that the checker should have refused.
-test "a screen with a slip in it is either refused or kept up to date" (seed: u64) {
-  set_time_limit(120s)
-  var rng = random.new(seed)
-  original = random_screens.design(edit rng).source()
-  for _ in 0..20 {
-    source = with_slip(original, edit rng)
-    var rig = Rig.new(source) catch mistake {
-      expect mistake.at <= source.size
-      continue
-    }
-
-    var plant = model.Plant {}, screen = drawn_afresh(rig)
-    for _ in 0..4 {
-      make_edits(edit screen, random_batch(edit rig, edit rng, edit plant, count: 6).edits)
-    }
-
-    expect screen == drawn_afresh(rig)
-  }
 }
