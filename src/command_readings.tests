@@ -1,9 +1,8 @@
-// How the commands take their readings: line endings, faults, long numbers and feeds that are cut
-// off.
+// How the commands take their readings: faults, line endings, feeds that die and long numbers.
 
 import random
 import server/scenarios { CommandResult, run_command, write_file }
-import ./main { printed, with_tool }
+import ./main { alarms, printed, with_tool }
 import ./model
 import ./picking { pick }
 import ./random_screens
@@ -29,6 +28,33 @@ test "a faulty batch stops the replay, and none of it is shown" with scenarios {
       == CommandResult { exit_code: 1, stderr: cut_off("log", 1) }
     expect run_command("replay tank absent")
       == CommandResult { exit_code: 2, stderr: "screens: absent: no such file or folder\n" }
+  })
+}
+
+test "a late reading for a machine that was removed ends the replay" with scenarios {
+  with_tool(() => {
+    write_file("alarms", alarms)
+    readings = `
+      add ovens a
+      add ovens b
+
+      remove ovens a
+
+      ovens[b].temp = 95
+      ovens[a].temp = 70
+
+      ovens[b].temp = 99
+      `
+    replayed = run_command("replay alarms -", input: "{readings}\n")
+    expect replayed.exit_code == 1 and replayed.stderr.starts_with("-:7:7: ")
+    expect replayed.stdout
+      == printed(`
+        batch 0
+          insert 1 "ALARMS"
+          insert 2 "No alarms"
+        batch 1
+        batch 2
+        `).stdout
   })
 }
 

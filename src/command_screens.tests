@@ -3,6 +3,65 @@
 import server/scenarios { CommandResult, run_command, write_file }
 import ./main { printed, with_tool }
 
+test "each total has its answer for no machines, good ones and a dead sensor" with scenarios {
+  with_tool(() => {
+    write_file(
+      "totals",
+      `
+        list empty { t: number }
+        list good { t: number = 2 }
+        list dead { t: number = 2 }
+        screen {
+          "empty {count(m in empty)} {sum(m.t for m in empty)} {average(m.t for m in empty)} {min(m.t for m in empty)} {max(m.t for m in empty)} {any(m.t > 1 for m in empty)} {all(m.t > 1 for m in empty)}"
+          "good {count(m in good)} {sum(m.t for m in good)} {average(m.t for m in good)} {min(m.t for m in good)} {max(m.t for m in good)} {any(m.t > 1 for m in good)} {all(m.t > 1 for m in good)}"
+          "dead {count(m in dead)} {sum(m.t for m in dead)} {average(m.t for m in dead)} {min(m.t for m in dead)} {max(m.t for m in dead)} {any(m.t > 1 for m in dead)} {all(m.t > 1 for m in dead)}"
+        }
+        `,
+    )
+    readings = `
+      add good a
+      add good b
+      add good c
+      good[c].t = 1
+      add dead a
+      add dead b
+      dead[b].t = ?
+      `
+    expect run_command("render totals -", input: "{readings}\n") == printed(`
+      empty 0 0 ? ? ? false true
+      good 3 5 1.666667 1 2 true false
+      dead 2 ? ? ? ? true ?
+      `)
+  })
+}
+
+test "quoted text is known once its fields are, and a division by zero is unknown" with scenarios {
+  with_tool(() => {
+    write_file(
+      "code",
+      `
+        input state: text
+        input x: number = 3
+        let code = "L2-{state}"
+        screen {
+          "°{code} {known(code)} {1 / x * 300}"
+          if code == "L2-fault" { "ALARM" } else { "OK" }
+        }
+        `,
+    )
+    readings = "state = \"on\"\nx = 0\n"
+    expect run_command("replay code -", input: readings) == printed(`
+      batch 0
+        insert 1 "°L2-? false 99.9999"
+      batch 1
+        replace 1:2 "L2-?" with "L2-on"
+        replace 1:8 "false" with "true"
+        replace 1:13 "99.9999" with "?"
+        insert 2 "OK"
+      `)
+  })
+}
+
 test "a width that begins with 0 pads a number with zeros, and a `?` with spaces" with scenarios {
   with_tool(() => {
     write_file(

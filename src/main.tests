@@ -11,6 +11,27 @@ const tank = `
   }
   `
 
+const gauges = `
+  input level: number = 50
+  input details: bool = true
+  let space = full - litres
+  let litres = level * 4
+  let full = 2 * 200
+  panel gauge(label: text, value: number) { "{label:<7}{value:4} of {full}" }
+  screen {
+    gauge("Tank", litres)
+    if details { gauge("Space", space) }
+  }
+  `
+
+pub const alarms = `
+  list ovens { temp: number = 60 }
+  screen {
+    "ALARMS"
+    for o in ovens where o.temp > 80 { "! {o.id}" } else { "No alarms" }
+  }
+  `
+
 // Runs a scene on a machine that has the tool, and the screen above in a file called tank.
 pub fn with_tool(scene: fn()) {
   files: [(Str, [u8])] = [("tank", tank)]
@@ -37,6 +58,33 @@ test "compile prints the routines" with scenarios {
   })
 }
 
+test "compile lists derived values after their inputs, and a panel at each use" with scenarios {
+  with_tool(() => {
+    write_file("gauges", gauges)
+    expect run_command("compile gauges") == printed(`
+      readings
+        level  -> mark #0
+        details  -> mark #3
+
+      routine 0
+        fixed
+          "Tank   {#2} of 400"
+          section #3
+        update
+          #0 litres = level * 4  -> mark #1 #2
+          #1 space = 400 - litres#0  -> mark #4
+          #2 write {litres#0:4}
+          #3 show routine 1 if details
+
+      routine 1
+        fixed
+          "Space  {#4} of 400"
+        update
+          #4 write {space#1:4}
+      `)
+  })
+}
+
 test "a faulty screen or command line is refused" with scenarios {
   with_tool(() => {
     write_file("typo", "\u{feff}screen \{\r\n  \"°C \{levle}\"\r\n}")
@@ -46,6 +94,16 @@ test "a faulty screen or command line is refused" with scenarios {
       == CommandResult { exit_code: 2, stderr: "screens: absent: no such file or folder\n" }
     expect run_command("compile").exit_code == 2
     expect run_command("--help").exit_code == 0
+  })
+}
+
+test "readings that can't be opened are refused before the first drawing" with scenarios {
+  with_tool(() => {
+    write_file("alarms", alarms)
+    expect run_command("replay alarms absent.readings") == CommandResult {
+      exit_code: 2,
+      stderr: "screens: absent.readings: no such file or folder\n",
+    }
   })
 }
 
@@ -87,6 +145,40 @@ test "--screen shows what the edits leave" with scenarios {
   })
 }
 
+test "--screen shows neither rows nor `else` while the only alarm's sensor is dead" with scenarios {
+  with_tool(() => {
+    write_file("alarms", alarms)
+    readings = `
+      add ovens a
+      add ovens b
+      ovens[a].temp = 95
+
+      ovens[a].temp = ?
+
+      ovens[a].temp = 80
+      `
+    expect run_command("replay alarms - --screen", input: "{readings}\n") == printed(`
+      batch 0
+        insert 1 "ALARMS"
+        insert 2 "No alarms"
+        |ALARMS
+        |No alarms
+      batch 1
+        insert 2 "! a"
+        delete 3
+        |ALARMS
+        |! a
+      batch 2
+        delete 2
+        |ALARMS
+      batch 3
+        insert 2 "No alarms"
+        |ALARMS
+        |No alarms
+      `)
+  })
+}
+
 test "--trace lists the steps that run" with scenarios {
   with_tool(() => {
     write_file("ovens", `list ovens { heat: number } screen { for o in ovens { "{o.heat:.0}" } }`)
@@ -100,6 +192,45 @@ test "--trace lists the steps that run" with scenarios {
         insert 1 "1"
       batch 2
         run [a] #1 write {o.heat:.0}
+      `)
+  })
+}
+
+test "--trace lists no step for a hidden section, or for a batch that changes nothing"
+    with scenarios {
+  with_tool(() => {
+    write_file("gauges", gauges)
+    readings = `
+      level = 10
+      details = false
+      level = 60
+
+      level = 1
+      level = 60
+
+      details = true
+      `
+    expect run_command("replay gauges - --trace", input: "{readings}\n") == printed(`
+      batch 0
+        run #0 litres = level * 4
+        run #1 space = 400 - litres#0
+        run #2 write {litres#0:4}
+        run #3 show routine 1 if details
+        run #4 write {space#1:4}
+        insert 1 "Tank    200 of 400"
+        insert 2 "Space   200 of 400"
+      batch 1
+        run #0 litres = level * 4
+        run #1 space = 400 - litres#0
+        run #2 write {litres#0:4}
+        run #3 show routine 1 if details
+        replace 1:8 " 200" with " 240"
+        delete 2
+      batch 2
+      batch 3
+        run #3 show routine 1 if details
+        run #4 write {space#1:4}
+        insert 2 "Space   160 of 400"
       `)
   })
 }

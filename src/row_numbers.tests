@@ -127,3 +127,30 @@ test "a value that's derived from a row's number costs nothing where it doesn't 
   ]
   expect last_runs(source, batches[..2]).count("row.place") == 3
 }
+
+test "a value that fell behind its row's number is current when it comes to be shown" {
+  source = `
+    input selected: text = ""
+    list jobs { due: number = 10 }
+    screen {
+      for n, j in jobs order by j.due {
+        let wait = (n - 1) * 15
+        "{j.id}"
+        if j.id == selected { "  waits {wait} min" }
+      }
+    }
+    `
+  expect replay(source, [
+    "add jobs a; add jobs b; add jobs c",
+    "jobs[c].due = 5",
+    `selected = "b"`,
+    `remove jobs c; selected = "a"`,
+  ])
+    == [
+      "",
+      `insert 1 "a"; insert 2 "b"; insert 3 "c"`,
+      "move 3 to 1",
+      `insert 4 "  waits 30 min"`,
+      `delete 1; insert 2 "  waits 0 min"; delete 4`,
+    ]
+}
