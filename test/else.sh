@@ -2,6 +2,7 @@
 # Raises and clears one alarm at a time among 100,000 machines. If finding out whether the list is
 # empty visited all of them, each replay would take many minutes.
 set -eu
+. "$(dirname "$0")/helpers.sh"
 
 awk 'BEGIN {
   for (n = 0; n < 100000; n++) print "add ovens o" n
@@ -26,11 +27,8 @@ for order in '' 'order by o.temp descending first 10'; do
 list ovens { temp: number = 60 }
 screen { for o in ovens where o.temp > 80 $order { "! {o.id}" } else { "No alarms" } }
 END
-  start=$(date +%s)
-  "$PROGRAM" replay screen readings > edits
-  seconds=$(( $(date +%s) - start ))
-  echo "${order:-a plain list} took $seconds s"
-  [ "$seconds" -lt 60 ]
+  echo "${order:-a plain list}"
+  within 60 replay screen readings > edits
   cmp expected edits
   [ "$("$PROGRAM" render screen readings)" = "No alarms" ]
 done

@@ -2,6 +2,7 @@
 # Small screens that multiply have to be refused promptly, and large ones that are sensible have to
 # work.
 set -eu
+. "$(dirname "$0")/helpers.sh"
 
 # Prints $2, $1 times over.
 many() {
@@ -21,7 +22,7 @@ panels() {
 refused() {
   cat > screen
   code=0
-  timeout 20 "$PROGRAM" compile screen > out 2> errors || code=$?
+  within 20 compile screen > out 2> errors || code=$?
   cat errors
   [ "$code" = 1 ]
   [ ! -s out ]
@@ -75,7 +76,7 @@ END
   seq 100000 | sed 's/.*/  gauge("tank &", level + 1, &)/'
   echo '}'
 } > screen
-echo 'level = 1' | timeout 60 "$PROGRAM" replay screen - > edits
+echo 'level = 1' | within 60 replay screen - > edits
 [ "$(grep -c '^  replace .* "   1.0" with "   2.0"$' edits)" = 100000 ]
 grep -qx '  insert 199999 "tank 100000    1.0 of 100000"' edits
 grep -qx '  insert 2 "  too high by 1"' edits

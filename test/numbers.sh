@@ -2,6 +2,7 @@
 # Renumbers many rows that don't read their numbers, among 100,000 machines. If a change visited
 # those rows, or the others that do read theirs, each replay would take minutes.
 set -eu
+. "$(dirname "$0")/helpers.sh"
 
 # Replays a list with that row, and checks that it's quick and ends with the expected edits.
 try() {
@@ -15,7 +16,7 @@ panel row(o in ovens, place: number, numbered: bool) {
 screen { for n, o in ovens order by o.temp descending { $1 } }
 END
   echo "$1"
-  timeout 30 "$PROGRAM" replay screen readings > edits
+  within 30 replay screen readings > edits
   sed '1,/^batch 2$/d' edits | cmp expected -
 }
 

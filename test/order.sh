@@ -2,6 +2,7 @@
 # Changes one key at a time in ordered lists of 100,000 machines. If a change visited the whole list,
 # each replay would take many minutes.
 set -eu
+. "$(dirname "$0")/helpers.sh"
 
 awk 'BEGIN {
   for (n = 0; n < 100000; n++) print "add ovens o" n "\novens[o" n "].temp = " n * 7919 % 50021
@@ -22,17 +23,11 @@ awk -F '[][ ]' '$1 == "add" { added[$3] = NR } $1 == "ovens" { temp[$2] = $5 }
 # Replays a list that ends with that many rows, and checks that it's quick and moves one row at most.
 try() {
   echo "input room: number = 50000 list ovens { temp: number } screen { $2 }" > screen
-  start=$(date +%s)
-  "$PROGRAM" replay screen readings > edits
-  seconds=$(( $(date +%s) - start ))
-  echo "$2 took $seconds s"
-  [ "$seconds" -lt 60 ]
-  [ "$(grep -c '^batch' edits)" = 100002 ]
-  awk -v rows="$1" '$1 == "batch" { moves = 0 }
-    $1 == "move" && ++moves > 1 { too_many = 1 }
-    $1 == "insert" { lines++ }
-    $1 == "delete" { lines -= split($2, ends, "-") == 2 ? ends[2] - ends[1] + 1 : 1 }
-    END { exit too_many || lines != rows }' edits
+  echo "$2"
+  within 60 replay screen readings > edits
+  [ "$(count_batches edits)" = 100002 ]
+  [ "$(count_lines_left edits)" = "$1" ]
+  awk '$1 == "batch" { moves = 0 } $1 == "move" && ++moves > 1 { exit 1 }' edits
 
   "$PROGRAM" render screen readings | cut -d ' ' -f 1 > fresh
   head -n "$1" expected | cmp - fresh

@@ -2,6 +2,7 @@
 # Replays 200,000 batches over 100,000 machines, and then compiles and replays a screen with 50,000
 # inputs. An update that visited the whole list or the whole screen would take many minutes.
 set -eu
+. "$(dirname "$0")/helpers.sh"
 
 cat > plant <<'END'
 input clock: number = 0
@@ -29,22 +30,16 @@ awk 'BEGIN {
 
 # Checks how many batches a replay listed, and that it was quick.
 replay() {
-  start=$(date +%s)
-  "$PROGRAM" replay "$1" "$2" > edits
-  seconds=$(( $(date +%s) - start ))
-  echo "replaying $1 took $seconds s"
-  [ "$(grep -c '^batch' edits)" = "$3" ]
-  [ "$seconds" -lt 60 ]
+  echo "replaying $1"
+  within 60 replay "$1" "$2" > edits
+  [ "$(count_batches edits)" = "$3" ]
 }
 
 replay plant readings 200002
 
 # The edits leave as many lines as a fresh rendering has.
 "$PROGRAM" render plant readings > fresh
-awk '$1 == "insert" { lines++ }
-  $1 == "delete" { lines -= split($2, ends, "-") == 2 ? ends[2] - ends[1] + 1 : 1 }
-  END { print lines }' edits > counted
-[ "$(cat counted)" -eq "$(wc -l < fresh)" ]
+[ "$(count_lines_left edits)" -eq "$(wc -l < fresh)" ]
 
 # With its switch off, the panel's total takes one term from each of 1,000 ovens, and not each pair.
 cat > switched <<'END'
