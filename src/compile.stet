@@ -71,7 +71,7 @@ fn Compiler.derive(edit self, name: Str, formula: Expr) -> Meaning {
 
   Measured { code, length } = @measured_code_for(formula)
   if code is :constant(_) | :load(_) { return :value(Measured { code, length }) }
-  home = @home_for(@program.outermost_reader(code.reads()))
+  home = @home_for(@program.outermost_routine_for(code.reads()))
   step = @program.add_step(home, :derive(name, code))
   :value(Measured { code: :load(:step(step)), length })
 }
@@ -242,7 +242,7 @@ fn Compiler.outermost_for(edit self, total: Total) -> RoutineId {
   for signal in reads {
     outermost = max(outermost, match signal {
       :pending_total(at) => @outermost_for(pending[at])
-      else => @program.outermost_reader([signal])
+      else => @program.outermost_routine_for([signal])
     })
   }
 

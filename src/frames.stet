@@ -236,7 +236,7 @@ pub fn Frames.close(edit self, section: SectionId, key: Key) -> (Place, Int) {
     }
   }
 
-  if frame.readers > 0 { @ranking(@survey_of(section)).set_reading(key, false) }
+  if frame.readers > 0 { @ranking(@survey_of(section)).set_watched(key, false) }
   for use in uses { @add_readers(use, -1) }
   (place, height)
 }
@@ -292,7 +292,7 @@ fn Frames.add_readers(edit self, use: Use, count: Int) {
     frame.readers += count
     if was_reading == (frame.readers > 0) { continue }
     place = @place_of(row)
-    @ranking(@survey_of(place.section)).set_reading(place.key, not was_reading)
+    @ranking(@survey_of(place.section)).set_watched(place.key, not was_reading)
   }
 }
 
@@ -331,7 +331,7 @@ fn Frames.row_of(self, section: SectionId, machine: Key) -> Row {
   height = if @find(section, machine) is some(id) { @live.at(id).items.total() } else { 0 }
   if height == 0 { return Row { machine, rung: none } }
   rank = @ranking(@survey_of(section)).rank_of(machine)
-  Row { machine, rung: Rung { rank, height } }
+  Row { machine, rung: Rung { rank, measure: height } }
 }
 
 // The lists go from top to bottom, each before those inside it. So a row is moved just as it was.

@@ -3,17 +3,18 @@
 
 import ./ranks { Rank }
 
-pub data Rung { rank: Rank, height: Int }
+// The ladder keeps running totals of `measure`. What that measures is up to the ladder's owner.
+pub data Rung { rank: Rank, measure: Int }
 
 pub type Ladder { root: Tree = :empty }
   claim is_in_order(@root.rungs())
 
 type Tree = empty | node(Node)
 
-// `count` and `height` are totals, for the rung and both sides.
-type Node { left: Tree, rung: Rung, right: Tree, count: Size, height: Int }
+// `count` and `measure` are totals, for the rung and both sides.
+type Node { left: Tree, rung: Rung, right: Tree, count: Size, measure: Int }
   claim @count == @left.rungs().size + 1 + @right.rungs().size
-  claim @height == height_of(@left.rungs()) + @rung.height + height_of(@right.rungs())
+  claim @measure == measure_of(@left.rungs()) + @rung.measure + measure_of(@right.rungs())
 
 spec fn Tree.rungs(self) -> [Rung] {
   if self is :node(node) { node.left.rungs() + [node.rung] + node.right.rungs() } else { [] }
@@ -21,7 +22,7 @@ spec fn Tree.rungs(self) -> [Rung] {
 
 pub spec fn Ladder.rungs(self) -> [Rung] { @root.rungs() }
 
-spec fn height_of(rungs: [Rung]) -> Int { rungs.sum(rung => rung.height) }
+spec fn measure_of(rungs: [Rung]) -> Int { rungs.sum(rung => rung.measure) }
 
 spec fn is_in_order(rungs: [Rung]) -> Bool {
   every later in 0..rungs.size, at in 0..later { not (rungs[later].rank < rungs[at].rank) }
@@ -47,12 +48,12 @@ pub fn Ladder.count_before(self, rank: Rank) -> Size {
   @root.count_before(rank)
 }
 
-// Returns the total height of the first `count` rungs.
-pub fn Ladder.height_before(self, count: Size) -> Int {
+// Returns the total measure of the first `count` rungs.
+pub fn Ladder.measure_before(self, count: Size) -> Int {
   require count <= @count()
-  claim result == height_of(@rungs()[..count])
+  claim result == measure_of(@rungs()[..count])
 
-  @root.height_before(count)
+  @root.measure_before(count)
 }
 
 pub fn Ladder.at(self, position: Size) -> read Rung {
@@ -62,10 +63,10 @@ pub fn Ladder.at(self, position: Size) -> read Rung {
   @root.at(position)
 }
 
-// Visits each rung from position `start` up to `end` whose height isn't 0. It takes logarithmic
-// time to pass over any number of the others, so long as no height is negative.
-pub fn Ladder.each_with_height(self, start: Size, end: Size, visit: fn(Size, Rung)) {
-  @root.each_with_height(0, start, end, visit)
+// Visits each rung from position `start` up to `end` whose measure isn't 0. It takes logarithmic
+// time to pass over any number of the others, so long as no measure is negative.
+pub fn Ladder.each_nonzero(self, start: Size, end: Size, visit: fn(Size, Rung)) {
+  @root.each_nonzero(0, start, end, visit)
 }
 
 pub fn Ladder.add(edit self, take rung: Rung) {
@@ -90,16 +91,16 @@ pub fn Ladder.remove(edit self, rank: Rank) -> Rung {
   rung
 }
 
-pub fn Ladder.set_height(edit self, position: Size, height: Int) {
+pub fn Ladder.set_measure(edit self, position: Size, measure: Int) {
   require position < @count()
-  claim @rungs() == with_height(old @rungs(), position, height)
+  claim @rungs() == with_measure(old @rungs(), position, measure)
 
-  @root.set_height(position, height)
+  @root.set_measure(position, measure)
 }
 
-spec fn with_height(rungs: [Rung], position: Size, height: Int) -> [Rung] {
+spec fn with_measure(rungs: [Rung], position: Size, measure: Int) -> [Rung] {
   rung = rungs.get(position) else return rungs
-  rungs[..position] + [Rung { rank: rung.rank, height }] + rungs[position + 1..]
+  rungs[..position] + [Rung { rank: rung.rank, measure }] + rungs[position + 1..]
 }
 
 fn Tree.count(self) -> Size {
@@ -108,10 +109,10 @@ fn Tree.count(self) -> Size {
   if self is :node(node) { node.count } else { 0 }
 }
 
-fn Tree.height(self) -> Int {
-  claim result == height_of(@rungs())
+fn Tree.measure(self) -> Int {
+  claim result == measure_of(@rungs())
 
-  if self is :node(node) { node.height } else { 0 }
+  if self is :node(node) { node.measure } else { 0 }
 }
 
 fn Tree.count_before(self, rank: Rank) -> Size {
@@ -126,14 +127,14 @@ fn Tree.count_before(self, rank: Rank) -> Size {
   }
 }
 
-fn Tree.height_before(self, count: Size) -> Int {
+fn Tree.measure_before(self, count: Size) -> Int {
   proved require count <= @rungs().size
-  claim result == height_of(@rungs()[..count])
+  claim result == measure_of(@rungs()[..count])
 
   :node(node) = self else return 0
   here = node.left.count()
-  if count <= here { return node.left.height_before(count) }
-  node.left.height() + node.rung.height + node.right.height_before(count - here - 1)
+  if count <= here { return node.left.measure_before(count) }
+  node.left.measure() + node.rung.measure + node.right.measure_before(count - here - 1)
 }
 
 fn Tree.at(self, position: Size) -> read Rung {
@@ -146,29 +147,29 @@ fn Tree.at(self, position: Size) -> read Rung {
 }
 
 // The tree's own rungs begin at position `first`.
-fn Tree.each_with_height(self, first: Size, start: Size, end: Size, visit: fn(Size, Rung)) {
+fn Tree.each_nonzero(self, first: Size, start: Size, end: Size, visit: fn(Size, Rung)) {
   :node(node) = self else return
-  if node.height == 0 { return }
+  if node.measure == 0 { return }
   here = first + node.left.count()
-  if start < here { node.left.each_with_height(first, start, end, visit) }
-  if start <= here < end and node.rung.height != 0 { visit(here, node.rung) }
-  if here + 1 < end { node.right.each_with_height(here + 1, start, end, visit) }
+  if start < here { node.left.each_nonzero(first, start, end, visit) }
+  if start <= here < end and node.rung.measure != 0 { visit(here, node.rung) }
+  if here + 1 < end { node.right.each_nonzero(here + 1, start, end, visit) }
 }
 
-fn Tree.set_height(edit self, position: Size, height: Int) {
-  claim @rungs() == with_height(old @rungs(), position, height)
+fn Tree.set_measure(edit self, position: Size, measure: Int) {
+  claim @rungs() == with_measure(old @rungs(), position, measure)
 
   :node(node) = edit self else panic("the position is in the tree")
   here = node.left.count()
   if position < here {
-    node.left.set_height(position, height)
+    node.left.set_measure(position, measure)
   } else if position > here {
-    node.right.set_height(position - here - 1, height)
+    node.right.set_measure(position - here - 1, measure)
   } else {
-    node.rung.height = height
+    node.rung.measure = measure
   }
 
-  node.height = node.left.height() + node.rung.height + node.right.height()
+  node.measure = node.left.measure() + node.rung.measure + node.right.measure()
 }
 
 fn inserted(take tree: Tree, position: Size, take added: Rung) -> Tree {
@@ -217,8 +218,8 @@ fn joined(take left: Tree, take rung: Rung, take right: Tree) -> Tree {
   claim result.rungs() == left.rungs() + [rung] + right.rungs()
 
   count = left.count() + 1 + right.count()
-  height = left.height() + rung.height + right.height()
-  :node(Node { left, rung, right, count, height })
+  measure = left.measure() + rung.measure + right.measure()
+  :node(Node { left, rung, right, count, measure })
 }
 
 fn Tree.weight(self) -> Int { @count() + 1 }

@@ -10,8 +10,8 @@ import ./ranks { Rank }
 import ./readings { Serial }
 import ./staying { Block }
 
-// It holds only rows that have lines. `emptied` has the offset of each row that has just lost all
-// of them, which is where they're deleted.
+// It holds only rows that have lines, and a rung's measure is how many. `emptied` has the offset of
+// each row that has just lost all of them, which is where they're deleted.
 pub type Lineup {
   ranks: Map<Serial, Rank> = Map(),
   ladder: Ladder = Ladder.new(),
@@ -43,7 +43,7 @@ pub fn Lineup.machines(self) -> List<Serial> {
 }
 
 pub fn Lineup.offset_of(self, machine: Serial) -> Int {
-  if @ranks.get(machine) is some(rank) { return @ladder.height_before(@ladder.count_before(rank)) }
+  if @ranks.get(machine) is some(rank) { return @ladder.measure_before(@ladder.count_before(rank)) }
   @emptied.get(machine) else panic("a row that never had lines has no edits")
 }
 
@@ -53,12 +53,12 @@ pub fn Lineup.update(edit self, take changed: List<Row>) -> Plan {
   for piece, row in changed {
     var before = 0
     if @ranks.swap_remove(row.machine) is some(rank) {
-      before = @ladder.remove(rank).height
+      before = @ladder.remove(rank).measure
       ranked.push((rank, Slot { piece, is_new: false }))
     }
 
     if row.rung is some(rung) { ranked.push((rung.rank, Slot { piece, is_new: true })) }
-    pieces.push(Piece { rows: :changed(row.machine), before, after: row.rung?.height else 0 })
+    pieces.push(Piece { rows: :changed(row.machine), before, after: row.rung?.measure else 0 })
   }
 
   ranked.sort_with((a, b) => a.0 < b.0)
@@ -84,7 +84,7 @@ fn Lineup.with_unchanged(self, ranked: [(Rank, Slot)], edit pieces: List<Piece>)
     end = if at < ranked.size { @ladder.count_before(ranked[at].0) } else { @ladder.count() }
     if end > start {
       piece = pieces.size
-      lines = @ladder.height_before(end) - @ladder.height_before(start)
+      lines = @ladder.measure_before(end) - @ladder.measure_before(start)
       pieces.push(Piece { rows: :unchanged(Stretch { start, end }), before: lines, after: lines })
       slots.append([Slot { piece, is_new: false }, Slot { piece, is_new: true }])
     }
@@ -174,7 +174,7 @@ fn Lineup.plan_moves(self, pieces: [Piece], slots: [Slot], stays: [Bool]) -> Pla
 
 fn Lineup.old_heights(self, piece: Piece) -> List<Int> {
   :unchanged(stretch) = piece.rows else return [piece.before]
-  List.filled_by(stretch.end - stretch.start, at => @ladder.at(stretch.start + at).height)
+  List.filled_by(stretch.end - stretch.start, at => @ladder.at(stretch.start + at).measure)
 }
 
 fn emptied_offsets(pieces: [Piece], slots: [Slot]) -> Map<Serial, Int> {

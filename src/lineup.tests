@@ -6,7 +6,7 @@ type Plain = Map<Serial, (Int, Int)>
 
 fn row(machine: Serial, key: Int, height: Int) -> Row {
   rank = Rank { keys: [SortKey { is_known: true, number: key }], machine }
-  Row { machine, rung: if height > 0 { Rung { rank, height } } else { none } }
+  Row { machine, rung: if height > 0 { Rung { rank, measure: height } } else { none } }
 }
 
 // Returns the machine of each line.

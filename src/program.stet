@@ -124,7 +124,7 @@ pub fn Program.arrangement(self, step: StepId) -> read Arrangement {
 }
 
 // Returns the outermost routine in which all of the signals can be read.
-pub fn Program.outermost_reader(self, signals: [Signal]) -> RoutineId {
+pub fn Program.outermost_routine_for(self, signals: [Signal]) -> RoutineId {
   var outermost = screen_routine
   for signal in signals {
     outermost = max(outermost, match signal {

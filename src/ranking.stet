@@ -6,7 +6,7 @@ import ./readings { Serial }
 import ./value { Value }
 
 // `earlier` has the rank from the start of the batch, for each machine whose rank has been changed.
-// A rung's height is 1 if its row reads its number, and otherwise 0.
+// The ladder counts the watched machines, so a rung's measure is 1 for those and 0 for the others.
 pub type Ranking {
   ranks: Map<Serial, Rank> = Map(),
   ladder: Ladder = Ladder.new(),
@@ -60,27 +60,27 @@ pub fn Ranking.set(edit self, machine: Serial, take latest: Rank?) -> Bool {
 
   if @ranks.get(machine) == latest { return false }
   earlier = @ranks.swap_remove(machine)
-  height = if earlier is some(rank) { @ladder.remove(rank).height } else { 0 }
+  measure = if earlier is some(rank) { @ladder.remove(rank).measure } else { 0 }
   if not @earlier.has(machine) { @earlier[machine] = earlier }
   if latest is some(rank) {
-    @ladder.add(Rung { rank, height })
+    @ladder.add(Rung { rank, measure })
     @ranks[machine] = rank
   }
 
   true
 }
 
-// Notes whether a machine's row reads its number. That's forgotten when the machine loses its rank.
-pub fn Ranking.set_reading(edit self, machine: Serial, is_reading: Bool) {
+// Says whether `each_watched` is to visit a machine. That's forgotten when it loses its rank.
+pub fn Ranking.set_watched(edit self, machine: Serial, is_watched: Bool) {
   if @ranks.has(machine) {
-    @ladder.set_height(@position_of(machine), if is_reading { 1 } else { 0 })
+    @ladder.set_measure(@position_of(machine), if is_watched { 1 } else { 0 })
   }
 }
 
-// Visits each machine in the stretches whose row reads its number, and none of the others.
-pub fn Ranking.each_reading(self, stretches: [Stretch], visit: fn(Size, Serial)) {
+// Visits each watched machine in the stretches, and spends no time on each of the others.
+pub fn Ranking.each_watched(self, stretches: [Stretch], visit: fn(Size, Serial)) {
   for Stretch { start, end } in stretches {
-    @ladder.each_with_height(start, end, (position, rung) => visit(position, rung.rank.machine))
+    @ladder.each_nonzero(start, end, (position, rung) => visit(position, rung.rank.machine))
   }
 }
 
@@ -89,16 +89,16 @@ pub fn Ranking.each_reading(self, stretches: [Stretch], visit: fn(Size, Serial))
 pub fn Ranking.settle(edit self, limit: Size?) -> Shift {
   room = Room { was: @showing, now: min(limit else @ranks.size, @ranks.size) }
   @showing = room.now
-  var marks = List<(Rank, Bool)>()
+  var changed_ranks = List<(Rank, Bool)>()
   for machine, earlier in replace(edit @earlier, Map()) {
-    if earlier is some(rank) { marks.push((rank, false)) }
-    if @ranks.get(machine) is some(rank) { marks.push((rank, true)) }
+    if earlier is some(rank) { changed_ranks.push((rank, false)) }
+    if @ranks.get(machine) is some(rank) { changed_ranks.push((rank, true)) }
   }
 
-  marks.sort()
+  changed_ranks.sort()
   var shift = Shift {}, was = Map<Serial, Int>(), now = Map<Serial, Size>()
   var start: Size = 0, slide = 0
-  for (rank, is_latest) in marks {
+  for (rank, is_latest) in changed_ranks {
     end = @ladder.count_before(rank)
     @add_unchanged(Stretch { start, end }, slide, room, edit shift)
     if is_latest { now[rank.machine] = end } else { was[rank.machine] = end - slide }

@@ -26,7 +26,7 @@ data Row { arrange: StepId, machines: List<Serial> }
 // Every step that's in a part of the screen that shows.
 pub type Snapshot {
   steps: Map<Run, Given> = Map(),
-  reading: Set<Row> = Set(),      // the rows whose lines or sections need their numbers
+  needed: Set<Row> = Set(),       // the rows whose lines or sections need their numbers
   held: Map<Row, Value> = Map(),  // the number that a row's derived values and totals come from
   // the lists that had a row run for something other than its number
   catching_up: Set<Run> = Set(),
@@ -65,13 +65,12 @@ pub fn Snapshot.reached_since(self, earlier: Snapshot) -> Set<Run> {
   Set.of(@steps.keys().filter(run => earlier.would_run(run, @steps[run]))).union(@catching_up)
 }
 
-// Another number counts only in a row that was reading it, or that has just caught up with it.
+// Another number counts only in a row that needed it, or that has just caught up with it.
 fn Snapshot.would_run(self, run: Run, now: Given) -> Bool {
   was = @steps.get(run) else return true
   Given { ..was, numbers: now.numbers } != now
     or now.numbers.any(
-      ((row, number)) => (@reading.has(row) or @held.has(row))
-        and not was.numbers.has((row, number))
+      ((row, number)) => (@needed.has(row) or @held.has(row)) and not was.numbers.has((row, number))
     )
 }
 
@@ -145,7 +144,7 @@ fn Walk.visit(edit self, routine: RoutineId, take here: Surroundings) -> Answer 
     match step.action {
       :derive(_, _) => here.sources[:step(id)] = rows_read
       :contribute(_, _, _) => answer.sources = rows_read
-      else => @now.reading.extend(rows_read)
+      else => @now.needed.extend(rows_read)
     }
 
     match step.action {
@@ -213,9 +212,9 @@ fn Walk.visit_ordered(edit self, id: StepId, list: Arrangement, outer: Surroundi
     numbered.numbered[:row_number(id)] = row
     numbered.sources[:row_number(id)] = [row]
 
-    // A row that wasn't reading its number keeps the old one, unless something else in it runs.
+    // A row that didn't need its number keeps the old one, unless something else in it runs.
     var number = Value.number(value.Number(at + 1))
-    if @earlier.held.get(row) is some(held) and not @earlier.reading.has(row) {
+    if @earlier.held.get(row) is some(held) and not @earlier.needed.has(row) {
       numbered.values[:row_number(id)] = held
       var trial = Walk { program: @program, readings: @readings, earlier: @earlier }
       _ = trial.visit_row(list.rows, rank.machine, numbered)

@@ -298,7 +298,7 @@ fn Station.renumber(
   var positions = List<(FrameId, Size)>(), renumbered = Set<FrameId>()
   ranks = @frames.ranking(@frames.survey_of(list))
   as_of = ranks.renumberings
-  ranks.each_reading(stretches, (position, machine) => {
+  ranks.each_watched(stretches, (position, machine) => {
     row = @frames.find(list, machine) else panic("a renumbered row shows")
     positions.push((row, position))
     renumbered.add(row)
