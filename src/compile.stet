@@ -4,13 +4,13 @@ import ./check
 import ./folding
 import ./formulas { Code, Part }
 import ./limits { Tally, plain_length }
-import ./numbering
 import ./parse
 import ./program {
   Action, Arrangement, Branch, MachineName, OrderKey, Program, RoutineId, Rows, Signal, Span,
   StepId, screen_routine,
 }
 import ./scope { Scope }
+import ./step_order
 import ./syntax { Arm, Body, Each, Expr, Let, Link, Mistake, Name, Ordering, Panel, Piece, Total }
 import ./value { Binary }
 
@@ -46,7 +46,7 @@ pub fn compile(text: Str) -> Program {
 
   compiler.add_lets(source.lets)
   compiler.add_body(source.screen)
-  numbering.with_deriving_lists_last(take compiler.program)
+  step_order.with_deriving_lists_last(take compiler.program)
 }
 
 fn Compiler.add_lets(edit self, lets: [Let]) {

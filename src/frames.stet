@@ -10,6 +10,7 @@ import ./ladder { Rung }
 import ./lineup { Lineup, Plan, Row }
 import ./program { Program, RoutineId, Span, StepId, screen_routine }
 import ./ranking { Ranking }
+import ./row_numbers { Ledger }
 import ./totals { Terms }
 import ./value { Value }
 
@@ -31,36 +32,21 @@ type Section { frames: Map<Key, FrameId> = Map(), stacking: Stacking }
 // Frames are stacked as they were opened, or by the ranks that are in another cell.
 type Stacking = as_opened(Heights) | by_rank(survey: Size, Box<Lineup>)
 
-// For each row whose number a total's terms have used, how many of them have.
-pub type TermUses = Map<FrameId, Size>
-
 // The value of a field is the text that it shows.
 type Cell =
   | value(Value)
   | section(Box<Section>)
-  | gathering(Box<Section>, Box<Terms>, Box<TermUses>)
+  | gathering(Box<Section>, Box<Terms>)
   | survey(Box<Section>, Box<Ranking>)
-
-// The rows whose numbers a step used when it last ran, directly or through other values.
-pub data Use { rows: List<FrameId> = [], role: Role = :value }
-
-// A step that only works out a value or a term isn't a reader, since the screen may not need that.
-pub type Role = value | term | reader
-
-// Where a row stood when its steps were last given its number, and its list's count of renumberings
-// when that was last known to be right.
-pub data Standing { position: Size = 0, as_of: Size = 0 }
 
 pub type Frame {
   routine: RoutineId,
-  place: Place?,
+  pub readonly place: Place?,
   opened_in_batch: Size,
   cells: List<Cell>,
-  items: Heights,
+  pub readonly items: Heights,
   inner: Map<RoutineId, Set<FrameId>> = Map(),  // all the frames inside this one, at any depth
-  uses: List<Use> = [],  // by cell, as far as the last step that has used a number
-  readers: Size = 0,  // how many steps in this row, at any depth, are reading its number
-  standing: Standing = Standing {},  // only a list that derives from its number relies on this
+  pub ledger: Ledger = Ledger.new(),
 }
 
 // While a batch's steps run, every height is as the screen shows it. `settle` then adds `growth`.
@@ -89,7 +75,7 @@ fn new_frame(compiled: Program, routine: RoutineId, place: Place?, batch: Size) 
     :derive(_, _) | :write(_, _, _) | :contribute(_, _, _) | :total(_, _, _, _) | :rank(_, _) =>
       Cell.value(:unknown)
     :choose(_, _) | :repeat(_, _) => Cell.section(plain_section())
-    :gather(fold, _) => Cell.gathering(plain_section(), Box.of(Terms.new(fold)), Box.of(Map()))
+    :gather(fold, _) => Cell.gathering(plain_section(), Box.of(Terms.new(fold)))
     :survey(_) => Cell.survey(plain_section(), Box.of(Ranking.new()))
     :arrange(_, list) => {
       stacking = Stacking.by_rank(compiled.steps[list.survey].cell, Box.of(Lineup.new()))
@@ -108,17 +94,19 @@ pub fn Frames.routine_of(self, id: FrameId) -> RoutineId { @live.at(id).routine 
 
 pub fn Frames.is_new(self, id: FrameId) -> Bool { @live.at(id).opened_in_batch == @batch }
 
+pub fn Frames.ledger(self, id: FrameId) -> edit Ledger { @live.at(id).ledger }
+
 pub fn Frames.value(self, id: FrameId, cell: Size) -> edit Value {
   match edit @live.at(id).cells[cell] {
     :value(held) => held
-    :section(_) | :gathering(_, _, _) | :survey(_, _) => panic("no formula reads a section")
+    :section(_) | :gathering(_, _) | :survey(_, _) => panic("no formula reads a section")
   }
 }
 
 fn Frames.section(self, id: SectionId) -> edit Section {
   match edit @live.at(id.frame).cells[id.cell] {
     :section(section) => section.value
-    :gathering(section, _, _) => section.value
+    :gathering(section, _) => section.value
     :survey(section, _) => section.value
     :value(_) => panic("a SectionId comes from a section's step")
   }
@@ -126,14 +114,7 @@ fn Frames.section(self, id: SectionId) -> edit Section {
 
 pub fn Frames.terms(self, id: SectionId) -> edit Terms {
   match edit @live.at(id.frame).cells[id.cell] {
-    :gathering(_, terms, _) => terms.value
-    :value(_) | :section(_) | :survey(_, _) => panic("only a total has terms")
-  }
-}
-
-pub fn Frames.term_uses(self, id: SectionId) -> edit TermUses {
-  match edit @live.at(id.frame).cells[id.cell] {
-    :gathering(_, _, uses) => uses.value
+    :gathering(_, terms) => terms.value
     :value(_) | :section(_) | :survey(_, _) => panic("only a total has terms")
   }
 }
@@ -141,7 +122,7 @@ pub fn Frames.term_uses(self, id: SectionId) -> edit TermUses {
 pub fn Frames.ranking(self, id: SectionId) -> edit Ranking {
   match edit @live.at(id.frame).cells[id.cell] {
     :survey(_, ranking) => ranking.value
-    :value(_) | :section(_) | :gathering(_, _, _) => panic("only a survey has ranks")
+    :value(_) | :section(_) | :gathering(_, _) => panic("only a survey has ranks")
   }
 }
 
@@ -216,29 +197,23 @@ pub fn Frames.open(
   id
 }
 
-// Removes a frame and all that's inside it. Returns where it was, and how many lines it had.
-pub fn Frames.close(edit self, section: SectionId, key: Key) -> (Place, Int) {
+// Removes a frame and returns it. Each frame that was inside it is passed to `visit`, and dropped.
+pub fn Frames.close(edit self, section: SectionId, key: Key, visit: fn(Frame)) -> Frame {
   id = @section(section).frames.swap_remove(key) else panic("only an open frame is closed")
   frame = @live.remove(id) else panic("a section's frames are open")
   place = frame.place else panic("a frame in a section has a place")
-  height = frame.items.total()
-  @grow_later(place, -height)
+  @grow_later(place, -frame.items.total())
   @thinned.add(section)
 
-  var uses = take frame.uses
-  for use in uses { @add_term_uses(section, use, -1) }
   @forget(section.frame, frame.routine, id)
   for routine, inner in frame.inner {
     for each in inner {
-      closed = @live.remove(each) else panic("the index has only open frames")
-      uses.append(take closed.uses)
+      visit(@live.remove(each) else panic("the index has only open frames"))
       @forget(section.frame, routine, each)
     }
   }
 
-  if frame.readers > 0 { @ranking(@survey_of(section)).set_watched(key, false) }
-  for use in uses { @add_readers(use, -1) }
-  (place, height)
+  frame
 }
 
 // Takes a closed frame out of the index of `from`, and of each frame around that.
@@ -251,55 +226,10 @@ fn Frames.forget(edit self, from: FrameId, routine: RoutineId, closed: FrameId) 
   }
 }
 
-// Returns the rows whose numbers went into a step's result.
-pub fn Frames.rows_used(self, id: FrameId, cell: Size) -> [FrameId] {
-  if @live.at(id).uses.get(cell) is some(use) { use.rows } else { [] }
-}
-
-// Records what a step has just used. Returns whether that differs from when it last ran.
-pub fn Frames.set_use(edit self, id: FrameId, cell: Size, take use: Use) -> ignorable Bool {
-  if @rows_used(id, cell) == use.rows { return false }
-  @add_use(id, use, 1)
-  edit uses = @live.at(id).uses
-  uses.grow_to(cell + 1, Use {})
-  @add_use(id, replace(edit uses[cell], use), -1)
-  true
-}
-
-fn Frames.add_use(edit self, id: FrameId, use: Use, count: Int) {
-  @add_readers(use, count)
-  @add_term_uses(@place_of(id).section, use, count)
-}
-
-fn Frames.add_term_uses(edit self, total: SectionId, use: Use, count: Int) {
-  if use.role is not :term { return }
-  edit counts = @term_uses(total)
-  for row in use.rows {
-    counts.get_or_insert(row, 0) += count
-    if counts[row] == 0 { _ = counts.swap_remove(row) }
-  }
-}
-
-pub fn Frames.is_reading(self, row: FrameId) -> Bool { @live.at(row).readers > 0 }
-
-pub fn Frames.standing(self, row: FrameId) -> edit Standing { @live.at(row).standing }
-
-fn Frames.add_readers(edit self, use: Use, count: Int) {
-  if use.role is not :reader { return }
-  for row in use.rows {
-    edit frame = @live.get(row) else continue  // The row has closed along with its reader.
-    was_reading = frame.readers > 0
-    frame.readers += count
-    if was_reading == (frame.readers > 0) { continue }
-    place = @place_of(row)
-    @ranking(@survey_of(place.section)).set_watched(place.key, not was_reading)
-  }
-}
-
-// Returns the section that has an ordered list's ranks.
-pub fn Frames.survey_of(self, list: SectionId) -> SectionId {
+// Returns the ranks that an ordered list follows, which its survey has.
+pub fn Frames.ranking_of(self, list: SectionId) -> edit Ranking {
   :by_rank(survey, _) = @section(list).stacking else panic("only an ordered list has ranks")
-  SectionId { frame: list.frame, cell: survey }
+  @ranking(SectionId { frame: list.frame, cell: survey })
 }
 
 fn Frames.grow_later(edit self, place: Place, lines: Int) {
@@ -330,7 +260,7 @@ pub fn Frames.settle(edit self) -> List<Edit> {
 fn Frames.row_of(self, section: SectionId, machine: Key) -> Row {
   height = if @find(section, machine) is some(id) { @live.at(id).items.total() } else { 0 }
   if height == 0 { return Row { machine, rung: none } }
-  rank = @ranking(@survey_of(section)).rank_of(machine)
+  rank = @ranking_of(section).rank_of(machine)
   Row { machine, rung: Rung { rank, measure: height } }
 }
 

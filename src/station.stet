@@ -4,22 +4,17 @@ import idmap
 import ./agenda { Agenda }
 import ./edits { Edit }
 import ./formulas { Code }
-import ./frames { FrameId, Frames, Key, Place, Role, SectionId, Standing, Use }
-import ./numbering
+import ./frames { FrameId, Frames, Key, Place, SectionId }
 import ./program {
   Arrangement, Branch, OrderKey, Program, RoutineId, Rows, Signal, StepId, screen_routine,
 }
-import ./ranking { Stretch }
+import ./ranking
 import ./ranks { Rank, SortKey }
 import ./readings { Changes, FieldChange, Readings, Serial }
+import ./row_numbers { CatchingUp, EndedNeeds, NumbersUsed, RowNumbers }
 import ./value { Number, Value }
 
-pub type Station {
-  frames: Frames,
-  is_tracing: Bool,
-  mentions: List<List<RoutineId>>,     // for each step, the rows whose numbers it might use
-  deriving_lists: List<List<StepId>>,  // for each routine, those that it's in
-}
+pub type Station { frames: Frames, numbers: RowNumbers, is_tracing: Bool }
 
 // What a batch did. Its moves come first, and then the other edits from top to bottom. `runs`
 // is empty unless it's traced.
@@ -41,17 +36,15 @@ type Pass {
   changes: read Changes,
   agenda: Agenda = Agenda.new(),
   effects: List<Effect> = [],
-  rows_used: List<FrameId> = [],  // those whose numbers the running step has used
-  catching_up: Map<SectionId, List<FrameId>> = Map(),  // marked rows that may have fallen behind
+  catching_up: CatchingUp = CatchingUp.new(),
 }
 
 // Draws the screen from nothing.
 pub fn start(compiled: Program, latest: Readings, is_tracing: Bool = false) -> (Station, Update) {
   var station = Station {
     frames: Frames.new(compiled),
+    numbers: RowNumbers.new(compiled),
     is_tracing,
-    mentions: numbering.mentions(compiled),
-    deriving_lists: numbering.deriving_lists(compiled),
   }
 
   changes = Changes {}
@@ -84,21 +77,7 @@ fn Station.mark_readers(self, edit pass: Pass, signal: Signal, origin: FrameId) 
 fn Station.mark(self, edit pass: Pass, step: StepId, origin: FrameId) {
   routine = pass.program.steps[step].routine
   @frames.each_related(origin, routine, frame => pass.agenda.mark((step, frame.number())))
-  for list in @deriving_lists[routine] {
-    // If a list has had its turn, the mark comes from inside its row, which is then up to date.
-    if pass.agenda.latest is some((running, _)) and running >= list { continue }
-    @frames.each_related(origin, routine, frame => @catch_up(edit pass, list, frame))
-  }
-}
-
-// A marked step may start to need a value that has fallen behind its row's number.
-fn Station.catch_up(self, edit pass: Pass, list: StepId, frame: FrameId) {
-  row = @frames.enclosing(frame, pass.program.arrangement(list).rows.routine)
-  if @frames.is_reading(row) { return }
-  section = @frames.place_of(row).section
-  edit rows = pass.catching_up.get_or_insert(section, [])
-  rows.push(row)
-  if rows.size == 1 { pass.agenda.mark((list, section.frame.number())) }
+  @numbers.catch_up(pass.program, @frames, origin, routine, edit pass.catching_up, edit pass.agenda)
 }
 
 // Goes straight to the machine's own row, in each place where its list is in use.
@@ -134,8 +113,12 @@ fn Station.finish(edit self, edit pass: Pass) -> Update {
       runs.push(Run { step, machines: @machines_around(pass, frame) })
     }
 
-    @run(edit pass, step, frame)
-    if not @mentions[step].is_empty() { @note_rows_used(edit pass, step, frame) }
+    var used = NumbersUsed.new()
+    @run(edit pass, step, frame, edit used)
+    if @numbers.mentions_number[step]
+        and row_numbers.record(pass.program, edit @frames, step, frame, used) {
+      @mark_readers(edit pass, :step(step), frame)
+    }
   }
 
   moves = @frames.settle()
@@ -156,20 +139,23 @@ fn Station.machines_around(self, pass: Pass, frame: FrameId) -> List<Text> {
   ids
 }
 
-fn Station.run(edit self, edit pass: Pass, id: StepId, frame: FrameId) {
+// Here and below, `used` collects the row numbers that the step gets as far as loading.
+fn Station.run(edit self, edit pass: Pass, id: StepId, frame: FrameId, edit used: NumbersUsed) {
   compiled = pass.program
   step = compiled.steps[id]
   match step.action {
-    :derive(_, code) => @store(edit pass, id, frame, @evaluate(edit pass, frame, code))
+    :derive(_, code) => @store(edit pass, id, frame, @evaluate(pass, frame, code, edit used))
     :write(item, code, format) => {
-      text = format.show(@evaluate(edit pass, frame, code))
+      text = format.show(@evaluate(pass, frame, code, edit used))
       if replace(edit @frames.value(frame, step.cell), :text(text)) is :text(before)
           and before != text {
         pass.effects.push(:rewritten(frame, id, item, before))
       }
     }
-    :choose(item, branches) =>
-      @choose(edit pass, SectionId { frame, cell: step.cell, item }, branches)
+    :choose(item, branches) => {
+      chosen = @branch_to_show(pass, frame, branches, edit used)
+      @choose(edit pass, SectionId { frame, cell: step.cell, item }, branches, chosen)
+    }
     :repeat(item, rows) => @repeat(edit pass, SectionId { frame, cell: step.cell, item }, rows)
     :gather(_, rows) => {
       section = SectionId { frame, cell: step.cell }
@@ -180,9 +166,9 @@ fn Station.run(edit self, edit pass: Pass, id: StepId, frame: FrameId) {
       @mark_readers(edit pass, :step(id), frame)
     }
     :contribute(fold, amount, filter) => {
-      term = match @evaluate(edit pass, frame, filter) {
+      term = match @evaluate(pass, frame, filter, edit used) {
         :bool(false) => none  // The amount isn't needed, and might read a row's number.
-        is_included => fold.term(is_included, @evaluate(edit pass, frame, amount))
+        is_included => fold.term(is_included, @evaluate(pass, frame, amount, edit used))
       }
 
       place = @frames.place_of(frame)
@@ -192,7 +178,7 @@ fn Station.run(edit self, edit pass: Pass, id: StepId, frame: FrameId) {
     }
     :total(_, _, gather, _) => {
       section = SectionId { frame, cell: compiled.steps[gather].cell }
-      pass.rows_used = @frames.term_uses(section).keys()
+      used.add_those_of_terms(@frames, section)
       @store(edit pass, id, frame, @frames.terms(section).total())
     }
     :survey(rows) => {
@@ -202,32 +188,17 @@ fn Station.run(edit self, edit pass: Pass, id: StepId, frame: FrameId) {
       }
     }
     :rank(filter, keys) => {
-      rank = @rank(edit pass, frame, filter, keys)
+      rank = @rank(pass, frame, filter, keys, edit used)
       place = @frames.place_of(frame)
       if @frames.ranking(place.section).set(place.key, rank) {
         @mark_readers(edit pass, :step(id), frame)
       }
     }
-    :arrange(item, list) =>
-      @arrange(edit pass, id, SectionId { frame, cell: step.cell, item }, list)
+    :arrange(item, list) => {
+      limit = list.limit.map(code => ranking.rows_allowed(@evaluate(pass, frame, code, edit used)))
+      @arrange(edit pass, id, SectionId { frame, cell: step.cell, item }, limit)
+    }
   }
-}
-
-// Records whose numbers a step has just used. Those that read a value use the same ones, so they
-// run again if that changes, even if the value doesn't.
-fn Station.note_rows_used(edit self, edit pass: Pass, id: StepId, frame: FrameId) {
-  compiled = pass.program
-  step = compiled.steps[id]
-  var rows = replace(edit pass.rows_used, [])
-  rows.sort_by(row => row.number())
-  role: Role = match step.action {
-    :derive(_, _) | :total(_, _, _, _) => :value
-    :contribute(_, _, _) => :term
-    else => :reader
-  }
-
-  has_changed = @frames.set_use(frame, step.cell, Use { rows, role })
-  if has_changed and role is not :reader { @mark_readers(edit pass, :step(id), frame) }
 }
 
 // A result that hasn't changed marks nothing, so the update stops there.
@@ -260,65 +231,36 @@ fn Station.repeat(
 }
 
 // A machine has no rank unless its `where` is known to be true.
-fn Station.rank(self, edit pass: Pass, frame: FrameId, filter: Code, keys: [OrderKey]) -> Rank? {
-  if @evaluate(edit pass, frame, filter) is not :bool(true) { return none }
+fn Station.rank(
+  self,
+  pass: Pass,
+  frame: FrameId,
+  filter: Code,
+  keys: [OrderKey],
+  edit used: NumbersUsed,
+) -> Rank? {
+  if @evaluate(pass, frame, filter, edit used) is not :bool(true) { return none }
   Rank {
-    keys: keys.map(key => SortKey.of(@evaluate(edit pass, frame, key.code), key.is_descending)),
+    keys: keys.map(
+      key => SortKey.of(@evaluate(pass, frame, key.code, edit used), key.is_descending)
+    ),
     machine: @frames.place_of(frame).key,
   }
 }
 
-fn Station.arrange(edit self, edit pass: Pass, id: StepId, section: SectionId, list: Arrangement) {
-  survey = @frames.survey_of(section)
-  limit = list.limit.map(code => ranking.rows_allowed(@evaluate(edit pass, section.frame, code)))
-  shift = @frames.ranking(survey).settle(limit)
-  for machine in shift.hidden { @hide(edit pass, section, machine) }
-  for machine in shift.shown { @show(edit pass, section, machine, list.rows.routine) }
-  for machine in shift.reranked { @frames.rerank(section, machine) }
-  renumbered = @renumber(edit pass, section, shift.renumbered)
+fn Station.arrange(edit self, edit pass: Pass, id: StepId, list: SectionId, limit: Size?) {
   compiled = pass.program
+  row_routine = compiled.arrangement(id).rows.routine
+  shift = @frames.ranking_of(list).settle(limit)
+  for machine in shift.hidden { @hide(edit pass, list, machine) }
+  for machine in shift.shown { @show(edit pass, list, machine, row_routine) }
+  for machine in shift.reranked { @frames.rerank(list, machine) }
+
+  row_numbers.note_shown(compiled, edit @frames, id, list, shift)
+  renumbered = row_numbers.renumber(edit @frames, list, shift, edit pass.catching_up)
   for reader in compiled.marks_of(:row_number(id)) {
-    @mark_in_rows(edit pass, reader, section, list.rows.routine, renumbered)
+    @mark_in_rows(edit pass, reader, list, row_routine, renumbered)
   }
-
-  if not @deriving_lists[list.rows.routine].has(id) { return }
-  for machine in shift.shown {
-    row = @frames.find(section, machine) else panic("the row has just been shown")
-    @frames.standing(row).position = @position_of(row)
-  }
-}
-
-// Returns the rows that need their new number: those that read it, and those that are catching up.
-fn Station.renumber(
-  edit self,
-  edit pass: Pass,
-  list: SectionId,
-  stretches: [Stretch],
-) -> Set<FrameId> {
-  var positions = List<(FrameId, Size)>(), renumbered = Set<FrameId>()
-  ranks = @frames.ranking(@frames.survey_of(list))
-  as_of = ranks.renumberings
-  ranks.each_watched(stretches, (position, machine) => {
-    row = @frames.find(list, machine) else panic("a renumbered row shows")
-    positions.push((row, position))
-    renumbered.add(row)
-  })
-
-  for row in pass.catching_up.swap_remove(list) else [] {
-    if not @frames.is_open(row) or @frames.standing(row).as_of == as_of { continue }
-    (machine, was) = (@frames.place_of(row).key, @frames.standing(row).position)
-    position = if ranks.is_at(machine, was) { was } else { ranks.position_of(machine) }
-    positions.push((row, position))
-    if position != was { renumbered.add(row) }
-  }
-
-  for (row, position) in positions { @frames.standing(row) = Standing { position, as_of } }
-  renumbered
-}
-
-fn Station.position_of(self, row: FrameId) -> Size {
-  place = @frames.place_of(row)
-  @frames.ranking(@frames.survey_of(place.section)).position_of(place.key)
 }
 
 // Marks a step in some of a list's rows.
@@ -342,8 +284,13 @@ fn Station.mark_in_rows(
   for row in rows { @mark(edit pass, step, row) }
 }
 
-fn Station.choose(edit self, edit pass: Pass, section: SectionId, branches: [Branch]) {
-  chosen = @branch_to_show(edit pass, section.frame, branches)
+fn Station.choose(
+  edit self,
+  edit pass: Pass,
+  section: SectionId,
+  branches: [Branch],
+  chosen: Key?,
+) {
   showing: Key? = @frames.keys(section).first()
   if chosen == showing { return }
   if showing is some(key) { @hide(edit pass, section, key) }
@@ -351,9 +298,15 @@ fn Station.choose(edit self, edit pass: Pass, section: SectionId, branches: [Bra
 }
 
 // An unknown condition hides the whole section, since the branches after it might not apply.
-fn Station.branch_to_show(self, edit pass: Pass, frame: FrameId, branches: [Branch]) -> Key? {
+fn Station.branch_to_show(
+  self,
+  pass: Pass,
+  frame: FrameId,
+  branches: [Branch],
+  edit used: NumbersUsed,
+) -> Key? {
   for at, branch in branches {
-    :bool(holds) = @evaluate(edit pass, frame, branch.condition) else return none
+    :bool(holds) = @evaluate(pass, frame, branch.condition, edit used) else return none
     if holds { return at }
   }
 
@@ -369,32 +322,32 @@ fn Station.show(edit self, edit pass: Pass, section: SectionId, key: Key, routin
 }
 
 fn Station.hide(edit self, edit pass: Pass, section: SectionId, key: Key) {
-  (place, lines) = @frames.close(section, key)
+  var inside = EndedNeeds.new()
+  closed = @frames.close(section, key, inner => inside.add(inner))
+  row_numbers.forget(edit @frames, closed, inside)
+  place = closed.place else panic("the screen's frame never closes")
+  lines = closed.items.total()
   if lines > 0 { pass.effects.push(:hidden(place, lines)) }
 }
 
-fn Station.evaluate(self, edit pass: Pass, frame: FrameId, code: Code) -> Value {
-  code.evaluate(signal => @load(edit pass, frame, signal))
+fn Station.evaluate(self, pass: Pass, frame: FrameId, code: Code, edit used: NumbersUsed) -> Value {
+  code.evaluate(signal => @load(pass, frame, signal, edit used))
 }
 
-fn Station.load(self, edit pass: Pass, frame: FrameId, signal: Signal) -> Value {
+fn Station.load(self, pass: Pass, frame: FrameId, signal: Signal, edit used: NumbersUsed) -> Value {
   match signal {
     :input(at) => pass.readings.input(at)
     :step(id) => {
       step = pass.program.steps[id]
       holder = @frames.enclosing(frame, step.routine)
-      if not @mentions[id].is_empty() {
-        for row in @frames.rows_used(holder, step.cell) { pass.rows_used.push_unique(row) }
-      }
-
+      if @numbers.mentions_number[id] { used.add_those_of_value(@frames, holder, step.cell) }
       @frames.value(holder, step.cell)
     }
     :machine_field(row, at) => pass.readings.machine(@machine_of(frame, row)).values[at]
     :machine_id(row) => :text(pass.readings.machine(@machine_of(frame, row)).id)
     :row_number(id) => {
       row = @frames.enclosing(frame, pass.program.arrangement(id).rows.routine)
-      pass.rows_used.push_unique(row)
-      :number(Number(@position_of(row) + 1))
+      :number(Number(used.use_number(@frames, row)))
     }
     :members(_) => panic("a list isn't a value")
     :pending_total(_) => panic("no step reads a pending total")
