@@ -8,7 +8,7 @@ import ./edits { Edit }
 import ./heights { Heights }
 import ./ladder { Rung }
 import ./lineup { Lineup, Plan, Row }
-import ./program { Program, RoutineId, Span, StepId, screen_routine }
+import ./program { Program, RoutineId, screen_routine }
 import ./ranking { Ranking }
 import ./row_numbers { Ledger }
 import ./totals { Terms }
@@ -320,40 +320,12 @@ pub fn Frames.line_of_place(self, place: Place) -> Int {
 }
 
 // An ordered list leaves out the frames that have no lines.
-fn Frames.in_order(self, section: Section) -> List<FrameId> {
+pub fn Frames.in_order(self, of: SectionId) -> List<FrameId> {
+  section = @section(of)
   match section.stacking {
     :as_opened(_) => section.frames.values().sorted_by(id => @place_of(id).row)
     :by_rank(_, lineup) => lineup.value.machines().map(machine => section.frames[machine])
   }
-}
-
-// Adds the text of a frame, and of the frames inside it.
-pub fn Frames.add_lines(self, compiled: Program, id: FrameId, edit lines: List<Text>) {
-  for item, content in compiled.routines[@live.at(id).routine].layout {
-    match content {
-      :line(spans) => lines.push(@text_of(compiled, id, spans))
-      :section(step) => {
-        section = SectionId { frame: id, cell: compiled.steps[step].cell, item }
-        for inner in @in_order(@section(section)) { @add_lines(compiled, inner, edit lines) }
-      }
-    }
-  }
-}
-
-pub fn Frames.text_of(self, compiled: Program, id: FrameId, spans: [Span]) -> Text {
-  var line = ""
-  for span in spans {
-    match span {
-      :fixed(text) => line.add(text)
-      :field(step) => {
-        :text(text) =
-          @value(id, compiled.steps[step].cell) else panic("a field is written before it's shown")
-        line.add(text)
-      }
-    }
-  }
-
-  line
 }
 
 // Drops the empty rows of a section once they're most of it. Earlier Places are then out of date.
@@ -364,7 +336,7 @@ pub fn Frames.end_batch(edit self) {
     :as_opened(stacked) = @section(section).stacking else continue
     if stacked.count() <= 2 * @section(section).frames.size { continue }
     var rows = Heights.new()
-    for row, id in @in_order(@section(section)) {
+    for row, id in @in_order(section) {
       edit frame = @live.at(id)
       edit place = frame.place else panic("a frame in a section has a place")
       place.row = row

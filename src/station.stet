@@ -2,9 +2,10 @@
 
 import idmap
 import ./agenda { Agenda }
+import ./drawing { Effect }
 import ./edits { Edit }
 import ./formulas { Code }
-import ./frames { FrameId, Frames, Key, Place, SectionId }
+import ./frames { FrameId, Frames, Key, SectionId }
 import ./program {
   Arrangement, Branch, OrderKey, Program, RoutineId, Rows, Signal, StepId, screen_routine,
 }
@@ -22,12 +23,6 @@ pub data Update { edits: List<Edit>, runs: List<Run> }
 
 // One run of a step. `machines` has the id of each row that it ran inside, outermost first.
 pub data Run { step: StepId, machines: List<Text> }
-
-// A change to the screen. Its line isn't known until the batch's last step has run.
-type Effect =
-  | hidden(Place, lines: Int)
-  | shown(FrameId)
-  | rewritten(FrameId, StepId, item: Size, before: Text)
 
 // The work of one batch.
 type Pass {
@@ -122,10 +117,9 @@ fn Station.finish(edit self, edit pass: Pass) -> Update {
   }
 
   moves = @frames.settle()
-  var unordered = List<Edit>()
-  for effect in pass.effects { @add_edits(pass.program, effect, edit unordered) }
+  others = drawing.edits_for(pass.program, @frames, pass.effects)
   @frames.end_batch()
-  Update { edits: moves + edits.in_screen_order(unordered), runs }
+  Update { edits: moves + others, runs }
 }
 
 fn Station.machines_around(self, pass: Pass, frame: FrameId) -> List<Text> {
@@ -356,29 +350,4 @@ fn Station.load(self, pass: Pass, frame: FrameId, signal: Signal, edit used: Num
 
 fn Station.machine_of(self, frame: FrameId, row: RoutineId) -> Serial {
   @frames.place_of(@frames.enclosing(frame, row)).key
-}
-
-fn Station.add_edits(self, compiled: Program, effect: Effect, edit found: List<Edit>) {
-  match effect {
-    :hidden(place, lines) =>
-      found.push(Edit { line: @frames.line_of_place(place), change: :delete(lines) })
-    :shown(frame) => {
-      var lines = List<Text>()
-      @frames.add_lines(compiled, frame, edit lines)
-      if lines.is_empty() { return }
-      top = @frames.line_of_item(frame, 0)
-      for at, text in take lines { found.push(Edit { line: top + at, change: :insert(text) }) }
-    }
-    :rewritten(frame, step, item, before) => {
-      :line(spans) = compiled.routines[compiled.steps[step].routine].layout[item]
-        else panic("a field's item is a line")
-      at = spans.find(:field(step)) else panic("a field is in its line")
-      column = @frames.text_of(compiled, frame, spans[..at]).char_count() + 1
-      after = @frames.text_of(compiled, frame, spans[at..at + 1])
-      found.push(Edit {
-        line: @frames.line_of_item(frame, item),
-        change: :replace(column, before, after),
-      })
-    }
-  }
 }
