@@ -4,14 +4,14 @@
 // section has no frame, so it has no old values that could come back when it's shown again.
 
 import idmap { IdMap }
+import ./cells { Cell }
 import ./edits { Edit }
 import ./heights { Heights }
 import ./ladder { Rung }
-import ./lineup { Lineup, Plan, Row }
+import ./lineup { Plan, Row }
 import ./program { Program, RoutineId, screen_routine }
 import ./ranking { Ranking }
 import ./row_numbers { Ledger }
-import ./totals { Terms }
 import ./value { Value }
 
 pub type FrameId = idmap.Id<Frame>
@@ -26,18 +26,6 @@ pub data SectionId { frame: FrameId, cell: Size, item: Size? = none }
 // A closed frame's row is kept, with no height, at least until the batch ends. An ordered list
 // has no use for `row`.
 pub data Place { section: SectionId, key: Key, row: Size }
-
-type Section { frames: Map<Key, FrameId> = Map(), stacking: Stacking }
-
-// Frames are stacked as they were opened, or by the ranks that are in another cell.
-type Stacking = as_opened(Heights) | by_rank(survey: Size, Box<Lineup>)
-
-// The value of a field is the text that it shows.
-type Cell =
-  | value(Value)
-  | section(Box<Section>)
-  | gathering(Box<Section>, Box<Terms>)
-  | survey(Box<Section>, Box<Ranking>)
 
 pub type Frame {
   routine: RoutineId,
@@ -71,22 +59,9 @@ fn new_frame(compiled: Program, routine: RoutineId, place: Place?, batch: Size) 
     items.push(if item is :line(_) { 1 } else { 0 })
   }
 
-  cells = compiled.routines[routine].steps.map(step => match compiled.steps[step].action {
-    :derive(_, _) | :write(_, _, _) | :contribute(_, _, _) | :total(_, _, _, _) | :rank(_, _) =>
-      Cell.value(:unknown)
-    :choose(_, _) | :repeat(_, _) => Cell.section(plain_section())
-    :gather(fold, _) => Cell.gathering(plain_section(), Box.of(Terms.new(fold)))
-    :survey(_) => Cell.survey(plain_section(), Box.of(Ranking.new()))
-    :arrange(_, list) => {
-      stacking = Stacking.by_rank(compiled.steps[list.survey].cell, Box.of(Lineup.new()))
-      Cell.section(Box.of(Section { stacking }))
-    }
-  })
-
+  cells = compiled.routines[routine].steps.map(step => Cell.new(compiled, step))
   Frame { routine, place, opened_in_batch: batch, cells, items }
 }
-
-fn plain_section() -> Box<Section> { Box.of(Section { stacking: :as_opened(Heights.new()) }) }
 
 pub fn Frames.is_open(self, id: FrameId) -> Bool { @live.has(id) }
 
@@ -96,42 +71,9 @@ pub fn Frames.is_new(self, id: FrameId) -> Bool { @live.at(id).opened_in_batch =
 
 pub fn Frames.ledger(self, id: FrameId) -> edit Ledger { @live.at(id).ledger }
 
-pub fn Frames.value(self, id: FrameId, cell: Size) -> edit Value {
-  match edit @live.at(id).cells[cell] {
-    :value(held) => held
-    :section(_) | :gathering(_, _) | :survey(_, _) => panic("no formula reads a section")
-  }
-}
+pub fn Frames.value(self, id: FrameId, cell: Size) -> edit Value { @live.at(id).cells[cell].held() }
 
-fn Frames.section(self, id: SectionId) -> edit Section {
-  match edit @live.at(id.frame).cells[id.cell] {
-    :section(section) => section.value
-    :gathering(section, _) => section.value
-    :survey(section, _) => section.value
-    :value(_) => panic("a SectionId comes from a section's step")
-  }
-}
-
-pub fn Frames.terms(self, id: SectionId) -> edit Terms {
-  match edit @live.at(id.frame).cells[id.cell] {
-    :gathering(_, terms) => terms.value
-    :value(_) | :section(_) | :survey(_, _) => panic("only a total has terms")
-  }
-}
-
-pub fn Frames.ranking(self, id: SectionId) -> edit Ranking {
-  match edit @live.at(id.frame).cells[id.cell] {
-    :survey(_, ranking) => ranking.value
-    :value(_) | :section(_) | :gathering(_, _) => panic("only a survey has ranks")
-  }
-}
-
-fn Frames.lineup(self, id: SectionId) -> edit Lineup {
-  match edit @section(id).stacking {
-    :by_rank(_, lineup) => lineup.value
-    :as_opened(_) => panic("only an ordered list has a lineup")
-  }
-}
+pub fn Frames.section(self, id: SectionId) -> edit Cell { @live.at(id.frame).cells[id.cell] }
 
 fn Frames.parent(self, id: FrameId) -> FrameId? { @live.at(id).place?.section.frame }
 
@@ -160,10 +102,8 @@ pub fn Frames.count_inside(self, id: FrameId, routine: RoutineId) -> Size {
   @live.at(id).inner.get(routine)?.size else 0
 }
 
-pub fn Frames.keys(self, section: SectionId) -> List<Key> { @section(section).frames.keys() }
-
 pub fn Frames.find(self, section: SectionId, key: Key) -> FrameId? {
-  @section(section).frames.get(key)
+  @section(section).frames().get(key)
 }
 
 pub fn Frames.place_of(self, id: FrameId) -> Place {
@@ -179,13 +119,14 @@ pub fn Frames.open(
   routine: RoutineId,
 ) -> FrameId {
   var place = Place { section, key, row: 0 }
-  if edit @section(section).stacking is :as_opened(rows) {
+  if @section(section) is :stacked(_) {
+    edit rows = @section(section).heights()
     place.row = rows.count()
     rows.push(0)
   }
 
   id = @live.add(new_frame(compiled, routine, place, @batch))
-  @section(section).frames[key] = id
+  @section(section).frames()[key] = id
   @grow_later(place, @live.at(id).items.total())
 
   var outer = id
@@ -199,11 +140,11 @@ pub fn Frames.open(
 
 // Removes a frame and returns it. Each frame that was inside it is passed to `visit`, and dropped.
 pub fn Frames.close(edit self, section: SectionId, key: Key, visit: fn(Frame)) -> Frame {
-  id = @section(section).frames.swap_remove(key) else panic("only an open frame is closed")
+  id = @section(section).frames().swap_remove(key) else panic("only an open frame is closed")
   frame = @live.remove(id) else panic("a section's frames are open")
   place = frame.place else panic("a frame in a section has a place")
   @grow_later(place, -frame.items.total())
-  @thinned.add(section)
+  if @section(section) is :stacked(_) { @thinned.add(section) }
 
   @forget(section.frame, frame.routine, id)
   for routine, inner in frame.inner {
@@ -228,8 +169,8 @@ fn Frames.forget(edit self, from: FrameId, routine: RoutineId, closed: FrameId) 
 
 // Returns the ranks that an ordered list follows, which its survey has.
 pub fn Frames.ranking_of(self, list: SectionId) -> edit Ranking {
-  :by_rank(survey, _) = @section(list).stacking else panic("only an ordered list has ranks")
-  @ranking(SectionId { frame: list.frame, cell: survey })
+  :ordered(_, survey) = @section(list) else panic("only an ordered list has ranks")
+  @live.at(list.frame).cells[survey].ranking()
 }
 
 fn Frames.grow_later(edit self, place: Place, lines: Int) {
@@ -238,7 +179,7 @@ fn Frames.grow_later(edit self, place: Place, lines: Int) {
 
 // Notes that a row of an ordered list has another rank.
 pub fn Frames.rerank(edit self, section: SectionId, key: Key) {
-  if @lineup(section).is_empty() { return }
+  if @section(section).lineup().is_empty() { return }
   if not @old_tops.has(section) { @old_tops[section] = @line_of_section(section) }
   @growth.push((Place { section, key, row: 0 }, 0))
 }
@@ -250,7 +191,7 @@ pub fn Frames.settle(edit self) -> List<Edit> {
   for (place, lines) in replace(edit @growth, []) { @grow(place, lines, edit touched) }
   for section, keys in touched {
     rows = keys.map(key => @row_of(section, key))
-    plan = @lineup(section).update(rows)
+    plan = @section(section).lineup().update(rows)
     if not plan.moves.is_empty() { plans[section] = plan }
   }
 
@@ -291,9 +232,10 @@ fn Frames.top_after_outer_moves(self, section: SectionId, plans: Map<SectionId, 
 fn Frames.grow(edit self, start: Place, lines: Int, edit touched: Map<SectionId, Set<Key>>) {
   var next: Place? = start
   while next is some(place) and place.section.item is some(item) {
-    match edit @section(place.section).stacking {
-      :as_opened(rows) => rows.grow(place.row, lines)
-      :by_rank(_, _) => touched.get_or_insert(place.section, Set()).add(place.key)
+    if @section(place.section) is :stacked(_) {
+      @section(place.section).heights().grow(place.row, lines)
+    } else {
+      touched.get_or_insert(place.section, Set()).add(place.key)
     }
 
     edit frame = @live.at(place.section.frame)
@@ -313,19 +255,23 @@ fn Frames.line_of_section(self, section: SectionId) -> Int {
 }
 
 pub fn Frames.line_of_place(self, place: Place) -> Int {
-  @line_of_section(place.section) + match @section(place.section).stacking {
-    :as_opened(rows) => rows.before(place.row)
-    :by_rank(_, lineup) => lineup.value.offset_of(place.key)
-  }
+  cell = @section(place.section)
+  @line_of_section(place.section)
+    + if cell is :stacked(_) {
+      cell.heights().before(place.row)
+    } else {
+      cell.lineup().offset_of(place.key)
+    }
 }
 
 // An ordered list leaves out the frames that have no lines.
-pub fn Frames.in_order(self, of: SectionId) -> List<FrameId> {
-  section = @section(of)
-  match section.stacking {
-    :as_opened(_) => section.frames.values().sorted_by(id => @place_of(id).row)
-    :by_rank(_, lineup) => lineup.value.machines().map(machine => section.frames[machine])
+pub fn Frames.in_order(self, section: SectionId) -> List<FrameId> {
+  cell = @section(section)
+  if cell is :ordered(_, _) {
+    return cell.lineup().machines().map(key => cell.frames()[key])
   }
+
+  cell.frames().values().sorted_by(id => @place_of(id).row)
 }
 
 // Drops the empty rows of a section once they're most of it. Earlier Places are then out of date.
@@ -333,8 +279,8 @@ pub fn Frames.end_batch(edit self) {
   @batch += 1
   @old_tops = Map()
   for section in replace(edit @thinned, Set()) {
-    :as_opened(stacked) = @section(section).stacking else continue
-    if stacked.count() <= 2 * @section(section).frames.size { continue }
+    stacked = @section(section).heights()
+    if stacked.count() <= 2 * @section(section).frames().size { continue }
     var rows = Heights.new()
     for row, id in @in_order(section) {
       edit frame = @live.at(id)
@@ -343,6 +289,6 @@ pub fn Frames.end_batch(edit self) {
       rows.push(frame.items.total())
     }
 
-    @section(section).stacking = :as_opened(rows)
+    @section(section).heights() = rows
   }
 }

@@ -154,7 +154,7 @@ fn Station.run(edit self, edit pass: Pass, id: StepId, frame: FrameId, edit used
     :gather(_, rows) => {
       section = SectionId { frame, cell: step.cell }
       for machine in @repeat(edit pass, section, rows) {
-        _ = @frames.terms(section).set(machine, none)
+        _ = @frames.section(section).terms().set(machine, none)
       }
 
       @mark_readers(edit pass, :step(id), frame)
@@ -166,25 +166,25 @@ fn Station.run(edit self, edit pass: Pass, id: StepId, frame: FrameId, edit used
       }
 
       place = @frames.place_of(frame)
-      if @frames.terms(place.section).set(place.key, term) {
+      if @frames.section(place.section).terms().set(place.key, term) {
         @mark_readers(edit pass, :step(id), frame)
       }
     }
     :total(_, _, gather, _) => {
       section = SectionId { frame, cell: compiled.steps[gather].cell }
       used.add_those_of_terms(@frames, section)
-      @store(edit pass, id, frame, @frames.terms(section).total())
+      @store(edit pass, id, frame, @frames.section(section).terms().total())
     }
     :survey(rows) => {
       section = SectionId { frame, cell: step.cell }
       for machine in @repeat(edit pass, section, rows) {
-        _ = @frames.ranking(section).set(machine, none)
+        _ = @frames.section(section).ranking().set(machine, none)
       }
     }
     :rank(filter, keys) => {
       rank = @rank(pass, frame, filter, keys, edit used)
       place = @frames.place_of(frame)
-      if @frames.ranking(place.section).set(place.key, rank) {
+      if @frames.section(place.section).ranking().set(place.key, rank) {
         @mark_readers(edit pass, :step(id), frame)
       }
     }
@@ -285,7 +285,7 @@ fn Station.choose(
   branches: [Branch],
   chosen: Key?,
 ) {
-  showing: Key? = @frames.keys(section).first()
+  showing: Key? = @frames.section(section).frames().keys().first()
   if chosen == showing { return }
   if showing is some(key) { @hide(edit pass, section, key) }
   if chosen is some(key) { @show(edit pass, section, key, branches[key].routine) }
