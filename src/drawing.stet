@@ -1,16 +1,17 @@
 // The text that frames show, and the edits that put a batch's changes on the screen.
 
 import ./edits { Edit }
-import ./frames { FrameId, Frames, Place, SectionId }
+import ./frames { FrameId, Frames, SectionId }
+import ./positions { Spot }
 import ./program { Program, Span, StepId }
 
 // A change to the screen. Its line isn't known until the batch's last step has run.
 pub type Effect =
-  | hidden(Place, lines: Int)
+  | hidden(Spot, lines: Int)
   | shown(FrameId)
   | rewritten(FrameId, StepId, item: Size, before: Text)
 
-// Returns the edits from top to bottom. The batch's heights have to be settled first.
+// Returns the edits from top to bottom. The batch's Reflow has to be settled first.
 pub fn edits_for(compiled: Program, live: Frames, effects: [Effect]) -> List<Edit> {
   var found = List<Edit>()
   for effect in effects { add_edits(compiled, live, effect, edit found) }
@@ -19,13 +20,13 @@ pub fn edits_for(compiled: Program, live: Frames, effects: [Effect]) -> List<Edi
 
 fn add_edits(compiled: Program, live: Frames, effect: Effect, edit found: List<Edit>) {
   match effect {
-    :hidden(place, lines) =>
-      found.push(Edit { line: live.line_of_place(place), change: :delete(lines) })
+    :hidden(spot, lines) =>
+      found.push(Edit { line: positions.line_of_spot(live, spot), change: :delete(lines) })
     :shown(frame) => {
       var lines = List<Text>()
       add_lines(compiled, live, frame, edit lines)
       if lines.is_empty() { return }
-      top = live.line_of_item(frame, 0)
+      top = positions.line_of_item(live, frame, 0)
       for at, text in take lines { found.push(Edit { line: top + at, change: :insert(text) }) }
     }
     :rewritten(frame, step, item, before) => {
@@ -35,7 +36,7 @@ fn add_edits(compiled: Program, live: Frames, effect: Effect, edit found: List<E
       column = text_of(compiled, live, frame, spans[..at]).char_count() + 1
       after = text_of(compiled, live, frame, spans[at..at + 1])
       found.push(Edit {
-        line: live.line_of_item(frame, item),
+        line: positions.line_of_item(live, frame, item),
         change: :replace(column, before, after),
       })
     }
@@ -44,12 +45,14 @@ fn add_edits(compiled: Program, live: Frames, effect: Effect, edit found: List<E
 
 // Adds the text of a frame, and of the frames inside it.
 fn add_lines(compiled: Program, live: Frames, id: FrameId, edit lines: List<Text>) {
-  for item, content in compiled.routines[live.routine_of(id)].layout {
+  for item, content in compiled.routines[live.at(id).routine].layout {
     match content {
       :line(spans) => lines.push(text_of(compiled, live, id, spans))
       :section(step) => {
         section = SectionId { frame: id, cell: compiled.steps[step].cell, item }
-        for inner in live.in_order(section) { add_lines(compiled, live, inner, edit lines) }
+        for inner in positions.top_to_bottom(live, section) {
+          add_lines(compiled, live, inner, edit lines)
+        }
       }
     }
   }

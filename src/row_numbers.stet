@@ -100,12 +100,12 @@ pub fn NumbersUsed.use_number(edit self, live: Frames, row: FrameId) -> Int {
 
 // Adds the numbers that went into a derived value or a total.
 pub fn NumbersUsed.add_those_of_value(edit self, live: Frames, frame: FrameId, cell: Size) {
-  for row in live.ledger(frame).rows_used(cell) { @rows.push_unique(row) }
+  for row in live.at(frame).ledger.rows_used(cell) { @rows.push_unique(row) }
 }
 
 // Adds the numbers that went into any of a total's terms.
 pub fn NumbersUsed.add_those_of_terms(edit self, live: Frames, total: SectionId) {
-  some(:terms(counts)) = live.ledger(total.frame).entries.get(total.cell) else return
+  some(:terms(counts)) = live.at(total.frame).ledger.entries.get(total.cell) else return
   for row, _ in counts.value { @rows.push_unique(row) }
 }
 
@@ -125,13 +125,13 @@ pub fn record(
   step = compiled.steps[id]
   var rows = take used.rows
   rows.sort_by(row => row.number())
-  if live.ledger(frame).rows_used(step.cell) == rows { return false }
+  if live.at(frame).ledger.rows_used(step.cell) == rows { return false }
 
   // The new uses count first, so that a row that's still needed is watched throughout.
   (purpose, place) = (purpose_of(step), live.place_of(frame))
   latest = Entry.used(purpose, rows)
   count_uses(edit live, place, latest, 1)
-  earlier = replace(edit live.ledger(frame).entry(step.cell), latest)
+  earlier = replace(edit live.at(frame).ledger.entry(step.cell), latest)
   count_uses(edit live, place, earlier, -1)
   purpose is not :screen
 }
@@ -162,7 +162,7 @@ fn count_uses(edit live: Frames, place: Place, entry: Entry, change: Int) {
 }
 
 fn count_term(edit live: Frames, total: SectionId, row: FrameId, change: Int) {
-  edit entry = live.ledger(total.frame).entry(total.cell)
+  edit entry = live.at(total.frame).ledger.entry(total.cell)
   if entry is :unused { entry = :terms(Box.of(Map())) }
   :terms(counts) = edit entry else panic("a gather step uses no number itself")
   counts.value.get_or_insert(row, 0) += change
@@ -171,7 +171,7 @@ fn count_term(edit live: Frames, total: SectionId, row: FrameId, change: Int) {
 
 fn count_need(edit live: Frames, row: FrameId, change: Int) {
   if not live.is_open(row) { return }  // The row has closed along with the step that needed it.
-  edit ledger = live.ledger(row)
+  edit ledger = live.at(row).ledger
   was_needed = ledger.needs > 0
   ledger.needs += change
   if was_needed == (ledger.needs > 0) { return }
@@ -211,7 +211,7 @@ pub fn RowNumbers.catch_up(
     row_routine = compiled.arrangement(list).rows.routine
     live.each_related(origin, routine, frame => {
       row = live.enclosing(frame, row_routine)
-      if live.ledger(row).needs > 0 { return }
+      if live.at(row).ledger.needs > 0 { return }
       section = live.place_of(row).section
       edit rows = behind.rows.get_or_insert(section, [])
       rows.push(row)
@@ -238,14 +238,14 @@ pub fn renumber(
   })
 
   for row in behind.rows.swap_remove(list) else [] {
-    if not live.is_open(row) or live.ledger(row).standing.as_of == as_of { continue }
-    (machine, was) = (live.place_of(row).key, live.ledger(row).standing.position)
+    if not live.is_open(row) or live.at(row).ledger.standing.as_of == as_of { continue }
+    (machine, was) = (live.place_of(row).key, live.at(row).ledger.standing.position)
     position = if ranks.is_at(machine, was) { was } else { ranks.position_of(machine) }
     positions.push((row, position))
     if position != was { renumbered.add(row) }
   }
 
-  for (row, position) in positions { live.ledger(row).standing = Standing { position, as_of } }
+  for (row, position) in positions { live.at(row).ledger.standing = Standing { position, as_of } }
   renumbered
 }
 
@@ -254,6 +254,6 @@ pub fn note_shown(compiled: Program, edit live: Frames, id: StepId, list: Sectio
   if shift.shown.is_empty() or not is_deriving_list(compiled, id) { return }
   for machine in shift.shown {
     row = live.find(list, machine) else panic("the row has just been shown")
-    live.ledger(row).standing.position = live.ranking_of(list).position_of(machine)
+    live.at(row).ledger.standing.position = live.ranking_of(list).position_of(machine)
   }
 }

@@ -5,7 +5,8 @@ import ./agenda { Agenda }
 import ./drawing { Effect }
 import ./edits { Edit }
 import ./formulas { Code }
-import ./frames { FrameId, Frames, Key, SectionId }
+import ./frames { FrameId, Frames, Key, Place, SectionId }
+import ./positions { Reflow }
 import ./program {
   Arrangement, Branch, OrderKey, Program, RoutineId, Rows, Signal, StepId, screen_routine,
 }
@@ -31,6 +32,7 @@ type Pass {
   changes: read Changes,
   agenda: Agenda = Agenda.new(),
   effects: List<Effect> = [],
+  reflow: Reflow = Reflow.new(),
   catching_up: CatchingUp = CatchingUp.new(),
 }
 
@@ -116,8 +118,9 @@ fn Station.finish(edit self, edit pass: Pass) -> Update {
     }
   }
 
-  moves = @frames.settle()
+  moves = pass.reflow.settle(edit @frames)
   others = drawing.edits_for(pass.program, @frames, pass.effects)
+  pass.reflow.end_batch(edit @frames)
   @frames.end_batch()
   Update { edits: moves + others, runs }
 }
@@ -126,7 +129,7 @@ fn Station.machines_around(self, pass: Pass, frame: FrameId) -> List<Text> {
   if frame == @frames.root { return [] }
   place = @frames.place_of(frame)
   var ids = @machines_around(pass, place.section.frame)
-  if pass.program.routines[@frames.routine_of(frame)].machine is not none {
+  if pass.program.routines[@frames.at(frame).routine].machine is not none {
     ids.push(pass.readings.machine(place.key).id)
   }
 
@@ -248,7 +251,7 @@ fn Station.arrange(edit self, edit pass: Pass, id: StepId, list: SectionId, limi
   shift = @frames.ranking_of(list).settle(limit)
   for machine in shift.hidden { @hide(edit pass, list, machine) }
   for machine in shift.shown { @show(edit pass, list, machine, row_routine) }
-  for machine in shift.reranked { @frames.rerank(list, machine) }
+  for machine in shift.reranked { pass.reflow.rerank(@frames, list, machine) }
 
   row_numbers.note_shown(compiled, edit @frames, id, list, shift)
   renumbered = row_numbers.renumber(edit @frames, list, shift, edit pass.catching_up)
@@ -308,20 +311,20 @@ fn Station.branch_to_show(
 }
 
 fn Station.show(edit self, edit pass: Pass, section: SectionId, key: Key, routine: RoutineId) {
-  frame = @frames.open(pass.program, section, key, routine)
+  frame = @frames.open(pass.program, Place { section, key }, routine)
   pass.mark_all(routine, frame)
-  if section.item is not none and not @frames.is_new(section.frame) {
-    pass.effects.push(:shown(frame))
-  }
+  if not section.is_on_screen() { return }
+  pass.reflow.add(edit @frames, section, frame)
+  if not @frames.is_new(section.frame) { pass.effects.push(:shown(frame)) }
 }
 
 fn Station.hide(edit self, edit pass: Pass, section: SectionId, key: Key) {
   var inside = EndedNeeds.new()
-  closed = @frames.close(section, key, inner => inside.add(inner))
+  closed = @frames.close(Place { section, key }, inner => inside.add(inner))
   row_numbers.forget(edit @frames, closed, inside)
-  place = closed.place else panic("the screen's frame never closes")
-  lines = closed.items.total()
-  if lines > 0 { pass.effects.push(:hidden(place, lines)) }
+  if not section.is_on_screen() { return }
+  (spot, lines) = pass.reflow.remove(closed)
+  if lines > 0 { pass.effects.push(:hidden(spot, lines)) }
 }
 
 fn Station.evaluate(self, pass: Pass, frame: FrameId, code: Code, edit used: NumbersUsed) -> Value {
