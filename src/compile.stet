@@ -11,7 +11,9 @@ import ./program {
 }
 import ./scope { Scope }
 import ./step_order
-import ./syntax { Arm, Body, Each, Expr, Let, Link, Mistake, Name, Ordering, Panel, Piece, Total }
+import ./syntax {
+  Arm, Body, Each, Expr, Let, Link, Mistake, Name, Ordering, Panel, Piece, Source, Total,
+}
 import ./value { Binary }
 
 // Keeps the compiler and the station well inside their stacks.
@@ -37,6 +39,11 @@ type Compiler {
 
 pub fn compile(text: Str) -> Program {
   source = check.check(parse.parse(text)).source
+  finished = write_out(source)
+  step_order.with_deriving_lists_last(take finished.program)
+}
+
+fn write_out(source: Source) -> Compiler {
   panels = Map.of(source.panels, panel => (panel.name.text, panel))
   var compiler = Compiler { program: Program.new(source.inputs, source.lists), panels }
   for at, input in source.inputs {
@@ -46,7 +53,7 @@ pub fn compile(text: Str) -> Program {
 
   compiler.add_lets(source.lets)
   compiler.add_body(source.screen)
-  step_order.with_deriving_lists_last(take compiler.program)
+  compiler
 }
 
 fn Compiler.add_lets(edit self, lets: [Let]) {

@@ -40,6 +40,21 @@ test "panels that are nested too deeply are refused" {
   expect compile("{panels} panel p5000() \{} screen \{ p4900() }").steps.is_empty()
 }
 
+fn parts_and_characters(source: Str) -> (Int, Int) {
+  tally = write_out(check.check(parse.parse(source)).source).tally
+  (tally.parts, tally.characters)
+}
+
+// A total's `where` is `true` if it's left out, and that's a formula too.
+test parts_and_characters {
+  `screen { "°C" }`                               => (1, 2)
+  `input a: number screen { "{a:30}" }`           => (2, 51)
+  `input a: bool screen { if a { if a {} } }`     => (7, 42)
+  `list l {} panel p(m in l) {} screen { for o in l { p(o) } }` => (4, 27)
+  `list l {} let s = sum(1 for o in l) screen {}` => (6, 103)
+  `list l {} let s = sum(sum(1 for p in l) for o in l) screen {}` => (13, 227)
+}
+
 // Returns a formula that quotes `T` a few times, and how long it can get if `T` has that length.
 fn quoting(edit rng: random.Rng, length: Int) -> (Text, Int) {
   var text = "", total = 0
@@ -111,7 +126,15 @@ test "too large a screen is refused at its own use of a panel, or else where it 
   last = each("outer()"[..], wide[..])
   before = "{panels} screen \{ outer() inner()  "
   expect mistake_in("{before}}") is none
-  expect mistake_in("{before}{last} outer() }")?.at == before.size
+  expect mistake_in("{before}{last} outer() }") == Mistake {
+    at: before.size,
+    message: "written out in full, the screen has more than 250,000,000 characters",
+  }
+}
+
+test "a text that's too long is refused at its own place, even inside a panel" {
+  before = "panel p() \{ let t = "
+  expect mistake_in("{before}\"{`{1:9999}`.repeat(101)}\" } screen \{ p() }")?.at == before.size
 }
 
 test "what a constant rules out doesn't count toward the limits" {

@@ -14,7 +14,11 @@ pub const plain_length = 20
 
 // What a screen has used so far. Inside a panel, `panel_use` is where the screen itself uses one.
 // That's blamed for any excess, and not whichever part happens to come last.
-pub type Tally { parts: Parts = 0, characters: Characters = 0, pub panel_use: Size? = none }
+pub type Tally {
+  pub readonly parts: Parts = 0,
+  pub readonly characters: Characters = 0,
+  pub panel_use: Size? = none,
+}
 
 type Parts = Int where 0 <= it <= max_parts
 type Characters = Int where 0 <= it <= max_characters
