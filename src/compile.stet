@@ -3,7 +3,7 @@
 import ./check
 import ./folding
 import ./formulas { Code, Part }
-import ./limits { Tally, plain_length }
+import ./limits { Length, Tally }
 import ./parse
 import ./program {
   Action, Arrangement, Branch, MachineName, OrderKey, Program, RoutineId, Rows, Signal, Span,
@@ -12,15 +12,12 @@ import ./program {
 import ./scope { Scope }
 import ./step_order
 import ./syntax {
-  Arm, Body, Each, Expr, Let, Link, Mistake, Name, Ordering, Panel, Piece, Source, Total,
+  Arm, Body, Each, Expr, Let, Link, Mistake, Name, Ordering, Panel, Piece, Source, Takes, Total,
 }
 import ./value { Binary }
 
-// Keeps the compiler and the station well inside their stacks.
-const max_panel_depth = 200
-
 // A formula, and how many characters its value counts for in the limits.
-data Measured { code: Code, length: Int = plain_length }
+data Measured { code: Code, length: Length = Length.plain() }
 
 type Meaning = value(Measured) | machine(Rows)
 
@@ -34,7 +31,7 @@ type Compiler {
   tally: Tally = Tally.new(),
   totals: Map<TotalSite, StepId> = Map(),  // those of the screen, or of this use of a panel
   routine: RoutineId = screen_routine,     // where new steps and lines go
-  depth: Int = 0,                          // how many bodies are open
+  open_bodies: Int = 0,
 }
 
 pub fn compile(text: Str) -> Program {
@@ -47,7 +44,7 @@ fn write_out(source: Source) -> Compiler {
   panels = Map.of(source.panels, panel => (panel.name.text, panel))
   var compiler = Compiler { program: Program.new(source.inputs, source.lists), panels }
   for at, input in source.inputs {
-    reading = Measured { code: :load(:input(at)), length: limits.sensor_length(input) }
+    reading = Measured { code: :load(:input(at)), length: Length.of_sensor(input) }
     compiler.scope.define(input.name.text, :value(reading))
   }
 
@@ -58,29 +55,25 @@ fn write_out(source: Source) -> Compiler {
 
 fn Compiler.add_lets(edit self, lets: [Let]) {
   for each in lets {
-    meaning = @derive(each.name.text, each.formula)
-    @scope.define(each.name.text, meaning)
+    derived = @derive(each.name.text, each.formula)
+    @scope.define(each.name.text, :value(derived))
   }
 }
 
 // Returns something that stands for the formula, and costs nothing to read again.
-fn Compiler.derive(edit self, name: Str, formula: Expr) -> Meaning {
-  @tally.add(formula.at, characters: name.size)
-  if formula.form is :name(other) and @meaning_of(other) is :machine(rows) {
-    @tally.add_formula(formula, plain_length)
-    return :machine(rows)
-  }
-
+fn Compiler.derive(edit self, name: Str, formula: Expr) -> Measured {
+  @tally.add_name(formula.at, name)
+  var pending = List<read Total>()
+  Measured { code, length } = @draft(formula, edit pending)
   if formula.form is :total(total) {
-    @tally.add_formula(formula, plain_length)
-    return :value(Measured { code: :load(@add_total(total, name)) })
+    return Measured { code: :load(@add_total(total, name)), length }
   }
 
-  Measured { code, length } = @measured_code_for(formula)
-  if code is :constant(_) | :load(_) { return :value(Measured { code, length }) }
-  home = @home_for(@program.outermost_routine_for(code.reads()))
-  step = @program.add_step(home, :derive(name, code))
-  :value(Measured { code: :load(:step(step)), length })
+  placed = code.with_signals(signal => @place(signal, pending))
+  if placed is :constant(_) | :load(_) { return Measured { code: placed, length } }
+  home = @home_for(@program.outermost_routine_for(placed.reads()))
+  step = @program.add_step(home, :derive(name, placed))
+  Measured { code: :load(:step(step)), length }
 }
 
 // Returns the routine that should calculate a value, which can't go further out than `limit`. One
@@ -101,7 +94,7 @@ fn Compiler.meaning_of(self, name: Str) -> Meaning {
 }
 
 fn Compiler.add_body(edit self, body: Body) {
-  @depth += 1
+  @open_bodies += 1
   @scope.enter()
   @add_lets(body.lets)
   for item in body.items {
@@ -116,19 +109,18 @@ fn Compiler.add_body(edit self, body: Body) {
   }
 
   @scope.leave()
-  @depth -= 1
+  @open_bodies -= 1
 }
 
 // A panel is compiled afresh for each use, so that its constant arguments become fixed content.
 fn Compiler.add_panel(edit self, name: Name, arguments: [Expr]) {
-  if @depth > max_panel_depth {
-    fail Mistake { at: name.at, message: "this is nested too deeply" }
-  }
-
+  limits.check_nesting(name.at, @open_bodies)
   panel = @panels.get(name.text) else panic("the checker allows only panels that are defined")
   var meanings = List<Meaning>()
   for at, parameter in panel.parameters {
-    meanings.push(@derive("{name.text}.{parameter.name.text}", arguments[at]))
+    meanings.push(
+      @pass_argument("{name.text}.{parameter.name.text}", parameter.takes, arguments[at])
+    )
   }
 
   callers = @scope.set_aside()
@@ -143,15 +135,17 @@ fn Compiler.add_panel(edit self, name: Name, arguments: [Expr]) {
   @tally.panel_use = callers_use
 }
 
-// A routine counts once for each that it's inside, since all of their frames keep track of its own.
-fn Compiler.add_routine(edit self, at: Size, take machine: MachineName? = none) -> RoutineId {
-  var next: RoutineId? = @routine
-  while next is some(outer) {
-    @tally.add(at, parts: 1)
-    next = @program.routines[outer].parent
-  }
+fn Compiler.pass_argument(edit self, name: Str, takes: Takes, argument: Expr) -> Meaning {
+  if takes is :value(_) { return :value(@derive(name, argument)) }
+  :name(machine) = argument.form else panic("the checker allows only a name for a machine")
+  @tally.add_machine_argument(name, argument)
+  @meaning_of(machine)
+}
 
-  @program.add_routine(@routine, machine)
+fn Compiler.add_routine(edit self, at: Size, take machine: MachineName? = none) -> RoutineId {
+  routine = @program.add_routine(@routine, machine)
+  @tally.add_routine(at, @program, routine)
+  routine
 }
 
 fn Compiler.add_body_to(edit self, routine: RoutineId, body: Body) {
@@ -244,8 +238,7 @@ fn Compiler.outermost_for(edit self, total: Total) -> RoutineId {
   @scope.enter()
   @scope.define(total.each.machine.text, :machine(rows))
   var pending = List<read Total>(), outermost = screen_routine
-  reads = @draft(total.amount, edit pending).code.reads()
-    + @draft(total.filter, edit pending).code.reads()
+  reads = @count_trial_draft(total, edit pending)
   for signal in reads {
     outermost = max(outermost, match signal {
       :pending_total(at) => @outermost_for(pending[at])
@@ -255,6 +248,20 @@ fn Compiler.outermost_for(edit self, total: Total) -> RoutineId {
 
   @scope.leave()
   outermost
+}
+
+// Drafts a total's formulas only to return what they read. That's as much work as compiling them,
+// so it's counted as such. This is how a formula comes to count again for each total that it's
+// inside, as README.md requires, so keeping these drafts for later would change which screens are
+// refused.
+fn Compiler.count_trial_draft(
+  edit self,
+  total: Total,
+  edit pending: List<read Total>,
+) -> List<Signal> {
+  from total
+
+  @draft(total.amount, edit pending).code.reads() + @draft(total.filter, edit pending).code.reads()
 }
 
 fn Compiler.list_of(self, each: Each) -> Size {
@@ -288,7 +295,7 @@ fn Compiler.add_line(edit self, at: Size, pieces: [Piece]) {
   item = @next_item()
   var pending = List<read Total>(), spans = List<Span>()
   (parts, length) = @draft_parts(pieces, edit pending)
-  @tally.add(at, characters: length)
+  @tally.add_line_text(at, length)
   drafts = folding.merge_constants(parts)
   for part in drafts.map(draft => draft.with_signals(signal => @place(signal, pending))) {
     spans.push(match part {
@@ -300,13 +307,11 @@ fn Compiler.add_line(edit self, at: Size, pieces: [Piece]) {
   @program.add_item(@routine, :line(spans))
 }
 
-fn Compiler.code_for(edit self, expr: Expr) -> Code { @measured_code_for(expr).code }
-
 // Constants are worked out first, so that a total that they rule out is given no steps.
-fn Compiler.measured_code_for(edit self, expr: Expr) -> Measured {
+fn Compiler.code_for(edit self, expr: Expr) -> Code {
   var pending = List<read Total>()
   draft = @draft(expr, edit pending)
-  Measured { ..draft, code: draft.code.with_signals(signal => @place(signal, pending)) }
+  draft.code.with_signals(signal => @place(signal, pending))
 }
 
 // Returns the signal as a step can read it, which for a pending total means adding its steps.
@@ -319,19 +324,19 @@ fn Compiler.draft_parts(
   edit self,
   pieces: [Piece],
   edit pending: List<read Total>,
-) -> (List<Part>, Int) {
+) -> (List<Part>, Length) {
   from pieces
 
-  var parts = List<Part>(), length = 0
+  var parts = List<Part>(), length = Length.empty()
   for piece in pieces {
     match piece {
       :fixed(text) => {
-        length += text.char_count()
+        length.add_fixed(text)
         parts.push(:fixed(text))
       }
       :field(formula, format) => {
         field = @draft(formula, edit pending)
-        length += max(field.length, format.width)
+        length.add_field(field.length, format)
         parts.push(:field(field.code, format))
       }
     }
@@ -340,7 +345,8 @@ fn Compiler.draft_parts(
   (parts, length)
 }
 
-// Resolves a formula's names and works out its constants. Its totals are left in `pending`.
+// Resolves a formula's names and works out its constants. Its totals are left in `pending`. Every
+// draft counts toward the limits.
 fn Compiler.draft(edit self, expr: Expr, edit pending: List<read Total>) -> Measured {
   from expr
 
@@ -373,7 +379,10 @@ fn Compiler.draft(edit self, expr: Expr, edit pending: List<read Total>) -> Meas
       :constant(_) => Measured { code: :constant(:unknown) }
       code => {
         (a, b) = (@draft(if_true, edit pending), @draft(if_false, edit pending))
-        Measured { code: :choice(code, a.code, b.code), length: max(a.length, b.length) }
+        Measured {
+          code: :choice(code, a.code, b.code),
+          length: Length.of_choice(a.length, b.length),
+        }
       }
     }
     :template(pieces) => {
@@ -393,8 +402,5 @@ fn Compiler.draft_member(self, machine: Str, field: Str) -> Measured {
   fields = @program.lists[rows.list].fields
   at = fields.find_where(declared => declared.name.text == field)
     else panic("the checker allows only fields that are defined")
-  Measured {
-    code: :load(:machine_field(rows.routine, at)),
-    length: limits.sensor_length(fields[at]),
-  }
+  Measured { code: :load(:machine_field(rows.routine, at)), length: Length.of_sensor(fields[at]) }
 }

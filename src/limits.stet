@@ -3,14 +3,23 @@
 // The compiler counts as it goes, so it stops soon after it has passed a limit, and what a constant
 // rules out costs nothing.
 
+import ./program { Program, RoutineId }
 import ./syntax { Each, Expr, Input, Item, Mistake }
+import ./value { Format }
 
 const max_parts = 5_000_000
 const max_characters = 250_000_000
 const max_text_length = 1_000_000
 
+// How many bodies a use of a panel may be inside: those of the screen, panels, branches and rows.
+// This keeps the compiler and the station well inside their stacks.
+const max_open_bodies = 200
+
 // The characters in the longest number. Text that a reading brings is taken to have as many.
-pub const plain_length = 20
+const plain_length = 20
+
+// How many characters a value counts for.
+pub type Length { characters: Int }
 
 // What a screen has used so far. Inside a panel, `panel_use` is where the screen itself uses one.
 // That's blamed for any excess, and not whichever part happens to come last.
@@ -25,7 +34,7 @@ type Characters = Int where 0 <= it <= max_characters
 
 pub fn Tally.new() -> Tally { Tally {} }
 
-pub fn Tally.add(edit self, at: Size, parts: Int = 0, characters: Int = 0) {
+fn Tally.add(edit self, at: Size, parts: Int = 0, characters: Int = 0) {
   @parts = Parts.of(@parts + parts) else fail @excess(at, max_parts, "parts")
   @characters =
     Characters.of(@characters + characters) else fail @excess(at, max_characters, "characters")
@@ -52,8 +61,9 @@ pub fn Tally.add_item(edit self, item: Item) {
   @add(at, parts: 1, characters: names)
 }
 
-// Counts a formula whose value has that length, but not the formulas inside it.
-pub fn Tally.add_formula(edit self, formula: Expr, length: Int) {
+// Counts a formula whose value has that length, but not the formulas inside it. A formula is
+// counted again for each total that it's inside, by `Compiler.count_trial_draft`.
+pub fn Tally.add_formula(edit self, formula: Expr, length: Length) {
   names: Int = match formula.form {
     :name(name) => name.size
     :member(machine, field) => machine.size + field.text.size
@@ -61,20 +71,63 @@ pub fn Tally.add_formula(edit self, formula: Expr, length: Int) {
     :literal(_) | :unary(_, _) | :chain(_, _) | :choice(_, _, _) | :template(_) => 0
   }
 
-  @add(formula.at, parts: 1, characters: names + length)
+  @add(formula.at, parts: 1, characters: names + length.characters)
+}
+
+pub fn Tally.add_line_text(edit self, at: Size, length: Length) {
+  @add(at, characters: length.characters)
+}
+
+// Counts the name that a derived value or a panel's argument is given.
+pub fn Tally.add_name(edit self, at: Size, name: Str) { @add(at, characters: name.size) }
+
+// A machine that's passed to a panel counts as a number would.
+pub fn Tally.add_machine_argument(edit self, name: Str, argument: Expr) {
+  @add_name(argument.at, name)
+  @add_formula(argument, Length.plain())
+}
+
+// A routine counts once for each that it's inside, since all of their frames keep track of its own.
+pub fn Tally.add_routine(edit self, at: Size, compiled: Program, routine: RoutineId) {
+  var inner = routine
+  while compiled.routines[inner].parent is some(outer) {
+    @add(at, parts: 1)
+    inner = outer
+  }
 }
 
 fn names_in(each: Each) -> Int { each.machine.text.size + each.list.text.size }
 
-pub fn sensor_length(sensor: Input) -> Int {
-  if sensor.initial is :text(words) { max(words.char_count(), plain_length) } else { plain_length }
+pub fn Length.plain() -> Length { Length { characters: plain_length } }
+
+pub fn Length.of_sensor(sensor: Input) -> Length {
+  :text(initial) = sensor.initial else return Length.plain()
+  Length { characters: max(initial.char_count(), plain_length) }
+}
+
+pub fn Length.of_choice(if_true: Length, if_false: Length) -> Length {
+  Length { characters: max(if_true.characters, if_false.characters) }
+}
+
+// A quoted text or a line starts empty, and then has each of its pieces added.
+pub fn Length.empty() -> Length { Length { characters: 0 } }
+
+pub fn Length.add_fixed(edit self, text: Str) { @characters += text.char_count() }
+
+pub fn Length.add_field(edit self, field: Length, format: Format) {
+  @characters += max(field.characters, format.width)
 }
 
 // This also limits how many times over one text can repeat a long reading.
-pub fn check_text(at: Size, length: Int) {
-  if length <= max_text_length { return }
+pub fn check_text(at: Size, length: Length) {
+  if length.characters <= max_text_length { return }
   fail Mistake {
     at,
     message: "this text could have more than {max_text_length.with_commas()} characters",
   }
+}
+
+pub fn check_nesting(panel_use: Size, open_bodies: Int) {
+  if open_bodies <= max_open_bodies { return }
+  fail Mistake { at: panel_use, message: "this is nested too deeply" }
 }

@@ -11,6 +11,6 @@ test "a screen may reach each limit, but not pass it" {
     message: "written out in full, the screen has more than 250,000,000 characters",
   }
 
-  check_text(4, 1_000_000)
-  expect check_text(4, 1_000_001) fails Mistake { at: 4, .. }
+  check_text(4, Length { characters: 1_000_000 })
+  expect check_text(4, Length { characters: 1_000_001 }) fails Mistake { at: 4, .. }
 }
