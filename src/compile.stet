@@ -3,7 +3,7 @@
 import ./check
 import ./folding
 import ./formulas { Code, Part }
-import ./limits { Length, Tally }
+import ./limits { Excess, Length, Tally }
 import ./parse
 import ./program {
   Action, Arrangement, Branch, MachineName, OrderKey, Program, RoutineId, Rows, Signal, Span,
@@ -24,19 +24,22 @@ type Meaning = value(Measured) | machine(Rows)
 // Where a total is in the source, and the routine that calculates it.
 data TotalSite { at: Size, home: RoutineId }
 
+// What belongs to the screen itself, or to one use of a panel, which sees nothing of its caller's.
+type Expansion { scope: Scope<Meaning> = Scope.new(), totals: Map<TotalSite, StepId> = Map() }
+
 type Compiler {
   program: Program,
   panels: Map<Text, Panel>,
-  scope: Scope<Meaning> = Scope.new(),
+  top_level: Scope<Meaning> = Scope.new(),  // the names that every expansion sees
+  expansion: Expansion = Expansion {},
   tally: Tally = Tally.new(),
-  totals: Map<TotalSite, StepId> = Map(),  // those of the screen, or of this use of a panel
-  routine: RoutineId = screen_routine,     // where new steps and lines go
+  routine: RoutineId = screen_routine,  // where new steps and lines go
   open_bodies: Int = 0,
 }
 
 pub fn compile(text: Str) -> Program {
   source = check.check(parse.parse(text)).source
-  finished = write_out(source)
+  finished = write_out(source) catch Excess(excess) { fail excess.mistake() }
   step_order.with_deriving_lists_last(take finished.program)
 }
 
@@ -45,10 +48,11 @@ fn write_out(source: Source) -> Compiler {
   var compiler = Compiler { program: Program.new(source.inputs, source.lists), panels }
   for at, input in source.inputs {
     reading = Measured { code: :load(:input(at)), length: Length.of_sensor(input) }
-    compiler.scope.define(input.name.text, :value(reading))
+    compiler.expansion.scope.define(input.name.text, :value(reading))
   }
 
   compiler.add_lets(source.lets)
+  compiler.top_level = replace(edit compiler.expansion.scope, Scope.new())
   compiler.add_body(source.screen)
   compiler
 }
@@ -56,7 +60,7 @@ fn write_out(source: Source) -> Compiler {
 fn Compiler.add_lets(edit self, lets: [Let]) {
   for each in lets {
     derived = @derive(each.name.text, each.formula)
-    @scope.define(each.name.text, :value(derived))
+    @expansion.scope.define(each.name.text, :value(derived))
   }
 }
 
@@ -90,12 +94,14 @@ fn Compiler.home_for(self, limit: RoutineId) -> RoutineId {
 }
 
 fn Compiler.meaning_of(self, name: Str) -> Meaning {
-  @scope.find(name) else panic("the checker allows only names that are defined")
+  @expansion.scope.find(name)
+    else @top_level.find(name)
+    else panic("the checker allows only names that are defined")
 }
 
 fn Compiler.add_body(edit self, body: Body) {
   @open_bodies += 1
-  @scope.enter()
+  @expansion.scope.enter()
   @add_lets(body.lets)
   for item in body.items {
     @tally.add_item(item)
@@ -108,7 +114,7 @@ fn Compiler.add_body(edit self, body: Body) {
     }
   }
 
-  @scope.leave()
+  @expansion.scope.leave()
   @open_bodies -= 1
 }
 
@@ -116,23 +122,15 @@ fn Compiler.add_body(edit self, body: Body) {
 fn Compiler.add_panel(edit self, name: Name, arguments: [Expr]) {
   limits.check_nesting(name.at, @open_bodies)
   panel = @panels.get(name.text) else panic("the checker allows only panels that are defined")
-  var meanings = List<Meaning>()
+  var own = Expansion {}
   for at, parameter in panel.parameters {
-    meanings.push(
-      @pass_argument("{name.text}.{parameter.name.text}", parameter.takes, arguments[at])
-    )
+    meaning = @pass_argument("{name.text}.{parameter.name.text}", parameter.takes, arguments[at])
+    own.scope.define(parameter.name.text, meaning)
   }
 
-  callers = @scope.set_aside()
-  callers_totals = replace(edit @totals, Map())
-  callers_use = @tally.panel_use
-  @tally.panel_use = callers_use else name.at
-  @scope.enter()
-  for at, parameter in panel.parameters { @scope.define(parameter.name.text, meanings[at]) }
-  @add_body(panel.body)
-  @scope.restore(callers)
-  @totals = callers_totals
-  @tally.panel_use = callers_use
+  callers = replace(edit @expansion, own)
+  @add_body(panel.body) catch Excess(excess) { fail excess.blamed_on(name.at) }
+  @expansion = callers
 }
 
 fn Compiler.pass_argument(edit self, name: Str, takes: Takes, argument: Expr) -> Meaning {
@@ -177,7 +175,7 @@ fn Compiler.add_repeat(edit self, each: Each, body: Body) {
   rows = @enter_rows(each)
   @add_section(:repeat(@next_item(), rows))
   @add_body_to(rows.routine, body)
-  @scope.leave()
+  @expansion.scope.leave()
 }
 
 fn Compiler.add_ordered(edit self, ordering: Ordering, body: Body) {
@@ -187,11 +185,11 @@ fn Compiler.add_ordered(edit self, ordering: Ordering, body: Body) {
   number = ordering.number.map(name => name.text)
   step = @add_section(:arrange(@next_item(), Arrangement { rows, number, survey, rank, limit }))
   if number is some(name) {
-    @scope.define(name, :value(Measured { code: :load(:row_number(step)) }))
+    @expansion.scope.define(name, :value(Measured { code: :load(:row_number(step)) }))
   }
 
   @add_body_to(rows.routine, body)
-  @scope.leave()
+  @expansion.scope.leave()
 }
 
 // The `where` and the keys have a routine of their own, so a row that doesn't show runs only those.
@@ -206,7 +204,7 @@ fn Compiler.add_ranking(edit self, ordering: Ordering) -> (StepId, StepId) {
   })
 
   @routine = outer
-  @scope.leave()
+  @expansion.scope.leave()
   (survey, @program.add_step(rows.routine, :rank(filter, keys)))
 }
 
@@ -215,7 +213,7 @@ fn Compiler.add_ranking(edit self, ordering: Ordering) -> (StepId, StepId) {
 fn Compiler.add_total(edit self, total: Total, take name: Text?) -> Signal {
   home = @home_for(@outermost_for(total))
   site = TotalSite { at: total.each.machine.at, home }
-  if @totals.get(site) is some(step) { return :step(step) }
+  if @expansion.totals.get(site) is some(step) { return :step(step) }
 
   outer = replace(edit @routine, home)
   rows = @enter_rows(total.each)
@@ -224,9 +222,9 @@ fn Compiler.add_total(edit self, total: Total, take name: Text?) -> Signal {
   action = Action.contribute(total.fold, @code_for(total.amount), @code_for(total.filter))
   contribute = @program.add_step(rows.routine, action)
   @routine = outer
-  @scope.leave()
+  @expansion.scope.leave()
   step = @program.add_step(home, :total(name, total.fold, gather, contribute))
-  @totals[site] = step
+  @expansion.totals[site] = step
   :step(step)
 }
 
@@ -235,8 +233,8 @@ fn Compiler.add_total(edit self, total: Total, take name: Text?) -> Signal {
 // row.
 fn Compiler.outermost_for(edit self, total: Total) -> RoutineId {
   rows = Rows { list: @list_of(total.each), routine: screen_routine }
-  @scope.enter()
-  @scope.define(total.each.machine.text, :machine(rows))
+  @expansion.scope.enter()
+  @expansion.scope.define(total.each.machine.text, :machine(rows))
   var pending = List<read Total>(), outermost = screen_routine
   reads = @count_trial_draft(total, edit pending)
   for signal in reads {
@@ -246,7 +244,7 @@ fn Compiler.outermost_for(edit self, total: Total) -> RoutineId {
     })
   }
 
-  @scope.leave()
+  @expansion.scope.leave()
   outermost
 }
 
@@ -277,8 +275,8 @@ fn Compiler.enter_rows(edit self, each: Each) -> Rows {
     routine: @add_routine(each.machine.at, MachineName { list, name: each.machine.text }),
   }
 
-  @scope.enter()
-  @scope.define(each.machine.text, :machine(rows))
+  @expansion.scope.enter()
+  @expansion.scope.define(each.machine.text, :machine(rows))
   rows
 }
 

@@ -21,31 +21,35 @@ const plain_length = 20
 // How many characters a value counts for.
 pub type Length { characters: Int }
 
-// What a screen has used so far. Inside a panel, `panel_use` is where the screen itself uses one.
-// That's blamed for any excess, and not whichever part happens to come last.
-pub type Tally {
-  pub readonly parts: Parts = 0,
-  pub readonly characters: Characters = 0,
-  pub panel_use: Size? = none,
-}
+// What a screen has used so far.
+pub type Tally { pub readonly parts: Parts = 0, pub readonly characters: Characters = 0 }
 
 type Parts = Int where 0 <= it <= max_parts
 type Characters = Int where 0 <= it <= max_characters
 
+// A tally has passed a limit. Unlike a Mistake's, its place isn't final.
+pub data Excess { at: Size, message: Text }
+
 pub fn Tally.new() -> Tally { Tally {} }
 
 fn Tally.add(edit self, at: Size, parts: Int = 0, characters: Int = 0) {
-  @parts = Parts.of(@parts + parts) else fail @excess(at, max_parts, "parts")
+  @parts = Parts.of(@parts + parts) else fail excess(at, max_parts, "parts")
   @characters =
-    Characters.of(@characters + characters) else fail @excess(at, max_characters, "characters")
+    Characters.of(@characters + characters) else fail excess(at, max_characters, "characters")
 }
 
-fn Tally.excess(self, at: Size, limit: Int, what: Str) -> Mistake {
-  Mistake {
-    at: @panel_use else at,
+fn excess(at: Size, limit: Int, what: Str) -> Excess {
+  Excess {
+    at,
     message: "written out in full, the screen has more than {limit.with_commas()} {what}",
   }
 }
+
+// Each use of a panel takes the blame for an excess inside it. So that ends with the screen's own
+// use, and not with whichever part happened to come last.
+pub fn Excess.blamed_on(self, panel_use: Size) -> Excess { Excess { ..self, at: panel_use } }
+
+pub fn Excess.mistake(self) -> Mistake { Mistake { at: @at, message: @message } }
 
 // Counts the item, but not the formulas, text or other items inside it.
 pub fn Tally.add_item(edit self, item: Item) {
