@@ -25,9 +25,6 @@
 - In rule 2, each use of a panel and each row of a list has its own derived values.
 - A value stays in the innermost row whose machine or number it really mentions, even through other values. Where lists are nested, it's repeated for each row around that one.
 - In rule 2, an unknown constant takes neither branch of `if … then … else`, and settles no `and` or `or`. Nothing cleverer than README.md describes counts as a constant, such as `o.temp - o.temp` being 0. Any mistake in a part that's ruled out is still refused.
-- A top-level derived value is kept up to date even if only hidden sections read it.
-- A list or a total that really depends on another list's row may keep every pair of machines, whatever its `where` says.
-- A list inside another list's row is ranked again for each of those rows, even if its keys don't mention them.
 
 ### Lists and edits
 - Lists start empty, and show machines in the order in which they were added, except where `order by` tells them apart.
@@ -40,5 +37,4 @@
 - Within a batch, a sensor's last reading wins. A batch that changes nothing is still listed, with no edits. Comments alone don't make a batch.
 - A line of readings with a bare CR inside it is refused. What follows the last LF is refused at column 1, even if it's a comment, spaces or a lone CR. A screen's lines may end with LF, CR LF or CR, and its last needs no line break.
 - Readings may be empty, or have only a byte-order mark.
-- A faulty reading stops the replay, after the batches before it have been listed.
 - A machine's id has only ASCII letters, digits, `_` and `-`. After `add` or `remove` it's a word of its own, so `line#2` is refused, and isn't `line` with a comment.

@@ -301,6 +301,27 @@ test "compile and --trace list the steps of a list's `else`, and --screen shows 
   })
 }
 
+const readme: [u8] = embed "../README.md"
+const ovens: [u8] = embed "../examples/ovens.screen"
+const ovens_readings: [u8] = embed "../examples/ovens.readings"
+
+// Whether the text is the whole of one of README.md's indented blocks.
+fn is_in_readme(text: Str) -> Bool {
+  block = text.lines().map(line => if line.is_empty() { "" } else { "    {line}" }).join("\n")
+  readme.contains("\n\n{block}\n\n")
+}
+
+test "README.md's first example runs as it's shown" with scenarios {
+  (screen, log) = ("examples/ovens.screen", "examples/ovens.readings")
+  files: [(Str, [u8])] = [(screen, ovens), (log, ovens_readings)]
+  for (_, content) in files { expect is_in_readme(content.utf8_lossy()) }
+  scenarios.run(main, autostart: false, files: files, () => {
+    for command in ["replay {screen} {log}", "render {screen} {log}", "compile {screen}"] {
+      expect is_in_readme("$ tmp/screens {command}\n{run_command(command).stdout}")
+    }
+  })
+}
+
 const bottling: [u8] = embed "../examples/bottling.screen"
 const bottling_readings: [u8] = embed "../examples/bottling.readings"
 

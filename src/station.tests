@@ -220,6 +220,32 @@ test "a value that's the same in every row is calculated once" {
     == `replace 1:1 "1" with "3"; replace 1:3 "0" with "1"; replace 2:1 "1" with "3"`
 }
 
+test "a total in a section starts afresh when that appears, unless it's a top-level `let`" {
+  source = `
+    input open: bool = false
+    list ovens {}
+    OUTSIDE
+    screen { if open { INSIDE "{size}" } }
+    `
+  total = "let size = count(o in ovens)"
+  batches = ["add ovens a; add ovens b"[..], "open = true"]
+  expect last_runs(source.replace("OUTSIDE", "").replace("INSIDE", total), batches)
+    == "show gather contribute[a] contribute[b] size write"
+  expect last_runs(source.replace("OUTSIDE", total).replace("INSIDE", ""), batches) == "show write"
+}
+
+test "a row's total takes every pair of machines, unless it's inside the branch that's hidden" {
+  source = `
+    list ovens { temp: number = 0, open: bool = false }
+    screen { for o in ovens { OUTSIDE if o.open { INSIDE "{hotter}" } } }
+    `
+  total = "let hotter = count(p in ovens where p.temp > o.temp)"
+  batches = ["add ovens a; add ovens b; add ovens c"[..]]
+  outside = last_runs(source.replace("OUTSIDE", total).replace("INSIDE", ""), batches)
+  inside = last_runs(source.replace("OUTSIDE", "").replace("INSIDE", total), batches)
+  expect outside.count("contribute") == 9 and inside.count("contribute") == 0
+}
+
 test "a total that mentions a row only where a switch rules it out is calculated once" {
   source = `
     input limit: number = 70
