@@ -11,9 +11,7 @@ import ./program {
 }
 import ./scope { Scope }
 import ./step_order
-import ./syntax {
-  Arm, Body, Each, Expr, Let, Link, Mistake, Name, Ordering, Panel, Piece, Source, Takes, Total,
-}
+import ./syntax { Arm, Body, Each, Expr, Let, Name, Ordering, Panel, Piece, Source, Takes, Total }
 import ./value { Binary }
 
 // A formula, and how many characters its value counts for in the limits.

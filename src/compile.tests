@@ -2,6 +2,7 @@ import random
 import ./model
 import ./picking { pick }
 import ./random_screens
+import ./syntax { Mistake }
 
 test "what no reading can change becomes fixed text" {
   compiled = compile(`

@@ -1,8 +1,9 @@
 // Which rows need their numbers, so that renumbering costs time only in those.
 //
 // A step *uses* a row's number if its last run got as far as loading it, directly or through other
-// values. A row *needs* its number while some step uses it to decide what's on the screen. Its
-// list's ranking watches just those rows, and `renumber` visits no others.
+// values. A row *needs* its number while some step uses it to decide what's on the screen, which
+// is what README.md means by a row that reads its number. The list's ranking watches just those
+// rows, so that `renumber` can pass over the others.
 //
 // A list *derives* from its number if a derived value or a total mentions it. Those don't make a
 // row need its number, so a row that's renumbered may let them fall behind. It *catches up* in the

@@ -7,9 +7,7 @@ import ./edits { Edit }
 import ./formulas { Code }
 import ./frames { FrameId, Frames, Key, Place, SectionId }
 import ./positions { Reflow }
-import ./program {
-  Arrangement, Branch, OrderKey, Program, RoutineId, Rows, Signal, StepId, screen_routine,
-}
+import ./program { Branch, OrderKey, Program, RoutineId, Rows, Signal, StepId, screen_routine }
 import ./ranking
 import ./ranks { Rank, SortKey }
 import ./readings { Changes, FieldChange, Readings, Serial }
