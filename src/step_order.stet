@@ -5,9 +5,7 @@
 // inside them.
 
 import ./formulas { Code }
-import ./program {
-  Action, Arrangement, Branch, Item, OrderKey, Program, RoutineId, Signal, Span, StepId,
-}
+import ./program { Action, Arrangement, Branch, Item, OrderKey, Program, Signal, Span, StepId }
 import ./row_numbers
 
 // Each deriving list comes after all that's around it, and then its rows do.
